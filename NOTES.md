@@ -1,0 +1,47 @@
+# Notes
+
+## Open questions
+Each has the answer that the app gives today.
+
+- **Can a new clause be minor?** No. Nobody is held to a clause that they never accepted, so a new clause always asks for consent. Lawyers judge every other change, removals too.
+- **Does a change that's later undone still ask for consent?** Yes. Someone who missed both editions is asked, and is told that the wording is back to what they accepted.
+- **Does a change travel along "see clause 4"?** No, only through defined terms. Clause 4 itself is shown if it has to be accepted again.
+- **May a customer agree to an edition that was replaced while they read it?** No. Nothing is recorded, and they're shown the new one.
+- **What happens to a customer who doesn't agree?** Nothing. Lawyers see that they're still to agree. There's no Decline button, deadline or reminder by mail.
+
+## Rules that always hold
+Who may see and do what:
+
+- **Anyone,** signed in or not, can read every published edition, and can join as a customer.
+- **A customer** sees what they have to accept, agrees to it, and reads their own record. They never see the draft, or anything about another customer.
+- **A lawyer** edits the draft, marks its changes, publishes it, reads every customer's record, and invites or disables customers. A lawyer can't agree, for themselves or for anyone else.
+- **An admin** is a lawyer who also gives out roles.
+
+About consent:
+
+1. If a definition has changed substantially since I last agreed, I'm asked again about every clause that uses it, directly or through other definitions, however many editions I've missed.
+2. I'm asked about every clause that's new to me, or that has itself changed substantially.
+3. I'm asked about nothing else. Renumbering alone never asks for my consent.
+4. Each clause that I'm asked about again comes with its reason, beside the text that I last accepted.
+5. My consent is recorded only when I give it, and only for the edition that I was shown.
+6. My consent is never altered or removed.
+
+About editions:
+
+7. A published edition never changes, and stays readable.
+8. Nothing is published until each change has been marked substantial or minor, as it's worded now.
+9. What's published is the draft that the lawyer was looking at.
+10. A reference to a clause always leads to that clause, whatever its number has become.
+
+## Other rules that you'd notice
+- There's one set of terms and one draft, which all the lawyers share.
+- A defined term is recognized wherever its name stands as whole words with the same capitals, in the singular or the regular English plural. The longest name wins, so "Customer Data" isn't a use of "Customer".
+- Definitions may mention each other in a circle.
+- A reference to a clause is written `[[Its heading]]`, and reads as "clause 4". A number that's typed by hand is just text, and the editor warns of it.
+- No two clauses share a heading, and no two definitions share a name, whatever their capitals.
+- Renaming a term rewrites its mentions. Each of those is a change to mark.
+- A clause can't be removed while something refers to it. A definition can be, and if that's substantial, it reaches the clauses that used it.
+- A clause is asked about if it used the changed definition in any edition since the change, even if it no longer does.
+- A removed clause is shown only to those who had accepted it, and only if its removal, or a change that reached it since they agreed, was substantial.
+- An edition with only minor changes asks nothing and records nothing. A customer's record goes on naming the edition that they really accepted.
+- An edition needs at least one clause, and has to differ from the one before, if only in its order. It's in force as soon as it's published.
