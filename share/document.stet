@@ -1,0 +1,92 @@
+// A set of terms, which is made of numbered clauses and the definitions that they use.
+import unicode
+
+// A provision keeps its id from one edition to the next, and no id is ever used again.
+pub type Id = Int
+
+pub type Kind = clause | definition
+
+// A reference holds its clause's id and not its number, so renumbering doesn't touch any text.
+pub type Piece = words(Text) | term(id: Id, written: Text) | reference(Id)
+
+// A clause under its heading, or a definition under the term that it defines.
+pub data Provision { kind: Kind, title: Text, body: List<Piece> }
+
+pub type Provisions = Map<Id, Provision>
+
+// A clause's number is its place in `order`. The rules about consent are given only `provisions`,
+// so they can't tell when a number has changed.
+pub data Document { provisions: Provisions = Map(), order: List<Id> = [] }
+
+// The definitions that its own text mentions.
+pub fn Provision.terms(self) -> List<Id> {
+  @body.filter_map(piece => if piece is :term(id, _) { some(id) } else { none })
+}
+
+// The clauses that it refers to.
+pub fn Provision.references(self) -> List<Id> {
+  @body.filter_map(piece => if piece is :reference(id) { some(id) } else { none })
+}
+
+// Its text, with each reference written as `cite` says.
+pub fn Provision.text(self, cite: fn(Id) -> Text) -> Text {
+  var text = ""
+  for piece in @body {
+    match piece {
+      :words(written) | :term(_, written) => text.add(written)
+      :reference(id) => text.add(cite(id))
+    }
+  }
+
+  text
+}
+
+pub fn Document.number_of(self, id: Id) -> Int? { @order.find(id).map(index => index + 1) }
+
+pub fn Document.provision(self, id: Id) -> read Provision {
+  @provisions.get(id) else panic("that id isn't in this document")
+}
+
+pub fn Document.find(self, kind: Kind, title: Str) -> Id? {
+  wanted = unicode.name_key(title)
+  for id, provision in @provisions {
+    if provision.kind == kind and unicode.name_key(provision.title) == wanted { return id }
+  }
+
+  none
+}
+
+// Definitions have no numbers, and are listed alphabetically.
+pub fn Document.definitions(self) -> List<Id> {
+  ids = @provisions.keys().filter(id => @provision(id).kind == :definition)
+  ids.sorted_by(id => unicode.name_key(@provision(id).title))
+}
+
+// How a reference to a clause reads.
+pub fn Document.cite(self, id: Id) -> Text {
+  "clause {@number_of(id) else panic("a reference always leads to a clause")}"
+}
+
+pub fn Document.text_of(self, id: Id) -> Text { @provision(id).text(other => @cite(other)) }
+
+// A clause's heading follows its number, and a definition's is its term in quotes.
+pub fn Document.heading_of(self, id: Id) -> Text {
+  title = @provision(id).title
+  if @number_of(id) is some(number) { "{number}. {title}" } else { "“{title}”" }
+}
+
+// Whether each clause has one number, and each reference and term leads to what it should.
+pub fn Document.is_whole(self) -> Bool {
+  clauses = @provisions.keys().filter(id => @provision(id).kind == :clause)
+  clauses.sorted() == @order.sorted() and @provisions.all((_, provision) => {
+    provision.references().all(id => @order.has(id))
+      and provision.terms().all(id => @provisions.get(id)?.kind == :definition)
+  })
+}
+
+pub fn Document.plain_text(self) -> Text {
+  clauses = @order.map(id => "{@heading_of(id)}\n{@text_of(id)}\n")
+  definitions = @definitions().map(id => "{@heading_of(id)} {@text_of(id)}\n")
+  if definitions.is_empty() { return clauses.join("\n") }
+  "{clauses.join("\n")}\nDefinitions\n\n{definitions.join("\n")}"
+}
