@@ -1,0 +1,134 @@
+// Follows a definition into everything that uses it.
+import ../share/document { Id, Provisions }
+
+// Whether `id` is `source`, or mentions it, or mentions a definition that relies on it.
+pub spec fn relies_on(provisions: Provisions, id: Id, source: Id) -> Bool {
+  any steps: Int { relies_within(provisions, id, source, steps) }
+}
+
+spec fn relies_within(provisions: Provisions, id: Id, source: Id, steps: Int) -> Bool {
+  if id == source { return true }
+  provision = provisions.get(id) else return false
+  steps > 0 and any term in provision.terms() { relies_within(provisions, term, source, steps - 1) }
+}
+
+// Returns the sources, and everything that relies on one. Each round goes one mention further.
+pub fn reached(provisions: Provisions, sources: Set<Id>) -> Set<Id> {
+  claim every id: Id {
+    result.has(id) == any source in sources { relies_on(provisions, id, source) }
+  }
+
+  var found = copy sources, steps = 0
+  loop {
+    invariant steps >= 0
+    invariant every id: Id { found.has(id) == is_within(provisions, id, sources, steps) }
+
+    next = mentioning(provisions, found).union(sources)
+    if found.has_all(next) {
+      prove every id: Id, source: Id, more: Int {
+        if sources.has(source) and relies_within(provisions, id, source, more) { found.has(id) }
+      } by {
+        nothing_is_further(provisions, found, id, source, more)
+      }
+
+      return found
+    }
+
+    prove every id: Id {
+      next.has(id) == is_within(provisions, id, sources, steps + 1)
+    } by {
+      one_step_further(provisions, sources, found, id, steps)
+    }
+
+    found = next
+    steps += 1
+  }
+}
+
+fn mentioning(provisions: Provisions, terms: Set<Id>) -> Set<Id> {
+  claim every id: Id { result.has(id) == mentions_any(provisions, id, terms) }
+
+  Set.of(
+    provisions.keys().filter(
+      id => provisions.get(id) is some(provision) and provision.terms().any(term => terms.has(term))
+    )
+  )
+}
+
+spec fn mentions_any(provisions: Provisions, id: Id, terms: Set<Id>) -> Bool {
+  provisions.get(id) is some(provision) and any term in provision.terms() { terms.has(term) }
+}
+
+spec fn is_within(provisions: Provisions, id: Id, sources: Set<Id>, steps: Int) -> Bool {
+  any source: Id {
+    sources.has(source) and relies_within(provisions, id, source, steps)
+  }
+}
+
+proof fn one_step_further(
+  provisions: Provisions,
+  sources: Set<Id>,
+  found: Set<Id>,
+  id: Id,
+  steps: Int,
+) {
+  require steps >= 0
+  require every other: Id {
+    found.has(other) == is_within(provisions, other, sources, steps)
+  }
+
+  claim is_within(provisions, id, sources, steps + 1)
+    == (sources.has(id) or mentions_any(provisions, id, found))
+
+  if provisions.get(id) is some(provision) {
+    prove every term in provision.terms() {
+      every source: Id {
+        if relies_within(provisions, term, source, steps) {
+          relies_within(provisions, id, source, steps + 1)
+        }
+      }
+    }
+  }
+}
+
+// Once a round finds nothing new, no longer chain of mentions can.
+proof fn nothing_is_further(
+  provisions: Provisions,
+  found: Set<Id>,
+  id: Id,
+  source: Id,
+  steps: Int,
+) {
+  require every other: Id {
+    if mentions_any(provisions, other, found) { found.has(other) }
+  }
+
+  claim if found.has(source) and relies_within(provisions, id, source, steps) { found.has(id) }
+
+  if steps > 0 and provisions.get(id) is some(provision) {
+    prove every term in provision.terms() {
+      if found.has(source) and relies_within(provisions, term, source, steps - 1) {
+        found.has(term)
+      }
+    } by {
+      nothing_is_further(provisions, found, term, source, steps - 1)
+    }
+  }
+}
+
+// Returns everything that `id` relies on, each with the fewest definitions that lie in between.
+pub fn trails(provisions: Provisions, id: Id) -> Map<Id, List<Id>> {
+  var found = Map<Id, List<Id>>(), waiting = Deque<(Id, List<Id>)>()
+  found[id] = []
+  waiting.push_back((id, []))
+  while waiting.pop_front() is some((current, between)) {
+    provision = provisions.get(current) else continue
+    for term in provision.terms() {
+      if found.has(term) { continue }
+      found[term] = between
+      waiting.push_back((term, between + [term]))
+    }
+  }
+
+  found
+}
