@@ -1,0 +1,40 @@
+// What differs between two sets of terms, and the marks that lawyers give those changes.
+import ../share/document { Id, Provision, Provisions }
+
+pub type Weight = minor | substantial
+pub type Note = Text where it.char_count() <= 500, "Keep the explanation to 500 characters."
+
+// `note` explains the change to customers, and may be empty.
+pub data Mark { weight: Weight, note: Note = "" }
+
+pub type Marks = Map<Id, Mark>
+
+pub type ChangeKind = added | reworded | removed
+
+pub fn change_of(before: Provisions, after: Provisions, id: Id) -> ChangeKind? {
+  claim if before.get(id) == after.get(id) { result is none }
+
+  was = before.get(id) else return if after.has(id) { :added } else { none }
+  now = after.get(id) else return :removed
+  if was == now or read_alike(was, now) { none } else { :reworded }
+}
+
+// Words become a term when someone defines them. That's the definition's change, and not theirs.
+fn read_alike(a: Provision, b: Provision) -> Bool {
+  a.title == b.title and a.text(id => "[[{id}]]") == b.text(id => "[[{id}]]")
+}
+
+pub fn changed_ids(before: Provisions, after: Provisions) -> List<Id> {
+  claim every id: Id { result.has(id) == (change_of(before, after, id) is not none) }
+
+  ids = after.keys() + before.keys().filter(id => not after.has(id))
+  ids.filter(id => change_of(before, after, id) is not none)
+}
+
+// Whether every change has a mark, and nothing else has.
+pub fn marks_fit(before: Provisions, after: Provisions, marks: Marks) -> Bool {
+  claim result == every id: Id { marks.has(id) == (change_of(before, after, id) is not none) }
+
+  changed = changed_ids(before, after)
+  changed.all(id => marks.has(id)) and marks.all((id, _) => changed.has(id))
+}
