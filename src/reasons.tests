@@ -1,0 +1,55 @@
+import ./renewal { Revision, history_of, revision }
+
+fn reasons(since: List<Revision>, clause: Id) -> List<Text> {
+  for_clause(history_of(since), clause).map(it => {
+    "{it.change.name} in {it.edition}: {it.trail.map(term => term.name).join(" > ")}"
+  })
+}
+
+test "a reason leads from the clause's own term to the definition that changed" {
+  since: List<Revision> = [revision(substantial: [1]), revision(substantial: [10])]
+  expect reasons(since, 10) == ["reworded in 2: 2 > 1", "reworded in 3: "]
+  expect reasons(since, 11) == ["reworded in 2: 1"]
+  expect reasons(since, 12).is_empty()
+}
+
+test "a reason follows the latest text" {
+  since: List<Revision> = [revision(substantial: [1]), revision(mentions: [(11, [2])])]
+  expect reasons(since, 11) == ["reworded in 2: 2 > 1"]
+}
+
+test "a new clause's only reason is that it's new" {
+  added = revision(mentions: [(13, [1])])
+  expect reasons([revision(substantial: [1]), copy added, added], 13) == ["added in 3: "]
+}
+
+test "a removed definition is found in the text that used it" {
+  removal = revision(substantial: [1], mentions: [(2, []), (11, [])], without: [1])
+  expect reasons([removal], 10) == ["removed in 2: 2 > 1"]
+}
+
+table Part | id: Int {
+  inner    | 1
+  outer    | 2
+  first    | 10
+  second   | 11
+  third    | 12
+}
+
+data Edits { substantial: List<Part>, mentions: List<(Part, Part)>, without: Part? }
+
+test "a clause that was accepted has a reason just when it's due" (editions: List<Edits>) {
+  history = history_of(
+    editions.map(
+      edits => revision(
+        substantial: edits.substantial.map(it => it.id),
+        mentions: edits.mentions.map(it => (it.0.id, [it.1.id].filter(id => id < 10))),
+        without: Part.all.filter(it => edits.without == it).map(it => it.id),
+      )
+    )
+  )
+
+  for clause in 10..=12 {
+    expect history.clauses_due().has(clause) != for_clause(history, clause).is_empty()
+  }
+}
