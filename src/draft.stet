@@ -1,0 +1,186 @@
+// The next edition, while lawyers are working on it. Each edit either fails with words for the
+// lawyer, or leaves a whole document.
+import calls
+import unicode
+import ../share/document { Document, Id, Kind, Piece, Provision, Provisions }
+import ../share/glossary { Glossary }
+import ../share/markup
+import ./changes { Mark, Marks, Note, Weight, change_of }
+
+const max_title_chars = 100
+const max_text_chars = 20_000
+
+// A provision as it's typed.
+pub data Wording { title: Text, text: Text }
+
+// A weight is a judgment of one wording, so it goes when that changes. A note stays to be used
+// again.
+pub type Draft {
+  pub readonly document: Document = Document {},
+  weights: Map<Id, Weight> = Map(),
+  notes: Map<Id, Note> = Map(),
+  next_id: Id = 1,
+}
+
+pub fn Draft.new() -> Draft { Draft {} }
+
+pub fn Draft.wording_of(self, id: Id) -> Wording {
+  Wording { title: @existing(id).title, text: markup.write(@document, id) }
+}
+
+fn Draft.existing(self, id: Id) -> read Provision {
+  @document.provisions.get(id) else fail calls.not_found("That has been removed from the draft.")
+}
+
+// ## Editing
+
+pub fn Draft.add(edit self, kind: Kind, wording: Wording) -> Id {
+  id = @next_id
+  var document = copy @document
+  document.provisions[id] = @read_wording(id, kind, wording)
+  if kind == :clause { document.order.push(id) }
+  @revise(document)
+  @next_id += 1
+  id
+}
+
+pub fn Draft.reword(edit self, id: Id, wording: Wording) {
+  var document = copy @document
+  document.provisions[id] = @read_wording(id, @existing(id).kind, wording)
+  @revise(document)
+}
+
+pub fn Draft.remove(edit self, id: Id) {
+  var document = copy @document
+  document.provisions.retain((other, _) => other != id)
+  document.order.retain(other => other != id)
+  for other, provision in document.provisions {
+    if provision.references().has(id) {
+      fail calls.invalid("{@document.heading_of(other)} refers to this clause. Reword that first.")
+    }
+  }
+
+  @revise(document)
+}
+
+// Puts a clause just before another, or else last.
+pub fn Draft.move(edit self, id: Id, before: Id?) {
+  // Renumbering changes no wording, and no mark.
+  claim identical(@document.provisions, old @document.provisions)
+  claim identical(@weights, old @weights)
+
+  var order = copy @document.order
+  from = order.find(id) else fail calls.not_found("That clause has been removed from the draft.")
+  _ = order.remove(from)
+  to = if before is some(other) { order.find(other) } else { some(order.size) }
+  order.insert(to else fail calls.invalid("The clauses have changed. Try moving it again."), id)
+  @document.order = order
+}
+
+// Puts a provision back as it was published. A removed clause returns to its old number.
+pub fn Draft.restore(edit self, id: Id, published: Document) {
+  var provision = copy (published.provisions.get(id) else return @remove(id))
+  @check_title_is_free(id, provision.kind, provision.title)
+  if provision.references().first_where(it => it != id and not @document.order.has(it))
+      is some(gone) {
+    fail calls.invalid("This refers to “{published.provision(gone).title}”. Put that back first.")
+  }
+
+  var document = copy @document
+  follow_names(edit provision, published.provisions, @document.provisions)
+  document.provisions[id] = provision
+  if published.order.find(id) is some(index) and not document.order.has(id) {
+    document.order.insert(min(index, document.order.size), id)
+  }
+
+  @revise(document)
+  _ = @notes.swap_remove(id)
+}
+
+fn Draft.read_wording(self, id: Id, kind: Kind, wording: Wording) -> Provision {
+  typed = markup.tidy_line(wording.title)
+  title = if kind == :clause {
+    typed[..]
+  } else {
+    unicode.trim_where(typed, it => it is '"' | '“' | '”' | ' ')
+  }
+
+  if title.is_empty() or title.char_count() > max_title_chars or title.has('[') or title.has(']') {
+    fail calls.invalid(
+      "Use 1 to {max_title_chars} characters, and no square brackets.",
+      field: "title",
+    )
+  }
+
+  if markup.tidy_line(wording.text).is_empty() or wording.text.char_count() > max_text_chars {
+    fail calls.invalid("Write 1 to {max_text_chars.with_commas()} characters.", field: "text")
+  }
+
+  @check_title_is_free(id, kind, title)
+  body = markup.parse(@document, wording.text) catch mistake {
+    fail calls.invalid(mistake.message(), field: "text")
+  }
+
+  Provision { kind, title, body: Glossary.of(@document.provisions).link(body) }
+}
+
+fn Draft.check_title_is_free(self, id: Id, kind: Kind, title: Str) {
+  if @document.find(kind, title) is some(other) and other != id {
+    fail calls.invalid("Another {kind.name} is already called “{title}”.", field: "title")
+  }
+}
+
+// Rewrites its mentions of any term whose name differs between `before` and `after`.
+fn follow_names(edit provision: Provision, before: Provisions, after: Provisions) {
+  for edit piece in provision.body {
+    if piece is :term(id, written)
+        and before.get(id) is some(was)
+        and after.get(id) is some(now)
+        and was.title != now.title {
+      piece = Piece.term(id, glossary.respelled(markup.tidy_line(written), was.title, now.title))
+    }
+  }
+}
+
+// Every change of wording ends here. One new name can make a term of words anywhere, so all of the
+// text is linked again.
+fn Draft.revise(edit self, take document: Document) {
+  (renamed, terms) = (copy document.provisions, Glossary.of(document.provisions))
+  for _, edit provision in document.provisions {
+    follow_names(edit provision, @document.provisions, renamed)
+    provision.body = terms.link(provision.body)
+  }
+
+  before = replace(edit @document, document)
+  reworded = changes.changed_ids(before.provisions, @document.provisions)
+  @weights.retain((id, _) => not reworded.has(id))
+}
+
+// ## Marking
+
+pub fn Draft.is_new_clause(self, id: Id, published: Provisions) -> Bool {
+  @document.order.has(id) and not published.has(id)
+}
+
+pub fn Draft.weight_of(self, id: Id, published: Provisions) -> Weight? {
+  if @is_new_clause(id, published) { :substantial } else { @weights.get(id) }
+}
+
+pub fn Draft.note_on(self, id: Id) -> Note { @notes.get(id) else "" }
+pub fn Draft.set_weight(edit self, id: Id, weight: Weight) { @weights[id] = weight }
+pub fn Draft.set_note(edit self, id: Id, note: Note) { @notes[id] = note }
+
+// This leaves out the changes that nobody has marked yet.
+pub fn Draft.marks(self, published: Provisions) -> Marks {
+  var marks = Marks()
+  for id in changes.changed_ids(published, @document.provisions) {
+    if @weight_of(id, published) is some(weight) { marks[id] = Mark { weight, note: @note_on(id) } }
+  }
+
+  marks
+}
+
+pub fn Draft.clear_marks(edit self) {
+  @weights.clear()
+  @notes.clear()
+}

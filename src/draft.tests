@@ -1,0 +1,97 @@
+const fee = 1
+const paying = 2
+const leaving = 3
+
+fn small_draft() -> Draft {
+  var draft = Draft()
+  _ = draft.add(:definition, Wording { title: "“Fee”", text: "means $5." })
+  _ = draft.add(:clause, Wording { title: "Paying", text: "Pay one Fee, or two Fees, each Day." })
+  _ = draft.add(:clause, Wording { title: "Leaving", text: "See [[Paying]]." })
+  draft
+}
+
+test "a new definition is found in the clauses that already use its name" {
+  var draft = small_draft()
+  day = draft.add(:definition, Wording { title: "Day", text: "means a weekday." })
+  expect draft.document.provision(paying).terms() == [fee, fee, day]
+}
+
+test "renaming a term rewrites its mentions, and renaming a clause keeps its references" {
+  var draft = small_draft()
+  draft.reword(fee, Wording { title: "Levy", text: "means $5." })
+  expect draft.document.text_of(paying) == "Pay one Levy, or two Levies, each Day."
+  draft.reword(paying, Wording { ..draft.wording_of(paying), title: "Payment" })
+  expect draft.wording_of(leaving).text == "See [[Payment]]."
+}
+
+test "a title has to be usable, and not taken" {
+  var draft = small_draft()
+  title: Text = each("paying", " ", "A [b]", "x".repeat(101))
+  expect draft.add(:clause, Wording { title, text: "Text." }) fails e and e.kind is :invalid
+}
+
+test "a clause can't be removed while another refers to it" {
+  var draft = small_draft()
+  expect draft.remove(paying) fails e
+    and e.message == "2. Leaving refers to this clause. Reword that first."
+}
+
+test "rewording a change takes away its mark, but keeps its note and the other marks" {
+  published = small_draft().document.provisions
+  var draft = small_draft()
+  draft.reword(fee, Wording { title: "Fee", text: "means $5.00." })
+  draft.remove(leaving)
+  for id in [fee, leaving] { draft.set_weight(id, :minor) }
+  draft.set_note(fee, "Tidier.")
+  draft.reword(fee, Wording { title: "Fee", text: "means $500." })
+  expect draft.marks(published).keys() == [leaving] and draft.note_on(fee) == "Tidier."
+}
+
+test "a restored clause has its old number, and the terms' new names" {
+  published = small_draft().document
+  var draft = small_draft()
+  for id in [leaving, paying] { draft.remove(id) }
+  draft.reword(fee, Wording { title: "Levy", text: "means $5." })
+  expect draft.restore(leaving, published) fails e and e.message.contains("Put that back first")
+  for id in [paying, leaving] { draft.restore(id, published) }
+  expect draft.document.text_of(paying) == "Pay one Levy, or two Levies, each Day."
+  draft.restore(fee, published)
+  expect draft.document == published
+}
+
+type AnyId = Int where 1 <= it <= 5
+
+table Phrase | text: Str {
+  fee        | "Fee"
+  fees       | "Fees"
+  day        | "Day"
+  late_fee   | "Late Fee"
+  paying     | "[[Paying]]"
+  leaving    | "[[Leaving]]"
+}
+
+type Step =
+  | add(Kind, Phrase, Phrase)
+  | reword(AnyId, Phrase, Phrase)
+  | remove(AnyId)
+  | move(AnyId, AnyId?)
+  | restore(AnyId)
+
+fn take_step(edit draft: Draft, step: Step) {
+  match step {
+    :add(kind, title, text) => _ = draft.add(kind, Wording { title: title.text, text: text.text })
+    :reword(id, title, text) => draft.reword(id, Wording { title: title.text, text: text.text })
+    :remove(id) => draft.remove(id)
+    :move(id, before) => draft.move(id, before)
+    :restore(id) => draft.restore(id, small_draft().document)
+  }
+}
+
+test "any edit leaves a whole document, or is refused and changes nothing" (steps: List<Step>) {
+  var draft = small_draft()
+  for step in steps {
+    before = copy draft
+    take_step(edit draft, step) catch _ { expect draft == before }
+    expect draft.document.is_whole()
+  }
+}
