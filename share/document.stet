@@ -43,6 +43,11 @@ pub fn Provision.text(self, cite: fn(Id) -> Text) -> Text {
 
 pub fn Document.number_of(self, id: Id) -> Int? { @order.find(id).map(index => index + 1) }
 
+// The numbers of those that are clauses, in order.
+pub fn Document.numbers_of(self, ids: Set<Id>) -> List<Int> {
+  ids.filter_map(id => @number_of(id)).sorted()
+}
+
 pub fn Document.provision(self, id: Id) -> read Provision {
   @provisions.get(id) else panic("that id isn't in this document")
 }

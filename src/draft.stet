@@ -2,6 +2,7 @@
 // lawyer, or leaves a whole document.
 import calls
 import unicode
+import server/store
 import ../share/document { Document, Id, Kind, Piece, Provision, Provisions }
 import ../share/glossary { Glossary }
 import ../share/markup
@@ -21,6 +22,8 @@ pub type Draft {
   notes: Map<Id, Note> = Map(),
   next_id: Id = 1,
 }
+
+pub Draft is store.Row
 
 pub fn Draft.new() -> Draft { Draft {} }
 

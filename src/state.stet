@@ -1,8 +1,12 @@
 // What the server saves, and the rules that it follows. Rows are held in memory, and each change is
 // synced to a log on disk before the reply is sent.
+import calls
 import server/members
+import server/private_rows { Private }
 import server/saved_state
 import server/store
+import ../share/document { Document }
+import ./draft { Draft }
 import ./roles { Role }
 
 // A form shows the message that follows each `where`.
@@ -12,15 +16,35 @@ pub type UserName = Text
 pub type Summary = Text
   where not it.is_blank() and it.char_count() <= 1_000, "Sum it up in 1 to 1,000 characters."
 
-pub data Edition { summary: Summary, published_at: Moment, published_by: Text }
+pub data Edition { document: Document, summary: Summary, published_at: Moment, published_by: Text }
 
+// Only access.stet can look inside a Private row.
 pub type State {
   // By user id. Show these to others, and not email addresses.
   pub names: store.Table<Text, UserName> = store.Table(),
-  pub editions: store.Table<Int, Edition> = store.Table(),  // by number, from 1
+  pub editions: store.Table<Int, Edition> = store.Table(),        // by number, from 1
+  pub drafts: store.Table<Text, Private<Draft>> = store.Table(),  // just one, under `lawyers`
 }
 
 pub State is store.Tables
+
+// The key and the owner of the draft. No account has this id.
+pub const lawyers = "lawyers"
+
+pub fn State.save_draft(edit self, take draft: Draft) {
+  @drafts.put(lawyers, Private(lawyers, draft))
+}
+
+// This is 0 until something has been published.
+pub fn State.latest_number(self) -> Int { @editions.size() }
+
+// Before the first edition, the terms were empty.
+pub fn State.document_of(self, number: Int) -> Document {
+  if number == 0 { return Document {} }
+  @editions.get(number)?.document else fail calls.not_found("There's no edition {number}.")
+}
+
+pub fn State.latest_document(self) -> Document { @document_of(@latest_number()) }
 
 pub const database = saved_state.Database<State>.new()
 
@@ -44,13 +68,19 @@ pub State is saved_state.Stored {
   // nothing is saved. state.tests breaks each one on purpose.
   fn rules(before: State, after: State, edit tx: saved_state.Tx) {
     // A new table won't compile until it's listed here. Give it a rule, or write `name: _`.
-    State { names, editions } = after
+    State { names, editions, drafts } = after
 
     only_own_name = names.all_changes(before.names, (member_id, _, _) => member_id == tx.user_id)
     tx.guard_rule(
       "only a lawyer can set someone else's name",
       only_own_name or tx.role >= Role.lawyer.rank(),
     )
+
+    only_lawyers_draft =
+      tx.role >= Role.lawyer.rank() or drafts.all_changes(before.drafts, (_, _, _) => false)
+    kept_only_lawyers_draft =
+      tx.keeps_rule("only a lawyer can change the draft", only_lawyers_draft)
+    proved require kept_only_lawyers_draft
 
     editions_stay = editions.all_old_rows(before.editions, _ => false)
     kept_editions_stay = tx.keeps_rule("a published edition never changes", editions_stay)

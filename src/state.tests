@@ -2,7 +2,12 @@
 // would notice if a rule were weakened or removed.
 
 fn edition_by(lawyer_id: Str) -> Edition {
-  Edition { summary: "Our terms.", published_at: Moment.epoch(), published_by: lawyer_id }
+  Edition {
+    document: Document {},
+    summary: "Our terms.",
+    published_at: Moment.epoch(),
+    published_by: lawyer_id,
+  }
 }
 
 // Returns whether the rules let `user_id` make this edit, once Lee has published one edition.
@@ -24,4 +29,9 @@ test "only a lawyer can set someone else's name" {
 test "a published edition never changes" {
   expect not is_allowed("max", :admin, db => db.editions.put(1, edition_by("max")))
   expect not is_allowed("max", :admin, db => db.editions.remove(1))
+}
+
+test "only a lawyer can change the draft" {
+  expect is_allowed("lee", :lawyer, db => db.save_draft(Draft()))
+  expect not is_allowed("ann", :customer, db => db.save_draft(Draft()))
 }
