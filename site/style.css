@@ -8,6 +8,10 @@
   --font-heading: var(--font-serif);
 }
 
+.legal { margin: 0; font-family: var(--font-serif); font-size: 1.075rem; line-height: 1.6; white-space: pre-line; overflow-wrap: anywhere }
+.term, .reference { color: var(--primary-text); cursor: help }
+.term { text-decoration: underline dotted; text-underline-offset: 0.2em }
+.eyebrow { color: var(--muted-foreground); font-size: 0.75rem; font-weight: 600; letter-spacing: 0.05em; text-transform: uppercase }
 .short-form { max-width: 28rem }
 
 .sign-in { width: 100%; max-width: 24rem; margin-inline: auto }

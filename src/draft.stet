@@ -31,7 +31,7 @@ pub fn Draft.wording_of(self, id: Id) -> Wording {
   Wording { title: @existing(id).title, text: markup.write(@document, id) }
 }
 
-fn Draft.existing(self, id: Id) -> read Provision {
+pub fn Draft.existing(self, id: Id) -> read Provision {
   @document.provisions.get(id) else fail calls.not_found("That has been removed from the draft.")
 }
 

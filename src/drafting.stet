@@ -4,13 +4,13 @@ import server/backend { Staff }
 import ../share/document { Document, Id, Kind }
 import ./access
 import ./changes { ChangeKind }
-import ./draft { Wording }
+import ./draft { Draft, Wording }
 import ./example
 import ./reliance
 import ./state { State }
 
 // A provision as a lawyer saw it when they chose to remove it.
-pub data Item { id: Id, wording: Wording }
+pub data Item { id: Id, kind: Kind, wording: Wording }
 
 // For a definition, `used_by` has the numbers of the clauses that rely on it.
 pub data Entry { item: Item, change: ChangeKind?, used_by: List<Int> }
@@ -23,11 +23,15 @@ pub data Workspace {
   change_count: Int,
 }
 
+fn item(current: Draft, id: Id) -> Item {
+  Item { id, kind: current.existing(id).kind, wording: current.wording_of(id) }
+}
+
 export query workspace(staff: Staff, db: State) -> Workspace {
   (current, published) = (access.draft(db, staff), db.latest_document())
   document = current.document
   entries = (document.order + document.definitions()).map(id => Entry {
-    item: Item { id, wording: current.wording_of(id) },
+    item: item(current, id),
     change: changes.change_of(published.provisions, document.provisions, id),
     used_by: document.numbers_of(reliance.reached(document.provisions, Set.of([id]))),
   })
@@ -57,7 +61,7 @@ export mutation reword(staff: Staff, edit db: State, id: Id, change: Edit<Wordin
 export mutation remove(staff: Staff, edit db: State, seen: Seen<Item>) {
   var current = access.draft(db, staff)
   id = seen.value.id
-  seen.check_unchanged(Item { id, wording: current.wording_of(id) })
+  seen.check_unchanged(item(current, id))
   current.remove(id)
   db.save_draft(current)
 }

@@ -2,6 +2,8 @@
 import avatar { Avatar }
 import icons { Icon }
 import router
+import widgets/dialog
+import widgets/tooltips
 import ../../src/account { Profile }
 import ./sign_in { SignInAgain }
 
@@ -12,6 +14,8 @@ pub view Layout(children: view()) {
 
   // An invisible screen keeps its typing and its scroll position.
   <div class.signed-out={Server.session_ended}>children()</div>
+  <dialog.ConfirmDialog/>
+  <tooltips.Tooltips/>
 
   // The last title wins, and the screen's may be private.
   if Server.session_ended { <title>"Sign in again"</title> }
@@ -25,6 +29,9 @@ pub view Shell(children: view()) in Layout {
     <header>
       <a class="brand" href="/"><Icon name={icons.scale}/>"Fresh Consent"</a>
       <nav aria-label="Main">
+        if @profile?.is_lawyer == true {
+          <NavLink section="draft"><Icon name={icons.pen_line}/>"Draft"</NavLink>
+        }
         <NavLink section="editions"><Icon name={icons.library}/>"Editions"</NavLink>
         if @profile?.is_lawyer == true {
           <NavLink section="people"><Icon name={icons.key_round}/>"People"</NavLink>

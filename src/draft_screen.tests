@@ -1,0 +1,87 @@
+import test_tabs { css }
+import server/scenarios
+import ./account { signed_in }
+import ./drafting { lawyer_with_example, rewrite }
+import ./main { play }
+
+with scenarios, test_tabs
+
+test "a lawyer writes clauses and a definition, from nothing" {
+  play(() => {
+    tab = signed_in("admin").open_tab("/draft")
+    for (kind, label, title, text) in [
+      ("clause", "Heading", "Paying", "Pay the Fees."),
+      ("definition", "Term", "Fee", "means $5."),
+    ] {
+      tab.click("Add a {kind}")
+      tab.type(label, title)
+      tab.type("Text", text)
+      tab.click("Save")
+    }
+
+    tab.click("Add a clause")
+    tab.type("Heading", "Leaving")
+    tab.type("Text", "No Fee is due under [[pay")
+    tab.click(css("[role=option]", text: "1. Paying"))
+    expect tab.texts(css(".preview .legal")) == ["No Fee is due under clause 1"]
+    tab.click("Save")
+    expect tab.texts(css("h3")) == ["1. Paying", "2. Leaving", "“Fee”"]
+    expect tab.texts(css(".term")) == ["Fees", "Fee"]
+  })
+}
+
+test "each definition lists the clauses that use it, even through other definitions" {
+  play(() => {
+    tab = signed_in("admin").open_tab("/draft")
+    tab.click("Load an example")
+    expect tab.texts(css(".definitions h3, .definitions small")) == [
+      "“Account Records”", "Used by clause 6",
+      "“Fee”", "Used by clause 3",
+      "“Partner”", "Used by clause 5",
+      "“Personal Data”", "Used by clauses 4, 5, and 6",
+      "“Photo”", "Used by clauses 2 and 6",
+      "“Service”", "Used by clauses 1, 2, and 4",
+      "“Usage Data”", "Used by clauses 4, 5, and 6",
+    ]
+  })
+}
+
+test "a lawyer is told of a mistake, and keeps what they typed" {
+  play(() => {
+    tab = lawyer_with_example().open_tab("/draft")
+    tab.click("Edit Disputes")
+    tab.type("Text", "See clause 3 and [[Refunds]].")
+    expect tab.has_text(css("dialog"), "“clause 3” is typed by hand")
+    tab.type("Heading", "Paying")
+    tab.click("Save")
+    expect tab.is_visible("Another clause is already called “Paying”.")
+    expect tab.value("Text") == "See clause 3 and [[Refunds]]."
+  })
+}
+
+test "moving or removing a clause renumbers the references to others" {
+  play(() => {
+    tab = lawyer_with_example().open_tab("/draft")
+    tab.click("Move Privacy")
+    tab.press("up")
+    tab.press("enter")
+    expect tab.texts(css(".reference")) == ["clause 3"]
+    tab.click("Remove Who may join")
+    tab.click("Remove")
+    expect tab.texts(css(".reference")) == ["clause 2"]
+    tab.click("Remove Privacy")
+    tab.click("Remove")
+    expect tab.has_text(css("body"), "4. Sharing refers to this clause. Reword that first.")
+  })
+}
+
+test "a save is stopped if a colleague has changed the clause meanwhile" {
+  play(() => {
+    tab = lawyer_with_example().open_tab("/draft")
+    tab.click("Edit Disputes")
+    tab.type("Text", "Dutch law applies.")
+    rewrite(signed_in("admin"), "Disputes", "French law applies.")
+    tab.click("Save")
+    expect tab.has_text(css("dialog"), "French law applies.")
+  })
+}
