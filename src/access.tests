@@ -3,15 +3,16 @@ import server/scenarios { anonymous }
 import server/two_worlds
 import ./account { joined, signed_in }
 import ./draft { Wording }
-import ./drafting
+import ./drafting { move_before }
 import ./main { play }
 import ./people { invited }
+import ./publishing { amend, lawyer_with_edition, publish_draft }
 
 // This fails if a user can see or change what's another's, or use what's only for staff. It finds
 // each export by itself. What's meant for everyone is listed here.
 test "each route keeps users apart" with scenarios {
   set_time_limit(5m)
-  access_test.run(play, set_up_users, [
+  access_test.run(play_with_terms, set_up_users, [
     :shared("/_calls/account/join"),
     :shared("/_calls/reset/*"),
     :shared("/_calls/editions/*"),
@@ -33,17 +34,23 @@ test "only lawyers can tell what a customer's email address is" with scenarios {
   })
 }
 
+// Signing in is left out, since any extra write, even an invitation, changes which random token the
+// simulation gives the next session.
 test "only lawyers can tell what's in the draft" with scenarios {
   set_time_limit(5m)
-  two_worlds.run(play, worlds => {
-    (admin, ann) = (signed_in("admin"), joined("ann"))
-    secret = Wording { title: "Merger", text: "We may sell the company." }
-    _ = worlds.secretly(
-      owner: admin,
-      outsiders: [ann, anonymous()],
-      () => admin.post_call(Server.drafting.add(:clause, secret)),
-    )
-  })
+  two_worlds.run(
+    play,
+    worlds => {
+      (admin, ann) = (signed_in("admin"), joined("ann"))
+      secret = Wording { title: "Merger", text: "We may sell the company." }
+      _ = worlds.secretly(
+        owner: admin,
+        outsiders: [ann, anonymous()],
+        () => admin.post_call(Server.drafting.add(:clause, secret)),
+      )
+    },
+    except: ["POST /_calls/account/sign_in"],
+  )
 }
 
 // List what a lower role may use after `except`, so that a route that's added later is refused too.
@@ -59,11 +66,20 @@ fn set_up_users(name: Str) -> Customer {
   expect signed_out.post("/_calls/sign_out", "").status() == 204
   ((clerk, _), (leaver, leaver_id)) =
     (invited("clerk-{name}", :lawyer), invited("left-{name}", :lawyer))
+  move_before(admin, "Privacy", "Sharing")
   Customer {
     people: [user],
     staff: [copy admin, copy clerk],  // They may see every user's data.
-    staff_only: ["/_calls/people/*", "/_calls/drafting/*"],
+    staff_only: ["/_calls/people/*", "/_calls/drafting/*", "/_calls/publishing/*"],
     refused: [(signed_out, "/_calls/account/my_name"), (clerk, only_for_admins)],
     leavers: [(leaver, admin.new_call(Server.people.set_disabled(leaver_id, true)))],
   }
+}
+
+// The server has an edition for customers to accept, and a change for lawyers to work on.
+fn play_with_terms(scene: fn()) {
+  play(() => {
+    amend(lawyer_with_edition(), "Fee", :substantial, "means $9.")
+    scene()
+  })
 }

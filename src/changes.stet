@@ -1,5 +1,5 @@
 // What differs between two sets of terms, and the marks that lawyers give those changes.
-import ../share/document { Id, Provision, Provisions }
+import ../share/document { Document, Id, Provision, Provisions }
 
 pub type Weight = minor | substantial
 pub type Note = Text where it.char_count() <= 500, "Keep the explanation to 500 characters."
@@ -29,6 +29,12 @@ pub fn changed_ids(before: Provisions, after: Provisions) -> List<Id> {
 
   ids = after.keys() + before.keys().filter(id => not after.has(id))
   ids.filter(id => change_of(before, after, id) is not none)
+}
+
+// What has changed, with the definitions before the clauses that they affect.
+pub fn in_reading_order(before: Document, after: Document) -> List<Id> {
+  ids = Set.of(after.definitions() + before.definitions() + after.order + before.order)
+  ids.keys().filter(id => change_of(before.provisions, after.provisions, id) is not none)
 }
 
 // Whether every change has a mark, and nothing else has.

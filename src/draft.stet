@@ -161,12 +161,14 @@ fn Draft.revise(edit self, take document: Document) {
 
 // ## Marking
 
-pub fn Draft.is_new_clause(self, id: Id, published: Provisions) -> Bool {
-  @document.order.has(id) and not published.has(id)
+// A new clause is always substantial, and so is everything in the first edition.
+pub fn Draft.may_be_minor(self, id: Id, published: Provisions) -> Bool {
+  is_new_clause = @document.order.has(id) and not published.has(id)
+  not is_new_clause and not published.is_empty()
 }
 
 pub fn Draft.weight_of(self, id: Id, published: Provisions) -> Weight? {
-  if @is_new_clause(id, published) { :substantial } else { @weights.get(id) }
+  if @may_be_minor(id, published) { @weights.get(id) } else { :substantial }
 }
 
 pub fn Draft.note_on(self, id: Id) -> Note { @notes.get(id) else "" }

@@ -6,6 +6,7 @@ import ./account_mail
 import ./drafting
 import ./editions
 import ./people
+import ./publishing
 import ./reset
 import ./state { database }
 
@@ -22,6 +23,7 @@ pub fn add(edit router: backend.Router) {
   drafting.add_routes(edit router)
   editions.add_routes(edit router)
   people.add_routes(edit router)
+  publishing.add_routes(edit router)
   reset.add_routes(edit router)
   backend.add_sign_out(edit router, database)
   router.background(() => account_mail.send_codes(database))

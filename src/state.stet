@@ -6,6 +6,7 @@ import server/private_rows { Private }
 import server/saved_state
 import server/store
 import ../share/document { Document }
+import ./changes { Marks }
 import ./draft { Draft }
 import ./roles { Role }
 
@@ -16,7 +17,17 @@ pub type UserName = Text
 pub type Summary = Text
   where not it.is_blank() and it.char_count() <= 1_000, "Sum it up in 1 to 1,000 characters."
 
-pub data Edition { document: Document, summary: Summary, published_at: Moment, published_by: Text }
+// `text` is the document as it read when it was published, so that no later build can alter it.
+// `fingerprint` is that text's SHA-256.
+pub data Edition {
+  document: Document,
+  marks: Marks,
+  text: Text,
+  fingerprint: Text,
+  summary: Summary,
+  published_at: Moment,
+  published_by: Text,
+}
 
 // Only access.stet can look inside a Private row.
 pub type State {
@@ -44,7 +55,14 @@ pub fn State.document_of(self, number: Int) -> Document {
   @editions.get(number)?.document else fail calls.not_found("There's no edition {number}.")
 }
 
-pub fn State.latest_document(self) -> Document { @document_of(@latest_number()) }
+pub fn State.latest_document(self) -> Document {
+  @editions.get(@latest_number())?.document else Document {}
+}
+
+fn State.is_followed_by(self, number: Int, edition: Edition) -> Bool {
+  number == @latest_number() + 1
+    and changes.marks_fit(@latest_document().provisions, edition.document.provisions, edition.marks)
+}
 
 pub const database = saved_state.Database<State>.new()
 
@@ -85,5 +103,28 @@ pub State is saved_state.Stored {
     editions_stay = editions.all_old_rows(before.editions, _ => false)
     kept_editions_stay = tx.keeps_rule("a published edition never changes", editions_stay)
     proved require kept_editions_stay
+
+    lawyers_publish = editions.all_new_values(
+      before.editions,
+      edition => edition.published_by,
+      id => id == tx.user_id and tx.role >= Role.lawyer.rank(),
+    )
+    kept_lawyers_publish =
+      tx.keeps_rule("only a lawyer publishes, in their own name", lawyers_publish)
+    proved require kept_lawyers_publish
+
+    is_marked = editions.all_changes(before.editions, (number, _, edition) => {
+      edition is some(new) and before.is_followed_by(number, new)
+    })
+
+    kept_is_marked = tx.keeps_rule("an edition marks just its changes from the last", is_marked)
+    proved require kept_is_marked
+
+    is_whole = editions.all_new_values(
+      before.editions,
+      edition => edition.document,
+      document => document.is_whole(),
+    )
+    tx.guard_rule("an edition's references and terms all lead somewhere", is_whole)
   }
 }

@@ -1,9 +1,14 @@
 // These tests break each rule in `State.rules` on purpose. The mutations never do, so nothing else
 // would notice if a rule were weakened or removed.
+import ../share/document { Provision }
+import ./changes { Mark }
 
 fn edition_by(lawyer_id: Str) -> Edition {
   Edition {
     document: Document {},
+    marks: Map(),
+    text: "",
+    fingerprint: "abc",
     summary: "Our terms.",
     published_at: Moment.epoch(),
     published_by: lawyer_id,
@@ -34,4 +39,32 @@ test "a published edition never changes" {
 test "only a lawyer can change the draft" {
   expect is_allowed("lee", :lawyer, db => db.save_draft(Draft()))
   expect not is_allowed("ann", :customer, db => db.save_draft(Draft()))
+}
+
+test "only a lawyer publishes, in their own name" {
+  expect is_allowed("lee", :lawyer, db => db.editions.put(2, edition_by("lee")))
+  expect not is_allowed("max", :admin, db => db.editions.put(2, edition_by("lee")))
+  expect not is_allowed("ann", :customer, db => db.editions.put(2, edition_by("ann")))
+}
+
+fn with_new_clause() -> Edition {
+  var edition = edition_by("lee")
+  edition.document.provisions[1] = Provision { kind: :clause, title: "Paying", body: [] }
+  edition.document.order.push(1)
+  edition.marks[1] = Mark { weight: :substantial }
+  edition
+}
+
+test "an edition marks just its changes from the last" {
+  expect is_allowed("lee", :lawyer, db => db.editions.put(2, with_new_clause()))
+  expect not is_allowed("lee", :lawyer, db => db.editions.put(3, with_new_clause()))
+  unmarked = Edition { ..with_new_clause(), marks: Map() }
+  unchanged = Edition { ..with_new_clause(), document: Document {} }
+  expect not is_allowed("lee", :lawyer, db => db.editions.put(2, each(unmarked, unchanged)))
+}
+
+test "an edition's references and terms all lead somewhere" {
+  var edition = with_new_clause()
+  edition.document.provisions[1] = Provision { kind: :clause, title: "A", body: [:reference(9)] }
+  expect not is_allowed("lee", :lawyer, db => db.editions.put(2, edition))
 }

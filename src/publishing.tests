@@ -1,0 +1,103 @@
+import tasks
+import server/scenarios { TestClient }
+import ./account { joined, signed_in }
+import ./draft { Wording }
+import ./drafting { item_titled, lawyer_with_example, rewrite }
+import ./editions
+import ./main { play }
+
+with scenarios
+
+fn change_titled(lawyer: TestClient, title: Str) -> Change {
+  listed_changes = lawyer.send(Server.publishing.plan()).changes.map(it => it.change)
+  listed_changes.first_where(it => it.after?.title == title or it.before?.title == title)
+    else panic("it hasn't changed")
+}
+
+pub fn mark_as(lawyer: TestClient, title: Str, weight: Weight) {
+  lawyer.send(Server.publishing.mark(Seen.of(change_titled(lawyer, title)), weight))
+}
+
+pub fn amend(lawyer: TestClient, title: Str, weight: Weight, text: Str) {
+  rewrite(lawyer, title, text)
+  mark_as(lawyer, title, weight)
+}
+
+fn seen_draft(lawyer: TestClient) -> Seen<Proposal> {
+  Seen.of(lawyer.send(Server.publishing.plan()).proposal)
+}
+
+pub fn publish_draft(lawyer: TestClient, summary: Summary = "An update.") {
+  _ = lawyer.send(Server.publishing.publish(seen_draft(lawyer), summary))
+}
+
+// Returns a lawyer, Lee, who has published the example as edition 1.
+pub fn lawyer_with_edition() -> TestClient {
+  lee = lawyer_with_example()
+  publish_draft(lee, "Our first terms.")
+  lee
+}
+
+test "a draft isn't published while it's empty, unchanged or unmarked" {
+  play(() => {
+    expect publish_draft(signed_in("admin")) fails e and e.message.contains("at least one clause")
+    lee = lawyer_with_edition()
+    expect publish_draft(lee) fails e and e.message.contains("Nothing has changed")
+    rewrite(lee, "Fee", "means $9.")
+    expect publish_draft(lee) fails e and e.message.contains("Mark each change")
+  })
+}
+
+test "a mark of minor doesn't carry over to words that its lawyer never saw" {
+  play(() => {
+    lee = lawyer_with_edition()
+    rewrite(lee, "Fee", "means your plan's monthly price.")
+    seen = Seen.of(change_titled(lee, "Fee"))
+    mark_as(lee, "Fee", :minor)
+    rewrite(signed_in("admin"), "Fee", "means any price that we choose.")
+    expect lee.send(Server.publishing.mark(seen, :minor)) fails e and e.message.contains("changed")
+    expect publish_draft(lee) fails e and e.message.contains("Mark each change")
+  })
+}
+
+test "a new clause can't be marked minor" {
+  play(() => {
+    lee = lawyer_with_edition()
+    lee.send(Server.drafting.add(:clause, Wording { title: "Ads", text: "We show ads." }))
+    expect mark_as(lee, "Ads", :minor) fails e and e.message.contains("can't be minor")
+  })
+}
+
+test "a draft isn't published if its words or marks have changed since it was seen" {
+  play(() => {
+    (lee, admin) = (lawyer_with_edition(), signed_in("admin"))
+    amend(lee, "Fee", :substantial, "means $9.")
+    stale = Server.publishing.publish(seen_draft(lee), "A new price.")
+    mark_as(admin, "Fee", :minor)
+    expect lee.send(stale) fails e and e.message.contains("The draft has changed")
+    amend(admin, "Fee", :substantial, "means $90.")
+    expect lee.send(stale) fails e and e.message.contains("The draft has changed")
+  })
+}
+
+test "two lawyers who publish at once make one edition" {
+  play(() => {
+    lawyers = [lawyer_with_example(), signed_in("admin")]
+    call = Server.publishing.publish(seen_draft(lawyers[0]), "Our first terms.")
+    replies = tasks.map_index(2, index => lawyers[index].post_call(call))
+    expect replies.count(it => it.contains("Edition 1 has already been published.")) == 1
+    expect lawyers[0].send(Server.editions.list()).size == 1
+  })
+}
+
+test "a customer can't mark, undo or publish" {
+  play(() => {
+    (lee, ann) = (lawyer_with_edition(), joined("ann"))
+    amend(lee, "Fee", :substantial, "means $9.")
+    seen = Seen.of(change_titled(lee, "Fee"))
+    expect ann.send(Server.publishing.mark(seen, :minor)) fails e and e.kind is :forbidden
+    expect ann.send(Server.publishing.undo(seen)) fails e and e.kind is :forbidden
+    expect ann.send(Server.publishing.publish(seen_draft(lee), "Mine.")) fails e
+      and e.kind is :forbidden
+  })
+}
