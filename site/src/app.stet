@@ -4,6 +4,7 @@ import calls { CallError }
 import site
 import ./account_screen
 import ./draft_screen
+import ./edition_screens
 import ./editions_screen
 import ./home_screen
 import ./layout { Layout }

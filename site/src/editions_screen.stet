@@ -1,6 +1,6 @@
 // Every edition that has been published, newest first.
 import locale
-import ../../src/editions
+import ../../src/editions { ListedEdition }
 import ./layout { Shell }
 
 view EditionsScreen() at "/editions" in Shell {
@@ -12,15 +12,32 @@ view EditionsScreen() at "/editions" in Shell {
     <p>"Each edition of the terms stays here, exactly as it was published."</p>
   </hgroup>
   if @published.is_empty() { <p class="empty">"No terms have been published yet."</p> }
-  <ul class="list">
+  <ol class="timeline">
     for edition in @published {
-      <li>
-        <div>
-          <h2>"Edition {edition.number}"</h2>
-          <p>{edition.summary}</p>
-          <small>"Published {locale.moment_date(edition.published_at)}"</small>
+      <li class="stack">
+        <div class="row">
+          <h2><a href="/editions/{edition.number}">"Edition {edition.number}"</a></h2>
+          if edition.number == @published.size { <span class="badge success">"Current"</span> }
+          <small class="muted">{locale.moment_date(edition.published_at)}</small>
         </div>
+        <p class="legal">{edition.summary}</p>
+        if edition.number > 1 { <ChangeCounts edition={edition}/> }
       </li>
     }
-  </ul>
+  </ol>
+}
+
+view ChangeCounts(edition: ListedEdition) {
+  <div class="row">
+    if edition.substantial_count > 0 {
+      <span class="badge warning">"{edition.substantial_count} substantial"</span>
+    }
+    if edition.minor_count > 0 { <span class="badge">"{edition.minor_count} minor"</span> }
+    if edition.substantial_count + edition.minor_count == 0 {
+      <span class="badge">"Only renumbered"</span>
+    }
+    <a href="/editions/{edition.number}/since/{edition.number - 1}">
+      "Compare with edition {edition.number - 1}"
+    </a>
+  </div>
 }
