@@ -17,6 +17,9 @@
 .eyebrow { margin: 0; color: var(--muted-foreground); font-size: 0.75rem; font-weight: 600; letter-spacing: 0.05em; text-transform: uppercase }
 .short-form { max-width: 28rem }
 
+.with-aside { display: grid; gap: 2rem; align-items: start }
+@media (min-width: 60rem) { .with-aside { grid-template-columns: minmax(0, 1fr) 22rem } }
+
 .timeline { max-width: 46rem; padding-inline-start: 0.375rem; list-style: none }
 .timeline > li { --gap: 0.5rem; position: relative; padding: 0 0 2rem 1.5rem; border-left: 2px solid var(--border) }
 .timeline > li:last-child { border-color: transparent }

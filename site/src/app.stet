@@ -9,6 +9,7 @@ import ./editions_screen
 import ./home_screen
 import ./layout { Layout }
 import ./people_screen
+import ./publish_screen
 import ./reset_screens
 import ./welcome { Welcome }
 

@@ -20,6 +20,13 @@ view DraftScreen() at "/draft" in Shell {
       <h1>"Draft of edition {@workspace.edition}"</h1>
       <p>"Only lawyers can see this until it's published."</p>
     </hgroup>
+    <a class="button primary" href="/draft/publish">
+      if @workspace.edition == 1 or @workspace.change_count == 0 {
+        "Review and publish"
+      } else {
+        "Review {@workspace.change_count.with_noun("change", "changes")}"
+      }
+    </a>
   </header>
   if @workspace.document.provisions.is_empty() {
     <div class="alert row">

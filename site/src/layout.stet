@@ -3,6 +3,7 @@ import avatar { Avatar }
 import icons { Icon }
 import router
 import widgets/dialog
+import widgets/toasts
 import widgets/tooltips
 import ../../src/account { Profile }
 import ./sign_in { SignInAgain }
@@ -15,6 +16,7 @@ pub view Layout(children: view()) {
   // An invisible screen keeps its typing and its scroll position.
   <div class.signed-out={Server.session_ended}>children()</div>
   <dialog.ConfirmDialog/>
+  <toasts.ToastList/>
   <tooltips.Tooltips/>
 
   // The last title wins, and the screen's may be private.

@@ -1,0 +1,102 @@
+// One change in the draft, for a lawyer to mark, explain or undo.
+import calls
+import editing { Draft }
+import widgets/dialog
+import ../../share/document { Document, Id }
+import ../../src/changes { Note, Weight }
+import ../../src/publishing { ListedChange }
+import ./legal_text { ChangeBadge, clause_list }
+import ./redline { ProvisionRedline }
+
+pub view ChangeCard(listed: ListedChange, before: Document, after: Document) {
+  live change = listed.change
+  live home = if @change.kind == :removed { before } else { after }
+  live provision = @home.provision(@change.id)
+  live decision = calls.deciding_on(@change)
+  var is_explaining = false
+
+  fn undo() {
+    question = "Undo the change to “{@provision.title}”?"
+    if await dialog.confirm(
+      question,
+      detail: "What the draft says now will be lost.",
+      accept: "Undo",
+      is_destructive: true,
+    ) {
+      await Server.publishing.undo(@decision.seen)
+    }
+  }
+
+  <article class="card stack change">
+    <div class="row">
+      <h2>{@home.heading_of(@change.id)}</h2>
+      <ChangeBadge change={@change.kind}/>
+      if @change.weight is none { <span class="status warning end">"To be marked"</span> }
+    </div>
+    <ProvisionRedline before={before} after={after} id={@change.id}/>
+    if @provision.kind == :definition {
+      <p class="muted reach">"Reaches {clause_list(listed.reaches)}"</p>
+    }
+    if not listed.note.is_blank() { <blockquote>{listed.note}</blockquote> }
+    <div class="row">
+      if listed.may_be_minor {
+        <div class="segmented" role="group" aria-label="Weight">
+          for weight in Weight.all {
+            <button
+              aria-label="Mark {@provision.title} {weight.name}"
+              aria-pressed={@change.weight == weight}
+              on.click={await Server.publishing.mark(@decision.seen, weight)}
+            >
+              if weight == :minor { "Minor" } else { "Substantial" }
+            </button>
+          }
+        </div>
+      } else {
+        <span class="muted">"A new clause is always substantial."</span>
+      }
+      <button
+        class="ghost end"
+        aria-label="Explain {@provision.title}"
+        on.click={@is_explaining = true}
+      >
+        "Explain"
+      </button>
+      <button class="ghost" aria-label="Undo {@provision.title}" on.click={await undo()}>
+        "Undo"
+      </button>
+    </div>
+    if @is_explaining {
+      <NoteDialog
+        id={@change.id}
+        title={@provision.title}
+        note={listed.note}
+        on.close={@is_explaining = false}
+      />
+    }
+  </article>
+}
+
+view NoteDialog(id: Id, title: Str, note: Note, on.close) {
+  var typed = Draft.of(note)
+
+  <dialog.AlertDialog aria-label="Explain the change" on.close={on.close()}>
+    <form
+      edits={edit @typed}
+      key={id}
+      on.submit={
+        await Server.publishing.explain(id, form)
+        on.close()
+      }
+    >
+      <hgroup>
+        <h2>"Explain the change to “{title}”"</h2>
+        <p>"If it's substantial, customers read this with each clause that it reaches."</p>
+      </hgroup>
+      <div><label>"In plain words" <textarea value={edit @typed} autofocus></textarea></label></div>
+      <footer>
+        <button type="button" on.click={on.close()}>"Cancel"</button>
+        <button class="primary">"Save"</button>
+      </footer>
+    </form>
+  </dialog.AlertDialog>
+}

@@ -1,0 +1,86 @@
+// Where lawyers mark the draft's changes, and publish it.
+import calls
+import router
+import widgets/dialog
+import widgets/toasts
+import ../../src/publishing { Plan, Summary }
+import ./change_card { ChangeCard }
+import ./layout { Shell }
+
+view PublishScreen() at "/draft/publish" in Shell {
+  live plan = await Server.publishing.plan()
+  live proposal = @plan.proposal
+
+  <title>"Publish edition {@proposal.edition}"</title>
+  <header>
+    <hgroup>
+      <h1>"Publish edition {@proposal.edition}"</h1>
+      <p>"A substantial change asks for fresh consent to every clause that it reaches."</p>
+    </hgroup>
+    <a class="button ghost" href="/draft">"Back to the draft"</a>
+  </header>
+  <div class="with-aside">
+    <div class="stack">
+      if @proposal.edition == 1 {
+        <p class="empty">
+          "There's nothing to mark in a first edition. Customers accept all of it."
+        </p>
+      } else {
+        if @plan.changes.is_empty() { <p class="empty">"No wording has changed."</p> }
+        for listed in @plan.changes key listed.change.id {
+          <ChangeCard listed={listed} before={@plan.published} after={@proposal.document}/>
+        }
+        <Renumbering plan={@plan}/>
+      }
+    </div>
+    <aside class="stack"><PublishForm plan={@plan}/></aside>
+  </div>
+}
+
+view Renumbering(plan: Plan) {
+  live document = plan.proposal.document
+  live moves = @document.order.filter_map(id => {
+    (was, now) = (try plan.published.number_of(id), try @document.number_of(id))
+    if was == now { none } else { some("{@document.provision(id).title}: {was} → {now}") }
+  })
+
+  if @moves.is_empty() { return }
+  <div class="card stack renumbering">
+    <hgroup>
+      <h2>"Renumbered"</h2><p>"References follow by themselves, and nobody is asked about this."</p>
+    </hgroup>
+    <div class="row">
+      for move in @moves { <span class="badge">{move}</span> }
+    </div>
+  </div>
+}
+
+view PublishForm(plan: Plan) {
+  live decision = calls.deciding_on(plan.proposal)
+
+  fn publish(summary: Summary) {
+    question = "Publish edition {plan.proposal.edition}?"
+    detail = "Customers will see it at once, and it can never be changed."
+    if not await dialog.confirm(question, detail: detail, accept: "Publish") { return }
+    number = await Server.publishing.publish(@decision.seen, summary)
+    toasts.show("Edition {number} is published.", kind: :success)
+    router.push("/editions")
+  }
+
+  <form class="card" on.submit={await publish(form)}>
+    <div>
+      <label>
+        "Summary for customers"
+        <textarea
+          name="summary"
+          required
+          placeholder="What's different, in a sentence or two"
+        ></textarea>
+      </label>
+    </div>
+    if plan.obstacle is some(reason) { <p class="alert warning">{reason}</p> }
+    <button class="primary" disabled={plan.obstacle is not none}>
+      "Publish edition {plan.proposal.edition}"
+    </button>
+  </form>
+}

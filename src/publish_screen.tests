@@ -1,0 +1,66 @@
+import test_tabs { BrowserTab, css }
+import server/scenarios
+import ./account { signed_in }
+import ./drafting { move_before, rewrite }
+import ./main { play }
+import ./publishing { amend, lawyer_with_edition }
+
+with scenarios, test_tabs
+
+fn press_publish(tab: BrowserTab) {
+  tab.type("Summary for customers", "We collect more.")
+  tab.click(css("button", text: "Publish edition 2"))
+  tab.click("Publish")
+}
+
+test "a lawyer sees how far each change reaches, marks it and publishes" {
+  play(() => {
+    lee = lawyer_with_edition()
+    rewrite(lee, "Usage Data", "means where you are.")
+    rewrite(lee, "Disputes", "Irish law applies.")
+    move_before(lee, "Privacy", "Paying")
+    tab = lee.open_tab("/draft")
+    tab.click("Review 2 changes")
+    expect tab.texts(css(".change h2, .reach"))
+      == ["“Usage Data”", "Reaches clauses 3, 5, and 6", "7. Disputes"]
+    expect tab.texts(css(".renumbering .badge")) == ["Privacy: 4 → 3", "Paying: 3 → 4"]
+
+    tab.click("Mark Usage Data substantial")
+    expect tab.is_disabled(css("button", text: "Publish edition 2"))
+    tab.click("Mark Disputes minor")
+    tab.click("Explain Usage Data")
+    tab.type("In plain words", "We now record your location.")
+    tab.click("Save")
+    expect tab.texts(css("[aria-pressed=true], blockquote"))
+      == ["We now record your location.", "Substantial", "Minor"]
+
+    press_publish(tab)
+    expect tab.address() == "/editions" and tab.is_visible("We collect more.")
+  })
+}
+
+test "a removed definition reaches the clauses that used it, and can be put back" {
+  play(() => {
+    tab = lawyer_with_edition().open_tab("/draft")
+    tab.click("Remove Personal Data")
+    expect tab.has_text(css("dialog"), "It's used by clauses 4, 5, and 6")
+    tab.click("Remove")
+    tab.click("Review 1 change")
+    expect tab.texts(css(".reach")) == ["Reaches clauses 4, 5, and 6"]
+    tab.click("Undo Personal Data")
+    tab.click(css("dialog button", text: "Undo"))
+    expect tab.is_visible("Nothing has changed since the last edition.")
+  })
+}
+
+test "Publish is stopped if a colleague has changed the draft meanwhile" {
+  play(() => {
+    lee = lawyer_with_edition()
+    amend(lee, "Fee", :substantial, "means $9.")
+    tab = lee.open_tab("/draft/publish")
+    amend(signed_in("admin"), "Fee", :substantial, "means $90.")
+    test_tabs.wait(each(0s, 10s))  // The page may or may not have heard of it.
+    press_publish(tab)
+    expect tab.address() == "/draft/publish" and tab.has_text(css("body"), "has changed since")
+  })
+}
