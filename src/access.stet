@@ -1,13 +1,28 @@
 // Who may see and do what. Queries and mutations get private rows from these functions, and don't
 // test the user themselves.
-import server/backend { Staff }
+import calls
+import server/backend { Staff, User }
 import server/private_rows { Private }
 import ./draft { Draft }
 import ./roles { Role }
-import ./state { State }
+import ./state { Consent, State }
 
 // An admin is a lawyer too.
 pub fn is_lawyer(rank: Int) -> Bool { rank >= Role.lawyer.rank() }
+
+pub fn check_may_agree(rank: Int) {
+  if is_lawyer(rank) {
+    fail calls.forbidden("Only customers agree to the terms, and you're signed in as a lawyer.")
+  }
+}
+
+// Returns none if the row is someone else's.
+pub fn open_own<T>(user: User, stored: Private<T>) -> read T? {
+  from stored
+  claim if result is not none { stored.owner == user.id }
+
+  stored.read(private_rows.read_as(user.id))
+}
 
 // A lawyer may read every private row. Only the server can make a Staff, and only for a lawyer.
 pub fn open_as_lawyer<T>(_staff: Staff, stored: Private<T>) -> read T {
@@ -19,4 +34,12 @@ pub fn open_as_lawyer<T>(_staff: Staff, stored: Private<T>) -> read T {
 pub fn draft(db: State, staff: Staff) -> Draft {
   stored = db.drafts.get(state.lawyers) else return Draft()
   open_as_lawyer(staff, stored)
+}
+
+// Gives the oldest first.
+pub fn own_consents(db: State, user: User) -> List<Consent> {
+  db.consents.all()
+    .under(user.id)
+    .values()
+    .filter_map(stored => some(copy (try open_own(user, stored))))
 }

@@ -1,7 +1,9 @@
+import calls { Seen }
 import server/access_test { Customer }
 import server/scenarios { anonymous }
 import server/two_worlds
 import ./account { joined, signed_in }
+import ./consenting { agree_to_latest, standing_of }
 import ./draft { Wording }
 import ./drafting { move_before }
 import ./main { play }
@@ -53,6 +55,24 @@ test "only lawyers can tell what's in the draft" with scenarios {
   )
 }
 
+test "a customer can't tell which of the others has agreed" with scenarios {
+  set_time_limit(5m)
+  two_worlds.run(play, worlds => {
+    // The outsiders try every word of the scene in every route, so the terms have to be short.
+    admin = signed_in("admin")
+    admin.send(Server.drafting.add(:clause, Wording { title: "Paying", text: "Pay." }))
+    publish_draft(admin)
+    (ann, bo, cy) = (joined("ann"), joined("bo"), joined("cy"))
+    call = Server.consenting.agree(Seen.of(standing_of(ann).offer))
+    _ = worlds.secretly_either(
+      owner: ann,
+      outsiders: [cy, anonymous()],
+      () => ann.post_call(call),
+      () => bo.post_call(call),
+    )
+  })
+}
+
 // List what a lower role may use after `except`, so that a route that's added later is refused too.
 const only_for_admins = """
   /_calls/people/* except /_calls/people/list /_calls/people/invite /_calls/people/withdraw
@@ -66,6 +86,7 @@ fn set_up_users(name: Str) -> Customer {
   expect signed_out.post("/_calls/sign_out", "").status() == 204
   ((clerk, _), (leaver, leaver_id)) =
     (invited("clerk-{name}", :lawyer), invited("left-{name}", :lawyer))
+  agree_to_latest(user)
   move_before(admin, "Privacy", "Sharing")
   Customer {
     people: [user],

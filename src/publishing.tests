@@ -23,7 +23,7 @@ pub fn amend(lawyer: TestClient, title: Str, weight: Weight, text: Str) {
   mark_as(lawyer, title, weight)
 }
 
-fn seen_draft(lawyer: TestClient) -> Seen<Proposal> {
+pub fn seen_draft(lawyer: TestClient) -> Seen<Proposal> {
   Seen.of(lawyer.send(Server.publishing.plan()).proposal)
 }
 

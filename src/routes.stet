@@ -3,6 +3,7 @@ import server/backend
 import server/http
 import ./account
 import ./account_mail
+import ./consenting
 import ./drafting
 import ./editions
 import ./people
@@ -20,6 +21,7 @@ pub fn config() -> http.Config {
 // A file's add_routes serves its queries and mutations.
 pub fn add(edit router: backend.Router) {
   account.add_routes(edit router)
+  consenting.add_routes(edit router)
   drafting.add_routes(edit router)
   editions.add_routes(edit router)
   people.add_routes(edit router)

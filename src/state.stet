@@ -29,12 +29,18 @@ pub data Edition {
   published_by: Text,
 }
 
-// Only access.stet can look inside a Private row.
+// `clauses` has the headings of those that the customer was asked about.
+pub data Consent { edition: Int, fingerprint: Text, at: Moment, clauses: List<Text> }
+
+// Only access.stet and the rules can look inside a Private row.
 pub type State {
   // By user id. Show these to others, and not email addresses.
   pub names: store.Table<Text, UserName> = store.Table(),
   pub editions: store.Table<Int, Edition> = store.Table(),        // by number, from 1
   pub drafts: store.Table<Text, Private<Draft>> = store.Table(),  // just one, under `lawyers`
+
+  // By customer and then edition.
+  pub consents: store.Table<(Text, Int), Private<Consent>> = store.Table(),
 }
 
 pub State is store.Tables
@@ -86,7 +92,7 @@ pub State is saved_state.Stored {
   // nothing is saved. state.tests breaks each one on purpose.
   fn rules(before: State, after: State, edit tx: saved_state.Tx) {
     // A new table won't compile until it's listed here. Give it a rule, or write `name: _`.
-    State { names, editions, drafts } = after
+    State { names, editions, drafts, consents } = after
 
     only_own_name = names.all_changes(before.names, (member_id, _, _) => member_id == tx.user_id)
     tx.guard_rule(
@@ -126,5 +132,29 @@ pub State is saved_state.Stored {
       document => document.is_whole(),
     )
     tx.guard_rule("an edition's references and terms all lead somewhere", is_whole)
+
+    consents_stay = consents.all_old_rows(before.consents, _ => false)
+    kept_consents_stay = tx.keeps_rule("a consent is never altered or removed", consents_stay)
+    proved require kept_consents_stay
+
+    is_own = consents.all_changes(before.consents, (key, _, stored) => {
+      key.0 == tx.user_id and stored?.owner == tx.user_id and tx.role < Role.lawyer.rank()
+    })
+
+    kept_is_own = tx.keeps_rule("only a customer consents, and only for themselves", is_own)
+    proved require kept_is_own
+
+    is_current = consents.all_changes(before.consents, (key, _, stored) => {
+      stored is some(row)
+        and row.read(private_rows.read_as(row.owner)) is some(consent)
+        and key.1 == consent.edition
+        and consent.edition == before.latest_number()
+        and before.editions.get(consent.edition)?.fingerprint == consent.fingerprint
+        and consent.at == tx.now
+    })
+
+    kept_is_current =
+      tx.keeps_rule("a consent is to the text that's current when it's given", is_current)
+    proved require kept_is_current
   }
 }

@@ -15,10 +15,18 @@ fn edition_by(lawyer_id: Str) -> Edition {
   }
 }
 
-// Returns whether the rules let `user_id` make this edit, once Lee has published one edition.
+const good_consent = Consent { edition: 1, fingerprint: "abc", at: Moment.epoch(), clauses: [] }
+
+fn put_consent(edit db: State, customer: Str, consent: Consent) {
+  db.consents.put((customer, consent.edition), Private(customer, consent))
+}
+
+// Returns whether the rules let `user_id` make this edit, once Lee has published one edition
+// and Ann has agreed to it.
 fn is_allowed(user_id: Str, role: Role, make_edit: fn(edit State)) -> Bool {
   var before = State {}
   before.editions.insert(1, edition_by("lee"))
+  put_consent(edit before, "ann", good_consent)
   var after = copy before, tx = saved_state.fake_tx(user_id, Moment.epoch(), role.rank())
   make_edit(edit after)
   saved_state.run_rules(before, after, edit tx)
@@ -67,4 +75,29 @@ test "an edition's references and terms all lead somewhere" {
   var edition = with_new_clause()
   edition.document.provisions[1] = Provision { kind: :clause, title: "A", body: [:reference(9)] }
   expect not is_allowed("lee", :lawyer, db => db.editions.put(2, edition))
+}
+
+test "a consent is never altered or removed" {
+  altered = Consent { ..good_consent, clauses: ["1. Paying"] }
+  expect not is_allowed("ann", :customer, db => put_consent(edit db, "ann", altered))
+  expect not is_allowed("ann", :customer, db => db.consents.remove(("ann", 1)))
+}
+
+test "only a customer consents, and only for themselves" {
+  expect is_allowed("bo", :customer, db => put_consent(edit db, "bo", good_consent))
+  expect not is_allowed(
+    "cy",
+    each(Role.customer, Role.admin),
+    db => put_consent(edit db, "bo", good_consent),
+  )
+  expect not is_allowed("lee", :lawyer, db => put_consent(edit db, "lee", good_consent))
+}
+
+test "a consent is to the text that's current when it's given" {
+  wrong = each(
+    Consent { ..good_consent, edition: 2 },
+    Consent { ..good_consent, fingerprint: "xyz" },
+    Consent { ..good_consent, at: Moment.epoch() + 1h },
+  )
+  expect not is_allowed("bo", :customer, db => put_consent(edit db, "bo", wrong))
 }

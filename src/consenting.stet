@@ -1,0 +1,65 @@
+// How a customer sees what they have to accept, and agrees to it.
+import calls { Seen }
+import server/backend { Tx, User }
+import server/private_rows { Private }
+import ./access
+import ./review { Review }
+import ./state { Consent, State }
+
+// The edition that a customer was shown. The fingerprint ties their consent to its exact text.
+pub data Offer { edition: Int, fingerprint: Text }
+
+pub data Standing { offer: Offer, review: Review, accepted_at: Moment? }
+
+// Gives none until something has been published.
+export query standing(user: User, db: State) -> Standing? {
+  offer = try current_offer(db)
+  latest = copy access.own_consents(db, user).last()
+  Standing { offer, review: review.of_latest(db, latest?.edition else 0), accepted_at: latest?.at }
+}
+
+export mutation agree(user: User, edit db: State, edit tx: Tx, seen: Seen<Offer>) {
+  // It records the caller's consent to the edition that they were shown, and no other consent.
+  claim if succeeds {
+    db.consents.row((tx.user_id, seen.value.edition)) is not none
+  }
+
+  claim db.consents.differs_only_at(old db.consents, (tx.user_id, seen.value.edition))
+
+  access.check_may_agree(tx.role)
+  offer = seen.value
+  if db.consents.has((tx.user_id, offer.edition)) { return }  // They agreed in another tab.
+  if current_offer(db) != offer {
+    fail calls.invalid(
+      "The terms have changed since you saw them, so nothing was recorded. Please read the new edition."
+    )
+  }
+
+  accepted = access.own_consents(db, user).last()?.edition else 0
+  asked = review.of_latest(db, accepted)
+  if asked.clauses.is_empty() {
+    fail calls.invalid("There's nothing new for you to agree to.")
+  }
+
+  consent = Consent {
+    edition: offer.edition,
+    fingerprint: offer.fingerprint,
+    at: tx.now,
+    clauses: headings(asked),
+  }
+
+  db.consents.insert((tx.user_id, offer.edition), Private(tx.user_id, consent))
+}
+
+fn current_offer(db: State) -> Offer? {
+  edition = db.latest_number()
+  Offer { edition, fingerprint: (try db.editions.get(edition)).fingerprint }
+}
+
+fn headings(asked: Review) -> List<Text> {
+  asked.clauses.map(clause => if asked.after.provisions.has(clause.id) {
+    asked.after.heading_of(clause.id)
+  } else {
+    "{asked.before.provision(clause.id).title} (removed)"
+  })
+}

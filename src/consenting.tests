@@ -1,0 +1,104 @@
+import tasks
+import server/scenarios { TestClient, anonymous, power_loss, start, stored_rows }
+import ./account { joined }
+import ./drafting { move_before }
+import ./main { play }
+import ./publishing { amend, lawyer_with_edition, publish_draft, seen_draft }
+
+with scenarios
+
+pub fn standing_of(customer: TestClient) -> Standing {
+  customer.send(Server.consenting.standing()) else panic("nothing has been published")
+}
+
+pub fn agree_to_latest(customer: TestClient) {
+  customer.send(Server.consenting.agree(Seen.of(standing_of(customer).offer)))
+}
+
+// Returns a new customer, who has agreed to the latest edition.
+pub fn agreed(name: Str) -> TestClient {
+  customer = joined(name)
+  agree_to_latest(customer)
+  customer
+}
+
+fn due(customer: TestClient) -> List<Text> { headings(standing_of(customer).review) }
+
+test "customers who last agreed to different editions are asked about different clauses" {
+  play(() => {
+    (lee, ann) = (lawyer_with_edition(), agreed("ann"))
+    amend(lee, "Usage Data", :substantial, "means where you are.")
+    publish_draft(lee)
+    bo = agreed("bo")
+    amend(lee, "Fee", :substantial, "means $9.")
+    publish_draft(lee)
+
+    expect due(ann) == ["3. Paying", "4. Privacy", "5. Sharing", "6. Leaving"]
+    expect due(bo) == ["3. Paying"]
+    expect due(joined("cy")).size == 7
+    agree_to_latest(ann)
+    expect due(ann).is_empty() and due(bo) == ["3. Paying"]
+  })
+}
+
+test "renumbering and minor changes ask nothing, and record nothing" {
+  play(() => {
+    (lee, ann) = (lawyer_with_edition(), agreed("ann"))
+    move_before(lee, "Privacy", "Who may join")
+    publish_draft(lee)
+    amend(lee, "Usage Data", :minor, "means when you sign in, and on what kind of device.")
+    publish_draft(lee)
+    expect agree_to_latest(ann) fails e and e.message.contains("nothing new")
+    expect due(ann).is_empty() and standing_of(ann).review.accepted == 1
+  })
+}
+
+test "consent isn't recorded for an edition that's been replaced, or was never shown" {
+  play(() => {
+    (lee, ann) = (lawyer_with_edition(), joined("ann"))
+    shown = standing_of(ann).offer
+    amend(lee, "Fee", :substantial, "means $9.")
+    publish_draft(lee)
+    for edition in 0..=3 {
+      call = Server.consenting.agree(Seen.of(Offer { ..shown, edition }))
+      expect ann.send(call) fails e and e.message.contains("nothing was recorded")
+    }
+
+    expect stored_rows("consents").is_empty()
+  })
+}
+
+test "a lawyer or a visitor can't agree" {
+  play(() => {
+    lee = lawyer_with_edition()
+    call = Server.consenting.agree(Seen.of(standing_of(lee).offer))
+    expect lee.send(call) fails e and e.kind is :forbidden
+    expect anonymous().send(call) fails e and e.kind is :signed_out
+  })
+}
+
+test "agreeing on two devices at once is recorded once, and outlasts a power cut" {
+  play(() => {
+    (_, ann) = (lawyer_with_edition(), joined("ann"))
+    call = Server.consenting.agree(Seen.of(standing_of(ann).offer))
+    _ = tasks.all(() => ann.send(call), () => ann.send(call))
+    power_loss()
+    start([])
+    expect stored_rows("consents").size == 1 and due(ann).is_empty()
+  })
+}
+
+test "a customer who agrees just as an edition is published isn't bound by it" {
+  set_time_limit(2m)
+  play(() => {
+    (lee, ann) = (lawyer_with_edition(), joined("ann"))
+    amend(lee, "Fee", :substantial, "means $9.")
+    call = Server.consenting.agree(Seen.of(standing_of(ann).offer))
+    publication = Server.publishing.publish(seen_draft(lee), "A new price.")
+    simulate(only: [], () => {
+      (reply, _) = tasks.all(() => ann.post_call(call), () => lee.send(publication))
+      expect standing_of(ann).review.accepted == if reply.status() == 200 { 1 } else { 0 }
+      expect due(ann).has("3. Paying")
+    })
+  })
+}
