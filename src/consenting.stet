@@ -29,11 +29,10 @@ export mutation agree(user: User, edit db: State, edit tx: Tx, seen: Seen<Offer>
   access.check_may_agree(tx.role)
   offer = seen.value
   if db.consents.has((tx.user_id, offer.edition)) { return }  // They agreed in another tab.
-  if current_offer(db) != offer {
-    fail calls.invalid(
-      "The terms have changed since you saw them, so nothing was recorded. Please read the new edition."
-    )
-  }
+  seen.check_unchanged(
+    current_offer(db) else fail calls.not_found("No terms have been published yet."),
+    "The terms have changed since you saw them, so nothing was recorded. Please read the new edition.",
+  )
 
   accepted = access.own_consents(db, user).last()?.edition else 0
   asked = review.of_latest(db, accepted)

@@ -1,9 +1,111 @@
-// The first screen after signing in.
+// A customer's first screen, which has whatever they need to accept.
+import calls
+import icons { Icon }
+import locale
+import router
 import ../../src/account
+import ../../src/consenting { Offer, Standing }
+import ../../src/editions { ListedEdition }
+import ./due_clauses { DueClauses }
 import ./layout { Shell }
+import ./paper { Paper }
 
 view HomeScreen() at "/" in Shell {
-  live name = await Server.account.my_name()
+  live standing = await Server.consenting.standing()
+  live published = await Server.editions.list()
+  live profile = await Server.account.profile()
 
-  <h1>"Hello, {@name}"</h1>
+  <title>"Your terms"</title>
+  if @profile?.is_lawyer == true {
+    <ToDraft/>
+  } else if @standing is some(standing) {
+    if standing.review.clauses.is_empty() {
+      <UpToDate standing={standing}/>
+    } else if standing.review.accepted == 0 {
+      <FirstConsent standing={standing}/>
+    } else {
+      <FreshConsent standing={standing} published={@published}/>
+    }
+  } else {
+    <h1>"Your terms"</h1>
+    <p class="empty">"No terms have been published yet, so there's nothing to agree to."</p>
+  }
+}
+
+// A lawyer has nothing to agree to, and starts at the draft.
+view ToDraft() {
+  task redirect { router.replace("/draft") }
+
+  <a href="/draft">"Go to the draft"</a>
+}
+
+view FirstConsent(standing: Standing) {
+  <hgroup>
+    <h1>"Please read our terms"</h1>
+    <p>
+      "You only have to read all of this once. If it changes, we'll show you just what matters."
+    </p>
+  </hgroup>
+  <Paper document={standing.review.after}/>
+  <Agreement offer={standing.offer}>"Its exact text will stay in your record."</Agreement>
+}
+
+view FreshConsent(standing: Standing, published: List<ListedEdition>) {
+  live review = standing.review
+  live missed = published.filter(it => @review.accepted < it.number <= @review.edition).reversed()
+
+  <hgroup>
+    <h1>"{@review.clauses.size.with_noun("clause needs", "clauses need")} your consent"</h1>
+    <p>"{last_agreed(standing)} Since then:"</p>
+  </hgroup>
+  <ul class="missed">
+    for edition in @missed {
+      <li>
+        <span class="badge">"Edition {edition.number}"</span>
+        <span class="legal">{edition.summary}</span>
+      </li>
+    }
+  </ul>
+  <DueClauses review={@review}/>
+  <Agreement offer={standing.offer}>
+    "That includes any minor changes, which you can see among "
+    <a href="/editions/{@review.edition}/since/{@review.accepted}">"all the differences"</a>"."
+  </Agreement>
+}
+
+// If a new edition arrives while they're reading, their next press is stopped, and they're told.
+view Agreement(offer: Offer, children: view()) {
+  live decision = calls.deciding_on(offer)
+
+  <form class="card agreement" on.submit={await Server.consenting.agree(@decision.seen)}>
+    <p>
+      "You're agreeing to "
+      <a href="/editions/{offer.edition}">"edition {offer.edition}"</a>
+      " of the terms. "
+      children()
+    </p>
+    <button class="primary">"I agree"</button>
+  </form>
+}
+
+view UpToDate(standing: Standing) {
+  live review = standing.review
+
+  <div class="card stack settled" role="status">
+    <Icon name={icons.badge_check}/>
+    <h1>"You're up to date"</h1>
+    <p>{last_agreed(standing)}</p>
+    if @review.edition != @review.accepted {
+      <p class="muted">
+        "Edition {@review.edition} is now current, and nothing in it needs your consent. "
+        <a href="/editions/{@review.edition}/since/{@review.accepted}">"See the differences"</a>
+      </p>
+    }
+    <a class="button" href="/editions/{@review.accepted}">"Read what you agreed to"</a>
+  </div>
+}
+
+fn last_agreed(standing: Standing) -> Text {
+  at = standing.accepted_at else return ""
+  "You agreed to edition {standing.review.accepted} on {locale.moment_date(at)}."
 }

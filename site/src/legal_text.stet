@@ -1,27 +1,27 @@
 // How the terms themselves are drawn.
 import locale
-import ../../share/document { Document, Piece }
+import ../../share/document { Document, Id, Piece }
 import ../../src/changes { ChangeKind }
 
-// A defined term shows its definition when it's pointed at or focused.
 pub view LegalText(document: Document, body: List<Piece>) {
   <p class="legal">
     for index, piece in body key index {
       match piece {
         :words(words) => "{words}"
-        :term(id, written) => <span
-          class="term"
-          tabindex="0"
-          data-tip="{document.heading_of(id)} {document.text_of(id)}"
-        >
-          {written}
-        </span>
+        :term(id, written) => <Term document={document} id={id} written={written}/>
         :reference(id) => <span class="reference" tabindex="0" data-tip={document.heading_of(id)}>
           {document.cite(id)}
         </span>
       }
     }
   </p>
+}
+
+// A defined term shows its definition when it's pointed at or focused.
+pub view Term(document: Document, id: Id, written: Str) {
+  <span class="term" tabindex="0" data-tip="{document.heading_of(id)} {document.text_of(id)}">
+    {written}
+  </span>
 }
 
 pub view ChangeBadge(change: ChangeKind) {

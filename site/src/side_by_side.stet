@@ -1,0 +1,90 @@
+// A provision as a customer accepted it, beside how it reads now.
+import extra/prose_diff { Mark, Paragraph, Span }
+import ../../share/document { Document, Id }
+import ../../src/review { Review }
+import ./legal_text { Term }
+
+type Side = accepted | current
+
+// A stretch of one side's text. It's changed if the other side doesn't have it.
+data Run { text: Text, is_changed: Bool, term: Id? }
+
+pub view SideBySide(review: Review, id: Id) {
+  <div class="pair">
+    <Column review={review} id={id} side={:accepted}/>
+    <Column review={review} id={id} side={:current}/>
+  </div>
+}
+
+view Column(review: Review, id: Id, side: Side) {
+  live document = if side == :accepted { review.before } else { review.after }
+  live is_in_both = review.before.provisions.has(id) and review.after.provisions.has(id)
+
+  <div class={side.name}>
+    <p class="eyebrow">
+      match side {
+        :accepted => "You accepted · edition {review.accepted}"
+        :current => "Now · edition {review.edition}"
+      }
+    </p>
+    if @document.provisions.has(id) {
+      <p class="legal">
+        <b>"{@document.heading_of(id)} "</b>
+        for index, run in runs(review.before, review.after, id, side) key index {
+          if not run.is_changed or not @is_in_both {
+            <Words document={@document} run={run}/>
+          } else if side == :accepted {
+            <del><Words document={@document} run={run}/></del>
+          } else {
+            <ins><Words document={@document} run={run}/></ins>
+          }
+        }
+      </p>
+    } else {
+      <p class="legal muted">
+        <i>
+          if side == :accepted { "This wasn't there." } else { "This has been removed." }
+        </i>
+      </p>
+    }
+  </div>
+}
+
+view Words(document: Document, run: Run) {
+  if run.term is some(id) {
+    <Term document={document} id={id} written={run.text}/>
+  } else {
+    "{run.text}"
+  }
+}
+
+fn runs(before: Document, after: Document, id: Id, side: Side) -> List<Run> {
+  pieces =
+    prose_diff.compare(paragraph(before, id), paragraph(after, id)).flat_map(row => row.pieces)
+  pieces.filter_map(piece => match (piece.change, side) {
+    (:added, :current) | (:removed, :accepted) =>
+      some(Run { text: piece.text, is_changed: true, term: term_of(piece.marks) })
+    (:reformatted(old_marks), :accepted) =>
+      some(Run { text: piece.text, is_changed: false, term: term_of(old_marks) })
+    (:same | :reformatted(_), _) =>
+      some(Run { text: piece.text, is_changed: false, term: term_of(piece.marks) })
+    else => none
+  })
+}
+
+// The text is compared as one paragraph, so that each side keeps its own line breaks. A term's id
+// goes through the comparison as a mark.
+fn paragraph(document: Document, id: Id) -> List<Paragraph> {
+  provision = document.provisions.get(id) else return []
+  spans = provision.body.map(piece => match piece {
+    :words(text) => Span { text }
+    :term(term, text) => Span { text, marks: [:other("{term}")] }
+    :reference(clause) => Span { text: document.cite(clause) }
+  })
+
+  [Paragraph { spans }]
+}
+
+fn term_of(marks: [Mark]) -> Id? {
+  if marks is [:other(id)] { id.to_int() } else { none }
+}

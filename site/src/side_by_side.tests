@@ -1,0 +1,26 @@
+import ../../share/document { Piece, Provision }
+
+table Word | text: Str {
+  pay      | "pay"
+  we       | "we "
+  space    | " "
+  line     | "\n"
+  stop     | ". "
+  fee      | "Fee"
+  term     | "Fee"
+}
+
+fn document_of(words: [Word]) -> Document {
+  body =
+    words.map(word => if word == :term { Piece.term(2, word.text) } else { Piece.words(word.text) })
+  Document { provisions: Map.of([1], id => (id, Provision { kind: :clause, title: "A", body })) }
+}
+
+test "each side has exactly its own edition's words and terms" (was: List<Word>, now: List<Word>) {
+  (before, after) = (document_of(was), document_of(now))
+  for (side, words) in [(Side.accepted, was), (Side.current, now)] {
+    shown = runs(before, after, 1, side)
+    expect shown.map(run => run.text).join("") == words.map(word => word.text).join("")
+    expect words.has(:term) or shown.all(run => run.term is none)
+  }
+}

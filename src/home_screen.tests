@@ -1,0 +1,134 @@
+import calls { Seen }
+import test_tabs { css, open_tab, wait }
+import server/scenarios { stored_rows }
+import ./account { join_by_form, joined }
+import ./consenting { agreed }
+import ./draft { Wording }
+import ./drafting { item_titled, move_before }
+import ./main { play }
+import ./publishing { amend, lawyer_with_edition, mark_as, publish_draft }
+
+with scenarios, test_tabs
+
+test "a new customer joins, reads all of the terms and agrees" {
+  play(() => {
+    tab = open_tab("/")
+    join_by_form(tab, "ann")
+    expect tab.has_text(css("main"), "nothing to agree to")
+    _ = lawyer_with_edition()
+    wait(10s)
+    expect tab.count(css(".paper h3")) == 14
+    tab.click("I agree")
+    expect tab.is_visible("You agreed to edition 1 on Mar 1, 2027.")
+  })
+}
+
+test "a customer sees each clause that a definition reaches, with the reason and the old text" {
+  play(() => {
+    (lee, ann) = (lawyer_with_edition(), agreed("ann"))
+    amend(lee, "Usage Data", :substantial, "means where you are.")
+    _ = lee.send(
+      Server.publishing.explain(
+        item_titled(lee, "Usage Data").id,
+        calls.Edit.of("", "We track you."),
+      )
+    )
+    move_before(lee, "Privacy", "Who may join")
+    publish_draft(lee, "More data.")
+
+    tab = ann.open_tab("/")
+    expect tab.texts(css("h1, .missed .legal, .due h2"))
+      == ["3 clauses need your consent", "More data.", "1. Privacy", "5. Sharing", "6. Leaving"]
+    trail =
+      "uses “Personal Data”, which uses “Usage Data”, which changed substantially in edition 2."
+    expect tab.texts(css(".why")) == [
+      "This clause {trail}",
+      "This clause {trail}",
+      "This clause uses “Account Records”, which {trail}",
+    ]
+    expect tab.count(css(".note", text: "In our words: We track you.")) == 3
+    expect tab.texts(css(".pair .legal"))[4..8] == [
+      "5. Sharing We give Personal Data to Partners only for the purposes in clause 4.",
+      "5. Sharing We give Personal Data to Partners only for the purposes in clause 1.",
+      "“Usage Data” means the times at which you sign in, and the kind of device that you use.",
+      "“Usage Data” means where you are.",
+    ]
+  })
+}
+
+test "the old text is what each customer accepted, and not the previous edition" {
+  play(() => {
+    (lee, ann) = (lawyer_with_edition(), agreed("ann"))
+    original = item_titled(lee, "Paying").wording.text
+    amend(lee, "Paying", :substantial, original.replace("14", "10"))
+    publish_draft(lee)
+    bo = agreed("bo")
+    amend(lee, "Paying", :substantial, original.replace("14", "7"))
+    publish_draft(lee)
+    expect ann.open_tab("/").texts(css(".missed .badge, del, ins"))
+      == ["Edition 2", "Edition 3", "14", "7"]
+    expect bo.open_tab("/").texts(css(".missed .badge, del, ins")) == ["Edition 3", "10", "7"]
+
+    amend(lee, "Paying", :minor, original)
+    publish_draft(lee)
+    expect ann.open_tab("/").texts(css(".why"))[0]
+      == "This clause changed substantially in edition 2. That has since been undone."
+  })
+}
+
+test "a customer is shown a clause that's new, and one that's gone" {
+  play(() => {
+    (lee, ann) = (lawyer_with_edition(), agreed("ann"))
+    lee.send(Server.drafting.add(:clause, Wording { title: "Ads", text: "We show ads." }))
+    lee.send(Server.drafting.remove(Seen.of(item_titled(lee, "Your photos"))))
+    mark_as(lee, "Your photos", :substantial)
+    publish_draft(lee)
+    tab = ann.open_tab("/")
+    expect tab.texts(css(".due h2, .why, .current .legal")) == [
+      "7. Ads", "This clause was added in edition 2.", "7. Ads We show ads.",
+      "Your photos (removed)", "This clause was removed in edition 2.", "This has been removed.",
+    ]
+  })
+}
+
+test "an edition that's published while a customer reads isn't accepted by their press" {
+  play(() => {
+    (lee, ann) =
+      (lawyer_with_edition(), if each(true, false) { agreed("ann") } else { joined("ann") })
+    amend(lee, "Fee", :substantial, "means $9.")
+    publish_draft(lee)
+    (tab, recorded) = (ann.open_tab("/"), stored_rows("consents"))
+    amend(lee, "Fee", :substantial, "means $90.")
+    publish_draft(lee)
+    wait(each(0s, 10s))  // The page may or may not have heard of it.
+
+    tab.click("I agree")
+    expect tab.has_text(css("body"), "changed since") and stored_rows("consents") == recorded
+    expect tab.has_text(css("main"), "$90")
+    tab.click("I agree")
+    expect tab.is_visible("You agreed to edition 3 on Mar 1, 2027.")
+  })
+}
+
+test "a consent whose reply is lost is recorded once" {
+  play(() => {
+    (_, tab) = (lawyer_with_edition(), joined("ann").open_tab("/"))
+    tab.set_network(:lost_reply(1))
+    tab.click("I agree")
+    wait(1m)
+    expect tab.is_visible("You're up to date") and stored_rows("consents").size == 1
+  })
+}
+
+test "after a renumbering, a customer is up to date, and can read what they agreed to" {
+  play(() => {
+    (lee, ann) = (lawyer_with_edition(), agreed("ann"))
+    move_before(lee, "Privacy", "Who may join")
+    publish_draft(lee)
+    tab = ann.open_tab("/")
+    expect tab.is_visible("You're up to date") and not tab.is_visible("I agree")
+    tab.click("Read what you agreed to")
+    expect tab.address() == "/editions/1"
+    expect lee.open_tab("/").address() == "/draft"
+  })
+}
