@@ -43,3 +43,8 @@ pub fn own_consents(db: State, user: User) -> List<Consent> {
     .values()
     .filter_map(stored => some(copy (try open_own(user, stored))))
 }
+
+// Gives the oldest first.
+pub fn consents_of(db: State, staff: Staff, customer_id: Str) -> List<Consent> {
+  db.consents.all().under(customer_id).values().map(stored => copy open_as_lawyer(staff, stored))
+}

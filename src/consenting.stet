@@ -11,6 +11,8 @@ pub data Offer { edition: Int, fingerprint: Text }
 
 pub data Standing { offer: Offer, review: Review, accepted_at: Moment? }
 
+pub data Receipt { edition: Int, fingerprint: Text, at: Moment, clauses: List<Text> }
+
 // Gives none until something has been published.
 export query standing(user: User, db: State) -> Standing? {
   offer = try current_offer(db)
@@ -48,6 +50,20 @@ export mutation agree(user: User, edit db: State, edit tx: Tx, seen: Seen<Offer>
   }
 
   db.consents.insert((tx.user_id, offer.edition), Private(tx.user_id, consent))
+}
+
+export query record(user: User, db: State) -> List<Receipt> {
+  receipts(access.own_consents(db, user))
+}
+
+// Gives the newest first.
+pub fn receipts(consents: [Consent]) -> List<Receipt> {
+  consents.reversed().map(it => Receipt {
+    edition: it.edition,
+    fingerprint: it.fingerprint,
+    at: it.at,
+    clauses: it.clauses,
+  })
 }
 
 fn current_offer(db: State) -> Offer? {

@@ -4,6 +4,7 @@ import server/http
 import ./account
 import ./account_mail
 import ./consenting
+import ./customers
 import ./drafting
 import ./editions
 import ./people
@@ -22,6 +23,7 @@ pub fn config() -> http.Config {
 pub fn add(edit router: backend.Router) {
   account.add_routes(edit router)
   consenting.add_routes(edit router)
+  customers.add_routes(edit router)
   drafting.add_routes(edit router)
   editions.add_routes(edit router)
   people.add_routes(edit router)

@@ -3,6 +3,7 @@
 import calls { CallError }
 import site
 import ./account_screen
+import ./customers_screen
 import ./draft_screen
 import ./edition_screens
 import ./editions_screen
@@ -10,6 +11,7 @@ import ./home_screen
 import ./layout { Layout }
 import ./people_screen
 import ./publish_screen
+import ./record_screens
 import ./reset_screens
 import ./welcome { Welcome }
 

@@ -33,6 +33,10 @@ pub view Shell(children: view()) in Layout {
       <nav aria-label="Main">
         if @profile?.is_lawyer == true {
           <NavLink section="draft"><Icon name={icons.pen_line}/>"Draft"</NavLink>
+          <NavLink section="customers"><Icon name={icons.users}/>"Customers"</NavLink>
+        } else if @profile is not none {
+          <NavLink section=""><Icon name={icons.file_check}/>"Your terms"</NavLink>
+          <NavLink section="record"><Icon name={icons.history}/>"Your record"</NavLink>
         }
         <NavLink section="editions"><Icon name={icons.library}/>"Editions"</NavLink>
         if @profile?.is_lawyer == true {

@@ -1,0 +1,78 @@
+// What lawyers see of each customer's consent.
+import calls
+import fields
+import server/backend { Staff }
+import ./access
+import ./account
+import ./consenting { Receipt }
+import ./review
+import ./state { database }
+
+// Someone is inactive if their account is disabled, or they've become a lawyer.
+pub table Status | label: Str {
+  asked_again    | "To agree again"
+  never_agreed   | "Never agreed"
+  up_to_date     | "Up to date"
+  inactive       | "Inactive"
+}
+
+pub data Customer {
+  key id: Text,
+  name: Text,
+  email: Text,
+  status: Status,
+  accepted: Int?,
+  accepted_at: Moment?,
+  due_count: Int,
+}
+
+pub Customer is fields.Fields
+
+pub data Record { name: Text, email: Text, receipts: List<Receipt> }
+
+export query list(staff: Staff) -> List<Customer> {
+  db = database.state()
+  var due_counts = Map<Int, Int>()  // Everyone who accepted the same edition has the same count.
+  var customers = List<Customer>()
+  for member in database.members().list().items {
+    latest = copy access.consents_of(db, staff, member.id).last()
+    is_lawyer = access.is_lawyer(member.role)
+    if is_lawyer and latest is none { continue }
+
+    accepted = latest?.edition else 0
+    due_count = due_counts.get(accepted) else review.history_since(db, accepted).clauses_due().size
+    due_counts[accepted] = due_count
+    customers.push(Customer {
+      id: member.id,
+      name: account.name_of(db, member.id),
+      email: member.name,
+      status: status(
+        is_active: not member.disabled and not is_lawyer,
+        accepted: accepted,
+        due_count: due_count,
+      ),
+      accepted: latest?.edition,
+      accepted_at: latest?.at,
+      due_count,
+    })
+  }
+
+  customers
+}
+
+table status(is_active: Bool, accepted: Int, due_count: Int) -> Status {
+  false | _ | _ => :inactive
+  true  | 0 | _ => :never_agreed
+  true  | _ | 0 => :up_to_date
+  true  | _ | _ => :asked_again
+}
+
+export query record(staff: Staff, id: Text) -> Record {
+  db = database.state()
+  member = database.members().get(id) else fail calls.not_found("There's no such customer.")
+  Record {
+    name: account.name_of(db, id),
+    email: member.name,
+    receipts: consenting.receipts(access.consents_of(db, staff, id)),
+  }
+}

@@ -1,0 +1,89 @@
+import test_tabs { css }
+import server/scenarios { TestClient, day, wait }
+import ./account { joined, signed_in }
+import ./consenting { agree_to_latest, agreed }
+import ./drafting { move_before }
+import ./main { play }
+import ./people { invited }
+import ./publishing { amend, lawyer_with_edition, publish_draft }
+
+with scenarios, test_tabs
+
+// Ann last agreed to edition 1, Bo to 2 and Cy to 3. Edition 4 only renumbers. Di and Ed have never
+// agreed, and Flo has left.
+pub fn lawyer_with_customers() -> TestClient {
+  (lee, _, bo) = (lawyer_with_edition(), agreed("ann"), agreed("bo"))
+  (flo, flo_id) = invited("flo")
+  agree_to_latest(flo)
+  lee.send(Server.people.set_disabled(flo_id, true))
+  wait(day)
+  amend(
+    lee,
+    "Usage Data",
+    :substantial,
+    "means the times at which you sign in, your approximate location, and the kind of device that you use.",
+  )
+  publish_draft(lee, "We now record roughly where you sign in from, to spot stolen passwords.")
+  agree_to_latest(bo)
+  amend(
+    lee,
+    "Fee",
+    :substantial,
+    "means the monthly price that is on our price list for your plan.",
+  )
+  publish_draft(lee, "Your price can now change.")
+  _ = (agreed("cy"), joined("di"), joined("ed"))
+  move_before(lee, "Privacy", "Paying")
+  publish_draft(lee, "Privacy now comes before paying.")
+  lee
+}
+
+test "the register shows where each customer stands" {
+  play(() => {
+    tab = lawyer_with_customers().open_tab("/customers")
+    expect tab.texts(css(".stats dt, .stats dd"))
+      == ["To agree again", "2", "Never agreed", "2", "Up to date", "1"]
+    expect tab.texts(css(".row-link")) == ["ann", "bo", "cy", "di", "ed", "flo"]
+    expect tab.texts(css("tbody .status")) == [
+      "To agree again", "To agree again", "Up to date", "Never agreed", "Never agreed", "Inactive",
+    ]
+    expect tab.texts(css("tbody tr > :nth-child(4)")) == ["4", "1", "0", "7", "7", "4"]
+    expect tab.texts(css("tbody tr > :nth-child(5)")) == ["1", "2", "3", "", "", "1"]
+
+    tab.click("Download as CSV")
+    lines = tab.downloads()[0].text().replace("\"", "").lines().map(line => Text(line))
+    expect lines.size == 7 and lines[4] == "di,di@example.com,Never agreed,7,,"
+    expect lines[2].starts_with("bo,bo@example.com,To agree again,1,2,2027-03-02T09:")
+  })
+}
+
+test "a customer and a lawyer read the same record, which names the exact text" {
+  play(() => {
+    office = lawyer_with_customers().open_tab("/customers")
+    office.click("bo")
+    for tab in [office, signed_in("bo").open_tab("/record")] {
+      expect tab.texts(css(".timeline .row > *, .timeline .legal"))
+          .map(it => it.replace("\u{202f}", " "))
+        == [
+          "Agreed to edition 2",
+          "Mar 2, 2027, 9:00 AM",
+          "Asked about: 4. Privacy; 5. Sharing; 6. Leaving.",
+          "Agreed to edition 1",
+          "Mar 1, 2027, 9:00 AM",
+          "Shown in full.",
+        ]
+      fingerprints = tab.texts(css("code"))
+      tab.click("Agreed to edition 1")
+      expect tab.texts(css("code")) == fingerprints[1..]
+    }
+  })
+}
+
+test "a customer can't read the register, or another's record" {
+  play(() => {
+    (ann, (_, bo_id)) = (joined("ann"), invited("bo"))
+    expect ann.send(Server.customers.list()) fails e and e.kind is :forbidden
+    expect ann.send(Server.customers.record(bo_id)) fails e and e.kind is :forbidden
+    expect ann.open_tab("/record").is_visible("No consent has been given yet.")
+  })
+}
