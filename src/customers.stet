@@ -2,11 +2,13 @@
 import calls
 import fields
 import server/backend { Staff }
+import server/http
+import server/members { Member }
 import ./access
 import ./account
 import ./consenting { Receipt }
 import ./review
-import ./state { database }
+import ./state { State, database }
 
 // Someone is inactive if their account is disabled, or they've become a lawyer.
 pub table Status | label: Str {
@@ -30,11 +32,15 @@ pub Customer is fields.Fields
 
 pub data Record { name: Text, email: Text, receipts: List<Receipt> }
 
-export query list(staff: Staff) -> List<Customer> {
-  db = database.state()
+export query list(request: http.Request, staff: Staff) -> List<Customer> {
+  accounts = database.members().list().items
+  database.read(request, db => register(db, staff, accounts))
+}
+
+pub fn register(db: State, staff: Staff, accounts: [Member]) -> List<Customer> {
   var due_counts = Map<Int, Int>()  // Everyone who accepted the same edition has the same count.
   var customers = List<Customer>()
-  for member in database.members().list().items {
+  for member in accounts {
     latest = copy access.consents_of(db, staff, member.id).last()
     is_lawyer = access.is_lawyer(member.role)
     if is_lawyer and latest is none { continue }

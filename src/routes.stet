@@ -8,6 +8,7 @@ import ./customers
 import ./drafting
 import ./editions
 import ./people
+import ./previews
 import ./publishing
 import ./reset
 import ./state { database }
@@ -27,6 +28,7 @@ pub fn add(edit router: backend.Router) {
   drafting.add_routes(edit router)
   editions.add_routes(edit router)
   people.add_routes(edit router)
+  previews.add_routes(edit router)
   publishing.add_routes(edit router)
   reset.add_routes(edit router)
   backend.add_sign_out(edit router, database)

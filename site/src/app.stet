@@ -10,6 +10,7 @@ import ./editions_screen
 import ./home_screen
 import ./layout { Layout }
 import ./people_screen
+import ./preview_screen
 import ./publish_screen
 import ./record_screens
 import ./reset_screens

@@ -3,12 +3,15 @@ import calls
 import router
 import widgets/dialog
 import widgets/toasts
+import ../../src/previews
 import ../../src/publishing { Plan, Summary }
 import ./change_card { ChangeCard }
 import ./layout { Shell }
+import ./preview_screen { Audiences }
 
 view PublishScreen() at "/draft/publish" in Shell {
   live plan = await Server.publishing.plan()
+  live audiences = await Server.previews.audiences()
   live proposal = @plan.proposal
 
   <title>"Publish edition {@proposal.edition}"</title>
@@ -33,7 +36,7 @@ view PublishScreen() at "/draft/publish" in Shell {
         <Renumbering plan={@plan}/>
       }
     </div>
-    <aside class="stack"><PublishForm plan={@plan}/></aside>
+    <aside class="stack"><Audiences audiences={@audiences}/><PublishForm plan={@plan}/></aside>
   </div>
 }
 
