@@ -35,7 +35,7 @@ About editions:
 
 ## Other rules that you'd notice
 - There's one set of terms and one draft, which all the lawyers share.
-- A defined term is recognized wherever its name stands as whole words with the same capitals, in the singular or the regular English plural. The longest name wins, so "Customer Data" isn't a use of "Customer".
+- A defined term is recognized wherever its name stands as whole words in a text, with its own capitals or all in capitals, with spaces or hyphens, in the singular or the regular English plural. Headings aren't searched. The longest name wins, so "Customer Data" isn't a use of "Customer".
 - Definitions may mention each other in a circle.
 - A reference to a clause is written `[[Its heading]]`, and reads as "clause 4". A number that's typed by hand is just text, and the editor warns of it.
 - No two clauses share a heading, and no two definitions share a name, whatever their capitals.

@@ -3,7 +3,7 @@
 import unicode
 import ./document { Id, Piece, Provisions }
 
-data Spelling { id: Id, text: Text, is_exact: Bool }
+data Spelling { id: Id, text: Text, is_exact: Bool, is_capitalized: Bool }
 
 // The longest spellings come first, so that "Customer Data" is found before "Customer".
 pub type Glossary { spellings: List<Spelling> }
@@ -13,13 +13,27 @@ pub fn Glossary.of(provisions: Provisions) -> Glossary {
   for id, provision in provisions {
     if provision.kind != :definition { continue }
     for text in spellings_of(provision.title) {
-      spellings.push(Spelling { id, text, is_exact: text == provision.title })
+      is_exact = text == provision.title
+      spellings.push(Spelling { id, text: spaced(text), is_exact, is_capitalized: false })
+
+      // Disclaimers are often written all in capitals.
+      spellings.push(Spelling {
+        id,
+        text: spaced(unicode.upper(text)),
+        is_exact,
+        is_capitalized: true,
+      })
     }
   }
 
-  spellings.sort_by(spelling => (-spelling.text.size, not spelling.is_exact, spelling.id))
+  spellings.sort_by(
+    spelling => (-spelling.text.size, spelling.is_capitalized, not spelling.is_exact, spelling.id)
+  )
   Glossary { spellings }
 }
+
+// A term's words may be parted by a line break or a hyphen. This moves no byte.
+fn spaced(text: Str) -> Text { text.replace("\n", " ").replace("-", " ") }
 
 // Returns the name and then its other number, plural or singular, with the likeliest guess first.
 // A wrong guess, such as "Purchas", is harmless, since it isn't a word.
@@ -47,8 +61,19 @@ fn ends_with_any(name: Str, endings: [Str]) -> Bool { endings.any(it => name.end
 // How a mention of a term should read once the term has been renamed.
 pub fn respelled(written: Str, old_name: Str, new_name: Str) -> Text {
   spellings = spellings_of(new_name)
-  if spellings.any(it => it == written) { return written }
-  if written == old_name { new_name } else { spellings.get(1) else new_name }
+  same_number = if is_spelled(written, old_name) {
+    new_name
+  } else {
+    spellings.get(1) else new_name
+  }
+
+  spelling = spellings.first_where(it => is_spelled(written, it)) else same_number
+  is_as_defined = spellings_of(old_name).any(it => spaced(it) == spaced(written))
+  if is_as_defined { spelling } else { unicode.upper(spelling) }
+}
+
+fn is_spelled(written: Str, spelling: Str) -> Bool {
+  unicode.equals_no_case(spaced(written), spaced(spelling))
 }
 
 // Returns the same words, with just this glossary's terms picked out.
@@ -69,7 +94,7 @@ pub fn Glossary.link(self, body: [Piece]) -> List<Piece> {
 }
 
 fn Glossary.link_text(self, text: Str) -> List<Piece> {
-  one_line = text.replace("\n", " ")  // A line may break in the middle of a term.
+  one_line = spaced(text)
   var pieces = List<Piece>(), done = 0, is_in_word = false
   for (at, character) in unicode.char_indices(text) {
     if at >= done and not is_in_word and @spelling_at_start(one_line[at..]) is some(found) {

@@ -53,10 +53,17 @@ test "a term is found across a line break" {
   expect linked(["Personal Data"], "Personal\nData") == "<0 Personal\nData>"
 }
 
+test "a term is found in a disclaimer that's all in capitals, and with a hyphen" {
+  expect linked(["Service", "Third Party"], "THE SERVICES, and Third-Party apps")
+    == "THE <0 SERVICES>, and <1 Third-Party> apps"
+}
+
 test "a mention keeps its number when its term is renamed" {
   expect respelled("Partner", "Partner", "Third Party") == "Third Party"
   expect respelled("Partners", "Partner", "Third Party") == "Third Parties"
   expect respelled("Fee", "Fee", "Fees") == "Fee"
+  expect respelled("FEES", "Fee", "Levy") == "LEVIES"
+  expect respelled("API", "API", "Interface") == "Interface"
 }
 
 test "linking never changes the words" (name: Text, between: List<Text>) {

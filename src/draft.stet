@@ -140,7 +140,7 @@ fn follow_names(edit provision: Provision, before: Provisions, after: Provisions
         and before.get(id) is some(was)
         and after.get(id) is some(now)
         and was.title != now.title {
-      piece = Piece.term(id, glossary.respelled(markup.tidy_line(written), was.title, now.title))
+      piece = Piece.term(id, glossary.respelled(written, was.title, now.title))
     }
   }
 }
