@@ -72,7 +72,7 @@ test "the old text is what each customer accepted, and not the previous edition"
     amend(lee, "Paying", :minor, original)
     publish_draft(lee)
     expect ann.open_tab("/").texts(css(".why"))[0]
-      == "This clause changed substantially in edition 2. That has since been undone."
+      == "This clause changed substantially in edition 2. The wording is now back to what you accepted."
   })
 }
 
@@ -87,6 +87,23 @@ test "a customer is shown a clause that's new, and one that's gone" {
     expect tab.texts(css(".due h2, .why, .current .legal")) == [
       "7. Ads", "This clause was added in edition 2.", "7. Ads We show ads.",
       "Your photos (removed)", "This clause was removed in edition 2.", "This has been removed.",
+    ]
+  })
+}
+
+test "a customer is told of a term that was defined and then dropped, while they were away" {
+  play(() => {
+    (lee, ann) = (lawyer_with_edition(), agreed("ann"))
+    lee.send(Server.drafting.add(:definition, Wording { title: "Ireland", text: "means Dublin." }))
+    mark_as(lee, "Ireland", :substantial)
+    publish_draft(lee)
+    lee.send(Server.drafting.remove(Seen.of(item_titled(lee, "Ireland"))))
+    mark_as(lee, "Ireland", :substantial)
+    publish_draft(lee)
+    expect ann.open_tab("/").texts(css(".due h2, .why")) == [
+      "7. Disputes",
+      "This clause used “Ireland”, which was first defined in edition 2.",
+      "This clause used “Ireland”, which was removed in edition 3.",
     ]
   })
 }

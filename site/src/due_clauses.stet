@@ -1,6 +1,7 @@
 // The clauses that a customer has to accept again, each with its reasons.
 import icons { Icon }
-import ../../src/reasons { Reason }
+import ../../share/document { Document, Id }
+import ../../src/reasons { Reason, Term }
 import ../../src/review { DueClause, Review }
 import ./side_by_side { SideBySide }
 
@@ -37,7 +38,6 @@ view DueCard(review: Review, clause: DueClause) {
 }
 
 fn explanation(review: Review, clause: DueClause, reason: Reason) -> Text {
-  uses = reason.trail.map(term => "uses “{term.name}”, which ").join("")
   event = match reason.change {
     :added => if reason.trail.is_empty() { "was added" } else { "was first defined" }
     :reworded => "changed substantially"
@@ -45,7 +45,20 @@ fn explanation(review: Review, clause: DueClause, reason: Reason) -> Text {
   }
 
   changed = reason.trail.last()?.id else clause.id
-  is_undone = review.before.provisions.get(changed) == review.after.provisions.get(changed)
-  sequel = if is_undone { " That has since been undone." } else { "" }
-  "This clause {uses}{event} in edition {reason.edition}.{sequel}"
+  is_undone = review.before.provisions.get(changed) is some(accepted) and review.after.provisions.get(changed) == accepted
+  sequel = if is_undone { " The wording is now back to what you accepted." } else { "" }
+  "This clause {links(review.after, clause.id, reason.trail)}{event} in edition {reason.edition}.{sequel}"
+}
+
+// Spells out a trail. A link that's no longer in the text is put in the past.
+fn links(document: Document, clause: Id, trail: [Term]) -> Text {
+  var words = "", user = clause
+  for term in trail {
+    is_current = document.provisions.get(user) is some(provision) and provision.terms().has(term.id)
+    words.add(if is_current { "uses" } else { "used" })
+    words.add(" “{term.name}”, which ")
+    user = term.id
+  }
+
+  words
 }
