@@ -15,12 +15,13 @@
 .fingerprint { overflow-wrap: anywhere }
 .sheet { max-width: 50rem; padding: clamp(1.25rem, 4vw, 3rem) }
 .eyebrow { margin: 0; color: var(--muted-foreground); font-size: 0.75rem; font-weight: 600; letter-spacing: 0.05em; text-transform: uppercase }
+.stats { margin-block-end: 2rem }
 .short-form { max-width: 28rem }
 
 .with-aside { display: grid; gap: 2rem; align-items: start }
 @media (min-width: 60rem) { .with-aside { grid-template-columns: minmax(0, 1fr) 22rem } }
 
-.timeline { max-width: 46rem; padding-inline-start: 0.375rem; list-style: none }
+.timeline { max-width: 46rem; margin-block-start: 2rem; padding-inline-start: 0.375rem; list-style: none }
 .timeline > li { --gap: 0.5rem; position: relative; padding: 0 0 2rem 1.5rem; border-left: 2px solid var(--border) }
 .timeline > li:last-child { border-color: transparent }
 .timeline > li::before {

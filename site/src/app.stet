@@ -8,7 +8,7 @@ import ./draft_screen
 import ./edition_screens
 import ./editions_screen
 import ./home_screen
-import ./layout { Layout }
+import ./layout { Shell }
 import ./people_screen
 import ./preview_screen
 import ./publish_screen
@@ -21,14 +21,12 @@ const config = site.Config {}
 
 // This takes a screen's place if there's no such address, or if a query that the screen awaits is
 // refused.
-view ErrorPage(error: CallError) at else in Layout {
+view ErrorPage(error: CallError) at else in Shell {
   // If a session has just ended, the layout is already offering a sign-in.
   if error.kind is :signed_out and not Server.session_ended {
     <Welcome/>
   } else {
-    <main class="flow narrow">
-      <h1>{error.message}</h1>
-      <a href="/">"Go to the first page"</a>
-    </main>
+    <h1>{error.message}</h1>
+    <p><a href="/">"Go to the first page"</a></p>
   }
 }

@@ -5,7 +5,7 @@ import widgets/dialog
 import ../../share/document { Document, Id }
 import ../../src/changes { Note, Weight }
 import ../../src/publishing { ListedChange }
-import ./legal_text { ChangeBadge, clause_list }
+import ./legal_text { ChangeBadge, LegalText, clause_list }
 import ./redline { ProvisionRedline }
 
 pub view ChangeCard(listed: ListedChange, before: Document, after: Document) {
@@ -33,9 +33,13 @@ pub view ChangeCard(listed: ListedChange, before: Document, after: Document) {
       <ChangeBadge change={@change.kind}/>
       if @change.weight is none { <span class="status warning end">"To be marked"</span> }
     </div>
-    <ProvisionRedline before={before} after={after} id={@change.id}/>
+    if @change.kind == :reworded {
+      <ProvisionRedline before={before} after={after} id={@change.id}/>
+    } else {
+      <LegalText document={@home} body={@provision.body}/>
+    }
     if @provision.kind == :definition {
-      <p class="muted reach">"Reaches {clause_list(listed.reaches)}"</p>
+      <p class="reach">"Reaches {clause_list(listed.reaches)}"</p>
     }
     if not listed.note.is_blank() { <blockquote>{listed.note}</blockquote> }
     <div class="row">

@@ -45,7 +45,8 @@ fn explanation(review: Review, clause: DueClause, reason: Reason) -> Text {
   }
 
   changed = reason.trail.last()?.id else clause.id
-  is_undone = review.before.provisions.get(changed) is some(accepted) and review.after.provisions.get(changed) == accepted
+  is_undone = review.before.provisions.get(changed) is some(accepted)
+    and review.after.provisions.get(changed) == accepted
   sequel = if is_undone { " The wording is now back to what you accepted." } else { "" }
   "This clause {links(review.after, clause.id, reason.trail)}{event} in edition {reason.edition}.{sequel}"
 }

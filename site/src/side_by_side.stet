@@ -29,7 +29,7 @@ view Column(review: Review, id: Id, side: Side) {
     </p>
     if @document.provisions.has(id) {
       <p class="legal">
-        <b>"{@document.heading_of(id)} "</b>
+        <b class={@document.provision(id).kind.name}>"{@document.heading_of(id)} "</b>
         for index, run in runs(review.before, review.after, id, side) key index {
           if not run.is_changed or not @is_in_both {
             <Words document={@document} run={run}/>

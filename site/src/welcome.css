@@ -5,11 +5,9 @@
   place-content: center;
   align-items: center;
   max-width: 62rem;
-  min-height: 90dvh;
+  min-height: 70dvh;
   margin-inline: auto;
-  padding: 1.5rem;
 }
 
-.name { color: var(--primary-text); font-weight: 600 }
 h1 { font-size: clamp(1.75rem, 4vw, 2.75rem); line-height: 1.12 }
 p { font-size: 1.1rem }

@@ -1,11 +1,9 @@
 // What a visitor sees in place of any screen that needs an account.
-import icons { Icon }
 import ./sign_in { SignInForm }
 
 pub view Welcome() {
-  <main class="welcome">
+  <div class="welcome">
     <div class="stack">
-      <p class="row name"><Icon name={icons.scale}/>"Fresh Consent"</p>
       <h1>"When the terms change, read only what changed for you."</h1>
       <p class="muted">
         "We show you each clause that needs your consent again, beside the words that you last accepted, and tell you why."
@@ -13,5 +11,5 @@ pub view Welcome() {
       <a href="/editions">"Read the terms without signing in"</a>
     </div>
     <SignInForm/>
-  </main>
+  </div>
 }
