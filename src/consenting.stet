@@ -37,8 +37,8 @@ export mutation agree(user: User, edit db: State, edit tx: Tx, seen: Seen<Offer>
   )
 
   accepted = access.own_consents(db, user).last()?.edition else 0
-  asked = review.of_latest(db, accepted)
-  if asked.clauses.is_empty() {
+  asked = headings_due(db, accepted)
+  if asked.is_empty() {
     fail calls.invalid("There's nothing new for you to agree to.")
   }
 
@@ -46,7 +46,7 @@ export mutation agree(user: User, edit db: State, edit tx: Tx, seen: Seen<Offer>
     edition: offer.edition,
     fingerprint: offer.fingerprint,
     at: tx.now,
-    clauses: headings(asked),
+    clauses: asked,
   }
 
   db.consents.insert((tx.user_id, offer.edition), Private(tx.user_id, consent))
@@ -71,10 +71,14 @@ fn current_offer(db: State) -> Offer? {
   Offer { edition, fingerprint: (try db.editions.get(edition)).fingerprint }
 }
 
-fn headings(asked: Review) -> List<Text> {
-  asked.clauses.map(clause => if asked.after.provisions.has(clause.id) {
-    asked.after.heading_of(clause.id)
-  } else {
-    "{asked.before.provision(clause.id).title} (removed)"
+// This leaves out the reasons, which are most of a review's work, since other writes wait for it.
+fn headings_due(db: State, accepted: Int) -> List<Text> {
+  (before, after) = (db.document_of(accepted), db.latest_document())
+  review.due_in_order(review.history_since(db, accepted), before, after).map(id => {
+    if after.provisions.has(id) {
+      after.heading_of(id)
+    } else {
+      "{before.provision(id).title} (removed)"
+    }
   })
 }

@@ -22,7 +22,10 @@ pub fn agreed(name: Str) -> TestClient {
   customer
 }
 
-fn due(customer: TestClient) -> List<Text> { headings(standing_of(customer).review) }
+fn due(customer: TestClient) -> List<Text> {
+  shown = standing_of(customer).review
+  shown.clauses.map(clause => shown.after.heading_of(clause.id))
+}
 
 test "customers who last agreed to different editions are asked about different clauses" {
   play(() => {

@@ -28,15 +28,19 @@ pub fn of_latest(db: State, accepted: Int) -> Review {
   of_history(history_since(db, accepted), accepted, db.document_of(accepted), db.latest_document())
 }
 
-// The clauses come in their new order, followed by any that have been removed.
 pub fn of_history(
   history: History,
   accepted: Int,
   take before: Document,
   take after: Document,
 ) -> Review {
-  due = history.clauses_due()
-  ids = Set.of(after.order + before.order).keys().filter(id => due.has(id))
+  ids = due_in_order(history, before, after)
   clauses = ids.map(id => DueClause { id, reasons: reasons.for_clause(history, id) })
   Review { accepted, before, edition: accepted + history.since.size, after, clauses }
+}
+
+// The clauses come in their new order, followed by any that have been removed.
+pub fn due_in_order(history: History, before: Document, after: Document) -> List<Id> {
+  due = history.clauses_due()
+  Set.of(after.order + before.order).keys().filter(id => due.has(id))
 }
