@@ -20,6 +20,11 @@ pub data Document { provisions: Provisions = Map(), order: List<Id> = [] }
 
 // The definitions that its own text mentions.
 pub fn Provision.terms(self) -> List<Id> {
+  // The rules about consent and their claims both call this, so only this would notice a slip here.
+  claim every wanted: Id {
+    result.has(wanted) == any piece in @body { piece is :term(id, _) and id == wanted }
+  }
+
   @body.filter_map(piece => if piece is :term(id, _) { some(id) } else { none })
 }
 
