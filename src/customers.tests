@@ -87,3 +87,13 @@ test "a customer can't read the register, or another's record" {
     expect ann.open_tab("/record").is_visible("No consent has been given yet.")
   })
 }
+
+test "a customer who becomes a lawyer keeps their record, but isn't counted" {
+  play(() => {
+    (lee, (ann, ann_id)) = (lawyer_with_edition(), invited("ann"))
+    agree_to_latest(ann)
+    signed_in("admin").send(Server.people.set_role(ann_id, :lawyer))
+    expect lee.send(Server.customers.list()).map(it => (it.status, it.accepted))
+      == [(Status.inactive, some(1))]
+  })
+}

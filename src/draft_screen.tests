@@ -1,8 +1,11 @@
+import calls { Seen }
 import test_tabs { css }
 import server/scenarios
 import ./account { signed_in }
-import ./drafting { lawyer_with_example, rewrite }
+import ./draft { Wording }
+import ./drafting { item_titled, lawyer_with_example, rewrite }
 import ./main { play }
+import ./publishing { lawyer_with_edition }
 
 with scenarios, test_tabs
 
@@ -83,5 +86,27 @@ test "a save is stopped if a colleague has changed the clause meanwhile" {
     rewrite(signed_in("admin"), "Disputes", "French law applies.")
     tab.click("Save")
     expect tab.has_text(css("dialog"), "French law applies.")
+  })
+}
+
+test "the draft shows what's new or reworded since the last edition" {
+  play(() => {
+    lee = lawyer_with_edition()
+    rewrite(lee, "Fee", "means $9.")
+    lee.send(Server.drafting.add(:clause, Wording { title: "Ads", text: "We show ads." }))
+    expect lee.open_tab("/draft").texts(css(".entry .badge")) == ["New", "Reworded"]
+  })
+}
+
+test "a lawyer keeps their typing if a colleague removes the clause meanwhile" {
+  play(() => {
+    (tab, admin) = (lawyer_with_example().open_tab("/draft"), signed_in("admin"))
+    tab.click("Edit Disputes")
+    tab.type("Text", "Dutch law applies.")
+    admin.send(Server.drafting.remove(Seen.of(item_titled(admin, "Disputes"))))
+    test_tabs.wait(10s)
+    tab.click("Save")
+    expect tab.has_text(css("dialog"), "That has been removed from the draft.")
+    expect tab.value("Text") == "Dutch law applies."
   })
 }

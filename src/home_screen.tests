@@ -46,6 +46,8 @@ test "a customer sees each clause that a definition reaches, with the reason and
       "This clause {trail}",
       "This clause uses “Account Records”, which {trail}",
     ]
+    expect tab.attribute(css(".current .term", text: "Account Records"), "data-tip")
+      == "“Account Records” means your invoices, your messages to us and your Personal Data."
     expect tab.count(css(".note", text: "In our words: We track you.")) == 3
     expect tab.texts(css(".pair .legal"))[4..8] == [
       "5. Sharing We give Personal Data to Partners only for the purposes in clause 4.",
@@ -88,6 +90,10 @@ test "a customer is shown a clause that's new, and one that's gone" {
       "7. Ads", "This clause was added in edition 2.", "7. Ads We show ads.",
       "Your photos (removed)", "This clause was removed in edition 2.", "This has been removed.",
     ]
+
+    tab.click("I agree")
+    tab.click("Your record")
+    expect tab.is_visible("Asked about: 7. Ads; Your photos (removed).")
   })
 }
 

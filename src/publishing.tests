@@ -60,6 +60,33 @@ test "a mark of minor doesn't carry over to words that its lawyer never saw" {
   })
 }
 
+test "a change isn't undone if a colleague has added to it" {
+  play(() => {
+    lee = lawyer_with_edition()
+    rewrite(lee, "Fee", "means $9.")
+    seen = Seen.of(change_titled(lee, "Fee"))
+    rewrite(signed_in("admin"), "Fee", "means $9, plus tax.")
+    expect lee.send(Server.publishing.undo(seen)) fails e and e.message.contains("changed")
+  })
+}
+
+test "an explanation doesn't outlast its change, whether that's published or undone" {
+  play(() => {
+    lee = lawyer_with_edition()
+    amend(lee, "Fee", :substantial, "means $1.")
+    change = change_titled(lee, "Fee")
+    _ = lee.send(Server.publishing.explain(change.id, Edit.of("", "It's cheaper.")))
+    if each(true, false) {
+      publish_draft(lee)
+    } else {
+      lee.send(Server.publishing.undo(Seen.of(change)))
+    }
+
+    rewrite(lee, "Fee", "means $90.")
+    expect lee.send(Server.publishing.plan()).changes[0].note == ""
+  })
+}
+
 test "a new clause can't be marked minor" {
   play(() => {
     lee = lawyer_with_edition()
