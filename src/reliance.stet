@@ -79,16 +79,6 @@ proof fn one_step_further(
 
   claim is_within(provisions, id, sources, steps + 1)
     == (sources.has(id) or mentions_any(provisions, id, found))
-
-  if provisions.get(id) is some(provision) {
-    prove every term in provision.terms() {
-      every source: Id {
-        if relies_within(provisions, term, source, steps) {
-          relies_within(provisions, id, source, steps + 1)
-        }
-      }
-    }
-  }
 }
 
 // Once a round finds nothing new, no longer chain of mentions can.

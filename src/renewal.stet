@@ -116,7 +116,6 @@ pub proof fn no_change_slips_past(history: History, clause: Id, source: Id, at: 
   claim history.clauses_due().has(clause)
 
   prove history.has_changed_by(history.since.size - 1, source)
-  prove history.is_touched(history.since.size - 1, clause)
 }
 
 // They're never asked again after editions that only renumber, however many there are.
