@@ -45,3 +45,6 @@ About editions:
 - A removed clause is shown only to those who had accepted it, and only if its removal, or a change that reached it since they agreed, was substantial.
 - An edition with only minor changes asks nothing and records nothing. A customer's record goes on naming the edition that they really accepted.
 - An edition needs at least one clause, and has to differ from the one before, if only in its order. It's in force as soon as it's published.
+- A heading or a term has up to 100 characters and no square brackets, a text up to 20,000, an explanation up to 500, and an edition's summary up to 1,000.
+- A lawyer's explanation is shown to customers only if its change is substantial. A preview leaves out the changes that aren't marked yet.
+- Someone who is disabled, or has become a lawyer, keeps their record. The register lists them as inactive, and leaves them out of its totals.
