@@ -1,13 +1,7 @@
 # Notes
 
 ## Open questions
-Each has the answer that the app gives today.
-
-- **Can a new clause be minor?** No. Nobody is held to a clause that they never accepted, so a new clause always asks for consent. Lawyers judge every other change, removals too.
-- **Does a change that's later undone still ask for consent?** Yes. Someone who missed both editions is asked, and is told that the wording is back to what they accepted.
-- **Does a change travel along "see clause 4"?** No, only through defined terms. Clause 4 itself is shown if it has to be accepted again.
-- **May a customer agree to an edition that was replaced while they read it?** No. Nothing is recorded, and they're shown the new one.
-- **What happens to a customer who doesn't agree?** Nothing. Lawyers see that they're still to agree. There's no Decline button, deadline or reminder by mail.
+There are none.
 
 ## Rules that always hold
 Who may see and do what:
@@ -41,6 +35,11 @@ About editions:
 - No two clauses share a heading, and no two definitions share a name, whatever their capitals.
 - Renaming a term rewrites its mentions. Each of those is a change to mark.
 - A clause can't be removed while something refers to it. A definition can be, and if that's substantial, it reaches the clauses that used it.
+- A new clause can't be minor, since nobody is held to a clause that they never accepted. Lawyers judge every other change, removals too.
+- A substantial change that's later undone still asks for consent. Someone who missed both editions is told that the wording is back to what they accepted.
+- A change travels only through defined terms, and not along "see clause 4". Clause 4 itself is shown if it has to be accepted again.
+- A customer can't agree to an edition that was replaced while they read it. Nothing is recorded, and they're shown the new one.
+- Nothing happens to a customer who doesn't agree. Lawyers see that they're still to agree. There's no Decline button, deadline or reminder by mail.
 - A clause is asked about if it used the changed definition in any edition since the change, even if it no longer does.
 - A removed clause is shown only to those who had accepted it, and only if its removal, or a change that reached it since they agreed, was substantial.
 - An edition with only minor changes asks nothing and records nothing. A customer's record goes on naming the edition that they really accepted.

@@ -4,7 +4,7 @@ A terms of service site, written in Stet. Lawyers draft clauses and defined term
 
 > This clause uses “Account Records”, which uses “Personal Data”, which uses “Usage Data”, which changed substantially in edition 2.
 
-Anyone can read, compare and download every edition. A consent records the SHA-256 of its edition's text. [NOTES.md](NOTES.md) has the rules, and the questions that the brief left open.
+Anyone can read, compare and download every edition. A consent records the SHA-256 of its edition's text. [NOTES.md](NOTES.md) has the rules.
 
 ## Starting it
 
