@@ -22,7 +22,7 @@ pub fn agreed(name: Str) -> TestClient {
   customer
 }
 
-fn due(customer: TestClient) -> List<Text> {
+pub fn due(customer: TestClient) -> List<Text> {
   shown = standing_of(customer).review
   shown.clauses.map(clause => shown.after.heading_of(clause.id))
 }

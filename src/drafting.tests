@@ -22,6 +22,12 @@ pub fn rewrite(lawyer: TestClient, title: Str, text: Str) {
   _ = lawyer.send(Server.drafting.reword(item.id, Edit.of(item.wording, Wording { title, text })))
 }
 
+pub fn rename(lawyer: TestClient, title: Str, new_title: Str) {
+  item = item_titled(lawyer, title)
+  change = Edit.of(item.wording, Wording { ..item.wording, title: new_title })
+  _ = lawyer.send(Server.drafting.reword(item.id, change))
+}
+
 pub fn move_before(lawyer: TestClient, title: Str, next_title: Str) {
   lawyer.send(
     Server.drafting.move(item_titled(lawyer, title).id, item_titled(lawyer, next_title).id)

@@ -1,0 +1,110 @@
+// Scenes that follow each way of mentioning a term from the lawyer's draft to the customer.
+import test_tabs { css, open_tab }
+import server/scenarios { TestClient }
+import ./account { signed_in }
+import ./consenting { agreed, due }
+import ./draft { Wording }
+import ./drafting { item_titled, rename, rewrite }
+import ./main { play }
+import ./publishing { amend, publish_draft }
+
+with scenarios, test_tabs
+
+// The clauses are headed A, B and so on.
+fn lawyer_with(names: [Str], clauses: [Str]) -> TestClient {
+  lawyer = signed_in("admin")
+  for title in names {
+    lawyer.send(Server.drafting.add(:definition, Wording { title, text: "means one thing." }))
+  }
+
+  for index, text in clauses {
+    lawyer.send(Server.drafting.add(:clause, Wording { title: "ABCD"[index..=index], text }))
+  }
+
+  lawyer
+}
+
+// Returns a customer who agreed to the draft, before these definitions changed substantially.
+fn customer_behind(lawyer: TestClient, changed: [Str]) -> TestClient {
+  publish_draft(lawyer)
+  ann = agreed("ann")
+  for name in changed { amend(lawyer, name, :substantial, "means another thing.") }
+  publish_draft(lawyer)
+  ann
+}
+
+test "a change reaches a clause whose plural falls before “of”" {
+  play(() => {
+    lee = lawyer_with(
+      ["Statement of Work"],
+      [
+        "You pay for all Statements of Work.",
+        "NO STATEMENTS OF WORK ARE REFUNDED.",
+        "We send statements of work done.",
+      ],
+    )
+    tab = customer_behind(lee, ["Statement of Work"]).open_tab("/")
+    expect tab.texts(css(".due h2, .current .term"))
+      == ["1. A", "Statements of Work", "2. B", "STATEMENTS OF WORK"]
+    expect lee.open_tab("/customers").texts(css("tbody .status, tbody tr > :nth-child(4)"))
+      == ["To agree again", "2"]
+  })
+}
+
+test "a change travels through a definition whose plural falls before “of”" {
+  play(() => {
+    lee = lawyer_with(["Event of Default", "Cause"], ["We may end this for Cause."])
+    rewrite(lee, "Cause", "means two Events of Default.")
+    expect customer_behind(lee, ["Event of Default"]).open_tab("/").texts(css(".why")) == [
+      "This clause uses “Cause”, which uses “Event of Default”, which changed substantially in edition 2.",
+    ]
+  })
+}
+
+test "a change reaches a clause with another apostrophe or hyphen, which it keeps" {
+  play(() => {
+    names: [Str] = ["Customer's Materials", "Sub-processor"]
+    clauses: [Str] = [
+      "We keep the Customer\u{2019}s Materials.",
+      "We list our Sub\u{2011}processors.",
+    ]
+    expect due(customer_behind(lawyer_with(names, clauses), names)) == ["1. A", "2. B"]
+    tab = open_tab("/editions/2")
+    tab.click("Download the text")
+    expect clauses.all(clause => tab.downloads()[0].text().contains(clause))
+  })
+}
+
+test "a change reaches a capital first letter, a plural in capitals and a singular" {
+  play(() => {
+    names: [Str] = ["account", "COMPANY", "Bonuses", "Conditions of Carriage"]
+    lee = lawyer_with(names, [
+      "Account details are yours.",
+      "THE COMPANIES AREN'T LIABLE.",
+      "A Bonus is paid yearly.",
+      "Each Condition of Carriage applies.",
+    ])
+    expect due(customer_behind(lee, names)) == ["1. A", "2. B", "3. C", "4. D"]
+  })
+}
+
+test "a change doesn't reach a clause that has another term's own name" {
+  play(() => {
+    lee = lawyer_with(
+      ["Terms of Use", "Term of Use"],
+      ["Read the Terms of Use.", "The Term of Use is a year."],
+    )
+    expect due(customer_behind(lee, ["Terms of Use"])) == ["1. A"]
+  })
+}
+
+test "a plural before “of” follows a renaming, there and back" {
+  play(() => {
+    text = "One Statement of Work, or two Statements of Work."
+    lee = lawyer_with(["Statement of Work"], [text])
+    rename(lee, "Statement of Work", "Order")
+    expect item_titled(lee, "A").wording.text == "One Order, or two Orders."
+    rename(lee, "Order", "Statement of Work")
+    expect item_titled(lee, "A").wording.text == text
+  })
+}
