@@ -71,3 +71,116 @@ test "linking never changes the words" (name: Text, between: List<Text>) {
   body = glossary_of([name]).link([:words(text), :reference(7), :term(9, name)])
   expect Provision { kind: :clause, title: "", body }.text(id => "#{id}") == "{text}#7{name}"
 }
+
+// ## Drawn names
+// These build a name's forms from words whose plurals are written out, so they share no rule of
+// spelling with the code.
+
+pub table Noun | one: Str   | many: Str {
+  fee          | "Fee"      | "Fees"
+  party        | "Party"    | "Parties"
+  attorney     | "Attorney" | "Attorneys"
+  cookie       | "Cookie"   | "Cookies"
+  tax          | "Tax"      | "Taxes"
+  loss         | "Loss"     | "Losses"
+  bonus        | "Bonus"    | "Bonuses"
+  gas          | "Gas"      | "Gases"
+  cause        | "Cause"    | "Causes"
+  use          | "Use"      | "Uses"
+  menu         | "Menu"     | "Menus"
+  taxi         | "Taxi"     | "Taxis"
+  breach       | "Breach"   | "Breaches"
+  tranche      | "Tranche"  | "Tranches"
+  epoch        | "Epoch"    | "Epochs"
+  hash         | "Hash"     | "Hashes"
+  waltz        | "Waltz"    | "Waltzes"
+  quiz         | "Quiz"     | "Quizzes"
+  embargo      | "Embargo"  | "Embargoes"
+  photo        | "Photo"    | "Photos"
+  emigre       | "Émigré"   | "Émigrés"
+}
+
+table Preposition | text: Str {
+  small_of        | "of"
+  small_in        | "in"
+  small_for       | "for"
+  small_to        | "to"
+  titled_of       | "Of"
+  capital_for     | "FOR"
+}
+
+pub table Gap  | text: Str {
+  space        | " "
+  line_break   | "\n"
+  hyphen       | "-"
+  typeset      | "\u{2010}"
+  non_breaking | "\u{2011}"
+  en_dash      | "\u{2013}"
+}
+
+// Such as "Fee", or "Customer's Fee for Use".
+data Name { has_owner: Bool, head: Noun, tail: (Preposition, Noun)? }
+
+data Typing { gap: Gap, is_curly: Bool }
+type Plural = nowhere | on_head | on_last
+type Capitals = titled | small | all
+
+fn Name.typed(self, plural: Plural, capitals: Capitals, typing: Typing) -> Text {
+  var words = List<Text>()
+  if @has_owner {
+    words.push(if typing.is_curly { "Customer\u{2019}s" } else { "Customer's" })
+  }
+
+  is_head_plural = plural == :on_head or (plural == :on_last and @tail is none)
+  words.push(if is_head_plural { @head.many } else { @head.one })
+  if @tail is some((preposition, noun)) {
+    words.push(preposition.text)
+    words.push(if plural == :on_last { noun.many } else { noun.one })
+  }
+
+  text = words.join(typing.gap.text)
+  match capitals {
+    :titled => text
+    :small => unicode.lower(text)
+    :all => unicode.upper(text)
+  }
+}
+
+pub type Place = mid_sentence | sentence_start | disclaimer
+
+pub fn Place.write(self, text: Str) -> Text {
+  first = text.first_chars(1)
+  match self {
+    :mid_sentence => text
+    :sentence_start => "{unicode.upper(first)}{text[first.size..]}"
+    :disclaimer => unicode.upper(text)
+  }
+}
+
+test "a term is found in every form, however it was defined, and keeps its characters" (
+  name: Name,
+  capitals: Capitals,
+  plural: Plural,
+  is_defined_plural: Bool,
+  typings: (Typing, Typing),
+  place: Place,
+) {
+  (one, many) = (name.typed(:nowhere, capitals, typings.0), name.typed(plural, capitals, typings.1))
+  title = if is_defined_plural { many[..] } else { one[..] }
+  for mention in [place.write(one), place.write(many)] {
+    expect linked([title], "It’s – {mention}. {mention}") == "It’s – <0 {mention}>. <0 {mention}>"
+    expect linked([title], "Un{mention} {mention}ful") == "Un{mention} {mention}ful"
+    if capitals != :small {
+      expect not linked([title], unicode.lower(mention)).contains("<")
+    }
+  }
+}
+
+test "of two terms that are named alike, each is found by its own name" (
+  name: Name,
+  first: (Plural, Capitals, Typing),
+  second: (Plural, Capitals, Typing),
+) {
+  (a, b) = (name.typed(first.0, first.1, first.2), name.typed(second.0, second.1, second.2))
+  if a != b { expect linked([a, b], "{a}, {b}") == "<0 {a}>, <1 {b}>" }
+}
