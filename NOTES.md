@@ -13,7 +13,7 @@ Who may see and do what:
 
 About consent:
 
-1. If a definition has changed substantially since I last agreed, I'm asked again about every clause that uses it, directly or through other definitions, however many editions I've missed.
+1. If a definition has changed substantially since I last agreed, I'm asked again about every clause that mentions it in any form that's recognized, directly or through other definitions, however many editions I've missed.
 2. I'm asked about every clause that's new to me, or that has itself changed substantially.
 3. I'm asked about nothing else. Renumbering alone never asks for my consent.
 4. Each clause that I'm asked about again comes with its reason, beside the text that I last accepted.
@@ -26,14 +26,20 @@ About editions:
 8. Nothing is published until each change has been marked substantial or minor, as it's worded now.
 9. What's published is the draft that the lawyer was looking at.
 10. A reference to a clause always leads to that clause, whatever its number has become.
+11. Recognizing a term never alters the words, or the characters that were typed.
 
 ## Other rules that you'd notice
 - There's one set of terms and one draft, which all the lawyers share.
-- A defined term is recognized wherever its name stands as whole words in a text, with its own capitals or all in capitals, with spaces or hyphens, in the singular or the regular English plural. Headings aren't searched. The longest name wins, so "Customer Data" isn't a use of "Customer".
+- A defined term is recognized wherever its name stands as whole words in a clause or a definition. Headings aren't searched.
+  - It may have its own capitals, or be all in capitals. A small first letter may be a capital, but "fee" is no use of "Fee".
+  - It may be singular or a regular English plural, whichever way it was defined, and whatever its capitals. That falls on its last word, or else on the word just before its first "of", "in", "for" or "to", not counting one that begins the name.
+  - Its words may be parted by spaces, line breaks or hyphens. U+2010, U+2011 and the en dash count as a hyphen, and ' and ’ as the same.
+- The longest name wins, so "Customer Data" isn't a use of "Customer". If two only overlap, the one that begins first wins.
+- A term's own name wins over another's variant. That goes for names that differ only in their hyphens or apostrophes too, which may both be defined.
 - Definitions may mention each other in a circle.
 - A reference to a clause is written `[[Its heading]]`, and reads as "clause 4". A number that's typed by hand is just text, and the editor warns of it.
 - No two clauses share a heading, and no two definitions share a name, whatever their capitals.
-- Renaming a term rewrites its mentions. Each of those is a change to mark.
+- Renaming a term rewrites its mentions, and each of those is a change to mark. A mention whose number or capitals differed from the old name's keeps them.
 - A clause can't be removed while something refers to it. A definition can be, and if that's substantial, it reaches the clauses that used it.
 - A new clause can't be minor, since nobody is held to a clause that they never accepted. Lawyers judge every other change, removals too.
 - A substantial change that's later undone still asks for consent. Someone who missed both editions is told that the wording is back to what they accepted.

@@ -6,6 +6,8 @@ A terms of service site, written in Stet. Lawyers draft clauses and defined term
 
 Anyone can read, compare and download every edition. A consent records the SHA-256 of its edition's text. [NOTES.md](NOTES.md) has the rules.
 
+Defined terms are recognized by their spelling, in the singular or a regular English plural. **Irregular plurals aren't recognized,** so a change to “Child” doesn't reach a clause that only says “Children”. To have it do so, also define “Children”, as “more than one Child”.
+
 ## Starting it
 
     ADMIN_EMAIL=you@example.com ADMIN_PASSWORD=a-long-password stet run --watch

@@ -2,78 +2,93 @@
 // would hide a clause from the customers who ought to see it.
 import unicode
 import ./document { Id, Piece, Provisions }
+import ./plurals { Number }
 
-data Spelling { id: Id, text: Text, is_exact: Bool, is_capitalized: Bool }
+type Capitals = as_defined | throughout | first
 
-// The longest spellings come first, so that "Customer Data" is found before "Customer".
-pub type Glossary { spellings: List<Spelling> }
+// One way to write a name. `number` is none if that's as it was defined.
+data Form { text: Text, number: Number?, capitals: Capitals }
+
+// Words to look for, with each term's form that reads that way.
+data Spelling { spaced: Text, meanings: List<(Id, Form)> }
+
+// The spellings are listed under their first word. The longest come first, so that "Customer Data"
+// is found before "Customer".
+pub type Glossary { spellings: Map<Text, List<Spelling>> }
 
 pub fn Glossary.of(provisions: Provisions) -> Glossary {
-  var spellings = List<Spelling>()
+  var meanings = Map<Text, List<(Id, Form)>>()
   for id, provision in provisions {
-    if provision.kind != :definition { continue }
-    for text in spellings_of(provision.title) {
-      is_exact = text == provision.title
-      spellings.push(Spelling { id, text: spaced(text), is_exact, is_capitalized: false })
-
-      // Disclaimers are often written all in capitals.
-      spellings.push(Spelling {
-        id,
-        text: spaced(unicode.upper(text)),
-        is_exact,
-        is_capitalized: true,
-      })
+    if provision.kind != :definition or provision.title.is_blank() { continue }
+    for form in forms_of(provision.title) {
+      meanings.get_or_insert(spaced(form.text), []).push((id, form))
     }
   }
 
-  spellings.sort_by(
-    spelling => (-spelling.text.size, spelling.is_capitalized, not spelling.is_exact, spelling.id)
-  )
+  all = meanings.map((text, forms) => Spelling { spaced: text, meanings: forms })
+  var spellings = Map<Text, List<Spelling>>()
+  for spelling in all.sorted_by(it => -it.spaced.size) {
+    spellings.get_or_insert(first_word(spelling.spaced), []).push(spelling)
+  }
+
   Glossary { spellings }
 }
 
-// A term's words may be parted by a line break or a hyphen. This moves no byte.
-fn spaced(text: Str) -> Text { text.replace("\n", " ").replace("-", " ") }
-
-// Returns the name and then its other number, plural or singular, with the likeliest guess first.
-// A wrong guess, such as "Purchas", is harmless, since it isn't a word.
-fn spellings_of(name: Str) -> List<Text> {
-  var spellings: List<Text> = [name]
-  is_plural = name.ends_with("s") and not ends_with_any(name, ["ss", "us", "is"])
-  if not is_plural { spellings.push(plural_of(name)) }
-  if name.strip_suffix("ies") is some(stem) { spellings.push("{stem}y") }
-  if ends_with_any(name, ["sses", "xes", "ches", "shes"]) {
-    spellings.push(name.first_bytes(name.size - 2))
+// Gives the name itself first, and no text twice.
+fn forms_of(name: Str) -> List<Form> {
+  var numbered: List<(Text, Number?)> = [(name, none)]
+  for number in Number.all {
+    numbered.extend(plurals.forms(name, number).map(it => (it, some(number))))
   }
 
-  if is_plural { spellings.push(name.first_bytes(name.size - 1)) }
-  spellings.filter(spelling => not spelling.is_blank())
+  var forms = List<Form>()
+  for capitals in Capitals.all {
+    for (words, number) in numbered {
+      text = capitals.write(words)
+      if not forms.any(it => it.text == text) { forms.push(Form { text, number, capitals }) }
+    }
+  }
+
+  forms
 }
 
-fn plural_of(name: Str) -> Text {
-  if ends_with_any(name, ["s", "x", "ch", "sh"]) { return "{name}es" }
-  if ends_with_any(name, ["ay", "ey", "oy", "uy"]) { return "{name}s" }
-  if name.strip_suffix("y") is some(stem) { "{stem}ies" } else { "{name}s" }
+// Disclaimers are often written all in capitals, and a sentence begins with one.
+fn Capitals.write(self, text: Str) -> Text {
+  match self {
+    :as_defined => text
+    :throughout => unicode.upper(text)
+    :first => unicode.upper(text.first_chars(1)) + text.trim_prefix(text.first_chars(1))
+  }
 }
 
-fn ends_with_any(name: Str, endings: [Str]) -> Bool { endings.any(it => name.ends_with(it)) }
+// Replaces typeset apostrophes and hyphens, and line breaks, one character for one.
+fn plain(text: Str) -> Text {
+  text
+    .replace("\u{2019}", "'")
+    .replace("\u{2010}", "-")
+    .replace("\u{2011}", "-")
+    .replace("\u{2013}", "-")
+    .replace("\n", " ")
+}
+
+// A term's words may be parted by a space or a hyphen.
+fn spaced(text: Str) -> Text { plain(text).replace("-", " ") }
+
+fn first_word(text: Str) -> Str { unicode.split_prefix_where(text, unicode.is_word_char).0 }
 
 // How a mention of a term should read once the term has been renamed.
 pub fn respelled(written: Str, old_name: Str, new_name: Str) -> Text {
-  spellings = spellings_of(new_name)
-  same_number = if is_spelled(written, old_name) {
-    new_name
+  mention = spaced(written)
+  was = copy (forms_of(old_name).first_where(it => spaced(it.text) == mention) else return written)
+  same_number = if was.number is some(number) {
+    plurals.likeliest(new_name, number)
   } else {
-    spellings.get(1) else new_name
+    new_name
   }
 
-  spelling = spellings.first_where(it => is_spelled(written, it)) else same_number
-  is_as_defined = spellings_of(old_name).any(it => spaced(it) == spaced(written))
-  if is_as_defined { spelling } else { unicode.upper(spelling) }
-}
-
-fn is_spelled(written: Str, spelling: Str) -> Bool {
-  unicode.equals_no_case(spaced(written), spaced(spelling))
+  alike =
+    copy forms_of(new_name).first_where(it => unicode.equals_no_case(spaced(it.text), mention))
+  was.capitals.write(alike?.text else same_number)
 }
 
 // Returns the same words, with just this glossary's terms picked out.
@@ -95,15 +110,17 @@ pub fn Glossary.link(self, body: [Piece]) -> List<Piece> {
 
 fn Glossary.link_text(self, text: Str) -> List<Piece> {
   one_line = spaced(text)
-  var pieces = List<Piece>(), done = 0, is_in_word = false
+  var pieces = List<Piece>(), done = 0, is_in_word = false, ahead = one_line[..]
   for (at, character) in unicode.char_indices(text) {
-    if at >= done and not is_in_word and @spelling_at_start(one_line[at..]) is some(found) {
+    if at >= done and not is_in_word and @spelling_at_start(ahead) is some(found) {
       if at > done { pieces.push(:words(text[done..at])) }
-      done = at + found.text.size
-      pieces.push(:term(found.id, text[at..done]))
+      written = text[at..].first_chars(found.spaced.char_count())
+      done = at + written.size
+      pieces.push(:term(found.meaning_of(written), written))
     }
 
     is_in_word = unicode.is_word_char(character)
+    _ = ahead.next_char()
   }
 
   if done < text.size { pieces.push(:words(text[done..])) }
@@ -113,8 +130,21 @@ fn Glossary.link_text(self, text: Str) -> List<Piece> {
 fn Glossary.spelling_at_start(self, text: Str) -> read Spelling? {
   from self
 
-  @spellings.first_where(spelling => {
-    rest = text.strip_prefix(spelling.text) else return false
-    unicode.split_prefix_where(rest, unicode.is_word_char).0.is_empty()
+  (try @spellings.get(first_word(text))).first_where(spelling => {
+    first_word(text.strip_prefix(spelling.spaced) else return false).is_empty()
   })
+}
+
+// A term's own name wins over another's variant, and then the form that's typed most like this.
+fn Spelling.meaning_of(self, written: Str) -> Id {
+  if @meanings is [(only, _)] { return only }
+  closest = @meanings.min_by(
+    ((id, form)) => (
+      (form.capitals == :first, form.number is not none, form.capitals == :throughout),
+      (plain(form.text) != plain(written), form.text != written),
+      id,
+    )
+  )
+
+  closest?.0 else panic("every spelling comes from a term")
 }

@@ -49,6 +49,47 @@ test "a term's own name wins over another's plural" {
   expect linked(["Term", "Terms"], "Terms, Term") == "<1 Terms>, <0 Term>"
 }
 
+test "a term's own name wins over another's variant, in capitals or with a typeset hyphen too" {
+  expect linked(["COMPANY", "Companies"], "COMPANIES") == "<1 COMPANIES>"
+  expect linked(["account", "accounts"], "Accounts, Account") == "<1 Accounts>, <0 Account>"
+  expect linked(["Set Off", "Set-Off"], "Set\u{2011}Offs, Set\nOff")
+    == "<1 Set\u{2011}Offs>, <0 Set\nOff>"
+}
+
+test "names that differ only in their apostrophes are told apart" {
+  expect linked(["Lee's Fee", "Lee\u{2019}s Fee"], "Lee\u{2019}s Fees, Lee's Fee")
+    == "<1 Lee\u{2019}s Fees>, <0 Lee's Fee>"
+}
+
+test "a plural may fall before a preposition that's between hyphens" {
+  expect linked(["Attorney-in-Fact"], "Attorneys-in-Fact") == "<0 Attorneys-in-Fact>"
+}
+
+test "a plural before “of” is part of the longer name" {
+  expect linked(["Statement", "Work", "Statement of Work"], "Statements of Work")
+    == "<2 Statements of Work>"
+}
+
+test "words that only look like a form of a term aren't found" {
+  (name, text) = each(
+    ("Right of Access to Data", "Right of Accesses to Data"),
+    ("Head Office Fee", "Heads Office Fee"),
+    ("Tax on Sale", "Taxes on Sale"),
+    ("late fee", "Late Fee"),
+    ("Child", "Children"),
+    ("Loss", "Los Angeles"),
+    ("LOSS", "LOS ANGELES"),
+    ("Uses", "Us, in the US"),
+    ("US", "USES, in the U.K."),
+  )
+  expect linked([name], text) == text
+}
+
+test "initials take either plural" {
+  expect linked(["API", "SMS", "SKUs"], "APIs, APIS, SMSs, SKU")
+    == "<0 APIs>, <0 APIS>, <1 SMSs>, <2 SKU>"
+}
+
 test "a term is found across a line break" {
   expect linked(["Personal Data"], "Personal\nData") == "<0 Personal\nData>"
 }
@@ -64,6 +105,18 @@ test "a mention keeps its number when its term is renamed" {
   expect respelled("Fee", "Fee", "Fees") == "Fee"
   expect respelled("FEES", "Fee", "Levy") == "LEVIES"
   expect respelled("API", "API", "Interface") == "Interface"
+}
+
+test "a mention keeps its number, even if only one of the names is a plural" {
+  expect respelled("Bonus", "Bonuses", "Reward") == "Reward"
+  expect respelled("Reward", "Rewards", "Bonuses") == "Bonus"
+  expect respelled("Orders", "Order", "Terms of Sale") == "Terms of Sale"
+}
+
+test "a renamed mention keeps the capitals that didn't come from the old name" {
+  expect respelled("Accounts", "account", "user profile") == "User profiles"
+  expect respelled("EVENTS OF DEFAULT", "Event of Default", "Breach") == "BREACHES"
+  expect respelled("COMPANIES", "COMPANY", "Seller") == "Sellers"
 }
 
 test "linking never changes the words" (name: Text, between: List<Text>) {
@@ -123,9 +176,9 @@ data Name { has_owner: Bool, head: Noun, tail: (Preposition, Noun)? }
 
 data Typing { gap: Gap, is_curly: Bool }
 type Plural = nowhere | on_head | on_last
-type Capitals = titled | small | all
+type Lettering = titled | small | all
 
-fn Name.typed(self, plural: Plural, capitals: Capitals, typing: Typing) -> Text {
+fn Name.typed(self, plural: Plural, lettering: Lettering, typing: Typing) -> Text {
   var words = List<Text>()
   if @has_owner {
     words.push(if typing.is_curly { "Customer\u{2019}s" } else { "Customer's" })
@@ -139,7 +192,7 @@ fn Name.typed(self, plural: Plural, capitals: Capitals, typing: Typing) -> Text 
   }
 
   text = words.join(typing.gap.text)
-  match capitals {
+  match lettering {
     :titled => text
     :small => unicode.lower(text)
     :all => unicode.upper(text)
@@ -159,18 +212,19 @@ pub fn Place.write(self, text: Str) -> Text {
 
 test "a term is found in every form, however it was defined, and keeps its characters" (
   name: Name,
-  capitals: Capitals,
+  lettering: Lettering,
   plural: Plural,
   is_defined_plural: Bool,
   typings: (Typing, Typing),
   place: Place,
 ) {
-  (one, many) = (name.typed(:nowhere, capitals, typings.0), name.typed(plural, capitals, typings.1))
+  (one, many) =
+    (name.typed(:nowhere, lettering, typings.0), name.typed(plural, lettering, typings.1))
   title = if is_defined_plural { many[..] } else { one[..] }
   for mention in [place.write(one), place.write(many)] {
     expect linked([title], "It’s – {mention}. {mention}") == "It’s – <0 {mention}>. <0 {mention}>"
     expect linked([title], "Un{mention} {mention}ful") == "Un{mention} {mention}ful"
-    if capitals != :small {
+    if lettering != :small {
       expect not linked([title], unicode.lower(mention)).contains("<")
     }
   }
@@ -178,8 +232,8 @@ test "a term is found in every form, however it was defined, and keeps its chara
 
 test "of two terms that are named alike, each is found by its own name" (
   name: Name,
-  first: (Plural, Capitals, Typing),
-  second: (Plural, Capitals, Typing),
+  first: (Plural, Lettering, Typing),
+  second: (Plural, Lettering, Typing),
 ) {
   (a, b) = (name.typed(first.0, first.1, first.2), name.typed(second.0, second.1, second.2))
   if a != b { expect linked([a, b], "{a}, {b}") == "<0 {a}>, <1 {b}>" }
