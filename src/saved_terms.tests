@@ -1,7 +1,8 @@
 // Terms that an earlier release saved, with just the mentions that it recognized.
 import bytes
-import ../share/document { Document, Id, Provision, Provisions }
+import ../share/document { Document, Id, Piece, Provision, Provisions }
 import ./changes { Mark }
+import ./draft { Draft, Wording }
 import ./renewal { History, Revision }
 
 // A Document, as the first release laid it out.
@@ -40,4 +41,54 @@ test "a change that's already published reaches a mention that was missed at the
   }
 
   expect history.clauses_due().keys() == [2]
+}
+
+table Phrase | text: Str {
+  work       | "Work"
+  statements | "Statements of Work"
+  processors | "Sub\u{2011}processors"
+  account    | "Account"
+  reference  | "[[Paying]]"
+  other      | "it\u{2019}s due"
+}
+
+fn typed_today(phrases: [Phrase]) -> Document {
+  text = "So: {phrases.map(it => it.text).join(", ")}."
+  var draft = Draft()
+  _ = draft.add(:clause, Wording { title: "Paying", text: "Pay." })
+  for title in ["Work", "Statement of Work", "Sub-processor", "account"] {
+    _ = draft.add(:definition, Wording { title, text })
+  }
+
+  _ = draft.add(:clause, Wording { title: "Leaving", text })
+  draft.move(1, none)
+  draft.document
+}
+
+type TermId = Int where 2 <= it <= 5
+
+test "saved terms open as if they were typed today, with the same text and no change to mark" (
+  phrases: List<Phrase>,
+  taken_for: Map<TermId, TermId>,
+) {
+  today = typed_today(phrases)
+
+  // Each term was missed, found or taken for another.
+  var saved = copy today
+  for _, edit provision in saved.provisions {
+    for edit piece in provision.body {
+      if piece is :term(id, written) {
+        piece = if taken_for.get(id) is some(other) {
+          Piece.term(other, written)
+        } else {
+          Piece.words(written)
+        }
+      }
+    }
+  }
+
+  document = opened(FirstDocument { provisions: saved.provisions, order: saved.order })
+  expect document == today
+  expect document.plain_text() == saved.plain_text()
+  expect changes.changed_ids(saved.provisions, document.provisions).is_empty()
 }
