@@ -1,7 +1,7 @@
 # Notes
 
 ## Open questions
-There are none.
+- **Should a customer be asked about a clause that an earlier release missed, if they've agreed to a later edition since?** Today they aren't. They agreed to that whole edition, though this clause wasn't put to them. Their record lists the clauses that were.
 
 ## Rules that always hold
 Who may see and do what:
@@ -22,7 +22,7 @@ About consent:
 
 About editions:
 
-7. A published edition never changes, and stays readable.
+7. A published edition never changes, and stays readable. Recognizing more terms in it leaves its text, its marks and its fingerprint as they were.
 8. Nothing is published until each change has been marked substantial or minor, as it's worded now.
 9. What's published is the draft that the lawyer was looking at.
 10. A reference to a clause always leads to that clause, whatever its number has become.
@@ -36,6 +36,7 @@ About editions:
   - Its words may be parted by spaces, line breaks or hyphens. U+2010, U+2011 and the en dash count as a hyphen, and ' and ’ as the same.
 - The longest name wins, so "Customer Data" isn't a use of "Customer". If two only overlap, the one that begins first wins.
 - A term's own name wins over another's variant. That goes for names that differ only in their hyphens or apostrophes too, which may both be defined.
+- These rules hold for the draft and the editions that an earlier release saved, so a change that's already published reaches a mention that was missed then. A mention that's newly recognized isn't a change to mark.
 - Definitions may mention each other in a circle.
 - A reference to a clause is written `[[Its heading]]`, and reads as "clause 4". A number that's typed by hand is just text, and the editor warns of it.
 - No two clauses share a heading, and no two definitions share a name, whatever their capitals.

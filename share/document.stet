@@ -1,5 +1,7 @@
 // A set of terms, which is made of numbered clauses and the definitions that they use.
+import bytes { Bytes }
 import unicode
+import ./glossary { Glossary }
 
 // A provision keeps its id from one edition to the next, and no id is ever used again.
 pub type Id = Int
@@ -17,6 +19,22 @@ pub type Provisions = Map<Id, Provision>
 // A clause's number is its place in `order`. The rules about consent are given only `provisions`,
 // so they can't tell when a number has changed.
 pub data Document { provisions: Provisions = Map(), order: List<Id> = [] }
+
+// A document is saved with the mentions that were found in it. So a change to what's recognized
+// needs a new version, whose upgrade finds them again in the same words.
+pub Document is Bytes<bytes.InStore> {
+  version = 2
+
+  fn upgrade(take old: DocumentV1) -> Document {
+    terms = Glossary.of(old.provisions)
+    for _, edit provision in old.provisions { provision.body = terms.link(provision.body) }
+    Document { provisions: old.provisions, order: old.order }
+  }
+}
+
+data DocumentV1 { provisions: Provisions = Map(), order: List<Id> = [] }
+
+pub DocumentV1 is Bytes<bytes.InStore>
 
 // The definitions that its own text mentions.
 pub fn Provision.terms(self) -> List<Id> {

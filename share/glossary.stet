@@ -110,35 +110,36 @@ pub fn Glossary.link(self, body: [Piece]) -> List<Piece> {
 
 fn Glossary.link_text(self, text: Str) -> List<Piece> {
   one_line = spaced(text)
-  var pieces = List<Piece>(), done = 0, is_in_word = false, ahead = one_line[..]
-  for (at, character) in unicode.char_indices(text) {
-    if at >= done and not is_in_word and @spelling_at_start(ahead) is some(found) {
-      if at > done { pieces.push(:words(text[done..at])) }
-      written = text[at..].first_chars(found.spaced.char_count())
-      done = at + written.size
-      pieces.push(:term(found.meaning_of(written), written))
+  var typed = text, searched = one_line[..]  // What's left of each, from the same character on.
+  var pieces = List<Piece>(), words = "", left_in_term = 0, is_in_word = false
+  for character in text.chars {
+    if left_in_term == 0
+        and not is_in_word
+        and @mention_at_start(typed, searched) is some((id, written)) {
+      if not words.is_empty() { pieces.push(:words(replace(edit words, ""))) }
+      pieces.push(:term(id, written))
+      left_in_term = written.char_count()
     }
 
+    if left_in_term > 0 { left_in_term -= 1 } else { words.push_char(character) }
     is_in_word = unicode.is_word_char(character)
-    _ = ahead.next_char()
+    _ = (typed.next_char(), searched.next_char())
   }
 
-  if done < text.size { pieces.push(:words(text[done..])) }
+  if not words.is_empty() { pieces.push(:words(words)) }
   pieces
 }
 
-fn Glossary.spelling_at_start(self, text: Str) -> read Spelling? {
-  from self
-
-  (try @spellings.get(first_word(text))).first_where(spelling => {
-    first_word(text.strip_prefix(spelling.spaced) else return false).is_empty()
+fn Glossary.mention_at_start(self, typed: Str, searched: Str) -> (Id, Text)? {
+  spelling = try (try @spellings.get(first_word(searched))).first_where(it => {
+    first_word(searched.strip_prefix(it.spaced) else return false).is_empty()
   })
-}
 
-// A term's own name wins over another's variant, and then the form that's typed most like this.
-fn Spelling.meaning_of(self, written: Str) -> Id {
-  if @meanings is [(only, _)] { return only }
-  closest = @meanings.min_by(
+  written = typed.first_chars(spelling.spaced.char_count())
+  if spelling.meanings is [(only, _)] { return (only, written) }
+
+  // A term's own name wins over another's variant, and then the form that's typed most like this.
+  closest = try spelling.meanings.min_by(
     ((id, form)) => (
       (form.capitals == :first, form.number is not none, form.capitals == :throughout),
       (plain(form.text) != plain(written), form.text != written),
@@ -146,5 +147,5 @@ fn Spelling.meaning_of(self, written: Str) -> Id {
     )
   )
 
-  closest?.0 else panic("every spelling comes from a term")
+  (closest.0, written)
 }

@@ -19,7 +19,7 @@ const endings: List<Ending> = [
 ]
 
 pub fn forms(name: Str, number: Number) -> List<Text> {
-  noun_ends(name).flat_map(end => inflected(name, end, number))
+  up_to_nouns(name).flat_map(words => inflected(name, words, number))
 }
 
 // Returns the name itself if it seems to have that number already.
@@ -28,26 +28,28 @@ pub fn likeliest(name: Str, number: Number) -> Text {
   forms(name, number).first() else name
 }
 
-// Where the words that may carry the name's number end. Those are its last, and the one before its
+// The name up to each word that may carry its number. Those are its last, and the one before its
 // first preposition.
-fn noun_ends(name: Str) -> List<Int> {
-  for (at, character) in unicode.char_indices(name) {
-    if unicode.is_word_char(character) { continue }
-    (gap, next) = unicode.split_prefix_where(name[at..], it => not unicode.is_word_char(it))
-    (word, rest) = unicode.split_prefix_where(next, unicode.is_word_char)
-    if word.lower_ascii() is "of" | "in" | "for" | "to" {
+fn up_to_nouns(name: Str) -> List<Str> {
+  var rest = name
+  for _ in name.chars {
+    (gap, next) = unicode.split_prefix_where(rest, it => not unicode.is_word_char(it))
+    (word, after) = unicode.split_prefix_where(next, unicode.is_word_char)
+    if not gap.is_empty() and word.lower_ascii() is "of" | "in" | "for" | "to" {
       // We say "Attorneys-in-Fact", but "Plug-ins" and "Sign-in Codes".
-      is_last_likelier = rest.is_empty() or (gap != " " and rest.has(' '))
-      return if is_last_likelier { [name.size, at] } else { [at, name.size] }
+      is_last_likelier = after.is_empty() or (gap != " " and after.has(' '))
+      head = name.trim_suffix(rest)
+      return if is_last_likelier { [name, head] } else { [head, name] }
     }
+
+    _ = rest.next_char()
   }
 
-  [name.size]
+  [name]
 }
 
-// Gives the word before `end` each ending that fits.
-fn inflected(name: Str, end: Int, number: Number) -> List<Text> {
-  words = name[..end]
+// Gives each ending that fits to the last of `words`, which begin the name.
+fn inflected(name: Str, words: Str, number: Number) -> List<Text> {
   var found = List<Text>()
   for ending in endings {
     (from, to) = if number == :plural {
@@ -70,7 +72,7 @@ fn inflected(name: Str, end: Int, number: Number) -> List<Text> {
 
   found
     .filter(it => if number == :plural { may_pair(words, it) } else { may_pair(it, words) })
-    .map(it => "{it}{name[end..]}")
+    .map(it => "{it}{name.trim_prefix(words)}")
 }
 
 // Rules out the wrong guesses that are common words: "Los" for "Loss", "Us" for "Uses", and "U" for
@@ -83,7 +85,7 @@ fn may_pair(one: Str, many: Str) -> Bool {
 }
 
 fn seems_plural(name: Str) -> Bool {
-  noun = last_word(name[..noun_ends(name)[0]])
+  noun = last_word(up_to_nouns(name)[0])
   if is_initials(noun.trim_suffix("s"), name) { return noun.ends_with("s") }
   ending = noun.last_bytes(2).lower_ascii()
   ending.ends_with("s") and ending is not "ss" | "us" | "is"
