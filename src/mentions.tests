@@ -108,3 +108,29 @@ test "a plural before “of” follows a renaming, there and back" {
     expect item_titled(lee, "A").wording.text == text
   })
 }
+
+const paying = "You pay the Subscription Fees."
+
+test "renaming leaves a mention that's already part of the new name" {
+  play(() => {
+    lee = lawyer_with(["Fee"], [paying, "The Fee is due monthly."])
+    publish_draft(lee)
+    rename(lee, "Fee", "Subscription Fee")
+    expect lee.open_tab("/draft").texts(css(".clauses .legal, .clauses .term"))
+      == [paying, "Subscription Fees", "The Subscription Fee is due monthly.", "Subscription Fee"]
+    expect lee.open_tab("/draft/publish").texts(css(".change h2")) == ["“Subscription Fee”", "2. B"]
+  })
+}
+
+test "undoing a renaming leaves the clauses as they were published" {
+  play(() => {
+    lee = lawyer_with(["Fee"], [paying, "The Fee is due monthly."])
+    publish_draft(lee)
+    rename(lee, "Fee", "Subscription Fee")
+    tab = lee.open_tab("/draft/publish")
+    tab.click("Undo Subscription Fee")
+    tab.click("Undo")
+    expect lee.open_tab("/draft").texts(css(".clauses .legal, .entry .badge"))
+      == [paying, "The Fee is due monthly."]
+  })
+}
