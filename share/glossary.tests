@@ -129,7 +129,7 @@ test "linking never changes the words" (name: Text, between: List<Text>) {
 // These build a name's forms from words whose plurals are written out, so they share no rule of
 // spelling with the code.
 
-pub table Noun | one: Str   | many: Str {
+table Noun | one: Str   | many: Str {
   fee          | "Fee"      | "Fees"
   party        | "Party"    | "Parties"
   attorney     | "Attorney" | "Attorneys"

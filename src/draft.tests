@@ -1,3 +1,5 @@
+import ../share/glossary { Gap, Place }
+
 const fee = 1
 const paying = 2
 const leaving = 3
@@ -94,4 +96,61 @@ test "any edit leaves a whole document, or is refused and changes nothing" (step
     take_step(edit draft, step) catch _ { expect draft == before }
     expect draft.document.is_whole()
   }
+}
+
+// A term, and a longer name that contains it.
+table Names | old_one: Str | old_many: Str | one: Str          | many: Str {
+  at_end    | "Fee"        | "Fees"        | "Late Fee"        | "Late Fees"
+  at_start  | "Fee"        | "Fees"        | "Fee Cap"         | "Fee Caps"
+  inside    | "Party"      | "Parties"     | "Third Party App" | "Third Party Apps"
+  twice     | "Day"        | "Days"        | "Day by Day Rate" | "Day by Day Rates"
+  before_of | "Bill"       | "Bills"       | "Bill of Sale"    | "Bills of Sale"
+  after_of  | "Sale"       | "Sales"       | "Bill of Sale"    | "Bills of Sale"
+  owned     | "File"       | "Files"       | "User's File"     | "User's Files"
+  small     | "fee"        | "fees"        | "late fee"        | "late fees"
+}
+
+type Passage =
+  | old_name(is_plural: Bool, place: Place)
+  | new_name(is_plural: Bool, place: Place, gap: Gap, is_curly: Bool)
+  | reference
+
+// How it reads before the renaming, and how it should read after.
+fn Passage.texts(self, names: Names) -> (Text, Text) {
+  match self {
+    :old_name(false, place) => (place.write(names.old_one), place.write(names.one))
+    :old_name(true, place) => (place.write(names.old_many), place.write(names.many))
+    :new_name(is_plural, place, gap, is_curly) => {
+      name = place.write(if is_plural { names.many } else { names.one })
+      text = name.replace(" ", gap.text).replace("'", if is_curly { "\u{2019}" } else { "'" })
+      (text, text)
+    }
+    :reference => ("[[Paying]]", "[[Paying]]")
+  }
+}
+
+test "a renaming writes the new name once for each mention, and can be undone" (
+  names: Names,
+  passages: List<Passage>,
+  is_removed_meanwhile: Bool,
+) {
+  before = "So: {passages.map(it => it.texts(names).0).join(", ")}."
+  after = "So: {passages.map(it => it.texts(names).1).join(", ")}."
+  var draft = Draft()
+  _ = draft.add(:clause, Wording { title: "Paying", text: "Pay." })
+  term = draft.add(:definition, Wording { title: names.old_one, text: before })
+  other_term = draft.add(:definition, Wording { title: "Debt", text: before })
+  clause = draft.add(:clause, Wording { title: "Owing", text: before })
+  published = copy draft.document
+
+  if is_removed_meanwhile { draft.remove(clause) }
+  draft.reword(term, Wording { title: names.one, text: before })
+  if is_removed_meanwhile { draft.restore(clause, published) }
+  for id in [term, other_term, clause] {
+    expect draft.wording_of(id).text == after
+    expect draft.existing(id).terms() == List.filled(passages.count(it => it != :reference), term)
+  }
+
+  draft.restore(term, published)
+  expect draft.document == published
 }
