@@ -2,6 +2,7 @@
 
 ## Open questions
 - **Should a customer be asked about a clause that an earlier release missed, if they've agreed to a later edition since?** Today they aren't. They agreed to that whole edition, though this clause wasn't put to them. Their record lists the clauses that were.
+- **Should words in which two names overlap count as a use of both?** Today they don't. "Annual Subscription Fee" uses "Annual Subscription" and not "Subscription Fee", even if it used "Fee" before that was renamed.
 
 ## Rules that always hold
 Who may see and do what:
@@ -40,7 +41,8 @@ About editions:
 - Definitions may mention each other in a circle.
 - A reference to a clause is written `[[Its heading]]`, and reads as "clause 4". A number that's typed by hand is just text, and the editor warns of it.
 - No two clauses share a heading, and no two definitions share a name, whatever their capitals.
-- Renaming a term rewrites its mentions, and each of those is a change to mark. A mention whose number or capitals differed from the old name's keeps them.
+- Renaming a term rewrites its mentions, and each of those is a change to mark. A mention whose number or capitals differed from the old name's keeps them. One that's already part of the new name, in any form that's recognized, is left as it is.
+- Undoing a renaming gives back the published words of each text that hasn't been edited otherwise.
 - A clause can't be removed while something refers to it. A definition can be, and if that's substantial, it reaches the clauses that used it.
 - A new clause can't be minor, since nobody is held to a clause that they never accepted. Lawyers judge every other change, removals too.
 - A substantial change that's later undone still asks for consent. Someone who missed both editions is told that the wording is back to what they accepted.

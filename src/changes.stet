@@ -20,7 +20,7 @@ pub fn change_of(before: Provisions, after: Provisions, id: Id) -> ChangeKind? {
 }
 
 // Words become a term when someone defines them. That's the definition's change, and not theirs.
-fn read_alike(a: Provision, b: Provision) -> Bool {
+pub fn read_alike(a: Provision, b: Provision) -> Bool {
   a.title == b.title and a.text(id => "[[{id}]]") == b.text(id => "[[{id}]]")
 }
 

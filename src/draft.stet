@@ -3,10 +3,11 @@
 import calls
 import unicode
 import server/store
-import ../share/document { Document, Id, Kind, Piece, Provision, Provisions }
+import ../share/document { Document, Id, Kind, Provision, Provisions }
 import ../share/glossary { Glossary }
 import ../share/markup
 import ./changes { Mark, Marks, Note, Weight, change_of }
+import ./renaming { Renaming }
 
 const max_title_chars = 100
 const max_text_chars = 20_000
@@ -82,7 +83,7 @@ pub fn Draft.move(edit self, id: Id, before: Id?) {
 
 // Puts a provision back as it was published. A removed clause returns to its old number.
 pub fn Draft.restore(edit self, id: Id, published: Document) {
-  var provision = copy (published.provisions.get(id) else return @remove(id))
+  provision = copy (published.provisions.get(id) else return @remove(id))
   @check_title_is_free(id, provision.kind, provision.title)
   if provision.references().first_where(it => it != id and not @document.order.has(it))
       is some(gone) {
@@ -90,8 +91,19 @@ pub fn Draft.restore(edit self, id: Id, published: Document) {
   }
 
   var document = copy @document
-  follow_names(edit provision, published.provisions, @document.provisions)
   document.provisions[id] = provision
+
+  // Renaming a term back would also rewrite the words that had its new name all along. So any text
+  // that only renaming has touched starts again from what was published.
+  made = Renaming.between(published.provisions, @document.provisions)
+  kept = Renaming.between(published.provisions, document.provisions)
+  for other, edit now in document.provisions {
+    was = published.provisions.get(other) else continue
+    if other == id or changes.read_alike(now, Provision { ..now, body: made.rewrite(was.body) }) {
+      now.body = kept.rewrite(was.body)
+    }
+  }
+
   if published.order.find(id) is some(index) and not document.order.has(id) {
     document.order.insert(min(index, document.order.size), id)
   }
@@ -133,25 +145,13 @@ fn Draft.check_title_is_free(self, id: Id, kind: Kind, title: Str) {
   }
 }
 
-// Rewrites its mentions of any term whose name differs between `before` and `after`.
-fn follow_names(edit provision: Provision, before: Provisions, after: Provisions) {
-  for edit piece in provision.body {
-    if piece is :term(id, written)
-        and before.get(id) is some(was)
-        and after.get(id) is some(now)
-        and was.title != now.title {
-      piece = Piece.term(id, glossary.respelled(written, was.title, now.title))
-    }
-  }
-}
-
 // Every change of wording ends here. One new name can make a term of words anywhere, so all of the
 // text is linked again.
 fn Draft.revise(edit self, take document: Document) {
-  (renamed, terms) = (copy document.provisions, Glossary.of(document.provisions))
+  renames = Renaming.between(@document.provisions, document.provisions)
+  terms = Glossary.of(document.provisions)
   for _, edit provision in document.provisions {
-    follow_names(edit provision, @document.provisions, renamed)
-    provision.body = terms.link(provision.body)
+    provision.body = terms.link(renames.rewrite(provision.body))
   }
 
   before = replace(edit @document, document)

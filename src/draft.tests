@@ -26,6 +26,43 @@ test "renaming a term rewrites its mentions, and renaming a clause keeps its ref
   expect draft.wording_of(leaving).text == "See [[Payment]]."
 }
 
+test "a mention is rewritten unless the whole of it is part of the new name" {
+  (old_name, new_name, before, after) = each(
+    ("Late Charge", "Charge", "A Late Charge.", "A Charge."),
+    ("Charge", "Late Charge", "A late Charge.", "A late Late Charge."),
+    ("Charge", "Late Charge", "Late [[Paying]]Charge.", "Late [[Paying]]Late Charge."),
+    ("charge", "late charge", "Late\u{2011}charge, charge.", "Late\u{2011}charge, late charge."),
+    ("Cap", "Fee Cap", "The Fee Cap, a Cap.", "The Fee Cap, a Fee Cap."),
+  )
+  var draft = small_draft()
+  term = draft.add(:definition, Wording { title: old_name, text: "means $1." })
+  clause = draft.add(:clause, Wording { title: "Owing", text: before })
+  draft.reword(term, Wording { title: new_name, text: "means $1." })
+  expect draft.wording_of(clause).text == after
+}
+
+test "undoing a renaming keeps the other edits and renamings" {
+  var draft = small_draft()
+  day = draft.add(:definition, Wording { title: "Day", text: "means a weekday." })
+  published = copy draft.document
+  draft.reword(fee, Wording { title: "Late Fee", text: "means $5." })
+  draft.reword(day, Wording { title: "Week", text: "means 7 days." })
+  draft.reword(leaving, Wording { title: "Leaving", text: "No Late Fee is due." })
+  draft.restore(fee, published)
+  expect draft.document.text_of(paying) == "Pay one Fee, or two Fees, each Week."
+  expect draft.document.text_of(leaving) == "No Fee is due."
+}
+
+test "a restored clause follows its term, even if another has taken the old name" {
+  var draft = small_draft()
+  day = draft.add(:definition, Wording { title: "Day", text: "means a weekday." })
+  published = copy draft.document
+  draft.reword(fee, Wording { title: "Levy", text: "means $5." })
+  draft.reword(day, Wording { title: "Fee", text: "means a weekday." })
+  draft.restore(paying, published)
+  expect draft.document.text_of(paying) == "Pay one Levy, or two Levies, each Fee."
+}
+
 test "a title has to be usable, and not taken" {
   var draft = small_draft()
   title: Text = each("paying", " ", "A [b]", "x".repeat(101))
