@@ -6,7 +6,7 @@ A terms of service site, written in Stet. Lawyers draft clauses and defined term
 
 Anyone can read, compare and download every edition. A consent records the SHA-256 of its edition's text. [NOTES.md](NOTES.md) has the rules.
 
-Defined terms are recognized by their spelling, in the singular or a regular English plural. **Irregular plurals aren't recognized,** so a change to “Child” doesn't reach a clause that only says “Children”. To have it do so, also define “Children”, as “more than one Child”.
+Defined terms are recognized by their spelling, in the singular or a regular English plural. **Irregular plurals aren't recognized,** so a change to “Child” doesn't reach a clause that only says “Children”. To have it do so, also define “Children”, as “more than one Child”. Initials that end in S are taken for a plural, so “PO” is a use of “POS” unless it's defined too.
 
 ## Starting it
 
@@ -25,7 +25,7 @@ Whoever joins is a customer. Admins make lawyers on the People screen, and can d
 - Moving a clause changes no wording, and editions that only renumber make no clause due.
 - An edition has a mark for each change that's found in it, and none for what's unchanged. Finding every change is only tested.
 - Only a lawyer changes the draft or publishes. What's published has the wording and the marks that their page sent as seen.
-- A published edition never changes, and is never removed. Nor is a consent.
+- No write changes or removes a published edition, or a consent. An edition that the first release saved has its terms recognized again as it's loaded, and that its words stay the same then is only tested.
 - Only a customer gives a consent, for themselves, and it has the number and the fingerprint of the edition that's current. Agreeing records none but for the edition that their page sent as seen.
 - Only two functions in src/access.stet, and the store's rules, can open the saved draft or a saved consent. The one for customers opens only their own. A consent's key, which has its customer and edition, isn't covered.
 
@@ -34,7 +34,8 @@ That an edition's references all lead somewhere is checked each time one is publ
 ## What's only tested
 - Everything on the page, including that it sends what it showed, and stops a press if that has just changed.
 - The reasons, the side-by-side text, the previews, the register, and an edition's plain text and fingerprint.
-- Editing the draft, and that rewording a change takes away its mark.
+- That a term is found in each of its forms, and that finding it never alters the words.
+- Editing the draft, renaming a term, and that rewording a change takes away its mark.
 - That a rightful consent or publication succeeds, and that the search through definitions ends.
 - That no reply gives away the draft, or another customer's consent.
 - Two people acting at once, a lost reply and a power cut.
@@ -46,7 +47,7 @@ test/long_terms.py runs 150 clauses, a chain of 100 definitions and 31 editions 
 |-|-|
 | share/ | The document, and how terms and references are found in its text |
 | src/reliance.stet, renewal.stet, reasons.stet | Which clauses are due, and why |
-| src/draft.stet, changes.stet | Edits and marks |
+| src/draft.stet, renaming.stet, changes.stet | Edits and marks |
 | src/state.stet, access.stet | What's saved, the rules on every write, and who may read what |
 | src/routes.stet | The files of queries and mutations |
 | site/src/ | The page, which starts in app.stet |
