@@ -130,27 +130,27 @@ test "linking never changes the words" (name: Text, between: List<Text>) {
 // spelling with the code.
 
 table Noun | one: Str   | many: Str {
-  fee          | "Fee"      | "Fees"
-  party        | "Party"    | "Parties"
-  attorney     | "Attorney" | "Attorneys"
-  cookie       | "Cookie"   | "Cookies"
-  tax          | "Tax"      | "Taxes"
-  loss         | "Loss"     | "Losses"
-  bonus        | "Bonus"    | "Bonuses"
-  gas          | "Gas"      | "Gases"
-  cause        | "Cause"    | "Causes"
-  use          | "Use"      | "Uses"
-  menu         | "Menu"     | "Menus"
-  taxi         | "Taxi"     | "Taxis"
-  breach       | "Breach"   | "Breaches"
-  tranche      | "Tranche"  | "Tranches"
-  epoch        | "Epoch"    | "Epochs"
-  hash         | "Hash"     | "Hashes"
-  waltz        | "Waltz"    | "Waltzes"
-  quiz         | "Quiz"     | "Quizzes"
-  embargo      | "Embargo"  | "Embargoes"
-  photo        | "Photo"    | "Photos"
-  emigre       | "Émigré"   | "Émigrés"
+  fee      | "Fee"      | "Fees"
+  party    | "Party"    | "Parties"
+  attorney | "Attorney" | "Attorneys"
+  cookie   | "Cookie"   | "Cookies"
+  tax      | "Tax"      | "Taxes"
+  loss     | "Loss"     | "Losses"
+  bonus    | "Bonus"    | "Bonuses"
+  gas      | "Gas"      | "Gases"
+  cause    | "Cause"    | "Causes"
+  use      | "Use"      | "Uses"
+  menu     | "Menu"     | "Menus"
+  taxi     | "Taxi"     | "Taxis"
+  breach   | "Breach"   | "Breaches"
+  tranche  | "Tranche"  | "Tranches"
+  epoch    | "Epoch"    | "Epochs"
+  hash     | "Hash"     | "Hashes"
+  waltz    | "Waltz"    | "Waltzes"
+  quiz     | "Quiz"     | "Quizzes"
+  embargo  | "Embargo"  | "Embargoes"
+  photo    | "Photo"    | "Photos"
+  emigre   | "Émigré"   | "Émigrés"
 }
 
 table Preposition | text: Str {
