@@ -36,6 +36,21 @@ data DocumentV1 { provisions: Provisions = Map(), order: List<Id> = [] }
 
 pub DocumentV1 is Bytes<bytes.InStore>
 
+// What a text is made of, whichever of its words are taken for terms.
+pub type Symbol = byte(u8) | reference(Id)
+
+// Two texts have the same wording just when this is the same for both.
+pub spec fn wording(body: [Piece]) -> [Symbol] { body.flat_map(piece => piece_wording(piece)) }
+
+pub spec fn piece_wording(piece: Piece) -> [Symbol] {
+  match piece {
+    :words(written) | :term(_, written) => spelled(written)
+    :reference(id) => [Symbol.reference(id)]
+  }
+}
+
+pub spec fn spelled(text: [u8]) -> [Symbol] { text.map(byte => Symbol.byte(byte)) }
+
 // The definitions that its own text mentions.
 pub fn Provision.terms(self) -> List<Id> {
   // The rules about consent and their claims both call this, so only this would notice a slip here.
@@ -62,6 +77,21 @@ pub fn Provision.text(self, cite: fn(Id) -> Text) -> Text {
   }
 
   text
+}
+
+pub fn Provision.symbols(self) -> List<Symbol> {
+  claim result == wording(@body)
+
+  var symbols = List<Symbol>()
+  for piece in @body {
+    match piece {
+      :words(written) | :term(_, written) =>
+        symbols.append(written.bytes.map(byte => Symbol.byte(byte)))
+      :reference(id) => symbols.push(:reference(id))
+    }
+  }
+
+  symbols
 }
 
 pub fn Document.number_of(self, id: Id) -> Int? { @order.find(id).map(index => index + 1) }

@@ -1,5 +1,5 @@
 // What differs between two sets of terms, and the marks that lawyers give those changes.
-import ../share/document { Document, Id, Provision, Provisions }
+import ../share/document { Document, Id, Provision, Provisions, wording }
 
 pub type Weight = minor | substantial
 pub type Note = Text where it.char_count() <= 500, "Keep the explanation to 500 characters."
@@ -13,6 +13,14 @@ pub type ChangeKind = added | reworded | removed
 
 pub fn change_of(before: Provisions, after: Provisions, id: Id) -> ChangeKind? {
   claim if before.get(id) == after.get(id) { result is none }
+  claim (result == :added) == (after.has(id) and not before.has(id))
+  claim (result == :removed) == (before.has(id) and not after.has(id))
+  claim if before.get(id) is some(earlier) and after.get(id) is some(later) {
+    (result is none)
+      == (earlier.kind == later.kind
+        and earlier.title == later.title
+        and wording(earlier.body) == wording(later.body))
+  }
 
   was = before.get(id) else return if after.has(id) { :added } else { none }
   now = after.get(id) else return :removed
@@ -21,7 +29,7 @@ pub fn change_of(before: Provisions, after: Provisions, id: Id) -> ChangeKind? {
 
 // Words become a term when someone defines them. That's the definition's change, and not theirs.
 pub fn read_alike(a: Provision, b: Provision) -> Bool {
-  a.title == b.title and a.text(id => "[[{id}]]") == b.text(id => "[[{id}]]")
+  a.kind == b.kind and a.title == b.title and a.symbols() == b.symbols()
 }
 
 pub fn changed_ids(before: Provisions, after: Provisions) -> List<Id> {

@@ -20,3 +20,13 @@ test "a clause hasn't changed when one of its words becomes a defined term" {
   after = one_clause("Paying", [:words("Pay the "), :term(2, "Fee")])
   expect changed_ids(before, after).is_empty()
 }
+
+test "words that only look like a reference aren't taken for one" {
+  before = one_clause("Paying", [:words("See "), :reference(2)])
+  expect change_of(before, one_clause("Paying", [:words("See [[2]]")]), 1) == :reworded
+}
+
+test "a definition that became a clause would be a change" {
+  before = Map.of([1], id => (id, Provision { kind: :definition, title: "Fee", body: [] }))
+  expect change_of(before, one_clause("Fee", []), 1) == :reworded
+}
