@@ -25,10 +25,17 @@ pub data Document { provisions: Provisions = Map(), order: List<Id> = [] }
 pub Document is Bytes<bytes.InStore> {
   version = 2
 
-  fn upgrade(take old: DocumentV1) -> Document {
-    terms = Glossary.of(old.provisions)
-    for _, edit provision in old.provisions { provision.body = terms.link(provision.body) }
-    Document { provisions: old.provisions, order: old.order }
+  fn upgrade(take saved: DocumentV1) -> Document {
+    // What was published reads as it did.
+    claim result.order == (old saved).order
+    claim every id: Id { result.provisions.has(id) == (old saved).provisions.has(id) }
+    claim every id, was in (old saved).provisions {
+      result.provisions.get(id) is some(now) and reads_the_same(was, now)
+    }
+
+    terms = Glossary.of(saved.provisions)
+    for _, edit provision in saved.provisions { provision.body = terms.link(provision.body) }
+    Document { provisions: saved.provisions, order: saved.order }
   }
 }
 
@@ -38,6 +45,10 @@ pub DocumentV1 is Bytes<bytes.InStore>
 
 // What a text is made of, whichever of its words are taken for terms.
 pub type Symbol = byte(u8) | reference(Id)
+
+pub spec fn reads_the_same(a: Provision, b: Provision) -> Bool {
+  a.kind == b.kind and a.title == b.title and wording(a.body) == wording(b.body)
+}
 
 // Two texts have the same wording just when this is the same for both.
 pub spec fn wording(body: [Piece]) -> [Symbol] { body.flat_map(piece => piece_wording(piece)) }

@@ -1,7 +1,7 @@
 // Finds the defined terms in a text. Lawyers don't mark them by hand, since one that they forgot
 // would hide a clause from the customers who ought to see it.
 import unicode
-import ./document { Id, Piece, Provisions }
+import ./document { Id, Piece, Provisions, spelled, wording }
 import ./plurals { Number }
 
 type Capitals = as_defined | throughout | first
@@ -93,8 +93,12 @@ pub fn respelled(written: Str, old_name: Str, new_name: Str) -> Text {
 
 // Returns the same words, with just this glossary's terms picked out.
 pub fn Glossary.link(self, body: [Piece]) -> List<Piece> {
+  claim wording(result) == wording(body)
+
   var linked = List<Piece>(), run = ""
-  for piece in body {
+  for at, piece in body {
+    invariant wording(linked) + spelled(run) == wording(body[..at])
+
     match piece {
       :words(written) | :term(_, written) => run.add(written)
       :reference(id) => {
@@ -109,28 +113,51 @@ pub fn Glossary.link(self, body: [Piece]) -> List<Piece> {
 }
 
 fn Glossary.link_text(self, text: Str) -> List<Piece> {
+  claim wording(result) == spelled(text)
+
   one_line = spaced(text)
   var typed = text, searched = one_line[..]  // What's left of each, from the same character on.
-  var pieces = List<Piece>(), words = "", left_in_term = 0, is_in_word = false
+  var pieces = List<Piece>(), words = "", is_in_word = false
+  var after_term = text.size  // How many bytes follow the last term that was found.
   for character in text.chars {
-    if left_in_term == 0
+    invariant typed == _rest
+    invariant 0 <= after_term <= text.size and text.is_boundary(text.size - after_term)
+    invariant after_term >= typed.size or words.is_empty()
+    invariant wording(pieces) + spelled(words)
+      == spelled(text.bytes[..text.size - min(after_term, typed.size)])
+
+    spec at = text.size - typed.size
+    if typed.size <= after_term
         and not is_in_word
         and @mention_at_start(typed, searched) is some((id, written)) {
       if not words.is_empty() { pieces.push(:words(replace(edit words, ""))) }
+      prove wording(pieces) == spelled(text.bytes[..at])
       pieces.push(:term(id, written))
-      left_in_term = written.char_count()
+      after_term = typed.size - written.size
+      prove typed.bytes == text.bytes[at..] and typed.is_boundary(written.size)
+      prove text.is_boundary(at + written.size)
+      prove text.bytes[..at] + written.bytes == text.bytes[..text.size - after_term]
+      prove wording(pieces) == spelled(text.bytes[..text.size - after_term])
     }
 
-    if left_in_term > 0 { left_in_term -= 1 } else { words.push_char(character) }
+    if typed.size <= after_term {
+      words.push_char(character)
+      prove text.bytes[..at] + "{character}".bytes == text.bytes[..at + utf8_width(typed[0])]
+      prove wording(pieces) + spelled(words) == spelled(text.bytes[..at + utf8_width(typed[0])])
+    }
+
     is_in_word = unicode.is_word_char(character)
     _ = (typed.next_char(), searched.next_char())
   }
 
+  prove wording(pieces) + spelled(words) == spelled(text)
   if not words.is_empty() { pieces.push(:words(words)) }
   pieces
 }
 
 fn Glossary.mention_at_start(self, typed: Str, searched: Str) -> (Id, Text)? {
+  claim if result is some((_, found)) { typed.starts_with(found) and typed.is_boundary(found.size) }
+
   spelling = try (try @spellings.get(first_word(searched))).first_where(it => {
     first_word(searched.strip_prefix(it.spaced) else return false).is_empty()
   })

@@ -1,5 +1,5 @@
 // What differs between two sets of terms, and the marks that lawyers give those changes.
-import ../share/document { Document, Id, Provision, Provisions, wording }
+import ../share/document { Document, Id, Provision, Provisions, reads_the_same }
 
 pub type Weight = minor | substantial
 pub type Note = Text where it.char_count() <= 500, "Keep the explanation to 500 characters."
@@ -16,10 +16,7 @@ pub fn change_of(before: Provisions, after: Provisions, id: Id) -> ChangeKind? {
   claim (result == :added) == (after.has(id) and not before.has(id))
   claim (result == :removed) == (before.has(id) and not after.has(id))
   claim if before.get(id) is some(earlier) and after.get(id) is some(later) {
-    (result is none)
-      == (earlier.kind == later.kind
-        and earlier.title == later.title
-        and wording(earlier.body) == wording(later.body))
+    (result is none) == reads_the_same(earlier, later)
   }
 
   was = before.get(id) else return if after.has(id) { :added } else { none }
