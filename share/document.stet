@@ -127,6 +127,8 @@ pub fn Document.find(self, kind: Kind, title: Str) -> Id? {
 
 // Definitions have no numbers, and are listed alphabetically.
 pub fn Document.definitions(self) -> List<Id> {
+  claim every id: Id { result.has(id) == (@provisions.get(id)?.kind == :definition) }
+
   ids = @provisions.keys().filter(id => @provision(id).kind == :definition)
   ids.sorted_by(id => unicode.name_key(@provision(id).title))
 }
@@ -136,7 +138,18 @@ pub fn Document.cite(self, id: Id) -> Text {
   "clause {@number_of(id) else panic("a reference always leads to a clause")}"
 }
 
-pub fn Document.text_of(self, id: Id) -> Text { @provision(id).text(other => @cite(other)) }
+pub fn Document.text_of(self, id: Id) -> Text {
+  claim result == @provision(id).body.flat_map(piece => @printed(piece))
+
+  @provision(id).text(other => @cite(other))
+}
+
+spec fn Document.printed(self, piece: Piece) -> [u8] {
+  match piece {
+    :words(written) | :term(_, written) => written.bytes
+    :reference(id) => "clause ".bytes + signed_decimal((@order.find(id) else -1) + 1)
+  }
+}
 
 // A clause's heading follows its number, and a definition's is its term in quotes.
 pub fn Document.heading_of(self, id: Id) -> Text {
@@ -154,6 +167,10 @@ pub fn Document.is_whole(self) -> Bool {
 }
 
 pub fn Document.plain_text(self) -> Text {
+  // A fingerprint covers the words of every clause and every definition.
+  claim every id in @order { result.contains("{@heading_of(id)}\n{@text_of(id)}\n") }
+  claim every id in @definitions() { result.contains("{@heading_of(id)} {@text_of(id)}\n") }
+
   clauses = @order.map(id => "{@heading_of(id)}\n{@text_of(id)}\n")
   definitions = @definitions().map(id => "{@heading_of(id)} {@text_of(id)}\n")
   if definitions.is_empty() { return clauses.join("\n") }

@@ -2,6 +2,7 @@ import codec
 import sha256
 import test_tabs { css, open_tab }
 import server/scenarios { anonymous, power_loss, start }
+import ./account { joined }
 import ./drafting { move_before }
 import ./main { play }
 import ./publishing { amend, lawyer_with_edition, publish_draft }
@@ -59,6 +60,22 @@ test "the text that's downloaded has the fingerprint that's shown" {
       "Terms of service, edition 1\n\n1. Who may join\nYou may use the Service"
     )
     expect tab.texts(css("code")) == [codec.hex(sha256.sha256(text))]
+  })
+}
+
+test "what a new customer reads is, word for word, the text that their consent names" {
+  play(() => {
+    publish_three_editions()
+    tab = joined("ann").open_tab("/")
+    shown = tab.texts(css(".sheet h2, .sheet h3, .sheet .legal")).join(" ")
+    tab.click("I agree")
+    tab.click("Your record")
+    recorded = tab.texts(css("code"))
+    tab.click("Agreed to edition 3")
+    tab.click("Download the text")
+    text = tab.downloads()[0].text()
+    expect recorded == [codec.hex(sha256.sha256(text))]
+    expect text.words().list().join(" ") == "Terms of service, edition 3 {shown}"
   })
 }
 

@@ -1,6 +1,8 @@
 // What the server saves, and the rules that it follows. Rows are held in memory, and each change is
 // synced to a log on disk before the reply is sent.
 import calls
+import codec
+import sha256
 import server/members
 import server/private_rows { Private }
 import server/saved_state
@@ -27,6 +29,12 @@ pub data Edition {
   summary: Summary,
   published_at: Moment,
   published_by: Text,
+}
+
+// A customer reads the document, and their consent records the fingerprint. This ties the two.
+fn Edition.is_sealed(self, number: Int) -> Bool {
+  @text == "Terms of service, edition {number}\n\n{@document.plain_text()}"
+    and @fingerprint == codec.hex(sha256.sha256(@text))
 }
 
 // `clauses` has the headings of those that the customer was asked about.
@@ -126,13 +134,6 @@ pub State is saved_state.Stored {
     kept_is_marked = tx.keeps_rule("an edition marks just its changes from the last", is_marked)
     proved require kept_is_marked
 
-    is_whole = editions.all_new_values(
-      before.editions,
-      edition => edition.document,
-      document => document.is_whole(),
-    )
-    tx.guard_rule("an edition's references and terms all lead somewhere", is_whole)
-
     consents_stay = consents.all_old_rows(before.consents, _ => false)
     kept_consents_stay = tx.keeps_rule("a consent is never altered or removed", consents_stay)
     proved require kept_consents_stay
@@ -156,5 +157,27 @@ pub State is saved_state.Stored {
     kept_is_current =
       tx.keeps_rule("a consent is to the text that's current when it's given", is_current)
     proved require kept_is_current
+  }
+
+  // These run after every change too. A new build also tests them on all the saved rows, and won't
+  // start if one is false.
+  fn invariants(before: State, after: State, edit checks: saved_state.Checks) {
+    State { names: _, editions, drafts: _, consents: _ } = after
+
+    is_whole = editions.all_new_values(
+      before.editions,
+      edition => edition.document,
+      document => document.is_whole(),
+    )
+    checks.guard_rule("an edition's references and terms all lead somewhere", is_whole)
+    if not is_whole { return }  // Only a whole document has a text.
+
+    is_sealed = editions.all_changes(before.editions, (number, _, edition) => {
+      edition is some(new) and new.is_sealed(number)
+    })
+
+    kept_is_sealed =
+      checks.keeps_rule("an edition's text and fingerprint are its document's", is_sealed)
+    proved require kept_is_sealed
   }
 }

@@ -1,5 +1,5 @@
-// These tests break each rule in `State.rules` on purpose. The mutations never do, so nothing else
-// would notice if a rule were weakened or removed.
+// These tests break each rule in `State.rules` and `State.invariants` on purpose. The mutations
+// never do, so nothing else would notice if a rule were weakened or removed.
 import ../share/document { Provision }
 import ./changes { Mark }
 
@@ -8,29 +8,47 @@ fn edition_by(lawyer_id: Str) -> Edition {
     document: Document {},
     marks: Map(),
     text: "",
-    fingerprint: "abc",
+    fingerprint: "",
     summary: "Our terms.",
     published_at: Moment.epoch(),
     published_by: lawyer_id,
   }
 }
 
-const good_consent = Consent { edition: 1, fingerprint: "abc", at: Moment.epoch(), clauses: [] }
+fn fingerprint_of(text: Str) -> Text { codec.hex(sha256.sha256(text)) }
+
+// This gives it the right text and fingerprint, so that a test breaks only the rule that it means
+// to.
+fn put_edition(edit db: State, number: Int, edition: Edition) {
+  text = "Terms of service, edition {number}\n\n{edition.document.plain_text()}"
+  db.editions.put(number, Edition { ..edition, text, fingerprint: fingerprint_of(text) })
+}
+
+const good_consent = Consent {
+  edition: 1,
+  fingerprint: fingerprint_of("Terms of service, edition 1\n\n"),
+  at: Moment.epoch(),
+  clauses: [],
+}
 
 fn put_consent(edit db: State, customer: Str, consent: Consent) {
   db.consents.put((customer, consent.edition), Private(customer, consent))
 }
 
-// Returns whether the rules let `user_id` make this edit, once Lee has published one edition
+// Returns the rule that stops `user_id` from making this edit, once Lee has published one edition
 // and Ann has agreed to it.
-fn is_allowed(user_id: Str, role: Role, make_edit: fn(edit State)) -> Bool {
+fn broken_rule(user_id: Str, role: Role, make_edit: fn(edit State)) -> Text? {
   var before = State {}
-  before.editions.insert(1, edition_by("lee"))
+  put_edition(edit before, 1, edition_by("lee"))
   put_consent(edit before, "ann", good_consent)
   var after = copy before, tx = saved_state.fake_tx(user_id, Moment.epoch(), role.rank())
   make_edit(edit after)
   saved_state.run_rules(before, after, edit tx)
-  tx.broken_rule is none
+  tx.broken_rule.map(name => "{name}")
+}
+
+fn is_allowed(user_id: Str, role: Role, make_edit: fn(edit State)) -> Bool {
+  broken_rule(user_id, role, make_edit) is none
 }
 
 test "only a lawyer can set someone else's name" {
@@ -40,7 +58,7 @@ test "only a lawyer can set someone else's name" {
 }
 
 test "a published edition never changes" {
-  expect not is_allowed("max", :admin, db => db.editions.put(1, edition_by("max")))
+  expect not is_allowed("max", :admin, db => put_edition(edit db, 1, edition_by("max")))
   expect not is_allowed("max", :admin, db => db.editions.remove(1))
 }
 
@@ -50,9 +68,9 @@ test "only a lawyer can change the draft" {
 }
 
 test "only a lawyer publishes, in their own name" {
-  expect is_allowed("lee", :lawyer, db => db.editions.put(2, edition_by("lee")))
-  expect not is_allowed("max", :admin, db => db.editions.put(2, edition_by("lee")))
-  expect not is_allowed("ann", :customer, db => db.editions.put(2, edition_by("ann")))
+  expect is_allowed("lee", :lawyer, db => put_edition(edit db, 2, edition_by("lee")))
+  expect not is_allowed("max", :admin, db => put_edition(edit db, 2, edition_by("lee")))
+  expect not is_allowed("ann", :customer, db => put_edition(edit db, 2, edition_by("ann")))
 }
 
 fn with_new_clause() -> Edition {
@@ -64,17 +82,33 @@ fn with_new_clause() -> Edition {
 }
 
 test "an edition marks just its changes from the last" {
-  expect is_allowed("lee", :lawyer, db => db.editions.put(2, with_new_clause()))
-  expect not is_allowed("lee", :lawyer, db => db.editions.put(3, with_new_clause()))
+  expect is_allowed("lee", :lawyer, db => put_edition(edit db, 2, with_new_clause()))
+  expect not is_allowed("lee", :lawyer, db => put_edition(edit db, 3, with_new_clause()))
   unmarked = Edition { ..with_new_clause(), marks: Map() }
   unchanged = Edition { ..with_new_clause(), document: Document {} }
-  expect not is_allowed("lee", :lawyer, db => db.editions.put(2, each(unmarked, unchanged)))
+  expect not is_allowed("lee", :lawyer, db => put_edition(edit db, 2, each(unmarked, unchanged)))
 }
 
 test "an edition's references and terms all lead somewhere" {
   var edition = with_new_clause()
   edition.document.provisions[1] = Provision { kind: :clause, title: "A", body: [:reference(9)] }
-  expect not is_allowed("lee", :lawyer, db => db.editions.put(2, edition))
+  expect broken_rule("lee", :lawyer, db => db.editions.put(2, edition))
+    == "an edition's references and terms all lead somewhere"
+}
+
+test "an edition's text and fingerprint are its document's" {
+  text = "Terms of service, edition 2\n\n1. Paying\n\n"
+  right = Edition { ..with_new_clause(), text, fingerprint: fingerprint_of(text) }
+  expect is_allowed("lee", :lawyer, db => db.editions.put(2, right))
+
+  other = each(text.replace("Paying", "Leaving"), text.replace("2", "1"))
+  wrong = each(
+    Edition { ..right, text: other },
+    Edition { ..right, fingerprint: fingerprint_of(other) },
+    Edition { ..right, text: other, fingerprint: fingerprint_of(other) },
+  )
+  expect broken_rule("lee", :lawyer, db => db.editions.put(2, wrong))
+    == "an edition's text and fingerprint are its document's"
 }
 
 test "a consent is never altered or removed" {
