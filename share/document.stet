@@ -166,6 +166,12 @@ pub fn Document.is_whole(self) -> Bool {
   })
 }
 
+// Whether its mentions are just those that would be found in its words today.
+pub fn Document.is_linked(self) -> Bool {
+  terms = Glossary.of(@provisions)
+  @provisions.all((_, provision) => terms.link(provision.body) == provision.body)
+}
+
 pub fn Document.plain_text(self) -> Text {
   // A fingerprint covers the words of every clause and every definition.
   claim every id in @order { result.contains("{@heading_of(id)}\n{@text_of(id)}\n") }

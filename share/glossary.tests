@@ -125,6 +125,47 @@ test "linking never changes the words" (name: Text, between: List<Text>) {
   expect Provision { kind: :clause, title: "", body }.text(id => "#{id}") == "{text}#7{name}"
 }
 
+// ## A slow model
+// The store checks an edition's mentions with a Glossary too, so it can't notice a slip in one.
+
+type Word = late | fee | cap | annual
+type Phrase = List<Word> where 1 <= it.size <= 3
+
+fn typed_out(words: [Word]) -> Text { words.map(it => Text(it.name)).join(" ") }
+
+// At each word, the longest name that begins there wins.
+fn linked_slowly(names: [Phrase], words: [Word]) -> Text {
+  var shown = List<Text>(), at = 0
+  while at < words.size {
+    fitting = names.filter(name => name == words[at..min(at + name.size, words.size)])
+    if fitting.max_by(name => name.size) is some(name) and names.find(name) is some(id) {
+      shown.push("<{id} {typed_out(name)}>")
+      at += name.size
+    } else {
+      shown.push(words[at].name)
+      at += 1
+    }
+  }
+
+  shown.join(" ")
+}
+
+test "names that overlap or contain each other are found as a slow model finds them" (
+  names: List<Phrase>,
+  words: List<Word>,
+  gap: Gap,
+) {
+  titles = names.map(name => typed_out(name))
+  found = linked(titles.map(it => it[..]), typed_out(words).replace(" ", gap.text))
+  expect found.replace(gap.text, " ") == linked_slowly(names, words)
+}
+
+test "linking again finds the same mentions, whatever the text" (name: Text, between: List<Text>) {
+  terms = glossary_of([name, "{name} {name}"])
+  body = terms.link([:words(between.join(name)), :reference(7), :words(name)])
+  expect terms.link(body) == body
+}
+
 // ## Drawn names
 // These build a name's forms from words whose plurals are written out, so they share no rule of
 // spelling with the code.

@@ -132,6 +132,7 @@ test "any edit leaves a whole document, or is refused and changes nothing" (step
     before = copy draft
     take_step(edit draft, step) catch _ { expect draft == before }
     expect draft.document.is_whole()
+    expect draft.document.is_linked()  // The store would refuse to publish it otherwise.
   }
 }
 

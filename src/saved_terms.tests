@@ -89,6 +89,7 @@ test "saved terms open as if they were typed today, with the same text and no ch
 
   document = opened(FirstDocument { provisions: saved.provisions, order: saved.order })
   expect document == today
+  expect document.is_whole() and document.is_linked()  // The server wouldn't start otherwise.
   expect document.plain_text() == saved.plain_text()
   expect changes.changed_ids(saved.provisions, document.provisions).is_empty()
 }

@@ -172,6 +172,14 @@ pub State is saved_state.Stored {
     checks.guard_rule("an edition's references and terms all lead somewhere", is_whole)
     if not is_whole { return }  // Only a whole document has a text.
 
+    // The rules about consent follow the saved mentions, and never look at the words.
+    is_linked = editions.all_new_values(
+      before.editions,
+      edition => edition.document,
+      document => document.is_linked(),
+    )
+    checks.guard_rule("an edition's mentions are just those in its words", is_linked)
+
     is_sealed = editions.all_changes(before.editions, (number, _, edition) => {
       edition is some(new) and new.is_sealed(number)
     })

@@ -1,6 +1,6 @@
 // These tests break each rule in `State.rules` and `State.invariants` on purpose. The mutations
 // never do, so nothing else would notice if a rule were weakened or removed.
-import ../share/document { Provision }
+import ../share/document { Piece, Provision }
 import ./changes { Mark }
 
 fn edition_by(lawyer_id: Str) -> Edition {
@@ -94,6 +94,31 @@ test "an edition's references and terms all lead somewhere" {
   edition.document.provisions[1] = Provision { kind: :clause, title: "A", body: [:reference(9)] }
   expect broken_rule("lee", :lawyer, db => db.editions.put(2, edition))
     == "an edition's references and terms all lead somewhere"
+}
+
+// Defines Fee as 2 and Late Fee as 3.
+fn with_clause_body(take body: List<Piece>) -> Edition {
+  var edition = with_new_clause()
+  edition.document.provisions[1] = Provision { kind: :clause, title: "Paying", body }
+  for (id, title) in [(2, "Fee"), (3, "Late Fee")] {
+    edition.document.provisions[id] = Provision { kind: :definition, title, body: [] }
+    edition.marks[id] = Mark { weight: :substantial }
+  }
+
+  edition
+}
+
+test "an edition's mentions are just those in its words" {
+  right = with_clause_body([:words("Pay "), :term(3, "Late Fees")])
+  expect is_allowed("lee", :lawyer, db => put_edition(edit db, 2, right))
+
+  missed = with_clause_body([:words("Pay Late Fees")])
+  split = with_clause_body([:words("Pay Late F"), :words("ees")])
+  invented = with_clause_body([:term(2, "Pay")])
+  mistaken = with_clause_body([:words("Pay Late "), :term(2, "Fees")])
+  wrong = each(missed, split, invented, mistaken)
+  expect broken_rule("lee", :lawyer, db => put_edition(edit db, 2, wrong))
+    == "an edition's mentions are just those in its words"
 }
 
 test "an edition's text and fingerprint are its document's" {
