@@ -159,11 +159,26 @@ pub fn Document.heading_of(self, id: Id) -> Text {
 
 // Whether each clause has one number, and each reference and term leads to what it should.
 pub fn Document.is_whole(self) -> Bool {
+  claim if result { @numbers_its_clauses() }
+  claim if result {
+    every _, provision in @provisions {
+      every piece in provision.body {
+        if piece is :reference(id) { @provisions.get(id)?.kind == :clause }
+      }
+    }
+  }
+
   clauses = @provisions.keys().filter(id => @provision(id).kind == :clause)
+  prove every id: Id { clauses.has(id) == (@provisions.get(id)?.kind == :clause) }
   clauses.sorted() == @order.sorted() and @provisions.all((_, provision) => {
     provision.references().all(id => @order.has(id))
       and provision.terms().all(id => @provisions.get(id)?.kind == :definition)
   })
+}
+
+pub spec fn Document.numbers_its_clauses(self) -> Bool {
+  opaque
+  every id: Id { @order.has(id) == (@provisions.get(id)?.kind == :clause) }
 }
 
 // Whether its mentions are just those that would be found in its words today.

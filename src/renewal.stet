@@ -35,7 +35,7 @@ pub fn History.clauses_due(self) -> Set<Id> {
 
 // A clause that the customer has accepted is due if any edition since has touched it, even one that
 // has gone. Any other is due if it's in the latest edition.
-spec fn History.is_due(self, id: Id) -> Bool {
+pub spec fn History.is_due(self, id: Id) -> Bool {
   if @accepted.get(id)?.kind == :clause {
     any at in 0..@since.size { @is_touched(at, id) }
   } else {
@@ -54,7 +54,7 @@ spec fn History.is_touched(self, at: Int, id: Id) -> Bool {
     })
 }
 
-spec fn History.has_changed_by(self, at: Int, id: Id) -> Bool {
+pub spec fn History.has_changed_by(self, at: Int, id: Id) -> Bool {
   any earlier in 0..=at { @since[earlier].is_substantial(id) }
 }
 

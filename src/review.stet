@@ -1,6 +1,7 @@
 // What a customer is shown, which is each clause that's due, with its reasons.
 import ../share/document { Document, Id }
 import ./reasons { Reason }
+import ./reliance { relies_on }
 import ./renewal { History, Revision }
 import ./state { State }
 
@@ -16,15 +17,26 @@ pub data Review {
 }
 
 pub fn history_since(db: State, accepted: Int) -> History {
-  since = db.editions.all().after(accepted).map(row => {
-    edition = row.value()
-    Revision { edition: row.key(), provisions: edition.document.provisions, marks: edition.marks }
-  })
+  claim if succeeds { is_history_since(result, db, accepted) }
 
-  History { accepted: db.document_of(accepted).provisions, since }
+  provisions = db.document_of(accepted).provisions
+  var since = List<Revision>()
+  for number in accepted + 1..db.latest_number() + 1 {
+    edition = db.editions.get(number) else panic("editions are numbered with no gaps")
+    since.push(Revision {
+      edition: number,
+      provisions: edition.document.provisions,
+      marks: edition.marks,
+    })
+  }
+
+  History { accepted: provisions, since }
 }
 
 pub fn of_latest(db: State, accepted: Int) -> Review {
+  claim if succeeds { result.accepted == accepted }
+  claim if succeeds and db.is_valid() { result.is_true_to(db) }
+
   of_history(history_since(db, accepted), accepted, db.document_of(accepted), db.latest_document())
 }
 
@@ -34,6 +46,12 @@ pub fn of_history(
   take before: Document,
   take after: Document,
 ) -> Review {
+  claim result.accepted == accepted and result.edition == accepted + history.since.size
+  claim identical(result.before, old before) and identical(result.after, old after)
+  claim if runs_between(history, old before, old after) {
+    lists_what_is_due(result.clauses, history)
+  }
+
   ids = due_in_order(history, before, after)
   clauses = ids.map(id => DueClause { id, reasons: reasons.for_clause(history, id) })
   Review { accepted, before, edition: accepted + history.since.size, after, clauses }
@@ -41,6 +59,95 @@ pub fn of_history(
 
 // The clauses come in their new order, followed by any that have been removed.
 pub fn due_in_order(history: History, before: Document, after: Document) -> List<Id> {
+  claim if runs_between(history, before, after) {
+    every id: Id { result.has(id) == history.is_due(id) }
+  }
+
+  claim result.all_distinct(id => id)
+
   due = history.clauses_due()
   Set.of(after.order + before.order).keys().filter(id => due.has(id))
+}
+
+// ## What a review has to be
+
+// It has the saved documents of the edition that was accepted and of the latest, and lists what the
+// editions in between have made due.
+pub spec fn Review.is_true_to(self, db: State) -> Bool {
+  @edition == db.latest_number()
+    and is_saved_as(@before, db, @accepted)
+    and is_saved_as(@after, db, @edition)
+    and any history: History {
+      is_history_since(history, db, @accepted) and lists_what_is_due(@clauses, history)
+    }
+}
+
+spec fn is_saved_as(document: Document, db: State, number: Int) -> Bool {
+  if number == 0 {
+    return document.provisions.is_empty() and document.order.is_empty()
+  }
+
+  db.editions.row(number) is some(edition) and identical(document, edition.document)
+}
+
+// Only one history fits this. It leaves out no edition, and alters none.
+pub spec fn is_history_since(history: History, db: State, accepted: Int) -> Bool {
+  starts_right = if accepted == 0 {
+    history.accepted.is_empty()
+  } else {
+    db.editions.row(accepted) is some(first)
+      and identical(history.accepted, first.document.provisions)
+  }
+
+  starts_right
+    and history.since.size == max(db.latest_number() - accepted, 0)
+    and every at, revision in history.since {
+      revision.edition == accepted + 1 + at
+        and db.editions.row(revision.edition) is some(edition)
+        and identical(revision.provisions, edition.document.provisions)
+        and identical(revision.marks, edition.marks)
+    }
+}
+
+spec fn lists_what_is_due(clauses: [DueClause], history: History) -> Bool {
+  every id: Id {
+    (any clause in clauses { clause.id == id }) == history.is_due(id)
+  }
+}
+
+spec fn runs_between(history: History, before: Document, after: Document) -> Bool {
+  identical(history.accepted, before.provisions)
+    and identical(history.latest(), after.provisions)
+    and before.numbers_its_clauses()
+    and after.numbers_its_clauses()
+}
+
+// ## What must never happen to a customer
+
+// They're never left unasked about a clause whose meaning any later saved edition has changed.
+pub proof fn no_edition_slips_past(db: State, shown: Review, clause: Id, source: Id, number: Int) {
+  require db.is_valid() and shown.is_true_to(db)
+  require shown.after.order.has(clause) and relies_on(shown.after.provisions, clause, source)
+  require number > shown.accepted
+  require db.editions.row(number) is some(edition)
+    and edition.marks.get(source)?.weight == :substantial
+  claim any due in shown.clauses { due.id == clause }
+
+  prove every history: History {
+    if is_history_since(history, db, shown.accepted) { history.is_due(clause) }
+  } by {
+    prove 0 <= shown.accepted < number <= shown.edition
+    prove history.since[history.since.size - 1].edition == shown.edition
+    prove identical(history.latest(), shown.after.provisions)
+    prove history.latest().get(clause)?.kind == :clause
+    prove history.since[number - shown.accepted - 1].is_substantial(source)
+    prove history.has_changed_by(history.since.size - 1, source)
+  }
+}
+
+// Nor about a clause that wasn't in what they accepted.
+pub proof fn no_new_clause_slips_past(db: State, shown: Review, clause: Id) {
+  require db.is_valid() and shown.is_true_to(db)
+  require shown.after.order.has(clause) and not shown.before.order.has(clause)
+  claim any due in shown.clauses { due.id == clause }
 }

@@ -73,6 +73,44 @@ pub fn State.latest_document(self) -> Document {
   @editions.get(@latest_number())?.document else Document {}
 }
 
+// What the proofs about reviews take for granted. `State.invariants` sees that it's always true.
+pub spec fn State.is_valid(self) -> Bool {
+  every number: Int {
+    if @editions.row(number) is some(edition) {
+      1 <= number <= @latest_number() and edition.document.numbers_its_clauses()
+    }
+  }
+}
+
+pub proof fn new_state_is_valid() { claim State {}.is_valid() }
+
+fn State.has_no_gaps(self) -> Bool {
+  claim if result {
+    every number: Int {
+      if @editions.row(number) is not none { 1 <= number <= @latest_number() }
+    }
+  }
+
+  latest = @latest_number()
+  @editions.all().keys().all(number => 1 <= number <= latest)
+}
+
+// Whether each edition after that one is whole.
+fn State.is_whole_after(self, last_checked: Int) -> Bool {
+  claim if result {
+    every number in last_checked + 1..@latest_number() + 1 {
+      @editions.row(number) is some(edition) and edition.document.numbers_its_clauses()
+    }
+  }
+
+  for number in last_checked + 1..@latest_number() + 1 {
+    edition = @editions.get(number) else return false
+    if not edition.document.is_whole() { return false }
+  }
+
+  true
+}
+
 fn State.is_followed_by(self, number: Int, edition: Edition) -> Bool {
   number == @latest_number() + 1
     and changes.marks_fit(@latest_document().provisions, edition.document.provisions, edition.marks)
@@ -164,11 +202,11 @@ pub State is saved_state.Stored {
   fn invariants(before: State, after: State, edit checks: saved_state.Checks) {
     State { names: _, editions, drafts: _, consents: _ } = after
 
-    is_whole = editions.all_new_values(
-      before.editions,
-      edition => edition.document,
-      document => document.is_whole(),
-    )
+    is_numbered = after.has_no_gaps()
+    checks.guard_rule("editions are numbered from 1, with no gaps", is_numbered)
+    if not is_numbered { return }  // The next rule finds the new editions by their numbers.
+
+    is_whole = after.is_whole_after(before.latest_number())
     checks.guard_rule("an edition's references and terms all lead somewhere", is_whole)
     if not is_whole { return }  // Only a whole document has a text.
 
@@ -187,5 +225,7 @@ pub State is saved_state.Stored {
     kept_is_sealed =
       checks.keeps_rule("an edition's text and fingerprint are its document's", is_sealed)
     proved require kept_is_sealed
+
+    proved require if before.is_valid() and checks.have_passed() { after.is_valid() }
   }
 }

@@ -89,6 +89,14 @@ test "an edition marks just its changes from the last" {
   expect not is_allowed("lee", :lawyer, db => put_edition(edit db, 2, each(unmarked, unchanged)))
 }
 
+test "editions are numbered from 1, with no gaps" {
+  var db = State {}
+  put_edition(edit db, 1, edition_by("lee"))
+  expect db.has_no_gaps()
+  put_edition(edit db, each(-1, 0, 3), edition_by("lee"))
+  expect not db.has_no_gaps()
+}
+
 test "an edition's references and terms all lead somewhere" {
   var edition = with_new_clause()
   edition.document.provisions[1] = Provision { kind: :clause, title: "A", body: [:reference(9)] }
