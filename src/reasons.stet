@@ -1,7 +1,7 @@
 // Explains why a clause is due. renewal.stet has already decided that it is.
 import ../share/document { Id, Provisions }
 import ./changes { ChangeKind, change_of }
-import ./reliance
+import ./reliance { relies_on }
 import ./renewal { History }
 
 pub data Term { id: Id, name: Text }
@@ -12,16 +12,63 @@ pub data Reason { edition: Int, change: ChangeKind, trail: List<Term>, note: Tex
 
 // Gives the oldest first.
 pub fn for_clause(history: History, clause: Id) -> List<Reason> {
-  if not history.accepted.has(clause) {
+  claim if history.is_due(clause) { not result.is_empty() }
+
+  if history.accepted.get(clause)?.kind != :clause {
     at = history.since.find_where(it => it.provisions.has(clause)) else return []
     return [reason(history, at, clause, [])]
   }
 
   trails =
     List.filled_by(history.since.size + 1, count => named_trails(history.after(count), clause))
+  prove every count in 0..=history.since.size {
+    every source: Id {
+      if relies_on(history.after(count), clause, source) { trails[count].has(source) }
+    }
+  }
+
+  along_trails(history, trails)
+}
+
+// `trails` has the clause's trails in the terms that were accepted, and then in each edition since.
+fn along_trails(history: History, trails: [Map<Id, List<Term>>]) -> List<Reason> {
+  require trails.size == history.since.size + 1
+
+  // A customer is never given a minor change as a reason, or shown its explanation.
+  claim every given in result {
+    any revision in history.since {
+      revision.edition == given.edition and any _, mark in revision.marks {
+        mark.weight == :substantial and mark.note == given.note
+      }
+    }
+  }
+
+  claim if result.is_empty() {
+    every at in 0..history.since.size {
+      every source: Id { not explains(history, trails, at, source) }
+    }
+  }
+
   var found = List<Reason>()
   for at, revision in history.since {
-    for source in revision.marks.keys().filter(id => revision.is_substantial(id)) {
+    invariant if found.is_empty() {
+      every earlier in 0..at {
+        every source: Id { not explains(history, trails, earlier, source) }
+      }
+    }
+
+    sources = revision.marks.keys().filter(id => revision.is_substantial(id))
+    for index, source in sources {
+      invariant if found.is_empty() {
+        every earlier in 0..at {
+          every other: Id { not explains(history, trails, earlier, other) }
+        }
+      }
+
+      invariant if found.is_empty() {
+        every earlier in 0..index { not explains(history, trails, at, sources[earlier]) }
+      }
+
       // The latest trail is the one that the customer can follow in the text that they're shown.
       earliest = if revision.removes(source) { at } else { at + 1 }
       latest = trails[earliest..].last_where(it => it.has(source)) else continue
@@ -30,6 +77,15 @@ pub fn for_clause(history: History, clause: Id) -> List<Reason> {
   }
 
   found
+}
+
+// Whether that edition changed `source` substantially, and the clause has had a trail to it since.
+spec fn explains(history: History, trails: [Map<Id, List<Term>>], at: Int, source: Id) -> Bool {
+  require 0 <= at < history.since.size and trails.size == history.since.size + 1
+
+  history.since[at].is_substantial(source)
+    and ((any later in at + 1..trails.size { trails[later].has(source) })
+      or (history.since[at].removes(source) and trails[at].has(source)))
 }
 
 fn reason(history: History, at: Int, source: Id, take trail: List<Term>) -> Reason {
@@ -43,6 +99,10 @@ fn reason(history: History, at: Int, source: Id, take trail: List<Term>) -> Reas
 }
 
 fn named_trails(provisions: Provisions, clause: Id) -> Map<Id, List<Term>> {
+  claim every source: Id {
+    if relies_on(provisions, clause, source) { result.has(source) }
+  }
+
   var named = Map<Id, List<Term>>()
   for source, between in reliance.trails(provisions, clause) {
     ids = (between + [source]).filter(id => id != clause)

@@ -38,8 +38,8 @@ table Part | id: Int {
 
 data Edits { substantial: List<Part>, mentions: List<(Part, Part)>, without: Part? }
 
-test "a clause that was accepted has a reason just when it's due" (editions: List<Edits>) {
-  history = history_of(
+fn history_after(editions: [Edits]) -> History {
+  history_of(
     editions.map(
       edits => revision(
         substantial: edits.substantial.map(it => it.id),
@@ -48,8 +48,42 @@ test "a clause that was accepted has a reason just when it's due" (editions: Lis
       )
     )
   )
+}
 
+test "a clause that was accepted has a reason just when it's due" (editions: List<Edits>) {
+  history = history_after(editions)
   for clause in 10..=12 {
     expect history.clauses_due().has(clause) != for_clause(history, clause).is_empty()
+  }
+}
+
+fn is_chain(provisions: Provisions, ids: [Id]) -> Bool {
+  for at in 1..ids.size {
+    user = provisions.get(ids[at - 1]) else return false
+    if not user.terms().has(ids[at]) { return false }
+  }
+
+  true
+}
+
+test "a reason's trail follows real mentions, to what its edition changed" (editions: List<Edits>) {
+  var history = history_after(editions)
+
+  // As in a published edition, nothing mentions a definition that isn't there.
+  for edit edition in history.since {
+    defined = edition.provisions.keys()
+    for _, edit provision in edition.provisions {
+      provision.body.retain(piece => piece is :term(id, _) and defined.has(id))
+    }
+  }
+
+  for clause in 10..=12 {
+    for given in for_clause(history, clause) {
+      ids = [clause] + given.trail.map(it => it.id)
+      expect given.trail.all(it => it.name == "{it.id}")
+      expect history.since[given.edition - 2].marks.get(ids[ids.size - 1])?.weight == :substantial
+      expect is_chain(history.accepted, ids)
+        or history.since.any(it => is_chain(it.provisions, ids))
+    }
   }
 }

@@ -108,17 +108,77 @@ proof fn nothing_is_further(
 
 // Returns everything that `id` relies on, each with the fewest definitions that lie in between.
 pub fn trails(provisions: Provisions, id: Id) -> Map<Id, List<Id>> {
+  claim every source: Id {
+    if relies_on(provisions, id, source) { result.has(source) }
+  }
+
   var found = Map<Id, List<Id>>(), waiting = Deque<(Id, List<Id>)>()
   found[id] = []
   waiting.push_back((id, []))
   while waiting.pop_front() is some((current, between)) {
+    invariant found.has(id)
+    invariant every other: Id {
+      if found.has(other) {
+        is_waiting(waiting, other) or is_followed(provisions, other, found)
+      }
+    }
+
     provision = provisions.get(current) else continue
-    for term in provision.terms() {
+    terms = provision.terms()
+    for at, term in terms {
+      invariant found.has(id) and every earlier in 0..at { found.has(terms[earlier]) }
+      invariant every other: Id {
+        if found.has(other) and other != current {
+          is_waiting(waiting, other) or is_followed(provisions, other, found)
+        }
+      }
+
       if found.has(term) { continue }
       found[term] = between
       waiting.push_back((term, between + [term]))
     }
   }
 
+  prove every source: Id, steps: Int {
+    if relies_within(provisions, id, source, steps) { found.has(source) }
+  } by {
+    nothing_is_beyond(provisions, found, id, source, steps)
+  }
+
   found
+}
+
+spec fn is_waiting(waiting: Deque<(Id, List<Id>)>, id: Id) -> Bool {
+  any item in waiting.items() { item.0 == id }
+}
+
+// Whether everything that it mentions has been found.
+spec fn is_followed(provisions: Provisions, id: Id, found: Map<Id, List<Id>>) -> Bool {
+  provision = provisions.get(id) else return true
+  every term in provision.terms() { found.has(term) }
+}
+
+// Once every mention has been followed, no chain of them leads to anything new.
+proof fn nothing_is_beyond(
+  provisions: Provisions,
+  found: Map<Id, List<Id>>,
+  id: Id,
+  source: Id,
+  steps: Int,
+) {
+  require every other: Id {
+    if found.has(other) { is_followed(provisions, other, found) }
+  }
+
+  claim if found.has(id) and relies_within(provisions, id, source, steps) { found.has(source) }
+
+  if steps > 0 and provisions.get(id) is some(provision) {
+    prove every term in provision.terms() {
+      if found.has(term) and relies_within(provisions, term, source, steps - 1) {
+        found.has(source)
+      }
+    } by {
+      nothing_is_beyond(provisions, found, term, source, steps - 1)
+    }
+  }
 }

@@ -72,7 +72,7 @@ pub fn due_in_order(history: History, before: Document, after: Document) -> List
 // ## What a review has to be
 
 // It has the saved documents of the edition that was accepted and of the latest, and lists what the
-// editions in between have made due.
+// editions in between have made due, each with a reason.
 pub spec fn Review.is_true_to(self, db: State) -> Bool {
   @edition == db.latest_number()
     and is_saved_as(@before, db, @accepted)
@@ -110,9 +110,8 @@ pub spec fn is_history_since(history: History, db: State, accepted: Int) -> Bool
 }
 
 spec fn lists_what_is_due(clauses: [DueClause], history: History) -> Bool {
-  every id: Id {
-    (any clause in clauses { clause.id == id }) == history.is_due(id)
-  }
+  (every id: Id { (any clause in clauses { clause.id == id }) == history.is_due(id) })
+    and (every clause in clauses { not clause.reasons.is_empty() })
 }
 
 spec fn runs_between(history: History, before: Document, after: Document) -> Bool {
