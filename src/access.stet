@@ -36,6 +36,23 @@ pub fn draft(db: State, staff: Staff) -> Draft {
   open_as_lawyer(staff, stored)
 }
 
+// The last edition that they agreed to, or else 0.
+pub fn last_agreed(db: State, user: User) -> Int {
+  claim is_last_agreed(db, user.id, result)
+
+  db.consents.all().under(user.id).keys().last().map(key => key.1) else 0
+}
+
+pub spec fn is_last_agreed(db: State, customer_id: Text, number: Int) -> Bool {
+  if db.consents.row((customer_id, number)) is none {
+    number == 0 and every other: Int { db.consents.row((customer_id, other)) is none }
+  } else {
+    every later: Int {
+      if later > number { db.consents.row((customer_id, later)) is none }
+    }
+  }
+}
+
 // Gives the oldest first.
 pub fn own_consents(db: State, user: User) -> List<Consent> {
   db.consents.all()

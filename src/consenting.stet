@@ -2,7 +2,9 @@
 import calls { Seen }
 import server/backend { Tx, User }
 import server/private_rows { Private }
+import ../share/document { Id }
 import ./access
+import ./renewal { History }
 import ./review { Review }
 import ./state { Consent, State }
 
@@ -15,9 +17,25 @@ pub data Receipt { edition: Int, fingerprint: Text, at: Moment, clauses: List<Te
 
 // Gives none until something has been published.
 export query standing(user: User, db: State) -> Standing? {
-  offer = try current_offer(db)
-  latest = copy access.own_consents(db, user).last()
-  Standing { offer, review: review.of_latest(db, latest?.edition else 0), accepted_at: latest?.at }
+  claim if succeeds {
+    (result is none) == (db.editions.row(db.latest_number()) is none)
+  }
+
+  claim if succeeds and result is some(shown) and db.is_valid() {
+    access.is_last_agreed(db, user.id, shown.review.accepted) and shown.review.is_true_to(db)
+  }
+
+  // They're asked to agree to the very edition that they're shown.
+  claim if succeeds and result is some(shown) and db.is_valid() {
+    shown.offer.edition == shown.review.edition
+      and db.editions.row(shown.offer.edition)?.fingerprint == shown.offer.fingerprint
+  }
+
+  Standing {
+    offer: try current_offer(db),
+    review: review.of_latest(db, access.last_agreed(db, user)),
+    accepted_at: access.own_consents(db, user).last()?.at,
+  }
 }
 
 export mutation agree(user: User, edit db: State, edit tx: Tx, seen: Seen<Offer>) {
@@ -28,6 +46,18 @@ export mutation agree(user: User, edit db: State, edit tx: Tx, seen: Seen<Offer>
 
   claim db.consents.differs_only_at(old db.consents, (tx.user_id, seen.value.edition))
 
+  // A new consent needs the current edition's number and fingerprint. A customer who sends those,
+  // and has a clause due, is never refused.
+  spec is_current = seen.value.edition == (old db).latest_number()
+    and (old db).editions.row(seen.value.edition)?.fingerprint == seen.value.fingerprint
+  claim if succeeds and (old db.consents).row((tx.user_id, seen.value.edition)) is none {
+    is_current
+  }
+
+  claim if is_current and not access.is_lawyer(tx.role) and has_clause_due(old db, user) {
+    succeeds
+  }
+
   access.check_may_agree(tx.role)
   offer = seen.value
   if db.consents.has((tx.user_id, offer.edition)) { return }  // They agreed in another tab.
@@ -36,8 +66,7 @@ export mutation agree(user: User, edit db: State, edit tx: Tx, seen: Seen<Offer>
     "The terms have changed since you saw them, so nothing was recorded. Please read the new edition.",
   )
 
-  accepted = access.own_consents(db, user).last()?.edition else 0
-  asked = headings_due(db, accepted)
+  asked = headings_due(db, access.last_agreed(db, user))
   if asked.is_empty() {
     fail calls.invalid("There's nothing new for you to agree to.")
   }
@@ -73,6 +102,15 @@ fn current_offer(db: State) -> Offer? {
 
 // This leaves out the reasons, which are most of a review's work, since other writes wait for it.
 fn headings_due(db: State, accepted: Int) -> List<Text> {
+  claim if accepted == 0 or db.editions.row(accepted) is not none { succeeds }
+  claim if succeeds and db.is_valid() {
+    every history: History, id: Id {
+      if review.is_history_since(history, db, accepted) and history.is_due(id) {
+        not result.is_empty()
+      }
+    }
+  }
+
   (before, after) = (db.document_of(accepted), db.latest_document())
   review.due_in_order(review.history_since(db, accepted), before, after).map(id => {
     if after.provisions.has(id) {
@@ -81,4 +119,12 @@ fn headings_due(db: State, accepted: Int) -> List<Text> {
       "{before.provision(id).title} (removed)"
     }
   })
+}
+
+spec fn has_clause_due(db: State, user: User) -> Bool {
+  db.is_valid() and any accepted: Int, history: History, id: Id {
+    access.is_last_agreed(db, user.id, accepted)
+      and review.is_history_since(history, db, accepted)
+      and history.is_due(id)
+  }
 }

@@ -110,8 +110,9 @@ pub spec fn is_history_since(history: History, db: State, accepted: Int) -> Bool
 }
 
 spec fn lists_what_is_due(clauses: [DueClause], history: History) -> Bool {
-  (every id: Id { (any clause in clauses { clause.id == id }) == history.is_due(id) })
-    and (every clause in clauses { not clause.reasons.is_empty() })
+  (every id: Id {
+    (any clause in clauses { clause.id == id }) == history.is_due(id)
+  }) and (every clause in clauses { not clause.reasons.is_empty() })
 }
 
 spec fn runs_between(history: History, before: Document, after: Document) -> Bool {
