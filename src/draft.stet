@@ -3,7 +3,7 @@
 import calls
 import unicode
 import server/store
-import ../share/document { Document, Id, Kind, Provision, Provisions }
+import ../share/document { Document, Id, Kind, Provision, Provisions, reads_the_same }
 import ../share/glossary { Glossary }
 import ../share/markup
 import ./changes { Mark, Marks, Note, Weight, change_of }
@@ -22,6 +22,19 @@ pub type Draft {
   weights: Map<Id, Weight> = Map(),
   notes: Map<Id, Note> = Map(),
   next_id: Id = 1,
+}
+  claim every method { drops_stale_weights(old self, self) }
+
+spec fn drops_stale_weights(before: Draft, after: Draft) -> Bool {
+  every id: Id {
+    if after.weights.has(id) {
+      match (before.document.provisions.get(id), after.document.provisions.get(id)) {
+        (some(was), some(now)) => reads_the_same(was, now)
+        (none, none) => true
+        else => false
+      }
+    }
+  }
 }
 
 pub Draft is store.Row
@@ -177,8 +190,24 @@ pub fn Draft.set_note(edit self, id: Id, note: Note) { @notes[id] = note }
 
 // This leaves out the changes that nobody has marked yet.
 pub fn Draft.marks(self, published: Provisions) -> Marks {
+  // Nothing is minor unless a lawyer said so, and no lawyer's "substantial" is lost.
+  claim every id, mark in result { mark.weight == :substantial or @weights.get(id) == :minor }
+  claim every id: Id {
+    if @weights.get(id) == :substantial
+        and change_of(published, @document.provisions, id) is not none {
+      result.get(id)?.weight == :substantial
+    }
+  }
+
   var marks = Marks()
-  for id in changes.changed_ids(published, @document.provisions) {
+  changed = changes.changed_ids(published, @document.provisions)
+  for at, id in changed {
+    invariant every earlier in 0..at {
+      if @weights.get(changed[earlier]) == :substantial {
+        marks.get(changed[earlier])?.weight == :substantial
+      }
+    }
+
     if @weight_of(id, published) is some(weight) { marks[id] = Mark { weight, note: @note_on(id) } }
   }
 

@@ -1,0 +1,58 @@
+// Proves that what customers and visitors read doesn't depend on the draft. Nothing calls this
+// code.
+import calls { CallError }
+import error
+import server/backend { User }
+import ./account { Profile }
+import ./consenting { Receipt, Standing }
+import ./draft { Draft }
+import ./editions { ListedEdition, WholeEdition }
+import ./state { State }
+
+// A refusal can give a secret away too.
+type Outcome<T> = replied(T) | refused(CallError) | failed(error.Error)
+
+fn outcome<T>(ask: fn() -> T fails CallError | error.Error) -> Outcome<T> {
+  :replied(ask() catch failure {
+    match failure {
+      CallError(refusal) => return :refused(refusal)
+      error.Error(other) => return :failed(other)
+    }
+  })
+}
+
+// Every query that reads the store and doesn't take `Staff`. Add each new one here.
+data Replies {
+  name: Outcome<Text>,
+  profile: Outcome<Profile?>,
+  listed: Outcome<List<ListedEdition>>,
+  whole: Outcome<WholeEdition>,
+  record: Outcome<List<Receipt>>,
+  standing: Outcome<Standing?>,
+}
+
+fn replies(db: State, user: User, visitor: User?, number: Int) -> Replies {
+  Replies {
+    name: outcome(() => account.my_name(user, db)),
+    profile: outcome(() => account.profile(visitor, db)),
+    listed: outcome(() => editions.list(db)),
+    whole: outcome(() => editions.whole(db, number)),
+    record: outcome(() => consenting.record(user, db)),
+    standing: outcome(() => consenting.standing(user, db)),
+  }
+}
+
+pub fn draft_changes_no_reply(
+  edit db: State,
+  user: User,
+  visitor: User?,
+  number: Int,
+  other: Draft,
+) -> ProofOnly<Bool> fails nothing {
+  claim result
+
+  before = replies(db, user, visitor, number)
+  db.save_draft(other)
+  after = replies(db, user, visitor, number)
+  proof_only(identical(before, after))
+}
