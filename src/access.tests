@@ -1,14 +1,14 @@
 import calls { Seen }
 import server/access_test { Customer }
-import server/scenarios { anonymous }
+import server/scenarios { TestClient, anonymous }
 import server/two_worlds
 import ./account { joined, signed_in }
 import ./consenting { agree_to_latest, standing_of }
-import ./draft { Wording }
-import ./drafting { move_before }
+import ./draft { Draft, Wording }
+import ./drafting { Item, move_before }
 import ./main { play }
 import ./people { invited }
-import ./publishing { amend, lawyer_with_edition, publish_draft }
+import ./publishing { Change, Proposal, amend, lawyer_with_edition, publish_draft }
 
 // This fails if a user can see or change what's another's, or use what's only for staff. It finds
 // each export by itself. What's meant for everyone is listed here.
@@ -33,6 +33,7 @@ test "only lawyers can tell what a customer's email address is" with scenarios {
       () => admin.post_call(Server.people.invite("Ann", "ann@example.com", :customer)),
       () => admin.post_call(Server.people.invite("Ann", "amy@example.com", :customer)),
     )
+    for outsider in [bo, anonymous()] { try_guesses(outsider) }
   })
 }
 
@@ -44,12 +45,12 @@ test "only lawyers can tell what's in the draft" with scenarios {
     play,
     worlds => {
       (admin, ann) = (signed_in("admin"), joined("ann"))
-      secret = Wording { title: "Merger", text: "We may sell the company." }
       _ = worlds.secretly(
         owner: admin,
         outsiders: [ann, anonymous()],
         () => admin.post_call(Server.drafting.add(:clause, secret)),
       )
+      for outsider in [ann, anonymous()] { try_guesses(outsider) }
     },
     except: ["POST /_calls/account/sign_in"],
   )
@@ -70,7 +71,35 @@ test "a customer can't tell which of the others has agreed" with scenarios {
       () => ann.post_call(call),
       () => bo.post_call(call),
     )
+    for outsider in [cy, anonymous()] { try_guesses(outsider) }
   })
+}
+
+const secret = Wording { title: "Merger", text: "We may sell the company." }
+
+// two_worlds can't make up arguments for these. They guess the secret clause rightly, so a route
+// that looked at the draft before it looked at the caller would give that away.
+fn try_guesses(outsider: TestClient) {
+  var guess = Draft()
+  id = guess.add(:clause, secret)
+  change = Change {
+    id,
+    kind: :added,
+    before: none,
+    after: guess.existing(id),
+    weight: :substantial,
+  }
+
+  proposal = Proposal { edition: 1, document: guess.document, marks: guess.marks(Map()) }
+  _ = outsider.post_call(Server.publishing.mark(Seen.of(change), :substantial))
+  _ = outsider.post_call(Server.publishing.publish(Seen.of(proposal), "Mine."))
+  _ = outsider.post_call(Server.drafting.remove(Seen.of(Item {
+    id,
+    kind: :clause,
+    wording: secret,
+  })))
+
+  _ = outsider.post_call(Server.drafting.load_example())
 }
 
 // List what a lower role may use after `except`, so that a route that's added later is refused too.
