@@ -1,0 +1,204 @@
+// Runs drawn editions and consents on the real server, beside a plain model of NOTES.md's rules.
+// The model shares no code with the server, and keeps what each customer owes as it goes.
+import calls { Seen }
+import server/scenarios { TestClient }
+import ./account { joined, signed_in }
+import ./consenting { agree_to_latest, standing_of }
+import ./customers
+import ./draft { Wording }
+import ./drafting { item_titled, rewrite }
+import ./main { play }
+import ./previews
+import ./publishing { publish_draft }
+
+table Part | title: Str | is_clause: Bool {
+  fee      | "Fee"      | false
+  debt     | "Debt"     | false
+  levy     | "Levy"     | false
+  paying   | "Paying"   | true
+  leaving  | "Leaving"  | true
+  suing    | "Suing"    | true
+}
+
+type Step =
+  | write(Part, says: Part, is_substantial: Bool)
+  | remove(Part, is_substantial: Bool)
+  | move_last(Part)
+
+type Person = ann | bo
+type Steps = List<Step> where 1 <= it.size <= 3
+
+// The lawyer takes the steps and publishes, and then someone may agree.
+data Round { steps: Steps, agrees: Person? }
+type Rounds = List<Round> where 3 <= it.size <= 6
+
+data Entry { id: Int, part: Part, says: Part, text: Text }
+
+data Account {
+  edition: Int = 0,
+  accepted: List<Entry> = [],
+  changed_since: List<Int> = [],
+  touched: List<Int> = [],
+}
+
+data Model {
+  edition: Int = 0,
+  published: List<Entry> = [],
+  draft: List<Entry> = [],
+  is_substantial: Map<Int, Bool> = Map(),
+  accounts: List<Account> = [Account {}, Account {}],
+  last_id: Int = 0,
+  writings: Int = 0,
+}
+
+// Each text has just one name in it, so this follows that from definition to definition.
+fn relying_on(terms: [Entry], sources: [Int]) -> List<Int> {
+  var found = List<Int>()
+  for entry in terms {
+    var current = copy entry
+    for _ in terms {
+      if sources.has(current.id) { found.push(entry.id) }
+      name = current.says
+      current = terms.first_where(it => it.part == name and not it.part.is_clause) else break
+    }
+  }
+
+  found
+}
+
+fn clause_ids(terms: [Entry]) -> List<Int> {
+  terms.filter(it => it.part.is_clause).map(it => it.id)
+}
+
+fn Account.due(self, published: [Entry]) -> List<Int> {
+  (accepted, current) = (clause_ids(@accepted), clause_ids(published))
+  current.filter(id => @touched.has(id) or not accepted.has(id))
+    + accepted.filter(id => @touched.has(id) and not current.has(id))
+}
+
+fn Model.take_step(edit self, lawyer: TestClient, step: Step) {
+  match step {
+    :write(part, says, is_substantial) => {
+      @writings += 1
+      text = "The {says.title}, {@writings} times."
+      if @draft.find_where(it => it.part == part) is some(at) {
+        rewrite(lawyer, part.title, text)
+        @draft[at] = Entry { ..@draft[at], says, text }
+        @is_substantial[@draft[at].id] = is_substantial
+      } else {
+        wording = Wording { title: part.title, text }
+        lawyer.send(
+          Server.drafting.add(if part.is_clause { :clause } else { :definition }, wording)
+        )
+        @last_id += 1
+        @draft.push(Entry { id: @last_id, part, says, text })
+        @is_substantial[@last_id] = is_substantial
+      }
+    }
+    :remove(part, is_substantial) => {
+      at = @draft.find_where(it => it.part == part) else return
+      lawyer.send(Server.drafting.remove(Seen.of(item_titled(lawyer, part.title))))
+      gone = @draft.remove(at)
+      @is_substantial[gone.id] = is_substantial
+    }
+    :move_last(part) => {
+      at = @draft.find_where(it => it.part == part and part.is_clause) else return
+      moved = @draft.remove(at)
+      lawyer.send(Server.drafting.move(moved.id, none))
+      @draft.push(moved)
+    }
+  }
+}
+
+fn Model.publish(edit self, lawyer: TestClient) {
+  differing =
+    @draft.filter(it => not @published.has(it)) + @published.filter(it => not @draft.has(it))
+  changed = Set.of(differing.map(it => it.id)).keys().sorted()
+  listed = lawyer.send(Server.publishing.plan()).changes
+  expect listed.map(it => it.change.id).sorted() == changed
+  for it in listed.filter(it => it.may_be_minor) {
+    is_substantial = @is_substantial.get(it.change.id) == true
+    lawyer.send(
+      Server.publishing.mark(Seen.of(it.change), if is_substantial { :substantial } else { :minor })
+    )
+  }
+
+  is_same = changed.is_empty() and clause_ids(@draft) == clause_ids(@published)
+  if is_same or clause_ids(@draft).is_empty() {
+    expect publish_draft(lawyer) fails e and e.kind is :invalid
+    return
+  }
+
+  substantial = changed.filter(id => @is_substantial.get(id) == true)
+  removed = substantial.filter(id => not @draft.any(it => it.id == id))
+  for edit account in @accounts {
+    account.changed_since.extend(substantial)
+    account.touched += relying_on(@draft, account.changed_since) + relying_on(@published, removed)
+    if account.edition > 0 {
+      preview = lawyer.send(Server.previews.as_customer(account.edition))
+      expect preview.clauses.map(it => it.id) == account.due(@draft)
+    }
+  }
+
+  publish_draft(lawyer)
+  @published = @draft
+  @edition += 1
+}
+
+fn Model.agree(edit self, person: Person, customer: TestClient) {
+  due = @accounts[Int(person)].due(@published)
+  earlier = customer.send(Server.consenting.record())
+  if due.is_empty() {
+    if @accounts[Int(person)].edition == @edition {
+      agree_to_latest(customer)  // as from a second tab
+    } else {
+      expect agree_to_latest(customer) fails e and e.message.contains("nothing new")
+    }
+
+    expect customer.send(Server.consenting.record()) == earlier
+    return
+  }
+
+  agree_to_latest(customer)
+  record = customer.send(Server.consenting.record())
+  expect record[0].edition == @edition and record[0].clauses.size == due.size
+  expect record[1..] == earlier
+  @accounts[Int(person)] = Account { edition: @edition, accepted: @published }
+}
+
+// Paying uses Debt, which uses Fee. Leaving uses Levy.
+const first_round = Round {
+  steps: [:write(:fee, :paying, true), :write(:debt, :fee, true), :write(:paying, :debt, true)],
+  agrees: :ann,
+}
+
+const second_round = Round {
+  steps: [:write(:levy, :paying, true), :write(:leaving, :levy, true)],
+  agrees: :bo,
+}
+
+test "what customers are asked, the previews and the register all agree with a plain model" (
+  rounds: Rounds,
+) with scenarios {
+  set_time_limit(2m)
+  play(() => {
+    (lawyer, people) = (signed_in("admin"), Person.all.map(person => joined(person.name)))
+    var model = Model {}
+    for round in [first_round, second_round] + rounds {
+      for step in round.steps { model.take_step(lawyer, step) }
+      model.publish(lawyer)
+      if round.agrees is some(person) { model.agree(person, people[Int(person)]) }
+
+      register = lawyer.send(Server.customers.list())
+      for person in Person.all {
+        account = model.accounts[Int(person)]
+        (due, shown) = (account.due(model.published), standing_of(people[Int(person)]).review)
+        expect shown.clauses.map(it => it.id) == due
+        expect shown.accepted == account.edition and shown.edition == model.edition
+        expect account.accepted.all(it => shown.before.text_of(it.id) == it.text)
+        expect model.published.all(it => shown.after.text_of(it.id) == it.text)
+        expect register.first_where(it => it.name == person.name)?.due_count == due.size
+      }
+    }
+  })
+}
