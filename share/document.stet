@@ -90,7 +90,12 @@ pub fn Provision.text(self, cite: fn(Id) -> Text) -> Text {
   text
 }
 
-pub fn Provision.symbols(self) -> List<Symbol> {
+// Words become a term when someone defines them. That's the definition's change, and not theirs.
+pub fn read_alike(a: Provision, b: Provision) -> Bool {
+  a.kind == b.kind and a.title == b.title and a.symbols() == b.symbols()
+}
+
+fn Provision.symbols(self) -> List<Symbol> {
   claim result == wording(@body)
 
   var symbols = List<Symbol>()

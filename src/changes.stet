@@ -1,5 +1,5 @@
 // What differs between two sets of terms, and the marks that lawyers give those changes.
-import ../share/document { Document, Id, Provision, Provisions, reads_the_same }
+import ../share/document { Document, Id, Provisions, read_alike, reads_the_same }
 
 pub type Weight = minor | substantial
 pub type Note = Text where it.char_count() <= 500, "Keep the explanation to 500 characters."
@@ -22,11 +22,6 @@ pub fn change_of(before: Provisions, after: Provisions, id: Id) -> ChangeKind? {
   was = before.get(id) else return if after.has(id) { :added } else { none }
   now = after.get(id) else return :removed
   if was == now or read_alike(was, now) { none } else { :reworded }
-}
-
-// Words become a term when someone defines them. That's the definition's change, and not theirs.
-pub fn read_alike(a: Provision, b: Provision) -> Bool {
-  a.kind == b.kind and a.title == b.title and a.symbols() == b.symbols()
 }
 
 pub fn changed_ids(before: Provisions, after: Provisions) -> List<Id> {

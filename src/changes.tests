@@ -1,4 +1,4 @@
-import ../share/document { Piece }
+import ../share/document { Piece, Provision }
 
 fn one_clause(title: Str, body: List<Piece>) -> Provisions {
   Map.of([1], id => (id, Provision { kind: :clause, title, body }))

@@ -3,7 +3,7 @@
 import calls
 import unicode
 import server/store
-import ../share/document { Document, Id, Kind, Provision, Provisions, reads_the_same }
+import ../share/document { Document, Id, Kind, Provision, Provisions, read_alike, reads_the_same }
 import ../share/glossary { Glossary }
 import ../share/markup
 import ./changes { Mark, Marks, Note, Weight, change_of }
@@ -112,7 +112,7 @@ pub fn Draft.restore(edit self, id: Id, published: Document) {
   kept = Renaming.between(published.provisions, document.provisions)
   for other, edit now in document.provisions {
     was = published.provisions.get(other) else continue
-    if other == id or changes.read_alike(now, Provision { ..now, body: made.rewrite(was.body) }) {
+    if other == id or read_alike(now, Provision { ..now, body: made.rewrite(was.body) }) {
       now.body = kept.rewrite(was.body)
     }
   }

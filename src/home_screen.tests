@@ -78,6 +78,22 @@ test "the old text is what each customer accepted, and not the previous edition"
   })
 }
 
+test "wording is back to what was accepted, even if one of its words has since been defined" {
+  play(() => {
+    (lee, ann) = (lawyer_with_edition(), agreed("ann"))
+    original = item_titled(lee, "Disputes").wording.text
+    amend(lee, "Disputes", :substantial, "French law applies.")
+    publish_draft(lee)
+    amend(lee, "Disputes", :minor, original)
+    lee.send(Server.drafting.add(:definition, Wording { title: "Ireland", text: "means Éire." }))
+    mark_as(lee, "Ireland", :minor)
+    publish_draft(lee)
+    expect ann.open_tab("/").texts(css(".why")) == [
+      "This clause changed substantially in edition 2. The wording is now back to what you accepted.",
+    ]
+  })
+}
+
 test "a customer is shown a clause that's new, and one that's gone" {
   play(() => {
     (lee, ann) = (lawyer_with_edition(), agreed("ann"))

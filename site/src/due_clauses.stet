@@ -1,6 +1,6 @@
 // The clauses that a customer has to accept again, each with its reasons.
 import icons { Icon }
-import ../../share/document { Document, Id }
+import ../../share/document { Document, Id, read_alike }
 import ../../src/reasons { Reason, Term }
 import ../../src/review { DueClause, Review }
 import ./side_by_side { SideBySide }
@@ -46,7 +46,8 @@ fn explanation(review: Review, clause: DueClause, reason: Reason) -> Text {
 
   changed = reason.trail.last()?.id else clause.id
   is_undone = review.before.provisions.get(changed) is some(accepted)
-    and review.after.provisions.get(changed) == accepted
+    and review.after.provisions.get(changed) is some(current)
+    and read_alike(accepted, current)
   sequel = if is_undone { " The wording is now back to what you accepted." } else { "" }
   "This clause {links(review.after, clause.id, reason.trail)}{event} in edition {reason.edition}.{sequel}"
 }
