@@ -18,8 +18,21 @@ pub fn reached(provisions: Provisions, sources: Set<Id>) -> Set<Id> {
     result.has(id) == any source in sources { relies_on(provisions, id, source) }
   }
 
+  // Definitions may mention each other in a circle.
+  claim terminates
+
   var found = copy sources, steps = 0
+  spec ids = provisions.keys()
   loop {
+    decreases left_out(ids, found)
+    invariant every id: Id {
+      if sources.has(id) { found.has(id) }
+    }
+
+    invariant every id: Id {
+      if found.has(id) { sources.has(id) or mentions_any(provisions, id, found) }
+    }
+
     invariant steps >= 0
     invariant every id: Id { found.has(id) == is_within(provisions, id, sources, steps) }
 
@@ -40,6 +53,10 @@ pub fn reached(provisions: Provisions, sources: Set<Id>) -> Set<Id> {
       one_step_further(provisions, sources, found, id, steps)
     }
 
+    proof fewer_are_left(ids, found, next)
+    prove any id in next { not found.has(id) and provisions.has(id) }
+    prove any id in ids { next.has(id) and not found.has(id) }
+    prove 0 <= left_out(ids, next) < left_out(ids, found)
     found = next
     steps += 1
   }
@@ -79,6 +96,21 @@ proof fn one_step_further(
 
   claim is_within(provisions, id, sources, steps + 1)
     == (sources.has(id) or mentions_any(provisions, id, found))
+}
+
+spec fn left_out(ids: [Id], found: Set<Id>) -> Int { ids.count(id => not found.has(id)) }
+
+proof fn fewer_are_left(ids: [Id], found: Set<Id>, next: Set<Id>) {
+  require every id: Id {
+    if found.has(id) { next.has(id) }
+  }
+
+  claim left_out(ids, next) <= left_out(ids, found)
+  claim if any id in ids { next.has(id) and not found.has(id) } {
+    left_out(ids, next) < left_out(ids, found)
+  }
+
+  if not ids.is_empty() { fewer_are_left(ids[..ids.size - 1], found, next) }
 }
 
 // Once a round finds nothing new, no longer chain of mentions can.
