@@ -123,6 +123,8 @@ fn Glossary.link_text(self, text: Str) -> List<Piece> {
     invariant typed == _rest
     invariant 0 <= after_term <= text.size and text.is_boundary(text.size - after_term)
     invariant after_term >= typed.size or words.is_empty()
+
+    // What's been kept is the text up to here, or up to the end of the term that this is in.
     invariant wording(pieces) + spelled(words)
       == spelled(text.bytes[..text.size - min(after_term, typed.size)])
 
@@ -136,15 +138,9 @@ fn Glossary.link_text(self, text: Str) -> List<Piece> {
       after_term = typed.size - written.size
       prove typed.bytes == text.bytes[at..] and typed.is_boundary(written.size)
       prove text.is_boundary(at + written.size)
-      prove text.bytes[..at] + written.bytes == text.bytes[..text.size - after_term]
-      prove wording(pieces) == spelled(text.bytes[..text.size - after_term])
     }
 
-    if typed.size <= after_term {
-      words.push_char(character)
-      prove text.bytes[..at] + "{character}".bytes == text.bytes[..at + utf8_width(typed[0])]
-      prove wording(pieces) + spelled(words) == spelled(text.bytes[..at + utf8_width(typed[0])])
-    }
+    if typed.size <= after_term { words.push_char(character) }
 
     is_in_word = unicode.is_word_char(character)
     _ = (typed.next_char(), searched.next_char())

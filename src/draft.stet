@@ -23,6 +23,7 @@ pub type Draft {
   notes: Map<Id, Note> = Map(),
   next_id: Id = 1,
 }
+  // This covers every edit, even one that's added later.
   claim every method { drops_stale_weights(old self, self) }
 
 spec fn drops_stale_weights(before: Draft, after: Draft) -> Bool {

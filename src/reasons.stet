@@ -21,11 +21,6 @@ pub fn for_clause(history: History, clause: Id) -> List<Reason> {
 
   trails =
     List.filled_by(history.since.size + 1, count => named_trails(history.after(count), clause))
-  prove every count in 0..=history.since.size {
-    every source: Id {
-      if relies_on(history.after(count), clause, source) { trails[count].has(source) }
-    }
-  }
 
   along_trails(history, trails)
 }
@@ -59,12 +54,6 @@ fn along_trails(history: History, trails: [Map<Id, List<Term>>]) -> List<Reason>
 
     sources = revision.marks.keys().filter(id => revision.is_substantial(id))
     for index, source in sources {
-      invariant if found.is_empty() {
-        every earlier in 0..at {
-          every other: Id { not explains(history, trails, earlier, other) }
-        }
-      }
-
       invariant if found.is_empty() {
         every earlier in 0..index { not explains(history, trails, at, sources[earlier]) }
       }

@@ -148,7 +148,6 @@ pub fn trails(provisions: Provisions, id: Id) -> Map<Id, List<Id>> {
   found[id] = []
   waiting.push_back((id, []))
   while waiting.pop_front() is some((current, between)) {
-    invariant found.has(id)
     invariant every other: Id {
       if found.has(other) {
         is_waiting(waiting, other) or is_followed(provisions, other, found)

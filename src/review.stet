@@ -66,6 +66,14 @@ pub fn due_in_order(history: History, before: Document, after: Document) -> List
   claim result.all_distinct(id => id)
 
   due = history.clauses_due()
+
+  // Whatever is due is a clause of one document or the other, so it has a number there.
+  prove every id: Id {
+    if runs_between(history, before, after) and due.has(id) {
+      after.order.has(id) or before.order.has(id)
+    }
+  }
+
   Set.of(after.order + before.order).keys().filter(id => due.has(id))
 }
 
@@ -136,12 +144,9 @@ pub proof fn no_edition_slips_past(db: State, shown: Review, clause: Id, source:
   prove every history: History {
     if is_history_since(history, db, shown.accepted) { history.is_due(clause) }
   } by {
-    prove 0 <= shown.accepted < number <= shown.edition
     prove history.since[history.since.size - 1].edition == shown.edition
     prove identical(history.latest(), shown.after.provisions)
-    prove history.latest().get(clause)?.kind == :clause
     prove history.since[number - shown.accepted - 1].is_substantial(source)
-    prove history.has_changed_by(history.since.size - 1, source)
   }
 }
 
