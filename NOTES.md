@@ -28,6 +28,8 @@ About editions:
 9. What's published is the draft that the lawyer was looking at.
 10. A reference to a clause always leads to that clause, whatever its number has become.
 11. Recognizing a term never alters the words, or the characters that were typed.
+12. An edition's mentions are just those that its words have.
+13. The text that a consent's fingerprint names is the text of the document that the customer read.
 
 ## Other rules that you'd notice
 - There's one set of terms and one draft, which all the lawyers share.
@@ -48,6 +50,7 @@ About editions:
 - A substantial change that's later undone still asks for consent. Someone who missed both editions is told that the wording is back to what they accepted.
 - A change travels only through defined terms, and not along "see clause 4". Clause 4 itself is shown if it has to be accepted again.
 - A customer can't agree to an edition that was replaced while they read it. Nothing is recorded, and they're shown the new one.
+- Agreeing again to the same edition, as from a second tab, succeeds and records nothing more.
 - Nothing happens to a customer who doesn't agree. Lawyers see that they're still to agree. There's no Decline button, deadline or reminder by mail.
 - A clause is asked about if it used the changed definition in any edition since the change, even if it no longer does.
 - A removed clause is shown only to those who had accepted it, and only if its removal, or a change that reached it since they agreed, was substantial.

@@ -21,23 +21,39 @@ Whoever joins is a customer. Admins make lawyers on the People screen, and can d
     stet accept                       # records the saved types, after they change
 
 ## What's proved
-- Given the terms that a customer accepted and the editions since, the clauses that are due are exactly those that are new to them, and those that a substantial change has reached, directly or through any chain of definitions. Recognizing the terms in a text, fetching the right editions and listing the answer are only tested.
+These are about the server, for calls that don't panic. They take the store's word for what's saved.
+- A customer is sent the edition that they last agreed to, the latest, and exactly the clauses that are due. Those are the ones that are new to them, and the ones that a substantial change in any edition since has reached, directly or through any chain of definitions. This follows each edition's saved mentions, which are checked as below.
+- Each of those clauses comes with at least one reason. What the reason says is only tested.
+- The search for what a change reaches ends, even if definitions form a circle.
 - Moving a clause changes no wording, and editions that only renumber make no clause due.
-- An edition has a mark for each change that's found in it, and none for what's unchanged. Finding every change is only tested.
+- An edition has a mark for each clause or definition that's been added or removed, or whose title, words or references differ from the last edition's, and for nothing else.
+- No edit of the draft leaves a lawyer's mark on wording that it has changed. Saving the mark that they chose is only tested.
+- Recognizing terms never alters a text's characters or references. That goes for the editions that the first release saved too, as they're loaded.
 - Only a lawyer changes the draft or publishes. What's published has the wording and the marks that their page sent as seen.
-- No write changes or removes a published edition, or a consent. An edition that the first release saved has its terms recognized again as it's loaded, and that its words stay the same then is only tested.
-- Only a customer gives a consent, for themselves, and it has the number and the fingerprint of the edition that's current. Agreeing records none but for the edition that their page sent as seen.
+- An edition's fingerprint is the SHA-256 of its text, and that text is written from its document, with the words of every clause and definition. Its headings and layout are only tested.
+- No write changes or removes a published edition, or a consent.
+- Only a customer gives a consent, for themselves, and it has the number and the fingerprint of the edition that's current. Agreeing records none unless their page sent both as seen, and doesn't refuse a customer who sent them and has a clause due.
 - Only two functions in src/access.stet, and the store's rules, can open the saved draft or a saved consent. The one for customers opens only their own. A consent's key, which has its customer and edition, isn't covered.
+- The draft makes no difference to the reply or refusal of any query that's open to customers or visitors. src/privacy.stet lists those queries by hand, and says nothing of timing.
 
-That an edition's references all lead somewhere is checked each time one is published.
+## What's checked as it runs
+The store refuses to publish an edition that breaks one of these. That a lawyer's edits never lead to that is only tested.
+- Its mentions are just those that are found in its words. The check uses the editor's own search, so it catches a mention that's stale or was dropped, and not a fault in the search.
+- Each clause has one number, and its references and terms all lead somewhere.
+- The editions are numbered from 1, with no gaps.
+
+A build that changes these checks, or the code that they use, also runs them on every saved edition as it starts. So it does with each edition's text and fingerprint.
+
+That only a lawyer can set someone else's name is checked at each write.
 
 ## What's only tested
-- Everything on the page, including that it sends what it showed, and stops a press if that has just changed.
-- The reasons, the side-by-side text, the previews, the register, and an edition's plain text and fingerprint.
-- That a term is found in each of its forms, and that finding it never alters the words.
-- Editing the draft, renaming a term, and that rewording a change takes away its mark.
-- That a rightful consent or publication succeeds, and that the search through definitions ends.
-- That no reply gives away the draft, or another customer's consent.
+- Everything on the page, including that it shows the text that a consent names, sends what it showed, and stops a press if that has just changed.
+- The order of the clauses that are due, the previews, the register and a customer's record. src/model.tests compares those with a plain model, on drawn editions and consents.
+- What the reasons say, that the search for them ends, and the side-by-side text.
+- That a term is found in each of its forms, and that the longest name wins.
+- Editing the draft, tidying what's typed, and renaming a term.
+- That a rightful publication succeeds.
+- That no reply gives away another customer's consent, and no reply to a write gives away the draft. Setting a password by a mailed link isn't tried for either.
 - Two people acting at once, a lost reply and a power cut.
 
 test/long_terms.py runs 150 clauses, a chain of 100 definitions and 31 editions through the built server. The register sends all of its rows to the page, which suits thousands of customers and not millions. Publishing sends the whole draft back, so that has to fit in a request's 2 MB.
@@ -47,6 +63,7 @@ test/long_terms.py runs 150 clauses, a chain of 100 definitions and 31 editions 
 |-|-|
 | share/ | The document, and how terms and references are found in its text |
 | src/reliance.stet, renewal.stet, reasons.stet | Which clauses are due, and why |
+| src/review.stet | What a customer is shown, and its claims about the saved editions |
 | src/draft.stet, renaming.stet, changes.stet | Edits and marks |
 | src/state.stet, access.stet | What's saved, the rules on every write, and who may read what |
 | src/routes.stet | The files of queries and mutations |
@@ -68,3 +85,5 @@ For a hosting service, run `stet release --verify --target x86_64-linux-gnu` and
 - SMTP is the mail relay's HOST:PORT, and SMTP_LOGIN is user:password@HOST if it needs a login. MAIL_FROM is the sender's address, and SITE_URL is where a mail's links lead.
 
 Take a backup before you start this on the first release's data, since that release can't read what this one saves. Terms are then recognized afresh in every edition, so some customers who were up to date may have clauses due.
+
+If a saved edition fails one of the checks above, the server doesn't start, and changes nothing. Its log names the rule.
