@@ -42,7 +42,7 @@ The store refuses to publish an edition that breaks one of these. That a lawyer'
 - Each clause has one number, and its references and terms all lead somewhere.
 - The editions are numbered from 1, with no gaps.
 
-A build that changes these checks, or the code that they use, also runs them on every saved edition as it starts. So it does with each edition's text and fingerprint.
+A build that changes these checks, or the code that they use, also runs them on every saved edition as it starts. It checks their texts and fingerprints then too.
 
 That only a lawyer can set someone else's name is checked at each write.
 
