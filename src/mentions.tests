@@ -5,6 +5,7 @@ import ./account { signed_in }
 import ./consenting { agreed, due }
 import ./draft { Wording }
 import ./drafting { item_titled, rename, rewrite }
+import ./editions
 import ./main { play }
 import ./publishing { amend, publish_draft }
 
@@ -72,6 +73,20 @@ test "a change reaches a clause with another apostrophe or hyphen, which it keep
     tab = open_tab("/editions/2")
     tab.click("Download the text")
     expect clauses.all(clause => tab.downloads()[0].text().contains(clause))
+  })
+}
+
+test "a change reaches a mention that was pasted from a typeset page, which it keeps" {
+  play(() => {
+    names: [Str] = ["Affiliate", "Sub-processor", "Personal Data"]
+    clauses: [Str] = [
+      "We tell our A\u{fb03}liates.",
+      "We list our Sub-\nprocessors.",
+      "We sell your Personal\u{200e} Data.",
+    ]
+    lee = lawyer_with(names, clauses)
+    expect due(customer_behind(lee, names)) == ["1. A", "2. B", "3. C"]
+    expect clauses.all(clause => lee.send(Server.editions.whole(2)).text.contains(clause))
   })
 }
 
