@@ -210,6 +210,7 @@ pub table Gap  | text: Str {
   typeset      | "\u{2010}"
   non_breaking | "\u{2011}"
   en_dash      | "\u{2013}"
+  wrapped      | "-\n"
 }
 
 // Such as "Fee", or "Customer's Fee for Use".
@@ -278,4 +279,56 @@ test "of two terms that are named alike, each is found by its own name" (
 ) {
   (a, b) = (name.typed(first.0, first.1, first.2), name.typed(second.0, second.1, second.2))
   if a != b { expect linked([a, b], "{a}, {b}") == "<0 {a}>, <1 {b}>" }
+}
+
+// ## Typesetting
+
+table Invisible | text: Str {
+  left_to_right | "\u{200e}"
+  word_joiner   | "\u{2060}"
+  non_joiner    | "\u{200c}"
+  end_of_run    | "\u{202c}"
+  selector      | "\u{fe0f}"
+}
+
+// It changes a text's characters, and not how it reads. Each invisible one has a place to go.
+data Typesetting { has_ligatures: Bool, invisible: List<(u8, Invisible)> }
+
+const ligatures: List<(Text, Text)> = [
+  ("ffi", "\u{fb03}"),
+  ("ffl", "\u{fb04}"),
+  ("ff", "\u{fb00}"),
+  ("fi", "\u{fb01}"),
+  ("fl", "\u{fb02}"),
+  ("st", "\u{fb06}"),
+]
+
+fn Typesetting.apply(self, take text: Text) -> Text {
+  if @has_ligatures {
+    for (letters, ligature) in ligatures { text = text.replace(letters, ligature) }
+  }
+
+  for (place, character) in @invisible {
+    start = text.first_chars(Int(place) % (text.char_count() + 1))
+    text = "{start}{character.text}{text[start.size..]}"
+  }
+
+  text
+}
+
+fn as_read(take text: Text) -> Text {
+  for (letters, ligature) in ligatures { text = text.replace(ligature, letters) }
+  for character in Invisible.all { text = text.replace(character.text, "") }
+  text
+}
+
+test "names and texts that read the same have the same mentions" (
+  of_names: Typesetting,
+  of_text: Typesetting,
+) {
+  names =
+    ["Affiliate", "file", "Beneficiary", "Cost of Staff", "Cost"].map(it => of_names.apply(it))
+  text = of_text.apply("Files, profiles, Beneficiaries, Costs of Staff, Costly AFFILIATES, Cost")
+  expect as_read(linked(names.map(it => it[..]), text))
+    == "<1 Files>, profiles, <2 Beneficiaries>, <3 Costs of Staff>, Costly <0 AFFILIATES>, <4 Cost>"
 }
