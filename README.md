@@ -28,7 +28,7 @@ These are about the server, for calls that don't panic. They take the store's wo
 - Moving a clause changes no wording, and editions that only renumber make no clause due.
 - An edition has a mark for each clause or definition that's been added or removed, or whose title, words or references differ from the last edition's, and for nothing else.
 - No edit of the draft leaves a lawyer's mark on wording that it has changed. Saving the mark that they chose is only tested.
-- Recognizing terms never alters a text's characters or references. That goes for the editions that the first release saved too, as they're loaded.
+- Recognizing terms never alters a text's characters or references. That goes for the editions that earlier releases saved too, as they're loaded.
 - Only a lawyer changes the draft or publishes. What's published has the wording and the marks that their page sent as seen.
 - An edition's fingerprint is the SHA-256 of its text, and that text is written from its document, with the words of every clause and definition. Its headings and layout are only tested.
 - No write changes or removes a published edition, or a consent.
@@ -84,6 +84,6 @@ For a hosting service, run `stet release --verify --target x86_64-linux-gnu` and
 - ADMIN_EMAIL and ADMIN_PASSWORD add an admin. Use an address that's yours, since its mail can reset the password. If no admin can sign in, a new address adds another.
 - SMTP is the mail relay's HOST:PORT, and SMTP_LOGIN is user:password@HOST if it needs a login. MAIL_FROM is the sender's address, and SITE_URL is where a mail's links lead.
 
-Take a backup before you start this on the first release's data, since that release can't read what this one saves. Terms are then recognized afresh in every edition, so some customers who were up to date may have clauses due.
+Take a backup before you start this on an earlier release's data, since that release can't read what this one saves. Terms are then recognized afresh in every edition, so some customers who were up to date may have clauses due.
 
 If a saved edition fails one of the checks above, the server doesn't start, and changes nothing. Its log names the rule.

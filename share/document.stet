@@ -23,9 +23,9 @@ pub data Document { provisions: Provisions = Map(), order: List<Id> = [] }
 // A document is saved with the mentions that were found in it. So a change to what's recognized
 // needs a new version, whose upgrade finds them again in the same words.
 pub Document is Bytes<bytes.InStore> {
-  version = 2
+  version = 3
 
-  fn upgrade(take saved: DocumentV1) -> Document {
+  fn upgrade(take saved: DocumentV2) -> Document {
     // What was published reads as it did.
     claim result.order == (old saved).order
     claim every id: Id { result.provisions.has(id) == (old saved).provisions.has(id) }
@@ -36,6 +36,19 @@ pub Document is Bytes<bytes.InStore> {
     terms = Glossary.of(saved.provisions)
     for _, edit provision in saved.provisions { provision.body = terms.link(provision.body) }
     Document { provisions: saved.provisions, order: saved.order }
+  }
+}
+
+data DocumentV2 { provisions: Provisions = Map(), order: List<Id> = [] }
+
+pub DocumentV2 is Bytes<bytes.InStore> {
+  version = 2
+
+  // Only the last upgrade has to find the mentions.
+  fn upgrade(take saved: DocumentV1) -> DocumentV2 {
+    claim identical(result.provisions, (old saved).provisions) and result.order == (old saved).order
+
+    DocumentV2 { provisions: saved.provisions, order: saved.order }
   }
 }
 

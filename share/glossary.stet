@@ -3,6 +3,7 @@
 import unicode
 import ./document { Id, Piece, Provisions, spelled, wording }
 import ./plurals { Number }
+import ./typesetting { add_plain, legible, plain, spaced }
 
 type Capitals = as_defined | throughout | first
 
@@ -19,7 +20,7 @@ pub type Glossary { spellings: Map<Text, List<Spelling>> }
 pub fn Glossary.of(provisions: Provisions) -> Glossary {
   var meanings = Map<Text, List<(Id, Form)>>()
   for id, provision in provisions {
-    if provision.kind != :definition or provision.title.is_blank() { continue }
+    if provision.kind != :definition or spaced(provision.title).is_blank() { continue }
     for form in forms_of(provision.title) {
       meanings.get_or_insert(spaced(form.text), []).push((id, form))
     }
@@ -38,7 +39,7 @@ pub fn Glossary.of(provisions: Provisions) -> Glossary {
 fn forms_of(name: Str) -> List<Form> {
   var numbered: List<(Text, Number?)> = [(name, none)]
   for number in Number.all {
-    numbered.extend(plurals.forms(name, number).map(it => (it, some(number))))
+    numbered.extend(plurals.forms(legible(name), number).map(it => (it, some(number))))
   }
 
   var forms = List<Form>()
@@ -57,22 +58,12 @@ fn Capitals.write(self, text: Str) -> Text {
   match self {
     :as_defined => text
     :throughout => unicode.upper(text)
-    :first => unicode.upper(text.first_chars(1)) + text.trim_prefix(text.first_chars(1))
+    :first => {
+      letters = legible(text)
+      unicode.upper(letters.first_chars(1)) + letters.trim_prefix(letters.first_chars(1))
+    }
   }
 }
-
-// Replaces typeset apostrophes and hyphens, and line breaks, one character for one.
-fn plain(text: Str) -> Text {
-  text
-    .replace("\u{2019}", "'")
-    .replace("\u{2010}", "-")
-    .replace("\u{2011}", "-")
-    .replace("\u{2013}", "-")
-    .replace("\n", " ")
-}
-
-// A term's words may be parted by a space or a hyphen.
-fn spaced(text: Str) -> Text { plain(text).replace("-", " ") }
 
 fn first_word(text: Str) -> Str { unicode.split_prefix_where(text, unicode.is_word_char).0 }
 
@@ -81,7 +72,7 @@ pub fn respelled(written: Str, old_name: Str, new_name: Str) -> Text {
   mention = spaced(written)
   was = copy (forms_of(old_name).first_where(it => spaced(it.text) == mention) else return written)
   same_number = if was.number is some(number) {
-    plurals.likeliest(new_name, number)
+    plurals.likeliest(legible(new_name), number)
   } else {
     new_name
   }
@@ -116,7 +107,7 @@ fn Glossary.link_text(self, text: Str) -> List<Piece> {
   claim wording(result) == spelled(text)
 
   one_line = spaced(text)
-  var typed = text, searched = one_line[..]  // What's left of each, from the same character on.
+  var typed = text, passed = ""  // What's left of the text, and the plain form of what came before.
   var pieces = List<Piece>(), words = "", is_in_word = false
   var after_term = text.size  // How many bytes follow the last term that was found.
   for character in text.chars {
@@ -129,7 +120,12 @@ fn Glossary.link_text(self, text: Str) -> List<Piece> {
       == spelled(text.bytes[..text.size - min(after_term, typed.size)])
 
     spec at = text.size - typed.size
+    start = passed.size
+    searched = one_line.last_bytes(one_line.size - start)
+    add_plain(edit passed, character)
+    is_read = passed.size > start
     if typed.size <= after_term
+        and is_read
         and not is_in_word
         and @mention_at_start(typed, searched) is some((id, written)) {
       if not words.is_empty() { pieces.push(:words(replace(edit words, ""))) }
@@ -142,8 +138,8 @@ fn Glossary.link_text(self, text: Str) -> List<Piece> {
 
     if typed.size <= after_term { words.push_char(character) }
 
-    is_in_word = unicode.is_word_char(character)
-    _ = (typed.next_char(), searched.next_char())
+    if is_read { is_in_word = unicode.is_word_char(character) }
+    _ = typed.next_char()
   }
 
   prove wording(pieces) + spelled(words) == spelled(text)
@@ -158,7 +154,7 @@ fn Glossary.mention_at_start(self, typed: Str, searched: Str) -> (Id, Text)? {
     first_word(searched.strip_prefix(it.spaced) else return false).is_empty()
   })
 
-  written = typed.first_chars(spelling.spaced.char_count())
+  written = typed.first_chars(typesetting.chars_for(typed, spelling.spaced.size))
   if spelling.meanings is [(only, _)] { return (only, written) }
 
   // A term's own name wins over another's variant, and then the form that's typed most like this.

@@ -94,6 +94,16 @@ test "a term is found across a line break" {
   expect linked(["Personal Data"], "Personal\nData") == "<0 Personal\nData>"
 }
 
+test "a name doesn't run on into a list or a new paragraph, or begin on the line before" {
+  names: [Str] = ["Customer", "Data", "Customer Data"]
+  gap = each("\n- ", "\n\n", " -\n", " pre-\n")
+  expect linked(names, "Customer{gap}Data") == "<0 Customer>{gap}<1 Data>"
+}
+
+test "a name that can't be seen is never found" {
+  expect linked(["\u{2060}"], "It's, so") == "It's, so"
+}
+
 test "a term is found in a disclaimer that's all in capitals, and with a hyphen" {
   expect linked(["Service", "Third Party"], "THE SERVICES, and Third-Party apps")
     == "THE <0 SERVICES>, and <1 Third-Party> apps"

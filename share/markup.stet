@@ -41,7 +41,7 @@ fn tidy(text: Str) -> Text { text.lines().map(line => tidy_line(line)).join("\n"
 // Pasted text brings double spaces, hard spaces, soft hyphens and loose accents, any of which would
 // keep a term from being recognized.
 pub fn tidy_line(text: Str) -> Text {
-  visible = text.replace("\u{ad}", "").replace("\u{200b}", "")
+  visible = text.replace("\u{ad}", "").replace("\u{200b}", "").replace("\u{feff}", "")
   unicode.nfc(unicode.words(visible).join(" "))
 }
 

@@ -20,7 +20,7 @@ test "a reference that leads nowhere is refused" {
 }
 
 test "pasted text is tidied, and keeps its lines" {
-  pasted = " Per\u{ad}sonal\u{a0} Data \r\n\r\n(a)\tcafe\u{301}\n"
+  pasted = " Per\u{ad}sonal\u{a0} Da\u{feff}ta \r\n\r\n(a)\tcafe\u{301}\n"
   expect with_clause(pasted).text_of(4) == "Personal Data\n\n(a) café"
 }
 
