@@ -113,6 +113,25 @@ test "a customer is shown a clause that's new, and one that's gone" {
   })
 }
 
+test "a new clause comes with the new definition that gives it its meaning" {
+  play(() => {
+    (lee, ann) = (lawyer_with_edition(), agreed("ann"))
+    lee.send(Server.drafting.add(:clause, Wording { title: "Exit", text: "You pay the Levy." }))
+    lee.send(Server.drafting.add(:definition, Wording { title: "Levy", text: "means $5,000." }))
+    mark_as(lee, "Levy", :substantial)
+    levy = item_titled(lee, "Levy").id
+    _ = lee.send(Server.publishing.explain(levy, calls.Edit.of("", "Leaving now costs money.")))
+    publish_draft(lee)
+    expect ann.open_tab("/").texts(css(".why, .note, .current .legal")) == [
+      "This clause was added in edition 2.",
+      "This clause uses “Levy”, which was first defined in edition 2.",
+      "In our words: Leaving now costs money.",
+      "8. Exit You pay the Levy.",
+      "“Levy” means $5,000.",
+    ]
+  })
+}
+
 test "a customer is told of a term that was defined and then dropped, while they were away" {
   play(() => {
     (lee, ann) = (lawyer_with_edition(), agreed("ann"))
