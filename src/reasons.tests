@@ -34,6 +34,7 @@ table Part | id: Int {
   first    | 10
   second   | 11
   third    | 12
+  new      | 13
 }
 
 data Edits { substantial: List<Part>, mentions: List<(Part, Part)>, without: Part? }
@@ -54,6 +55,22 @@ test "a clause that was accepted has a reason just when it's due" (editions: Lis
   history = history_after(editions)
   for clause in 10..=12 {
     expect history.clauses_due().has(clause) != for_clause(history, clause).is_empty()
+  }
+}
+
+test "each substantial change that a clause relies on is among its reasons, even if it's new" (
+  editions: List<Edits>,
+) {
+  history = history_after(editions)
+  for edition in history.since {
+    for source, mark in edition.marks {
+      if mark.weight == :minor or history.latest().get(source)?.kind != :definition { continue }
+      reached = reliance.reached(history.latest(), Set.of([source]))
+      for clause in reached.keys().filter(id => id >= 10) {
+        expect for_clause(history, clause)
+          .any(it => it.edition == edition.edition and it.trail.last()?.id == source)
+      }
+    }
   }
 }
 
