@@ -49,6 +49,7 @@ About editions:
 - Undoing a renaming gives back the published words of each text that hasn't been edited otherwise.
 - A clause can't be removed while something refers to it. A definition can be, and if that's substantial, it reaches the clauses that used it.
 - A new clause can't be minor, since nobody is held to a clause that they never accepted. Lawyers judge every other change, removals too.
+- A new clause is shown with each definition that it uses, directly or not, that has had a substantial change since the customer agreed.
 - A substantial change that's later undone still asks for consent. Someone who missed both editions is told that the wording is back to what they accepted.
 - A change travels only through defined terms, and not along "see clause 4". Clause 4 itself is shown if it has to be accepted again.
 - A customer can't agree to an edition that was replaced while they read it. Nothing is recorded, and they're shown the new one.

@@ -10,19 +10,28 @@ pub data Term { id: Id, name: Text }
 // changed, and is empty if the change was to the clause itself.
 pub data Reason { edition: Int, change: ChangeKind, trail: List<Term>, note: Text }
 
-// Gives the oldest first.
+// Gives the oldest first, except that a new clause begins with its being new.
 pub fn for_clause(history: History, clause: Id) -> List<Reason> {
   claim if history.is_due(clause) { not result.is_empty() }
 
   if history.accepted.get(clause)?.kind != :clause {
     at = history.since.find_where(it => it.provisions.has(clause)) else return []
-    return [reason(history, at, clause, [])]
+    return [reason(history, at, clause, [])] + behind_new_clause(history, clause)
   }
 
   trails =
     List.filled_by(history.since.size + 1, count => named_trails(history.after(count), clause))
 
   along_trails(history, trails)
+}
+
+// The changes to the definitions that a new clause uses now. Its earlier wordings were never
+// accepted, so they don't matter. A new customer is shown every definition anyway.
+fn behind_new_clause(history: History, clause: Id) -> List<Reason> {
+  if history.accepted.is_empty() { return [] }
+  var trails = List.filled(history.since.size, Map<Id, List<Term>>())
+  trails.push(named_trails(history.latest(), clause))
+  along_trails(history, trails).filter(it => not it.trail.is_empty())
 }
 
 // `trails` has the clause's trails in the terms that were accepted, and then in each edition since.

@@ -18,9 +18,14 @@ test "a reason follows the latest text" {
   expect reasons(since, 11) == ["reworded in 2: 2 > 1"]
 }
 
-test "a new clause's only reason is that it's new" {
-  added = revision(mentions: [(13, [1])])
-  expect reasons([revision(substantial: [1]), copy added, added], 13) == ["added in 3: "]
+test "a new clause's reasons are that it's new, and the changes to what it uses now" {
+  since: List<Revision> = [
+    revision(substantial: [1, 2]),
+    revision(substantial: [13], mentions: [(13, [2])]),
+    revision(substantial: [13], mentions: [(13, [1])]),
+  ]
+
+  expect reasons(since, 13) == ["added in 3: ", "reworded in 2: 1"]
 }
 
 test "a removed definition is found in the text that used it" {
