@@ -1,9 +1,9 @@
 import tasks
 import server/scenarios { TestClient, anonymous, power_loss, start, stored_rows }
 import ./account { joined }
-import ./drafting { move_before }
+import ./drafting { item_titled, move_before }
 import ./main { play }
-import ./publishing { amend, lawyer_with_edition, publish_draft, seen_draft }
+import ./publishing { amend, lawyer_with_edition, mark_all, publish_draft, seen_draft }
 
 with scenarios
 
@@ -53,6 +53,18 @@ test "renumbering and minor changes ask nothing, and record nothing" {
     publish_draft(lee)
     expect agree_to_latest(ann) fails e and e.message.contains("nothing new")
     expect due(ann).is_empty() and standing_of(ann).review.accepted == 1
+  })
+}
+
+test "moving a clause by cutting and pasting it asks nothing" {
+  play(() => {
+    (lee, ann) = (lawyer_with_edition(), agreed("ann"))
+    cut = item_titled(lee, "Paying")
+    lee.send(Server.drafting.remove(Seen.of(cut)))
+    lee.send(Server.drafting.add(:clause, cut.wording))
+    mark_all(lee, :minor)
+    publish_draft(lee)
+    expect due(ann) == []
   })
 }
 

@@ -6,7 +6,7 @@ import ./consenting { agreed }
 import ./draft { Wording }
 import ./drafting { item_titled, move_before }
 import ./main { play }
-import ./publishing { amend, lawyer_with_edition, mark_as, publish_draft }
+import ./publishing { amend, lawyer_with_edition, mark_all, mark_as, publish_draft }
 
 with scenarios, test_tabs
 
@@ -188,5 +188,20 @@ test "after a renumbering, a customer is up to date, and can read what they agre
     tab.click("Read what you agreed to")
     expect tab.address() == "/editions/1"
     expect lee.open_tab("/").address() == "/draft"
+  })
+}
+
+test "a definition that's removed and written afresh is shown beside what was accepted" {
+  play(() => {
+    (lee, ann) = (lawyer_with_edition(), agreed("ann"))
+    lee.send(Server.drafting.remove(Seen.of(item_titled(lee, "Fee"))))
+    lee.send(Server.drafting.add(:definition, Wording { title: "Fee", text: "means $9." }))
+    mark_all(lee, :substantial)
+    publish_draft(lee)
+    expect ann.open_tab("/").texts(css(".why, .accepted .legal")) == [
+      "This clause uses “Fee”, which changed substantially in edition 2.",
+      "3. Paying {item_titled(lee, "Paying").wording.text}",
+      "“Fee” means the monthly price that was shown when you chose your plan.",
+    ]
   })
 }

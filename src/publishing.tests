@@ -18,6 +18,12 @@ pub fn mark_as(lawyer: TestClient, title: Str, weight: Weight) {
   lawyer.send(Server.publishing.mark(Seen.of(change_titled(lawyer, title)), weight))
 }
 
+pub fn mark_all(lawyer: TestClient, weight: Weight) {
+  for it in lawyer.send(Server.publishing.plan()).changes.filter(it => it.may_be_minor) {
+    lawyer.send(Server.publishing.mark(Seen.of(it.change), weight))
+  }
+}
+
 pub fn amend(lawyer: TestClient, title: Str, weight: Weight, text: Str) {
   rewrite(lawyer, title, text)
   mark_as(lawyer, title, weight)
