@@ -1,7 +1,8 @@
 import tasks
 import server/scenarios { TestClient, anonymous, power_loss, start, stored_rows }
 import ./account { joined }
-import ./drafting { item_titled, move_before }
+import ./draft { Wording }
+import ./drafting { item_titled, move_before, rename, rewrite }
 import ./main { play }
 import ./publishing { amend, lawyer_with_edition, mark_all, publish_draft, seen_draft }
 
@@ -63,6 +64,62 @@ test "moving a clause by cutting and pasting it asks nothing" {
     lee.send(Server.drafting.remove(Seen.of(cut)))
     lee.send(Server.drafting.add(:clause, cut.wording))
     mark_all(lee, :minor)
+    publish_draft(lee)
+    expect due(ann) == []
+  })
+}
+
+table Part      | title: Str {
+  joining       | "Who may join"
+  privacy       | "Privacy"
+  sharing       | "Sharing"
+  partner       | "Partner"
+  personal_data | "Personal Data"
+}
+
+type Retyping = cut_first | paste_first | set_aside
+type Retypings = List<(Part, Retyping)> where it.size <= 3
+
+fn replace_throughout(lawyer: TestClient, words: Str, new_words: Str) {
+  shown = lawyer.send(Server.drafting.workspace())
+  for it in (shown.clauses + shown.definitions).map(entry => entry.item.wording) {
+    if it.text.contains(words) { rewrite(lawyer, it.title, it.text.replace(words, new_words)) }
+  }
+}
+
+fn retype(lawyer: TestClient, title: Str, way: Retyping) {
+  item = item_titled(lawyer, title)
+  match way {
+    :cut_first => {
+      replace_throughout(lawyer, "[[{title}]]", "[to follow]")
+      lawyer.send(Server.drafting.remove(Seen.of(item)))
+      lawyer.send(Server.drafting.add(item.kind, item.wording))
+      replace_throughout(lawyer, "[to follow]", "[[{title}]]")
+    }
+    :paste_first => {
+      lawyer.send(Server.drafting.add(item.kind, Wording { ..item.wording, title: "Copy" }))
+      replace_throughout(lawyer, "[[{title}]]", "[[Copy]]")
+      lawyer.send(Server.drafting.remove(Seen.of(item)))
+      rename(lawyer, "Copy", title)
+    }
+    :set_aside => {
+      rename(lawyer, title, "Old {title}")
+      lawyer.send(Server.drafting.add(item.kind, item.wording))
+      replace_throughout(lawyer, "Old {title}", title)
+      lawyer.send(Server.drafting.remove(Seen.of(item_titled(lawyer, "Old {title}"))))
+    }
+  }
+}
+
+test "an edition with the same words in another order asks nothing, however it was drafted" (
+  steps: Retypings,
+) {
+  set_time_limit(2m)
+  play(() => {
+    (lee, ann) = (lawyer_with_edition(), agreed("ann"))
+    for (part, way) in steps { retype(lee, part.title, way) }
+    move_before(lee, "Disputes", "Paying")
+    expect lee.send(Server.publishing.plan()).changes.map(it => it.change.kind) == []
     publish_draft(lee)
     expect due(ann) == []
   })

@@ -91,8 +91,9 @@ fn Model.take_step(edit self, lawyer: TestClient, step: Step) {
           Server.drafting.add(if part.is_clause { :clause } else { :definition }, wording)
         )
         @last_id += 1
-        @draft.push(Entry { id: @last_id, part, says, text })
-        @is_substantial[@last_id] = is_substantial
+        id = @published.first_where(it => it.part == part)?.id else @last_id
+        @draft.push(Entry { id, part, says, text })
+        @is_substantial[id] = is_substantial
       }
     }
     :remove(part, is_substantial) => {
