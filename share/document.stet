@@ -3,7 +3,7 @@ import bytes { Bytes }
 import unicode
 import ./glossary { Glossary }
 
-// A provision keeps its id from one edition to the next, and no id is ever used again.
+// A provision keeps its id from one edition to the next, and no other is ever given that id.
 pub type Id = Int
 
 pub type Kind = clause | definition

@@ -126,6 +126,34 @@ pub fn Draft.restore(edit self, id: Id, published: Document) {
   _ = @notes.swap_remove(id)
 }
 
+// To a customer, what's been removed and then added under the same title is one provision. So it gets
+// its published id back.
+pub fn Draft.reclaim_ids(edit self, published: Provisions) {
+  for id, was in published {
+    if @document.provisions.has(id) { continue }
+    newcomer = @document.find(was.kind, was.title) else continue
+
+    // A name with other capitals may not be found where the old one was, so that stays a removal.
+    if published.has(newcomer) or @document.provision(newcomer).title != was.title { continue }
+    @change_id(newcomer, id)
+  }
+}
+
+fn Draft.change_id(edit self, from: Id, to: Id) {
+  var document = copy @document
+  document.provisions[to] = @document.provision(from)
+  document.provisions.retain((id, _) => id != from)
+  document.order = document.order.map(id => if id == from { to } else { id })
+  for _, edit provision in document.provisions {
+    for edit piece in provision.body {
+      if piece == :reference(from) { piece = :reference(to) }
+    }
+  }
+
+  @revise(document)
+  @notes[to] = @note_on(from)
+}
+
 fn Draft.read_wording(self, id: Id, kind: Kind, wording: Wording) -> Provision {
   typed = markup.tidy_line(wording.title)
   title = if kind == :clause {

@@ -57,6 +57,7 @@ pub State is store.Tables
 pub const lawyers = "lawyers"
 
 pub fn State.save_draft(edit self, take draft: Draft) {
+  draft.reclaim_ids(@latest_document().provisions)
   @drafts.put(lawyers, Private(lawyers, draft))
 }
 
