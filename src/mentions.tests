@@ -124,6 +124,16 @@ test "a plural before “of” follows a renaming, there and back" {
   })
 }
 
+test "a renaming is refused if it would hand a clause's mention to another term" {
+  play(() => {
+    lee = lawyer_with(["Period", "Terms"], ["You pay for two Periods."])
+    expect rename(lee, "Period", "Term") fails e
+      and e.message
+        == "In 1. A, the name “Term” would be taken for another term. Reword that first."
+    expect due(customer_behind(lee, ["Period"])) == ["1. A"]
+  })
+}
+
 const paying = "You pay the Subscription Fees."
 
 test "renaming leaves a mention that's already part of the new name" {
