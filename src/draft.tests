@@ -192,3 +192,23 @@ test "a renaming writes the new name once for each mention, and can be undone" (
   draft.restore(term, published)
   expect draft.document == published
 }
+
+const close_names: List<Text> = ["Plan", "Fee", "Fees", "Annual Plan", "Plan Fee"]
+
+test "a text that used a term still does once that's renamed, whatever else is defined" {
+  (old_name, new_name, rival) =
+    (close_names[each(0..5)], close_names[each(0..5)], close_names[each(0..5)])
+  if rival == old_name or rival == new_name { return }
+  for text in ["{old_name}", "{old_name}s", "Annual {old_name}", "{old_name} Fee"] {
+    var draft = Draft()
+    term = draft.add(:definition, Wording { title: old_name, text: "means $1." })
+    _ = draft.add(:definition, Wording { title: rival, text: "means $2." })
+    clause = draft.add(:clause, Wording { title: "Owing", text })
+    before = copy draft
+    draft.reword(term, Wording { title: new_name, text: "means $1." }) catch _ {
+      expect draft == before
+    }
+
+    if before.existing(clause).terms().has(term) { expect draft.existing(clause).terms().has(term) }
+  }
+}
