@@ -2,7 +2,7 @@
 
 ## Open questions
 - **Should a customer be asked about a clause that an earlier release missed, if they've agreed to a later edition since?** Today they aren't. They agreed to that whole edition, though this clause wasn't put to them. Their record lists the clauses that were.
-- **Should words in which two names overlap count as a use of both?** Today they don't. "Annual Subscription Fee" uses "Annual Subscription" and not "Subscription Fee", even if it used "Fee" before that was renamed.
+- **Should words in which two names overlap count as a use of both?** Today they don't. "Annual Subscription Fee" uses "Annual Subscription" and not "Subscription Fee".
 
 ## Rules that always hold
 Who may see and do what:
@@ -46,6 +46,7 @@ About editions:
 - A reference to a clause is written `[[Its heading]]`, and reads as "clause 4". A number that's typed by hand is just text, and the editor warns of it.
 - No two clauses share a heading, and no two definitions share a name, whatever their capitals.
 - Renaming a term rewrites its mentions, and each of those is a change to mark. A mention whose number or capitals differed from the old name's keeps them. One that's already part of the new name, in any form that's recognized, is left as it is.
+- A renaming is refused if a text would stop using the term, because the new name would be taken for another term there.
 - Undoing a renaming gives back the published words of each text that hasn't been edited otherwise.
 - If a draft removes a clause or a definition, and adds one with exactly its title, they count as one. That's a rewording, or no change at all. One that comes back in a later edition is new.
 - A clause can't be removed while something refers to it. A definition can be, and if that's substantial, it reaches the clauses that used it.

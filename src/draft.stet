@@ -65,6 +65,7 @@ pub fn Draft.add(edit self, kind: Kind, wording: Wording) -> Id {
 pub fn Draft.reword(edit self, id: Id, wording: Wording) {
   var document = copy @document
   document.provisions[id] = @read_wording(id, @existing(id).kind, wording)
+  @check_mentions_follow(id, document)
   @revise(document)
 }
 
@@ -126,8 +127,8 @@ pub fn Draft.restore(edit self, id: Id, published: Document) {
   _ = @notes.swap_remove(id)
 }
 
-// To a customer, what's been removed and then added under the same title is one provision. So it gets
-// its published id back.
+// To a customer, what's been removed and then added under the same title is one provision. So it
+// gets its published id back.
 pub fn Draft.reclaim_ids(edit self, published: Provisions) {
   for id, was in published {
     if @document.provisions.has(id) { continue }
@@ -184,6 +185,25 @@ fn Draft.read_wording(self, id: Id, kind: Kind, wording: Wording) -> Provision {
 fn Draft.check_title_is_free(self, id: Id, kind: Kind, title: Str) {
   if @document.find(kind, title) is some(other) and other != id {
     fail calls.invalid("Another {kind.name} is already called “{title}”.", field: "title")
+  }
+}
+
+// A new name may spell another term, in the plural or with the words beside it. A change to this
+// definition would then miss that text.
+fn Draft.check_mentions_follow(self, id: Id, renamed: Document) {
+  name = renamed.provision(id).title
+  if name == @existing(id).title { return }
+  renames = Renaming.between(@document.provisions, renamed.provisions)
+  terms = Glossary.of(renamed.provisions)
+  for other, was in renamed.provisions {
+    if not was.terms().has(id) { continue }
+    now = Provision { ..was, body: terms.link(renames.rewrite(was.body)) }
+    if not now.terms().has(id) {
+      fail calls.invalid(
+        "In {renamed.heading_of(other)}, the name “{name}” would be taken for another term. Reword that first.",
+        field: "title",
+      )
+    }
   }
 }
 
