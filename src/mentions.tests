@@ -1,4 +1,5 @@
 // Scenes that follow each way of mentioning a term from the lawyer's draft to the customer.
+import calls { Seen }
 import test_tabs { css, open_tab }
 import server/scenarios { TestClient }
 import ./account { signed_in }
@@ -157,5 +158,17 @@ test "undoing a renaming leaves the clauses as they were published" {
     tab.click("Undo")
     expect lee.open_tab("/draft").texts(css(".clauses .legal, .entry .badge"))
       == [paying, "The Fee is due monthly."]
+  })
+}
+
+test "undoing gives back the published words, even after a second renaming" {
+  play(() => {
+    lee = lawyer_with(["Fee"], [paying])
+    publish_draft(lee)
+    rename(lee, "Fee", "Subscription Fee")
+    rename(lee, "Subscription Fee", "Subscription Charge")
+    change = lee.send(Server.publishing.plan()).changes[0].change
+    lee.send(Server.publishing.undo(Seen.of(change)))
+    expect item_titled(lee, "A").wording.text == paying
   })
 }
