@@ -193,6 +193,47 @@ test "a renaming writes the new name once for each mention, and can be undone" (
   expect draft.document == published
 }
 
+table NewName | text: Str {
+  late_fee    | "Late Fee"
+  late_charge | "Late Charge"
+  dues        | "Dues"
+  working_day | "Working Day"
+  week        | "WEEK"
+}
+
+// With no name, the term is removed.
+data Fate { is_of_day: Bool, name: NewName? }
+
+test "undoing any renamings gives back each published text, but for one that was retyped" (
+  fates: List<Fate>,
+  is_day_first: Bool,
+) {
+  var draft = small_draft()
+  day = draft.add(:definition, Wording { title: "Day", text: "means a weekday." })
+  _ = draft.add(:clause, Wording {
+    title: "Owing",
+    text: "Late Fees and Dues grow each Working Day.",
+  })
+
+  draft.clear_marks()
+  published = copy draft.document
+
+  draft.reword(leaving, Wording { title: "Leaving", text: "Retyped, with a Fee." })
+  for fate in fates {
+    id = if fate.is_of_day { day } else { fee }
+    if fate.name is some(name) {
+      draft.reword(id, Wording { title: name.text, text: "means more." }) catch _ { continue }
+    } else {
+      draft.remove(id)
+    }
+  }
+
+  for id in if is_day_first { [day, fee] } else { [fee, day] } { draft.restore(id, published) }
+
+  expect changes.changed_ids(published.provisions, draft.document.provisions) == [leaving]
+  expect draft.document.text_of(leaving).starts_with("Retyped")
+}
+
 const close_names: List<Text> = ["Plan", "Fee", "Fees", "Annual Plan", "Plan Fee"]
 
 test "a text that used a term still does once that's renamed, whatever else is defined" {
