@@ -47,7 +47,7 @@ About editions:
 - No two clauses share a heading, and no two definitions share a name, whatever their capitals.
 - Renaming a term rewrites its mentions, and each of those is a change to mark. A mention whose number or capitals differed from the old name's keeps them. One that's already part of the new name, in any form that's recognized, is left as it is.
 - A renaming is refused if a text would stop using the term, because the new name would be taken for another term there.
-- Undoing a renaming gives back the published words of each text that hasn't been edited otherwise.
+- A text that nobody has retyped gets its published words back once every renaming in it has been undone.
 - If a draft removes a clause or a definition, and adds one with exactly its title, they count as one. That's a rewording, or no change at all. One that comes back in a later edition is new.
 - A clause can't be removed while something refers to it. A definition can be, and if that's substantial, it reaches the clauses that used it.
 - A new clause can't be minor, since nobody is held to a clause that they never accepted. Lawyers judge every other change, removals too.

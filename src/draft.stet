@@ -22,6 +22,9 @@ pub type Draft {
   weights: Map<Id, Weight> = Map(),
   notes: Map<Id, Note> = Map(),
   next_id: Id = 1,
+
+  // Each published text that nobody has retyped, with the terms that have been renamed in it.
+  untouched: Map<Id, List<Id>> = Map(),
 }
   // This covers every edit, even one that's added later.
   claim every method { drops_stale_weights(old self, self) }
@@ -66,6 +69,7 @@ pub fn Draft.reword(edit self, id: Id, wording: Wording) {
   var document = copy @document
   document.provisions[id] = @read_wording(id, @existing(id).kind, wording)
   @check_mentions_follow(id, document)
+  if document.provision(id).body != @existing(id).body { _ = @untouched.swap_remove(id) }
   @revise(document)
 }
 
@@ -79,6 +83,7 @@ pub fn Draft.remove(edit self, id: Id) {
     }
   }
 
+  _ = @untouched.swap_remove(id)
   @revise(document)
 }
 
@@ -114,7 +119,12 @@ pub fn Draft.restore(edit self, id: Id, published: Document) {
   kept = Renaming.between(published.provisions, document.provisions)
   for other, edit now in document.provisions {
     was = published.provisions.get(other) else continue
-    if other == id or read_alike(now, Provision { ..now, body: made.rewrite(was.body) }) {
+    has_no_renaming_left = @untouched.get(other) is some(renamed)
+      and renamed.all(term => term == id)
+      and kept.terms_in(was).is_empty()
+    if other == id
+        or has_no_renaming_left
+        or read_alike(now, Provision { ..now, body: made.rewrite(was.body) }) {
       now.body = kept.rewrite(was.body)
     }
   }
@@ -125,6 +135,8 @@ pub fn Draft.restore(edit self, id: Id, published: Document) {
 
   @revise(document)
   _ = @notes.swap_remove(id)
+  for _, edit renamed in @untouched { renamed.retain(term => term != id) }
+  @untouched[id] = kept.terms_in(published.provision(id))
 }
 
 // To a customer, what's been removed and then added under the same title is one provision. So it
@@ -212,7 +224,8 @@ fn Draft.check_mentions_follow(self, id: Id, renamed: Document) {
 fn Draft.revise(edit self, take document: Document) {
   renames = Renaming.between(@document.provisions, document.provisions)
   terms = Glossary.of(document.provisions)
-  for _, edit provision in document.provisions {
+  for id, edit provision in document.provisions {
+    if edit @untouched.get(id) is some(renamed) { renamed.append(renames.terms_in(provision)) }
     provision.body = terms.link(renames.rewrite(provision.body))
   }
 
@@ -263,7 +276,9 @@ pub fn Draft.marks(self, published: Provisions) -> Marks {
   marks
 }
 
-pub fn Draft.clear_marks(edit self) {
+// For when it has just been published.
+pub fn Draft.begin_next_edition(edit self) {
   @weights.clear()
   @notes.clear()
+  @untouched = Map.of(@document.provisions.keys(), id => (id, List<Id>()))
 }

@@ -53,6 +53,18 @@ test "undoing a renaming keeps the other edits and renamings" {
   expect draft.document.text_of(leaving) == "No Fee is due."
 }
 
+test "undoing one change leaves the words that another term's renaming gave a text" {
+  var draft = small_draft()
+  draft.begin_next_edition()
+  published = copy draft.document
+  day = draft.add(:definition, Wording { title: "Day", text: "means a weekday." })
+  draft.reword(day, Wording { title: "Week", text: "means 7 days." })
+  if each(true, false) { draft.remove(day) }
+  draft.reword(fee, Wording { title: "Levy", text: "means $5." })
+  draft.restore(fee, published)
+  expect draft.document.text_of(paying) == "Pay one Fee, or two Fees, each Week."
+}
+
 test "a restored clause follows its term, even if another has taken the old name" {
   var draft = small_draft()
   day = draft.add(:definition, Wording { title: "Day", text: "means a weekday." })
@@ -215,7 +227,7 @@ test "undoing any renamings gives back each published text, but for one that was
     text: "Late Fees and Dues grow each Working Day.",
   })
 
-  draft.clear_marks()
+  draft.begin_next_edition()
   published = copy draft.document
 
   draft.reword(leaving, Wording { title: "Leaving", text: "Retyped, with a Fee." })

@@ -104,7 +104,7 @@ export mutation publish(
     published_by: tx.user_id,
   })
 
-  draft.clear_marks()
+  draft.begin_next_edition()
   db.save_draft(draft)
   proposal.edition
 }

@@ -1,5 +1,5 @@
 // Rewrites the mentions of terms that have been renamed.
-import ../share/document { Id, Piece, Provisions }
+import ../share/document { Id, Piece, Provision, Provisions }
 import ../share/glossary { Glossary }
 
 // `names` has each renamed term's old and new name. `new_names` finds just the new ones.
@@ -15,6 +15,11 @@ pub fn Renaming.between(before: Provisions, after: Provisions) -> Renaming {
   }
 
   Renaming { names, new_names: Glossary.of(renamed) }
+}
+
+// The renamed terms that it mentions.
+pub fn Renaming.terms_in(self, provision: Provision) -> List<Id> {
+  @names.keys().filter(id => provision.terms().has(id))
 }
 
 // A mention that's already part of a new name is left as it is.
