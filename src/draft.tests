@@ -110,6 +110,18 @@ test "a restored clause has its old number, and the terms' new names" {
   expect draft.document == published
 }
 
+test "two clauses return to their old numbers, though the later is put back first" {
+  var draft = small_draft()
+  (ads, suing) = (
+    draft.add(:clause, Wording { title: "Ads", text: "We show ads." }),
+    draft.add(:clause, Wording { title: "Suing", text: "Don't." }),
+  )
+  published = copy draft.document
+  for id in [leaving, ads] { draft.remove(id) }
+  for id in [ads, leaving] { draft.restore(id, published) }
+  expect draft.document.order == [paying, leaving, ads, suing]
+}
+
 type AnyId = Int where 1 <= it <= 5
 
 table Phrase | text: Str {
