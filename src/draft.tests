@@ -124,6 +124,19 @@ test "two clauses return to their old numbers, though the later is put back firs
 
 type AnyId = Int where 1 <= it <= 5
 
+test "removing clauses and putting them back never reorders them" (toggled: List<AnyId>) {
+  var draft = Draft()
+  for number in 1..=5 {
+    _ = draft.add(:clause, Wording { title: "{number}", text: "Text." })
+  }
+
+  published = copy draft.document
+  for id in toggled {
+    if draft.document.order.has(id) { draft.remove(id) } else { draft.restore(id, published) }
+    expect draft.document.order == draft.document.order.sorted()
+  }
+}
+
 table Phrase | text: Str {
   fee        | "Fee"
   fees       | "Fees"
