@@ -50,6 +50,7 @@ About editions:
 - A text that nobody has retyped gets its published words back once every renaming in it has been undone.
 - If a draft removes a clause or a definition, and adds one with exactly its title, they count as one. That's a rewording, or no change at all. One that comes back in a later edition is new.
 - A clause can't be removed while something refers to it. A definition can be, and if that's substantial, it reaches the clauses that used it.
+- A clause whose removal is undone goes back after the nearest clause that it followed, among those that are in the draft.
 - A new clause can't be minor, since nobody is held to a clause that they never accepted. Lawyers judge every other change, removals too.
 - A new clause is shown with each definition that it uses, directly or not, that has had a substantial change since the customer agreed.
 - A substantial change that's later undone still asks for consent. Someone who missed both editions is told that the wording is back to what they accepted.

@@ -101,7 +101,8 @@ pub fn Draft.move(edit self, id: Id, before: Id?) {
   @document.order = order
 }
 
-// Puts a provision back as it was published. A removed clause returns to its old number.
+// Puts a provision back as it was published. A removed clause returns to just after the last of
+// those that came before it.
 pub fn Draft.restore(edit self, id: Id, published: Document) {
   provision = copy (published.provisions.get(id) else return @remove(id))
   @check_title_is_free(id, provision.kind, provision.title)
@@ -130,7 +131,8 @@ pub fn Draft.restore(edit self, id: Id, published: Document) {
   }
 
   if published.order.find(id) is some(index) and not document.order.has(id) {
-    document.order.insert(min(index, document.order.size), id)
+    earlier = published.order[..index].filter_map(other => document.number_of(other))
+    document.order.insert(earlier.last() else 0, id)
   }
 
   @revise(document)
