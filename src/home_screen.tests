@@ -205,3 +205,17 @@ test "a definition that's removed and written afresh is shown beside what was ac
     ]
   })
 }
+
+test "a reference that leads to another clause is shown as changed, though it has the same number" {
+  play(() => {
+    (lee, ann) = (lawyer_with_edition(), agreed("ann"))
+    sharing = item_titled(lee, "Sharing").wording.text
+    amend(lee, "Sharing", :substantial, sharing.replace("[[Privacy]]", "[[Paying]]"))
+    move_before(lee, "Privacy", "Paying")
+    expect lee.open_tab("/draft/publish").texts(css("del, ins")) == ["Privacy", "Paying"]
+    publish_draft(lee)
+    tab = ann.open_tab("/")
+    expect tab.texts(css("del, ins")) == ["Privacy", "Paying"]
+    expect tab.has_text(css(".current"), "in clause 4 [Paying].")
+  })
+}
