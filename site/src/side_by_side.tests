@@ -1,4 +1,5 @@
 import ../../share/document { Piece, Provision }
+import ./redline { ClauseId, citing }
 
 table Word | text: Str {
   pay      | "pay"
@@ -22,5 +23,18 @@ test "each side has exactly its own edition's words and terms" (was: List<Word>,
     shown = runs(before, after, 1, side)
     expect shown.map(run => run.text).join("") == words.map(word => word.text).join("")
     expect words.has(:term) or shown.all(run => run.term is none)
+  }
+}
+
+test "something is picked out whenever a reference leads elsewhere, and nothing is added otherwise" (
+  was: (ClauseId, List<ClauseId>),
+  now: (ClauseId, List<ClauseId>),
+) {
+  (before, after) = (citing(was.0, was.1), citing(now.0, now.1))
+  shown = runs(before, after, 1, :current)
+  if was.0 == now.0 {
+    expect shown.map(run => run.text).join("") == after.text_of(1)
+  } else {
+    expect shown.any(run => run.is_changed)
   }
 }
