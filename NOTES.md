@@ -44,6 +44,7 @@ About editions:
 - These rules hold for the draft and the editions that an earlier release saved, so a change that's already published reaches a mention that was missed then. A mention that's newly recognized isn't a change to mark.
 - Definitions may mention each other in a circle.
 - A reference to a clause is written `[[Its heading]]`, and reads as "clause 4". A number that's typed by hand is just text, and the editor warns of it.
+- In a comparison, a reference also gives its clause's heading, in square brackets, if the same number leads to another clause on the other side.
 - No two clauses share a heading, and no two definitions share a name, whatever their capitals.
 - Renaming a term rewrites its mentions, and each of those is a change to mark. A mention whose number or capitals differed from the old name's keeps them. One that's already part of the new name, in any form that's recognized, is left as it is.
 - A renaming is refused if a text would stop using the term, because the new name would be taken for another term there.

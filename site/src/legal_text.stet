@@ -24,6 +24,15 @@ pub view Term(document: Document, id: Id, written: Str) {
   </span>
 }
 
+// How a reference in `id` reads in a comparison. If that number leads to another clause on the other
+// side, only their headings can show the difference.
+pub fn cite_beside(document: Document, other: Document, id: Id, cited: Id) -> Text {
+  is_ambiguous = other.provisions.get(id) is some(counterpart)
+    and counterpart.references().any(it => it != cited and other.cite(it) == document.cite(cited))
+  heading = if is_ambiguous { " [{document.provision(cited).title}]" } else { "" }
+  "{document.cite(cited)}{heading}"
+}
+
 pub view ChangeBadge(change: ChangeKind) {
   match change {
     :added => <span class="badge success">"New"</span>

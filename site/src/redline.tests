@@ -26,5 +26,5 @@ test "a redline differs whenever a reference leads elsewhere, however the clause
 ) {
   (before, after) = (citing(was.0, was.1), citing(now.0, now.1))
   is_same = was.0 == now.0 and before.number_of(was.0) == after.number_of(now.0)
-  expect (paragraphs(before, 1) == paragraphs(after, 1)) == is_same
+  expect (paragraphs(before, after, 1) == paragraphs(after, before, 1)) == is_same
 }

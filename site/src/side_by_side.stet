@@ -2,7 +2,7 @@
 import extra/prose_diff { Mark, Paragraph, Span }
 import ../../share/document { Document, Id }
 import ../../src/review { Review }
-import ./legal_text { Term }
+import ./legal_text { Term, cite_beside }
 
 type Side = accepted | current
 
@@ -59,8 +59,8 @@ view Words(document: Document, run: Run) {
 }
 
 fn runs(before: Document, after: Document, id: Id, side: Side) -> List<Run> {
-  pieces =
-    prose_diff.compare(paragraph(before, id), paragraph(after, id)).flat_map(row => row.pieces)
+  pieces = prose_diff.compare(paragraph(before, after, id), paragraph(after, before, id))
+    .flat_map(row => row.pieces)
   pieces.filter_map(piece => match (piece.change, side) {
     (:added, :current) | (:removed, :accepted) =>
       some(Run { text: piece.text, is_changed: true, term: term_of(piece.marks) })
@@ -74,12 +74,12 @@ fn runs(before: Document, after: Document, id: Id, side: Side) -> List<Run> {
 
 // The text is compared as one paragraph, so that each side keeps its own line breaks. A term's id
 // goes through the comparison as a mark.
-fn paragraph(document: Document, id: Id) -> List<Paragraph> {
+fn paragraph(document: Document, other: Document, id: Id) -> List<Paragraph> {
   provision = document.provisions.get(id) else return []
   spans = provision.body.map(piece => match piece {
     :words(text) => Span { text }
     :term(term, text) => Span { text, marks: [:other("{term}")] }
-    :reference(clause) => Span { text: document.cite(clause) }
+    :reference(clause) => Span { text: cite_beside(document, other, id, clause) }
   })
 
   [Paragraph { spans }]
