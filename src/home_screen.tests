@@ -2,7 +2,7 @@ import calls { Seen }
 import test_tabs { css, open_tab, wait }
 import server/scenarios { stored_rows }
 import ./account { join_by_form, joined }
-import ./consenting { agreed }
+import ./consenting { agreed, standing_of }
 import ./draft { Wording }
 import ./drafting { item_titled, move_before }
 import ./main { play }
@@ -163,6 +163,25 @@ test "an edition that's published while a customer reads isn't accepted by their
     tab.click("I agree")
     expect tab.has_text(css("body"), "changed since") and stored_rows("consents") == recorded
     expect tab.has_text(css("main"), "$90")
+    tab.click("I agree")
+    expect tab.is_visible("You agreed to edition 3 on Mar 1, 2027.")
+  })
+}
+
+test "a second press doesn't accept an edition that came with the answer to the first" {
+  play(() => {
+    (lee, ann) = (lawyer_with_edition(), agreed("ann"))
+    amend(lee, "Fee", :substantial, "means $9.")
+    publish_draft(lee)
+    amend(lee, "Fee", :substantial, "means $90.")
+    tab = ann.open_tab("/")
+    tab.set_network(:lost_reply(1))
+    tab.click("I agree")
+    publish_draft(lee)
+    wait(10s)
+
+    tab.click("I agree")
+    expect standing_of(ann).review.accepted == 2 and tab.has_text(css("body"), "changed since")
     tab.click("I agree")
     expect tab.is_visible("You agreed to edition 3 on Mar 1, 2027.")
   })
