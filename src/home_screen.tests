@@ -2,7 +2,7 @@ import calls { Seen }
 import test_tabs { css, open_tab, wait }
 import server/scenarios { stored_rows }
 import ./account { join_by_form, joined }
-import ./consenting { agreed, standing_of }
+import ./consenting { agree_to_latest, agreed, standing_of }
 import ./draft { Wording }
 import ./drafting { item_titled, move_before }
 import ./main { play }
@@ -184,6 +184,33 @@ test "a second press doesn't accept an edition that came with the answer to the 
     expect standing_of(ann).review.accepted == 2 and tab.has_text(css("body"), "changed since")
     tab.click("I agree")
     expect tab.is_visible("You agreed to edition 3 on Mar 1, 2027.")
+  })
+}
+
+test "a customer who keeps pressing is told of a new edition before they're bound by it" {
+  set_time_limit(2m)
+  play(() => {
+    (lee, ann) =
+      (lawyer_with_edition(), if each(true, false) { agreed("ann") } else { joined("ann") })
+    amend(lee, "Fee", :substantial, "means $9.")
+    publish_draft(lee)
+    amend(lee, "Fee", :substantial, "means $90.")
+    tab = ann.open_tab("/")
+    tab.set_network(each(:lost_reply(1), :late_request(5s), :offline))
+    tab.click("I agree")
+    if each(true, false) { agree_to_latest(ann) }  // on another device
+    publish_draft(lee)
+    tab.set_network(:ok)
+    wait(20s)
+
+    var was_told = false
+    for _ in 0..3 {
+      was_told = was_told or tab.has_text(css("body"), "changed since")
+      if tab.is_visible("I agree") { tab.double_click("I agree") }
+      expect was_told or standing_of(ann).review.accepted < 3
+    }
+
+    expect standing_of(ann).review.accepted == 3
   })
 }
 
