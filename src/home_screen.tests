@@ -214,6 +214,18 @@ test "a customer who keeps pressing is told of a new edition before they're boun
   })
 }
 
+test "one press is enough for an edition that came after they saw that they were up to date" {
+  play(() => {
+    (lee, tab) = (lawyer_with_edition(), joined("ann").open_tab("/"))
+    tab.click("I agree")
+    amend(lee, "Fee", :substantial, "means $9.")
+    publish_draft(lee)
+    wait(10s)
+    tab.click("I agree")
+    expect tab.is_visible("You agreed to edition 2 on Mar 1, 2027.")
+  })
+}
+
 test "a consent whose reply is lost is recorded once" {
   play(() => {
     (_, tab) = (lawyer_with_edition(), joined("ann").open_tab("/"))

@@ -10,6 +10,9 @@ import ./due_clauses { DueClauses }
 import ./layout { Shell }
 import ./paper { Paper }
 
+// The edition that they've just agreed to, until they've been shown that it worked.
+var just_agreed: Offer? = none
+
 view HomeScreen() at "/" in Shell {
   live standing = await Server.consenting.standing()
   live published = await Server.editions.list()
@@ -77,7 +80,24 @@ view FreshConsent(standing: Standing, published: List<ListedEdition>) {
 view Agreement(offer: Offer, children: view()) {
   live decision = calls.deciding_on(offer)
 
-  <form class="card agreement" on.submit={await Server.consenting.agree(@decision.seen)}>
+  fn agree() {
+    shown = copy offer
+
+    // `decision` doesn't stop for an edition that came with the answer to their own press. So the next
+    // press only repeats that one. It's sent, since only then is the rest of a double click dropped.
+    if @just_agreed is some(earlier) and earlier != shown {
+      await Server.consenting.agree(calls.Seen.of(earlier))
+      @just_agreed = none
+      fail calls.invalid(
+        "You've agreed to edition {earlier.edition}, but the terms have changed since. Please read the new edition."
+      )
+    }
+
+    await Server.consenting.agree(@decision.seen)
+    @just_agreed = shown
+  }
+
+  <form class="card agreement" on.submit={await agree()}>
     <p>
       "You're agreeing to "
       <a href="/editions/{offer.edition}">"edition {offer.edition}"</a>
@@ -90,6 +110,8 @@ view Agreement(offer: Offer, children: view()) {
 
 view UpToDate(standing: Standing) {
   live review = standing.review
+
+  task settle { @just_agreed = none }
 
   <div class="card stack settled" role="status">
     <Icon name={icons.badge_check}/>
