@@ -110,3 +110,15 @@ test "a lawyer keeps their typing if a colleague removes the clause meanwhile" {
     expect tab.value("Text") == "Dutch law applies."
   })
 }
+
+test "Escape doesn't throw away a clause that a lawyer is writing" {
+  play(() => {
+    tab = lawyer_with_example().open_tab("/draft")
+    tab.click("Edit Disputes")
+    tab.type("Text", "Dutch law applies.")
+    tab.press("escape")
+    expect tab.is_visible("Discard what you've typed?")
+    tab.click("Keep writing")
+    expect tab.value("Text") == "Dutch law applies."
+  })
+}
