@@ -122,3 +122,30 @@ test "Escape doesn't throw away a clause that a lawyer is writing" {
     expect tab.value("Text") == "Dutch law applies."
   })
 }
+
+test "every editor closes at Escape, and asks first just if something has been typed" {
+  play(() => {
+    (address, button, field) = each(
+      ("/draft", "Add a clause", "Heading"),
+      ("/draft", "Add a definition", "Text"),
+      ("/draft", "Edit Fee", "Text"),
+      ("/draft/publish", "Explain Fee", "In plain words"),
+    )
+    lee = lawyer_with_edition()
+    rewrite(lee, "Fee", "means $9.")
+    tab = lee.open_tab(address)
+    tab.click(button)
+    if each(true, false) {
+      tab.type(field, "An hour's work")
+      tab.press("escape")
+      tab.press("escape")
+      expect tab.value(field) == "An hour's work"
+      tab.press("escape")
+      tab.click("Discard")
+    } else {
+      tab.press("escape")
+    }
+
+    expect not tab.is_visible(field)
+  })
+}
