@@ -45,6 +45,7 @@ About editions:
 - Definitions may mention each other in a circle.
 - A reference to a clause is written `[[Its heading]]`, and reads as "clause 4". A number that's typed by hand is just text, and the editor warns of it.
 - In a comparison, a reference also gives its clause's heading, in square brackets, if the same number leads to another clause on the other side.
+- Escape asks before it discards what's been typed in an editor. Cancel doesn't.
 - No two clauses share a heading, and no two definitions share a name, whatever their capitals.
 - Renaming a term rewrites its mentions, and each of those is a change to mark. A mention whose number or capitals differed from the old name's keeps them. One that's already part of the new name, in any form that's recognized, is left as it is.
 - A renaming is refused if a text would stop using the term, because the new name would be taken for another term there.

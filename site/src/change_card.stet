@@ -5,6 +5,7 @@ import widgets/dialog
 import ../../share/document { Document, Id }
 import ../../src/changes { Note, Weight }
 import ../../src/publishing { ListedChange }
+import ./editor_dialog { EditorDialog }
 import ./legal_text { ChangeBadge, LegalText, clause_list }
 import ./redline { ProvisionRedline }
 
@@ -83,8 +84,9 @@ pub view ChangeCard(listed: ListedChange, before: Document, after: Document) {
 view NoteDialog(id: Id, title: Str, note: Note, on.close) {
   var typed = Draft.of(note)
 
-  <dialog.AlertDialog aria-label="Explain the change" on.close={on.close()}>
+  <EditorDialog form_id="note" label="Explain the change" on.close={on.close()}>
     <form
+      id="note"
       edits={edit @typed}
       key={id}
       on.submit={
@@ -102,5 +104,5 @@ view NoteDialog(id: Id, title: Str, note: Note, on.close) {
         <button class="primary">"Save"</button>
       </footer>
     </form>
-  </dialog.AlertDialog>
+  </EditorDialog>
 }

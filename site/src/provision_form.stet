@@ -2,20 +2,21 @@
 import editing { Draft }
 import text_search
 import widgets/combobox
-import widgets/dialog
 import ../../share/document { Document, Id, Kind, Piece }
 import ../../share/glossary { Glossary }
 import ../../share/markup
 import ../../src/draft { Wording }
 import ../../src/drafting { Item }
+import ./editor_dialog { EditorDialog }
 import ./layout { Field }
 import ./legal_text { LegalText }
 
 pub view AddDialog(kind: Kind, document: Document, on.close) {
   var wording = Draft<Wording>.blank()
 
-  <dialog.AlertDialog class="editor" aria-label="New {kind.name}" on.close={on.close()}>
+  <EditorDialog form_id="provision" is_wide label="New {kind.name}" on.close={on.close()}>
     <form
+      id="provision"
       edits={edit @wording}
       key={kind.name}
       on.submit={
@@ -26,14 +27,15 @@ pub view AddDialog(kind: Kind, document: Document, on.close) {
       <h2>"New {kind.name}"</h2>
       <Fields kind={kind} document={document} wording={edit @wording} on.cancel={on.close()}/>
     </form>
-  </dialog.AlertDialog>
+  </EditorDialog>
 }
 
 pub view EditDialog(item: Item, document: Document, on.close) {
   var wording = Draft.of(item.wording)
 
-  <dialog.AlertDialog class="editor" aria-label="Edit {item.kind.name}" on.close={on.close()}>
+  <EditorDialog form_id="provision" is_wide label="Edit {item.kind.name}" on.close={on.close()}>
     <form
+      id="provision"
       edits={edit @wording}
       key={item.id}
       on.submit={
@@ -44,7 +46,7 @@ pub view EditDialog(item: Item, document: Document, on.close) {
       <h2>"Edit {item.kind.name}"</h2>
       <Fields kind={item.kind} document={document} wording={edit @wording} on.cancel={on.close()}/>
     </form>
-  </dialog.AlertDialog>
+  </EditorDialog>
 }
 
 view Fields(kind: Kind, document: Document, edit wording: Draft<Wording>, on.cancel) {

@@ -1,0 +1,1 @@
+.wide { width: 44rem }
