@@ -196,10 +196,11 @@ test "a customer who keeps pressing is told of a new edition before they're boun
     publish_draft(lee)
     amend(lee, "Fee", :substantial, "means $90.")
     tab = ann.open_tab("/")
-    tab.set_network(each(:lost_reply(1), :late_request(5s), :offline))
+    tab.set_network(each(:lost_reply(99), :late_request(5s), :offline))
     tab.click("I agree")
     if each(true, false) { agree_to_latest(ann) }  // on another device
     publish_draft(lee)
+    wait(each(0s, 1m))  // The page may have given up, without knowing whether it was recorded.
     tab.set_network(:ok)
     wait(20s)
 
