@@ -58,7 +58,7 @@ About editions:
 - A substantial change that's later undone still asks for consent. Someone who missed both editions is told that the wording is back to what they accepted.
 - A change travels only through defined terms, and not along "see clause 4". Clause 4 itself is shown if it has to be accepted again.
 - A customer can't agree to an edition that was replaced while they read it. Nothing is recorded, and they're shown the new one.
-- If a new edition comes just as their consent is recorded, their next press records nothing, and tells them of it.
+- If a new edition comes before they've been told what came of a press, their next press records nothing, and tells them of it.
 - Agreeing again to the same edition, as from a second tab, succeeds and records nothing more.
 - Nothing happens to a customer who doesn't agree. Lawyers see that they're still to agree. There's no Decline button, deadline or reminder by mail.
 - A clause is asked about if it used the changed definition in any edition since the change, even if it no longer does.

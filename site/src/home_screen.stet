@@ -10,8 +10,8 @@ import ./due_clauses { DueClauses }
 import ./layout { Shell }
 import ./paper { Paper }
 
-// The edition that they've just agreed to, until they've been shown that it worked.
-var just_agreed: Offer? = none
+// What they last pressed I agree for, until they've been told what came of it.
+var unsettled: Offer? = none
 
 view HomeScreen() at "/" in Shell {
   live standing = await Server.consenting.standing()
@@ -80,21 +80,23 @@ view FreshConsent(standing: Standing, published: List<ListedEdition>) {
 view Agreement(offer: Offer, children: view()) {
   live decision = calls.deciding_on(offer)
 
+  // `decision` doesn't stop for an edition that came with the answer to their own press. So the next
+  // press only repeats that one. It's sent, since only then is the rest of a double click dropped.
   fn agree() {
-    shown = copy offer
-
-    // `decision` doesn't stop for an edition that came with the answer to their own press. So the next
-    // press only repeats that one. It's sent, since only then is the rest of a double click dropped.
-    if @just_agreed is some(earlier) and earlier != shown {
-      await Server.consenting.agree(calls.Seen.of(earlier))
-      @just_agreed = none
-      fail calls.invalid(
-        "You've agreed to edition {earlier.edition}, but the terms have changed since. Please read the new edition."
-      )
+    pressed = copy (@unsettled else offer)
+    is_repeat = pressed != offer
+    @unsettled = pressed
+    await Server.consenting.agree(if is_repeat { calls.Seen.of(pressed) } else { @decision.seen }) catch error {
+      if error.code == "changed_elsewhere" { @unsettled = none }
+      fail error
     }
 
-    await Server.consenting.agree(@decision.seen)
-    @just_agreed = shown
+    if is_repeat {
+      @unsettled = none
+      fail calls.invalid(
+        "You've agreed to edition {pressed.edition}, but the terms have changed since. Please read the new edition."
+      )
+    }
   }
 
   <form class="card agreement" on.submit={await agree()}>
@@ -111,7 +113,7 @@ view Agreement(offer: Offer, children: view()) {
 view UpToDate(standing: Standing) {
   live review = standing.review
 
-  task settle { @just_agreed = none }
+  task settle { @unsettled = none }
 
   <div class="card stack settled" role="status">
     <Icon name={icons.badge_check}/>
