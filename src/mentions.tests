@@ -104,6 +104,14 @@ test "a change reaches a capital first letter, a plural in capitals and a singul
   })
 }
 
+test "a change reaches a term that was defined in single quotes" {
+  play(() => {
+    lee = lawyer_with(["‘Fee’"], ["You pay the Fee."])
+    name = lee.send(Server.drafting.workspace()).definitions[0].item.wording.title
+    expect due(customer_behind(lee, [name])) == ["1. A"]
+  })
+}
+
 test "a change doesn't reach a clause that has another term's own name" {
   play(() => {
     lee = lawyer_with(
