@@ -81,6 +81,21 @@ test "a title has to be usable, and not taken" {
   expect draft.add(:clause, Wording { title, text: "Text." }) fails e and e.kind is :invalid
 }
 
+test "a name loses the quotes that are round it, and none of its own" {
+  (opening, closing) =
+    each(("", ""), ("\"", "\""), ("“", "”"), ("'", "'"), ("‘", "’"), ("“ ‘", "’ ”"))
+  name = each("Fee", "Members’", "Plan “A”", "‘A’ Share", "User's File")
+  var draft = Draft()
+  id = draft.add(:definition, Wording { title: "{opening}{name}{closing}", text: "means $1." })
+  expect draft.existing(id).title == name
+}
+
+test "a name loses a double quote that was pasted without its partner" {
+  var draft = Draft()
+  id = draft.add(:definition, Wording { title: each("“Fee", "Fee”"), text: "means $1." })
+  expect draft.existing(id).title == "Fee"
+}
+
 test "a clause can't be removed while another refers to it" {
   var draft = small_draft()
   expect draft.remove(paying) fails e
