@@ -39,6 +39,7 @@ About editions:
   - Its words may be parted by a space, a line break, a hyphen, or a hyphen that ends a line. U+2010, U+2011 and the en dash count as a hyphen, and ' and ’ as the same.
   - A ligature such as ﬁ counts as its letters, and a character that can't be seen doesn't count.
   - It isn't recognized across a blank line, or if one of its words is broken over two lines.
+- Quotes that are typed round a term's name, single or double, aren't part of it.
 - The longest name wins, so "Customer Data" isn't a use of "Customer". If two only overlap, the one that begins first wins.
 - A term's own name wins over another's variant. That goes for names that differ only in their hyphens or apostrophes too, which may both be defined.
 - These rules hold for the draft and the editions that an earlier release saved, so a change that's already published reaches a mention that was missed then. A mention that's newly recognized isn't a change to mark.

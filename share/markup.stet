@@ -45,6 +45,23 @@ pub fn tidy_line(text: Str) -> Text {
   unicode.nfc(unicode.words(visible).join(" "))
 }
 
+const quotes: List<(Text, Text)> = [("\"", "\""), ("“", "”"), ("'", "'"), ("‘", "’")]
+
+// A term's name, without the quotes that were typed round it.
+pub fn unquoted(typed: Str) -> Str {
+  var name = typed
+  while inside_quotes(name) is some(inner) { name = inner.trim() }
+
+  // A double quote at one end is a stray, unless its partner is inside the name.
+  bare = unicode.trim_where(name, it => it is '"' | '“' | '”' | ' ')
+  if ["\"", "“", "”"].any(quote => bare.contains(quote)) { name } else { bare }
+}
+
+fn inside_quotes(text: Str) -> Str? {
+  (opening, closing) = try quotes.first_where(it => text.starts_with(it.0))
+  text.trim_prefix(opening).strip_suffix(closing)
+}
+
 // Finds numbers that were typed by hand, as in "clause 4", and so won't follow a renumbering.
 pub fn typed_numbers(typed: Str) -> List<Text> {
   words = unicode.split_where(typed, character => not unicode.is_word_char(character))

@@ -1,7 +1,6 @@
 // The next edition, while lawyers are working on it. Each edit either fails with words for the
 // lawyer, or leaves a whole document.
 import calls
-import unicode
 import server/store
 import ../share/document { Document, Id, Kind, Provision, Provisions, read_alike, reads_the_same }
 import ../share/glossary { Glossary }
@@ -171,12 +170,7 @@ fn Draft.change_id(edit self, from: Id, to: Id) {
 
 fn Draft.read_wording(self, id: Id, kind: Kind, wording: Wording) -> Provision {
   typed = markup.tidy_line(wording.title)
-  title = if kind == :clause {
-    typed[..]
-  } else {
-    unicode.trim_where(typed, it => it is '"' | '“' | '”' | ' ')
-  }
-
+  title = if kind == :clause { typed[..] } else { markup.unquoted(typed) }
   if title.is_empty() or title.char_count() > max_title_chars or title.has('[') or title.has(']') {
     fail calls.invalid(
       "Use 1 to {max_title_chars} characters, and no square brackets.",
