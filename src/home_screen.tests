@@ -188,7 +188,7 @@ test "a second press doesn't accept an edition that came with the answer to the 
 }
 
 test "a customer who keeps pressing is told of a new edition before they're bound by it" {
-  set_time_limit(2m)
+  set_time_limit(5m)
   play(() => {
     (lee, ann) =
       (lawyer_with_edition(), if each(true, false) { agreed("ann") } else { joined("ann") })

@@ -80,13 +80,17 @@ view FreshConsent(standing: Standing, published: List<ListedEdition>) {
 view Agreement(offer: Offer, children: view()) {
   live decision = calls.deciding_on(offer)
 
-  // `decision` doesn't stop for an edition that came with the answer to their own press. So the next
-  // press only repeats that one. It's sent, since only then is the rest of a double click dropped.
+  // `decision` doesn't stop for an edition that came with the answer to their own press. So the
+  // next press only repeats that one. It's sent, since only then is the rest of a double click
+  // dropped.
   fn agree() {
     pressed = copy (@unsettled else offer)
     is_repeat = pressed != offer
     @unsettled = pressed
-    await Server.consenting.agree(if is_repeat { calls.Seen.of(pressed) } else { @decision.seen }) catch error {
+
+    // allow(unchecked-edit): `pressed` was kept from a press, so no refresh can have changed it.
+    seen = if is_repeat { calls.Seen.of(pressed) } else { @decision.seen }
+    await Server.consenting.agree(seen) catch error {
       if error.code == "changed_elsewhere" { @unsettled = none }
       fail error
     }
