@@ -144,6 +144,8 @@ pub fn Draft.restore(edit self, id: Id, published: Document) {
 // gets its published id back.
 pub fn Draft.reclaim_ids(edit self, published: Provisions) {
   for id, was in published {
+    invariant drops_stale_weights(old self, self)
+
     if @document.provisions.has(id) { continue }
     newcomer = @document.find(was.kind, was.title) else continue
 
@@ -154,6 +156,11 @@ pub fn Draft.reclaim_ids(edit self, published: Provisions) {
 }
 
 fn Draft.change_id(edit self, from: Id, to: Id) {
+  claim drops_stale_weights(old self, self)
+  claim every id: Id {
+    if @weights.has(id) { (old @weights).has(id) }
+  }
+
   var document = copy @document
   document.provisions[to] = @document.provision(from)
   document.provisions.retain((id, _) => id != from)
