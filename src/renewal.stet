@@ -118,11 +118,34 @@ pub proof fn no_change_slips_past(history: History, clause: Id, source: Id, at: 
   prove history.has_changed_by(history.since.size - 1, source)
 }
 
-// They're never asked again after editions that only renumber, however many there are.
+// Nor by one that has lost a definition, if that's substantial.
+pub proof fn no_removal_slips_past(history: History, clause: Id, source: Id, at: Int) {
+  require history.accepted.get(clause)?.kind == :clause
+  require 0 <= at < history.since.size
+  require relies_on(history.after(at), clause, source)
+  require not history.since[at].provisions.has(source)
+  require history.since[at].marks.get(source) is some(mark) and mark.weight == :substantial
+  claim history.clauses_due().has(clause)
+
+  prove history.is_touched(at, clause)
+}
+
+// They're never asked again about a clause if every change since has been minor.
+pub proof fn minor_changes_ask_nothing(history: History, clause: Id) {
+  require history.accepted.get(clause)?.kind == :clause
+  require every revision in history.since {
+    every _, mark in revision.marks { mark.weight == :minor }
+  }
+
+  claim not history.clauses_due().has(clause)
+}
+
+// Nor about anything, after editions that only renumber, however many there are.
 pub proof fn renumbering_asks_nothing(history: History) {
   require every revision in history.since {
-    identical(revision.provisions, history.accepted)
-      and changes.marks_fit(history.accepted, revision.provisions, revision.marks)
+    (every id: Id {
+      identical(revision.provisions.get(id), history.accepted.get(id))
+    }) and changes.marks_fit(history.accepted, revision.provisions, revision.marks)
   }
 
   claim every id: Id { not history.clauses_due().has(id) }
