@@ -1,14 +1,15 @@
 import calls { Seen }
 import server/access_test { Customer }
-import server/scenarios { TestClient, anonymous }
+import server/scenarios { TestClient, anonymous, checkpoint }
 import server/two_worlds
-import ./account { joined, signed_in }
+import ./account { joined, mailed_code, signed_in }
 import ./consenting { agree_to_latest, standing_of }
 import ./draft { Draft, Wording }
 import ./drafting { Item, move_before }
 import ./main { play }
 import ./people { invited }
 import ./publishing { Change, Proposal, amend, lawyer_with_edition, publish_draft }
+import ./reset
 
 // This fails if a user can see or change what's another's, or use what's only for staff. It finds
 // each export by itself. What's meant for everyone is listed here.
@@ -51,6 +52,7 @@ test "only lawyers can tell what's in the draft" with scenarios {
         () => admin.post_call(Server.drafting.add(:clause, secret)),
       )
       for outsider in [ann, anonymous()] { try_guesses(outsider) }
+      reset_a_password()
     },
     except: ["POST /_calls/account/sign_in"],
   )
@@ -72,6 +74,7 @@ test "a customer can't tell which of the others has agreed" with scenarios {
       () => bo.post_call(call),
     )
     for outsider in [cy, anonymous()] { try_guesses(outsider) }
+    reset_a_password()
   })
 }
 
@@ -100,6 +103,13 @@ fn try_guesses(outsider: TestClient) {
   })))
 
   _ = outsider.post_call(Server.drafting.load_example())
+}
+
+// Nor can it make up a mailed code.
+fn reset_a_password() {
+  (_, since) = (joined("dee"), checkpoint())
+  anonymous().send(Server.reset.send_link("dee@example.com"))
+  anonymous().send(Server.reset.set_password(mailed_code("dee", since), "a-password"))
 }
 
 // List what a lower role may use after `except`, so that a route that's added later is refused too.
