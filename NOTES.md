@@ -3,6 +3,9 @@
 ## Open questions
 - **Should a customer be asked about a clause that an earlier release missed, if they've agreed to a later edition since?** Today they aren't. They agreed to that whole edition, though this clause wasn't put to them. Their record lists the clauses that were.
 - **Should words in which two names overlap count as a use of both?** Today they don't. "Annual Subscription Fee" uses "Annual Subscription" and not "Subscription Fee".
+- **Should publishing be stopped if a substantial change to a definition reaches no clause?** Today its card says so, and no customer is asked or shown it. That's also what happens if the name is one that no text spells out, such as "Service(s)" or "We, Us or Our".
+- **Should a clause be asked about if it stops using a definition in the very edition that changes it?** Today it isn't, unless its own change is substantial. So defining "Customer Data" as a minor change keeps a substantial one to "Data" from the clauses that say those words.
+- **Should a clause or a definition that comes back in a later edition be shown beside the old one with its title?** Today it's new, so someone who missed both editions reads "This wasn't there".
 
 ## Rules that always hold
 Who may see and do what:
@@ -66,6 +69,6 @@ About editions:
 - A removed clause is shown only to those who had accepted it, and only if its removal, or a change that reached it since they agreed, was substantial.
 - An edition with only minor changes asks nothing and records nothing. A customer's record goes on naming the edition that they really accepted.
 - An edition needs at least one clause, and has to differ from the one before, if only in its order. It's in force as soon as it's published.
-- A heading or a term has up to 100 characters and no square brackets, a text up to 20,000, an explanation up to 500, and an edition's summary up to 1,000.
+- A heading or a term has up to 100 characters and no square brackets, a text up to 20,000, an explanation up to 500, and an edition's summary up to 1,000. A renaming may make a text longer, and it then has to be cut when it's next edited.
 - A lawyer's explanation is shown to customers only if its change is substantial. A preview leaves out the changes that aren't marked yet.
 - Someone who is disabled, or has become a lawyer, keeps their record. The register lists them as inactive, and leaves them out of its totals.

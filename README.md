@@ -23,9 +23,10 @@ Whoever joins is a customer. Admins make lawyers on the People screen, and can d
 ## What's proved
 These are about the server, for calls that don't panic. They take the store's word for what's saved.
 - A customer is sent the edition that they last agreed to, the latest, and exactly the clauses that are due. Those are the ones that are new to them, and the ones that a substantial change in any edition since has reached, directly or through any chain of definitions. This follows each edition's saved mentions, which are checked as below.
-- Each of those clauses comes with at least one reason. What the reason says is only tested.
+- Each of those clauses comes with at least one reason. What the reasons say, and that no changed definition is left out of them, are only tested.
 - The search for what a change reaches ends, even if definitions form a circle.
-- Moving a clause changes no wording, and editions that only renumber make no clause due.
+- Moving a clause changes no wording, and editions that only renumber make no clause due. That a clause is known again when it's cut and pasted is only tested.
+- Minor changes never make a clause due that a customer has accepted. Removing a definition, if that's substantial, makes each one due that relied on it.
 - An edition has a mark for each clause or definition that's been added or removed, or whose title, words or references differ from the last edition's, and for nothing else.
 - No edit of the draft leaves a lawyer's mark on wording that it has changed. Saving the mark that they chose is only tested.
 - Recognizing terms never alters a text's characters or references. That goes for the editions that earlier releases saved too, as they're loaded.
@@ -51,12 +52,12 @@ That only a lawyer can set someone else's name is checked at each write.
 - The order of the clauses that are due, the previews, the register and a customer's record. src/model.tests compares those with a plain model, on drawn editions and consents.
 - What the reasons say, that the search for them ends, and the side-by-side text.
 - That a term is found in each of its forms, and that the longest name wins.
-- Editing the draft, tidying what's typed, and renaming a term.
+- Editing the draft, tidying what's typed, renaming a term, and undoing a change.
 - That a rightful publication succeeds.
-- That no reply gives away another customer's consent, and no reply to a write gives away the draft. Setting a password by a mailed link isn't tried for either.
+- That no reply gives away another customer's consent, and no reply to a write gives away the draft.
 - Two people acting at once, a lost reply and a power cut.
 
-test/long_terms.py runs 150 clauses, a chain of 100 definitions and 31 editions through the built server. The register sends all of its rows to the page, which suits thousands of customers and not millions. Publishing sends the whole draft back, so that has to fit in a request's 2 MB.
+test/long_terms.py runs 150 clauses, a chain of 100 definitions and 31 editions through the built server. The register sends all of its rows to the page, which suits thousands of customers and not millions. Publishing sends the whole draft back, so that has to fit in a request's 2 MB. The register and the publishing screen slow with the square of the number of editions. With 130 long editions, and a customer left on each, they took 3 and 7 seconds, and a request is stopped at 10.
 
 ## Finding your way
 | Where | What |
