@@ -41,7 +41,7 @@ About editions:
   - It may be singular or a regular English plural, whichever way it was defined, and whatever its capitals. That falls on its last word, or else on the word just before its first "of", "in", "for" or "to", not counting one that begins the name.
   - Its words may be parted by a space, a line break, a hyphen, or a hyphen that ends a line. U+2010, U+2011 and the en dash count as a hyphen, and ' and ’ as the same.
   - A ligature such as ﬁ counts as its letters, and a character that can't be seen doesn't count.
-  - It isn't recognized across a blank line, or if one of its words is broken over two lines.
+  - It isn't recognized if only a blank line parts its words, or if one of its words is broken over two lines.
 - Quotes that are typed round a term's name, single or double, aren't part of it.
 - The longest name wins, so "Customer Data" isn't a use of "Customer". If two only overlap, the one that begins first wins.
 - A term's own name wins over another's variant. That goes for names that differ only in their hyphens or apostrophes too, which may both be defined.
@@ -52,7 +52,7 @@ About editions:
 - Escape asks before it discards what's been typed in an editor. Cancel doesn't.
 - No two clauses share a heading, and no two definitions share a name, whatever their capitals.
 - Renaming a term rewrites its mentions, and each of those is a change to mark. A mention whose number or capitals differed from the old name's keeps them. One that's already part of the new name, in any form that's recognized, is left as it is.
-- A renaming is refused if a text would stop using the term, because the new name would be taken for another term there.
+- A renaming is refused if a text would stop using the term, because the new name would be taken for another term there. Undo is never refused for that.
 - A text that nobody has retyped gets its published words back once every renaming in it has been undone.
 - If a draft removes a clause or a definition, and adds one with exactly its title, they count as one. That's a rewording, or no change at all. One that comes back in a later edition is new.
 - A clause can't be removed while something refers to it. A definition can be, and if that's substantial, it reaches the clauses that used it.
