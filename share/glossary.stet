@@ -134,6 +134,8 @@ fn Glossary.link_text(self, text: Str) -> List<Piece> {
       after_term = typed.size - written.size
       prove typed.bytes == text.bytes[at..] and typed.is_boundary(written.size)
       prove text.is_boundary(at + written.size)
+      prove text.bytes[..at + written.size] == text.bytes[..at] + written.bytes
+      prove wording(pieces) == spelled(text.bytes[..at + written.size])
     }
 
     if typed.size <= after_term { words.push_char(character) }
