@@ -180,3 +180,50 @@ test "undoing gives back the published words, even after a second renaming" {
     expect item_titled(lee, "A").wording.text == paying
   })
 }
+
+// ## Names that overlap
+
+const providers: List<Text> = ["Third-Party Service", "Service Provider"]
+const sharing = "We may use Third-Party Service Providers."
+
+test "a change to either of two names that overlap reaches the clause, which keeps its words" {
+  play(() => {
+    (lee, name) = (lawyer_with(providers.map(it => it[..]), [sharing]), providers[each(0, 1)])
+    tab = customer_behind(lee, [name]).open_tab("/")
+    expect tab.texts(css(".why"))
+      == ["This clause uses “{name}”, which changed substantially in edition 2."]
+    expect tab.texts(css(".current .legal"))[0] == "1. A {sharing}"
+    expect lee.open_tab("/customers").texts(css("tbody .status, tbody tr > :nth-child(4)"))
+      == ["To agree again", "1"]
+
+    tab.visit("/editions/2")
+    tab.click("Download the text")
+    expect tab.texts(css(".legal"))[0] == sharing
+    expect tab.downloads()[0].text().contains("1. A\n{sharing}\n")
+  })
+}
+
+test "a reader can look up both definitions from the words in which they overlap" {
+  play(() => {
+    lee = lawyer_with(providers.map(it => it[..]), [sharing])
+    tab = customer_behind(lee, ["Service Provider"]).open_tab("/")
+    first = "“Third-Party Service” means one thing."
+    expect tab.attribute(css(".accepted .term"), "data-tip")
+      == "{first}\n\n“Service Provider” means one thing."
+
+    both = "{first}\n\n“Service Provider” means another thing."
+    expect tab.attribute(css(".current .term"), "data-tip") == both
+    tab.visit("/editions/2")
+    expect tab.texts(css(".term")) == ["Third-Party Service Providers"]
+    expect tab.attribute(css(".term"), "data-tip") == both
+  })
+}
+
+test "a name that lies wholly inside either of two that overlap isn't used" {
+  play(() => {
+    names: [Str] = ["Customer", "Customer Personal Data", "Personal Data", "Personal Data Breach"]
+    lee = lawyer_with(names, ["We report any Customer Personal Data Breach."])
+    (changed, due_count) = each((0, 0), (1, 1), (2, 0), (3, 1))
+    expect due(customer_behind(lee, [names[changed]])).size == due_count
+  })
+}
