@@ -143,21 +143,42 @@ type Phrase = List<Word> where 1 <= it.size <= 3
 
 fn typed_out(words: [Word]) -> Text { words.map(it => Text(it.name)).join(" ") }
 
-// At each word, the longest name that begins there wins.
-fn linked_slowly(names: [Phrase], words: [Word]) -> Text {
-  var shown = List<Text>(), at = 0
-  while at < words.size {
-    fitting = names.filter(name => name == words[at..min(at + name.size, words.size)])
-    if fitting.max_by(name => name.size) is some(name) and names.find(name) is some(id) {
-      shown.push("<{id} {typed_out(name)}>")
-      at += name.size
-    } else {
-      shown.push(words[at].name)
-      at += 1
+// A name, and the words from `start` up to `end` that spell it.
+data Use { id: Id, start: Int, end: Int }
+
+// Every name counts wherever it stands, unless it lies wholly inside a longer one there.
+fn uses_in(names: [Phrase], words: [Word]) -> List<Use> {
+  var all = List<Use>()
+  for start in 0..words.size {
+    for end in start + 1..=words.size {
+      if names.find_where(name => name == words[start..end]) is some(id) {
+        all.push(Use { id, start, end })
+      }
     }
   }
 
+  all.filter(
+    it => not all.any(other => other != it and other.start <= it.start and it.end <= other.end)
+  )
+}
+
+fn linked_slowly(names: [Phrase], words: [Word]) -> Text {
+  uses = uses_in(names, words)
+  var shown = List<Text>(), start = 0
+  for end in 1..=words.size {
+    if uses.any(it => it.start < end < it.end) { continue }
+    here = uses.filter(it => start <= it.start < end).map(it => "{it.id} {typed_out(names[it.id])}")
+    shown.push(if here.is_empty() { typed_out(words[start..end]) } else { "<{here.join("|")}>" })
+    start = end
+  }
+
   shown.join(" ")
+}
+
+fn expect_as_modeled(names: [Phrase], words: [Word], gap: Gap) {
+  titles = names.map(name => typed_out(name))
+  found = linked(titles.map(it => it[..]), typed_out(words).replace(" ", gap.text))
+  expect found.replace(gap.text, " ") == linked_slowly(names, words)
 }
 
 test "names that overlap or contain each other are found as a slow model finds them" (
@@ -165,9 +186,22 @@ test "names that overlap or contain each other are found as a slow model finds t
   words: List<Word>,
   gap: Gap,
 ) {
-  titles = names.map(name => typed_out(name))
-  found = linked(titles.map(it => it[..]), typed_out(words).replace(" ", gap.text))
-  expect found.replace(gap.text, " ") == linked_slowly(names, words)
+  expect_as_modeled(names, words, gap)
+}
+
+// Drawn names seldom overlap, so these are cut from the text itself.
+test "names that are cut from a text are found as a slow model finds them" (
+  words: List<Word>,
+  cuts: List<(u8, u8)>,
+  gap: Gap,
+) {
+  if words.is_empty() { return }
+  names = cuts.filter_map(((place, extra)) => {
+    start = Int(place) % words.size
+    Phrase.of(words[start..min(start + 1 + Int(extra) % 3, words.size)])
+  })
+
+  expect_as_modeled(names, words, gap)
 }
 
 test "linking again finds the same mentions, whatever the text" (name: Text, between: List<Text>) {
