@@ -2,7 +2,6 @@
 
 ## Open questions
 - **Should a customer be asked about a clause that an earlier release missed, if they've agreed to a later edition since?** Today they aren't. They agreed to that whole edition, though this clause wasn't put to them. Their record lists the clauses that were.
-- **Should words in which two names overlap count as a use of both?** Today they don't. "Annual Subscription Fee" uses "Annual Subscription" and not "Subscription Fee".
 - **Should publishing be stopped if a substantial change to a definition reaches no clause?** Today its card says so, and no customer is asked or shown it. That's also what happens if the name is one that no text spells out, such as "Service(s)" or "We, Us or Our".
 - **Should a clause be asked about if it stops using a definition in the very edition that changes it?** Today it isn't, unless its own change is substantial. So defining "Customer Data" as a minor change keeps a substantial one to "Data" from the clauses that say those words.
 - **Should a clause or a definition that comes back in a later edition be shown beside the old one with its title?** Today it's new, so someone who missed both editions reads "This wasn't there".
@@ -17,7 +16,7 @@ Who may see and do what:
 
 About consent:
 
-1. If a definition has changed substantially since I last agreed, I'm asked again about every clause that mentions it in any form that's recognized, directly or through other definitions, however many editions I've missed.
+1. If a definition has changed substantially since I last agreed, I'm asked again about every clause that mentions it in any form that's recognized, directly or through other definitions, also where its name overlaps another, and however many editions I've missed.
 2. I'm asked about every clause that's new to me, or that has itself changed substantially.
 3. I'm asked about nothing else. Renumbering alone never asks for my consent.
 4. Each clause that I'm asked about again comes with its reason, beside the text that I last accepted.
@@ -43,7 +42,8 @@ About editions:
   - A ligature such as ﬁ counts as its letters, and a character that can't be seen doesn't count.
   - It isn't recognized if only a blank line parts its words, or if one of its words is broken over two lines.
 - Quotes that are typed round a term's name, single or double, aren't part of it.
-- The longest name wins, so "Customer Data" isn't a use of "Customer". If two only overlap, the one that begins first wins.
+- Every recognized name counts as a use, unless it lies wholly inside a longer one at that place. So "Customer Data" isn't a use of "Customer", and "Annual Subscription Fee" uses both "Annual Subscription" and "Subscription Fee".
+- Where names overlap, the words are shown once, and pointing at any of them shows each definition.
 - A term's own name wins over another's variant. That goes for names that differ only in their hyphens or apostrophes too, which may both be defined.
 - These rules hold for the draft and the editions that an earlier release saved, so a change that's already published reaches a mention that was missed then. A mention that's newly recognized isn't a change to mark.
 - Definitions may mention each other in a circle.

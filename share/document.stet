@@ -9,7 +9,32 @@ pub type Id = Int
 pub type Kind = clause | definition
 
 // A reference holds its clause's id and not its number, so renumbering doesn't touch any text.
-pub type Piece = words(Text) | term(id: Id, written: Text) | reference(Id)
+// An overlap has the words of several names once, since each shares some with the next.
+pub type Piece =
+  | words(Text)
+  | term(id: Id, written: Text)
+  | reference(Id)
+  | overlap(mentions: List<Mention>, written: Text)
+
+// `start` and `end` count bytes. No mention lies inside another, so a list is in the order of both.
+pub data Mention { id: Id, start: Int, end: Int }
+
+// A reference has no words of its own.
+pub fn Piece.written(self) -> Str {
+  match self {
+    :words(written) | :term(_, written) | :overlap(_, written) => written
+    :reference(_) => ""
+  }
+}
+
+// The names that stand in those words.
+pub fn Piece.mentions(self) -> List<Mention> {
+  match self {
+    :term(id, written) => [Mention { id, start: 0, end: written.size }]
+    :overlap(mentions, _) => mentions
+    :words(_) | :reference(_) => []
+  }
+}
 
 // A clause under its heading, or a definition under the term that it defines.
 pub data Provision { kind: Kind, title: Text, body: List<Piece> }
@@ -23,9 +48,9 @@ pub data Document { provisions: Provisions = Map(), order: List<Id> = [] }
 // A document is saved with the mentions that were found in it. So a change to what's recognized
 // needs a new version, whose upgrade finds them again in the same words.
 pub Document is Bytes<bytes.InStore> {
-  version = 3
+  version = 4
 
-  fn upgrade(take saved: DocumentV2) -> Document {
+  fn upgrade(take saved: DocumentV3) -> Document {
     // What was published reads as it did.
     claim result.order == (old saved).order
     claim every id: Id { result.provisions.has(id) == (old saved).provisions.has(id) }
@@ -39,12 +64,24 @@ pub Document is Bytes<bytes.InStore> {
   }
 }
 
+data DocumentV3 { provisions: Provisions = Map(), order: List<Id> = [] }
+
+pub DocumentV3 is Bytes<bytes.InStore> {
+  version = 3
+
+  // Only the last upgrade has to find the mentions.
+  fn upgrade(take saved: DocumentV2) -> DocumentV3 {
+    claim identical(result.provisions, (old saved).provisions) and result.order == (old saved).order
+
+    DocumentV3 { provisions: saved.provisions, order: saved.order }
+  }
+}
+
 data DocumentV2 { provisions: Provisions = Map(), order: List<Id> = [] }
 
 pub DocumentV2 is Bytes<bytes.InStore> {
   version = 2
 
-  // Only the last upgrade has to find the mentions.
   fn upgrade(take saved: DocumentV1) -> DocumentV2 {
     claim identical(result.provisions, (old saved).provisions) and result.order == (old saved).order
 
@@ -68,7 +105,7 @@ pub spec fn wording(body: [Piece]) -> [Symbol] { body.flat_map(piece => piece_wo
 
 pub spec fn piece_wording(piece: Piece) -> [Symbol] {
   match piece {
-    :words(written) | :term(_, written) => spelled(written)
+    :words(written) | :term(_, written) | :overlap(_, written) => spelled(written)
     :reference(id) => [Symbol.reference(id)]
   }
 }
@@ -78,11 +115,29 @@ pub spec fn spelled(text: [u8]) -> [Symbol] { text.map(byte => Symbol.byte(byte)
 // The definitions that its own text mentions.
 pub fn Provision.terms(self) -> List<Id> {
   // The rules about consent and their claims both call this, so only this would notice a slip here.
-  claim every wanted: Id {
-    result.has(wanted) == any piece in @body { piece is :term(id, _) and id == wanted }
+  claim every id: Id {
+    result.has(id) == any piece in @body { piece.names(id) }
   }
 
-  @body.filter_map(piece => if piece is :term(id, _) { some(id) } else { none })
+  var terms = List<Id>()
+  for at, piece in @body {
+    invariant every id: Id {
+      terms.has(id) == any earlier in 0..at { @body[earlier].names(id) }
+    }
+
+    match piece {
+      :term(id, _) => terms.push(id)
+      :overlap(mentions, _) => terms.append(mentions.map(it => it.id))
+      :words(_) | :reference(_) => {}
+    }
+  }
+
+  terms
+}
+
+spec fn Piece.names(self, wanted: Id) -> Bool {
+  (self is :term(id, _) and id == wanted)
+    or (self is :overlap(mentions, _) and any mention in mentions { mention.id == wanted })
 }
 
 // The clauses that it refers to.
@@ -95,7 +150,7 @@ pub fn Provision.text(self, cite: fn(Id) -> Text) -> Text {
   var text = ""
   for piece in @body {
     match piece {
-      :words(written) | :term(_, written) => text.add(written)
+      :words(written) | :term(_, written) | :overlap(_, written) => text.add(written)
       :reference(id) => text.add(cite(id))
     }
   }
@@ -114,7 +169,7 @@ fn Provision.symbols(self) -> List<Symbol> {
   var symbols = List<Symbol>()
   for piece in @body {
     match piece {
-      :words(written) | :term(_, written) =>
+      :words(written) | :term(_, written) | :overlap(_, written) =>
         symbols.append(written.bytes.map(byte => Symbol.byte(byte)))
       :reference(id) => symbols.push(:reference(id))
     }
@@ -164,7 +219,7 @@ pub fn Document.text_of(self, id: Id) -> Text {
 
 spec fn Document.printed(self, piece: Piece) -> [u8] {
   match piece {
-    :words(written) | :term(_, written) => written.bytes
+    :words(written) | :term(_, written) | :overlap(_, written) => written.bytes
     :reference(id) => "clause ".bytes + signed_decimal((@order.find(id) else -1) + 1)
   }
 }

@@ -1,7 +1,7 @@
 // Finds the defined terms in a text. Lawyers don't mark them by hand, since one that they forgot
 // would hide a clause from the customers who ought to see it.
 import unicode
-import ./document { Id, Piece, Provisions, spelled, wording }
+import ./document { Id, Mention, Piece, Provisions, spelled, wording }
 import ./plurals { Number }
 import ./typesetting { add_plain, legible, plain, spaced }
 
@@ -65,7 +65,7 @@ fn Capitals.write(self, text: Str) -> Text {
   }
 }
 
-fn first_word(text: Str) -> Str { unicode.split_prefix_where(text, unicode.is_word_char).0 }
+pub fn first_word(text: Str) -> Str { unicode.split_prefix_where(text, unicode.is_word_char).0 }
 
 // How a mention of a term should read once the term has been renamed.
 pub fn respelled(written: Str, old_name: Str, new_name: Str) -> Text {
@@ -91,7 +91,7 @@ pub fn Glossary.link(self, body: [Piece]) -> List<Piece> {
     invariant wording(linked) + spelled(run) == wording(body[..at])
 
     match piece {
-      :words(written) | :term(_, written) => run.add(written)
+      :words(written) | :term(_, written) | :overlap(_, written) => run.add(written)
       :reference(id) => {
         linked.append(@link_text(run))
         linked.push(:reference(id))
@@ -103,61 +103,61 @@ pub fn Glossary.link(self, body: [Piece]) -> List<Piece> {
   linked + @link_text(run)
 }
 
+// Every name counts, unless it lies wholly inside a longer one. So each word is searched from, even
+// if it's part of a name already.
 fn Glossary.link_text(self, text: Str) -> List<Piece> {
   claim wording(result) == spelled(text)
 
   one_line = spaced(text)
   var typed = text, passed = ""  // What's left of the text, and the plain form of what came before.
-  var pieces = List<Piece>(), words = "", is_in_word = false
-  var after_term = text.size  // How many bytes follow the last term that was found.
+  var pieces = List<Piece>(), is_in_word = false
+  var words = "", mentions = List<Mention>()  // These make the next piece.
   for character in text.chars {
     invariant typed == _rest
-    invariant 0 <= after_term <= text.size and text.is_boundary(text.size - after_term)
-    invariant after_term >= typed.size or words.is_empty()
+    invariant wording(pieces) + spelled(words) == spelled(text.bytes[..text.size - typed.size])
 
-    // What's been kept is the text up to here, or up to the end of the term that this is in.
-    invariant wording(pieces) + spelled(words)
-      == spelled(text.bytes[..text.size - min(after_term, typed.size)])
-
-    spec at = text.size - typed.size
     start = passed.size
     searched = one_line.last_bytes(one_line.size - start)
     add_plain(edit passed, character)
     is_read = passed.size > start
-    if typed.size <= after_term
-        and is_read
-        and not is_in_word
-        and @mention_at_start(typed, searched) is some((id, written)) {
-      if not words.is_empty() { pieces.push(:words(replace(edit words, ""))) }
-      prove wording(pieces) == spelled(text.bytes[..at])
-      pieces.push(:term(id, written))
-      after_term = typed.size - written.size
-      prove typed.bytes == text.bytes[at..] and typed.is_boundary(written.size)
-      prove text.is_boundary(at + written.size)
-      prove text.bytes[..at + written.size] == text.bytes[..at] + written.bytes
-      prove wording(pieces) == spelled(text.bytes[..at + written.size])
+    if is_read and not is_in_word and @mention_at_start(typed, searched) is some((id, size)) {
+      if mentions.is_empty() { end_piece(edit pieces, edit words, edit mentions) }
+      found = Mention { id, start: words.size, end: words.size + size }
+      if found.end > (mentions.last()?.end else 0) { mentions.push(found) }
     }
 
-    if typed.size <= after_term { words.push_char(character) }
-
+    words.push_char(character)
+    if mentions.last()?.end == words.size { end_piece(edit pieces, edit words, edit mentions) }
     if is_read { is_in_word = unicode.is_word_char(character) }
     _ = typed.next_char()
   }
 
-  prove wording(pieces) + spelled(words) == spelled(text)
-  if not words.is_empty() { pieces.push(:words(words)) }
+  end_piece(edit pieces, edit words, edit mentions)
   pieces
 }
 
-fn Glossary.mention_at_start(self, typed: Str, searched: Str) -> (Id, Text)? {
-  claim if result is some((_, found)) { typed.starts_with(found) and typed.is_boundary(found.size) }
+fn end_piece(edit pieces: List<Piece>, edit words: Text, edit mentions: List<Mention>) {
+  claim words.is_empty() and wording(pieces) == wording(old pieces) + spelled(old words)
 
+  if words.is_empty() { return }
+  written = replace(edit words, "")
+  pieces.push(match mentions {
+    [] => Piece.words(written)
+    [only] => Piece.term(only.id, written)
+    else => Piece.overlap(mentions, written)
+  })
+
+  mentions.clear()
+}
+
+// Returns the term with the longest name that begins the text, and how many bytes that takes.
+fn Glossary.mention_at_start(self, typed: Str, searched: Str) -> (Id, Size)? {
   spelling = try (try @spellings.get(first_word(searched))).first_where(it => {
     first_word(searched.strip_prefix(it.spaced) else return false).is_empty()
   })
 
   written = typed.first_chars(typesetting.chars_for(typed, spelling.spaced.size))
-  if spelling.meanings is [(only, _)] { return (only, written) }
+  if spelling.meanings is [(only, _)] { return (only, written.size) }
 
   // A term's own name wins over another's variant, and then the form that's typed most like this.
   closest = try spelling.meanings.min_by(
@@ -168,5 +168,5 @@ fn Glossary.mention_at_start(self, typed: Str, searched: Str) -> (Id, Text)? {
     )
   )
 
-  (closest.0, written)
+  (closest.0, written.size)
 }

@@ -16,6 +16,8 @@ fn linked(names: [Str], text: Str) -> Text {
     :words(words) => "{words}"
     :term(id, written) => "<{id} {written}>"
     :reference(id) => "#{id}"
+    :overlap(mentions, written) =>
+      "<{mentions.map(it => "{it.id} {written[it.start..it.end]}").join("|")}>"
   })
 
   shown.join("")
@@ -30,6 +32,11 @@ test "a term is found as whole words, with its own capitals" {
 test "the longest name wins" {
   expect linked(["Customer", "Data", "Customer Data"], "Customer Data and Customer Database")
     == "<2 Customer Data> and <0 Customer> Database"
+}
+
+test "names that only overlap all count, and one that's inside them doesn't" {
+  expect linked(["Late Fee", "Fee", "Fee Cap", "Cap Rate"], "A Late Fee Cap Rate, a Fee")
+    == "A <0 Late Fee|2 Fee Cap|3 Cap Rate>, a <1 Fee>"
 }
 
 test "a term is found in the plural and in the singular" {

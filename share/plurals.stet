@@ -100,4 +100,4 @@ fn ends_in_capital(words: Str) -> Bool {
   not unicode.split_suffix_where(words, unicode.is_upper).1.is_empty()
 }
 
-fn last_word(words: Str) -> Str { unicode.split_suffix_where(words, unicode.is_word_char).1 }
+pub fn last_word(words: Str) -> Str { unicode.split_suffix_where(words, unicode.is_word_char).1 }

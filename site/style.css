@@ -11,6 +11,7 @@
 .legal { margin: 0; font-family: var(--font-serif); font-size: 1.075rem; line-height: 1.6; white-space: pre-line; overflow-wrap: anywhere }
 .term, .reference { color: var(--primary-text); cursor: help }
 .term { text-decoration: underline dotted; text-underline-offset: 0.2em }
+.tip { white-space: pre-line }
 .redline { font-family: var(--font-serif); font-size: 1.075rem }
 .fingerprint { overflow-wrap: anywhere }
 .sheet { max-width: 50rem; padding: clamp(1.25rem, 4vw, 3rem) }

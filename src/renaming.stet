@@ -1,6 +1,7 @@
 // Rewrites the mentions of terms that have been renamed.
-import ../share/document { Id, Piece, Provision, Provisions }
-import ../share/glossary { Glossary }
+import ../share/document { Id, Mention, Piece, Provision, Provisions }
+import ../share/glossary { Glossary, first_word }
+import ../share/plurals { last_word }
 
 // `names` has each renamed term's old and new name. `new_names` finds just the new ones.
 pub type Renaming { names: Map<Id, (Text, Text)>, new_names: Glossary }
@@ -22,41 +23,84 @@ pub fn Renaming.terms_in(self, provision: Provision) -> List<Id> {
   @names.keys().filter(id => provision.terms().has(id))
 }
 
-// A mention that's already part of a new name is left as it is.
+// What's rewritten is left as plain words, to be linked again.
 pub fn Renaming.rewrite(self, take body: List<Piece>) -> List<Piece> {
-  outdated = mentions_in(body).filter(it => @names.has(it.id))
-  if outdated.is_empty() { return body }
-
-  already_new = mentions_in(@new_names.link(body))
-  for mention in outdated {
-    nearest = already_new.get(already_new.partition_point(it => it.end <= mention.start))
-    if nearest is some(name) and mention.is_part_of(name) { continue }
-    if body[mention.index] is :term(id, written) and @names.get(id) is some((was, now)) {
-      body[mention.index] = Piece.term(id, glossary.respelled(written, was, now))
+  for index, splices in @splices(body) {
+    written = body[index].written()
+    var text = "", done = 0
+    for splice in splices {
+      if done < splice.start { text.add(written[done..splice.start]) }
+      text.add(splice.text)
+      done = splice.end
     }
+
+    body[index] = Piece.words("{text}{written[done..]}")
   }
 
   body
 }
 
-// `index` is its place in the body. `start` and `end` count bytes, leaving out references.
-data Mention { id: Id, index: Int, start: Int, end: Int }
+// New text for a piece's bytes from `start` up to `end`.
+data Splice { start: Int, end: Int, text: Text }
 
-fn mentions_in(body: [Piece]) -> List<Mention> {
-  var mentions = List<Mention>(), start = 0
+// Gives them by their piece's index. A mention that's already part of a new name is left as it is.
+fn Renaming.splices(self, body: [Piece]) -> Map<Int, List<Splice>> {
+  var splices = Map<Int, List<Splice>>(), offset = 0
+  if not mentions_in(body).any(it => @names.has(it.id)) { return splices }
+
+  already_new = mentions_in(@new_names.link(body))
   for index, piece in body {
-    if piece is :term(id, written) {
-      mentions.push(Mention { id, index, start, end: start + written.size })
+    (written, mentions) = (piece.written(), piece.mentions())
+    for at, mention in mentions {
+      (was, now) = @names.get(mention.id) else continue
+      if is_part_of_any(shifted(mention, offset), already_new) { continue }
+      text = glossary.respelled(written[mention.start..mention.end], was, now)
+      splices.get_or_insert(index, []).push(splice_for(written, mentions, at, text))
     }
 
-    if piece is :words(written) | :term(_, written) { start += written.size }
+    offset += written.size
+  }
+
+  splices
+}
+
+// This leaves alone the words that the mention shares with its neighbors, if `text` has them too.
+fn splice_for(written: Str, mentions: [Mention], at: Int, text: Str) -> Splice {
+  mention = mentions[at]
+  start = max(mention.start, mentions[..at].last()?.end else 0)
+  end = min(mention.end, mentions.get(at + 1)?.start else written.size)
+  own = between_words(written[mention.start..start], text, written[end..mention.end])
+  if start <= end and own is some(middle) { return Splice { start, end, text: middle } }
+  Splice { start: mention.start, end: mention.end, text }
+}
+
+// The rest of `text`, if it begins with the whole words `first` and ends with the whole words
+// `last`.
+fn between_words(first: Str, text: Str, last: Str) -> Text? {
+  (after, before) = (try text.strip_prefix(first), try text.strip_suffix(last))
+  if not first.is_empty() and not first_word(after).is_empty() { return none }
+  if not last.is_empty() and not last_word(before).is_empty() { return none }
+  try after.strip_suffix(last)
+}
+
+// These count bytes from the start of the body, leaving out references.
+fn mentions_in(body: [Piece]) -> List<Mention> {
+  var mentions = List<Mention>(), offset = 0
+  for piece in body {
+    mentions.append(piece.mentions().map(it => shifted(it, offset)))
+    offset += piece.written().size
   }
 
   mentions
 }
 
+fn shifted(mention: Mention, offset: Int) -> Mention {
+  Mention { ..mention, start: mention.start + offset, end: mention.end + offset }
+}
+
 // If another term has taken over just these words, the mention still has to follow its own.
-fn Mention.is_part_of(self, name: Mention) -> Bool {
-  if (@start, @end) == (name.start, name.end) { return @id == name.id }
-  name.start <= @start and @end <= name.end
+fn is_part_of_any(mention: Mention, names: [Mention]) -> Bool {
+  name = names.get(names.partition_point(it => it.end < mention.end)) else return false
+  if (mention.start, mention.end) == (name.start, name.end) { return mention.id == name.id }
+  name.start <= mention.start
 }

@@ -8,7 +8,11 @@ pub view LegalText(document: Document, body: List<Piece>) {
     for index, piece in body key index {
       match piece {
         :words(words) => "{words}"
-        :term(id, written) => <Term document={document} id={id} written={written}/>
+        :term(_, written) | :overlap(_, written) => <Term
+          document={document}
+          ids={piece.mentions().map(it => it.id)}
+          written={written}
+        />
         :reference(id) => <span class="reference" tabindex="0" data-tip={document.heading_of(id)}>
           {document.cite(id)}
         </span>
@@ -17,11 +21,13 @@ pub view LegalText(document: Document, body: List<Piece>) {
   </p>
 }
 
-// A defined term shows its definition when it's pointed at or focused.
-pub view Term(document: Document, id: Id, written: Str) {
-  <span class="term" tabindex="0" data-tip="{document.heading_of(id)} {document.text_of(id)}">
-    {written}
-  </span>
+// A defined term shows its definition when it's pointed at or focused. Names that overlap show
+// all of theirs.
+pub view Term(document: Document, ids: List<Id>, written: Str) {
+  live definitions =
+    Set.of(ids).keys().map(id => "{document.heading_of(id)} {document.text_of(id)}")
+
+  <span class="term" tabindex="0" data-tip={@definitions.join("\n\n")}>{written}</span>
 }
 
 // How a reference in `id` reads in a comparison. If that number leads to another clause on the

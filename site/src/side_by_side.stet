@@ -7,7 +7,7 @@ import ./legal_text { Term, cite_beside }
 type Side = accepted | current
 
 // A stretch of one side's text. It's changed if the other side doesn't have it.
-data Run { text: Text, is_changed: Bool, term: Id? }
+data Run { text: Text, is_changed: Bool, terms: List<Id> }
 
 pub view SideBySide(review: Review, id: Id) {
   <div class="pair">
@@ -51,10 +51,10 @@ view Column(review: Review, id: Id, side: Side) {
 }
 
 view Words(document: Document, run: Run) {
-  if run.term is some(id) {
-    <Term document={document} id={id} written={run.text}/>
-  } else {
+  if run.terms.is_empty() {
     "{run.text}"
+  } else {
+    <Term document={document} ids={run.terms} written={run.text}/>
   }
 }
 
@@ -63,11 +63,11 @@ fn runs(before: Document, after: Document, id: Id, side: Side) -> List<Run> {
     .flat_map(row => row.pieces)
   pieces.filter_map(piece => match (piece.change, side) {
     (:added, :current) | (:removed, :accepted) =>
-      some(Run { text: piece.text, is_changed: true, term: term_of(piece.marks) })
+      some(Run { text: piece.text, is_changed: true, terms: terms_of(piece.marks) })
     (:reformatted(old_marks), :accepted) =>
-      some(Run { text: piece.text, is_changed: false, term: term_of(old_marks) })
+      some(Run { text: piece.text, is_changed: false, terms: terms_of(old_marks) })
     (:same | :reformatted(_), _) =>
-      some(Run { text: piece.text, is_changed: false, term: term_of(piece.marks) })
+      some(Run { text: piece.text, is_changed: false, terms: terms_of(piece.marks) })
     else => none
   })
 }
@@ -78,13 +78,16 @@ fn paragraph(document: Document, other: Document, id: Id) -> List<Paragraph> {
   provision = document.provisions.get(id) else return []
   spans = provision.body.map(piece => match piece {
     :words(text) => Span { text }
-    :term(term, text) => Span { text, marks: [:other("{term}")] }
+    :term(_, text) | :overlap(_, text) => Span {
+      text,
+      marks: piece.mentions().map(it => Mark.other("{it.id}")),
+    }
     :reference(clause) => Span { text: cite_beside(document, other, id, clause) }
   })
 
   [Paragraph { spans }]
 }
 
-fn term_of(marks: [Mark]) -> Id? {
-  if marks is [:other(id)] { id.to_int() } else { none }
+fn terms_of(marks: [Mark]) -> List<Id> {
+  marks.filter_map(mark => if mark is :other(id) { id.to_int() } else { none })
 }

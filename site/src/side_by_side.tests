@@ -22,7 +22,7 @@ test "each side has exactly its own edition's words and terms" (was: List<Word>,
   for (side, words) in [(Side.accepted, was), (Side.current, now)] {
     shown = runs(before, after, 1, side)
     expect shown.map(run => run.text).join("") == words.map(word => word.text).join("")
-    expect words.has(:term) or shown.all(run => run.term is none)
+    expect words.has(:term) or shown.all(run => run.terms.is_empty())
   }
 }
 
