@@ -8,7 +8,7 @@ import ./draft { Wording }
 import ./drafting { item_titled, rename, rewrite }
 import ./editions
 import ./main { play }
-import ./publishing { amend, publish_draft }
+import ./publishing { amend, change_titled, publish_draft }
 
 with scenarios, test_tabs
 
@@ -225,5 +225,44 @@ test "a name that lies wholly inside either of two that overlap isn't used" {
     lee = lawyer_with(names, ["We report any Customer Personal Data Breach."])
     (changed, due_count) = each((0, 0), (1, 1), (2, 0), (3, 1))
     expect due(customer_behind(lee, [names[changed]])).size == due_count
+  })
+}
+
+fn lawyer_with_paying(names: [Str], text: Str) -> TestClient {
+  lee = lawyer_with(names, [])
+  lee.send(Server.drafting.add(:clause, Wording { title: "Paying", text }))
+  lee
+}
+
+fn undo(lawyer: TestClient, title: Str) {
+  lawyer.send(Server.publishing.undo(Seen.of(change_titled(lawyer, title))))
+}
+
+test "a renaming is refused if it would rewrite words that another name shares" {
+  play(() => {
+    lee = lawyer_with_paying(
+      ["Annual Subscription", "Subscription Fee"],
+      "You pay the Annual Subscription Fee.",
+    )
+    before = lee.send(Server.drafting.workspace())
+    (was, now) = each(("Annual Subscription", "Plan"), ("Subscription Fee", "Charge"))
+    expect rename(lee, was, now) fails e
+      and e.message
+        == "In 1. Paying, the name “{now}” would replace words that are also part of another name. Reword that first."
+    expect lee.send(Server.drafting.workspace()) == before
+  })
+}
+
+test "a renaming may make two names overlap, and can be undone" {
+  play(() => {
+    lee = lawyer_with_paying(["Annual Subscription", "Fee"], "The Annual Fee.")
+    publish_draft(lee)
+    rename(lee, "Fee", "Subscription Fee")
+    expect lee.open_tab("/draft").texts(css(".clauses .legal, .definitions small"))
+      == ["The Annual Subscription Fee.", "Used by clause 1", "Used by clause 1"]
+
+    undo(lee, "Subscription Fee")
+    expect item_titled(lee, "Paying").wording.text == "The Annual Fee."
+    expect lee.send(Server.publishing.plan()).changes.is_empty()
   })
 }

@@ -8,7 +8,7 @@ import ./main { play }
 
 with scenarios
 
-fn change_titled(lawyer: TestClient, title: Str) -> Change {
+pub fn change_titled(lawyer: TestClient, title: Str) -> Change {
   listed_changes = lawyer.send(Server.publishing.plan()).changes.map(it => it.change)
   listed_changes.first_where(it => it.after?.title == title or it.before?.title == title)
     else panic("it hasn't changed")
