@@ -145,16 +145,16 @@ test "linking never changes the words" (name: Text, between: List<Text>) {
 // ## A slow model
 // The store checks an edition's mentions with a Glossary too, so it can't notice a slip in one.
 
-type Word = late | fee | cap | annual
-type Phrase = List<Word> where 1 <= it.size <= 3
+pub type Word = late | fee | cap | annual
+pub type Phrase = List<Word> where 1 <= it.size <= 3
 
-fn typed_out(words: [Word]) -> Text { words.map(it => Text(it.name)).join(" ") }
+pub fn typed_out(words: [Word]) -> Text { words.map(it => Text(it.name)).join(" ") }
 
 // A name, and the words from `start` up to `end` that spell it.
-data Use { id: Id, start: Int, end: Int }
+pub data Use { id: Id, start: Int, end: Int }
 
 // Every name counts wherever it stands, unless it lies wholly inside a longer one there.
-fn uses_in(names: [Phrase], words: [Word]) -> List<Use> {
+pub fn uses_in(names: [Phrase], words: [Word]) -> List<Use> {
   var all = List<Use>()
   for start in 0..words.size {
     for end in start + 1..=words.size {
@@ -197,18 +197,20 @@ test "names that overlap or contain each other are found as a slow model finds t
 }
 
 // Drawn names seldom overlap, so these are cut from the text itself.
+pub fn cut_from(words: [Word], cuts: [(u8, u8)]) -> List<Phrase> {
+  if words.is_empty() { return [] }
+  cuts.filter_map(((place, extra)) => {
+    start = Int(place) % words.size
+    Phrase.of(words[start..min(start + 1 + Int(extra) % 3, words.size)])
+  })
+}
+
 test "names that are cut from a text are found as a slow model finds them" (
   words: List<Word>,
   cuts: List<(u8, u8)>,
   gap: Gap,
 ) {
-  if words.is_empty() { return }
-  names = cuts.filter_map(((place, extra)) => {
-    start = Int(place) % words.size
-    Phrase.of(words[start..min(start + 1 + Int(extra) % 3, words.size)])
-  })
-
-  expect_as_modeled(names, words, gap)
+  expect_as_modeled(cut_from(words, cuts), words, gap)
 }
 
 test "linking again finds the same mentions, whatever the text" (name: Text, between: List<Text>) {
