@@ -52,6 +52,7 @@ About editions:
 - Escape asks before it discards what's been typed in an editor. Cancel doesn't.
 - No two clauses share a heading, and no two definitions share a name, whatever their capitals.
 - Renaming a term rewrites its mentions, and each of those is a change to mark. A mention whose number or capitals differed from the old name's keeps them. One that's already part of the new name, in any form that's recognized, is left as it is.
+- A renaming is refused, naming the text, if it would rewrite words that another mention shares, even one of the same term. One that keeps those words, as from "Annual Subscription" to "Yearly Subscription", is allowed, and so is one that only creates an overlap.
 - A renaming is refused if a text would stop using the term, because the new name would be taken for another term there. Undo is never refused for that.
 - A text that nobody has retyped gets its published words back once every renaming in it has been undone.
 - If a draft removes a clause or a definition, and adds one with exactly its title, they count as one. That's a rewording, or no change at all. One that comes back in a later edition is new.

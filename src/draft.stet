@@ -6,7 +6,7 @@ import ../share/document { Document, Id, Kind, Provision, Provisions, read_alike
 import ../share/glossary { Glossary }
 import ../share/markup
 import ./changes { Mark, Marks, Note, Weight, change_of }
-import ./renaming { Renaming }
+import ./renaming { Renaming, Snag }
 
 const max_title_chars = 100
 const max_text_chars = 20_000
@@ -67,7 +67,7 @@ pub fn Draft.add(edit self, kind: Kind, wording: Wording) -> Id {
 pub fn Draft.reword(edit self, id: Id, wording: Wording) {
   var document = copy @document
   document.provisions[id] = @read_wording(id, @existing(id).kind, wording)
-  @check_mentions_follow(id, document)
+  if document.provision(id).title != @existing(id).title { @check_mentions_follow(document) }
   if document.provision(id).body != @existing(id).body { _ = @untouched.swap_remove(id) }
   @revise(document)
 }
@@ -203,23 +203,25 @@ fn Draft.check_title_is_free(self, id: Id, kind: Kind, title: Str) {
   }
 }
 
-// A new name may spell another term, in the plural or with the words beside it. A change to this
-// definition would then miss that text.
-fn Draft.check_mentions_follow(self, id: Id, renamed: Document) {
-  name = renamed.provision(id).title
-  if name == @existing(id).title { return }
+fn Draft.check_mentions_follow(self, renamed: Document) {
   renames = Renaming.between(@document.provisions, renamed.provisions)
   terms = Glossary.of(renamed.provisions)
-  for other, was in renamed.provisions {
-    if not was.terms().has(id) { continue }
+  for id, was in renamed.provisions {
+    if renames.terms_in(was).is_empty() { continue }
     now = Provision { ..was, body: terms.link(renames.rewrite(was.body)) }
-    if not now.terms().has(id) {
-      fail calls.invalid(
-        "In {renamed.heading_of(other)}, the name “{name}” would be taken for another term. Reword that first.",
-        field: "title",
-      )
+    if renames.snag(was, now) is some(snag) {
+      fail calls.invalid("{explanation(renamed, id, snag)} Reword that first.", field: "title")
     }
   }
+}
+
+fn explanation(document: Document, id: Id, snag: Snag) -> Text {
+  (term, trouble) = match snag {
+    :shared(term) => (term, "would replace words that are also part of another name")
+    :taken(term) => (term, "would be taken for another term")
+  }
+
+  "In {document.heading_of(id)}, the name “{document.provision(term).title}” {trouble}."
 }
 
 // Every change of wording ends here. One new name can make a term of words anywhere, so all of the

@@ -40,8 +40,21 @@ pub fn Renaming.rewrite(self, take body: List<Piece>) -> List<Piece> {
   body
 }
 
-// New text for a piece's bytes from `start` up to `end`.
-data Splice { start: Int, end: Int, text: Text }
+// Why a text can't follow a term's new name.
+pub type Snag = shared(Id) | taken(Id)
+
+// `now` is what `was` comes to, once it's rewritten and linked again. A change to a definition
+// would miss that text if this renaming broke up its name, or made it spell another.
+pub fn Renaming.snag(self, was: Provision, now: Provision) -> Snag? {
+  for _, splices in @splices(was.body) {
+    if splices.first_where(it => it.is_shared) is some(splice) { return :shared(splice.id) }
+  }
+
+  :taken(try @terms_in(was).first_where(id => not now.terms().has(id)))
+}
+
+// A term's new text for a piece's bytes from `start` up to `end`, which another mention may share.
+data Splice { id: Id, start: Int, end: Int, text: Text, is_shared: Bool }
 
 // Gives them by their piece's index. A mention that's already part of a new name is left as it is.
 fn Renaming.splices(self, body: [Piece]) -> Map<Int, List<Splice>> {
@@ -70,8 +83,11 @@ fn splice_for(written: Str, mentions: [Mention], at: Int, text: Str) -> Splice {
   start = max(mention.start, mentions[..at].last()?.end else 0)
   end = min(mention.end, mentions.get(at + 1)?.start else written.size)
   own = between_words(written[mention.start..start], text, written[end..mention.end])
-  if start <= end and own is some(middle) { return Splice { start, end, text: middle } }
-  Splice { start: mention.start, end: mention.end, text }
+  if start <= end and own is some(middle) {
+    return Splice { id: mention.id, start, end, text: middle, is_shared: false }
+  }
+
+  Splice { id: mention.id, start: mention.start, end: mention.end, text, is_shared: true }
 }
 
 // The rest of `text`, if it begins with the whole words `first` and ends with the whole words
