@@ -266,3 +266,56 @@ test "a renaming may make two names overlap, and can be undone" {
     expect lee.send(Server.publishing.plan()).changes.is_empty()
   })
 }
+
+// ## Undoing a renaming
+
+test "Undo is refused while it would hand a clause's mention to another term" {
+  play(() => {
+    lee = lawyer_with(["Term", "Terms"], ["This lasts for the Term."])
+    publish_draft(lee)
+    rename(lee, "Term", "Period")
+    lee.send(Server.drafting.add(:clause, Wording {
+      title: "Renewal",
+      text: "We bill for all Periods.",
+    }))
+
+    before = lee.send(Server.drafting.workspace())
+    tab = lee.open_tab("/draft/publish")
+    tab.click("Undo Period")
+    tab.click("Undo")
+    expect lee.send(Server.drafting.workspace()) == before
+    expect tab.is_visible(
+      "In 2. Renewal, the name “Term” would be taken for another term. Reword that first."
+    )
+
+    rewrite(lee, "Renewal", "We bill for each Period.")
+    undo(lee, "Period")
+    expect lee.open_tab("/draft").texts(css(".clauses .legal"))
+      == ["This lasts for the Term.", "We bill for each Term."]
+  })
+}
+
+test "Undo is refused if it would rewrite words that another name shares" {
+  play(() => {
+    lee = lawyer_with(["Annual Subscription", "Fee"], ["The Fee."])
+    publish_draft(lee)
+    rename(lee, "Fee", "Subscription Fee")
+    rewrite(lee, "A", "The Annual Subscription Fee.")
+    expect undo(lee, "Subscription Fee") fails e
+      and e.message.starts_with("In 1. A, the name “Fee” would replace")
+  })
+}
+
+test "a clause isn't put back if a renaming since would hand its mention to another term" {
+  play(() => {
+    lee = lawyer_with(["Period", "Terms"], ["We bill for all Periods."])
+    publish_draft(lee)
+    rewrite(lee, "A", "We bill.")
+    rename(lee, "Period", "Term")
+    expect undo(lee, "A") fails e
+      and e.message
+        == "In 1. A, the name “Term” would be taken for another term. Undo that renaming first."
+    for title in ["Term", "A"] { undo(lee, title) }
+    expect lee.send(Server.publishing.plan()).changes.is_empty()
+  })
+}
