@@ -1,5 +1,7 @@
 // Renames terms whose names run into each other. What a text uses is judged by the slow model.
+import ../share/document { Document }
 import ../share/glossary { Phrase, Word, cut_from, typed_out, uses_in }
+import ./changes
 import ./draft { Draft, Wording }
 
 // The clause has id 1, and the names have ids from 2 up.
@@ -67,4 +69,105 @@ test "a renaming that keeps the shared words rewrites just the others" {
   expect draft.reword(id, Wording { title, text: "means $1." }) fails e and e.kind is :invalid
   for term in [id, 3 - id] { draft.restore(term, published) }
   expect draft.document == published
+}
+
+// ## Undo
+
+table Name    | text: Str {
+  term        | "Term"
+  terms       | "Terms"
+  period      | "Period"
+  fee         | "Fee"
+  term_fee    | "Term Fee"
+  annual_term | "Annual Term"
+}
+
+table Sentence | text: Str {
+  one_term     | "One Term."
+  all_terms    | "All Terms."
+  all_periods  | "All Periods."
+  term_fee     | "The Annual Term Fee."
+  annual_fee   | "The Annual Fee."
+  mixed        | "The Fee for all Periods."
+}
+
+type TermId = Int where 1 <= it <= 3
+type ClauseId = Int where 4 <= it <= 5
+type Step = rename(TermId, Name) | retype(ClauseId, Sentence) | remove(ClauseId)
+type Steps = List<Step> where 1 <= it.size <= 6
+
+fn rename(edit draft: Draft, id: Id, title: Str) {
+  draft.reword(id, Wording { ..draft.wording_of(id), title })
+}
+
+fn take_step(edit draft: Draft, step: Step) {
+  match step {
+    :rename(id, name) => rename(edit draft, id, name.text)
+    :retype(id, sentence) => draft.reword(id, Wording { title: "{id}", text: sentence.text })
+    :remove(id) => draft.remove(id)
+  }
+}
+
+// Whether the term could be renamed by hand, if that were the only clause.
+fn lets_rename(take draft: Draft, clause: Id, term: Id, title: Str) -> Bool {
+  draft.remove(9 - clause)
+  rename(edit draft, term, title) catch _ { return false }
+  true
+}
+
+fn expect_safe_undo(before: Draft, published: Document, id: Id, retyped: [Id]) {
+  title = published.provision(id).title
+  renamed = [1, 2, 3].filter(it => before.existing(it).title != published.provision(it).title)
+  var after = copy before
+  after.restore(id, published) catch refusal {
+    expect after == before
+
+    // With no other renaming to blame, only a text that's been retyped can stand in its way.
+    if renamed.all(it => it == id) {
+      expect retyped.any(
+        clause => refusal.message.contains(". {clause}, ")
+          and not lets_rename(before, clause, id, title)
+      )
+    }
+
+    return
+  }
+
+  for clause in after.document.order {
+    (text, uses) = (after.document.text_of(clause), after.existing(clause).terms())
+    if text == published.text_of(clause) { continue }
+    if clause == id {
+      expect published.provision(id).terms().all(it => uses.has(it) or not renamed.has(it))
+    } else if text != before.document.text_of(clause) {
+      expect uses.has(id) or not before.existing(clause).terms().has(id)
+      expect lets_rename(before, clause, id, title) or renamed.size > 1
+    }
+  }
+}
+
+test "a text that Undo rewrites keeps its terms, or gets its published words back" (
+  names: (Name, Name, Name),
+  texts: (Sentence, Sentence),
+  steps: Steps,
+) {
+  var draft = Draft(), retyped = List<Id>()
+  for name in Set.of([names.0, names.1, names.2, :term, :terms, :fee]).keys()[..3] {
+    _ = draft.add(:definition, Wording { title: name.text, text: "means $1." })
+  }
+
+  for (title, sentence) in [("4", texts.0), ("5", texts.1)] {
+    _ = draft.add(:clause, Wording { title, text: sentence.text })
+  }
+
+  draft.begin_next_edition()
+  published = copy draft.document
+  for step in steps {
+    take_step(edit draft, step) catch _ { continue }
+    if step is :retype(id, _) { retyped.push(id) }
+    for id in changes.changed_ids(published.provisions, draft.document.provisions) {
+      was = published.provision(id)
+      is_free = (draft.document.find(was.kind, was.title) else id) == id
+      if is_free { expect_safe_undo(draft, published, id, retyped) }
+    }
+  }
 }
