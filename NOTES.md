@@ -33,6 +33,10 @@ About editions:
 12. An edition's mentions are just those that its words have.
 13. The text that a consent's fingerprint names is the text of the document that the customer read.
 
+About the draft:
+
+14. A text that a renaming or its Undo rewrites still uses that term, unless it's getting its published words back.
+
 ## Other rules that you'd notice
 - There's one set of terms and one draft, which all the lawyers share.
 - A defined term is recognized wherever its name stands as whole words in a clause or a definition. Headings aren't searched.
@@ -53,7 +57,10 @@ About editions:
 - No two clauses share a heading, and no two definitions share a name, whatever their capitals.
 - Renaming a term rewrites its mentions, and each of those is a change to mark. A mention whose number or capitals differed from the old name's keeps them. One that's already part of the new name, in any form that's recognized, is left as it is.
 - A renaming is refused, naming the text, if it would rewrite words that another mention shares, even one of the same term. One that keeps those words, as from "Annual Subscription" to "Yearly Subscription", is allowed, and so is one that only creates an overlap.
-- A renaming is refused if a text would stop using the term, because the new name would be taken for another term there. Undo is never refused for that.
+- A renaming is refused if a text would stop using the term, because the new name would be taken for another term there.
+- Undo is refused wherever the same renaming would be, naming the text and changing nothing. A text that gets its published words back never stands in its way.
+  - Putting a text back applies the renamings since, so that's refused if it couldn't follow one of them.
+  - A text that only renamings have touched is rewritten from its published words. While another renaming is left in it, it stands in the way only if Undo would rewrite it and it would stop using a renamed term.
 - A text that nobody has retyped gets its published words back once every renaming in it has been undone.
 - If a draft removes a clause or a definition, and adds one with exactly its title, they count as one. That's a rewording, or no change at all. One that comes back in a later edition is new.
 - A clause can't be removed while something refers to it. A definition can be, and if that's substantial, it reaches the clauses that used it.

@@ -117,6 +117,7 @@ pub fn Draft.restore(edit self, id: Id, published: Document) {
   // that only renaming has touched starts again from what was published.
   made = Renaming.between(published.provisions, @document.provisions)
   kept = Renaming.between(published.provisions, document.provisions)
+  var restarted = Set<Id>()
   for other, edit now in document.provisions {
     was = published.provisions.get(other) else continue
     has_no_renaming_left = @untouched.get(other) is some(renamed)
@@ -126,6 +127,7 @@ pub fn Draft.restore(edit self, id: Id, published: Document) {
         or has_no_renaming_left
         or read_alike(now, Provision { ..now, body: made.rewrite(was.body) }) {
       now.body = kept.rewrite(was.body)
+      restarted.add(other)
     }
   }
 
@@ -134,6 +136,7 @@ pub fn Draft.restore(edit self, id: Id, published: Document) {
     document.order.insert(earlier.last() else 0, id)
   }
 
+  @check_undoing(id, document, published, restarted)
   @revise(document)
   _ = @notes.swap_remove(id)
   for _, edit renamed in @untouched { renamed.retain(term => term != id) }
@@ -215,13 +218,39 @@ fn Draft.check_mentions_follow(self, renamed: Document) {
   }
 }
 
-fn explanation(document: Document, id: Id, snag: Snag) -> Text {
-  (term, trouble) = match snag {
-    :shared(term) => (term, "would replace words that are also part of another name")
-    :taken(term) => (term, "would be taken for another term")
-  }
+// Undoing is refused where renaming would be. `restarted` has the texts that were rewritten from
+// what was published, and not from what the draft says.
+fn Draft.check_undoing(self, id: Id, undone: Document, published: Document, restarted: Set<Id>) {
+  made = Renaming.between(published.provisions, @document.provisions)
+  kept = Renaming.between(published.provisions, undone.provisions)
+  renames = Renaming.between(@document.provisions, undone.provisions)
+  terms = Glossary.of(undone.provisions)
+  for other, text in undone.provisions {
+    now = Provision { ..text, body: terms.link(renames.rewrite(text.body)) }
+    if has_words_of(published, other, now) { continue }
+    if restarted.has(other) and has_words_of(@document, other, now) { continue }
+    found = if other == id {
+      kept.snag(published.provision(id), now)
+    } else if restarted.has(other) {
+      made.lost_term(@document.provision(other), now)
+    } else {
+      renames.snag(text, now)
+    }
 
-  "In {document.heading_of(id)}, the name “{document.provision(term).title}” {trouble}."
+    snag = found else continue
+    advice = if snag.term == id { "Reword that first." } else { "Undo that renaming first." }
+    fail calls.invalid("{explanation(undone, other, snag)} {advice}")
+  }
+}
+
+fn has_words_of(document: Document, id: Id, text: Provision) -> Bool {
+  document.provisions.get(id) is some(other)
+    and read_alike(other, Provision { ..other, body: text.body })
+}
+
+fn explanation(document: Document, id: Id, snag: Snag) -> Text {
+  name = document.provision(snag.term).title
+  "In {document.heading_of(id)}, the name “{name}” {snag.trouble.message}."
 }
 
 // Every change of wording ends here. One new name can make a term of words anywhere, so all of the

@@ -4,7 +4,7 @@ import ../share/glossary { Glossary, first_word }
 import ../share/plurals { last_word }
 
 // `names` has each renamed term's old and new name. `new_names` finds just the new ones.
-pub type Renaming { names: Map<Id, (Text, Text)>, new_names: Glossary }
+pub type Renaming { names: Map<Id, (Text, Text)>, new_names: Glossary, remaining: Set<Id> }
 
 pub fn Renaming.between(before: Provisions, after: Provisions) -> Renaming {
   var names = Map<Id, (Text, Text)>(), renamed = Provisions()
@@ -15,7 +15,7 @@ pub fn Renaming.between(before: Provisions, after: Provisions) -> Renaming {
     }
   }
 
-  Renaming { names, new_names: Glossary.of(renamed) }
+  Renaming { names, new_names: Glossary.of(renamed), remaining: Set.of(after.keys()) }
 }
 
 // The renamed terms that it mentions.
@@ -41,16 +41,27 @@ pub fn Renaming.rewrite(self, take body: List<Piece>) -> List<Piece> {
 }
 
 // Why a text can't follow a term's new name.
-pub type Snag = shared(Id) | taken(Id)
+pub data Snag { term: Id, trouble: Trouble }
+
+pub table Trouble | message: Str {
+  shared          | "would replace words that are also part of another name"
+  taken           | "would be taken for another term"
+}
 
 // `now` is what `was` comes to, once it's rewritten and linked again. A change to a definition
 // would miss that text if this renaming broke up its name, or made it spell another.
 pub fn Renaming.snag(self, was: Provision, now: Provision) -> Snag? {
   for _, splices in @splices(was.body) {
-    if splices.first_where(it => it.is_shared) is some(splice) { return :shared(splice.id) }
+    if splices.first_where(it => it.is_shared) is some(splice) {
+      return Snag { term: splice.id, trouble: :shared }
+    }
   }
 
-  :taken(try @terms_in(was).first_where(id => not now.terms().has(id)))
+  @lost_term(was, now)
+}
+
+pub fn Renaming.lost_term(self, was: Provision, now: Provision) -> Snag? {
+  Snag { term: try @terms_in(was).first_where(id => not now.terms().has(id)), trouble: :taken }
 }
 
 // A term's new text for a piece's bytes from `start` up to `end`, which another mention may share.
@@ -63,7 +74,8 @@ fn Renaming.splices(self, body: [Piece]) -> Map<Int, List<Splice>> {
 
   already_new = mentions_in(@new_names.link(body))
   for index, piece in body {
-    (written, mentions) = (piece.written(), piece.mentions())
+    // A published text may share words with a term that has since been removed.
+    (written, mentions) = (piece.written(), piece.mentions().filter(it => @remaining.has(it.id)))
     for at, mention in mentions {
       (was, now) = @names.get(mention.id) else continue
       if is_part_of_any(shifted(mention, offset), already_new) { continue }

@@ -115,19 +115,22 @@ fn lets_rename(take draft: Draft, clause: Id, term: Id, title: Str) -> Bool {
   true
 }
 
-fn expect_safe_undo(before: Draft, published: Document, id: Id, retyped: [Id]) {
+fn expect_safe_undo(before: Draft, published: Document, id: Id, done: [Step]) {
   title = published.provision(id).title
   renamed = [1, 2, 3].filter(it => before.existing(it).title != published.provision(it).title)
   var after = copy before
   after.restore(id, published) catch refusal {
     expect after == before
 
-    // With no other renaming to blame, only a text that's been retyped can stand in its way.
+    // With no other renaming left to blame, it's a text that something else has changed.
     if renamed.all(it => it == id) {
-      expect retyped.any(
-        clause => refusal.message.contains(". {clause}, ")
-          and not lets_rename(before, clause, id, title)
-      )
+      clause = if refusal.message.contains(". 4, ") { 4 } else { 5 }
+      expect not lets_rename(before, clause, id, title)
+      expect done.any(step => match step {
+        :rename(other, _) => other != id
+        :retype(other, _) => other == clause
+        :remove(_) => false
+      })
     }
 
     return
@@ -135,10 +138,11 @@ fn expect_safe_undo(before: Draft, published: Document, id: Id, retyped: [Id]) {
 
   for clause in after.document.order {
     (text, uses) = (after.document.text_of(clause), after.existing(clause).terms())
-    if text == published.text_of(clause) { continue }
+    is_rewritten = not before.document.order.has(clause) or text != before.document.text_of(clause)
+    if text == published.text_of(clause) or not is_rewritten { continue }
     if clause == id {
       expect published.provision(id).terms().all(it => uses.has(it) or not renamed.has(it))
-    } else if text != before.document.text_of(clause) {
+    } else {
       expect uses.has(id) or not before.existing(clause).terms().has(id)
       expect lets_rename(before, clause, id, title) or renamed.size > 1
     }
@@ -150,7 +154,7 @@ test "a text that Undo rewrites keeps its terms, or gets its published words bac
   texts: (Sentence, Sentence),
   steps: Steps,
 ) {
-  var draft = Draft(), retyped = List<Id>()
+  var draft = Draft(), done = List<Step>()
   for name in Set.of([names.0, names.1, names.2, :term, :terms, :fee]).keys()[..3] {
     _ = draft.add(:definition, Wording { title: name.text, text: "means $1." })
   }
@@ -163,11 +167,64 @@ test "a text that Undo rewrites keeps its terms, or gets its published words bac
   published = copy draft.document
   for step in steps {
     take_step(edit draft, step) catch _ { continue }
-    if step is :retype(id, _) { retyped.push(id) }
+    done.push(step)
     for id in changes.changed_ids(published.provisions, draft.document.provisions) {
       was = published.provision(id)
       is_free = (draft.document.find(was.kind, was.title) else id) == id
-      if is_free { expect_safe_undo(draft, published, id, retyped) }
+      if is_free { expect_safe_undo(draft, published, id, done) }
     }
   }
+}
+
+// Publishes these definitions, and then a clause that has the next id.
+fn published_with(names: [Str], text: Str) -> Draft {
+  var draft = Draft()
+  for title in names {
+    _ = draft.add(:definition, Wording { title, text: "means $1." })
+  }
+
+  _ = draft.add(:clause, Wording { title: "Owing", text })
+  draft.begin_next_edition()
+  draft
+}
+
+test "a text that gets its published words back is never in the way, even if it was retyped" {
+  var draft = published_with(["Term", "Terms"], "All Terms.")
+  published = copy draft.document
+  rename(edit draft, 1, "Period")
+  draft.reword(3, Wording { title: "Owing", text: "All Periods." })
+  draft.restore(1, published)
+  expect draft.document == published
+}
+
+test "two renamings that each made an overlap in one text can be undone, in either order" {
+  var draft = published_with(["Fee", "Charge", "Annual Plan"], "Annual Fee, Annual Charge.")
+  published = copy draft.document
+  rename(edit draft, 1, "Plan Fee")
+  rename(edit draft, 2, "Plan Charge")
+  for id in each([1, 2], [2, 1]) { draft.restore(id, published) }
+  expect draft.document == published
+}
+
+test "Undo is refused if a text that keeps another renaming would lose the term" {
+  var draft = published_with(["Term", "Day"], "All Terms, each Day.")
+  published = copy draft.document
+  rename(edit draft, 1, "Period")
+  rename(edit draft, 2, "Week")
+  _ = draft.add(:definition, Wording { title: "Terms", text: "means this." })
+  expect draft.restore(1, published) fails e
+    and e.message.starts_with("In 1. Owing, the name “Term”")
+  for id in [2, 1] { draft.restore(id, published) }
+  expect draft.document.text_of(3) == "All Terms, each Day."
+}
+
+test "a clause is put back with a new name only if no name that's still defined shares its words" {
+  var draft = published_with(["Annual Plan", "Plan Fee"], "The Annual Plan Fee.")
+  published = copy draft.document
+  draft.remove(3)
+  rename(edit draft, 1, "Bundle")
+  expect draft.restore(3, published) fails e and e.message.contains("part of another name")
+  draft.remove(2)
+  draft.restore(3, published)
+  expect draft.document.text_of(3) == "The Bundle Fee."
 }
