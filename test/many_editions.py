@@ -1,0 +1,61 @@
+#!/usr/bin/env python3
+"""Publishes 200 editions of 150 clauses and a chain of 100 definitions, and leaves a customer on
+each. The register and the publishing screen have to load within 2 seconds, with the right counts."""
+import time
+from served import add, amend, new_customer, publish, run
+
+DEFINITIONS, CLAUSES, EDITIONS = 100, 150, 200
+FILLER = "You and we each accept that this applies as far as the law allows. " * 8
+
+
+def used_by(clause):
+    return clause * DEFINITIONS // CLAUSES
+
+
+def changed_in(edition):
+    return edition * 37 % DEFINITIONS
+
+
+def due_count(accepted, latest):
+    """A clause relies on the definition that it names, and on all those before it."""
+    first = min(map(changed_in, range(accepted + 1, latest + 1)), default=DEFINITIONS)
+    return sum(used_by(clause) >= first for clause in range(CLAUSES))
+
+
+def load(person, *routes):
+    began = time.monotonic()
+    replies = [person.call(route) for route in routes]
+    seconds = time.monotonic() - began
+    assert seconds < 2, f"{routes} took {seconds:.1f} seconds"
+    return replies[-1]
+
+
+def play(admin):
+    for number in range(DEFINITIONS):
+        add(admin, "definition", f"Term {number}", f"means Term {number - 1}, and more.")
+    for number in range(CLAUSES):
+        add(admin, "clause", f"Part {number}", f"{FILLER}See Term {used_by(number)}.")
+    items = {it["item"]["wording"]["title"]: it["item"] for it in admin.call("drafting/workspace")["definitions"]}
+
+    def prepare(edition):
+        number = changed_in(edition)
+        amend(admin, items[f"Term {number}"], f"means Term {number - 1}, and {edition} more.")
+
+    customers = {}
+    for edition in range(1, EDITIONS + 1):
+        publish(admin)
+        customer = customers[edition] = new_customer(f"customer{edition}")
+        customer.call("consenting/agree", seen=customer.call("consenting/standing")["offer"])
+        prepare(edition + 1)
+
+    register = {it["accepted"]: it["due_count"] for it in load(admin, "customers/list")}
+    assert register == {edition: due_count(edition, EDITIONS) for edition in customers}
+    audiences = load(admin, "publishing/plan", "previews/audiences")
+    counts = {it["accepted"]: it["due_count"] for it in audiences}
+    assert counts == {edition: due_count(edition, EDITIONS + 1) for edition in customers}
+    for edition in [1, *range(EDITIONS - 10, EDITIONS + 1)]:
+        shown = customers[edition].call("consenting/standing")["review"]["clauses"]
+        assert len(shown) == register[edition]
+
+
+run(play)

@@ -1,0 +1,76 @@
+"""Starts the built server and calls it, for the scripts beside this file."""
+import json, os, re, subprocess, time, urllib.error, urllib.request, uuid
+
+slowest = {}
+
+
+class Person:
+    def __init__(self):
+        self.opener = urllib.request.build_opener(urllib.request.HTTPCookieProcessor())
+
+    def call(self, route, **arguments):
+        headers = {"Content-Type": "application/json", "Idempotency-Key": str(uuid.uuid4()),
+                   "Origin": os.environ["URL"]}
+        url = f"{os.environ['URL']}/_calls/{route}"
+        request = urllib.request.Request(url, json.dumps(arguments).encode(), headers)
+        began = time.monotonic()
+        try:
+            body = self.opener.open(request, timeout=60).read()
+        except urllib.error.HTTPError as refusal:
+            raise SystemExit(f"{route}: {refusal.code} {refusal.read().decode()}")
+        slowest[route] = max(slowest.get(route, 0), time.monotonic() - began)
+        return json.loads(body)
+
+
+def wait_for(find):
+    for _ in range(3000):
+        try:
+            if found := find():
+                return found
+        except OSError:
+            pass
+        time.sleep(0.01)
+    raise SystemExit("gave up waiting:\n" + open("server.log").read()[-2000:])
+
+
+def new_customer(name):
+    person, details = Person(), dict(name=name, email=f"{name}@example.com", password="a-password")
+    codes = lambda: re.findall(r"mail: +(\w{4}-\w{4}-\w{4})", open("server.log").read())
+    sent = len(codes())
+    person.call("account/join", **details)
+    person.call("account/join", code=wait_for(lambda: codes()[sent:])[0], **details)
+    return person
+
+
+def add(lawyer, kind, title, text):
+    lawyer.call("drafting/add", kind=kind, wording={"title": title, "text": text})
+
+
+def amend(lawyer, item, text):
+    """Rewords it as a substantial change."""
+    edit = {"was": item["wording"], "now": dict(item["wording"], text=text)}
+    item["wording"] = lawyer.call("drafting/reword", id=item["id"], change=edit)
+    change = lawyer.call("publishing/plan")["changes"][0]["change"]
+    lawyer.call("publishing/mark", seen=change, weight="substantial")
+
+
+def publish(lawyer):
+    proposal = lawyer.call("publishing/plan")["proposal"]
+    lawyer.call("publishing/publish", seen=proposal, summary="An update.")
+
+
+def run(play):
+    """Calls `play` with an admin, and prints each route's slowest call."""
+    settings = dict(os.environ, ADMIN_EMAIL="admin@example.com", ADMIN_PASSWORD="a-password", SMTP="log")
+    with open("server.log", "w") as log:
+        server = subprocess.Popen([os.environ["PROGRAM"]], env=settings, stdout=log, stderr=log)
+    try:
+        wait_for(lambda: urllib.request.urlopen(os.environ["URL"] + "/healthz", timeout=5))
+        admin = Person()
+        admin.call("account/sign_in", email="admin@example.com", password="a-password")
+        play(admin)
+    finally:
+        server.terminate()
+        server.wait()
+        for route, seconds in slowest.items():
+            print(f"{route}: {seconds * 1000:.0f} ms")
