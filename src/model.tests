@@ -132,12 +132,15 @@ fn Model.publish(edit self, lawyer: TestClient) {
 
   substantial = changed.filter(id => @is_substantial.get(id) == true)
   removed = substantial.filter(id => not @draft.any(it => it.id == id))
+  audiences = lawyer.send(Server.previews.audiences())
   for edit account in @accounts {
     account.changed_since.extend(substantial)
     account.touched += relying_on(@draft, account.changed_since) + relying_on(@published, removed)
     if account.edition > 0 {
       preview = lawyer.send(Server.previews.as_customer(account.edition))
       expect preview.clauses.map(it => it.id) == account.due(@draft)
+      audience = audiences.first_where(it => it.accepted == account.edition)
+      expect audience?.due_count == account.due(@draft).size
     }
   }
 

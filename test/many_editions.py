@@ -1,7 +1,7 @@
 #!/usr/bin/env python3
 """Publishes 200 editions of 150 clauses and a chain of 100 definitions, and leaves a customer on
-each. The register and the publishing screen have to load within 2 seconds, with the right counts."""
-import time
+each. A lawyer's screens have to load within 2 seconds, with the right counts."""
+import random, time
 from served import add, amend, new_customer, publish, run
 
 DEFINITIONS, CLAUSES, EDITIONS = 100, 150, 200
@@ -17,24 +17,26 @@ def changed_in(edition):
 
 
 def due_count(accepted, latest):
-    """A clause relies on the definition that it names, and on all those before it."""
+    """A clause relies on the last definition that it names, and on all those before that."""
     first = min(map(changed_in, range(accepted + 1, latest + 1)), default=DEFINITIONS)
     return sum(used_by(clause) >= first for clause in range(CLAUSES))
 
 
-def load(person, *routes):
+def load(person, *routes, **arguments):
     began = time.monotonic()
-    replies = [person.call(route) for route in routes]
+    replies = [person.call(route, **arguments) for route in routes]
     seconds = time.monotonic() - began
     assert seconds < 2, f"{routes} took {seconds:.1f} seconds"
     return replies[-1]
 
 
 def play(admin):
-    for number in range(DEFINITIONS):
+    # Neither the order of the chain nor the number of mentions may make the search slow.
+    for number in random.Random(1).sample(range(DEFINITIONS), DEFINITIONS):
         add(admin, "definition", f"Term {number}", f"means Term {number - 1}, and more.")
     for number in range(CLAUSES):
-        add(admin, "clause", f"Part {number}", f"{FILLER}See Term {used_by(number)}.")
+        names = ", ".join(f"Term {it}" for it in range(used_by(number), -1, -10))
+        add(admin, "clause", f"Part {number}", f"{FILLER}See {names}.")
     items = {it["item"]["wording"]["title"]: it["item"] for it in admin.call("drafting/workspace")["definitions"]}
 
     def prepare(edition):
@@ -48,7 +50,14 @@ def play(admin):
         customer.call("consenting/agree", seen=customer.call("consenting/standing")["offer"])
         prepare(edition + 1)
 
-    register = {it["accepted"]: it["due_count"] for it in load(admin, "customers/list")}
+    for route in ["drafting/workspace", "editions/list", "people/list"]:
+        load(admin, route)
+    load(admin, "editions/whole", number=1)
+    load(admin, "previews/as_customer", accepted=EDITIONS)
+    everyone = load(admin, "customers/list")
+    load(admin, "customers/record", id=everyone[0]["id"])
+
+    register = {it["accepted"]: it["due_count"] for it in everyone}
     assert register == {edition: due_count(edition, EDITIONS) for edition in customers}
     audiences = load(admin, "publishing/plan", "previews/audiences")
     counts = {it["accepted"]: it["due_count"] for it in audiences}
