@@ -6,9 +6,10 @@ import server/http
 import server/members { Member }
 import ./access
 import ./account
+import ./backlog
 import ./consenting { Receipt }
 import ./review
-import ./state { State, database }
+import ./state { Consent, State, database }
 
 // Someone is inactive if their account is disabled, or they've become a lawyer.
 pub table Status | label: Str {
@@ -38,32 +39,31 @@ export query list(request: http.Request, staff: Staff) -> List<Customer> {
 }
 
 pub fn register(db: State, staff: Staff, accounts: [Member]) -> List<Customer> {
-  var due_counts = Map<Int, Int>()  // Everyone who accepted the same edition has the same count.
-  var customers = List<Customer>()
+  var listed = List<(Member, Consent?)>()
   for member in accounts {
     latest = copy access.consents_of(db, staff, member.id).last()
-    is_lawyer = access.is_lawyer(member.role)
-    if is_lawyer and latest is none { continue }
+    if latest is not none or not access.is_lawyer(member.role) { listed.push((member, latest)) }
+  }
 
+  oldest = listed.map(((_, latest)) => latest?.edition else 0).min() else return []
+  due = backlog.clauses_due(review.history_since(db, oldest))
+  listed.map(((member, latest)) => {
     accepted = latest?.edition else 0
-    due_count = due_counts.get(accepted) else review.history_since(db, accepted).clauses_due().size
-    due_counts[accepted] = due_count
-    customers.push(Customer {
+    due_count = due[accepted - oldest].size
+    Customer {
       id: member.id,
       name: account.name_of(db, member.id),
       email: member.name,
       status: status(
-        is_active: not member.disabled and not is_lawyer,
+        is_active: not member.disabled and not access.is_lawyer(member.role),
         accepted: accepted,
         due_count: due_count,
       ),
       accepted: latest?.edition,
       accepted_at: latest?.at,
       due_count,
-    })
-  }
-
-  customers
+    }
+  })
 }
 
 table status(is_active: Bool, accepted: Int, due_count: Int) -> Status {

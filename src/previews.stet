@@ -3,6 +3,7 @@ import calls
 import server/backend { Staff }
 import server/http
 import ./access
+import ./backlog
 import ./customers { Customer }
 import ./draft { Draft }
 import ./renewal { History, Revision }
@@ -30,10 +31,12 @@ fn audiences_of(db: State, draft: Draft, everyone: [Customer]) -> List<Audience>
     }
   }
 
+  oldest = counts.keys().min() else return []
+  due = backlog.clauses_due(history_with(db, draft, oldest))
   found = counts.map((accepted, customer_count) => Audience {
     accepted,
     customer_count,
-    due_count: history_with(db, draft, accepted).clauses_due().size,
+    due_count: due[accepted - oldest].size,
   })
 
   found.sorted_by(it => -it.accepted)

@@ -99,7 +99,7 @@ fn History.changed_by(self, index: Int) -> Set<Id> {
   changed
 }
 
-fn clauses_in(provisions: Provisions) -> Set<Id> {
+pub fn clauses_in(provisions: Provisions) -> Set<Id> {
   claim every id: Id { result.has(id) == (provisions.get(id)?.kind == :clause) }
 
   Set.of(provisions.keys().filter(id => provisions.get(id)?.kind == :clause))
