@@ -6,7 +6,7 @@ pub spec fn relies_on(provisions: Provisions, id: Id, source: Id) -> Bool {
   any steps: Int { relies_within(provisions, id, source, steps) }
 }
 
-spec fn relies_within(provisions: Provisions, id: Id, source: Id, steps: Int) -> Bool {
+pub spec fn relies_within(provisions: Provisions, id: Id, source: Id, steps: Int) -> Bool {
   if id == source { return true }
   provision = provisions.get(id) else return false
   steps > 0 and any term in provision.terms() { relies_within(provisions, term, source, steps - 1) }

@@ -45,7 +45,7 @@ pub spec fn History.is_due(self, id: Id) -> Bool {
 
 // An edition touches whatever relies on something that has changed substantially by then, and
 // whatever relied on something that it substantially removes.
-spec fn History.is_touched(self, at: Int, id: Id) -> Bool {
+pub spec fn History.is_touched(self, at: Int, id: Id) -> Bool {
   (any source: Id {
     @has_changed_by(at, source) and relies_on(@since[at].provisions, id, source)
   })
