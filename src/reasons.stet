@@ -1,7 +1,7 @@
 // Explains why a clause is due. renewal.stet has already decided that it is.
 import ../share/document { Id, Provisions }
 import ./changes { ChangeKind, change_of }
-import ./reliance { relies_on }
+import ./reliance
 import ./renewal { History }
 
 pub data Term { id: Id, name: Text }
@@ -20,22 +20,22 @@ pub fn for_clause(history: History, clause: Id) -> List<Reason> {
   }
 
   trails =
-    List.filled_by(history.since.size + 1, count => named_trails(history.after(count), clause))
+    List.filled_by(history.since.size + 1, count => reliance.trails(history.after(count), clause))
 
-  along_trails(history, trails)
+  along_trails(history, clause, trails)
 }
 
 // The changes to the definitions that a new clause uses now. Its earlier wordings were never
 // accepted, so they don't matter. A new customer is shown every definition anyway.
 fn behind_new_clause(history: History, clause: Id) -> List<Reason> {
   if history.accepted.is_empty() { return [] }
-  var trails = List.filled(history.since.size, Map<Id, List<Term>>())
-  trails.push(named_trails(history.latest(), clause))
-  along_trails(history, trails).filter(it => not it.trail.is_empty())
+  var trails = List.filled(history.since.size, Map<Id, List<Id>>())
+  trails.push(reliance.trails(history.latest(), clause))
+  along_trails(history, clause, trails).filter(it => not it.trail.is_empty())
 }
 
 // `trails` has the clause's trails in the terms that were accepted, and then in each edition since.
-fn along_trails(history: History, trails: [Map<Id, List<Term>>]) -> List<Reason> {
+fn along_trails(history: History, clause: Id, trails: [Map<Id, List<Id>>]) -> List<Reason> {
   require trails.size == history.since.size + 1
 
   // A customer is never given a minor change as a reason, or shown its explanation.
@@ -69,8 +69,10 @@ fn along_trails(history: History, trails: [Map<Id, List<Term>>]) -> List<Reason>
 
       // The latest trail is the one that the customer can follow in the text that they're shown.
       earliest = if revision.removes(source) { at } else { at + 1 }
-      latest = trails[earliest..].last_where(it => it.has(source)) else continue
-      found.push(reason(history, at, source, latest.get(source) else panic("it was just found")))
+      latest = earliest + (trails[earliest..].find_last_where(it => it.has(source)) else continue)
+      between = trails[latest].get(source) else panic("it was just found")
+      trail = named(history.after(latest), (between + [source]).filter(id => id != clause))
+      found.push(reason(history, at, source, trail))
     }
   }
 
@@ -78,7 +80,7 @@ fn along_trails(history: History, trails: [Map<Id, List<Term>>]) -> List<Reason>
 }
 
 // Whether that edition changed `source` substantially, and the clause has had a trail to it since.
-spec fn explains(history: History, trails: [Map<Id, List<Term>>], at: Int, source: Id) -> Bool {
+spec fn explains(history: History, trails: [Map<Id, List<Id>>], at: Int, source: Id) -> Bool {
   require 0 <= at < history.since.size and trails.size == history.since.size + 1
 
   history.since[at].is_substantial(source)
@@ -96,16 +98,6 @@ fn reason(history: History, at: Int, source: Id, take trail: List<Term>) -> Reas
   }
 }
 
-fn named_trails(provisions: Provisions, clause: Id) -> Map<Id, List<Term>> {
-  claim every source: Id {
-    if relies_on(provisions, clause, source) { result.has(source) }
-  }
-
-  var named = Map<Id, List<Term>>()
-  for source, between in reliance.trails(provisions, clause) {
-    ids = (between + [source]).filter(id => id != clause)
-    named[source] = ids.filter_map(id => some(Term { id, name: (try provisions.get(id)).title }))
-  }
-
-  named
+fn named(provisions: Provisions, ids: [Id]) -> List<Term> {
+  ids.filter_map(id => some(Term { id, name: (try provisions.get(id)).title }))
 }
