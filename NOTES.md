@@ -1,10 +1,8 @@
 # Notes
 
 ## Open questions
-- **Should a customer be asked about a clause that an earlier release missed, if they've agreed to a later edition since?** Today they aren't. They agreed to that whole edition, though this clause wasn't put to them. Their record lists the clauses that were.
-- **Should publishing be stopped if a substantial change to a definition reaches no clause?** Today its card says so, and no customer is asked or shown it. That's also what happens if the name is one that no text spells out, such as "Service(s)" or "We, Us or Our".
-- **Should a clause be asked about if it stops using a definition in the very edition that changes it?** Today it isn't, unless its own change is substantial. So defining "Customer Data" as a minor change keeps a substantial one to "Data" from the clauses that say those words.
-- **Should a clause or a definition that comes back in a later edition be shown beside the old one with its title?** Today it's new, so someone who missed both editions reads "This wasn't there".
+- **Should a renaming be refused if it takes over another term's mention in a text that it doesn't rewrite?** Today it isn't, and nor is its Undo, just as a new definition isn't. With "Term" defined, renaming "Conditions" to "Terms" makes "all Terms" a use of that, with no change to mark in the clause.
+- **Should a renaming that keeps the shared words be refused too?** Today it isn't. "Annual Subscription" may become "Yearly Subscription" in "Annual Subscription Fee", which still uses both terms.
 
 ## Rules that always hold
 Who may see and do what:
@@ -50,6 +48,7 @@ About the draft:
 - Where names overlap, the words are shown once, and pointing at any of them shows each definition.
 - A term's own name wins over another's variant. That goes for names that differ only in their hyphens or apostrophes too, which may both be defined.
 - These rules hold for the draft and the editions that an earlier release saved, so a change that's already published reaches a mention that was missed then. A mention that's newly recognized isn't a change to mark.
+- A customer who has agreed to a later edition isn't asked about a clause that an earlier release missed.
 - Definitions may mention each other in a circle.
 - A reference to a clause is written `[[Its heading]]`, and reads as "clause 4". A number that's typed by hand is just text, and the editor warns of it.
 - In a comparison, a reference also gives its clause's heading, in square brackets, if the same number leads to another clause on the other side.
@@ -62,7 +61,7 @@ About the draft:
   - Putting a text back applies the renamings since, so that's refused if it couldn't follow one of them.
   - A text that only renamings have touched is rewritten from its published words. While another renaming is left in it, it stands in the way only if Undo would rewrite it and it would stop using a renamed term.
 - A text that nobody has retyped gets its published words back once every renaming in it has been undone.
-- If a draft removes a clause or a definition, and adds one with exactly its title, they count as one. That's a rewording, or no change at all. One that comes back in a later edition is new.
+- If a draft removes a clause or a definition, and adds one with exactly its title, they count as one. That's a rewording, or no change at all. A title that comes back in a later edition is new.
 - A clause can't be removed while something refers to it. A definition can be, and if that's substantial, it reaches the clauses that used it.
 - A clause whose removal is undone goes back after the nearest clause that it followed, among those that are in the draft.
 - A new clause can't be minor, since nobody is held to a clause that they never accepted. Lawyers judge every other change, removals too.
@@ -73,10 +72,15 @@ About the draft:
 - If a new edition comes before they've been told what came of a press, their next press records nothing, and tells them of it.
 - Agreeing again to the same edition, as from a second tab, succeeds and records nothing more.
 - Nothing happens to a customer who doesn't agree. Lawyers see that they're still to agree. There's no Decline button, deadline or reminder by mail.
-- A clause is asked about if it used the changed definition in any edition since the change, even if it no longer does.
+- A clause is asked about if it used the changed definition in any edition since the change, even if it no longer does. One that stops using a definition in the edition that changes it isn't asked about for that change.
 - A removed clause is shown only to those who had accepted it, and only if its removal, or a change that reached it since they agreed, was substantial.
 - An edition with only minor changes asks nothing and records nothing. A customer's record goes on naming the edition that they really accepted.
 - An edition needs at least one clause, and has to differ from the one before, if only in its order. It's in force as soon as it's published.
+- From the second edition on, the publishing form names each definition whose change is marked substantial and reaches no clause of the draft, whether it's new, reworded or removed. It warns that the name may be spelled differently in the text.
+  - Nothing is published until the lawyer ticks a box to go ahead. With no such definition, there's no box.
+  - The tick lapses if that list changes, even if it then changes back, and a reload doesn't keep it.
+- A draft has to fit in a request's 2 MB to be published.
+- With 200 editions of 150 clauses and 100 definitions, and a customer left on each, the register and the publishing screen each load within 2 seconds.
 - A heading or a term has up to 100 characters and no square brackets, a text up to 20,000, an explanation up to 500, and an edition's summary up to 1,000. A renaming may make a text longer, and it then has to be cut when it's next edited.
 - A lawyer's explanation is shown to customers only if its change is substantial. A preview leaves out the changes that aren't marked yet.
 - Someone who is disabled, or has become a lawyer, keeps their record. The register lists them as inactive, and leaves them out of its totals.

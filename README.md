@@ -8,6 +8,8 @@ Anyone can read, compare and download every edition. A consent records the SHA-2
 
 Defined terms are recognized by their spelling, in the singular or a regular English plural. **Irregular plurals aren't recognized,** so a change to “Child” doesn't reach a clause that only says “Children”. To have it do so, also define “Children”, as “more than one Child”. Initials that end in S are taken for a plural, so “PO” is a use of “POS” unless it's defined too.
 
+**A name that no text spells out isn't guessed at,** so “Service(s)” isn't found in “the Services”, nor “We, Us or Our” in “We”. Define “Service”, or each of those words, instead. If a substantial change to a definition reaches no clause, the publishing form names it, and a lawyer has to tick a box to go ahead.
+
 ## Starting it
 
     ADMIN_EMAIL=you@example.com ADMIN_PASSWORD=a-long-password stet run --watch
