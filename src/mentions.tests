@@ -13,7 +13,7 @@ import ./publishing { amend, change_titled, publish_draft }
 with scenarios, test_tabs
 
 // The clauses are headed A, B and so on.
-fn lawyer_with(names: [Str], clauses: [Str]) -> TestClient {
+pub fn lawyer_with(names: [Str], clauses: [Str]) -> TestClient {
   lawyer = signed_in("admin")
   for title in names {
     lawyer.send(Server.drafting.add(:definition, Wording { title, text: "means one thing." }))

@@ -1,9 +1,10 @@
 import test_tabs { BrowserTab, css }
-import server/scenarios
+import server/scenarios { TestClient }
 import ./account { signed_in }
 import ./drafting { move_before, rewrite }
 import ./main { play }
-import ./publishing { amend, lawyer_with_edition }
+import ./mentions { lawyer_with }
+import ./publishing { amend, lawyer_with_edition, publish_draft }
 
 with scenarios, test_tabs
 
@@ -62,5 +63,33 @@ test "Publish is stopped if a colleague has changed the draft meanwhile" {
     test_tabs.wait(each(0s, 10s))  // The page may or may not have heard of it.
     press_publish(tab)
     expect tab.address() == "/draft/publish" and tab.has_text(css("body"), "has changed since")
+  })
+}
+
+// ## Changes that reach no clause
+
+const go_ahead = "Publish anyway"
+
+// Both definitions have been reworded since edition 1, and marked substantial.
+fn lawyer_with_unreached() -> TestClient {
+  lee = lawyer_with(["Service(s)", "Fee"], ["You pay the Fee for the Services."])
+  publish_draft(lee)
+  for name in ["Service(s)", "Fee"] { amend(lee, name, :substantial, "means more.") }
+  lee
+}
+
+fn is_held_back(tab: BrowserTab) -> Bool {
+  tab.is_disabled(css("button", text: "Publish edition 2"))
+}
+
+test "a substantial change that reaches no clause is named, and waits for a tick" {
+  play(() => {
+    tab = lawyer_with_unreached().open_tab("/draft/publish")
+    expect tab.texts(css(".unreached li")) == ["“Service(s)”"]
+    expect tab.has_text(css(".unreached"), "may be spelled differently in the text")
+    expect is_held_back(tab)
+    tab.click(go_ahead)
+    press_publish(tab)
+    expect tab.address() == "/editions"
   })
 }
