@@ -182,6 +182,8 @@ pub fn Document.number_of(self, id: Id) -> Int? { @order.find(id).map(index => i
 
 // The numbers of those that are clauses, in order.
 pub fn Document.numbers_of(self, ids: Set<Id>) -> List<Int> {
+  claim result.is_empty() == every id in @order { not ids.has(id) }
+
   ids.filter_map(id => @number_of(id)).sorted()
 }
 

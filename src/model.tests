@@ -9,7 +9,7 @@ import ./draft { Wording }
 import ./drafting { item_titled, rewrite }
 import ./main { play }
 import ./previews
-import ./publishing { publish_draft }
+import ./publishing { publish_draft, seen_draft }
 
 table Part | title: Str | is_clause: Bool {
   fee      | "Fee"      | false
@@ -132,6 +132,19 @@ fn Model.publish(edit self, lawyer: TestClient) {
 
   substantial = changed.filter(id => @is_substantial.get(id) == true)
   removed = substantial.filter(id => not @draft.any(it => it.id == id))
+  unreached = (@draft + @published.filter(it => removed.has(it.id))).filter(it => {
+    users = relying_on(if removed.has(it.id) { @published } else { @draft }, [it.id])
+    is_used = clause_ids(@draft).any(id => users.has(id))
+    @edition > 0 and not it.part.is_clause and substantial.has(it.id) and not is_used
+  })
+
+  named = lawyer.send(Server.publishing.plan()).unreached.map(it => it.name)
+  expect named.sorted() == unreached.map(it => Text(it.part.title)).sorted()
+  if not unreached.is_empty() {
+    expect lawyer.send(Server.publishing.publish(seen_draft(lawyer), "Unticked.")) fails e
+      and e.kind is :invalid
+  }
+
   audiences = lawyer.send(Server.previews.audiences())
   for edit account in @accounts {
     account.changed_since.extend(substantial)

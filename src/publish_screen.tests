@@ -1,10 +1,10 @@
 import test_tabs { BrowserTab, css }
 import server/scenarios { TestClient }
 import ./account { signed_in }
-import ./drafting { move_before, rewrite }
+import ./drafting { move_before, rename, rewrite }
 import ./main { play }
 import ./mentions { lawyer_with }
-import ./publishing { amend, lawyer_with_edition, publish_draft }
+import ./publishing { amend, lawyer_with_edition, mark_as, publish_draft }
 
 with scenarios, test_tabs
 
@@ -91,5 +91,47 @@ test "a substantial change that reaches no clause is named, and waits for a tick
     tab.click(go_ahead)
     press_publish(tab)
     expect tab.address() == "/editions"
+  })
+}
+
+test "there's no box for a minor change, or in a first edition" {
+  play(() => {
+    lee = lawyer_with(["Service(s)"], ["You may use the Services."])
+    expect lee.open_tab("/draft/publish").count(css("[type=checkbox]")) == 0
+    publish_draft(lee)
+    amend(lee, "Service(s)", :substantial, "means more.")
+    tab = lee.open_tab("/draft/publish")
+    tab.click(go_ahead)
+    tab.click("Mark Service(s) minor")
+    expect tab.count(css(".unreached, [type=checkbox]")) == 0
+    press_publish(tab)
+    expect tab.address() == "/editions"
+  })
+}
+
+test "the tick lapses when the list changes, even back again, and not when something else does" {
+  play(() => {
+    lee = lawyer_with_unreached()
+    tab = lee.open_tab("/draft/publish")
+    tab.type("Summary for customers", "More.")
+    tab.click(go_ahead)
+    tab.click("Mark Fee minor")
+    expect tab.is_checked(go_ahead) and not is_held_back(tab)
+
+    for weight in ["minor", "substantial"] { tab.click("Mark Service(s) {weight}") }
+    expect not tab.is_checked(go_ahead) and is_held_back(tab)
+
+    // A colleague's edit leaves the other definition unused too.
+    tab.click("Mark Fee substantial")
+    tab.click(go_ahead)
+    amend(signed_in("admin"), "A", :minor, "You pay for the Services.")
+    test_tabs.wait(10s)
+    expect tab.texts(css(".unreached li")) == ["“Fee”", "“Service(s)”"]
+    expect not tab.is_checked(go_ahead) and is_held_back(tab)
+    expect tab.value("Summary for customers") == "More."
+
+    tab.click(go_ahead)
+    tab.reload()
+    expect not tab.is_checked(go_ahead) and is_held_back(tab)
   })
 }

@@ -7,7 +7,7 @@ import ../share/document { Document, Id, Provision }
 import ./access
 import ./changes { ChangeKind, Marks, Note, Weight }
 import ./draft { Draft }
-import ./reliance
+import ./reliance { relies_on }
 import ./state { Edition, State }
 
 pub type Summary = state.Summary
@@ -21,11 +21,15 @@ pub data ListedChange { change: Change, note: Note, may_be_minor: Bool, reaches:
 // All that a lawyer is approving when they publish.
 pub data Proposal { edition: Int, document: Document, marks: Marks }
 
+// A definition whose substantial change reaches no clause, perhaps because no text spells its name.
+pub data Unreached { key id: Id, name: Text }
+
 // `obstacle` says why the draft can't be published yet.
 pub data Plan {
   proposal: Proposal,
   published: Document,
   changes: List<ListedChange>,
+  unreached: List<Unreached>,
   obstacle: Text?,
 }
 
@@ -37,6 +41,7 @@ export query plan(staff: Staff, db: State) -> Plan {
     published,
     changes: changes.in_reading_order(published, draft.document)
       .map(id => listed(draft, published, id)),
+    unreached: unreached(published, proposal),
     obstacle: obstacle(published, proposal),
   }
 }
@@ -69,19 +74,31 @@ export mutation undo(staff: Staff, edit db: State, seen: Seen<Change>) {
   db.save_draft(draft)
 }
 
-// Returns the new edition's number.
+// Returns the new edition's number. `ticked` is the plan's `unreached`, if the lawyer has ticked
+// the box to go ahead with that.
 export mutation publish(
   staff: Staff,
   edit db: State,
   edit tx: Tx,
   seen: Seen<Proposal>,
   summary: Summary,
+  ticked: List<Unreached> = [],
 ) -> Int {
   // What's published is what the lawyer was looking at.
   claim if succeeds {
     db.editions.row(seen.value.edition) is some(edition)
       and edition.document == seen.value.document
       and edition.marks == seen.value.marks
+  }
+
+  // No substantial change to a definition asks nobody, unless the lawyer said to go ahead with it.
+  claim if succeeds and db.editions.row(seen.value.edition) is some(edition) {
+    every id: Id {
+      if seen.value.edition > 1
+          and asks_nobody((old db).latest_document(), edition.document, edition.marks, id) {
+        any it in ticked { it.id == id }
+      }
+    }
   }
 
   var draft = access.draft(db, staff)
@@ -92,6 +109,11 @@ export mutation publish(
 
   seen.check_unchanged(proposal, "The draft has changed since you saw it. Look it over again.")
   if obstacle(db.latest_document(), proposal) is some(reason) { fail calls.invalid(reason) }
+  if unreached(db.latest_document(), proposal) != ticked {
+    fail calls.invalid(
+      "Check which substantial changes reach no clause, and tick the box to go ahead."
+    )
+  }
 
   text = "Terms of service, edition {proposal.edition}\n\n{proposal.document.plain_text()}"
   db.editions.insert(proposal.edition, Edition {
@@ -127,6 +149,46 @@ fn obstacle(published: Document, proposal: Proposal) -> Text? {
   none
 }
 
+fn unreached(published: Document, proposal: Proposal) -> List<Unreached> {
+  claim every id: Id {
+    (any it in result { it.id == id })
+      == (proposal.edition > 1 and asks_nobody(published, proposal.document, proposal.marks, id))
+  }
+
+  if proposal.edition <= 1 { return [] }
+  document = proposal.document
+  ids = document.definitions()
+    + published.definitions().filter(id => not document.provisions.has(id))
+  ids
+    .filter(
+      id => proposal.marks.get(id)?.weight == :substantial
+        and reach_of(published, document, id).is_empty()
+    )
+    .map(id => Unreached { id, name: home_of(published, document, id).provision(id).title })
+}
+
+// Whether it's a definition with a substantial change, on which no clause of `after` relies. If it
+// has been removed, that goes by what the clause relied on before.
+spec fn asks_nobody(before: Document, after: Document, marks: Marks, id: Id) -> Bool {
+  provisions = if after.provisions.has(id) { after.provisions } else { before.provisions }
+  marks.get(id)?.weight == :substantial
+    and provisions.get(id)?.kind == :definition
+    and every clause in after.order { not relies_on(provisions, clause, id) }
+}
+
+// The numbers of the draft's clauses that rely on it, or that did until it was removed.
+fn reach_of(published: Document, draft: Document, id: Id) -> List<Int> {
+  claim result.is_empty() == every clause in draft.order {
+    not relies_on(home_of(published, draft, id).provisions, clause, id)
+  }
+
+  draft.numbers_of(reliance.reached(home_of(published, draft, id).provisions, Set.of([id])))
+}
+
+fn home_of(published: Document, draft: Document, id: Id) -> read Document {
+  if draft.provisions.has(id) { draft } else { published }
+}
+
 fn change_to(draft: Draft, published: Document, id: Id) -> Change {
   (before, after) = (published.provisions, draft.document.provisions)
   Change {
@@ -140,12 +202,10 @@ fn change_to(draft: Draft, published: Document, id: Id) -> Change {
 }
 
 fn listed(draft: Draft, published: Document, id: Id) -> ListedChange {
-  change = change_to(draft, published, id)
-  used_in = if change.kind == :removed { published } else { draft.document }
   ListedChange {
-    change,
+    change: change_to(draft, published, id),
     note: draft.note_on(id),
     may_be_minor: draft.may_be_minor(id, published.provisions),
-    reaches: draft.document.numbers_of(reliance.reached(used_in.provisions, Set.of([id]))),
+    reaches: reach_of(published, draft.document, id),
   }
 }

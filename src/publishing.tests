@@ -33,8 +33,10 @@ pub fn seen_draft(lawyer: TestClient) -> Seen<Proposal> {
   Seen.of(lawyer.send(Server.publishing.plan()).proposal)
 }
 
+// This ticks the box to go ahead, if there is one.
 pub fn publish_draft(lawyer: TestClient, summary: Summary = "An update.") {
-  _ = lawyer.send(Server.publishing.publish(seen_draft(lawyer), summary))
+  shown = lawyer.send(Server.publishing.plan())
+  _ = lawyer.send(Server.publishing.publish(Seen.of(shown.proposal), summary, shown.unreached))
 }
 
 // Returns a lawyer, Lee, who has published the example as edition 1.
@@ -110,6 +112,24 @@ test "a draft isn't published if its words or marks have changed since it was se
     expect lee.send(stale) fails e and e.message.contains("The draft has changed")
     amend(admin, "Fee", :substantial, "means $90.")
     expect lee.send(stale) fails e and e.message.contains("The draft has changed")
+  })
+}
+
+test "a tick for one list of changes that reach no clause doesn't do for another" {
+  play(() => {
+    lee = lawyer_with_edition()
+    var ticked = List<Unreached>()
+    for title in ["Service(s)", "We, Us or Our"] {
+      lee.send(Server.drafting.add(:definition, Wording { title, text: "means more." }))
+      mark_as(lee, title, :substantial)
+      expect lee.send(Server.publishing.publish(seen_draft(lee), "More.", ticked)) fails e
+        and e.message.contains("tick the box")
+      ticked = lee.send(Server.publishing.plan()).unreached
+    }
+
+    call = Server.publishing.publish(seen_draft(lee), "More.", ticked)
+    expect joined("ann").send(call) fails e and e.kind is :forbidden
+    expect lee.send(call) == 2
   })
 }
 

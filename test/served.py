@@ -55,8 +55,8 @@ def amend(lawyer, item, text):
 
 
 def publish(lawyer):
-    proposal = lawyer.call("publishing/plan")["proposal"]
-    lawyer.call("publishing/publish", seen=proposal, summary="An update.")
+    plan = lawyer.call("publishing/plan")
+    lawyer.call("publishing/publish", seen=plan["proposal"], summary="An update.", ticked=plan["unreached"])
 
 
 def run(play):

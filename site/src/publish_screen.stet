@@ -4,7 +4,7 @@ import router
 import widgets/dialog
 import widgets/toasts
 import ../../src/previews
-import ../../src/publishing { Plan, Summary }
+import ../../src/publishing { Plan, Summary, Unreached }
 import ./change_card { ChangeCard }
 import ./layout { Shell }
 import ./preview_screen { Audiences }
@@ -60,12 +60,21 @@ view Renumbering(plan: Plan) {
 
 view PublishForm(plan: Plan) {
   live decision = calls.deciding_on(plan.proposal)
+  live unreached = plan.unreached
+  var ticked: List<Unreached> = []
+  live may_go_ahead = @unreached.is_empty() or @ticked == @unreached
+
+  task lapse {
+    restart on @unreached
+
+    @ticked = []
+  }
 
   fn publish(summary: Summary) {
     question = "Publish edition {plan.proposal.edition}?"
     detail = "Customers will see it at once, and it can never be changed."
     if not await dialog.confirm(question, detail: detail, accept: "Publish") { return }
-    number = await Server.publishing.publish(@decision.seen, summary)
+    number = await Server.publishing.publish(@decision.seen, summary, @ticked)
     toasts.show("Edition {number} is published.", kind: :success)
     router.push("/editions")
   }
@@ -82,7 +91,27 @@ view PublishForm(plan: Plan) {
       </label>
     </div>
     if plan.obstacle is some(reason) { <p class="alert warning">{reason}</p> }
-    <button class="primary" disabled={plan.obstacle is not none}>
+    if not @unreached.is_empty() {
+      <div class="alert warning stack unreached">
+        <p>"These definitions have a substantial change that reaches no clause:"</p>
+        <ul>
+          for it in @unreached { <li>"“{it.name}”"</li> }
+        </ul>
+        <p>
+          "A name may be spelled differently in the text. If so, nobody will be asked about the clauses that use it."
+        </p>
+        <label>
+          <input
+            type="checkbox"
+            data-never-store=""
+            checked={@may_go_ahead}
+            on.change={@ticked = if checked { @unreached } else { [] }}
+          />
+          "Publish anyway"
+        </label>
+      </div>
+    }
+    <button class="primary" disabled={plan.obstacle is not none or not @may_go_ahead}>
       "Publish edition {plan.proposal.edition}"
     </button>
   </form>
