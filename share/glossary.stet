@@ -112,9 +112,10 @@ fn Glossary.link_text(self, text: Str) -> List<Piece> {
   var typed = text, passed = ""  // What's left of the text, and the plain form of what came before.
   var pieces = List<Piece>(), is_in_word = false
   var words = "", mentions = List<Mention>()  // These make the next piece.
+  spec var done: [u8] = []
   for character in text.chars {
-    invariant typed == _rest
-    invariant wording(pieces) + spelled(words) == spelled(text.bytes[..text.size - typed.size])
+    invariant done + _rest.bytes == text.bytes
+    invariant wording(pieces) + spelled(words) == spelled(done)
 
     start = passed.size
     searched = one_line.last_bytes(one_line.size - start)
@@ -126,7 +127,10 @@ fn Glossary.link_text(self, text: Str) -> List<Piece> {
       if found.end > (mentions.last()?.end else 0) { mentions.push(found) }
     }
 
+    prove wording(pieces) + spelled(words) == spelled(done)
     words.push_char(character)
+    spec done += "{character}".bytes
+    prove wording(pieces) + spelled(words) == spelled(done)
     if mentions.last()?.end == words.size { end_piece(edit pieces, edit words, edit mentions) }
     if is_read { is_in_word = unicode.is_word_char(character) }
     _ = typed.next_char()
