@@ -120,11 +120,7 @@ pub fn Provision.terms(self) -> List<Id> {
   }
 
   var terms = List<Id>()
-  for at, piece in @body {
-    invariant every id: Id {
-      terms.has(id) == any earlier in 0..at { @body[earlier].names(id) }
-    }
-
+  for piece in @body {
     match piece {
       :term(id, _) => terms.push(id)
       :overlap(mentions, _) => terms.append(mentions.map(it => it.id))

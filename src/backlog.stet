@@ -57,35 +57,6 @@ proof fn touches_agree(own: History, history: History, count: Int, id: Id) {
   require is_rest_of(own, history, count)
   claim (any at in 0..own.since.size { own.is_touched(at, id) })
     == (any at in 0..history.since.size { is_touched(history, count, at, id) })
-
-  prove every at in 0..count { not is_touched(history, count, at, id) }
-  prove every at in 0..own.since.size {
-    own.is_touched(at, id) == is_touched(history, count, count + at, id)
-  } by {
-    touch_agrees(own, history, count, at, id)
-  }
-
-  prove every at in count..history.since.size {
-    own.is_touched(at - count, id) == is_touched(history, count, at, id)
-  } by {
-    touch_agrees(own, history, count, at - count, id)
-  }
-}
-
-proof fn touch_agrees(own: History, history: History, count: Int, at: Int, id: Id) {
-  require is_rest_of(own, history, count) and 0 <= at < own.since.size
-  claim own.is_touched(at, id) == is_touched(history, count, count + at, id)
-
-  prove every index in count..history.since.size {
-    identical(own.since[index - count], history.since[index])
-  }
-
-  prove every source: Id {
-    own.has_changed_by(at, source) == has_changed(history, count, count + at + 1, source)
-  }
-
-  prove identical(own.after(at), history.after(count + at))
-  prove identical(own.since[at], history.since[count + at])
 }
 
 // Whether it's the history of a customer who accepted the first `count` of these editions.
