@@ -24,7 +24,8 @@ Whoever joins is a customer. Admins make lawyers on the People screen, and can d
 
 ## What's proved
 These are about the server, for calls that don't panic. They take the store's word for what's saved.
-- A customer is sent the edition that they last agreed to, the latest, and exactly the clauses that are due. Those are the ones that are new to them, and the ones that a substantial change in any edition since has reached, directly or through any chain of definitions. This follows each edition's saved mentions, which are checked as below.
+- A customer is sent the edition that they last agreed to, the latest, and exactly the clauses that are due. Those are the ones that are new to them, and the ones that a substantial change in any edition since has reached, directly or through any chain of definitions. This follows each edition's saved mentions, overlapping ones too, which are checked as below.
+- The one pass that counts for the register and the publishing screen finds just those clauses, for each edition in the history that it's given. Giving each customer their own edition's count is only tested.
 - Each of those clauses comes with at least one reason. What the reasons say, and that no changed definition is left out of them, are only tested.
 - The search for what a change reaches ends, even if definitions form a circle.
 - Moving a clause changes no wording, and editions that only renumber make no clause due. That a clause is known again when it's cut and pasted is only tested.
@@ -33,6 +34,7 @@ These are about the server, for calls that don't panic. They take the store's wo
 - No edit of the draft leaves a lawyer's mark on wording that it has changed. Saving the mark that they chose is only tested.
 - Recognizing terms never alters a text's characters or references. That goes for the editions that earlier releases saved too, as they're loaded.
 - Only a lawyer changes the draft or publishes. What's published has the wording and the marks that their page sent as seen.
+- From the second edition on, a definition's substantial change that reaches no clause is published only if their page sent it as ticked. The list that's made for the form has just those definitions. The names in it, and the box, are only tested.
 - An edition's fingerprint is the SHA-256 of its text, and that text is written from its document, with the words of every clause and definition. Its headings and layout are only tested.
 - No write changes or removes a published edition, or a consent.
 - Only a customer gives a consent, for themselves, and it has the number and the fingerprint of the edition that's current. Agreeing records none unless their page sent both as seen, and doesn't refuse a customer who sent them and has a clause due.
@@ -51,21 +53,22 @@ That only a lawyer can set someone else's name is checked at each write.
 
 ## What's only tested
 - Everything on the page, including that it shows the text that a consent names, sends what it showed, and stops a press if that has just changed.
-- The order of the clauses that are due, the previews, the register and a customer's record. src/model.tests compares those with a plain model, on drawn editions and consents.
+- The order of the clauses that are due, the previews and their counts, the register and a customer's record. src/model.tests compares those with a plain model, on drawn editions and consents.
 - What the reasons say, that the search for them ends, and the side-by-side text.
-- That a term is found in each of its forms, and that the longest name wins.
-- Editing the draft, tidying what's typed, renaming a term, and undoing a change.
+- That a term is found in each of its forms, and that every name counts unless it's inside a longer one. share/glossary.tests compares that with a slow model.
+- Editing the draft, tidying what's typed, renaming a term, and undoing a change. Each renaming and Undo checks that the texts it rewrites keep their terms, and src/renaming.tests tries those checks on drawn names and edits.
 - That a rightful publication succeeds.
 - That no reply gives away another customer's consent, and no reply to a write gives away the draft.
 - Two people acting at once, a lost reply and a power cut.
 
-test/long_terms.py runs 150 clauses, a chain of 100 definitions and 31 editions through the built server. The register sends all of its rows to the page, which suits thousands of customers and not millions. Publishing sends the whole draft back, so that has to fit in a request's 2 MB. The register and the publishing screen slow with the square of the number of editions. With 130 long editions, and a customer left on each, they took 3 and 7 seconds, and a request is stopped at 10.
+test/long_terms.py runs 150 clauses, a chain of 100 definitions and 31 editions through the built server. test/many_editions.py publishes 200 editions, leaves a customer on each, and gives the queries of a lawyer's screens 2 seconds. The register and the publishing screen then load in about 0.4, and their time grows in step with the number of editions. The register sends all of its rows to the page, which suits thousands of customers and not millions. Publishing sends the whole draft back, so that has to fit in a request's 2 MB.
 
 ## Finding your way
 | Where | What |
 |-|-|
 | share/ | The document, and how terms and references are found in its text |
 | src/reliance.stet, renewal.stet, reasons.stet | Which clauses are due, and why |
+| src/backlog.stet | The same clauses for every edition's customers at once, for the lawyers' counts |
 | src/review.stet | What a customer is shown, and its claims about the saved editions |
 | src/draft.stet, renaming.stet, changes.stet | Edits and marks |
 | src/state.stet, access.stet | What's saved, the rules on every write, and who may read what |
@@ -87,6 +90,6 @@ For a hosting service, run `stet release --verify --target x86_64-linux-gnu` and
 - ADMIN_EMAIL and ADMIN_PASSWORD add an admin. Use an address that's yours, since its mail can reset the password. If no admin can sign in, a new address adds another.
 - SMTP is the mail relay's HOST:PORT, and SMTP_LOGIN is user:password@HOST if it needs a login. MAIL_FROM is the sender's address, and SITE_URL is where a mail's links lead.
 
-Take a backup before you start this on an earlier release's data, since that release can't read what this one saves. Terms are then recognized afresh in every edition, so some customers who were up to date may have clauses due.
+Take a backup before you start this on an earlier release's data, since that release can't read what this one saves. Terms are then recognized afresh in every edition, so some customers who were up to date may have clauses due. That's done as the server starts, and takes about 5 seconds for 200 long editions.
 
 If a saved edition fails one of the checks above, the server doesn't start, and changes nothing. Its log names the rule.
