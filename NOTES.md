@@ -60,6 +60,7 @@ About the draft:
 - Undo is refused wherever the same renaming would be, naming the text and changing nothing. A text that gets its published words back never stands in its way.
   - Putting a text back applies the renamings since, so that's refused if it couldn't follow one of them.
   - A text that only renamings have touched is rewritten from its published words. While another renaming is left in it, it stands in the way only if Undo would rewrite it and it would stop using a renamed term.
+  - Two renamings can each stand in the way of the other's Undo. Giving either term another name, or rewording the text, frees them.
 - A text that nobody has retyped gets its published words back once every renaming in it has been undone.
 - If a draft removes a clause or a definition, and adds one with exactly its title, they count as one. That's a rewording, or no change at all. A title that comes back in a later edition is new.
 - A clause can't be removed while something refers to it. A definition can be, and if that's substantial, it reaches the clauses that used it.

@@ -280,7 +280,16 @@ test "undoing any renamings gives back each published text, but for one that was
     }
   }
 
-  for id in if is_day_first { [day, fee] } else { [fee, day] } { draft.restore(id, published) }
+  // The second's new name may be in the first's way, but only if it stops a renaming by hand too.
+  (first, second) = if is_day_first { (day, fee) } else { (fee, day) }
+  draft.restore(first, published) catch refusal {
+    by_hand = Wording { title: published.provision(first).title, text: "means more." }
+    expect draft.reword(first, by_hand) fails e and e.message == refusal.message
+    draft.reword(second, Wording { title: "Levy", text: "means more." })
+    draft.restore(first, published)
+  }
+
+  draft.restore(second, published)
 
   expect changes.changed_ids(published.provisions, draft.document.provisions) == [leaving]
   expect draft.document.text_of(leaving).starts_with("Retyped")

@@ -218,6 +218,16 @@ test "Undo is refused if a text that keeps another renaming would lose the term"
   expect draft.document.text_of(3) == "All Terms, each Day."
 }
 
+test "Undo waits while another term's new name would swallow the old one" {
+  var draft = published_with(["Fee", "Day"], "A Fee each Working Day.")
+  published = copy draft.document
+  rename(edit draft, 2, "Week")
+  rename(edit draft, 1, "Working Day")
+  expect draft.restore(2, published) fails e and e.message.contains("“Day” would be taken")
+  for id in [1, 2] { draft.restore(id, published) }
+  expect draft.document == published
+}
+
 test "a clause is put back with a new name only if no name that's still defined shares its words" {
   var draft = published_with(["Annual Plan", "Plan Fee"], "The Annual Plan Fee.")
   published = copy draft.document
