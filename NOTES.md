@@ -1,15 +1,16 @@
 # Notes
 
 ## Open questions
-- **Should a renaming be refused if it takes over another term's mention in a text that it doesn't rewrite?** Today it isn't, and nor is its Undo, just as a new definition isn't. With "Term" defined, renaming "Conditions" to "Terms" makes "all Terms" a use of that, with no change to mark in the clause.
-- **Should a renaming that keeps the shared words be refused too?** Today it isn't. "Annual Subscription" may become "Yearly Subscription" in "Annual Subscription Fee", which still uses both terms.
+- **When has a mail failed?** Today it's when the relay refuses its address or its message for good, and it isn't tried again. Through any other trouble it waits, however long that lasts. Some relays word a full mailbox or a sending limit as such a refusal.
+- **Should a customer who is enabled again get the notice that they missed?** Today they don't, and their record shows it as dropped. They have that edition's deadline all the same, so they can be overdue without having had a mail.
+- **Should a mail that's still unsent at the deadline be dropped?** Today it goes late, since the ticket doesn't list that among the reasons to drop one. It gives the same deadline.
 
 ## Rules that always hold
 Who may see and do what:
 
 - **Anyone,** signed in or not, can read every published edition, and can join as a customer.
-- **A customer** sees what they have to accept, agrees to it, and reads their own record. They never see the draft, or anything about another customer.
-- **A lawyer** edits the draft, marks its changes, publishes it, reads every customer's record, and invites or disables customers. A lawyer can't agree, for themselves or for anyone else.
+- **A customer** sees what they have to accept, agrees to it or declines it, and reads their own record. They never see the draft, or anything about another customer.
+- **A lawyer** edits the draft, marks its changes, publishes it, reads every customer's record, and invites or disables customers. A lawyer can't agree or decline, for themselves or for anyone else.
 - **An admin** is a lawyer who also gives out roles.
 
 About consent:
@@ -35,6 +36,15 @@ About the draft:
 
 14. A text that a renaming or its Undo rewrites still uses that term, unless it's getting its published words back.
 
+About deadlines, mail and declining. An edition **asks** a customer who has agreed before if it makes a clause due for them that wasn't, or has a substantial change that touches or reaches a clause that's due for them.
+
+15. I'm never overdue until every edition that has asked me since I last agreed has had its full notice period.
+16. Only my agreeing counts as consent. No deadline, mail or decline records one, or changes which clauses are due.
+17. If an edition asks me, I get a notice, or my record shows that it hasn't gone. Nobody else gets one. Editions from before there were deadlines send none.
+18. My decline is recorded only when I give it, and only for the edition that I was shown. It's never altered or removed, and only I and the lawyers see it.
+19. An edition's deadline never changes, and is no part of its text or its fingerprint.
+20. Publishing never waits for mail, or fails because of it.
+
 ## Other rules that you'd notice
 - There's one set of terms and one draft, which all the lawyers share.
 - A defined term is recognized wherever its name stands as whole words in a clause or a definition. Headings aren't searched.
@@ -56,6 +66,7 @@ About the draft:
 - No two clauses share a heading, and no two definitions share a name, whatever their capitals.
 - Renaming a term rewrites its mentions, and each of those is a change to mark. A mention whose number or capitals differed from the old name's keeps them. One that's already part of the new name, in any form that's recognized, is left as it is.
 - A renaming is refused, naming the text, if it would rewrite words that another mention shares, even one of the same term. One that keeps those words, as from "Annual Subscription" to "Yearly Subscription", is allowed, and so is one that only creates an overlap.
+- A renaming, or its Undo, may take over another term's mention in a text that it doesn't rewrite, as a new definition may. With "Term" defined, renaming "Conditions" to "Terms" makes "all Terms" a use of that, with no change to mark.
 - A renaming is refused if a text would stop using the term, because the new name would be taken for another term there.
 - Undo is refused wherever the same renaming would be, naming the text and changing nothing. A text that gets its published words back never stands in its way.
   - Putting a text back applies the renamings since, so that's refused if it couldn't follow one of them.
@@ -72,7 +83,20 @@ About the draft:
 - A customer can't agree to an edition that was replaced while they read it. Nothing is recorded, and they're shown the new one.
 - If a new edition comes before they've been told what came of a press, their next press records nothing, and tells them of it.
 - Agreeing again to the same edition, as from a second tab, succeeds and records nothing more.
-- Nothing happens to a customer who doesn't agree. Lawyers see that they're still to agree. There's no Decline button, deadline or reminder by mail.
+- From the second edition on, the publishing form takes a notice period of 10 to 365 whole days, 30 by default. The edition's deadline is that many times 24 hours after it's published.
+- A customer with clauses due has the latest deadline among the editions that have asked them since they last agreed. Editions from before there were deadlines give none.
+  - Their screen shows it in their own time zone. From that moment they're "Overdue", unless they've declined. They can still agree or decline, and nothing else happens to them.
+  - Whether an edition asks goes by what's due once it's published. So it doesn't ask by removing a clause that they never accepted.
+- Each active customer whom an edition asks gets one notice, with its number and summary, the headings of all their due clauses, their deadline in UTC, and a link that records nothing. An inactive one's is recorded as dropped.
+- Seven days before their deadline, an active customer who hasn't declined gets one reminder, with the same details for the edition that's then current. A deadline that moves later gets its own. If the server is down then, it's sent once it's back.
+- Unsent mail is tried again, also after a restart, and says what it would have said on time. Only a crash or a lost reply while sending may repeat one.
+- A waiting mail is dropped if the customer declines, has nothing due or becomes inactive, or a newer notice replaces it. One that the relay was taking just then is recorded as sent.
+- A customer's record lists each notice and reminder, with its edition, as waiting, dropped, failed, or sent at the time that the relay took it.
+- A customer who has agreed before and has clauses due can decline, after confirming, with an optional reason of up to 500 characters. Their record has it, with the edition's fingerprint and the time.
+  - Declining the same edition again records nothing more. Declining one that's been replaced records nothing, and they're shown the new one.
+  - Their clauses stay due, and they can still agree. They're "Declined" until they agree, have nothing due, or a later edition asks them. Meanwhile they may decline a later edition too.
+- The register and its download give each customer's deadline, also if they've declined or are inactive. "Inactive" comes before any other status.
+- A customer's screen, and a preview, show each changed definition once, old beside new, above the editions' summaries and the clauses. A clause is labelled if its own words are the ones that they accepted, even if a reference in it has a new number.
 - A clause is asked about if it used the changed definition in any edition since the change, even if it no longer does. One that stops using a definition in the edition that changes it isn't asked about for that change.
 - A removed clause is shown only to those who had accepted it, and only if its removal, or a change that reached it since they agreed, was substantial.
 - An edition with only minor changes asks nothing and records nothing. A customer's record goes on naming the edition that they really accepted.
