@@ -6,7 +6,7 @@ import ./consenting { agree_to_latest, agreed, standing_of }
 import ./draft { Wording }
 import ./drafting { item_titled, move_before }
 import ./main { play }
-import ./publishing { amend, lawyer_with_edition, mark_all, mark_as, publish_draft }
+import ./publishing { Summary, amend, lawyer_with_edition, mark_all, mark_as, publish_draft }
 
 with scenarios, test_tabs
 
@@ -49,12 +49,51 @@ test "a customer sees each clause that a definition reaches, with the reason and
     expect tab.attribute(css(".current .term", text: "Account Records"), "data-tip")
       == "“Account Records” means your invoices, your messages to us and your Personal Data."
     expect tab.count(css(".note", text: "In our words: We track you.")) == 3
-    expect tab.texts(css(".pair .legal"))[4..8] == [
+    expect tab.texts(css(".due .legal"))[2..4] == [
       "5. Sharing We give Personal Data to Partners only for the purposes in clause 4.",
       "5. Sharing We give Personal Data to Partners only for the purposes in clause 1.",
+    ]
+    expect tab.count(css(".due .same-words")) == 3
+    expect tab.texts(css(".definitions .legal")) == [
       "“Usage Data” means the times at which you sign in, and the kind of device that you use.",
       "“Usage Data” means where you are.",
     ]
+  })
+}
+
+test "each changed definition is shown once, above the clauses, and unchanged words are labelled" {
+  play(() => {
+    (lee, ann) = (lawyer_with_edition(), agreed("ann"))
+    amend(lee, "Usage Data", :substantial, "means where you are.")
+    publish_draft(lee)
+    amend(lee, "Usage Data", :substantial, "means where you go.")
+    amend(lee, "Partner", :substantial, "means anyone.")
+    amend(lee, "Privacy", :minor, "We use your Personal Data.")
+    amend(lee, "Disputes", :substantial, "French law applies.")
+    lee.send(Server.drafting.add(:clause, Wording { title: "Ads", text: "We use Usage Data." }))
+    previewed = lee.open_tab("/draft/preview/1")
+    parts = css(".current b, .same-words")
+    label = "Same words as you accepted"
+    expect previewed.texts(parts) == [
+      "“Usage Data”", "“Partner”", "4. Privacy", label, "5. Sharing", label, "6. Leaving",
+      "7. Disputes", "8. Ads",
+    ]
+
+    expected = previewed.texts(parts)
+    publish_draft(lee)
+    expect ann.open_tab("/").texts(parts) == expected
+  })
+}
+
+test "a changed definition begins on a phone's first screen, however long the summary is" {
+  play(() => {
+    (lee, ann) = (lawyer_with_edition(), agreed("ann"))
+    amend(lee, "Usage Data", :substantial, "means where you are.")
+    publish_draft(lee, Summary.of("We collect more. ".repeat(58)) else panic("it's too long"))
+    tab = ann.open_tab("/")
+    tab.resize(390, 800)
+    (words, bar) = (tab.bounding_box(css(".definitions .current b")), tab.bounding_box(css("nav")))
+    expect words.y + words.height < bar.y < 800.0
   })
 }
 
@@ -123,11 +162,11 @@ test "a new clause comes with the new definition that gives it its meaning" {
     _ = lee.send(Server.publishing.explain(levy, calls.Edit.of("", "Leaving now costs money.")))
     publish_draft(lee)
     expect ann.open_tab("/").texts(css(".why, .note, .current .legal")) == [
+      "“Levy” means $5,000.",
       "This clause was added in edition 2.",
       "This clause uses “Levy”, which was first defined in edition 2.",
       "In our words: Leaving now costs money.",
       "8. Exit You pay the Levy.",
-      "“Levy” means $5,000.",
     ]
   })
 }
@@ -258,9 +297,9 @@ test "a definition that's removed and written afresh is shown beside what was ac
     mark_all(lee, :substantial)
     publish_draft(lee)
     expect ann.open_tab("/").texts(css(".why, .accepted .legal")) == [
+      "“Fee” means the monthly price that was shown when you chose your plan.",
       "This clause uses “Fee”, which changed substantially in edition 2.",
       "3. Paying {item_titled(lee, "Paying").wording.text}",
-      "“Fee” means the monthly price that was shown when you chose your plan.",
     ]
   })
 }

@@ -192,7 +192,7 @@ test "a change to either of two names that overlap reaches the clause, which kee
     tab = customer_behind(lee, [name]).open_tab("/")
     expect tab.texts(css(".why"))
       == ["This clause uses “{name}”, which changed substantially in edition 2."]
-    expect tab.texts(css(".current .legal"))[0] == "1. A {sharing}"
+    expect tab.texts(css(".due .current .legal"))[0] == "1. A {sharing}"
     expect lee.open_tab("/customers").texts(css("tbody .status, tbody tr > :nth-child(4)"))
       == ["To agree again", "1"]
 

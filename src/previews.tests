@@ -18,10 +18,10 @@ test "a lawyer's preview is what customers are then shown" with scenarios, test_
     ]
 
     tab.click("3 clauses")
-    previewed = tab.texts(css(".due"))
+    previewed = tab.texts(css(".definitions, .due"))
     expect tab.texts(css(".due h2")) == ["2. Your photos", "4. Paying", "6. Leaving"]
     expect bo.send(Server.previews.as_customer(2)) fails e and e.kind is :forbidden
     publish_draft(lee)
-    expect bo.open_tab("/").texts(css(".due")) == previewed
+    expect bo.open_tab("/").texts(css(".definitions, .due")) == previewed
   })
 }

@@ -1,18 +1,32 @@
-// The clauses that a customer has to accept again, each with its reasons.
+// The clauses that a customer has to accept again, each with its reasons, and the definitions
+// whose changes reached them.
 import icons { Icon }
 import ../../share/document { Document, Id, read_alike }
 import ../../src/reasons { Reason, Term }
 import ../../src/review { DueClause, Review }
 import ./side_by_side { SideBySide }
 
+// A definition may have reached several clauses, and changed in several editions, but is shown once.
+pub view ChangedDefinitions(review: Review) {
+  live reasons = review.clauses.flat_map(clause => clause.reasons)
+  live ids = Set.of(@reasons.filter_map(reason => reason.trail.last()?.id))
+    .keys()
+    .filter(id => review.before.provisions.has(id) or review.after.provisions.has(id))
+
+  if @ids.is_empty() { return }
+  <article class="card stack definitions">
+    <h2>
+      if @ids.size == 1 { "Changed definition" } else { "Changed definitions" }
+    </h2>
+    for id in @ids { <SideBySide review={review} id={id}/> }
+  </article>
+}
+
 pub view DueClauses(review: Review) {
   for clause in review.clauses { <DueCard review={review} clause={clause}/> }
 }
 
 view DueCard(review: Review, clause: DueClause) {
-  // A definition may have changed in several editions, but is shown once.
-  live definitions = Set.of(clause.reasons.filter_map(reason => reason.trail.last()?.id)).keys()
-
   <article class="card stack due">
     <h2>
       if review.after.provisions.has(clause.id) {
@@ -21,6 +35,9 @@ view DueCard(review: Review, clause: DueClause) {
         "{review.before.provision(clause.id).title} (removed)"
       }
     </h2>
+    if has_same_words(review, clause.id) {
+      <div><span class="badge same-words">"Same words as you accepted"</span></div>
+    }
     for index, reason in clause.reasons key index {
       <div class="reason">
         <Icon name={icons.corner_down_right}/>
@@ -31,10 +48,13 @@ view DueCard(review: Review, clause: DueClause) {
       </div>
     }
     <SideBySide review={review} id={clause.id}/>
-    for id in @definitions if review.before.provisions.has(id) or review.after.provisions.has(id) {
-      <SideBySide review={review} id={id}/>
-    }
   </article>
+}
+
+fn has_same_words(review: Review, id: Id) -> Bool {
+  review.before.provisions.get(id) is some(accepted)
+    and review.after.provisions.get(id) is some(current)
+    and read_alike(accepted, current)
 }
 
 fn explanation(review: Review, clause: DueClause, reason: Reason) -> Text {
@@ -44,10 +64,7 @@ fn explanation(review: Review, clause: DueClause, reason: Reason) -> Text {
     :removed => "was removed"
   }
 
-  changed = reason.trail.last()?.id else clause.id
-  is_undone = review.before.provisions.get(changed) is some(accepted)
-    and review.after.provisions.get(changed) is some(current)
-    and read_alike(accepted, current)
+  is_undone = has_same_words(review, reason.trail.last()?.id else clause.id)
   sequel = if is_undone { " The wording is now back to what you accepted." } else { "" }
   "This clause {links(review.after, clause.id, reason.trail)}{event} in edition {reason.edition}.{sequel}"
 }

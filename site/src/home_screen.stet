@@ -6,7 +6,7 @@ import router
 import ../../src/account
 import ../../src/consenting { Offer, Standing }
 import ../../src/editions { ListedEdition }
-import ./due_clauses { DueClauses }
+import ./due_clauses { ChangedDefinitions, DueClauses }
 import ./layout { Shell }
 import ./paper { Paper }
 
@@ -59,8 +59,12 @@ view FreshConsent(standing: Standing, published: List<ListedEdition>) {
 
   <hgroup>
     <h1>"{@review.clauses.size.with_noun("clause needs", "clauses need")} your consent"</h1>
-    <p>"{last_agreed(standing)} Since then:"</p>
+    <p>{last_agreed(standing)}</p>
   </hgroup>
+
+  // The summaries may be long, and mustn't push these off a phone's first screen.
+  <ChangedDefinitions review={@review}/>
+  <p class="eyebrow">"Since you agreed"</p>
   <ul class="missed">
     for edition in @missed {
       <li>

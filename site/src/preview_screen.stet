@@ -1,6 +1,6 @@
 // Lets a lawyer see the draft as customers would, before it's published.
 import ../../src/previews { Audience }
-import ./due_clauses { DueClauses }
+import ./due_clauses { ChangedDefinitions, DueClauses }
 import ./layout { Shell }
 
 view PreviewScreen(accepted: Int) at "/draft/preview/{accepted}" in Shell {
@@ -15,6 +15,7 @@ view PreviewScreen(accepted: Int) at "/draft/preview/{accepted}" in Shell {
     <a class="button" href="/draft/publish">"Back to publishing"</a>
   </header>
   if @review.clauses.is_empty() { <p class="empty">"They wouldn't be asked anything."</p> }
+  <ChangedDefinitions review={@review}/>
   <DueClauses review={@review}/>
 }
 
