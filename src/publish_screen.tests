@@ -1,7 +1,7 @@
 import test_tabs { BrowserTab, css }
 import server/scenarios { TestClient }
 import ./account { signed_in }
-import ./drafting { move_before, rename, rewrite }
+import ./drafting { lawyer_with_example, move_before, rename, rewrite }
 import ./main { play }
 import ./mentions { lawyer_with }
 import ./publishing { amend, lawyer_with_edition, mark_as, publish_draft }
@@ -63,6 +63,28 @@ test "Publish is stopped if a colleague has changed the draft meanwhile" {
     test_tabs.wait(each(0s, 10s))  // The page may or may not have heard of it.
     press_publish(tab)
     expect tab.address() == "/draft/publish" and tab.has_text(css("body"), "has changed since")
+  })
+}
+
+test "from the second edition on, the form takes a notice period, and refuses a wrong one" {
+  play(() => {
+    lee = lawyer_with_example()
+    tab = lee.open_tab("/draft/publish")
+    expect not tab.is_visible("Notice period in days")
+    publish_draft(lee)
+    amend(lee, "Fee", :substantial, "means $9.")
+    tab.reload()
+    expect tab.value("Notice period in days") == "30"
+    tab.type("Summary for customers", "A new price.")
+    for days in ["9", "366", "12.5", ""] {
+      tab.type("Notice period in days", days)
+      tab.click(css("button", text: "Publish edition 2"))
+      expect tab.count(css("dialog, [name=notice_days]:not([aria-invalid=true])")) == 0
+    }
+
+    tab.type("Notice period in days", "10")
+    press_publish(tab)
+    expect tab.address() == "/editions"
   })
 }
 

@@ -11,6 +11,7 @@ import ./reliance { relies_on }
 import ./state { Edition, State }
 
 pub type Summary = state.Summary
+pub type NoticeDays = Int where 10 <= it <= 365, "Give 10 to 365 whole days."
 
 // A change as a lawyer saw it when they marked or undid it.
 pub data Change { id: Id, kind: ChangeKind, before: Provision?, after: Provision?, weight: Weight? }
@@ -75,7 +76,7 @@ export mutation undo(staff: Staff, edit db: State, seen: Seen<Change>) {
 }
 
 // Returns the new edition's number. `ticked` is the plan's `unreached`, if the lawyer has ticked
-// the box to go ahead with that.
+// the box to go ahead with that. The first edition has no use for `notice_days`.
 export mutation publish(
   staff: Staff,
   edit db: State,
@@ -83,12 +84,22 @@ export mutation publish(
   seen: Seen<Proposal>,
   summary: Summary,
   ticked: List<Unreached> = [],
+  notice_days: NoticeDays = 30,
 ) -> Int {
   // What's published is what the lawyer was looking at.
   claim if succeeds {
     db.editions.row(seen.value.edition) is some(edition)
       and edition.document == seen.value.document
       and edition.marks == seen.value.marks
+  }
+
+  claim if succeeds and db.editions.row(seen.value.edition) is some(edition) {
+    edition.published_at == tx.now
+      and if seen.value.edition > 1 {
+        edition.deadline is some(deadline) and deadline - edition.published_at == 24h * notice_days
+      } else {
+        edition.deadline is none
+      }
   }
 
   // No substantial change to a definition asks nobody, unless the lawyer said to go ahead with it.
@@ -124,6 +135,7 @@ export mutation publish(
     summary,
     published_at: tx.now,
     published_by: tx.user_id,
+    deadline: if proposal.edition > 1 { tx.now + 24h * notice_days } else { none },
   })
 
   draft.begin_next_edition()

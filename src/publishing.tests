@@ -34,9 +34,11 @@ pub fn seen_draft(lawyer: TestClient) -> Seen<Proposal> {
 }
 
 // This ticks the box to go ahead, if there is one.
-pub fn publish_draft(lawyer: TestClient, summary: Summary = "An update.") {
+pub fn publish_draft(lawyer: TestClient, summary: Summary = "An update.", days: NoticeDays = 30) {
   shown = lawyer.send(Server.publishing.plan())
-  _ = lawyer.send(Server.publishing.publish(Seen.of(shown.proposal), summary, shown.unreached))
+  _ = lawyer.send(
+    Server.publishing.publish(Seen.of(shown.proposal), summary, shown.unreached, days)
+  )
 }
 
 // Returns a lawyer, Lee, who has published the example as edition 1.
@@ -130,6 +132,21 @@ test "a tick for one list of changes that reach no clause doesn't do for another
     call = Server.publishing.publish(seen_draft(lee), "More.", ticked)
     expect joined("ann").send(call) fails e and e.kind is :forbidden
     expect lee.send(call) == 2
+  })
+}
+
+test "the server takes a notice period of 10 to 365 whole days, and no other" {
+  play(() => {
+    lee = lawyer_with_edition()
+    amend(lee, "Fee", :substantial, "means $9.")
+    proposal = lee.post_call(Server.publishing.plan()).json_at("proposal")
+    start = "\{\"seen\": {proposal}, \"summary\": \"A new price.\", \"notice_days\": "
+    for days in ["9", "366", "12.5", "-30", "null"] {
+      expect lee.post("/_calls/publishing/publish", "{start}{days}}").contains("notice_days")
+    }
+
+    expect lee.send(Server.editions.list()).size == 1
+    expect lee.post("/_calls/publishing/publish", "{start}{each(10, 365)}}").status() == 200
   })
 }
 

@@ -20,7 +20,8 @@ pub type Summary = Text
   where not it.is_blank() and it.char_count() <= 1_000, "Sum it up in 1 to 1,000 characters."
 
 // `text` is the document as it read when it was published, so that no later build can alter it.
-// `fingerprint` is that text's SHA-256.
+// `fingerprint` is that text's SHA-256. The first edition has no `deadline`, and nor do those from
+// before there were any.
 pub data Edition {
   document: Document,
   marks: Marks,
@@ -29,6 +30,7 @@ pub data Edition {
   summary: Summary,
   published_at: Moment,
   published_by: Text,
+  deadline: Moment? = none,
 }
 
 // A customer reads the document, and their consent records the fingerprint. This ties the two.

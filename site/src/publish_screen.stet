@@ -4,7 +4,7 @@ import router
 import widgets/dialog
 import widgets/toasts
 import ../../src/previews
-import ../../src/publishing { Plan, Summary, Unreached }
+import ../../src/publishing { NoticeDays, Plan, Summary, Unreached }
 import ./change_card { ChangeCard }
 import ./layout { Shell }
 import ./preview_screen { Audiences }
@@ -70,11 +70,11 @@ view PublishForm(plan: Plan) {
     @ticked = []
   }
 
-  fn publish(summary: Summary) {
+  fn publish(summary: Summary, notice_days: NoticeDays) {
     question = "Publish edition {plan.proposal.edition}?"
     detail = "Customers will see it at once, and it can never be changed."
     if not await dialog.confirm(question, detail: detail, accept: "Publish") { return }
-    number = await Server.publishing.publish(@decision.seen, summary, @ticked)
+    number = await Server.publishing.publish(@decision.seen, summary, @ticked, notice_days)
     toasts.show("Edition {number} is published.", kind: :success)
     router.push("/editions")
   }
@@ -88,6 +88,12 @@ view PublishForm(plan: Plan) {
           required
           placeholder="What's different, in a sentence or two"
         ></textarea>
+      </label>
+    </div>
+    <div hidden={plan.proposal.edition == 1}>
+      <label>
+        "Notice period in days"
+        <input name="notice_days" inputmode="numeric" value="30" required/>
       </label>
     </div>
     if plan.obstacle is some(reason) { <p class="alert warning">{reason}</p> }
