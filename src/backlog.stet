@@ -60,7 +60,7 @@ proof fn touches_agree(own: History, history: History, count: Int, id: Id) {
 }
 
 // Whether it's the history of a customer who accepted the first `count` of these editions.
-spec fn is_rest_of(own: History, history: History, count: Int) -> Bool {
+pub spec fn is_rest_of(own: History, history: History, count: Int) -> Bool {
   0 <= count <= history.since.size
     and identical(own.accepted, history.after(count))
     and own.since.size == history.since.size - count
