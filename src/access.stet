@@ -2,6 +2,7 @@
 // test the user themselves.
 import calls
 import server/backend { Staff, User }
+import server/members { Member }
 import server/private_rows { Private }
 import ./draft { Draft }
 import ./roles { Role }
@@ -9,6 +10,10 @@ import ./state { Consent, State }
 
 // An admin is a lawyer too.
 pub fn is_lawyer(rank: Int) -> Bool { rank >= Role.lawyer.rank() }
+
+pub fn is_active_customer(member: Member) -> Bool {
+  not member.disabled and not is_lawyer(member.role)
+}
 
 pub fn check_may_agree(rank: Int) {
   if is_lawyer(rank) {
@@ -41,6 +46,13 @@ pub fn last_agreed(db: State, user: User) -> Int {
   claim is_last_agreed(db, user.id, result)
 
   db.consents.all().under(user.id).keys().last().map(key => key.1) else 0
+}
+
+// The last edition that each customer agreed to, if there is one.
+pub fn last_agreed_by_each(db: State) -> Map<Text, Int> {
+  var found = Map<Text, Int>()
+  for (customer_id, edition) in db.consents.all().keys() { found[customer_id] = edition }
+  found
 }
 
 pub spec fn is_last_agreed(db: State, customer_id: Text, number: Int) -> Bool {

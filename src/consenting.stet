@@ -4,6 +4,7 @@ import server/backend { Tx, User }
 import server/private_rows { Private }
 import ../share/document { Id }
 import ./access
+import ./notices
 import ./renewal { History }
 import ./review { Review }
 import ./state { Consent, State }
@@ -79,6 +80,7 @@ export mutation agree(user: User, edit db: State, edit tx: Tx, seen: Seen<Offer>
   }
 
   db.consents.insert((tx.user_id, offer.edition), Private(tx.user_id, consent))
+  notices.drop_waiting(edit db, tx.user_id)
 }
 
 export query record(user: User, db: State) -> List<Receipt> {

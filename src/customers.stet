@@ -8,6 +8,7 @@ import ./access
 import ./account
 import ./backlog
 import ./consenting { Receipt }
+import ./notices { Letter }
 import ./review
 import ./state { Consent, State, database }
 
@@ -31,7 +32,7 @@ pub data Customer {
 
 pub Customer is fields.Fields
 
-pub data Record { name: Text, email: Text, receipts: List<Receipt> }
+pub data Record { name: Text, email: Text, receipts: List<Receipt>, letters: List<Letter> }
 
 export query list(request: http.Request, staff: Staff) -> List<Customer> {
   accounts = database.members().list().items
@@ -55,7 +56,7 @@ pub fn register(db: State, staff: Staff, accounts: [Member]) -> List<Customer> {
       name: account.name_of(db, member.id),
       email: member.name,
       status: status(
-        is_active: not member.disabled and not access.is_lawyer(member.role),
+        is_active: access.is_active_customer(member),
         accepted: accepted,
         due_count: due_count,
       ),
@@ -80,5 +81,6 @@ export query record(staff: Staff, id: Text) -> Record {
     name: account.name_of(db, id),
     email: member.name,
     receipts: consenting.receipts(access.consents_of(db, staff, id)),
+    letters: notices.letters_to(db, id),
   }
 }

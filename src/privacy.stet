@@ -7,6 +7,7 @@ import ./account { Profile }
 import ./consenting { Receipt, Standing }
 import ./draft { Draft }
 import ./editions { ListedEdition, WholeEdition }
+import ./notices { Letter }
 import ./state { State }
 
 // A refusal can give a secret away too.
@@ -29,6 +30,7 @@ data Replies {
   whole: Outcome<WholeEdition>,
   record: Outcome<List<Receipt>>,
   standing: Outcome<Standing?>,
+  letters: Outcome<List<Letter>>,
 }
 
 fn replies(db: State, user: User, visitor: User?, number: Int) -> Replies {
@@ -39,6 +41,7 @@ fn replies(db: State, user: User, visitor: User?, number: Int) -> Replies {
     whole: outcome(() => editions.whole(db, number)),
     record: outcome(() => consenting.record(user, db)),
     standing: outcome(() => consenting.standing(user, db)),
+    letters: outcome(() => notices.record(user, db)),
   }
 }
 

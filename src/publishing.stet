@@ -7,6 +7,7 @@ import ../share/document { Document, Id, Provision }
 import ./access
 import ./changes { ChangeKind, Marks, Note, Weight }
 import ./draft { Draft }
+import ./notices
 import ./reliance { relies_on }
 import ./state { Edition, State }
 
@@ -138,6 +139,7 @@ export mutation publish(
     deadline: if proposal.edition > 1 { tx.now + 24h * notice_days } else { none },
   })
 
+  notices.give(edit db, edit tx)
   draft.begin_next_edition()
   db.save_draft(draft)
   proposal.edition

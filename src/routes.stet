@@ -7,6 +7,7 @@ import ./consenting
 import ./customers
 import ./drafting
 import ./editions
+import ./notices
 import ./people
 import ./previews
 import ./publishing
@@ -27,6 +28,7 @@ pub fn add(edit router: backend.Router) {
   customers.add_routes(edit router)
   drafting.add_routes(edit router)
   editions.add_routes(edit router)
+  notices.add_routes(edit router)
   people.add_routes(edit router)
   previews.add_routes(edit router)
   publishing.add_routes(edit router)

@@ -42,6 +42,12 @@ fn Edition.is_sealed(self, number: Int) -> Bool {
 // `clauses` has the headings of those that the customer was asked about.
 pub data Consent { edition: Int, fingerprint: Text, at: Moment, clauses: List<Text> }
 
+// A mail has failed if the relay has refused it for good.
+pub type Delivery = waiting | dropped | failed | sent(at: Moment)
+
+// By customer and then edition.
+pub type Letters = store.Table<(Text, Int), Delivery>
+
 // Only access.stet and the rules can look inside a Private row.
 pub type State {
   // By user id. Show these to others, and not email addresses.
@@ -51,6 +57,9 @@ pub type State {
 
   // By customer and then edition.
   pub consents: store.Table<(Text, Int), Private<Consent>> = store.Table(),
+
+  // One for each time that an edition with a deadline has asked a customer.
+  pub notices: Letters = store.Table(),
 }
 
 pub State is store.Tables
@@ -141,7 +150,7 @@ pub State is saved_state.Stored {
   // nothing is saved. state.tests breaks each one on purpose.
   fn rules(before: State, after: State, edit tx: saved_state.Tx) {
     // A new table won't compile until it's listed here. Give it a rule, or write `name: _`.
-    State { names, editions, drafts, consents } = after
+    State { names, editions, drafts, consents, notices } = after
 
     only_own_name = names.all_changes(before.names, (member_id, _, _) => member_id == tx.user_id)
     tx.guard_rule(
@@ -198,12 +207,19 @@ pub State is saved_state.Stored {
     kept_is_current =
       tx.keeps_rule("a consent is to the text that's current when it's given", is_current)
     proved require kept_is_current
+
+    notices_stay = notices.all_changes(before.notices, (key, was, now) => {
+      now is not none
+        and (was is not none or before.latest_number() < key.1 <= after.latest_number())
+    })
+
+    tx.guard_rule("a notice is recorded with its edition, and never removed", notices_stay)
   }
 
   // These run after every change too. A new build also tests them on all the saved rows, and won't
   // start if one is false.
   fn invariants(before: State, after: State, edit checks: saved_state.Checks) {
-    State { names: _, editions, drafts: _, consents: _ } = after
+    State { names: _, editions, drafts: _, consents: _, notices: _ } = after
 
     is_numbered = after.has_no_gaps()
     checks.guard_rule("editions are numbered from 1, with no gaps", is_numbered)

@@ -168,3 +168,18 @@ test "a consent is to the text that's current when it's given" {
   )
   expect not is_allowed("bo", :customer, db => put_consent(edit db, "bo", wrong))
 }
+
+test "a notice is recorded with its edition, and never removed" {
+  var before = State {}, tx = saved_state.fake_tx("lee", Moment.epoch(), Role.lawyer.rank())
+  put_edition(edit before, 1, edition_by("lee"))
+  before.notices.put(("ann", 1), :waiting)
+  var after = copy before
+  put_edition(edit after, 2, edition_by("lee"))
+  (key, is_right) =
+    each((("ann", 1), true), (("bo", 2), true), (("bo", 1), false), (("bo", 3), false))
+  after.notices.put(key, :dropped)
+  is_removed = each(false, true)
+  if is_removed { after.notices.remove(("ann", 1)) }
+  saved_state.run_rules(before, after, edit tx)
+  expect (tx.broken_rule is none) == (is_right and not is_removed)
+}

@@ -1,11 +1,13 @@
-// Each consent that a customer has given, as they see it and as a lawyer does.
+// A customer's record, as they see it and as a lawyer does.
 import locale
 import ../../src/consenting { Receipt }
 import ../../src/customers
+import ../../src/notices { Letter }
 import ./layout { Shell }
 
 view OwnRecordScreen() at "/record" in Shell {
   live receipts = await Server.consenting.record()
+  live letters = await Server.notices.record()
 
   <title>"Your record"</title>
   <hgroup>
@@ -13,6 +15,7 @@ view OwnRecordScreen() at "/record" in Shell {
     <p>"Each time that you've agreed, and the exact text that you agreed to."</p>
   </hgroup>
   <Receipts receipts={@receipts}/>
+  <Letters letters={@letters}/>
 }
 
 view CustomerRecordScreen(id: Text) at "/customers/{id}" in Shell {
@@ -21,6 +24,7 @@ view CustomerRecordScreen(id: Text) at "/customers/{id}" in Shell {
   <title>{@record.name}</title>
   <hgroup><h1>{@record.name}</h1><p>{@record.email}</p></hgroup>
   <Receipts receipts={@record.receipts}/>
+  <Letters letters={@record.letters}/>
 }
 
 view Receipts(receipts: List<Receipt>) {
@@ -43,4 +47,29 @@ view Receipts(receipts: List<Receipt>) {
       </li>
     }
   </ol>
+}
+
+view Letters(letters: List<Letter>) {
+  if letters.is_empty() { return }
+  <section class="letters">
+    <h2>"Notices and reminders"</h2>
+    <ul class="list">
+      for letter in letters key "{letter.purpose.name} {letter.edition}" {
+        <li>
+          <div>
+            match letter.purpose {
+              :notice => "Notice of edition {letter.edition}"
+              :reminder => "Reminder of edition {letter.edition}"
+            }
+          </div>
+          match letter.delivery {
+            :waiting => <span class="status warning">"Waiting"</span>
+            :dropped => <span class="status muted">"Dropped"</span>
+            :failed => <span class="status danger">"Failed"</span>
+            :sent(at) => <span class="status success">"Sent {locale.date_time(at)}"</span>
+          }
+        </li>
+      }
+    </ul>
+  </section>
 }

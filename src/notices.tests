@@ -1,0 +1,93 @@
+import calls { Seen }
+import test_tabs { css }
+import server/scenarios { TestClient, set_peer }
+import ./account { joined, signed_in }
+import ./consenting { agree_to_latest, agreed }
+import ./draft { Wording }
+import ./drafting { item_titled }
+import ./main { play }
+import ./people { id_of }
+import ./publishing { NoticeDays, amend, lawyer_with_edition, mark_as, publish_draft }
+import ./customers
+
+with scenarios, test_tabs
+
+// Returns Lee, and Ann and Bo, who have agreed to edition 1.
+pub fn two_customers() -> (TestClient, TestClient, TestClient) {
+  (lawyer_with_edition(), agreed("ann"), agreed("bo"))
+}
+
+pub fn change_usage_data(lawyer: TestClient, days: NoticeDays = 30) {
+  amend(lawyer, "Usage Data", :substantial, "means where you are.")
+  publish_draft(lawyer, "We now record your location.", days)
+}
+
+pub fn change_fee(lawyer: TestClient, days: NoticeDays = 30) {
+  amend(lawyer, "Fee", :substantial, "means $9.")
+  publish_draft(lawyer, "A new price.", days)
+}
+
+pub fn tidy_disputes(lawyer: TestClient) {
+  amend(lawyer, "Disputes", :minor, "Irish law governs these terms.")
+  publish_draft(lawyer, "Fewer words.")
+}
+
+// What a lawyer reads in their record, oldest first.
+pub fn letters(name: Str) -> List<Text> {
+  admin = signed_in("admin")
+  admin.send(Server.customers.record(id_of(admin, name))).letters.reversed().map(it => {
+    delivery = if it.delivery is :sent(_) { "sent" } else { "{it.delivery}" }
+    "{it.purpose.name} {it.edition} {delivery}"
+  })
+}
+
+test "a notice is recorded for each customer who is asked, and is dropped if they're inactive" {
+  play(() => {
+    ((lee, ann, _), _, _) = (two_customers(), joined("cy"), agreed("di"))
+    lee.send(Server.people.set_disabled(id_of(lee, "di"), true))
+    set_peer("smtp", :down, optional: true)
+    change_usage_data(lee)
+    tidy_disputes(lee)
+    expect letters("ann") == ["notice 2 waiting"] and letters("bo") == ["notice 2 waiting"]
+    expect letters("cy") == [] and letters("di") == ["notice 2 dropped"] and letters("lee") == []
+    for tab in [ann.open_tab("/record"), lee.open_tab("/customers/{id_of(lee, "ann")}")] {
+      expect tab.texts(css(".letters li > *")) == ["Notice of edition 2", "Waiting"]
+    }
+  })
+}
+
+test "a waiting notice is dropped if they agree or become inactive, or a newer one replaces it" {
+  play(() => {
+    ((lee, ann, _), _, _) = (two_customers(), agreed("cy"), agreed("di"))
+    set_peer("smtp", :down, optional: true)
+    change_usage_data(lee)
+    agree_to_latest(ann)
+    admin = signed_in("admin")
+    for is_away in [true, false] {
+      admin.send(Server.people.set_disabled(id_of(lee, "cy"), is_away))
+      admin.send(
+        Server.people.set_role(id_of(lee, "di"), if is_away { :lawyer } else { :customer })
+      )
+    }
+
+    admin.send(Server.people.set_disabled(id_of(lee, "bo"), false))
+    admin.send(Server.people.set_role(id_of(lee, "bo"), :customer))
+    for name in ["ann", "cy", "di"] { expect letters(name) == ["notice 2 dropped"] }
+    expect letters("bo") == ["notice 2 waiting"]
+    change_fee(lee)
+    expect letters("bo") == ["notice 2 dropped", "notice 3 waiting"]
+  })
+}
+
+test "a waiting notice is dropped if an edition leaves nothing due" {
+  play(() => {
+    (lee, _, _) = two_customers()
+    set_peer("smtp", :down, optional: true)
+    lee.send(Server.drafting.add(:clause, Wording { title: "Ads", text: "We show ads." }))
+    publish_draft(lee)
+    lee.send(Server.drafting.remove(Seen.of(item_titled(lee, "Ads"))))
+    mark_as(lee, "Ads", :substantial)
+    publish_draft(lee)
+    expect letters("ann") == ["notice 2 dropped"]
+  })
+}
