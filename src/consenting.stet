@@ -1,9 +1,10 @@
 // How a customer sees what they have to accept, and agrees to it.
 import calls { Seen }
-import server/backend { Tx, User }
+import server/backend { Now, Tx, User }
 import server/private_rows { Private }
 import ../share/document { Id }
 import ./access
+import ./deadlines { Position }
 import ./notices
 import ./renewal { History }
 import ./review { Review }
@@ -12,12 +13,12 @@ import ./state { Consent, State }
 // The edition that a customer was shown. The fingerprint ties their consent to its exact text.
 pub data Offer { edition: Int, fingerprint: Text }
 
-pub data Standing { offer: Offer, review: Review, accepted_at: Moment? }
+pub data Standing { offer: Offer, review: Review, accepted_at: Moment?, position: Position }
 
 pub data Receipt { edition: Int, fingerprint: Text, at: Moment, clauses: List<Text> }
 
 // Gives none until something has been published.
-export query standing(user: User, db: State) -> Standing? {
+export query standing(user: User, db: State, now: Now) -> Standing? {
   claim if succeeds {
     (result is none) == (db.editions.row(db.latest_number()) is none)
   }
@@ -32,9 +33,12 @@ export query standing(user: User, db: State) -> Standing? {
       and db.editions.row(shown.offer.edition)?.fingerprint == shown.offer.fingerprint
   }
 
+  offer = try current_offer(db)
+  latest = review.of_latest(db, access.last_agreed(db, user))
   Standing {
-    offer: try current_offer(db),
-    review: review.of_latest(db, access.last_agreed(db, user)),
+    offer,
+    position: deadlines.position(db, user.id, latest.accepted, not latest.clauses.is_empty(), now),
+    review: latest,
     accepted_at: access.own_consents(db, user).last()?.at,
   }
 }

@@ -1,24 +1,17 @@
 // What lawyers see of each customer's consent.
 import calls
 import fields
-import server/backend { Staff }
+import server/backend { Now, Staff }
 import server/http
 import server/members { Member }
 import ./access
 import ./account
 import ./backlog
 import ./consenting { Receipt }
+import ./deadlines { Status }
 import ./notices { Letter }
 import ./review
 import ./state { Consent, State, database }
-
-// Someone is inactive if their account is disabled, or they've become a lawyer.
-pub table Status | label: Str {
-  asked_again    | "To agree again"
-  never_agreed   | "Never agreed"
-  up_to_date     | "Up to date"
-  inactive       | "Inactive"
-}
 
 pub data Customer {
   key id: Text,
@@ -28,18 +21,19 @@ pub data Customer {
   accepted: Int?,
   accepted_at: Moment?,
   due_count: Int,
+  deadline: Moment?,
 }
 
 pub Customer is fields.Fields
 
 pub data Record { name: Text, email: Text, receipts: List<Receipt>, letters: List<Letter> }
 
-export query list(request: http.Request, staff: Staff) -> List<Customer> {
+export query list(request: http.Request, staff: Staff, now: Now) -> List<Customer> {
   accounts = database.members().list().items
-  database.read(request, db => register(db, staff, accounts))
+  database.read(request, db => register(db, staff, accounts, now))
 }
 
-pub fn register(db: State, staff: Staff, accounts: [Member]) -> List<Customer> {
+pub fn register(db: State, staff: Staff, accounts: [Member], now: Moment) -> List<Customer> {
   var listed = List<(Member, Consent?)>()
   for member in accounts {
     latest = copy access.consents_of(db, staff, member.id).last()
@@ -51,27 +45,18 @@ pub fn register(db: State, staff: Staff, accounts: [Member]) -> List<Customer> {
   listed.map(((member, latest)) => {
     accepted = latest?.edition else 0
     due_count = due[accepted - oldest].size
+    position = deadlines.position(db, member.id, accepted, due_count > 0, now)
     Customer {
       id: member.id,
       name: account.name_of(db, member.id),
       email: member.name,
-      status: status(
-        is_active: access.is_active_customer(member),
-        accepted: accepted,
-        due_count: due_count,
-      ),
+      status: if access.is_active_customer(member) { position.status } else { :inactive },
       accepted: latest?.edition,
       accepted_at: latest?.at,
       due_count,
+      deadline: position.deadline,
     }
   })
-}
-
-table status(is_active: Bool, accepted: Int, due_count: Int) -> Status {
-  false | _ | _ => :inactive
-  true  | 0 | _ => :never_agreed
-  true  | _ | 0 => :up_to_date
-  true  | _ | _ => :asked_again
 }
 
 export query record(staff: Staff, id: Text) -> Record {

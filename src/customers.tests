@@ -42,7 +42,7 @@ test "the register shows where each customer stands" {
   play(() => {
     tab = lawyer_with_customers().open_tab("/customers")
     expect tab.texts(css(".stats dt, .stats dd"))
-      == ["To agree again", "2", "Never agreed", "2", "Up to date", "1"]
+      == ["To agree again", "2", "Overdue", "0", "Never agreed", "2", "Up to date", "1"]
     expect tab.texts(css(".row-link")) == ["ann", "bo", "cy", "di", "ed", "flo"]
     expect tab.texts(css("tbody .status")) == [
       "To agree again", "To agree again", "Up to date", "Never agreed", "Never agreed", "Inactive",
@@ -52,7 +52,7 @@ test "the register shows where each customer stands" {
 
     tab.click("Download as CSV")
     lines = tab.downloads()[0].text().replace("\"", "").lines().map(line => Text(line))
-    expect lines.size == 7 and lines[4] == "di,di@example.com,Never agreed,7,,"
+    expect lines.size == 7 and lines[4] == "di,di@example.com,Never agreed,7,,,"
     expect lines[2].starts_with("bo,bo@example.com,To agree again,1,2,2027-03-02T09:")
   })
 }

@@ -1,6 +1,6 @@
 // What customers would be asked if the draft were published with the marks that it has now.
 import calls
-import server/backend { Staff }
+import server/backend { Now, Staff }
 import server/http
 import ./access
 import ./backlog
@@ -14,11 +14,11 @@ import ./state { State, database }
 pub data Audience { key accepted: Int, customer_count: Int, due_count: Int }
 
 // Gives the latest edition's first, even if nobody has agreed to that.
-export query audiences(request: http.Request, staff: Staff) -> List<Audience> {
+export query audiences(request: http.Request, staff: Staff, now: Now) -> List<Audience> {
   accounts = database.members().list().items
   database.read(
     request,
-    db => audiences_of(db, access.draft(db, staff), customers.register(db, staff, accounts)),
+    db => audiences_of(db, access.draft(db, staff), customers.register(db, staff, accounts, now)),
   )
 }
 

@@ -2,7 +2,7 @@
 // code.
 import calls { CallError }
 import error
-import server/backend { User }
+import server/backend { Now, User }
 import ./account { Profile }
 import ./consenting { Receipt, Standing }
 import ./draft { Draft }
@@ -33,14 +33,14 @@ data Replies {
   letters: Outcome<List<Letter>>,
 }
 
-fn replies(db: State, user: User, visitor: User?, number: Int) -> Replies {
+fn replies(db: State, user: User, visitor: User?, number: Int, now: Now) -> Replies {
   Replies {
     name: outcome(() => account.my_name(user, db)),
     profile: outcome(() => account.profile(visitor, db)),
     listed: outcome(() => editions.list(db)),
     whole: outcome(() => editions.whole(db, number)),
     record: outcome(() => consenting.record(user, db)),
-    standing: outcome(() => consenting.standing(user, db)),
+    standing: outcome(() => consenting.standing(user, db, now)),
     letters: outcome(() => notices.record(user, db)),
   }
 }
@@ -50,12 +50,13 @@ pub fn draft_changes_no_reply(
   user: User,
   visitor: User?,
   number: Int,
+  now: Now,
   other: Draft,
 ) -> ProofOnly<Bool> fails nothing {
   claim result
 
-  before = replies(db, user, visitor, number)
+  before = replies(db, user, visitor, number, now)
   db.save_draft(other)
-  after = replies(db, user, visitor, number)
+  after = replies(db, user, visitor, number, now)
   proof_only(identical(before, after))
 }

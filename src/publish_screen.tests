@@ -8,7 +8,7 @@ import ./publishing { amend, lawyer_with_edition, mark_as, publish_draft }
 
 with scenarios, test_tabs
 
-fn press_publish(tab: BrowserTab) {
+pub fn press_publish(tab: BrowserTab) {
   tab.type("Summary for customers", "We collect more.")
   tab.click(css("button", text: "Publish edition 2"))
   tab.click("Publish")

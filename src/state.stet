@@ -85,6 +85,10 @@ pub fn State.latest_document(self) -> Document {
   @editions.get(@latest_number())?.document else Document {}
 }
 
+pub fn State.deadline_of(self, number: Int) -> Moment? {
+  try @editions.read(number, edition => edition.deadline)
+}
+
 // What the proofs about reviews take for granted. `State.invariants` sees that it's always true.
 pub spec fn State.is_valid(self) -> Bool {
   every number: Int {

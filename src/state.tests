@@ -3,7 +3,7 @@
 import ../share/document { Piece, Provision }
 import ./changes { Mark }
 
-fn edition_by(lawyer_id: Str) -> Edition {
+pub fn edition_by(lawyer_id: Str) -> Edition {
   Edition {
     document: Document {},
     marks: Map(),

@@ -3,7 +3,8 @@ import browser
 import csv
 import icons { Icon }
 import extra/data_table { DataTable, FilterOption, column }
-import ../../src/customers { Customer, Status }
+import ../../src/customers { Customer }
+import ../../src/deadlines { Status }
 import ./layout { Shell }
 
 view CustomersScreen() at "/customers" in Shell {
@@ -16,6 +17,7 @@ view CustomersScreen() at "/customers" in Shell {
     column("due_count", "Clauses due"),
     column("accepted", "Last edition"),
     column("accepted_at", "Agreed on"),
+    column("deadline", "Deadline"),
   ]
   live table = data_table.table(@everyone, customer => customer.id, @columns, default_sort: "name")
 
@@ -46,6 +48,7 @@ view CustomersScreen() at "/customers" in Shell {
 
 table tone(status: Status) -> Literal {
   :asked_again  => "warning"
+  :overdue => "danger"
   :never_agreed => "danger"
   :up_to_date   => "success"
   :inactive     => "muted"
@@ -53,11 +56,12 @@ table tone(status: Status) -> Literal {
 
 fn spreadsheet(rows: [Customer]) -> Text {
   var sheet = csv.Writer.for_people(',')
-  sheet.write_row(["Name", "Email", "Status", "Clauses due", "Last edition", "Agreed on"])
+  sheet.write_row(["Name", "Email", "Status", "Clauses due", "Last edition", "Agreed on", "Deadline"])
   for row in rows {
     edition = row.accepted.map(number => "{number}") else ""
     agreed_on = row.accepted_at.map(at => "{at}") else ""
-    sheet.write_row([row.name, row.email, row.status.label, "{row.due_count}", edition, agreed_on])
+    deadline = row.deadline.map(at => "{at}") else ""
+    sheet.write_row([row.name, row.email, row.status.label, "{row.due_count}", edition, agreed_on, deadline])
   }
 
   "\u{feff}{sheet.take_text()}"  // Excel needs that mark to read it as UTF-8.

@@ -61,6 +61,15 @@ view FreshConsent(standing: Standing, published: List<ListedEdition>) {
     <h1>"{@review.clauses.size.with_noun("clause needs", "clauses need")} your consent"</h1>
     <p>{last_agreed(standing)}</p>
   </hgroup>
+  if standing.position.deadline is some(deadline) {
+    if standing.position.status == :overdue {
+      <p class="alert danger deadline">
+        "Your deadline was {locale.date_time(deadline)}. You can still answer."
+      </p>
+    } else {
+      <p class="alert deadline">"Your deadline is {locale.date_time(deadline)}."</p>
+    }
+  }
 
   // The summaries may be long, and mustn't push these off a phone's first screen.
   <ChangedDefinitions review={@review}/>
