@@ -118,13 +118,8 @@ fn headings_due(db: State, accepted: Int) -> List<Text> {
   }
 
   (before, after) = (db.document_of(accepted), db.latest_document())
-  review.due_in_order(review.history_since(db, accepted), before, after).map(id => {
-    if after.provisions.has(id) {
-      after.heading_of(id)
-    } else {
-      "{before.provision(id).title} (removed)"
-    }
-  })
+  due = review.due_in_order(review.history_since(db, accepted), before, after)
+  review.headings(due, before, after)
 }
 
 spec fn has_clause_due(db: State, user: User) -> Bool {

@@ -1,11 +1,17 @@
 // Who is given notice of an edition. Each change that calls for a mail also records it.
 import server/backend { Tx, User }
+import server/jobs { Queue }
 import ./access
 import ./asking
+import ./deadlines
+import ./outbox { Mailing, Outbox }
 import ./review
 import ./state { Delivery, Letters, State }
 
-pub type Purpose = notice | reminder
+pub table Purpose | title: Str {
+  notice          | "Notice"
+  reminder        | "Reminder"
+}
 
 // A mail, as a customer's record lists it.
 pub data Letter { edition: Int, purpose: Purpose, delivery: Delivery }
@@ -35,6 +41,16 @@ pub fn give(edit db: State, edit tx: Tx) {
     if not effect.is_asked { continue }
     is_active = tx.members.get(customer_id) is some(member) and access.is_active_customer(member)
     db.notices.insert((customer_id, edition), if is_active { :waiting } else { :dropped })
+    if not is_active { continue }
+    Outbox {}.add(edit tx, customer_id, Mailing {
+      customer_id,
+      purpose: :notice,
+      edition,
+      accepted,
+      due: effect.due.keys(),
+      deadline: deadlines.latest_since(db, customer_id, accepted)
+        else panic("this edition has one"),
+    })
   }
 }
 

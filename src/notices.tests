@@ -45,7 +45,7 @@ test "a notice is recorded for each customer who is asked, and is dropped if the
   play(() => {
     ((lee, ann, _), _, _) = (two_customers(), joined("cy"), agreed("di"))
     lee.send(Server.people.set_disabled(id_of(lee, "di"), true))
-    set_peer("smtp", :down, optional: true)
+    set_peer("smtp", :down)
     change_usage_data(lee)
     tidy_disputes(lee)
     expect letters("ann") == ["notice 2 waiting"] and letters("bo") == ["notice 2 waiting"]
@@ -59,7 +59,7 @@ test "a notice is recorded for each customer who is asked, and is dropped if the
 test "a waiting notice is dropped if they agree or become inactive, or a newer one replaces it" {
   play(() => {
     ((lee, ann, _), _, _) = (two_customers(), agreed("cy"), agreed("di"))
-    set_peer("smtp", :down, optional: true)
+    set_peer("smtp", :down)
     change_usage_data(lee)
     agree_to_latest(ann)
     admin = signed_in("admin")
@@ -82,7 +82,7 @@ test "a waiting notice is dropped if they agree or become inactive, or a newer o
 test "a waiting notice is dropped if an edition leaves nothing due" {
   play(() => {
     (lee, _, _) = two_customers()
-    set_peer("smtp", :down, optional: true)
+    set_peer("smtp", :down)
     lee.send(Server.drafting.add(:clause, Wording { title: "Ads", text: "We show ads." }))
     publish_draft(lee)
     lee.send(Server.drafting.remove(Seen.of(item_titled(lee, "Ads"))))

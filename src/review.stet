@@ -74,7 +74,21 @@ pub fn due_in_order(history: History, before: Document, after: Document) -> List
     }
   }
 
-  Set.of(after.order + before.order).keys().filter(id => due.has(id))
+  in_order(due, before, after)
+}
+
+pub fn in_order(clauses: Set<Id>, before: Document, after: Document) -> List<Id> {
+  Set.of(after.order + before.order).keys().filter(id => clauses.has(id))
+}
+
+pub fn headings(clauses: [Id], before: Document, after: Document) -> List<Text> {
+  clauses.map(id => {
+    if after.provisions.has(id) {
+      after.heading_of(id)
+    } else {
+      "{before.provision(id).title} (removed)"
+    }
+  })
 }
 
 // ## What a review has to be

@@ -8,6 +8,7 @@ import ./customers
 import ./drafting
 import ./editions
 import ./notices
+import ./outbox
 import ./people
 import ./previews
 import ./publishing
@@ -36,6 +37,7 @@ pub fn add(edit router: backend.Router) {
   backend.add_sign_out(edit router, database)
   router.background(() => account_mail.send_codes(database))
   router.background(() => account_mail.send_links(database))
+  router.background(() => outbox.send_all())
 }
 
 // Says who sent each request.

@@ -56,12 +56,7 @@ view Letters(letters: List<Letter>) {
     <ul class="list">
       for letter in letters key "{letter.purpose.name} {letter.edition}" {
         <li>
-          <div>
-            match letter.purpose {
-              :notice => "Notice of edition {letter.edition}"
-              :reminder => "Reminder of edition {letter.edition}"
-            }
-          </div>
+          <div>"{letter.purpose.title} of edition {letter.edition}"</div>
           match letter.delivery {
             :waiting => <span class="status warning">"Waiting"</span>
             :dropped => <span class="status muted">"Dropped"</span>
