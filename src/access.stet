@@ -1,7 +1,7 @@
 // Who may see and do what. Queries and mutations get private rows from these functions, and don't
 // test the user themselves.
 import calls
-import server/backend { Staff, User }
+import server/backend { Staff, Tx, User }
 import server/members { Member }
 import server/private_rows { Private }
 import ./draft { Draft }
@@ -13,6 +13,10 @@ pub fn is_lawyer(rank: Int) -> Bool { rank >= Role.lawyer.rank() }
 
 pub fn is_active_customer(member: Member) -> Bool {
   not member.disabled and not is_lawyer(member.role)
+}
+
+pub fn is_active(tx: Tx, customer_id: Str) -> Bool {
+  tx.members.get(customer_id) is some(member) and is_active_customer(member)
 }
 
 pub fn check_may_agree(rank: Int) {

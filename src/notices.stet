@@ -20,7 +20,8 @@ export query record(user: User, db: State) -> List<Letter> { letters_to(db, user
 
 // Gives the newest first.
 pub fn letters_to(db: State, customer_id: Str) -> List<Letter> {
-  listed(db.notices, customer_id, :notice).reversed()
+  all = listed(db.notices, customer_id, :notice) + listed(db.reminders, customer_id, :reminder)
+  all.sorted_by(it => it.edition).reversed()
 }
 
 fn listed(letters: Letters, customer_id: Str, purpose: Purpose) -> List<Letter> {
@@ -39,7 +40,7 @@ pub fn give(edit db: State, edit tx: Tx) {
     effect = effects[accepted - oldest]
     if effect.is_asked or effect.due.is_empty() { drop_waiting(edit db, customer_id) }
     if not effect.is_asked { continue }
-    is_active = tx.members.get(customer_id) is some(member) and access.is_active_customer(member)
+    is_active = access.is_active(tx, customer_id)
     db.notices.insert((customer_id, edition), if is_active { :waiting } else { :dropped })
     if not is_active { continue }
     Outbox {}.add(edit tx, customer_id, Mailing {
@@ -54,7 +55,10 @@ pub fn give(edit db: State, edit tx: Tx) {
   }
 }
 
-pub fn drop_waiting(edit db: State, customer_id: Str) { drop_from(edit db.notices, customer_id) }
+pub fn drop_waiting(edit db: State, customer_id: Str) {
+  drop_from(edit db.notices, customer_id)
+  drop_from(edit db.reminders, customer_id)
+}
 
 fn drop_from(edit letters: Letters, customer_id: Str) {
   for key in letters.all().under(customer_id).keys() {

@@ -70,12 +70,21 @@ fn send(mailer: Mailer, site_url: Href, job: jobs.Job<Mailing>) -> Delivery {
 }
 
 fn is_waiting(mailing: Mailing) -> Bool {
-  database.state().notices.get((mailing.customer_id, mailing.edition)) == :waiting
+  db = database.state()
+  key = (mailing.customer_id, mailing.edition)
+  match mailing.purpose {
+    :notice => db.notices.get(key) == :waiting
+    :reminder => db.reminders.get(key) == :waiting
+  }
 }
 
 // If it was dropped while the relay was taking it, it has gone all the same.
 fn settle(edit db: State, edit _tx: Tx, mailing: Mailing, delivery: Delivery) {
-  _ = db.notices.update((mailing.customer_id, mailing.edition), it => { it = delivery })
+  key = (mailing.customer_id, mailing.edition)
+  _ = match mailing.purpose {
+    :notice => db.notices.update(key, it => { it = delivery })
+    :reminder => db.reminders.update(key, it => { it = delivery })
+  }
 }
 
 fn text_of(db: State, mailing: Mailing, site_url: Href) -> Text {

@@ -9,6 +9,7 @@ import ./changes { ChangeKind, Marks, Note, Weight }
 import ./draft { Draft }
 import ./notices
 import ./reliance { relies_on }
+import ./reminders
 import ./state { Edition, State }
 
 pub type Summary = state.Summary
@@ -140,6 +141,7 @@ export mutation publish(
   })
 
   notices.give(edit db, edit tx)
+  if db.deadline_of(proposal.edition) is some(deadline) { reminders.schedule(edit db, deadline) }
   draft.begin_next_edition()
   db.save_draft(draft)
   proposal.edition

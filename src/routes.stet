@@ -12,6 +12,7 @@ import ./outbox
 import ./people
 import ./previews
 import ./publishing
+import ./reminders
 import ./reset
 import ./state { database }
 
@@ -38,6 +39,7 @@ pub fn add(edit router: backend.Router) {
   router.background(() => account_mail.send_codes(database))
   router.background(() => account_mail.send_links(database))
   router.background(() => outbox.send_all())
+  router.background(() => reminders.send_on_time())
 }
 
 // Says who sent each request.

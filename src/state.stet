@@ -48,6 +48,12 @@ pub type Delivery = waiting | dropped | failed | sent(at: Moment)
 // By customer and then edition.
 pub type Letters = store.Table<(Text, Int), Delivery>
 
+pub data ReminderIndexes { due: store.Due }
+
+pub ReminderIndexes is store.Indexes<Moment, Moment> {
+  fn add_keys(edit self, _deadline: Moment, time: Moment) { @due.add(time) }
+}
+
 // Only access.stet and the rules can look inside a Private row.
 pub type State {
   // By user id. Show these to others, and not email addresses.
@@ -60,6 +66,10 @@ pub type State {
 
   // One for each time that an edition with a deadline has asked a customer.
   pub notices: Letters = store.Table(),
+  pub reminders: Letters = store.Table(),
+
+  // By deadline, until its reminders have been recorded.
+  pub reminder_times: store.Table<Moment, Moment, store.InMemory, ReminderIndexes> = store.Table(),
 }
 
 pub State is store.Tables
@@ -154,7 +164,7 @@ pub State is saved_state.Stored {
   // nothing is saved. state.tests breaks each one on purpose.
   fn rules(before: State, after: State, edit tx: saved_state.Tx) {
     // A new table won't compile until it's listed here. Give it a rule, or write `name: _`.
-    State { names, editions, drafts, consents, notices } = after
+    State { names, editions, drafts, consents, notices, reminders, reminder_times: _ } = after
 
     only_own_name = names.all_changes(before.names, (member_id, _, _) => member_id == tx.user_id)
     tx.guard_rule(
@@ -218,12 +228,23 @@ pub State is saved_state.Stored {
     })
 
     tx.guard_rule("a notice is recorded with its edition, and never removed", notices_stay)
+
+    reminders_stay = reminders.all_changes(before.reminders, (_, _, now) => now is not none)
+    tx.guard_rule("a reminder is never removed", reminders_stay)
   }
 
   // These run after every change too. A new build also tests them on all the saved rows, and won't
   // start if one is false.
   fn invariants(before: State, after: State, edit checks: saved_state.Checks) {
-    State { names: _, editions, drafts: _, consents: _, notices: _ } = after
+    State {
+      names: _,
+      editions,
+      drafts: _,
+      consents: _,
+      notices: _,
+      reminders: _,
+      reminder_times: _,
+    } = after
 
     is_numbered = after.has_no_gaps()
     checks.guard_rule("editions are numbered from 1, with no gaps", is_numbered)

@@ -183,3 +183,10 @@ test "a notice is recorded with its edition, and never removed" {
   saved_state.run_rules(before, after, edit tx)
   expect (tx.broken_rule is none) == (is_right and not is_removed)
 }
+
+test "a reminder is never removed" {
+  var before = State {}, tx = saved_state.fake_tx("", Moment.epoch())
+  before.reminders.put(("ann", 2), :waiting)
+  saved_state.run_rules(before, State {}, edit tx)
+  expect tx.broken_rule is not none
+}

@@ -1,0 +1,47 @@
+// Reminds customers of a deadline, seven days before it.
+import server/jobs { Queue }
+import server/saved_state { Tx }
+import ./access
+import ./backlog
+import ./deadlines
+import ./outbox { Mailing, Outbox }
+import ./review
+import ./state { State, database }
+
+pub fn schedule(edit db: State, deadline: Moment) {
+  db.reminder_times.put(deadline, deadline - 168h)
+}
+
+// Runs until the server stops.
+pub fn send_on_time() {
+  jobs.when_due(database, db => db.reminder_times.times(it => it.due), remind)
+}
+
+// Everyone with the same deadline is reminded in one change, so the editions are only read once.
+fn remind(edit db: State, edit tx: Tx, deadline: Moment) {
+  db.reminder_times.remove(deadline)
+  var agreed = access.last_agreed_by_each(db)
+  agreed.retain((customer_id, accepted) => {
+    deadlines.latest_since(db, customer_id, accepted) == deadline
+      and access.is_active(tx, customer_id)
+  })
+
+  oldest = agreed.values().min() else return
+  history = review.history_since(db, oldest) catch _ { panic("they agreed to a saved edition") }
+  (edition, all_due) = (db.latest_number(), backlog.clauses_due(history))
+  for customer_id, accepted in agreed {
+    due = all_due[accepted - oldest].keys()
+    if due.is_empty() { continue }
+
+    // Only a new edition moves a deadline, so there's no other reminder under this one.
+    db.reminders.insert((customer_id, edition), :waiting)
+    Outbox {}.add(edit tx, customer_id, Mailing {
+      customer_id,
+      purpose: :reminder,
+      edition,
+      accepted,
+      due,
+      deadline,
+    })
+  }
+}
