@@ -6,7 +6,7 @@ import server/members { Member }
 import server/private_rows { Private }
 import ./draft { Draft }
 import ./roles { Role }
-import ./state { Consent, State }
+import ./state { Consent, Decline, State }
 
 // An admin is a lawyer too.
 pub fn is_lawyer(rank: Int) -> Bool { rank >= Role.lawyer.rank() }
@@ -22,6 +22,12 @@ pub fn is_active(tx: Tx, customer_id: Str) -> Bool {
 pub fn check_may_agree(rank: Int) {
   if is_lawyer(rank) {
     fail calls.forbidden("Only customers agree to the terms, and you're signed in as a lawyer.")
+  }
+}
+
+pub fn check_may_decline(rank: Int) {
+  if is_lawyer(rank) {
+    fail calls.forbidden("Only customers decline the terms, and you're signed in as a lawyer.")
   }
 }
 
@@ -80,4 +86,17 @@ pub fn own_consents(db: State, user: User) -> List<Consent> {
 // Gives the oldest first.
 pub fn consents_of(db: State, staff: Staff, customer_id: Str) -> List<Consent> {
   db.consents.all().under(customer_id).values().map(stored => copy open_as_lawyer(staff, stored))
+}
+
+// Gives the oldest first.
+pub fn own_declines(db: State, user: User) -> List<Decline> {
+  db.declines.all()
+    .under(user.id)
+    .values()
+    .filter_map(stored => some(copy (try open_own(user, stored))))
+}
+
+// Gives the oldest first.
+pub fn declines_of(db: State, staff: Staff, customer_id: Str) -> List<Decline> {
+  db.declines.all().under(customer_id).values().map(stored => copy open_as_lawyer(staff, stored))
 }

@@ -3,7 +3,8 @@ import server/access_test { Customer }
 import server/scenarios { TestClient, anonymous, checkpoint }
 import server/two_worlds
 import ./account { joined, mailed_code, signed_in }
-import ./consenting { agree_to_latest, standing_of }
+import ./consenting { Offer, agree_to_latest, agreed, standing_of }
+import ./declining { decline_latest }
 import ./draft { Draft, Wording }
 import ./drafting { Item, move_before }
 import ./main { play }
@@ -65,15 +66,46 @@ test "a customer can't tell which of the others has agreed" with scenarios {
     admin = signed_in("admin")
     admin.send(Server.drafting.add(:clause, Wording { title: "Paying", text: "Pay." }))
     publish_draft(admin)
-    (ann, bo, cy) = (joined("ann"), joined("bo"), joined("cy"))
+    (ann, bo, cy, di) = (joined("ann"), joined("bo"), joined("cy"), agreed("di"))
+    amend(admin, "Paying", :substantial, "Pay more.")  // so that Di has something to decline
+    publish_draft(admin)
+    scenarios.wait(5s)
     call = Server.consenting.agree(Seen.of(standing_of(ann).offer))
+    _ = worlds.secretly_either(
+      owner: ann,
+      outsiders: [cy, di, anonymous()],
+      () => ann.post_call(call),
+      () => bo.post_call(call),
+    )
+    for outsider in [cy, di, anonymous()] { try_guesses(outsider) }
+    decline_latest(di)
+    reset_a_password()
+  })
+}
+
+test "a customer can't tell which of the others has declined" with scenarios {
+  set_time_limit(5m)
+  two_worlds.run(play, worlds => {
+    admin = signed_in("admin")
+    admin.send(Server.drafting.add(:clause, Wording { title: "Paying", text: "Pay." }))
+    publish_draft(admin)
+    (ann, bo, cy) = (agreed("ann"), agreed("bo"), agreed("cy"))
+    amend(admin, "Paying", :substantial, "Pay more.")
+    scenarios.set_peer("smtp", :down)  // So a decline drops a notice, which mustn't show either.
+    publish_draft(admin)
+    call = Server.declining.decline(Seen.of(standing_of(ann).offer), "Dear.")
     _ = worlds.secretly_either(
       owner: ann,
       outsiders: [cy, anonymous()],
       () => ann.post_call(call),
       () => bo.post_call(call),
     )
-    for outsider in [cy, anonymous()] { try_guesses(outsider) }
+    for outsider in [cy, anonymous()] {
+      try_guesses(outsider)
+      _ = outsider.post_call(call)
+    }
+
+    scenarios.set_peer("smtp", :ok)
     reset_a_password()
   })
 }
@@ -103,6 +135,9 @@ fn try_guesses(outsider: TestClient) {
   })))
 
   _ = outsider.post_call(Server.drafting.load_example())
+  _ = outsider.post_call(
+    Server.declining.decline(Seen.of(Offer { edition: 1, fingerprint: "" }), "")
+  )
 }
 
 // Nor can it make up a mailed code.
@@ -126,9 +161,11 @@ fn set_up_users(name: Str) -> Customer {
   ((clerk, _), (leaver, leaver_id)) =
     (invited("clerk-{name}", :lawyer), invited("left-{name}", :lawyer))
   agree_to_latest(user)
+  early = signed_in("early-{name}")
+  decline_latest(early, "Not for {name}.")
   move_before(admin, "Privacy", "Sharing")
   Customer {
-    people: [user],
+    people: [early, user],
     staff: [copy admin, copy clerk],  // They may see every user's data.
     staff_only: [
       "/_calls/people/*", "/_calls/drafting/*", "/_calls/publishing/*", "/_calls/previews/*",
@@ -139,10 +176,16 @@ fn set_up_users(name: Str) -> Customer {
   }
 }
 
-// The server has an edition for customers to accept, and a change for lawyers to work on.
+// The server has an edition for customers to accept, and a change for lawyers to work on. Only
+// those who agreed to the edition before have a notice, and can decline.
 fn play_with_terms(scene: fn()) {
   play(() => {
-    amend(lawyer_with_edition(), "Fee", :substantial, "means $9.")
+    lee = lawyer_with_edition()
+    for name in access_test.names { _ = agreed("early-{name}") }
+    amend(lee, "Fee", :substantial, "means $8.")
+    publish_draft(lee)
+    scenarios.wait(5s)
+    amend(lee, "Fee", :substantial, "means $9.")
     scene()
   })
 }

@@ -66,10 +66,7 @@ export mutation agree(user: User, edit db: State, edit tx: Tx, seen: Seen<Offer>
   access.check_may_agree(tx.role)
   offer = seen.value
   if db.consents.has((tx.user_id, offer.edition)) { return }  // They agreed in another tab.
-  seen.check_unchanged(
-    current_offer(db) else fail calls.not_found("No terms have been published yet."),
-    "The terms have changed since you saw them, so nothing was recorded. Please read the new edition.",
-  )
+  check_is_current(db, seen)
 
   asked = headings_due(db, access.last_agreed(db, user))
   if asked.is_empty() {
@@ -101,13 +98,20 @@ pub fn receipts(consents: [Consent]) -> List<Receipt> {
   })
 }
 
+pub fn check_is_current(db: State, seen: Seen<Offer>) {
+  seen.check_unchanged(
+    current_offer(db) else fail calls.not_found("No terms have been published yet."),
+    "The terms have changed since you saw them, so nothing was recorded. Please read the new edition.",
+  )
+}
+
 fn current_offer(db: State) -> Offer? {
   edition = db.latest_number()
   Offer { edition, fingerprint: (try db.editions.get(edition)).fingerprint }
 }
 
 // This leaves out the reasons, which are most of a review's work, since other writes wait for it.
-fn headings_due(db: State, accepted: Int) -> List<Text> {
+pub fn headings_due(db: State, accepted: Int) -> List<Text> {
   claim if accepted == 0 or db.editions.row(accepted) is not none { succeeds }
   claim if succeeds and db.is_valid() {
     every history: History, id: Id {
@@ -122,7 +126,7 @@ fn headings_due(db: State, accepted: Int) -> List<Text> {
   review.headings(due, before, after)
 }
 
-spec fn has_clause_due(db: State, user: User) -> Bool {
+pub spec fn has_clause_due(db: State, user: User) -> Bool {
   db.is_valid() and any accepted: Int, history: History, id: Id {
     access.is_last_agreed(db, user.id, accepted)
       and review.is_history_since(history, db, accepted)

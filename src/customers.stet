@@ -9,6 +9,7 @@ import ./account
 import ./backlog
 import ./consenting { Receipt }
 import ./deadlines { Status }
+import ./declining { DeclineReceipt }
 import ./notices { Letter }
 import ./review
 import ./state { Consent, State, database }
@@ -26,7 +27,13 @@ pub data Customer {
 
 pub Customer is fields.Fields
 
-pub data Record { name: Text, email: Text, receipts: List<Receipt>, letters: List<Letter> }
+pub data Record {
+  name: Text,
+  email: Text,
+  receipts: List<Receipt>,
+  declines: List<DeclineReceipt>,
+  letters: List<Letter>,
+}
 
 export query list(request: http.Request, staff: Staff, now: Now) -> List<Customer> {
   accounts = database.members().list().items
@@ -66,6 +73,7 @@ export query record(staff: Staff, id: Text) -> Record {
     name: account.name_of(db, id),
     email: member.name,
     receipts: consenting.receipts(access.consents_of(db, staff, id)),
+    declines: declining.receipts(access.declines_of(db, staff, id)),
     letters: notices.letters_to(db, id),
   }
 }

@@ -41,8 +41,10 @@ pub fn lawyer_with_customers() -> TestClient {
 test "the register shows where each customer stands" {
   play(() => {
     tab = lawyer_with_customers().open_tab("/customers")
-    expect tab.texts(css(".stats dt, .stats dd"))
-      == ["To agree again", "2", "Overdue", "0", "Never agreed", "2", "Up to date", "1"]
+    expect tab.texts(css(".stats dt, .stats dd")) == [
+      "To agree again", "2", "Overdue", "0", "Declined", "0", "Never agreed", "2", "Up to date",
+      "1",
+    ]
     expect tab.texts(css(".row-link")) == ["ann", "bo", "cy", "di", "ed", "flo"]
     expect tab.texts(css("tbody .status")) == [
       "To agree again", "To agree again", "Up to date", "Never agreed", "Never agreed", "Inactive",

@@ -5,6 +5,7 @@ import ./state { State }
 pub table Status | label: Str {
   asked_again    | "To agree again"
   overdue        | "Overdue"
+  declined | "Declined"
   never_agreed   | "Never agreed"
   up_to_date     | "Up to date"
   inactive       | "Inactive"
@@ -22,14 +23,22 @@ pub fn position(
 ) -> Position {
   deadline = if has_due { latest_since(db, customer_id, accepted) } else { none }
   has_passed = deadline is some(moment) and now >= moment
-  Position { status: status(accepted, has_due, has_passed), deadline }
+  is_declined = has_declined(db, customer_id, accepted)
+  Position { status: status(accepted, has_due, is_declined, has_passed), deadline }
 }
 
-table status(accepted: Int, has_due: Bool, has_passed: Bool) -> Status {
-  0 | _     | _     => :never_agreed
-  _ | false | _     => :up_to_date
-  _ | true  | true  => :overdue
-  _ | true  | false => :asked_again
+table status(accepted: Int, has_due: Bool, is_declined: Bool, has_passed: Bool) -> Status {
+  0 | _     | _ | _     => :never_agreed
+  _ | false | _ | _     => :up_to_date
+  _ | true  | true | _ => :declined
+  _ | true  | false | true  => :overdue
+  _ | true  | false | false => :asked_again
+}
+
+// Whether they've declined since they agreed to that edition, and none has asked them since.
+pub fn has_declined(db: State, customer_id: Str, accepted: Int) -> Bool {
+  (_, declined) = db.declines.all().under(customer_id).keys().last() else return false
+  declined > accepted and db.notices.all().under(customer_id).keys().all(key => key.1 <= declined)
 }
 
 // The latest deadline among the editions that have asked them since that one.

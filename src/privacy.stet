@@ -5,6 +5,7 @@ import error
 import server/backend { Now, User }
 import ./account { Profile }
 import ./consenting { Receipt, Standing }
+import ./declining { DeclineReceipt }
 import ./draft { Draft }
 import ./editions { ListedEdition, WholeEdition }
 import ./notices { Letter }
@@ -30,6 +31,7 @@ data Replies {
   whole: Outcome<WholeEdition>,
   record: Outcome<List<Receipt>>,
   standing: Outcome<Standing?>,
+  declines: Outcome<List<DeclineReceipt>>,
   letters: Outcome<List<Letter>>,
 }
 
@@ -41,6 +43,7 @@ fn replies(db: State, user: User, visitor: User?, number: Int, now: Now) -> Repl
     whole: outcome(() => editions.whole(db, number)),
     record: outcome(() => consenting.record(user, db)),
     standing: outcome(() => consenting.standing(user, db, now)),
+    declines: outcome(() => declining.record(user, db)),
     letters: outcome(() => notices.record(user, db)),
   }
 }

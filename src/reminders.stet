@@ -23,6 +23,7 @@ fn remind(edit db: State, edit tx: Tx, deadline: Moment) {
   var agreed = access.last_agreed_by_each(db)
   agreed.retain((customer_id, accepted) => {
     deadlines.latest_since(db, customer_id, accepted) == deadline
+      and not deadlines.has_declined(db, customer_id, accepted)
       and access.is_active(tx, customer_id)
   })
 

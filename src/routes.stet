@@ -5,6 +5,7 @@ import ./account
 import ./account_mail
 import ./consenting
 import ./customers
+import ./declining
 import ./drafting
 import ./editions
 import ./notices
@@ -28,6 +29,7 @@ pub fn add(edit router: backend.Router) {
   account.add_routes(edit router)
   consenting.add_routes(edit router)
   customers.add_routes(edit router)
+  declining.add_routes(edit router)
   drafting.add_routes(edit router)
   editions.add_routes(edit router)
   notices.add_routes(edit router)

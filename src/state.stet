@@ -42,6 +42,11 @@ fn Edition.is_sealed(self, number: Int) -> Bool {
 // `clauses` has the headings of those that the customer was asked about.
 pub data Consent { edition: Int, fingerprint: Text, at: Moment, clauses: List<Text> }
 
+pub type DeclineReason = Text where it.char_count() <= 500, "Keep your reason to 500 characters."
+
+// `reason` may be empty.
+pub data Decline { edition: Int, fingerprint: Text, at: Moment, reason: DeclineReason }
+
 // A mail has failed if the relay has refused it for good.
 pub type Delivery = waiting | dropped | failed | sent(at: Moment)
 
@@ -63,6 +68,7 @@ pub type State {
 
   // By customer and then edition.
   pub consents: store.Table<(Text, Int), Private<Consent>> = store.Table(),
+  pub declines: store.Table<(Text, Int), Private<Decline>> = store.Table(),
 
   // One for each time that an edition with a deadline has asked a customer.
   pub notices: Letters = store.Table(),
@@ -164,7 +170,8 @@ pub State is saved_state.Stored {
   // nothing is saved. state.tests breaks each one on purpose.
   fn rules(before: State, after: State, edit tx: saved_state.Tx) {
     // A new table won't compile until it's listed here. Give it a rule, or write `name: _`.
-    State { names, editions, drafts, consents, notices, reminders, reminder_times: _ } = after
+    State { names, editions, drafts, consents, declines, notices, reminders, reminder_times: _ } =
+      after
 
     only_own_name = names.all_changes(before.names, (member_id, _, _) => member_id == tx.user_id)
     tx.guard_rule(
@@ -222,6 +229,31 @@ pub State is saved_state.Stored {
       tx.keeps_rule("a consent is to the text that's current when it's given", is_current)
     proved require kept_is_current
 
+    declines_stay = declines.all_old_rows(before.declines, _ => false)
+    kept_declines_stay = tx.keeps_rule("a decline is never altered or removed", declines_stay)
+    proved require kept_declines_stay
+
+    is_own_decline = declines.all_changes(before.declines, (key, _, stored) => {
+      key.0 == tx.user_id and stored?.owner == tx.user_id and tx.role < Role.lawyer.rank()
+    })
+
+    kept_is_own_decline =
+      tx.keeps_rule("only a customer declines, and only for themselves", is_own_decline)
+    proved require kept_is_own_decline
+
+    is_current_decline = declines.all_changes(before.declines, (key, _, stored) => {
+      stored is some(row)
+        and row.read(private_rows.read_as(row.owner)) is some(decline)
+        and key.1 == decline.edition
+        and decline.edition == before.latest_number()
+        and before.editions.get(decline.edition)?.fingerprint == decline.fingerprint
+        and decline.at == tx.now
+    })
+
+    kept_is_current_decline =
+      tx.keeps_rule("a decline is of the text that's current when it's given", is_current_decline)
+    proved require kept_is_current_decline
+
     notices_stay = notices.all_changes(before.notices, (key, was, now) => {
       now is not none
         and (was is not none or before.latest_number() < key.1 <= after.latest_number())
@@ -241,6 +273,7 @@ pub State is saved_state.Stored {
       editions,
       drafts: _,
       consents: _,
+      declines: _,
       notices: _,
       reminders: _,
       reminder_times: _,

@@ -35,11 +35,23 @@ fn put_consent(edit db: State, customer: Str, consent: Consent) {
   db.consents.put((customer, consent.edition), Private(customer, consent))
 }
 
+const good_decline = Decline {
+  edition: 1,
+  fingerprint: good_consent.fingerprint,
+  at: Moment.epoch(),
+  reason: "",
+}
+
+fn put_decline(edit db: State, customer: Str, decline: Decline) {
+  db.declines.put((customer, decline.edition), Private(customer, decline))
+}
+
 // Returns the rule that stops `user_id` from making this edit, once Lee has published one edition
-// and Ann has agreed to it.
+// and Ann has declined it and then agreed to it.
 fn broken_rule(user_id: Str, role: Role, make_edit: fn(edit State)) -> Text? {
   var before = State {}
   put_edition(edit before, 1, edition_by("lee"))
+  put_decline(edit before, "ann", good_decline)
   put_consent(edit before, "ann", good_consent)
   var after = copy before, tx = saved_state.fake_tx(user_id, Moment.epoch(), role.rank())
   make_edit(edit after)
@@ -167,6 +179,31 @@ test "a consent is to the text that's current when it's given" {
     Consent { ..good_consent, at: Moment.epoch() + 1h },
   )
   expect not is_allowed("bo", :customer, db => put_consent(edit db, "bo", wrong))
+}
+
+test "a decline is never altered or removed" {
+  altered = Decline { ..good_decline, reason: "No." }
+  expect not is_allowed("ann", :customer, db => put_decline(edit db, "ann", altered))
+  expect not is_allowed("ann", :customer, db => db.declines.remove(("ann", 1)))
+}
+
+test "only a customer declines, and only for themselves" {
+  expect is_allowed("bo", :customer, db => put_decline(edit db, "bo", good_decline))
+  expect not is_allowed(
+    "cy",
+    each(Role.customer, Role.admin),
+    db => put_decline(edit db, "bo", good_decline),
+  )
+  expect not is_allowed("lee", :lawyer, db => put_decline(edit db, "lee", good_decline))
+}
+
+test "a decline is of the text that's current when it's given" {
+  wrong = each(
+    Decline { ..good_decline, edition: 2 },
+    Decline { ..good_decline, fingerprint: "xyz" },
+    Decline { ..good_decline, at: Moment.epoch() + 1h },
+  )
+  expect not is_allowed("bo", :customer, db => put_decline(edit db, "bo", wrong))
 }
 
 test "a notice is recorded with its edition, and never removed" {

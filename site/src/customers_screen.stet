@@ -49,6 +49,7 @@ view CustomersScreen() at "/customers" in Shell {
 table tone(status: Status) -> Literal {
   :asked_again  => "warning"
   :overdue => "danger"
+  :declined => "primary"
   :never_agreed => "danger"
   :up_to_date   => "success"
   :inactive     => "muted"
