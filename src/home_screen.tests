@@ -317,3 +317,11 @@ test "a reference that leads to another clause is shown as changed, though it ha
     expect tab.has_text(css(".current"), "in clause 4 [Paying].")
   })
 }
+
+test "the bar leads from a customer's record back to their terms" {
+  play(() => {
+    tab = joined("ann").open_tab("/record")
+    tab.click("Your terms")
+    expect tab.address() == "/" and tab.has_text(css("main"), "nothing to agree to")
+  })
+}
