@@ -5,6 +5,7 @@ import server/private_rows { Private }
 import ../share/document { Id }
 import ./access
 import ./deadlines { Position }
+import ./declining { DeclineReceipt }
 import ./notices
 import ./renewal { History }
 import ./review { Review }
@@ -13,7 +14,7 @@ import ./state { Consent, State }
 // The edition that a customer was shown. The fingerprint ties their consent to its exact text.
 pub data Offer { edition: Int, fingerprint: Text }
 
-pub data Standing { offer: Offer, review: Review, accepted_at: Moment?, position: Position }
+pub data Standing { offer: Offer, review: Review, accepted_at: Moment?, position: Position, last_decline: DeclineReceipt? }
 
 pub data Receipt { edition: Int, fingerprint: Text, at: Moment, clauses: List<Text> }
 
@@ -39,6 +40,7 @@ export query standing(user: User, db: State, now: Now) -> Standing? {
     offer,
     position: deadlines.position(db, user.id, latest.accepted, not latest.clauses.is_empty(), now),
     review: latest,
+    last_decline: declining.receipts(access.own_declines(db, user)).first(),
     accepted_at: access.own_consents(db, user).last()?.at,
   }
 }

@@ -13,7 +13,7 @@
 }
 
 .agreement > p { flex: 1 1 20rem; margin: 0 }
-.agreement button { min-width: 10rem; min-height: 2.75rem; font-size: 1rem }
+.agreement button { min-width: 8rem; min-height: 2.75rem; font-size: 1rem }
 
 .settled { place-items: center; width: 100%; max-width: 34rem; margin: 8vh auto 0; padding: 3rem 2rem; text-align: center }
 .settled :global(svg) { width: 3rem; height: 3rem; color: light-dark(#2f8549, #8fd6a4) }

@@ -5,12 +5,14 @@ import locale
 import router
 import ../../src/account
 import ../../src/consenting { Offer, Standing }
+import ../../src/declining { DeclineReason }
 import ../../src/editions { ListedEdition }
+import ./decline_dialog { DeclineDialog }
 import ./due_clauses { ChangedDefinitions, DueClauses }
 import ./layout { Shell }
 import ./paper { Paper }
 
-// What they last pressed I agree for, until they've been told what came of it.
+// What they last agreed to or declined, until they've been told what came of it.
 var unsettled: Offer? = none
 
 view HomeScreen() at "/" in Shell {
@@ -61,13 +63,17 @@ view FreshConsent(standing: Standing, published: List<ListedEdition>) {
     <h1>"{@review.clauses.size.with_noun("clause needs", "clauses need")} your consent"</h1>
     <p>{last_agreed(standing)}</p>
   </hgroup>
+  if standing.position.status == :declined and standing.last_decline is some(last) {
+    <p class="alert primary declined" role="status">
+      "You declined edition {last.edition} on {locale.moment_date(last.at)}. You can still agree."
+    </p>
+  }
   if standing.position.deadline is some(deadline) {
-    if standing.position.status == :overdue {
-      <p class="alert danger deadline">
-        "Your deadline was {locale.date_time(deadline)}. You can still answer."
-      </p>
-    } else {
-      <p class="alert deadline">"Your deadline is {locale.date_time(deadline)}."</p>
+    shown = locale.date_time(deadline)
+    match standing.position.status {
+      :overdue => <p class="alert danger deadline">"Your deadline was {shown}. You can still answer."</p>
+      :declined => <p class="muted deadline">"Deadline: {shown}"</p>
+      else => <p class="alert deadline">"Your deadline is {shown}."</p>
     }
   }
 
@@ -83,15 +89,24 @@ view FreshConsent(standing: Standing, published: List<ListedEdition>) {
     }
   </ul>
   <DueClauses review={@review}/>
-  <Agreement offer={standing.offer}>
+  <Agreement offer={standing.offer} may_decline={standing.last_decline?.edition != standing.offer.edition}>
     "That includes any minor changes, which you can see among "
     <a href="/editions/{@review.edition}/since/{@review.accepted}">"all the differences"</a>"."
   </Agreement>
 }
 
 // If a new edition arrives while they're reading, their next press is stopped, and they're told.
-view Agreement(offer: Offer, children: view()) {
+view Agreement(offer: Offer, may_decline: Bool = false, children: view()) {
   live decision = calls.deciding_on(offer)
+  var is_declining = false
+  var has_declined = false
+
+  // Their decline is settled once they're shown it, with no newer edition.
+  task settle {
+    restart on (@has_declined, may_decline)
+
+    if @has_declined and not may_decline { (@unsettled, @has_declined) = (none, false) }
+  }
 
   // `decision` doesn't stop for an edition that came with the answer to their own press. So the
   // next press only repeats that one. It's sent, since only then is the rest of a double click
@@ -116,6 +131,21 @@ view Agreement(offer: Offer, children: view()) {
     }
   }
 
+  // This follows `agree`, except that the server always refuses a repeat.
+  fn decline(reason: DeclineReason) {
+    pressed = copy (@unsettled else offer)
+    @unsettled = pressed
+
+    // allow(unchecked-edit): `pressed` was kept from a press, so no refresh can have changed it.
+    seen = if pressed != offer { calls.Seen.of(pressed) } else { @decision.seen }
+    await Server.declining.decline(seen, reason) catch error {
+      if error.code == "changed_elsewhere" { (@unsettled, @is_declining) = (none, false) }
+      fail error
+    }
+
+    (@is_declining, @has_declined) = (false, true)
+  }
+
   <form class="card agreement" on.submit={await agree()}>
     <p>
       "You're agreeing to "
@@ -123,8 +153,14 @@ view Agreement(offer: Offer, children: view()) {
       " of the terms. "
       children()
     </p>
-    <button class="primary">"I agree"</button>
+    <div class="row">
+      if may_decline { <button type="button" on.click={@is_declining = true}>"Decline"</button> }
+      <button class="primary">"I agree"</button>
+    </div>
   </form>
+  if @is_declining {
+    <DeclineDialog edition={offer.edition} on.confirm={await decline(value)} on.close={@is_declining = false}/>
+  }
 }
 
 view UpToDate(standing: Standing) {

@@ -2,19 +2,21 @@
 import locale
 import ../../src/consenting { Receipt }
 import ../../src/customers
+import ../../src/declining { DeclineReceipt }
 import ../../src/notices { Letter }
 import ./layout { Shell }
 
 view OwnRecordScreen() at "/record" in Shell {
   live receipts = await Server.consenting.record()
+  live declines = await Server.declining.record()
   live letters = await Server.notices.record()
 
   <title>"Your record"</title>
   <hgroup>
     <h1>"Your record"</h1>
-    <p>"Each time that you've agreed, and the exact text that you agreed to."</p>
+    <p>"Each time that you've agreed or declined, and the exact text that you answered."</p>
   </hgroup>
-  <Receipts receipts={@receipts}/>
+  <Answers receipts={@receipts} declines={@declines}/>
   <Letters letters={@letters}/>
 }
 
@@ -23,27 +25,45 @@ view CustomerRecordScreen(id: Text) at "/customers/{id}" in Shell {
 
   <title>{@record.name}</title>
   <hgroup><h1>{@record.name}</h1><p>{@record.email}</p></hgroup>
-  <Receipts receipts={@record.receipts}/>
+  <Answers receipts={@record.receipts} declines={@record.declines}/>
   <Letters letters={@record.letters}/>
 }
 
-view Receipts(receipts: List<Receipt>) {
+data Answer { key title: Text, edition: Int, at: Moment, detail: Text, fingerprint: Text }
+
+// Gives the newest first. Nobody can decline an edition after agreeing to it.
+fn answers(receipts: [Receipt], declines: [DeclineReceipt]) -> List<Answer> {
+  first = receipts.last()?.edition
+  agreed = receipts.map(it => Answer {
+    title: "Agreed to edition {it.edition}",
+    edition: it.edition,
+    at: it.at,
+    detail: if it.edition == first { "Shown in full." } else { "Asked about: {it.clauses.join("; ")}." },
+    fingerprint: it.fingerprint,
+  })
+
+  declined = declines.map(it => Answer {
+    title: "Declined edition {it.edition}",
+    edition: it.edition,
+    at: it.at,
+    detail: if it.reason.is_blank() { "No reason was given." } else { "Reason: {it.reason}" },
+    fingerprint: it.fingerprint,
+  })
+
+  (agreed + declined).sorted_by(it => -it.edition)
+}
+
+view Answers(receipts: List<Receipt>, declines: List<DeclineReceipt>) {
   if receipts.is_empty() { <p class="empty">"No consent has been given yet."</p> }
   <ol class="timeline">
-    for index, receipt in receipts key receipt.edition {
+    for answer in answers(receipts, declines) {
       <li class="stack">
         <div class="row">
-          <h2><a href="/editions/{receipt.edition}">"Agreed to edition {receipt.edition}"</a></h2>
-          <small class="muted">{locale.date_time(receipt.at)}</small>
+          <h2><a href="/editions/{answer.edition}">{answer.title}</a></h2>
+          <small class="muted">{locale.date_time(answer.at)}</small>
         </div>
-        <p class="legal">
-          if index == receipts.size - 1 {
-            "Shown in full."
-          } else {
-            "Asked about: {receipt.clauses.join("; ")}."
-          }
-        </p>
-        <small class="muted fingerprint">"SHA-256 " <code>{receipt.fingerprint}</code></small>
+        <p class="legal">{answer.detail}</p>
+        <small class="muted fingerprint">"SHA-256 " <code>{answer.fingerprint}</code></small>
       </li>
     }
   </ol>
