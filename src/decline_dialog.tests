@@ -34,7 +34,8 @@ test "a customer declines after confirming, and they and a lawyer read it in the
     for it in [tab, second] {
       expect it.is_visible("You declined edition 2 on Mar 1, 2027. You can still agree.")
       expect it.count(css(".due")) == 3 and it.count(css("dialog")) == 0
-      expect it.has_text(css(".deadline"), "Mar 31, 2027") and not it.is_visible("Decline")
+      expect it.has_text(css(".deadline"), "Mar 31, 2027") and it.is_disabled("Declined")
+      expect it.has_text(css(".toast"), "You've declined edition 2.")
     }
 
     office = lee.open_tab("/customers")

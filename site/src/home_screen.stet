@@ -3,6 +3,7 @@ import calls
 import icons { Icon }
 import locale
 import router
+import widgets/toasts
 import ../../src/account
 import ../../src/consenting { Offer, Standing }
 import ../../src/declining { DeclineReason }
@@ -89,23 +90,23 @@ view FreshConsent(standing: Standing, published: List<ListedEdition>) {
     }
   </ul>
   <DueClauses review={@review}/>
-  <Agreement offer={standing.offer} may_decline={standing.last_decline?.edition != standing.offer.edition}>
+  <Agreement offer={standing.offer} may_decline is_declined={standing.last_decline?.edition == standing.offer.edition}>
     "That includes any minor changes, which you can see among "
     <a href="/editions/{@review.edition}/since/{@review.accepted}">"all the differences"</a>"."
   </Agreement>
 }
 
 // If a new edition arrives while they're reading, their next press is stopped, and they're told.
-view Agreement(offer: Offer, may_decline: Bool = false, children: view()) {
+view Agreement(offer: Offer, may_decline: Bool = false, is_declined: Bool = false, children: view()) {
   live decision = calls.deciding_on(offer)
   var is_declining = false
   var has_declined = false
 
   // Their decline is settled once they're shown it, with no newer edition.
   task settle {
-    restart on (@has_declined, may_decline)
+    restart on (@has_declined, is_declined)
 
-    if @has_declined and not may_decline { (@unsettled, @has_declined) = (none, false) }
+    if @has_declined and is_declined { (@unsettled, @has_declined) = (none, false) }
   }
 
   // `decision` doesn't stop for an edition that came with the answer to their own press. So the
@@ -144,6 +145,7 @@ view Agreement(offer: Offer, may_decline: Bool = false, children: view()) {
     }
 
     (@is_declining, @has_declined) = (false, true)
+    toasts.show("You've declined edition {pressed.edition}.")
   }
 
   <form class="card agreement" on.submit={await agree()}>
@@ -154,7 +156,11 @@ view Agreement(offer: Offer, may_decline: Bool = false, children: view()) {
       children()
     </p>
     <div class="row">
-      if may_decline { <button type="button" on.click={@is_declining = true}>"Decline"</button> }
+      if may_decline {
+        <button type="button" disabled={is_declined} on.click={@is_declining = true}>
+          if is_declined { "Declined" } else { "Decline" }
+        </button>
+      }
       <button class="primary">"I agree"</button>
     </div>
   </form>
