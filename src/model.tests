@@ -1,13 +1,17 @@
 // Runs drawn editions and consents on the real server, beside a plain model of NOTES.md's rules.
 // The model shares no code with the server, and keeps what each customer owes as it goes.
 import calls { Seen }
-import server/scenarios { TestClient }
+import server/scenarios { TestClient, checkpoint, move_clock, wait }
 import ./account { joined, signed_in }
 import ./consenting { agree_to_latest, standing_of }
 import ./customers
+import ./deadlines { Status, time_now }
+import ./declining { decline_latest }
 import ./draft { Wording }
 import ./drafting { item_titled, rewrite }
+import ./editions
 import ./main { play }
+import ./notices
 import ./previews
 import ./publishing { publish_draft, seen_draft }
 
@@ -28,8 +32,18 @@ type Step =
 type Person = ann | bo
 type Steps = List<Step> where 1 <= it.size <= 3
 
-// The lawyer takes the steps and publishes, and then someone may agree.
-data Round { steps: Steps, agrees: Person? }
+type Days = Int where 0 <= it <= 30
+
+// The lawyer takes the steps and publishes, with 10 days' notice and `extra_notice` more. Then
+// someone may agree, someone may decline, and some days pass.
+data Round {
+  steps: Steps,
+  agrees: Person?,
+  declines: Person? = none,
+  extra_notice: Days = 20,
+  days: Days = 0,
+}
+
 type Rounds = List<Round> where 3 <= it.size <= 6
 
 data Entry { id: Int, part: Part, says: Part, text: Text }
@@ -39,6 +53,10 @@ data Account {
   accepted: List<Entry> = [],
   changed_since: List<Int> = [],
   touched: List<Int> = [],
+  deadlines: List<Moment> = [],
+  reminded_of: Moment? = none,
+  has_declined: Bool = false,
+  mail: List<Text> = [],
 }
 
 data Model {
@@ -111,7 +129,7 @@ fn Model.take_step(edit self, lawyer: TestClient, step: Step) {
   }
 }
 
-fn Model.publish(edit self, lawyer: TestClient) {
+fn Model.publish(edit self, lawyer: TestClient, days: Int) {
   differing =
     @draft.filter(it => not @published.has(it)) + @published.filter(it => not @draft.has(it))
   changed = Set.of(differing.map(it => it.id)).keys().sorted()
@@ -146,9 +164,14 @@ fn Model.publish(edit self, lawyer: TestClient) {
   }
 
   audiences = lawyer.send(Server.previews.audiences())
+  reach = relying_on(@draft, substantial) + relying_on(@published, removed)
+  var asked = List<Bool>()
   for edit account in @accounts {
+    was_due = account.due(@published)
     account.changed_since.extend(substantial)
     account.touched += relying_on(@draft, account.changed_since) + relying_on(@published, removed)
+    is_asked = account.due(@draft).any(id => reach.has(id) or not was_due.has(id))
+    asked.push(account.edition > 0 and is_asked)
     if account.edition > 0 {
       preview = lawyer.send(Server.previews.as_customer(account.edition))
       expect preview.clauses.map(it => it.id) == account.due(@draft)
@@ -157,9 +180,58 @@ fn Model.publish(edit self, lawyer: TestClient) {
     }
   }
 
-  publish_draft(lawyer)
+  publish_draft(lawyer, days: days)
   @published = @draft
   @edition += 1
+  deadline = lawyer.send(Server.editions.whole(@edition)).published_at + 24h * days
+  for index, edit account in @accounts {
+    if not asked[index] { continue }
+    account.deadlines.push(deadline)
+    account.has_declined = false
+    account.mail.push("Notice: edition {@edition}")
+  }
+
+  wait(1s)
+}
+
+fn Model.decline(edit self, person: Person, customer: TestClient) {
+  edit account = @accounts[Int(person)]
+  if account.edition == 0 or account.due(@published).is_empty() {
+    expect decline_latest(customer) fails e and e.kind is :invalid
+    return
+  }
+
+  decline_latest(customer)
+  account.has_declined = true
+}
+
+fn Model.pass(edit self, days: Int) {
+  move_clock(24h * days)
+  wait(3s)
+  for edit account in @accounts {
+    deadline = account.deadline(@published) else continue
+    if time_now() < deadline - 168h or account.has_declined or account.reminded_of == deadline {
+      continue
+    }
+
+    account.reminded_of = deadline
+    account.mail.push("Reminder: edition {@edition}")
+  }
+}
+
+fn Account.deadline(self, published: [Entry]) -> Moment? {
+  if @due(published).is_empty() { none } else { @deadlines.max() }
+}
+
+fn Account.status(self, published: [Entry]) -> Status {
+  if @edition == 0 { return :never_agreed }
+  if @due(published).is_empty() { return :up_to_date }
+  if @has_declined { return :declined }
+  if @deadlines.is_empty() or @deadlines.any(it => time_now() < it) {
+    :asked_again
+  } else {
+    :overdue
+  }
 }
 
 fn Model.agree(edit self, person: Person, customer: TestClient) {
@@ -180,7 +252,8 @@ fn Model.agree(edit self, person: Person, customer: TestClient) {
   record = customer.send(Server.consenting.record())
   expect record[0].edition == @edition and record[0].clauses.size == due.size
   expect record[1..] == earlier
-  @accounts[Int(person)] = Account { edition: @edition, accepted: @published }
+  mail = copy @accounts[Int(person)].mail
+  @accounts[Int(person)] = Account { edition: @edition, accepted: @published, mail }
 }
 
 // Paying uses Debt, which uses Fee. Leaving uses Levy.
@@ -199,12 +272,16 @@ test "what customers are asked, the previews and the register all agree with a p
 ) with scenarios {
   set_time_limit(2m)
   play(() => {
-    (lawyer, people) = (signed_in("admin"), Person.all.map(person => joined(person.name)))
+    var lawyer = signed_in("admin"), people = Person.all.map(person => joined(person.name))
     var model = Model {}
+    since = checkpoint()
     for round in [first_round, second_round] + rounds {
       for step in round.steps { model.take_step(lawyer, step) }
-      model.publish(lawyer)
+      model.publish(lawyer, 10 + round.extra_notice)
       if round.agrees is some(person) { model.agree(person, people[Int(person)]) }
+      if round.declines is some(person) { model.decline(person, people[Int(person)]) }
+      model.pass(round.days)
+      (lawyer, people) = (signed_in("admin"), Person.all.map(person => signed_in(person.name)))
 
       register = lawyer.send(Server.customers.list())
       for person in Person.all {
@@ -214,7 +291,15 @@ test "what customers are asked, the previews and the register all agree with a p
         expect shown.accepted == account.edition and shown.edition == model.edition
         expect account.accepted.all(it => shown.before.text_of(it.id) == it.text)
         expect model.published.all(it => shown.after.text_of(it.id) == it.text)
-        expect register.first_where(it => it.name == person.name)?.due_count == due.size
+        row = register.first_where(it => it.name == person.name) else panic("they aren't listed")
+        expect row.due_count == due.size and row.status == account.status(model.published)
+        expect row.deadline == account.deadline(model.published)
+
+        mailed = since.outgoing_calls("MAIL {person.name}@example.com")
+        expect mailed.map(it => Text(it.header("subject").cut_text(" of ").0)) == account.mail
+        letters = people[Int(person)].send(Server.notices.record()).reversed()
+        expect letters.map(it => "{it.purpose.title}: edition {it.edition}") == account.mail
+        expect letters.all(it => it.delivery is :sent(_))
       }
     }
   })
