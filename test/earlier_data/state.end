@@ -1,0 +1,2 @@
+
+2101816551 26869 22 2 5015
