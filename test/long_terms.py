@@ -1,7 +1,7 @@
 #!/usr/bin/env python3
 """Runs long terms through the built server: 150 clauses, a chain of 100 definitions, a clause of the
 greatest length, and a customer who misses 30 editions. It prints each route's slowest call."""
-from served import add, amend, new_customer, publish, run
+from served import add, amend, has_had_mail, logged_from_now, new_customer, publish, run, wait_for
 
 DEFINITIONS, CLAUSES, EDITIONS = 100, 150, 30
 FILLER = "You and we each accept that this applies as far as the law allows. " * 20
@@ -24,13 +24,18 @@ def play(admin):
     for edition in range(EDITIONS):
         first = admin.call("drafting/workspace")["definitions"][0]["item"]
         amend(admin, first, f"means {edition} things.")
-        publish(admin)
+        log = logged_from_now()
+        publish(admin, summary="é" * 1_000)
+
+    wait_for(lambda: has_had_mail(ann) and f"{CLAUSES}. Part {CLAUSES - 1}" in log())
 
     standing = ann.call("consenting/standing")
     due = standing["review"]["clauses"]
     assert len(due) == CLAUSES // 2 == admin.call("customers/list")[0]["due_count"]
     assert all(len(clause["reasons"]) == EDITIONS for clause in due)
     assert len(due[0]["reasons"][0]["trail"]) == DEFINITIONS
+    ann.call("declining/decline", seen=standing["offer"], reason="é" * 500)
+    assert admin.call("customers/list")[0]["status"] == "declined"
     ann.call("consenting/agree", seen=standing["offer"])
     assert ann.call("consenting/standing")["review"]["clauses"] == []
 

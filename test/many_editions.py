@@ -1,8 +1,9 @@
 #!/usr/bin/env python3
 """Publishes 200 editions of 150 clauses and a chain of 100 definitions, and leaves a customer on
-each. A lawyer's screens have to load within 2 seconds, with the right counts."""
+each. A lawyer's screens have to load within 2 seconds, with the right counts, and each
+customer has to have a notice of every edition that they've missed."""
 import random, time
-from served import add, amend, new_customer, publish, run
+from served import add, amend, has_had_mail, new_customer, publish, run, slowest, wait_for
 
 DEFINITIONS, CLAUSES, EDITIONS = 100, 150, 200
 FILLER = "You and we each accept that this applies as far as the law allows. " * 8
@@ -65,6 +66,12 @@ def play(admin):
     for edition in [1, *range(EDITIONS - 10, EDITIONS + 1)]:
         shown = customers[edition].call("consenting/standing")["review"]["clauses"]
         assert len(shown) == register[edition]
+
+    assert slowest["publishing/publish"] < 2
+    for edition in range(1, EDITIONS):
+        noticed = [it["edition"] for it in customers[edition].call("notices/record")]
+        assert noticed == list(range(EDITIONS, edition, -1))
+        wait_for(lambda: has_had_mail(customers[edition]))
 
 
 run(play)

@@ -33,12 +33,29 @@ def wait_for(find):
     raise SystemExit("gave up waiting:\n" + open("server.log").read()[-2000:])
 
 
+def logged_from_now():
+    """Returns a function that reads it. The log has every mail, so the whole of it can be long."""
+    start = os.path.getsize("server.log")
+
+    def read():
+        with open("server.log", "rb") as log:
+            log.seek(start)
+            return log.read().decode(errors="replace")
+
+    return read
+
+
+def has_had_mail(customer):
+    """Whether the newest mail in their record has been sent."""
+    return "sent" in customer.call("notices/record")[0]["delivery"]
+
+
 def new_customer(name):
     person, details = Person(), dict(name=name, email=f"{name}@example.com", password="a-password")
-    codes = lambda: re.findall(r"mail: +(\w{4}-\w{4}-\w{4})", open("server.log").read())
-    sent = len(codes())
+    log = logged_from_now()
     person.call("account/join", **details)
-    person.call("account/join", code=wait_for(lambda: codes()[sent:])[0], **details)
+    code = wait_for(lambda: re.search(r"mail: +(\w{4}-\w{4}-\w{4})", log()))[1]
+    person.call("account/join", code=code, **details)
     return person
 
 
@@ -54,9 +71,9 @@ def amend(lawyer, item, text):
     lawyer.call("publishing/mark", seen=change, weight="substantial")
 
 
-def publish(lawyer):
+def publish(lawyer, summary="An update."):
     plan = lawyer.call("publishing/plan")
-    lawyer.call("publishing/publish", seen=plan["proposal"], summary="An update.", ticked=plan["unreached"])
+    lawyer.call("publishing/publish", seen=plan["proposal"], summary=summary, ticked=plan["unreached"])
 
 
 def run(play):
