@@ -60,8 +60,27 @@ pub fn last_agreed(db: State, user: User) -> Int {
 
 // The last edition that each customer agreed to, if there is one.
 pub fn last_agreed_by_each(db: State) -> Map<Text, Int> {
+  claim every customer_id: Text, edition: Int {
+    (result.get(customer_id) == edition)
+      == (db.consents.row((customer_id, edition)) is not none
+        and is_last_agreed(db, customer_id, edition))
+  }
+
+  keys = db.consents.all().keys()
   var found = Map<Text, Int>()
-  for (customer_id, edition) in db.consents.all().keys() { found[customer_id] = edition }
+  for at, (customer_id, edition) in keys {
+    invariant every id, last in found { db.consents.row((id, last)) is not none }
+    invariant every earlier in 0..at {
+      found.get(keys[earlier].0) is some(last) and keys[earlier].1 <= last
+    }
+
+    found[customer_id] = max(edition, found.get(customer_id) else edition)
+  }
+
+  prove every key: (Text, Int) {
+    if db.consents.row(key) is not none { found.get(key.0) is some(last) and key.1 <= last }
+  }
+
   found
 }
 

@@ -11,21 +11,48 @@ pub data Effect { due: Set<Id>, is_asked: Bool }
 pub fn effects(take history: History) -> List<Effect> {
   require not history.since.is_empty()
   claim result.size == (old history).since.size
-  claim every count, effect in result {
-    every earlier: History, own: History {
-      if is_rest_of(own, old history, count) and is_one_short_of(earlier, own) {
-        effect.is_asked == asks(earlier, own)
-      }
-    }
-  }
+  claim every count, effect in result { is_effect_after(effect, old history, count) }
 
+  spec whole = history
   (due, reach) = (backlog.clauses_due(history), reach_of_latest(history))
   _ = history.since.pop()
   was_due = backlog.clauses_due(history)
-  List.filled_by(was_due.size, count => Effect {
-    due: due[count],
-    is_asked: due[count].keys().any(id => reach.has(id) or not was_due[count].has(id)),
-  })
+  var found = List<Effect>()
+  for count in 0..was_due.size {
+    invariant found.size == count
+    invariant every at, effect in found { is_effect_after(effect, whole, at) }
+
+    is_asked = has_news(due[count], was_due[count], reach)
+    prove every earlier: History, own: History {
+      if is_rest_of(own, whole, count) and is_one_short_of(earlier, own) {
+        is_asked == asks(earlier, own)
+      }
+    } by {
+      prove is_rest_of(earlier, history, count)
+      prove every id: Id { due[count].has(id) == own.is_due(id) }
+      prove every id: Id { was_due[count].has(id) == earlier.is_due(id) }
+      prove every id: Id { reach.has(id) == is_reached_by_latest(own, id) }
+    }
+
+    found.push(Effect { due: due[count], is_asked })
+  }
+
+  found
+}
+
+fn has_news(due: Set<Id>, was_due: Set<Id>, reach: Set<Id>) -> Bool {
+  claim result == any id: Id { due.has(id) and (reach.has(id) or not was_due.has(id)) }
+
+  not was_due.has_all(due) or not due.intersection(reach).is_empty()
+}
+
+// Whether it's right about being asked, for a customer who accepted `after(count)`.
+pub spec fn is_effect_after(effect: Effect, history: History, count: Int) -> Bool {
+  every earlier: History, own: History {
+    if is_rest_of(own, history, count) and is_one_short_of(earlier, own) {
+      effect.is_asked == asks(earlier, own)
+    }
+  }
 }
 
 // Whether the latest edition in a customer's `own` history asks them. `earlier` stops short of it.

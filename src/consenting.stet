@@ -14,7 +14,13 @@ import ./state { Consent, State }
 // The edition that a customer was shown. The fingerprint ties their consent to its exact text.
 pub data Offer { edition: Int, fingerprint: Text }
 
-pub data Standing { offer: Offer, review: Review, accepted_at: Moment?, position: Position, last_decline: DeclineReceipt? }
+pub data Standing {
+  offer: Offer,
+  review: Review,
+  accepted_at: Moment?,
+  position: Position,
+  last_decline: DeclineReceipt?,
+}
 
 pub data Receipt { edition: Int, fingerprint: Text, at: Moment, clauses: List<Text> }
 
@@ -32,6 +38,10 @@ export query standing(user: User, db: State, now: Now) -> Standing? {
   claim if succeeds and result is some(shown) and db.is_valid() {
     shown.offer.edition == shown.review.edition
       and db.editions.row(shown.offer.edition)?.fingerprint == shown.offer.fingerprint
+  }
+
+  claim if succeeds and result is some(shown) and shown.position.status == :overdue {
+    deadlines.has_had_all_notice(db, user.id, shown.review.accepted, now)
   }
 
   offer = try current_offer(db)

@@ -2,9 +2,11 @@
 import server/backend { Tx, User }
 import server/jobs { Queue }
 import ./access
-import ./asking
+import ./asking { Effect }
+import ./backlog
 import ./deadlines
 import ./outbox { Mailing, Outbox }
+import ./renewal { History }
 import ./review
 import ./state { Delivery, Letters, State }
 
@@ -33,35 +35,130 @@ fn listed(letters: Letters, customer_id: Str, purpose: Purpose) -> List<Letter> 
 // Call this in the change that publishes an edition. Everyone whom it asks gets a row, even if
 // they're inactive, since that's also what gives them its deadline.
 pub fn give(edit db: State, edit tx: Tx) {
+  claim identical(db, State { ..old db, notices: db.notices, reminders: db.reminders })
+  claim if succeeds { has_told_those_asked(old db, db) }
+
   (edition, agreed) = (db.latest_number(), access.last_agreed_by_each(db))
   oldest = agreed.values().min() else return
-  effects = asking.effects(review.history_since(db, oldest))
+  history = review.history_since(db, oldest)
+  spec whole = history
+  effects = asking.effects(history)
   for customer_id, accepted in agreed {
-    effect = effects[accepted - oldest]
-    if effect.is_asked or effect.due.is_empty() { drop_waiting(edit db, customer_id) }
-    if not effect.is_asked { continue }
-    is_active = access.is_active(tx, customer_id)
-    db.notices.insert((customer_id, edition), if is_active { :waiting } else { :dropped })
-    if not is_active { continue }
-    Outbox {}.add(edit tx, customer_id, Mailing {
-      customer_id,
-      purpose: :notice,
-      edition,
-      accepted,
-      due: effect.due.keys(),
-      deadline: deadlines.latest_since(db, customer_id, accepted)
-        else panic("this edition has one"),
-    })
+    invariant identical(db, State { ..old db, notices: db.notices, reminders: db.reminders })
+    invariant every key: (Text, Int) {
+      if is_new(old db, db, key) {
+        key.1 == edition and agreed.has(key.0) and not _rest.has(key.0)
+      }
+    }
+
+    invariant every key: (Text, Int) {
+      if (old db).notices.row(key) is not none { db.notices.row(key) is not none }
+    }
+
+    invariant every id, last in agreed {
+      _rest.has(id)
+        or (0 <= last - oldest < effects.size
+          and is_new(old db, db, (id, edition)) == effects[last - oldest].is_asked)
+    }
+
+    tell(edit db, edit tx, customer_id, accepted, effects[accepted - oldest])
+  }
+
+  prove every accepted: Int, own: History {
+    if max(oldest, 1) <= accepted < edition and review.is_history_since(own, db, accepted) {
+      backlog.is_rest_of(own, whole, accepted - oldest)
+    }
+  } by {
+    histories_nest(db, whole, oldest, own, accepted)
+  }
+
+  prove every id, last in agreed { db.consents.row((id, last)) is not none }
+}
+
+proof fn histories_nest(db: State, whole: History, oldest: Int, own: History, accepted: Int) {
+  require review.is_history_since(whole, db, oldest) and review.is_history_since(own, db, accepted)
+  require max(oldest, 1) <= accepted <= db.latest_number()
+  claim backlog.is_rest_of(own, whole, accepted - oldest)
+
+  if accepted > oldest { prove whole.since[accepted - oldest - 1].edition == accepted }
+  prove every at, revision in own.since {
+    revision.edition == whole.since[accepted - oldest + at].edition
   }
 }
 
+fn tell(edit db: State, edit tx: Tx, customer_id: Str, accepted: Int, effect: Effect) {
+  claim identical(db, State { ..old db, notices: db.notices, reminders: db.reminders })
+  claim every key: (Text, Int) {
+    if effect.is_asked and key == (customer_id, db.latest_number()) {
+      is_new(old db, db, key)
+    } else {
+      (db.notices.row(key) is none) == ((old db).notices.row(key) is none)
+    }
+  }
+
+  if effect.is_asked or effect.due.is_empty() { drop_waiting(edit db, customer_id) }
+  if not effect.is_asked { return }
+  (edition, is_active) = (db.latest_number(), access.is_active(tx, customer_id))
+  db.notices.insert((customer_id, edition), if is_active { :waiting } else { :dropped })
+  if not is_active { return }
+  Outbox {}.add(edit tx, customer_id, Mailing {
+    customer_id,
+    purpose: :notice,
+    edition,
+    accepted,
+    due: effect.due.keys(),
+    deadline: deadlines.latest_since(db, customer_id, accepted) else panic("this edition has one"),
+  })
+}
+
 pub fn drop_waiting(edit db: State, customer_id: Str) {
+  claim identical(db, State { ..old db, notices: db.notices, reminders: db.reminders })
+  claim every key: (Text, Int) {
+    (db.notices.row(key) is none) == ((old db).notices.row(key) is none)
+  }
+
   drop_from(edit db.notices, customer_id)
   drop_from(edit db.reminders, customer_id)
 }
 
 fn drop_from(edit letters: Letters, customer_id: Str) {
-  for key in letters.all().under(customer_id).keys() {
+  claim every key: (Text, Int) {
+    was = (old letters).row(key)
+    letters.row(key)
+      == if key.0 == customer_id and was == :waiting { some(Delivery.dropped) } else { was }
+  }
+
+  keys = letters.all().under(customer_id).keys()
+  for at, key in keys {
+    invariant every other: (Text, Int) {
+      was = (old letters).row(other)
+      letters.row(other)
+        == if keys[..at].has(other) and was == :waiting { some(Delivery.dropped) } else { was }
+    }
+
     if letters.get(key) == :waiting { letters.put(key, :dropped) }
   }
+}
+
+// Whether the notices that are new since `before` are of the latest edition, to just those it asks.
+pub spec fn has_told_those_asked(before: State, db: State) -> Bool {
+  (every key: (Text, Int) {
+    if is_new(before, db, key) {
+      key.1 == db.latest_number()
+        and any agreed: Int { db.consents.row((key.0, agreed)) is not none }
+    }
+  })
+    and every customer_id: Text, accepted: Int, earlier: History, own: History {
+      if accepted > 0
+          and db.consents.row((customer_id, accepted)) is not none
+          and access.is_last_agreed(db, customer_id, accepted)
+          and review.is_history_since(own, db, accepted)
+          and asking.is_one_short_of(earlier, own) {
+        is_new(before, db, (customer_id, db.latest_number())) == asking.asks(earlier, own)
+      }
+    }
+}
+
+spec fn is_new(before: State, db: State, key: (Text, Int)) -> Bool {
+  before.notices.row(key) is none and db.notices.row(key) is not none
 }

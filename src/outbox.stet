@@ -80,6 +80,8 @@ fn is_waiting(mailing: Mailing) -> Bool {
 
 // If it was dropped while the relay was taking it, it has gone all the same.
 fn settle(edit db: State, edit _tx: Tx, mailing: Mailing, delivery: Delivery) {
+  claim identical(db.consents, old db.consents) and identical(db.editions, old db.editions)
+
   key = (mailing.customer_id, mailing.edition)
   _ = match mailing.purpose {
     :notice => db.notices.update(key, it => { it = delivery })

@@ -104,6 +104,9 @@ export mutation publish(
       }
   }
 
+  claim if succeeds { notices.has_told_those_asked(old db, db) }
+  claim identical(db.consents, old db.consents)
+
   // No substantial change to a definition asks nobody, unless the lawyer said to go ahead with it.
   claim if succeeds and db.editions.row(seen.value.edition) is some(edition) {
     every id: Id {

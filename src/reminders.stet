@@ -19,6 +19,10 @@ pub fn send_on_time() {
 
 // Everyone with the same deadline is reminded in one change, so the editions are only read once.
 fn remind(edit db: State, edit tx: Tx, deadline: Moment) {
+  // A reminder changes nobody's consent, clauses or deadline.
+  claim identical(db.consents, old db.consents) and identical(db.editions, old db.editions)
+  claim identical(db.notices, old db.notices)
+
   db.reminder_times.remove(deadline)
   var agreed = access.last_agreed_by_each(db)
   agreed.retain((customer_id, accepted) => {

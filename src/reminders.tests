@@ -1,7 +1,6 @@
 import calls { Seen }
 import test_tabs { css }
 import server/scenarios { checkpoint, kill, set_peer, start, wait }
-import ./account { signed_in }
 import ./consenting { agree_to_latest }
 import ./deadlines { day, go_to, lawyer_on }
 import ./draft { Wording }

@@ -102,6 +102,8 @@ pub fn State.latest_document(self) -> Document {
 }
 
 pub fn State.deadline_of(self, number: Int) -> Moment? {
+  claim result == @editions.row(number)?.deadline
+
   try @editions.read(number, edition => edition.deadline)
 }
 

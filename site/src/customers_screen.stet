@@ -48,8 +48,8 @@ view CustomersScreen() at "/customers" in Shell {
 
 table tone(status: Status) -> Literal {
   :asked_again  => "warning"
-  :overdue => "danger"
-  :declined => "primary"
+  :overdue      => "danger"
+  :declined     => "primary"
   :never_agreed => "danger"
   :up_to_date   => "success"
   :inactive     => "muted"
@@ -57,12 +57,22 @@ table tone(status: Status) -> Literal {
 
 fn spreadsheet(rows: [Customer]) -> Text {
   var sheet = csv.Writer.for_people(',')
-  sheet.write_row(["Name", "Email", "Status", "Clauses due", "Last edition", "Agreed on", "Deadline"])
+  sheet.write_row([
+    "Name", "Email", "Status", "Clauses due", "Last edition", "Agreed on", "Deadline",
+  ])
   for row in rows {
     edition = row.accepted.map(number => "{number}") else ""
     agreed_on = row.accepted_at.map(at => "{at}") else ""
     deadline = row.deadline.map(at => "{at}") else ""
-    sheet.write_row([row.name, row.email, row.status.label, "{row.due_count}", edition, agreed_on, deadline])
+    sheet.write_row([
+      row.name,
+      row.email,
+      row.status.label,
+      "{row.due_count}",
+      edition,
+      agreed_on,
+      deadline,
+    ])
   }
 
   "\u{feff}{sheet.take_text()}"  // Excel needs that mark to read it as UTF-8.

@@ -9,9 +9,13 @@ pub view DeclineDialog(edition: Int, on.confirm: DeclineReason, on.close) {
     <form id="decline" on.submit={await confirm(form)}>
       <hgroup>
         <h2>"Decline edition {edition}?"</h2>
-        <p>"This stays in your record, where our lawyers can read it. You can still agree later."</p>
+        <p>
+          "This stays in your record, where our lawyers can read it. You can still agree later."
+        </p>
       </hgroup>
-      <div><label>"Your reason (optional)" <textarea name="reason" autofocus></textarea></label></div>
+      <div>
+        <label>"Your reason (optional)" <textarea name="reason" autofocus></textarea></label>
+      </div>
       <footer>
         <button type="button" on.click={on.close()}>"Cancel"</button>
         <button class="danger">"Yes, decline"</button>

@@ -6,7 +6,8 @@ import ../../src/reasons { Reason, Term }
 import ../../src/review { DueClause, Review }
 import ./side_by_side { SideBySide }
 
-// A definition may have reached several clauses, and changed in several editions, but is shown once.
+// A definition may have reached several clauses, and changed in several editions, but is shown
+// once.
 pub view ChangedDefinitions(review: Review) {
   live reasons = review.clauses.flat_map(clause => clause.reasons)
   live ids = Set.of(@reasons.filter_map(reason => reason.trail.last()?.id))

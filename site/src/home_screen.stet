@@ -72,7 +72,9 @@ view FreshConsent(standing: Standing, published: List<ListedEdition>) {
   if standing.position.deadline is some(deadline) {
     shown = locale.date_time(deadline)
     match standing.position.status {
-      :overdue => <p class="alert danger deadline">"Your deadline was {shown}. You can still answer."</p>
+      :overdue => <p class="alert danger deadline">
+        "Your deadline was {shown}. You can still answer."
+      </p>
       :declined => <p class="muted deadline">"Deadline: {shown}"</p>
       else => <p class="alert deadline">"Your deadline is {shown}."</p>
     }
@@ -90,14 +92,23 @@ view FreshConsent(standing: Standing, published: List<ListedEdition>) {
     }
   </ul>
   <DueClauses review={@review}/>
-  <Agreement offer={standing.offer} may_decline is_declined={standing.last_decline?.edition == standing.offer.edition}>
+  <Agreement
+    offer={standing.offer}
+    may_decline
+    is_declined={standing.last_decline?.edition == standing.offer.edition}
+  >
     "That includes any minor changes, which you can see among "
     <a href="/editions/{@review.edition}/since/{@review.accepted}">"all the differences"</a>"."
   </Agreement>
 }
 
 // If a new edition arrives while they're reading, their next press is stopped, and they're told.
-view Agreement(offer: Offer, may_decline: Bool = false, is_declined: Bool = false, children: view()) {
+view Agreement(
+  offer: Offer,
+  may_decline: Bool = false,
+  is_declined: Bool = false,
+  children: view(),
+) {
   live decision = calls.deciding_on(offer)
   var is_declining = false
   var has_declined = false
@@ -165,7 +176,11 @@ view Agreement(offer: Offer, may_decline: Bool = false, is_declined: Bool = fals
     </div>
   </form>
   if @is_declining {
-    <DeclineDialog edition={offer.edition} on.confirm={await decline(value)} on.close={@is_declining = false}/>
+    <DeclineDialog
+      edition={offer.edition}
+      on.confirm={await decline(value)}
+      on.close={@is_declining = false}
+    />
   }
 }
 

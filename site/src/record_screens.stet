@@ -38,7 +38,11 @@ fn answers(receipts: [Receipt], declines: [DeclineReceipt]) -> List<Answer> {
     title: "Agreed to edition {it.edition}",
     edition: it.edition,
     at: it.at,
-    detail: if it.edition == first { "Shown in full." } else { "Asked about: {it.clauses.join("; ")}." },
+    detail: if it.edition == first {
+      "Shown in full."
+    } else {
+      "Asked about: {it.clauses.join("; ")}."
+    },
     fingerprint: it.fingerprint,
   })
 
