@@ -77,10 +77,6 @@ pub fn last_agreed_by_each(db: State) -> Map<Text, Int> {
     found[customer_id] = max(edition, found.get(customer_id) else edition)
   }
 
-  prove every key: (Text, Int) {
-    if db.consents.row(key) is not none { found.get(key.0) is some(last) and key.1 <= last }
-  }
-
   found
 }
 

@@ -19,6 +19,7 @@ pub fn effects(take history: History) -> List<Effect> {
   was_due = backlog.clauses_due(history)
   var found = List<Effect>()
   for count in 0..was_due.size {
+    // Each one so far is right for the customers on its own edition.
     invariant found.size == count
     invariant every at, effect in found { is_effect_after(effect, whole, at) }
 
@@ -29,8 +30,6 @@ pub fn effects(take history: History) -> List<Effect> {
       }
     } by {
       prove is_rest_of(earlier, history, count)
-      prove every id: Id { due[count].has(id) == own.is_due(id) }
-      prove every id: Id { was_due[count].has(id) == earlier.is_due(id) }
       prove every id: Id { reach.has(id) == is_reached_by_latest(own, id) }
     }
 

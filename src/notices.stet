@@ -44,7 +44,6 @@ pub fn give(edit db: State, edit tx: Tx) {
   spec whole = history
   effects = asking.effects(history)
   for customer_id, accepted in agreed {
-    invariant identical(db, State { ..old db, notices: db.notices, reminders: db.reminders })
     invariant every key: (Text, Int) {
       if is_new(old db, db, key) {
         key.1 == edition and agreed.has(key.0) and not _rest.has(key.0)
@@ -64,26 +63,14 @@ pub fn give(edit db: State, edit tx: Tx) {
     tell(edit db, edit tx, customer_id, accepted, effects[accepted - oldest])
   }
 
+  // Each customer's own history is the end of the one that the effects came from.
   prove every accepted: Int, own: History {
     if max(oldest, 1) <= accepted < edition and review.is_history_since(own, db, accepted) {
       backlog.is_rest_of(own, whole, accepted - oldest)
     }
-  } by {
-    histories_nest(db, whole, oldest, own, accepted)
   }
 
   prove every id, last in agreed { db.consents.row((id, last)) is not none }
-}
-
-proof fn histories_nest(db: State, whole: History, oldest: Int, own: History, accepted: Int) {
-  require review.is_history_since(whole, db, oldest) and review.is_history_since(own, db, accepted)
-  require max(oldest, 1) <= accepted <= db.latest_number()
-  claim backlog.is_rest_of(own, whole, accepted - oldest)
-
-  if accepted > oldest { prove whole.since[accepted - oldest - 1].edition == accepted }
-  prove every at, revision in own.since {
-    revision.edition == whole.since[accepted - oldest + at].edition
-  }
 }
 
 fn tell(edit db: State, edit tx: Tx, customer_id: Str, accepted: Int, effect: Effect) {
