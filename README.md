@@ -102,6 +102,6 @@ For a hosting service, run `stet release --verify --target x86_64-linux-gnu` and
 - ADMIN_EMAIL and ADMIN_PASSWORD add an admin. Use an address that's yours, since its mail can reset the password. If no admin can sign in, a new address adds another.
 - SMTP is the mail relay's HOST:PORT, and SMTP_LOGIN is user:password@HOST if it needs a login. MAIL_FROM is the sender's address, and SITE_URL is where a mail's links lead. Without them, notices and reminders wait, though deadlines still run. Never use SMTP=log with real customers, since a mail that's printed is recorded as sent.
 
-Take a backup before you start this on an earlier release's data, since that release can't read what this one saves. The editions that are already there get no deadline, and send no mail. If the data is from before overlapping names were counted, terms are recognized afresh in every edition, so some customers who were up to date may have clauses due. The first start takes about 5 seconds for 200 long editions.
+Take a backup before you start this on an earlier release's data, since that release can't read what this one saves. The editions that are already there get no deadline, and send no mail. If the data is from before overlapping names were counted, terms are recognized afresh in every edition, so some customers who were up to date may have clauses due. For 200 long editions, the first start takes about 1.5 seconds, or 5 if it has to do that.
 
 If a saved edition fails one of the checks above, the server doesn't start, and changes nothing. Its log names the rule.
