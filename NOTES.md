@@ -1,16 +1,15 @@
 # Notes
 
 ## Open questions
-- **When has a mail failed?** Today it's when the relay refuses its address or its message for good, and it isn't tried again. Through any other trouble it waits, however long that lasts. Some relays word a full mailbox or a sending limit as such a refusal.
-- **Should a customer who is enabled again get the notice that they missed?** Today they don't, and their record shows it as dropped. They have that edition's deadline all the same, so they can be overdue without having had a mail.
-- **Should a mail that's still unsent at the deadline be dropped?** Today it goes late, since the ticket doesn't list that among the reasons to drop one. It gives the same deadline.
+- **May a new deadline cut an edition's notice period short?** The ticket doesn't exclude it, but rule 15 does. So today it's refused, with the fewest days that would do. On day 3 of 30 days' notice, that includes the default of 14.
+- **May a new deadline be earlier than one that a lawyer set before?** Today it may, so that a slip such as 140 days can be put right. No mail tells the customer until its reminder.
 
 ## Rules that always hold
 Who may see and do what:
 
 - **Anyone,** signed in or not, can read every published edition, and can join as a customer.
 - **A customer** sees what they have to accept, agrees to it or declines it, and reads their own record. They never see the draft, or anything about another customer.
-- **A lawyer** edits the draft, marks its changes, publishes it, reads every customer's record, and invites or disables customers. A lawyer can't agree or decline, for themselves or for anyone else.
+- **A lawyer** edits the draft, marks its changes, publishes it, reads every customer's record, sets a customer's new deadline, and invites or disables customers. A lawyer can't agree or decline, for themselves or for anyone else.
 - **An admin** is a lawyer who also gives out roles.
 
 About consent:
@@ -38,12 +37,14 @@ About the draft:
 
 About deadlines, mail and declining. An edition **asks** a customer who has agreed before if it makes a clause due for them that wasn't, or has a substantial change that touches or reaches a clause that's due for them.
 
-15. I'm never overdue until every edition that has asked me since I last agreed has had its full notice period.
-16. Only my agreeing counts as consent. No deadline, mail or decline records one, or changes which clauses are due.
+15. I'm never overdue until every edition that has asked me since I last agreed has had its full notice period. No new deadline cuts that short.
+16. Only my agreeing counts as consent. No deadline, new deadline, mail or decline records one, or changes which clauses are due.
 17. If an edition asks me, I get a notice, or my record shows that it hasn't gone. Nobody else gets one. Editions from before there were deadlines send none.
 18. My decline is recorded only when I give it, and only for the edition that I was shown. It's never altered or removed, and only I and the lawyers see it.
 19. An edition's deadline never changes, and is no part of its text or its fingerprint.
 20. Publishing never waits for mail, or fails because of it.
+21. Only a lawyer can set my deadline, and doing so changes nobody else's.
+22. Each new deadline stays in my record as it was set, and only I and the lawyers see it.
 
 ## Other rules that you'd notice
 - There's one set of terms and one draft, which all the lawyers share.
@@ -84,12 +85,19 @@ About deadlines, mail and declining. An edition **asks** a customer who has agre
 - If a new edition comes before they've been told what came of a press, their next press records nothing, and tells them of it.
 - Agreeing again to the same edition, as from a second tab, succeeds and records nothing more.
 - From the second edition on, the publishing form takes a notice period of 10 to 365 whole days, 30 by default. The edition's deadline is that many times 24 hours after it's published.
-- A customer with clauses due has the latest deadline among the editions that have asked them since they last agreed. Editions from before there were deadlines give none.
+- A customer with clauses due has the latest deadline among the editions that have asked them since they last agreed, and the last new deadline that a lawyer has set them since then. Editions from before there were deadlines give none.
   - Their screen shows it in their own time zone. From that moment they're "Overdue", unless they've declined. They can still agree or decline, and nothing else happens to them.
   - Whether an edition asks goes by what's due once it's published. So it doesn't ask by removing a clause that they never accepted.
-- Each active customer whom an edition asks gets one notice, with its number and summary, the headings of all their due clauses, their deadline in UTC, and a link that records nothing. An inactive one's is recorded as dropped.
-- Seven days before their deadline, an active customer who hasn't declined gets one reminder, with the same details for the edition that's then current. A deadline that moves later gets its own. If the server is down then, it's sent once it's back.
-- Unsent mail is tried again, also after a restart, and says what it would have said on time. Only a crash or a lost reply while sending may repeat one.
+- A customer's record shows a lawyer their status and deadline, and takes a new deadline of 10 to 365 whole days, 14 by default. It falls that many times 24 hours after it's set.
+  - It replaces any earlier new deadline. An edition that then asks them can move their deadline later, and never earlier. Once they agree, it no longer counts.
+  - Someone who has declined stays "Declined".
+  - Their record lists each one, with the time at which it was set.
+  - Setting it sends no mail. A waiting reminder is dropped, and a waiting notice goes as it was written.
+  - It's refused, with the reason, if they're inactive or have no deadline, or if it would break rule 15. If their deadline has changed since the lawyer saw it, nothing is saved, and the lawyer can press again.
+- Each active customer whom an edition asks gets one notice, with its number and summary, the headings of all their due clauses, their deadline in UTC, and a link that records nothing. An inactive one's is recorded as dropped. If they're enabled again it isn't sent, and they have its deadline all the same.
+- Seven days before their deadline, an active customer who hasn't declined gets one reminder, with the same details for the edition that's then current. A deadline that moves gets its own, whether an edition or a lawyer moved it. If the server is down then, it's sent once it's back.
+- Unsent mail is tried again, also after a restart, and says what it would have said on time, even once the deadline has passed. Only a crash or a lost reply while sending may repeat one.
+- A mail has failed when the relay refuses its address or its message for good, and it isn't tried again. Through any other trouble it waits, however long that lasts.
 - A waiting mail is dropped if the customer declines, has nothing due or becomes inactive, or a newer notice replaces it. One that the relay was taking just then is recorded as sent.
 - A customer's record lists each notice and reminder, with its edition, as waiting, dropped, failed, or sent at the time that the relay took it.
 - A customer who has agreed before and has clauses due can decline, after confirming, with an optional reason of up to 500 characters. Their record has it, with the edition's fingerprint and the time.
