@@ -51,11 +51,13 @@ pub fn draft(db: State, staff: Staff) -> Draft {
   open_as_lawyer(staff, stored)
 }
 
-// The last edition that they agreed to, or else 0.
-pub fn last_agreed(db: State, user: User) -> Int {
-  claim is_last_agreed(db, user.id, result)
+pub fn last_agreed(db: State, user: User) -> Int { last_agreed_by(db, user.id) }
 
-  db.consents.all().under(user.id).keys().last().map(key => key.1) else 0
+// The last edition that they agreed to, or else 0.
+pub fn last_agreed_by(db: State, customer_id: Str) -> Int {
+  claim is_last_agreed(db, customer_id, result)
+
+  db.consents.all().under(customer_id).keys().last().map(key => key.1) else 0
 }
 
 // The last edition that each customer agreed to, if there is one.

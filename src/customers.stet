@@ -8,7 +8,7 @@ import ./access
 import ./account
 import ./backlog
 import ./consenting { Receipt }
-import ./deadlines { Status }
+import ./deadlines { Position, Status }
 import ./declining { DeclineReceipt }
 import ./notices { Letter }
 import ./review
@@ -30,6 +30,7 @@ pub Customer is fields.Fields
 pub data Record {
   name: Text,
   email: Text,
+  position: Position,
   receipts: List<Receipt>,
   declines: List<DeclineReceipt>,
   letters: List<Letter>,
@@ -52,12 +53,12 @@ pub fn register(db: State, staff: Staff, accounts: [Member], now: Moment) -> Lis
   listed.map(((member, latest)) => {
     accepted = latest?.edition else 0
     due_count = due[accepted - oldest].size
-    position = deadlines.position(db, member.id, accepted, due_count > 0, now)
+    position = position_of(db, member, accepted, due_count > 0, now)
     Customer {
       id: member.id,
       name: account.name_of(db, member.id),
       email: member.name,
-      status: if access.is_active_customer(member) { position.status } else { :inactive },
+      status: position.status,
       accepted: latest?.edition,
       accepted_at: latest?.at,
       due_count,
@@ -66,12 +67,21 @@ pub fn register(db: State, staff: Staff, accounts: [Member], now: Moment) -> Lis
   })
 }
 
-export query record(staff: Staff, id: Text) -> Record {
+fn position_of(db: State, member: Member, accepted: Int, has_due: Bool, now: Moment) -> Position {
+  var position = deadlines.position(db, member.id, accepted, has_due, now)
+  if not access.is_active_customer(member) { position.status = :inactive }
+  position
+}
+
+export query record(staff: Staff, now: Now, id: Text) -> Record {
   db = database.state()
   member = database.members().get(id) else fail calls.not_found("There's no such customer.")
+  accepted = access.last_agreed_by(db, id)
+  has_due = not consenting.headings_due(db, accepted).is_empty()
   Record {
     name: account.name_of(db, id),
     email: member.name,
+    position: position_of(db, member, accepted, has_due, now),
     receipts: consenting.receipts(access.consents_of(db, staff, id)),
     declines: declining.receipts(access.declines_of(db, staff, id)),
     letters: notices.letters_to(db, id),

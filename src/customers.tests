@@ -4,7 +4,7 @@ import ./account { joined, signed_in }
 import ./consenting { agree_to_latest, agreed }
 import ./drafting { move_before }
 import ./main { play }
-import ./people { invited }
+import ./people { id_of, invited }
 import ./publishing { amend, lawyer_with_edition, publish_draft }
 
 with scenarios, test_tabs
@@ -77,6 +77,23 @@ test "a customer and a lawyer read the same record, which names the exact text" 
       fingerprints = tab.texts(css("code"))
       tab.click("Agreed to edition 1")
       expect tab.texts(css("code")) == fingerprints[1..]
+    }
+  })
+}
+
+test "a customer's record shows a lawyer their status and deadline" {
+  play(() => {
+    lee = lawyer_with_customers()
+    for (name, status, deadline) in [
+      ("bo", "To agree again", "Apr 1, 2027, 9:00 AM"),
+      ("cy", "Up to date", "None"),
+      ("di", "Never agreed", "None"),
+      ("flo", "Inactive", "Apr 1, 2027, 9:00 AM"),
+      ("lee", "Inactive", "None"),
+    ] {
+      tab = lee.open_tab("/customers/{id_of(lee, name)}")
+      expect tab.texts(css(".position dd")).map(it => it.replace("\u{202f}", " "))
+        == [status, deadline]
     }
   })
 }

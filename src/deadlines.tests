@@ -26,13 +26,16 @@ pub fn lawyer_on(number: Int) -> TestClient {
   signed_in("lee")
 }
 
-// Their status in the register, and the day of their deadline. Their own screen has to agree.
+// Their status in the register, and the day of their deadline. Their record and their own screen
+// have to agree.
 pub fn stands(name: Str) -> (Status, Int?) {
-  everyone = signed_in("admin").send(Server.customers.list())
+  admin = signed_in("admin")
+  everyone = admin.send(Server.customers.list())
   row = everyone.first_where(it => it.name == name) else panic("they aren't listed")
+  listed = Position { status: row.status, deadline: row.deadline }
+  expect admin.send(Server.customers.record(row.id)).position == listed
   if row.status != :inactive {
-    own = signed_in(name).send(Server.consenting.standing())?.position
-    expect own == Position { status: row.status, deadline: row.deadline }
+    expect signed_in(name).send(Server.consenting.standing())?.position == listed
   }
 
   first = day(0)

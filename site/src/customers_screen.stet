@@ -39,12 +39,14 @@ view CustomersScreen() at "/customers" in Shell {
     view cell(customer, field) {
       match field {
         "name" => <a class="row-link" href="/customers/{customer.id}">{customer.name}</a>
-        "status" => <span class="status {tone(customer.status)}">{customer.status.label}</span>
+        "status" => <StatusLabel status={customer.status}/>
         else => "{@table.cell_text(customer, field)}"
       }
     }
   </DataTable>
 }
+
+pub view StatusLabel(status: Status) { <span class="status {tone(status)}">{status.label}</span> }
 
 table tone(status: Status) -> Literal {
   :asked_again  => "warning"

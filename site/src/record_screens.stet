@@ -4,6 +4,7 @@ import ../../src/consenting { Receipt }
 import ../../src/customers
 import ../../src/declining { DeclineReceipt }
 import ../../src/notices { Letter }
+import ./deadline_card { DeadlineCard }
 import ./layout { Shell }
 
 view OwnRecordScreen() at "/record" in Shell {
@@ -25,6 +26,7 @@ view CustomerRecordScreen(id: Text) at "/customers/{id}" in Shell {
 
   <title>{@record.name}</title>
   <hgroup><h1>{@record.name}</h1><p>{@record.email}</p></hgroup>
+  <DeadlineCard position={@record.position}/>
   <Answers receipts={@record.receipts} declines={@record.declines}/>
   <Letters letters={@record.letters}/>
 }
