@@ -8,6 +8,7 @@ import ./declining { decline_latest }
 import ./draft { Draft, Wording }
 import ./drafting { Item, move_before }
 import ./main { play }
+import ./new_deadlines { set_days }
 import ./people { invited }
 import ./publishing { Change, Proposal, amend, lawyer_with_edition, publish_draft }
 import ./reset
@@ -163,13 +164,14 @@ fn set_up_users(name: Str) -> Customer {
   agree_to_latest(user)
   early = signed_in("early-{name}")
   decline_latest(early, "Not for {name}.")
+  set_days(admin, "early-{name}", 60)
   move_before(admin, "Privacy", "Sharing")
   Customer {
     people: [early, user],
     staff: [copy admin, copy clerk],  // They may see every user's data.
     staff_only: [
       "/_calls/people/*", "/_calls/drafting/*", "/_calls/publishing/*", "/_calls/previews/*",
-      "/_calls/customers/*",
+      "/_calls/customers/*", "/_calls/new_deadlines/set",
     ],
     refused: [(signed_out, "/_calls/account/my_name"), (clerk, only_for_admins)],
     leavers: [(leaver, admin.new_call(Server.people.set_disabled(leaver_id, true)))],

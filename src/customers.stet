@@ -10,6 +10,7 @@ import ./backlog
 import ./consenting { Receipt }
 import ./deadlines { Position, Status }
 import ./declining { DeclineReceipt }
+import ./new_deadlines { ListedDeadline }
 import ./notices { Letter }
 import ./review
 import ./state { Consent, State, database }
@@ -33,6 +34,7 @@ pub data Record {
   position: Position,
   receipts: List<Receipt>,
   declines: List<DeclineReceipt>,
+  new_deadlines: List<ListedDeadline>,
   letters: List<Letter>,
 }
 
@@ -84,6 +86,7 @@ export query record(staff: Staff, now: Now, id: Text) -> Record {
     position: position_of(db, member, accepted, has_due, now),
     receipts: consenting.receipts(access.consents_of(db, staff, id)),
     declines: declining.receipts(access.declines_of(db, staff, id)),
+    new_deadlines: new_deadlines.set_for(db, id),
     letters: notices.letters_to(db, id),
   }
 }

@@ -23,7 +23,7 @@ pub fn position(
   now: Moment,
 ) -> Position {
   claim if has_due {
-    is_latest_since(result.deadline, db, customer_id, accepted)
+    is_deadline(result.deadline, db, customer_id, accepted)
   } else {
     result.deadline is none
   }
@@ -39,7 +39,7 @@ pub fn position(
   // Nobody is overdue while any edition that has asked them is still in its notice period.
   claim if result.status == :overdue { has_had_all_notice(db, customer_id, accepted, now) }
 
-  deadline = if has_due { latest_since(db, customer_id, accepted) } else { none }
+  deadline = if has_due { of_customer(db, customer_id, accepted) } else { none }
   has_passed = deadline is some(moment) and now >= moment
   is_declined = has_declined(db, customer_id, accepted)
   Position { status: status(accepted, has_due, is_declined, has_passed), deadline }
@@ -63,19 +63,40 @@ pub fn has_declined(db: State, customer_id: Str, accepted: Int) -> Bool {
       }
   }
 
-  declined = editions_in(db.declines, customer_id).max() else return false
-  declined > accepted and editions_in(db.notices, customer_id).all(number => number <= declined)
+  declined = numbers_in(db.declines, customer_id).max() else return false
+  declined > accepted and numbers_in(db.notices, customer_id).all(number => number <= declined)
+}
+
+// Their deadline, if they have clauses due. Neither an edition nor a lawyer takes away time that
+// the other has given.
+pub fn of_customer(db: State, customer_id: Str, accepted: Int) -> Moment? {
+  claim is_deadline(result, db, customer_id, accepted)
+
+  from_editions = latest_since(db, customer_id, accepted)
+  from_lawyer = new_since(db, customer_id, accepted) else return from_editions
+  max(from_lawyer, from_editions else from_lawyer)
+}
+
+// The last new deadline that they were set, unless they've agreed since.
+fn new_since(db: State, customer_id: Str, accepted: Int) -> Moment? {
+  last = try db.new_deadlines.get((customer_id, last_new_number(db, customer_id)))
+  if last.accepted == accepted { last.deadline } else { none }
+}
+
+// This is 0 if they've never been set a new deadline.
+pub fn last_new_number(db: State, customer_id: Str) -> Int {
+  numbers_in(db.new_deadlines, customer_id).max() else 0
 }
 
 // The latest deadline among the editions that have asked them since that one.
 pub fn latest_since(db: State, customer_id: Str, accepted: Int) -> Moment? {
   claim is_latest_since(result, db, customer_id, accepted)
 
-  asked = editions_in(db.notices, customer_id).filter(number => number > accepted)
+  asked = numbers_in(db.notices, customer_id).filter(number => number > accepted)
   asked.filter_map(number => db.deadline_of(number)).max()
 }
 
-fn editions_in<Row: Copy + Owned>(
+fn numbers_in<Row: Copy + Owned>(
   rows: store.Table<(Text, Int), Row>,
   customer_id: Str,
 ) -> List<Int> {
@@ -104,6 +125,34 @@ spec fn is_latest_since(latest: Moment?, db: State, customer_id: Str, accepted: 
         latest is some(moment) and deadline <= moment
       }
     }
+}
+
+// Whether that's the last new deadline that they were set, and they haven't agreed since.
+pub spec fn is_promised(deadline: Moment, db: State, customer_id: Str, accepted: Int) -> Bool {
+  any number: Int {
+    db.new_deadlines.row((customer_id, number)) is some(last)
+      and last.deadline == deadline
+      and last.accepted == accepted
+      and every later: Int {
+        if later > number { db.new_deadlines.row((customer_id, later)) is none }
+      }
+  }
+}
+
+// Whether it's the latest of those that they've been given, by editions or by a lawyer.
+pub spec fn is_deadline(latest: Moment?, db: State, customer_id: Str, accepted: Int) -> Bool {
+  (if latest is some(moment) { is_given(moment, db, customer_id, accepted) })
+    and every deadline: Moment {
+      if is_given(deadline, db, customer_id, accepted) {
+        latest is some(moment) and deadline <= moment
+      }
+    }
+}
+
+spec fn is_given(deadline: Moment, db: State, customer_id: Str, accepted: Int) -> Bool {
+  is_promised(deadline, db, customer_id, accepted) or any number: Int {
+    number > accepted and deadline_from(db, customer_id, number) == deadline
+  }
 }
 
 pub spec fn has_had_all_notice(db: State, customer_id: Str, accepted: Int, now: Moment) -> Bool {

@@ -7,6 +7,7 @@ import ./deadlines { Status, day, go_to, stands }
 import ./declining { decline_latest }
 import ./editions
 import ./main { play_on }
+import ./new_deadlines { set_days }
 import ./notices { change_fee, letters, tidy_disputes }
 import ./reset
 
@@ -68,6 +69,7 @@ test "such an edition can be declined, and only a new one that asks gives a dead
     go_to(day(100))
     tidy_disputes(signed_in("admin"))
     expect stands("ann") == (Status.declined, none) and stands("bo") == (Status.asked_again, none)
+    expect set_days(signed_in("admin"), "bo", 14) fails e and e.message.contains("no deadline")
     change_fee(signed_in("admin"))
     wait(3s)
     for name in ["ann", "bo"] {

@@ -94,7 +94,7 @@ fn tell(edit db: State, edit tx: Tx, customer_id: Str, accepted: Int, effect: Ef
     edition,
     accepted,
     due: effect.due.keys(),
-    deadline: deadlines.latest_since(db, customer_id, accepted) else panic("this edition has one"),
+    deadline: deadlines.of_customer(db, customer_id, accepted) else panic("this edition has one"),
   })
 }
 

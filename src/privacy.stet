@@ -8,6 +8,7 @@ import ./consenting { Receipt, Standing }
 import ./declining { DeclineReceipt }
 import ./draft { Draft }
 import ./editions { ListedEdition, WholeEdition }
+import ./new_deadlines { ListedDeadline }
 import ./notices { Letter }
 import ./state { State }
 
@@ -32,6 +33,7 @@ data Replies {
   record: Outcome<List<Receipt>>,
   standing: Outcome<Standing?>,
   declines: Outcome<List<DeclineReceipt>>,
+  new_deadlines: Outcome<List<ListedDeadline>>,
   letters: Outcome<List<Letter>>,
 }
 
@@ -44,6 +46,7 @@ fn replies(db: State, user: User, visitor: User?, number: Int, now: Now) -> Repl
     record: outcome(() => consenting.record(user, db)),
     standing: outcome(() => consenting.standing(user, db, now)),
     declines: outcome(() => declining.record(user, db)),
+    new_deadlines: outcome(() => new_deadlines.record(user, db)),
     letters: outcome(() => notices.record(user, db)),
   }
 }

@@ -8,6 +8,7 @@ import ./customers
 import ./declining
 import ./drafting
 import ./editions
+import ./new_deadlines
 import ./notices
 import ./outbox
 import ./people
@@ -32,6 +33,7 @@ pub fn add(edit router: backend.Router) {
   declining.add_routes(edit router)
   drafting.add_routes(edit router)
   editions.add_routes(edit router)
+  new_deadlines.add_routes(edit router)
   notices.add_routes(edit router)
   people.add_routes(edit router)
   previews.add_routes(edit router)

@@ -47,6 +47,10 @@ pub type DeclineReason = Text where it.char_count() <= 500, "Keep your reason to
 // `reason` may be empty.
 pub data Decline { edition: Int, fingerprint: Text, at: Moment, reason: DeclineReason }
 
+// One that a lawyer has set for a customer. It counts until they agree to an edition after
+// `accepted`, or are set another.
+pub data NewDeadline { deadline: Moment, set_at: Moment, accepted: Int }
+
 // A mail has failed if the relay has refused it for good.
 pub type Delivery = waiting | dropped | failed | sent(at: Moment)
 
@@ -69,6 +73,9 @@ pub type State {
   // By customer and then edition.
   pub consents: store.Table<(Text, Int), Private<Consent>> = store.Table(),
   pub declines: store.Table<(Text, Int), Private<Decline>> = store.Table(),
+
+  // By customer, who has theirs numbered from 1.
+  pub new_deadlines: store.Table<(Text, Int), NewDeadline> = store.Table(),
 
   // One for each time that an edition with a deadline has asked a customer.
   pub notices: Letters = store.Table(),
@@ -172,8 +179,17 @@ pub State is saved_state.Stored {
   // nothing is saved. state.tests breaks each one on purpose.
   fn rules(before: State, after: State, edit tx: saved_state.Tx) {
     // A new table won't compile until it's listed here. Give it a rule, or write `name: _`.
-    State { names, editions, drafts, consents, declines, notices, reminders, reminder_times: _ } =
-      after
+    State {
+      names,
+      editions,
+      drafts,
+      consents,
+      declines,
+      new_deadlines,
+      notices,
+      reminders,
+      reminder_times: _,
+    } = after
 
     only_own_name = names.all_changes(before.names, (member_id, _, _) => member_id == tx.user_id)
     tx.guard_rule(
@@ -256,6 +272,19 @@ pub State is saved_state.Stored {
       tx.keeps_rule("a decline is of the text that's current when it's given", is_current_decline)
     proved require kept_is_current_decline
 
+    new_deadlines_stay = new_deadlines.all_old_rows(before.new_deadlines, _ => false)
+    kept_new_deadlines_stay =
+      tx.keeps_rule("a new deadline is never altered or removed", new_deadlines_stay)
+    proved require kept_new_deadlines_stay
+
+    lawyers_set = new_deadlines.all_changes(before.new_deadlines, (_, _, row) => {
+      tx.role >= Role.lawyer.rank() and row?.set_at == tx.now
+    })
+
+    kept_lawyers_set =
+      tx.keeps_rule("only a lawyer sets a new deadline, and it has the time", lawyers_set)
+    proved require kept_lawyers_set
+
     notices_stay = notices.all_changes(before.notices, (key, was, now) => {
       now is not none
         and (was is not none or before.latest_number() < key.1 <= after.latest_number())
@@ -276,6 +305,7 @@ pub State is saved_state.Stored {
       drafts: _,
       consents: _,
       declines: _,
+      new_deadlines: _,
       notices: _,
       reminders: _,
       reminder_times: _,

@@ -47,11 +47,12 @@ fn put_decline(edit db: State, customer: Str, decline: Decline) {
 }
 
 // Returns the rule that stops `user_id` from making this edit, once Lee has published one edition
-// and Ann has declined it and then agreed to it.
+// and Ann has declined it, been set a new deadline and then agreed to it.
 fn broken_rule(user_id: Str, role: Role, make_edit: fn(edit State)) -> Text? {
   var before = State {}
   put_edition(edit before, 1, edition_by("lee"))
   put_decline(edit before, "ann", good_decline)
+  before.new_deadlines.put(("ann", 1), good_deadline)
   put_consent(edit before, "ann", good_consent)
   var after = copy before, tx = saved_state.fake_tx(user_id, Moment.epoch(), role.rank())
   make_edit(edit after)
@@ -204,6 +205,29 @@ test "a decline is of the text that's current when it's given" {
     Decline { ..good_decline, at: Moment.epoch() + 1h },
   )
   expect not is_allowed("bo", :customer, db => put_decline(edit db, "bo", wrong))
+}
+
+const good_deadline = NewDeadline {
+  deadline: Moment.epoch() + 240h,
+  set_at: Moment.epoch(),
+  accepted: 1,
+}
+
+test "only a lawyer sets a new deadline, and it has the time" {
+  expect is_allowed("lee", :lawyer, db => db.new_deadlines.put(("ann", 2), good_deadline))
+  expect not is_allowed(
+    each("ann", "bo"),
+    :customer,
+    db => db.new_deadlines.put(("ann", 2), good_deadline),
+  )
+  misdated = NewDeadline { ..good_deadline, set_at: Moment.epoch() + 1h }
+  expect not is_allowed("lee", :lawyer, db => db.new_deadlines.put(("ann", 2), misdated))
+}
+
+test "a new deadline is never altered or removed" {
+  altered = NewDeadline { ..good_deadline, deadline: Moment.epoch() + 480h }
+  expect not is_allowed("lee", :lawyer, db => db.new_deadlines.put(("ann", 1), altered))
+  expect not is_allowed("lee", :lawyer, db => db.new_deadlines.remove(("ann", 1)))
 }
 
 test "a notice is recorded with its edition, and never removed" {

@@ -1,0 +1,153 @@
+import json
+import tasks
+import server/scenarios { TestClient, kill, power_loss, start, stored_rows, wait }
+import ./account { joined, signed_in }
+import ./consenting { agree_to_latest, agreed, due }
+import ./customers
+import ./deadlines { Status, day, go_to, lawyer_on, stands }
+import ./draft { Wording }
+import ./drafting { item_titled }
+import ./main { play }
+import ./notices { change_fee, change_usage_data, two_customers }
+import ./people { id_of, invited }
+import ./publishing { mark_as, publish_draft }
+
+with scenarios
+
+pub fn seen_deadline(lawyer: TestClient, name: Str) -> Seen<Replaced> {
+  customer_id = id_of(lawyer, name)
+  deadline = lawyer.send(Server.customers.record(customer_id)).position.deadline
+  Seen.of(Replaced { customer_id, deadline })
+}
+
+pub fn set_days(lawyer: TestClient, name: Str, days: Days) {
+  lawyer.send(Server.new_deadlines.set(seen_deadline(lawyer, name), days))
+}
+
+// The day on which each was set, and its own day, oldest first. They and a lawyer have to agree.
+pub fn recorded(name: Str) -> List<(Int, Int)> {
+  (admin, first) = (signed_in("admin"), day(0))
+  own = signed_in(name).send(Server.new_deadlines.record())
+  expect admin.send(Server.customers.record(id_of(admin, name))).new_deadlines == own
+  own.reversed().map(it => ((it.set_at - first) / 24h, (it.deadline - first) / 24h))
+}
+
+test "an overdue customer can be set one deadline after another, which outlast a restart" {
+  play(() => {
+    change_usage_data(two_customers().0)
+    lee = lawyer_on(35)
+    expect stands("bo") == (Status.overdue, some(30))
+    set_days(lee, "bo", 10)
+    bo = signed_in("bo")
+    expect stands("bo") == (Status.asked_again, some(45)) and due(bo).size == 3
+    expect bo.send(Server.consenting.record()).map(it => it.edition) == [1]
+    expect stored_rows("declines").is_empty()
+
+    set_days(lawyer_on(44), "bo", 20)
+    if each(true, false) { kill() } else { power_loss() }
+    start([])
+    expect stands("bo") == (Status.asked_again, some(64)) and recorded("bo") == [(35, 45), (44, 64)]
+    expect stands("ann") == (Status.overdue, some(30)) and recorded("ann") == []
+
+    last = bo.send(Server.new_deadlines.record())[0]
+    expect last.deadline == last.set_at + 480h
+    go_to(last.deadline - 1s)
+    expect bo.send(Server.consenting.standing())?.position.status == :asked_again
+    go_to(last.deadline)
+    expect stands("bo") == (Status.overdue, some(64))
+  })
+}
+
+test "a request that can't be granted is refused with the reason, and saves nothing" {
+  play(() => {
+    ((lee, ann, bo), _, _, _) = (two_customers(), joined("cy"), agreed("di"), agreed("ed"))
+    change_usage_data(lee)
+    lee.send(Server.people.set_disabled(id_of(lee, "di"), true))
+    signed_in("admin").send(Server.people.set_role(id_of(lee, "ed"), :lawyer))
+    go_to(day(28))
+    before_agreeing = seen_deadline(lee, "ann")
+    agree_to_latest(ann)
+    saved = stored_rows("reminder_times")
+    expect lee.send(Server.new_deadlines.set(before_agreeing, 14)) fails e
+      and e.message.contains("up to date")
+    for (name, why) in [("cy", "never agreed"), ("di", "inactive"), ("ed", "inactive")] {
+      expect set_days(lee, name, 14) fails e and e.message.contains(why)
+    }
+
+    nobody = Seen.of(Replaced { customer_id: "nobody", deadline: none })
+    expect lee.send(Server.new_deadlines.set(nobody, 14)) fails e and e.kind is :not_found
+    seen = seen_deadline(lee, "bo")
+    expect bo.send(Server.new_deadlines.set(seen, 14)) fails e and e.kind is :forbidden
+    for (days, count) in [(9.0, 0), (366.0, 0), (12.5, 0), (365.0, 1)] {
+      expect stored_rows("new_deadlines").is_empty() and stored_rows("reminder_times") == saved
+      body = json.fill(
+        `{"seen": {"customer_id": ?, "deadline": ?}, "days": ?}`,
+        seen.value.customer_id,
+        seen.value.deadline,
+        days,
+      )
+      expect (lee.post("/_calls/new_deadlines/set", body).status() == 200) == (count == 1)
+      expect stored_rows("new_deadlines").size == count
+    }
+  })
+}
+
+test "a customer has no deadline to replace once an edition has left them nothing due" {
+  play(() => {
+    (lee, _, _) = two_customers()
+    lee.send(Server.drafting.add(:clause, Wording { title: "Ads", text: "We show ads." }))
+    publish_draft(lee)
+    set_days(lee, "bo", 60)
+    lee.send(Server.drafting.remove(Seen.of(item_titled(lee, "Ads"))))
+    mark_as(lee, "Ads", :minor)
+    publish_draft(lee)
+    expect stands("bo") == (Status.up_to_date, none)
+    expect set_days(lee, "bo", 90) fails e and e.message.contains("up to date")
+  })
+}
+
+test "a new deadline may shorten the last one, but never an edition's notice period" {
+  play(() => {
+    (lee, _, _) = two_customers()
+    change_usage_data(lee)
+    go_to(day(3) + 1h)
+    expect set_days(lee, "bo", 26) fails e
+      and e.message == "That would cut their notice period short. Give at least 27 days."
+    expect recorded("bo") == []
+    set_days(lee, "bo", 140)
+    expect set_days(lee, "bo", 14) fails e and e.message.contains("at least 27 days")
+    expect stands("bo") == (Status.asked_again, some(143))
+    set_days(lee, "bo", 27)
+    expect stands("bo") == (Status.asked_again, some(30))
+  })
+}
+
+test "an edition that asks after a new deadline can move it later, and never earlier" {
+  play(() => {
+    change_usage_data(two_customers().0)
+    lee = lawyer_on(20)
+    set_days(lee, "ann", 15)
+    set_days(lee, "bo", 60)
+    change_fee(lawyer_on(26), 20)
+    go_to(day(45))
+    expect stands("ann") == (Status.asked_again, some(46))
+    go_to(day(47))
+    expect stands("bo") == (Status.asked_again, some(80))
+  })
+}
+
+test "of two lawyers who set a deadline at once, one is told that it has changed" {
+  set_time_limit(2m)
+  play(() => {
+    ((lee, _, _), (mo, _)) = (two_customers(), invited("mo", :lawyer))
+    change_usage_data(lee)
+    seen = seen_deadline(lee, "bo")
+    simulate(only: [], () => {
+      (first, second) = tasks.all(
+        () => lee.post_call(Server.new_deadlines.set(seen, 60)).status() == 200,
+        () => mo.post_call(Server.new_deadlines.set(seen, 40)).status() == 200,
+      )
+      expect first != second and recorded("bo") == [(0, if first { 60 } else { 40 })]
+    })
+  })
+}
