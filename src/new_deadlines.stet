@@ -4,6 +4,8 @@ import server/backend { Staff, Tx, User }
 import ./access
 import ./consenting
 import ./deadlines
+import ./notices
+import ./reminders
 import ./state { NewDeadline, State }
 
 pub type Days = Int where 10 <= it <= 365, "Give 10 to 365 whole days."
@@ -48,6 +50,10 @@ export mutation set(_: Staff, edit db: State, edit tx: Tx, seen: Seen<Replaced>,
 
   number = deadlines.last_new_number(db, customer_id) + 1
   db.new_deadlines.insert((customer_id, number), NewDeadline { deadline, set_at: tx.now, accepted })
+  notices.drop_reminders(edit db, customer_id)
+
+  // Even if they've declined, since an edition may ask them again before then.
+  reminders.schedule(edit db, deadline)
 }
 
 export query record(user: User, db: State) -> List<ListedDeadline> { set_for(db, user.id) }

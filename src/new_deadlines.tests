@@ -1,16 +1,21 @@
 import json
 import tasks
-import server/scenarios { TestClient, kill, power_loss, start, stored_rows, wait }
+import server/scenarios {
+  TestClient, checkpoint, kill, power_loss, set_peer, start, stored_rows, wait,
+}
 import ./account { joined, signed_in }
 import ./consenting { agree_to_latest, agreed, due }
 import ./customers
 import ./deadlines { Status, day, go_to, lawyer_on, stands }
+import ./declining { decline_latest }
 import ./draft { Wording }
 import ./drafting { item_titled }
 import ./main { play }
-import ./notices { change_fee, change_usage_data, two_customers }
+import ./notices { change_fee, change_usage_data, letters, two_customers }
+import ./outbox { mailed }
 import ./people { id_of, invited }
 import ./publishing { mark_as, publish_draft }
+import ./reminders { mailed_by }
 
 with scenarios
 
@@ -30,6 +35,109 @@ pub fn recorded(name: Str) -> List<(Int, Int)> {
   own = signed_in(name).send(Server.new_deadlines.record())
   expect admin.send(Server.customers.record(id_of(admin, name))).new_deadlines == own
   own.reversed().map(it => ((it.set_at - first) / 24h, (it.deadline - first) / 24h))
+}
+
+// Ann and Bo have had their notices of edition 2. This returns Lee on that day, once any reminders
+// have gone too.
+fn asked_until(number: Int) -> TestClient {
+  change_usage_data(two_customers().0)
+  wait(3s)
+  lee = lawyer_on(number)
+  wait(3s)
+  lee
+}
+
+test "a new deadline mails nobody, moves only that customer's, and gets its own reminder" {
+  play(() => {
+    lee = asked_until(28)
+    since = checkpoint()
+    set_days(lee, "bo", 14)
+    expect mailed(since) == []
+    expect stands("ann") == (Status.asked_again, some(30))
+    expect stands("bo") == (Status.asked_again, some(42))
+    expect mailed_by(day(31)) == []
+    expect stands("ann").0 == :overdue and stands("bo").0 == :asked_again
+    expect mailed_by(day(35) - 10s) == []
+    expect mailed_by(day(35) + 5s) == ["bo Reminder: edition 2, clauses [4, 5, 6] by day 42"]
+    expect letters("bo") == ["notice 2 sent", "reminder 2 sent", "reminder 2 sent"]
+    expect mailed_by(day(42) + 5s) == [] and stands("bo") == (Status.overdue, some(42))
+  })
+}
+
+test "a new deadline no longer counts once they agree, but stays in their record" {
+  play(() => {
+    set_days(asked_until(20), "bo", 60)
+    expect mailed_by(day(23)) == ["ann Reminder: edition 2, clauses [4, 5, 6] by day 30"]
+    go_to(day(25))
+    agree_to_latest(signed_in("bo"))
+    expect stands("bo") == (Status.up_to_date, none)
+    since = checkpoint()
+    change_fee(lawyer_on(26), 10)
+    expect mailed(since).has("bo Notice: edition 3, clauses [3] by day 36")
+    expect mailed_by(day(36) + 1s).has("bo Reminder: edition 3, clauses [3] by day 36")
+    expect stands("bo") == (Status.overdue, some(36))
+    expect mailed_by(day(74)) == [] and recorded("bo") == [(20, 80)]
+  })
+}
+
+test "a customer who has declined stays so, and is only reminded if an edition asks them again" {
+  play(() => {
+    _ = asked_until(3)
+    decline_latest(signed_in("bo"))
+    lee = lawyer_on(28)
+    set_days(lee, "bo", 14)
+    expect stands("bo") == (Status.declined, some(42))
+    if each(true, false) {
+      expect mailed_by(day(43)) == [] and stands("bo") == (Status.declined, some(42))
+      expect letters("bo") == ["notice 2 sent"]
+    } else {
+      change_fee(lee, 10)
+      expect mailed_by(day(36)).has("bo Reminder: edition 3, clauses [3, 4, 5, 6] by day 42")
+    }
+  })
+}
+
+test "a waiting reminder is dropped, even if the relay is still down when the next is due" {
+  play(() => {
+    _ = asked_until(22)
+    set_peer("smtp", :down)
+    since = checkpoint()
+    go_to(day(23))
+    wait(1m)
+    set_days(lawyer_on(25), "bo", 15)
+    (to_ann, to_bo) = (
+      "ann Reminder: edition 2, clauses [4, 5, 6] by day 30",
+      "bo Reminder: edition 2, clauses [4, 5, 6] by day 40",
+    )
+    back_on = each(26, 34)
+    go_to(day(back_on))
+    set_peer("smtp", :ok)
+    wait(15m)
+    if back_on == 26 {
+      expect mailed(since) == [to_ann] and letters("bo") == ["notice 2 sent", "reminder 2 dropped"]
+      expect mailed_by(day(33) - 10s) == [] and mailed_by(day(33) + 1s) == [to_bo]
+    }
+
+    expect mailed(since) == [to_ann, to_bo]
+    expect letters("bo") == ["notice 2 sent", "reminder 2 dropped", "reminder 2 sent"]
+  })
+}
+
+test "a waiting notice goes as it was written, and a deadline that's replaced gets no reminder" {
+  play(() => {
+    (lee, ann, _) = two_customers()
+    set_peer("smtp", :down)
+    since = checkpoint()
+    change_usage_data(lee)
+    agree_to_latest(ann)
+    for days in [40, 140, 60] { set_days(lee, "bo", days) }
+    set_peer("smtp", :ok)
+    wait(15m)
+    expect mailed(since) == ["bo Notice: edition 2, clauses [4, 5, 6] by day 30"]
+    for number in [24, 34, 52] { expect mailed_by(day(number)) == [] }
+    expect mailed_by(day(54)) == ["bo Reminder: edition 2, clauses [4, 5, 6] by day 60"]
+    expect mailed_by(day(141)) == []
+  })
 }
 
 test "an overdue customer can be set one deadline after another, which outlast a restart" {
@@ -124,15 +232,21 @@ test "a new deadline may shorten the last one, but never an edition's notice per
 
 test "an edition that asks after a new deadline can move it later, and never earlier" {
   play(() => {
-    change_usage_data(two_customers().0)
-    lee = lawyer_on(20)
+    lee = asked_until(20)
     set_days(lee, "ann", 15)
     set_days(lee, "bo", 60)
+    since = checkpoint()
     change_fee(lawyer_on(26), 20)
+    expect mailed(since) == [
+      "ann Notice: edition 3, clauses [3, 4, 5, 6] by day 46",
+      "bo Notice: edition 3, clauses [3, 4, 5, 6] by day 80",
+    ]
+    expect mailed_by(day(40)) == ["ann Reminder: edition 3, clauses [3, 4, 5, 6] by day 46"]
     go_to(day(45))
     expect stands("ann") == (Status.asked_again, some(46))
     go_to(day(47))
     expect stands("bo") == (Status.asked_again, some(80))
+    expect mailed_by(day(74)) == ["bo Reminder: edition 3, clauses [3, 4, 5, 6] by day 80"]
   })
 }
 

@@ -1,6 +1,7 @@
 // Who is given notice of an edition. Each change that calls for a mail also records it.
 import server/backend { Tx, User }
 import server/jobs { Queue }
+import server/store
 import ./access
 import ./asking { Effect }
 import ./backlog
@@ -8,7 +9,7 @@ import ./deadlines
 import ./outbox { Mailing, Outbox }
 import ./renewal { History }
 import ./review
-import ./state { Delivery, Letters, State }
+import ./state { Delivery, ReminderKey, State }
 
 pub table Purpose | title: Str {
   notice          | "Notice"
@@ -22,14 +23,13 @@ export query record(user: User, db: State) -> List<Letter> { letters_to(db, user
 
 // Gives the newest first.
 pub fn letters_to(db: State, customer_id: Str) -> List<Letter> {
-  all = listed(db.notices, customer_id, :notice) + listed(db.reminders, customer_id, :reminder)
-  all.sorted_by(it => it.edition).reversed()
-}
-
-fn listed(letters: Letters, customer_id: Str, purpose: Purpose) -> List<Letter> {
-  letters.all()
+  given = db.notices.all()
     .under(customer_id)
-    .map(row => Letter { edition: row.key().1, purpose, delivery: row.value() })
+    .map(row => Letter { edition: row.key().1, purpose: :notice, delivery: row.value() })
+  reminded = db.reminders.all()
+    .under(customer_id)
+    .map(row => Letter { edition: row.key().1, purpose: :reminder, delivery: row.value() })
+  (given + reminded).sorted_by(it => it.edition).reversed()
 }
 
 // Call this in the change that publishes an edition. Everyone whom it asks gets a row, even if
@@ -104,27 +104,41 @@ pub fn drop_waiting(edit db: State, customer_id: Str) {
     (db.notices.row(key) is none) == ((old db).notices.row(key) is none)
   }
 
-  drop_from(edit db.notices, customer_id)
-  drop_from(edit db.reminders, customer_id)
-}
-
-fn drop_from(edit letters: Letters, customer_id: Str) {
   claim every key: (Text, Int) {
-    was = (old letters).row(key)
-    letters.row(key)
-      == if key.0 == customer_id and was == :waiting { some(Delivery.dropped) } else { was }
+    db.notices.row(key) == dropped_if(key.0 == customer_id, (old db).notices.row(key))
   }
 
-  keys = letters.all().under(customer_id).keys()
+  keys = db.notices.all().under(customer_id).keys()
+  drop_from(edit db.notices, keys)
+  drop_reminders(edit db, customer_id)
+}
+
+pub fn drop_reminders(edit db: State, customer_id: Str) {
+  claim identical(db, State { ..old db, reminders: db.reminders })
+  claim every key: ReminderKey {
+    db.reminders.row(key) == dropped_if(key.0 == customer_id, (old db).reminders.row(key))
+  }
+
+  keys = db.reminders.all().under(customer_id).keys()
+  drop_from(edit db.reminders, keys)
+}
+
+fn drop_from<Key: store.SavedKey>(edit letters: store.Table<Key, Delivery>, keys: [Key]) {
+  claim every key: Key {
+    letters.row(key) == dropped_if(keys.has(key), (old letters).row(key))
+  }
+
   for at, key in keys {
-    invariant every other: (Text, Int) {
-      was = (old letters).row(other)
-      letters.row(other)
-        == if keys[..at].has(other) and was == :waiting { some(Delivery.dropped) } else { was }
+    invariant every other: Key {
+      letters.row(other) == dropped_if(keys[..at].has(other), (old letters).row(other))
     }
 
     if letters.get(key) == :waiting { letters.put(key, :dropped) }
   }
+}
+
+spec fn dropped_if(is_chosen: Bool, was: Delivery?) -> Delivery? {
+  if is_chosen and was == :waiting { some(Delivery.dropped) } else { was }
 }
 
 // Whether the notices that are new since `before` are of the latest edition, to just those it asks.

@@ -11,7 +11,7 @@ import ./account_mail
 import ./mail_settings { Mailer }
 import ./notices { Purpose }
 import ./review
-import ./state { Delivery, State, database }
+import ./state { Delivery, ReminderKey, State, database }
 
 // What a mail says. Editions never change, so it reads the same at every try.
 pub data Mailing {
@@ -21,9 +21,14 @@ pub data Mailing {
   accepted: Int,
   due: List<Id>,
   deadline: Moment,
+  new_deadline_number: Int = 0,  // This tells apart a customer's reminders of one edition.
 }
 
 pub Mailing is Json { is_saved = true }
+
+fn Mailing.notice_key(self) -> (Text, Int) { (@customer_id, @edition) }
+
+pub fn Mailing.reminder_key(self) -> ReminderKey { (@customer_id, @edition, @new_deadline_number) }
 
 pub data Outbox {}
 
@@ -71,10 +76,9 @@ fn send(mailer: Mailer, site_url: Href, job: jobs.Job<Mailing>) -> Delivery {
 
 fn is_waiting(mailing: Mailing) -> Bool {
   db = database.state()
-  key = (mailing.customer_id, mailing.edition)
   match mailing.purpose {
-    :notice => db.notices.get(key) == :waiting
-    :reminder => db.reminders.get(key) == :waiting
+    :notice => db.notices.get(mailing.notice_key()) == :waiting
+    :reminder => db.reminders.get(mailing.reminder_key()) == :waiting
   }
 }
 
@@ -82,10 +86,9 @@ fn is_waiting(mailing: Mailing) -> Bool {
 fn settle(edit db: State, edit _tx: Tx, mailing: Mailing, delivery: Delivery) {
   claim identical(db.consents, old db.consents) and identical(db.editions, old db.editions)
 
-  key = (mailing.customer_id, mailing.edition)
   _ = match mailing.purpose {
-    :notice => db.notices.update(key, it => { it = delivery })
-    :reminder => db.reminders.update(key, it => { it = delivery })
+    :notice => db.notices.update(mailing.notice_key(), it => { it = delivery })
+    :reminder => db.reminders.update(mailing.reminder_key(), it => { it = delivery })
   }
 }
 

@@ -21,12 +21,12 @@ pub fn send_on_time() {
 fn remind(edit db: State, edit tx: Tx, deadline: Moment) {
   // A reminder changes nobody's consent, clauses or deadline.
   claim identical(db.consents, old db.consents) and identical(db.editions, old db.editions)
-  claim identical(db.notices, old db.notices)
+  claim identical(db.notices, old db.notices) and identical(db.new_deadlines, old db.new_deadlines)
 
   db.reminder_times.remove(deadline)
   var agreed = access.last_agreed_by_each(db)
   agreed.retain((customer_id, accepted) => {
-    deadlines.latest_since(db, customer_id, accepted) == deadline
+    deadlines.of_customer(db, customer_id, accepted) == deadline
       and not deadlines.has_declined(db, customer_id, accepted)
       and access.is_active(tx, customer_id)
   })
@@ -37,16 +37,17 @@ fn remind(edit db: State, edit tx: Tx, deadline: Moment) {
   for customer_id, accepted in agreed {
     due = all_due[accepted - oldest].keys()
     if due.is_empty() { continue }
-
-    // Only a new edition moves a deadline, so there's no other reminder under this one.
-    db.reminders.insert((customer_id, edition), :waiting)
-    Outbox {}.add(edit tx, customer_id, Mailing {
+    mailing = Mailing {
       customer_id,
       purpose: :reminder,
       edition,
       accepted,
       due,
       deadline,
-    })
+      new_deadline_number: deadlines.last_new_number(db, customer_id),
+    }
+
+    db.reminders.insert(mailing.reminder_key(), :waiting)
+    Outbox {}.add(edit tx, customer_id, mailing)
   }
 }

@@ -54,8 +54,9 @@ pub data NewDeadline { deadline: Moment, set_at: Moment, accepted: Int }
 // A mail has failed if the relay has refused it for good.
 pub type Delivery = waiting | dropped | failed | sent(at: Moment)
 
-// By customer and then edition.
-pub type Letters = store.Table<(Text, Int), Delivery>
+// The customer, the edition that was current, and the number of their last new deadline, or else 0.
+// Their deadline only moves when one of those changes.
+pub type ReminderKey = (Text, Int, Int)
 
 pub data ReminderIndexes { due: store.Due }
 
@@ -78,14 +79,16 @@ pub type State {
   pub new_deadlines: store.Table<(Text, Int), NewDeadline> = store.Table(),
 
   // One for each time that an edition with a deadline has asked a customer.
-  pub notices: Letters = store.Table(),
-  pub reminders: Letters = store.Table(),
+  pub notices: store.Table<(Text, Int), Delivery> = store.Table(),
+  pub reminders: store.Table<ReminderKey, Delivery> = store.Table(),
 
   // By deadline, until its reminders have been recorded.
   pub reminder_times: store.Table<Moment, Moment, store.InMemory, ReminderIndexes> = store.Table(),
 }
 
-pub State is store.Tables
+pub State is store.Tables { reminders as store.key_version(2, by: with_no_new_deadline) }
+
+fn with_no_new_deadline(saved: (Text, Int)) -> ReminderKey? { (saved.0, saved.1, 0) }
 
 // The key and the owner of the draft. No account has this id.
 pub const lawyers = "lawyers"

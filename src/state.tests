@@ -247,7 +247,7 @@ test "a notice is recorded with its edition, and never removed" {
 
 test "a reminder is never removed" {
   var before = State {}, tx = saved_state.fake_tx("", Moment.epoch())
-  before.reminders.put(("ann", 2), :waiting)
+  before.reminders.put(("ann", 2, 0), :waiting)
   saved_state.run_rules(before, State {}, edit tx)
   expect tx.broken_rule is not none
 }

@@ -80,7 +80,7 @@ view Letters(letters: List<Letter>) {
   <section class="letters">
     <h2>"Notices and reminders"</h2>
     <ul class="list">
-      for letter in letters key "{letter.purpose.name} {letter.edition}" {
+      for index, letter in letters key index {
         <li>
           <div>"{letter.purpose.title} of edition {letter.edition}"</div>
           match letter.delivery {
