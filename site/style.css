@@ -22,7 +22,7 @@
 .with-aside { display: grid; gap: 2rem; align-items: start }
 @media (min-width: 60rem) { .with-aside { grid-template-columns: minmax(0, 1fr) 22rem } }
 
-.letters { max-width: 46rem }
+.letters, .new-deadlines { max-width: 46rem }
 .timeline { max-width: 46rem; margin-block-start: 2rem; padding-inline-start: 0.375rem; list-style: none }
 .timeline > li { --gap: 0.5rem; position: relative; padding: 0 0 2rem 1.5rem; border-left: 2px solid var(--border) }
 .timeline > li:last-child { border-color: transparent }

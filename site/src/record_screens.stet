@@ -3,6 +3,7 @@ import locale
 import ../../src/consenting { Receipt }
 import ../../src/customers
 import ../../src/declining { DeclineReceipt }
+import ../../src/new_deadlines { ListedDeadline }
 import ../../src/notices { Letter }
 import ./deadline_card { DeadlineCard }
 import ./layout { Shell }
@@ -10,6 +11,7 @@ import ./layout { Shell }
 view OwnRecordScreen() at "/record" in Shell {
   live receipts = await Server.consenting.record()
   live declines = await Server.declining.record()
+  live deadlines = await Server.new_deadlines.record()
   live letters = await Server.notices.record()
 
   <title>"Your record"</title>
@@ -18,6 +20,7 @@ view OwnRecordScreen() at "/record" in Shell {
     <p>"Each time that you've agreed or declined, and the exact text that you answered."</p>
   </hgroup>
   <Answers receipts={@receipts} declines={@declines}/>
+  <NewDeadlines deadlines={@deadlines}/>
   <Letters letters={@letters}/>
 }
 
@@ -26,8 +29,9 @@ view CustomerRecordScreen(id: Text) at "/customers/{id}" in Shell {
 
   <title>{@record.name}</title>
   <hgroup><h1>{@record.name}</h1><p>{@record.email}</p></hgroup>
-  <DeadlineCard position={@record.position}/>
+  <DeadlineCard customer_id={id} position={@record.position}/>
   <Answers receipts={@record.receipts} declines={@record.declines}/>
+  <NewDeadlines deadlines={@record.new_deadlines}/>
   <Letters letters={@record.letters}/>
 }
 
@@ -73,6 +77,21 @@ view Answers(receipts: List<Receipt>, declines: List<DeclineReceipt>) {
       </li>
     }
   </ol>
+}
+
+view NewDeadlines(deadlines: List<ListedDeadline>) {
+  if deadlines.is_empty() { return }
+  <section class="new-deadlines">
+    <h2>"New deadlines"</h2>
+    <ul class="list">
+      for it in deadlines {
+        <li>
+          <div>{locale.date_time(it.deadline)}</div>
+          <small class="muted">"Set {locale.date_time(it.set_at)}"</small>
+        </li>
+      }
+    </ul>
+  </section>
 }
 
 view Letters(letters: List<Letter>) {
