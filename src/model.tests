@@ -11,6 +11,7 @@ import ./draft { Wording }
 import ./drafting { item_titled, rewrite }
 import ./editions
 import ./main { play }
+import ./new_deadlines { set_days }
 import ./notices
 import ./previews
 import ./publishing { publish_draft, seen_draft }
@@ -35,14 +36,20 @@ type Steps = List<Step> where 1 <= it.size <= 3
 type Days = Int where 0 <= it <= 30
 
 // The lawyer takes the steps and publishes, with 10 days' notice and `extra_notice` more. Then
-// someone may agree, someone may decline, and some days pass.
+// someone may agree, someone may decline, and some days pass. Then come any new deadlines.
 data Round {
   steps: Steps,
   agrees: Person?,
   declines: Person? = none,
   extra_notice: Days = 20,
   days: Days = 0,
+  grants: Grants = [],
 }
+
+// The lawyer sets a new deadline of 10 days and `extra` more, and some days pass.
+data Grant { person: Person, extra: Days, days: Days }
+
+type Grants = List<Grant> where it.size <= 2
 
 type Rounds = List<Round> where 3 <= it.size <= 6
 
@@ -54,6 +61,8 @@ data Account {
   changed_since: List<Int> = [],
   touched: List<Int> = [],
   deadlines: List<Moment> = [],
+  new_deadline: Moment? = none,
+  all_new_deadlines: List<Moment> = [],
   reminded_of: Moment? = none,
   has_declined: Bool = false,
   mail: List<Text> = [],
@@ -205,6 +214,22 @@ fn Model.decline(edit self, person: Person, customer: TestClient) {
   account.has_declined = true
 }
 
+fn Model.set_deadline(edit self, person: Person, days: Int) {
+  lawyer = signed_in("admin")
+  edit account = @accounts[Int(person)]
+  is_too_soon = account.deadlines.any(it => time_now() + 24h * days < it)
+  if account.deadline(@published) is none or is_too_soon {
+    expect set_days(lawyer, person.name, days) fails e and e.kind is :invalid
+    return
+  }
+
+  set_days(lawyer, person.name, days)
+  set_at = signed_in(person.name).send(Server.new_deadlines.record())[0].set_at
+  expect (time_now() - set_at).abs() < 1s
+  account.new_deadline = set_at + 24h * days
+  account.all_new_deadlines.push(set_at + 24h * days)
+}
+
 fn Model.pass(edit self, days: Int) {
   move_clock(24h * days)
   wait(3s)
@@ -220,13 +245,19 @@ fn Model.pass(edit self, days: Int) {
 }
 
 fn Account.deadline(self, published: [Entry]) -> Moment? {
-  if @due(published).is_empty() { none } else { @deadlines.max() }
+  if @due(published).is_empty() { return none }
+  if @new_deadline is some(given) and @deadlines.all(it => it <= given) {
+    given
+  } else {
+    @deadlines.max()
+  }
 }
 
 fn Account.status(self, published: [Entry]) -> Status {
   if @edition == 0 { return :never_agreed }
   if @due(published).is_empty() { return :up_to_date }
   if @has_declined { return :declined }
+  if @new_deadline is some(given) and time_now() < given { return :asked_again }
   if @deadlines.is_empty() or @deadlines.any(it => time_now() < it) {
     :asked_again
   } else {
@@ -252,8 +283,13 @@ fn Model.agree(edit self, person: Person, customer: TestClient) {
   record = customer.send(Server.consenting.record())
   expect record[0].edition == @edition and record[0].clauses.size == due.size
   expect record[1..] == earlier
-  mail = copy @accounts[Int(person)].mail
-  @accounts[Int(person)] = Account { edition: @edition, accepted: @published, mail }
+  Account { mail, all_new_deadlines, .. } = copy @accounts[Int(person)]
+  @accounts[Int(person)] = Account {
+    edition: @edition,
+    accepted: @published,
+    all_new_deadlines,
+    mail,
+  }
 }
 
 // Paying uses Debt, which uses Fee. Leaving uses Levy.
@@ -281,6 +317,11 @@ test "what customers are asked, the previews and the register all agree with a p
       if round.agrees is some(person) { model.agree(person, people[Int(person)]) }
       if round.declines is some(person) { model.decline(person, people[Int(person)]) }
       model.pass(round.days)
+      for grant in round.grants {
+        model.set_deadline(grant.person, 10 + grant.extra)
+        model.pass(grant.days)
+      }
+
       (lawyer, people) = (signed_in("admin"), Person.all.map(person => signed_in(person.name)))
 
       register = lawyer.send(Server.customers.list())
@@ -294,6 +335,8 @@ test "what customers are asked, the previews and the register all agree with a p
         row = register.first_where(it => it.name == person.name) else panic("they aren't listed")
         expect row.due_count == due.size and row.status == account.status(model.published)
         expect row.deadline == account.deadline(model.published)
+        given = people[Int(person)].send(Server.new_deadlines.record()).reversed()
+        expect given.map(it => it.deadline) == account.all_new_deadlines
 
         mailed = since.outgoing_calls("MAIL {person.name}@example.com")
         expect mailed.map(it => Text(it.header("subject").cut_text(" of ").0)) == account.mail
