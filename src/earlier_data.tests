@@ -9,6 +9,8 @@ import ./editions
 import ./main { play_on }
 import ./new_deadlines { set_days }
 import ./notices { change_fee, letters, tidy_disputes }
+import ./outbox { mailed }
+import ./reminders { mailed_by }
 import ./reset
 
 with scenarios, test_tabs
@@ -75,5 +77,30 @@ test "such an edition can be declined, and only a new one that asks gives a dead
     for name in ["ann", "bo"] {
       expect stands(name) == (Status.asked_again, some(130)) and letters(name) == ["notice 4 sent"]
     }
+  })
+}
+
+// test/earlier_mail was written by the last release before new deadlines, built to remind at once.
+// Ann and Bo agreed to edition 1. They've had the notice and the reminder of edition 2, and those
+// of edition 3 are still waiting.
+const earlier_mail = embed "../test/earlier_mail/"
+
+test "reminders from before there were new deadlines stay in the record, and go if they waited" {
+  files = earlier_mail.map(((name, bytes)) => ("data/{name}", bytes))
+  play_on(files.map(it => (it.0[..], it.1)), () => {
+    wait(15m)
+    expect mailed(scenarios.Checkpoint {}) == [
+      "ann Notice: edition 3, clauses [3, 4, 5, 6] by day 56",
+      "ann Reminder: edition 3, clauses [3, 4, 5, 6] by day 56",
+      "bo Notice: edition 3, clauses [3, 4, 5, 6] by day 56",
+      "bo Reminder: edition 3, clauses [3, 4, 5, 6] by day 56",
+    ]
+
+    reset_passwords()
+    go_to(day(55))
+    set_days(signed_in("admin"), "bo", 14)
+    expect mailed_by(day(63)) == ["bo Reminder: edition 3, clauses [3, 4, 5, 6] by day 69"]
+    earlier: List<Text> = ["notice 2 sent", "reminder 2 sent", "notice 3 sent", "reminder 3 sent"]
+    expect letters("ann") == earlier and letters("bo") == earlier + ["reminder 3 sent"]
   })
 }

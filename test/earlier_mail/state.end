@@ -1,0 +1,2 @@
+
+1804426980 29415 10 3 18190
