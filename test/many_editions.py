@@ -3,7 +3,7 @@
 each. A lawyer's screens have to load within 2 seconds, with the right counts, and each
 customer has to have a notice of every edition that they've missed."""
 import random, time
-from served import add, amend, has_had_mail, new_customer, publish, run, slowest, wait_for
+from served import add, amend, has_had_mail, new_customer, publish, run, set_deadline, slowest, wait_for
 
 DEFINITIONS, CLAUSES, EDITIONS = 100, 150, 200
 FILLER = "You and we each accept that this applies as far as the law allows. " * 8
@@ -67,7 +67,14 @@ def play(admin):
         shown = customers[edition].call("consenting/standing")["review"]["clauses"]
         assert len(shown) == register[edition]
 
-    assert slowest["publishing/publish"] < 2
+    furthest_behind = next(it for it in everyone if it["accepted"] == 1)
+    set_deadline(admin, furthest_behind["id"], 365)
+    [given] = customers[1].call("new_deadlines/record")
+    moved = [it for it in load(admin, "customers/list") if it not in everyone]
+    assert moved == [dict(furthest_behind, deadline=given["deadline"])]
+
+    for route in ["publishing/publish", "customers/record", "new_deadlines/set"]:
+        assert slowest[route] < 2, route
     for edition in range(1, EDITIONS):
         noticed = [it["edition"] for it in customers[edition].call("notices/record")]
         assert noticed == list(range(EDITIONS, edition, -1))

@@ -76,6 +76,11 @@ def publish(lawyer, summary="An update."):
     lawyer.call("publishing/publish", seen=plan["proposal"], summary=summary, ticked=plan["unreached"])
 
 
+def set_deadline(lawyer, customer_id, days):
+    deadline = lawyer.call("customers/record", id=customer_id)["position"]["deadline"]
+    lawyer.call("new_deadlines/set", seen={"customer_id": customer_id, "deadline": deadline}, days=days)
+
+
 def run(play):
     """Calls `play` with an admin, and prints each route's slowest call."""
     settings = dict(os.environ, ADMIN_EMAIL="admin@example.com", ADMIN_PASSWORD="a-password", SMTP="log")
