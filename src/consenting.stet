@@ -42,6 +42,7 @@ export query standing(user: User, db: State, now: Now) -> Standing? {
 
   claim if succeeds and result is some(shown) and shown.position.status == :overdue {
     deadlines.has_had_all_notice(db, user.id, shown.review.accepted, now)
+      and deadlines.has_had_time_promised(db, user.id, shown.review.accepted, now)
   }
 
   offer = try current_offer(db)

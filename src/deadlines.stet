@@ -39,6 +39,9 @@ pub fn position(
   // Nobody is overdue while any edition that has asked them is still in its notice period.
   claim if result.status == :overdue { has_had_all_notice(db, customer_id, accepted, now) }
 
+  // Nor while a lawyer's promise is still running.
+  claim if result.status == :overdue { has_had_time_promised(db, customer_id, accepted, now) }
+
   deadline = if has_due { of_customer(db, customer_id, accepted) } else { none }
   has_passed = deadline is some(moment) and now >= moment
   is_declined = has_declined(db, customer_id, accepted)
@@ -128,7 +131,7 @@ spec fn is_latest_since(latest: Moment?, db: State, customer_id: Str, accepted: 
 }
 
 // Whether that's the last new deadline that they were set, and they haven't agreed since.
-pub spec fn is_promised(deadline: Moment, db: State, customer_id: Str, accepted: Int) -> Bool {
+spec fn is_promised(deadline: Moment, db: State, customer_id: Str, accepted: Int) -> Bool {
   any number: Int {
     db.new_deadlines.row((customer_id, number)) is some(last)
       and last.deadline == deadline
@@ -160,5 +163,11 @@ pub spec fn has_had_all_notice(db: State, customer_id: Str, accepted: Int, now: 
     if number > accepted and deadline_from(db, customer_id, number) is some(deadline) {
       deadline <= now
     }
+  }
+}
+
+pub spec fn has_had_time_promised(db: State, customer_id: Str, accepted: Int, now: Moment) -> Bool {
+  every deadline: Moment {
+    if is_promised(deadline, db, customer_id, accepted) { deadline <= now }
   }
 }

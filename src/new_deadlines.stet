@@ -17,6 +17,30 @@ pub data Replaced { customer_id: Text, deadline: Moment? }
 pub data ListedDeadline { key number: Int, deadline: Moment, set_at: Moment }
 
 export mutation set(_: Staff, edit db: State, edit tx: Tx, seen: Seen<Replaced>, days: Days) {
+  // That's their deadline now, and it leaves each edition that has asked them its notice period.
+  claim every last: Int {
+    if succeeds and access.is_last_agreed(db, seen.value.customer_id, last) {
+      deadlines.is_deadline(tx.now + 24h * days, db, seen.value.customer_id, last)
+        and deadlines.has_had_all_notice(db, seen.value.customer_id, last, tx.now + 24h * days)
+    }
+  }
+
+  // Nobody else's deadline moves.
+  claim every other: Text, last: Int, theirs: Moment? {
+    if other != seen.value.customer_id {
+      deadlines.is_deadline(theirs, db, other, last)
+        == deadlines.is_deadline(theirs, old db, other, last)
+    }
+  }
+
+  // So no consent, decline, edition or notice changes.
+  claim identical(db, State {
+    ..old db,
+    new_deadlines: db.new_deadlines,
+    reminders: db.reminders,
+    reminder_times: db.reminder_times,
+  })
+
   customer_id = seen.value.customer_id
   member = tx.members.get(customer_id) else fail calls.not_found("There's no such customer.")
   if not access.is_active_customer(member) {

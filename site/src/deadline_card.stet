@@ -11,7 +11,8 @@ pub view DeadlineCard(customer_id: Text, position: Position) {
   live decision = calls.deciding_on(@replaced)
 
   fn set_deadline(days: Days) {
-    // If they've just agreed, `decision` would only say that something changed. The server says why.
+    // If they've just agreed, `decision` would only say that something has changed.
+    // allow(unchecked-edit): The server always refuses one with no deadline, and says why.
     seen = if position.deadline is none { calls.Seen.of(@replaced) } else { @decision.seen }
     await Server.new_deadlines.set(seen, days)
     toasts.show("The new deadline is set. No mail was sent.", kind: :success)
@@ -26,7 +27,9 @@ pub view DeadlineCard(customer_id: Text, position: Position) {
       </div>
     </dl>
     <form on.submit={await set_deadline(form)}>
-      <div><label>"Days from now" <input name="days" inputmode="numeric" value="14" required/></label></div>
+      <div>
+        <label>"Days from now" <input name="days" inputmode="numeric" value="14" required/></label>
+      </div>
       <button class="primary">"Set a new deadline"</button>
     </form>
   </div>
