@@ -8,7 +8,7 @@ import ./declining { decline_latest }
 import ./draft { Draft, Wording }
 import ./drafting { Item, move_before }
 import ./main { play }
-import ./new_deadlines { set_days }
+import ./new_deadlines { seen_deadline, set_days }
 import ./people { invited }
 import ./publishing { Change, Proposal, amend, lawyer_with_edition, publish_draft }
 import ./reset
@@ -111,6 +111,36 @@ test "a customer can't tell which of the others has declined" with scenarios {
   })
 }
 
+test "a customer can't tell which of the others has a new deadline" with scenarios {
+  set_time_limit(5m)
+  two_worlds.run(play, worlds => {
+    admin = signed_in("admin")
+    admin.send(Server.drafting.add(:clause, Wording { title: "Paying", text: "Pay." }))
+    publish_draft(admin)
+    (_, _, cy) = (agreed("ann"), agreed("bo"), agreed("cy"))
+    amend(admin, "Paying", :substantial, "Pay more.")
+    publish_draft(admin)
+    scenarios.wait(5s)
+    (for_ann, for_bo) = (
+      Server.new_deadlines.set(seen_deadline(admin, "ann"), 60),
+      Server.new_deadlines.set(seen_deadline(admin, "bo"), 60),
+    )
+    _ = worlds.secretly_either(
+      owner: admin,
+      outsiders: [cy, anonymous()],
+      () => admin.post_call(for_ann),
+      () => admin.post_call(for_bo),
+    )
+    for outsider in [cy, anonymous()] {
+      try_guesses(outsider)
+      _ = outsider.post_call(for_ann)
+    }
+
+    decline_latest(cy)
+    reset_a_password()
+  })
+}
+
 const secret = Wording { title: "Merger", text: "We may sell the company." }
 
 // two_worlds can't make up arguments for these. They guess the secret clause rightly, so a route
@@ -128,6 +158,7 @@ fn try_guesses(outsider: TestClient) {
 
   proposal = Proposal { edition: 1, document: guess.document, marks: guess.marks(Map()) }
   _ = outsider.post_call(Server.publishing.mark(Seen.of(change), :substantial))
+  _ = outsider.post_call(Server.publishing.undo(Seen.of(change)))
   _ = outsider.post_call(Server.publishing.publish(Seen.of(proposal), "Mine."))
   _ = outsider.post_call(Server.drafting.remove(Seen.of(Item {
     id,

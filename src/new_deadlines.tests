@@ -156,6 +156,7 @@ test "an overdue customer can be set one deadline after another, which outlast a
     start([])
     expect stands("bo") == (Status.asked_again, some(64)) and recorded("bo") == [(35, 45), (44, 64)]
     expect stands("ann") == (Status.overdue, some(30)) and recorded("ann") == []
+    expect mailed_by(day(58)) == ["bo Reminder: edition 2, clauses [4, 5, 6] by day 64"]
 
     last = bo.send(Server.new_deadlines.record())[0]
     expect last.deadline == last.set_at + 480h
