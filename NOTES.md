@@ -95,7 +95,7 @@ About deadlines, mail and declining. An edition **asks** a customer who has agre
   - Setting it sends no mail. A waiting reminder is dropped, and a waiting notice goes as it was written.
   - It's refused, with the reason, if they're inactive or have no deadline, or if it would break rule 15. If their deadline has changed since the lawyer saw it, nothing is saved, and the lawyer can press again.
 - Each active customer whom an edition asks gets one notice, with its number and summary, the headings of all their due clauses, their deadline in UTC, and a link that records nothing. An inactive one's is recorded as dropped. If they're enabled again it isn't sent, and they have its deadline all the same.
-- Seven days before their deadline, an active customer who hasn't declined gets one reminder, with the same details for the edition that's then current. A deadline that moves gets its own, whether an edition or a lawyer moved it. If the server is down then, it's sent once it's back.
+- Seven days before their deadline, an active customer who hasn't declined gets one reminder, with the same details for the edition that's then current. A deadline that moves gets its own, whether an edition or a lawyer moved it, and the one that it replaced gets none from then on. If the server is down then, it's sent once it's back.
 - Unsent mail is tried again, also after a restart, and says what it would have said on time, even once the deadline has passed. Only a crash or a lost reply while sending may repeat one.
 - A mail has failed when the relay refuses its address or its message for good, and it isn't tried again. Through any other trouble it waits, however long that lasts.
 - A waiting mail is dropped if the customer declines, has nothing due or becomes inactive, or a newer notice replaces it. One that the relay was taking just then is recorded as sent.

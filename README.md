@@ -4,7 +4,7 @@ A terms of service site, written in Stet. Lawyers draft clauses and defined term
 
 > This clause uses “Account Records”, which uses “Personal Data”, which uses “Usage Data”, which changed substantially in edition 2.
 
-Each customer whom an edition asks is mailed a notice with a deadline, and a reminder seven days before it. They can agree or decline, and the lawyers' register shows who is overdue.
+Each customer whom an edition asks is mailed a notice with a deadline, and a reminder seven days before it. They can agree or decline, and the lawyers' register shows who is overdue. From a customer's record, a lawyer can set them a new deadline.
 
 Anyone can read, compare and download every edition. A consent records the SHA-256 of its edition's text. [NOTES.md](NOTES.md) has the rules.
 
@@ -38,15 +38,16 @@ These are about the server, for calls that don't panic. They take the store's wo
 - Only a lawyer changes the draft or publishes. What's published has the wording and the marks that their page sent as seen.
 - From the second edition on, a definition's substantial change that reaches no clause is published only if their page sent it as ticked. The list that's made for the form has just those definitions. The names in it, and the box, are only tested.
 - An edition's fingerprint is the SHA-256 of its text, and that text is written from its document, with the words of every clause and definition. Its headings and layout are only tested.
-- No write changes or removes a published edition, a consent or a decline.
+- No write changes or removes a published edition, a consent, a decline or a new deadline.
 - From the second edition on, an edition's deadline is the notice period that was sent, in days of 24 hours, after its publication. The first has none.
 - Publishing records a notice for each customer whom the edition asks, and for nobody else. That the notice is then mailed, or shown as unsent, is only tested.
-- A customer's own screen is never sent "Overdue" before the deadline of any edition that has recorded a notice for them since they last agreed.
+- A customer's own screen is never sent "Overdue" before the deadline of any edition that has recorded a notice for them since they last agreed, or before the last new deadline that they've been set since then.
 - The function that the screen and the register share gives the latest of those deadlines, and says "Declined" and "Overdue" just when NOTES.md does. What the register passes to it, and takes from it, is only tested.
+- Only a lawyer sets a new deadline, and it has the time. One that's granted becomes that customer's deadline, is the days that were sent after that time, and ends no edition's notice period early. It changes nobody else's deadline, and no consent, decline, edition or notice. Which requests are granted, that it sends no mail, and its reminder are only tested.
 - Only a customer declines, for themselves, and it has the time, and the number and the fingerprint of the edition that's current. Declining records nothing unless their page sent both as seen, and doesn't refuse a customer who sent them, has agreed before and has a clause due. That it refuses other customers, and saves the reason as typed, is only tested.
 - Declining, reminding and recording what came of a mail change no consent and no edition, which are all that the due clauses depend on. Publishing changes no consent.
 - Only a customer gives a consent, for themselves, and it has the number and the fingerprint of the edition that's current. Agreeing records none unless their page sent both as seen, and doesn't refuse a customer who sent them and has a clause due.
-- Only two functions in src/access.stet, and the store's rules, can open the saved draft, or a saved consent or decline. The one for customers opens only their own. The key of a consent or a decline, which has its customer and edition, isn't covered, and nor is the list of mail.
+- Only two functions in src/access.stet, and the store's rules, can open the saved draft, or a saved consent or decline. The one for customers opens only their own. The key of a consent or a decline, which has its customer and edition, isn't covered, and nor are the lists of mail and new deadlines.
 - The draft makes no difference to the reply or refusal of any query that's open to customers or visitors. src/privacy.stet lists those queries by hand, and says nothing of timing.
 
 ## What's checked as it runs
@@ -61,17 +62,17 @@ Each write is checked for these too: only a lawyer sets someone else's name, a n
 
 ## What's only tested
 - Everything on the page, including that it shows the text that a consent names, sends what it showed, and stops a press if that has just changed.
-- The order of the clauses that are due, the previews and their counts, the register, a customer's record, and who is mailed and reminded. src/model.tests compares those with a plain model, on drawn editions, consents, declines and waits.
+- The order of the clauses that are due, the previews and their counts, the register, a customer's record, and who is mailed and reminded. src/model.tests compares those with a plain model, on drawn editions, consents, declines, new deadlines and waits.
 - What a mail says, when it's dropped, and that it outlasts a crash or a relay that's down.
-- That the last release's data opens, with no deadline and no mail. test/earlier_data is a copy of some.
+- That earlier releases' data opens. test/earlier_data is from before deadlines, and gives no deadline and no mail. test/earlier_mail has reminders, sent and waiting, from before new deadlines.
 - What the reasons say, that the search for them ends, and the side-by-side text.
 - That a term is found in each of its forms, and that every name counts unless it's inside a longer one. share/glossary.tests compares that with a slow model.
 - Editing the draft, tidying what's typed, renaming a term, and undoing a change. Each renaming and Undo checks that the texts it rewrites keep their terms, and src/renaming.tests tries those checks on drawn names and edits.
 - That a rightful publication succeeds.
-- That no reply gives away another customer's consent, decline or mail, and no reply to a write gives away the draft.
+- That no reply gives away another customer's consent, decline, new deadline or mail, and no reply to a write gives away the draft.
 - Two people acting at once, a lost reply and a power cut.
 
-test/long_terms.py runs 150 clauses, a chain of 100 definitions and 31 editions through the built server. test/many_editions.py publishes 200 editions, leaves a customer on each, and gives the queries of a lawyer's screens 2 seconds. The register and the publishing screen then load in about 0.4, and their time grows in step with the number of editions. Publishing the 200th takes 0.2, and other writes wait for that. Measured by hand with 3,000 customers, publishing took under 0.3, and a relay on the same machine had their notices in 4. The register sends all of its rows to the page, which suits thousands of customers and not millions. Publishing sends the whole draft back, so that has to fit in a request's 2 MB.
+test/long_terms.py runs 150 clauses, a chain of 100 definitions and 31 editions through the built server. test/many_editions.py publishes 200 editions, leaves a customer on each, and gives the queries of a lawyer's screens 2 seconds. The register and the publishing screen then load in about 0.4, and their time grows in step with the number of editions. Publishing the 200th takes 0.2, and setting a new deadline up to 0.1, and other writes wait for those. Measured by hand with 3,000 customers, publishing took under 0.3, and a relay on the same machine had their notices in 4. The register sends all of its rows to the page, which suits thousands of customers and not millions. Publishing sends the whole draft back, so that has to fit in a request's 2 MB.
 
 ## Finding your way
 | Where | What |
@@ -80,6 +81,7 @@ test/long_terms.py runs 150 clauses, a chain of 100 definitions and 31 editions 
 | src/reliance.stet, renewal.stet, reasons.stet | Which clauses are due, and why |
 | src/backlog.stet | The same clauses for every edition's customers at once, for the lawyers' counts |
 | src/asking.stet, deadlines.stet | Whom an edition asks, and each customer's deadline and status |
+| src/new_deadlines.stet | How a lawyer sets one customer's deadline |
 | src/notices.stet, reminders.stet, outbox.stet | Recording each mail, and sending it |
 | src/review.stet | What a customer is shown, and its claims about the saved editions |
 | src/draft.stet, renaming.stet, changes.stet | Edits and marks |
@@ -102,6 +104,6 @@ For a hosting service, run `stet release --verify --target x86_64-linux-gnu` and
 - ADMIN_EMAIL and ADMIN_PASSWORD add an admin. Use an address that's yours, since its mail can reset the password. If no admin can sign in, a new address adds another.
 - SMTP is the mail relay's HOST:PORT, and SMTP_LOGIN is user:password@HOST if it needs a login. MAIL_FROM is the sender's address, and SITE_URL is where a mail's links lead. Without them, notices and reminders wait, though deadlines still run. Never use SMTP=log with real customers, since a mail that's printed is recorded as sent.
 
-Take a backup before you start this on an earlier release's data, since that release can't read what this one saves. The editions that are already there get no deadline, and send no mail. If the data is from before overlapping names were counted, terms are recognized afresh in every edition, so some customers who were up to date may have clauses due. For 200 long editions, the first start takes about 1.5 seconds, or 5 if it has to do that.
+Take a backup before you start this on an earlier release's data, since that release can't read what this one saves. Editions from before there were deadlines get none, and send no mail. If the data is from before overlapping names were counted, terms are recognized afresh in every edition, so some customers who were up to date may have clauses due. For 200 long editions, the first start takes about 1.5 seconds, or 5 if it has to do that.
 
 If a saved edition fails one of the checks above, the server doesn't start, and changes nothing. Its log names the rule.
