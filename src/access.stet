@@ -51,7 +51,11 @@ pub fn draft(db: State, staff: Staff) -> Draft {
   open_as_lawyer(staff, stored)
 }
 
-pub fn last_agreed(db: State, user: User) -> Int { last_agreed_by(db, user.id) }
+pub fn last_agreed(db: State, user: User) -> Int {
+  claim is_last_agreed(db, user.id, result)
+
+  last_agreed_by(db, user.id)
+}
 
 // The last edition that they agreed to, or else 0.
 pub fn last_agreed_by(db: State, customer_id: Str) -> Int {
