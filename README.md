@@ -25,29 +25,41 @@ Whoever joins is a customer. Admins make lawyers on the People screen, and can d
     stet accept                       # records the saved types, after they change
 
 ## What's proved
-These are about the server, for calls that don't panic. They take the store's word for what's saved.
-- A customer is sent the edition that they last agreed to, the latest, and exactly the clauses that are due. Those are the ones that are new to them, and the ones that a substantial change in any edition since has reached, directly or through any chain of definitions. This follows each edition's saved mentions, overlapping ones too, which are checked as below.
-- The one pass that counts for the register and the publishing screen finds just those clauses, for each edition in the history that it's given. Giving each customer their own edition's count is only tested.
-- Each of those clauses comes with at least one reason. What the reasons say, and that no changed definition is left out of them, are only tested.
-- The search for what a change reaches ends, even if definitions form a circle.
+These are about the server, for calls that don't panic. They trust the store to keep what's saved, and they follow each edition's saved mentions of its terms, which are checked as below. The page, the mail, and what the register and a customer's record show are only tested.
+
+Which clauses are due:
+- A customer is sent the edition that they last agreed to, the latest edition, and exactly the clauses that are due. A clause is due if it's new to them, or if a substantial change since they agreed has reached it, directly or through any chain of definitions.
+- Substantially removing a definition makes each accepted clause that relied on it due.
+- If every change since a customer agreed is minor, no clause that they accepted is due. A minor change can still make a clause due, by having it use a term that has changed substantially since they agreed.
 - Moving a clause changes no wording, and editions that only renumber make no clause due. That a clause is known again when it's cut and pasted is only tested.
-- Minor changes never make a clause due that a customer has accepted. Removing a definition, if that's substantial, makes each one due that relied on it.
-- An edition has a mark for each clause or definition that's been added or removed, or whose title, words or references differ from the last edition's, and for nothing else.
-- No edit of the draft leaves a lawyer's mark on wording that it has changed. Saving the mark that they chose is only tested.
-- Recognizing terms never alters a text's characters or references. That goes for the editions that earlier releases saved too, as they're loaded.
-- Only a lawyer changes the draft or publishes. What's published has the wording and the marks that their page sent as seen.
-- From the second edition on, a definition's substantial change that reaches no clause is published only if their page sent it as ticked. The list that's made for the form has just those definitions. The names in it, and the box, are only tested.
-- An edition's fingerprint is the SHA-256 of its text, and that text is written from its document, with the words of every clause and definition. Its headings and layout are only tested.
-- No write changes or removes a published edition, a consent, a decline or a new deadline.
-- From the second edition on, an edition's deadline is the notice period that was sent, in days of 24 hours, after its publication. The first has none.
-- Publishing records a notice for each customer whom the edition asks, and for nobody else. That the notice is then mailed, or shown as unsent, is only tested.
-- A customer's own screen is never sent "Overdue" before the deadline of any edition that has recorded a notice for them since they last agreed, or before the last new deadline that they've been set since then.
-- The function that the screen and the register share gives the latest of those deadlines, and says "Declined" and "Overdue" just when NOTES.md does. What the register passes to it, and takes from it, is only tested.
-- Only a lawyer sets a new deadline, and it has the time. One that's granted becomes that customer's deadline, is the days that were sent after that time, and ends no edition's notice period early. It changes nobody else's deadline, and no consent, decline, edition or notice. Which requests are granted, that it sends no mail, and its reminder are only tested.
-- Only a customer declines, for themselves, and it has the time, and the number and the fingerprint of the edition that's current. Declining records nothing unless their page sent both as seen, and doesn't refuse a customer who sent them, has agreed before and has a clause due. That it refuses other customers, and saves the reason as typed, is only tested.
-- Declining, reminding and recording what came of a mail change no consent and no edition, which are all that the due clauses depend on. Publishing changes no consent.
-- Only a customer gives a consent, for themselves, and it has the number and the fingerprint of the edition that's current. Agreeing records none unless their page sent both as seen, and doesn't refuse a customer who sent them and has a clause due.
-- Only two functions in src/access.stet, and the store's rules, can open the saved draft, or a saved consent or decline. The one for customers opens only their own. The key of a consent or a decline, which has its customer and edition, isn't covered, and nor are the lists of mail and new deadlines.
+- Each due clause comes with at least one reason. What the reasons say, and that they leave out no changed definition, are only tested.
+- The search behind the lawyers' counts finds the same clauses for each edition. Giving each customer their own edition's count is only tested.
+- The search for one customer's due clauses ends, even if definitions form a circle. That the searches for their reasons and for the lawyers' counts end is only tested.
+
+Drafting and publishing:
+- Only a lawyer changes the draft or publishes. What's published has the wording and the marks that their page says it showed.
+- An edition has a mark for each clause or definition that's been added or removed, or whose title, words or references have changed, and for nothing else.
+- Changing a wording takes away the mark that a lawyer gave it. Saving the mark that they chose is only tested.
+- Recognizing terms never alters a text's characters or references, even in an edition that an earlier release saved.
+- From the second edition on, the publishing form is sent just those definitions whose substantial change reaches no clause, and nothing is published unless the page says that they were ticked. The names that it's sent for them are only tested.
+- An edition's fingerprint is the SHA-256 of its text, which has the words of every clause and definition. That text's headings and layout are only tested.
+
+Agreeing and declining:
+- Only a customer agrees or declines, and only for themselves. It's recorded with the time, and the current edition's number and fingerprint, and only if their page says that it showed that edition.
+- A customer who was shown the current edition and has a clause due can always agree. They can decline too, if they've agreed before. That other customers are refused, and that a reason is saved as typed, are only tested.
+- Nothing changes or removes a published edition, a consent, a decline or a new deadline.
+- Declining, reminding and recording what came of a mail change no consent or edition, and so don't change which clauses are due. Publishing changes no consent.
+
+Deadlines:
+- From the second edition on, an edition's deadline is its notice period after it's published, in days of 24 hours. The first has none.
+- Publishing records a notice for each customer whom the edition asks, and for nobody else.
+- Only a lawyer sets a new deadline, and it's recorded with the time. It becomes that customer's deadline, the chosen number of days from then. It cuts no edition's notice period short, though it may be earlier than the last new deadline. Which requests are granted is only tested.
+- Setting one changes nobody else's deadline, and no consent, decline, edition or notice.
+- A customer is never told that they're overdue before the deadline of any edition that has asked them since they last agreed, or before the last new deadline that they've been set since then.
+- One function works out a customer's deadline and status. It gives the latest of those deadlines, and says "Declined" and "Overdue" just when NOTES.md does. Beyond the rule above, the deadline and status that reach each screen, even the customer's own, are only tested.
+
+Privacy:
+- Only two functions in src/access.stet, and the store's rules, can open the saved draft, a consent or a decline. The one for customers opens only their own. That doesn't cover who has answered which edition, or the lists of mail and new deadlines.
 - The draft makes no difference to the reply or refusal of any query that's open to customers or visitors. src/privacy.stet lists those queries by hand, and says nothing of timing.
 
 ## What's checked as it runs
@@ -63,9 +75,9 @@ Each write is checked for these too: only a lawyer sets someone else's name, a n
 ## What's only tested
 - Everything on the page, including that it shows the text that a consent names, sends what it showed, and stops a press if that has just changed.
 - The order of the clauses that are due, the previews and their counts, the register, a customer's record, and who is mailed and reminded. src/model.tests compares those with a plain model, on drawn editions, consents, declines, new deadlines and waits.
-- What a mail says, when it's dropped, and that it outlasts a crash or a relay that's down.
+- That a notice is mailed or shown as unsent, what a mail says, when it's dropped, and that it outlasts a crash or a relay that's down. Also that a new deadline sends no mail, and gets its own reminder.
 - That earlier releases' data opens. test/earlier_data is from before deadlines, and gives no deadline and no mail. test/earlier_mail has reminders, sent and waiting, from before new deadlines.
-- What the reasons say, that the search for them ends, and the side-by-side text.
+- What the reasons say, and the side-by-side text.
 - That a term is found in each of its forms, and that every name counts unless it's inside a longer one. share/glossary.tests compares that with a slow model.
 - Editing the draft, tidying what's typed, renaming a term, and undoing a change. Each renaming and Undo checks that the texts it rewrites keep their terms, and src/renaming.tests tries those checks on drawn names and edits.
 - That a rightful publication succeeds.
