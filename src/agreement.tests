@@ -1,0 +1,151 @@
+// A customer's press never answers an edition that replaced the one that they were reading.
+import test_tabs { BrowserTab, css, wait }
+import server/scenarios { TestClient }
+import ./account { joined, let_sessions_end, sign_in_by_form, signed_in }
+import ./consenting { agreed }
+import ./declining
+import ./main { play }
+import ./publishing { amend, lawyer_with_edition, publish_draft }
+
+with scenarios, test_tabs
+
+fn collect(what: Str) {
+  admin = signed_in("admin")
+  amend(admin, "Usage Data", :substantial, "means your device and {what}.")
+  publish_draft(admin)
+}
+
+// Ann has agreed to edition 1, and this tab shows her edition 2.
+fn reading_edition_2() -> BrowserTab {
+  (_, ann) = (lawyer_with_edition(), agreed("ann"))
+  collect("your browser")
+  ann.open_tab("/")
+}
+
+type Answer = agree | decline
+
+fn press(tab: BrowserTab, answer: Answer) {
+  match answer {
+    :agree => tab.click("I agree")
+    :decline => {
+      tab.click("Decline")
+      tab.click("Yes, decline")
+    }
+  }
+}
+
+// The editions that they've given that answer to, newest first.
+fn recorded(name: Str, answer: Answer) -> List<Int> {
+  match answer {
+    :agree => signed_in(name).send(Server.consenting.record()).map(it => it.edition)
+    :decline => signed_in(name).send(Server.declining.record()).map(it => it.edition)
+  }
+}
+
+fn is_told(tab: BrowserTab) -> Bool { tab.has_text(css("body"), "terms have changed") }
+
+fn expect_one_press(tab: BrowserTab, name: Str, answer: Answer, edition: Int) {
+  earlier = recorded(name, answer)
+  press(tab, answer)
+  expect recorded(name, answer) == [edition] + earlier and not is_told(tab)
+}
+
+fn expect_stop(tab: BrowserTab, name: Str, answer: Answer) {
+  earlier = recorded(name, answer)
+  press(tab, answer)
+  expect recorded(name, answer) == earlier and is_told(tab)
+}
+
+test "after Back, a press is stopped if an edition came meanwhile, and its change is in view" {
+  set_time_limit(2m)
+  play(() => {
+    (tab, answer) = (reading_edition_2(), each(Answer.agree, Answer.decline))
+    (width, height) = each((1280, 720), (390, 800))
+    tab.resize(width, height)
+    tab.click("all the differences")
+    collect("your exact location")
+    wait(each(10s, 0s))  // The page may or may not have heard of it.
+    tab.back()
+    expect_stop(tab, "ann", answer)
+    for target in [css("[role=alert]"), css(".definitions .current .legal")] {
+      box = tab.bounding_box(target)
+      expect 0.0 <= box.y and box.y + box.height <= F64(height)
+    }
+
+    expect tab.has_text(css(".definitions .current"), "exact location")
+    expect_one_press(tab, "ann", answer, 3)
+  })
+}
+
+test "after Back, one press is enough if no edition came meanwhile" {
+  play(() => {
+    tab = reading_edition_2()
+    tab.click("all the differences")
+    tab.back()
+    expect_one_press(tab, "ann", each(Answer.agree, Answer.decline), 2)
+  })
+}
+
+test "a new customer's press is stopped after they come back from the edition that they read" {
+  play(() => {
+    (_, tab) = (lawyer_with_edition(), joined("bo").open_tab("/"))
+    tab.click("edition 1")
+    collect("your browser")
+    tab.back()
+    expect_stop(tab, "bo", :agree)
+    expect_one_press(tab, "bo", :agree, 2)
+  })
+}
+
+test "a press is stopped after a reload, even a second one" {
+  play(() => {
+    tab = reading_edition_2()
+    collect("your exact location")
+    for _ in 0..each(1, 2) { tab.reload() }
+    expect_stop(tab, "ann", :agree)
+    expect_one_press(tab, "ann", :agree, 3)
+  })
+}
+
+type Absence = session_ends | session_ends_and_page_reloads | signs_out
+
+test "a press is stopped after signing in again" {
+  play(() => {
+    (tab, absence) = (reading_edition_2(), Absence.all[each(0..3)])
+    if absence == :signs_out { tab.click("Sign out") } else { let_sessions_end() }
+    if absence == :session_ends_and_page_reloads { tab.reload() }
+    collect("your exact location")
+    sign_in_by_form(tab, "ann", "a-password")
+    expect_stop(tab, "ann", :agree)
+    expect_one_press(tab, "ann", :agree, 3)
+  })
+}
+
+test "one press is enough in a new tab" {
+  play(() => {
+    _ = reading_edition_2()
+    collect("your exact location")
+    expect_one_press(signed_in("ann").open_tab("/"), "ann", :agree, 3)
+  })
+}
+
+test "one press is enough once they've seen their decline, and left" {
+  play(() => {
+    tab = reading_edition_2()
+    expect_one_press(tab, "ann", :decline, 2)
+    tab.click("Your record")
+    collect("your exact location")
+    if each(true, false) { tab.back() } else { tab.click("Your terms") }
+    expect_one_press(tab, "ann", :agree, 3)
+  })
+}
+
+test "one press is enough for another customer in the same tab" {
+  play(() => {
+    (tab, _) = (reading_edition_2(), joined("bo"))
+    tab.click("Sign out")
+    collect("your exact location")
+    sign_in_by_form(tab, "bo", "a-password")
+    expect_one_press(tab, "bo", :agree, 3)
+  })
+}
