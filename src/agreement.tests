@@ -149,3 +149,75 @@ test "one press is enough for another customer in the same tab" {
     expect_one_press(tab, "bo", :agree, 3)
   })
 }
+
+// ## Any way of coming and going
+
+type Move = stay | link_and_link | link_and_back | reload | sign_in_again | swap_customer | new_tab
+
+// They make the move, and an edition may come during it. Then they may answer.
+data Turn { move: Move, brings_edition: Bool, answer: Answer? }
+
+type Turns = List<Turn> where 2 <= it.size <= 5
+
+fn make_move(edit tab: BrowserTab, name: Str, move: Move, meanwhile: fn()) {
+  match move {
+    :link_and_link | :link_and_back => tab.click("Editions")
+    :sign_in_again => let_sessions_end()
+    :swap_customer => tab.click("Sign out")
+    :new_tab => tab.close()
+    :stay | :reload => {}
+  }
+
+  meanwhile()
+  wait(10s)
+  match move {
+    :link_and_link => tab.click("Your terms")
+    :link_and_back => tab.back()
+    :reload => tab.reload()
+    :sign_in_again | :swap_customer => sign_in_by_form(tab, name, "a-password")
+    :new_tab => tab = signed_in(name).open_tab("/")
+    :stay => {}
+  }
+}
+
+test "a press is stopped just when this tab showed them an older edition that's unanswered" (
+  turns: Turns,
+) {
+  set_time_limit(5m)
+  play(() => {
+    (_, _, _) = (lawyer_with_edition(), agreed("ann"), agreed("bo"))
+    collect("edition 2")
+    var tab = signed_in("ann").open_tab("/"), name = "ann", latest = 2
+
+    // By customer, the edition that this tab first gave them to answer.
+    var reading = Map.of([name], it => (it, 2))
+    for turn in turns {
+      if turn.move == :swap_customer {
+        name = if name == "ann" { "bo" } else { "ann" }
+      }
+
+      if turn.move == :new_tab { reading.clear() }
+
+      // Someone who has declined, and stays, is still reading that edition.
+      if turn.move == :stay and turn.brings_edition and tab.is_visible("Declined") {
+        _ = reading.get_or_insert(name, latest)
+      }
+
+      if turn.brings_edition { latest += 1 }
+      make_move(edit tab, name, turn.move, () => {
+        if turn.brings_edition { collect("edition {latest}") }
+      })
+
+      if tab.is_visible("Decline") { _ = reading.get_or_insert(name, latest) }
+      answer = turn.answer else continue
+      if not tab.is_visible(if answer == :agree { "I agree" } else { "Decline" }) { continue }
+      if (reading.get(name) else latest) < latest {
+        expect_stop(tab, name, answer)
+        reading[name] = latest
+      } else {
+        expect_one_press(tab, name, answer, latest)
+        _ = reading.swap_remove(name)
+      }
+    }
+  })
+}
