@@ -18,7 +18,7 @@ About consent:
 2. I'm asked about every clause that's new to me, or that has itself changed substantially.
 3. I'm asked about nothing else. Renumbering alone never asks for my consent.
 4. Each clause that I'm asked about again comes with its reason, beside the text that I last accepted.
-5. My consent is recorded only when I give it, and only for the edition that I was shown.
+5. My consent is recorded only when I give it, and only for the edition that I was shown. If the edition that I'm reading is replaced, my press records nothing until I've been told.
 6. My consent is never altered or removed.
 
 About editions:
@@ -81,8 +81,10 @@ About deadlines, mail and declining. An edition **asks** a customer who has agre
 - A new clause is shown with each definition that it uses, directly or not, that has had a substantial change since the customer agreed.
 - A substantial change that's later undone still asks for consent. Someone who missed both editions is told that the wording is back to what they accepted.
 - A change travels only through defined terms, and not along "see clause 4". Clause 4 itself is shown if it has to be accepted again.
-- A customer can't agree to an edition that was replaced while they read it. Nothing is recorded, and they're shown the new one.
-- If a new edition comes before they've been told what came of a press, their next press records nothing, and tells them of it.
+- Once a tab has shown a customer an edition to answer, and a newer one comes before that tab has shown their answer recorded, their next press there records nothing. It tells them that the terms have changed, at the top of the screen, and takes them there.
+  - That holds after a link, Back, a reload, or signing in again, even after signing out. For that, the tab's storage keeps their account's id and the edition until it's closed or they've answered.
+  - One press is enough in a new tab, for another customer, or once the tab has shown their last answer recorded.
+  - Someone who has declined, and stays on their screen while a newer edition comes, is stopped too.
 - Agreeing again to the same edition, as from a second tab, succeeds and records nothing more.
 - From the second edition on, the publishing form takes a notice period of 10 to 365 whole days, 30 by default. The edition's deadline is that many times 24 hours after it's published.
 - A customer with clauses due has the latest deadline among the editions that have asked them since they last agreed, and the last new deadline that a lawyer has set them since then. Editions from before there were deadlines give none.

@@ -121,6 +121,20 @@ test "a press is stopped after signing in again" {
   })
 }
 
+test "a press is stopped after a link, even if the browser will store nothing" {
+  play(() => {
+    tab = reading_edition_2()
+    tab.set_storage_full(true)
+    collect("your exact location")
+    expect_stop(tab, "ann", :agree)
+    tab.click("Your record")
+    collect("your contacts")
+    tab.click("Your terms")
+    expect_stop(tab, "ann", :agree)
+    expect_one_press(tab, "ann", :agree, 4)
+  })
+}
+
 test "one press is enough in a new tab" {
   play(() => {
     _ = reading_edition_2()

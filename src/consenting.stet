@@ -1,5 +1,6 @@
 // How a customer sees what they have to accept, and agrees to it.
 import calls { Seen }
+import json { Json }
 import server/backend { Now, Tx, User }
 import server/private_rows { Private }
 import ../share/document { Id }
@@ -14,7 +15,10 @@ import ./state { Consent, State }
 // The edition that a customer was shown. The fingerprint ties their consent to its exact text.
 pub data Offer { edition: Int, fingerprint: Text }
 
+pub Offer is Json  // The page keeps one in its tab's storage.
+
 pub data Standing {
+  customer_id: Text,
   offer: Offer,
   review: Review,
   accepted_at: Moment?,
@@ -48,6 +52,7 @@ export query standing(user: User, db: State, now: Now) -> Standing? {
   offer = try current_offer(db)
   latest = review.of_latest(db, access.last_agreed(db, user))
   Standing {
+    customer_id: user.id,
     offer,
     position: deadlines.position(db, user.id, latest.accepted, not latest.clauses.is_empty(), now),
     review: latest,

@@ -1,20 +1,14 @@
 // A customer's first screen, which has whatever they need to accept.
-import calls
 import icons { Icon }
 import locale
 import router
-import widgets/toasts
 import ../../src/account
-import ../../src/consenting { Offer, Standing }
-import ../../src/declining { DeclineReason }
+import ../../src/consenting { Standing }
 import ../../src/editions { ListedEdition }
-import ./decline_dialog { DeclineDialog }
+import ./agreement { Agreement }
 import ./due_clauses { ChangedDefinitions, DueClauses }
 import ./layout { Shell }
 import ./paper { Paper }
-
-// What they last agreed to or declined, until they've been told what came of it.
-var unsettled: Offer? = none
 
 view HomeScreen() at "/" in Shell {
   live standing = await Server.consenting.standing()
@@ -27,10 +21,14 @@ view HomeScreen() at "/" in Shell {
   } else if @standing is some(standing) {
     if standing.review.clauses.is_empty() {
       <UpToDate standing={standing}/>
-    } else if standing.review.accepted == 0 {
-      <FirstConsent standing={standing}/>
     } else {
-      <FreshConsent standing={standing} published={@published}/>
+      <Agreement standing={standing}>
+        if standing.review.accepted == 0 {
+          <FirstConsent standing={standing}/>
+        } else {
+          <FreshConsent standing={standing} published={@published}/>
+        }
+      </Agreement>
     }
   } else {
     <h1>"Your terms"</h1>
@@ -53,7 +51,6 @@ view FirstConsent(standing: Standing) {
     </p>
   </hgroup>
   <Paper document={standing.review.after}/>
-  <Agreement offer={standing.offer}>"Its exact text will stay in your record."</Agreement>
 }
 
 view FreshConsent(standing: Standing, published: List<ListedEdition>) {
@@ -92,102 +89,12 @@ view FreshConsent(standing: Standing, published: List<ListedEdition>) {
     }
   </ul>
   <DueClauses review={@review}/>
-  <Agreement
-    offer={standing.offer}
-    may_decline
-    is_declined={standing.last_decline?.edition == standing.offer.edition}
-  >
-    "That includes any minor changes, which you can see among "
-    <a href="/editions/{@review.edition}/since/{@review.accepted}">"all the differences"</a>"."
-  </Agreement>
-}
-
-// If a new edition arrives while they're reading, their next press is stopped, and they're told.
-view Agreement(
-  offer: Offer,
-  may_decline: Bool = false,
-  is_declined: Bool = false,
-  children: view(),
-) {
-  live decision = calls.deciding_on(offer)
-  var is_declining = false
-  var has_declined = false
-
-  // Their decline is settled once they're shown it, with no newer edition.
-  task settle {
-    restart on (@has_declined, is_declined)
-
-    if @has_declined and is_declined { (@unsettled, @has_declined) = (none, false) }
-  }
-
-  // `decision` doesn't stop for an edition that came with the answer to their own press. So the
-  // next press only repeats that one. It's sent, since only then is the rest of a double click
-  // dropped.
-  fn agree() {
-    pressed = copy (@unsettled else offer)
-    is_repeat = pressed != offer
-    @unsettled = pressed
-
-    // allow(unchecked-edit): `pressed` was kept from a press, so no refresh can have changed it.
-    seen = if is_repeat { calls.Seen.of(pressed) } else { @decision.seen }
-    await Server.consenting.agree(seen) catch error {
-      if error.code == "changed_elsewhere" { @unsettled = none }
-      fail error
-    }
-
-    if is_repeat {
-      @unsettled = none
-      fail calls.invalid(
-        "You've agreed to edition {pressed.edition}, but the terms have changed since. Please read the new edition."
-      )
-    }
-  }
-
-  // This follows `agree`, except that the server always refuses a repeat.
-  fn decline(reason: DeclineReason) {
-    pressed = copy (@unsettled else offer)
-    @unsettled = pressed
-
-    // allow(unchecked-edit): `pressed` was kept from a press, so no refresh can have changed it.
-    seen = if pressed != offer { calls.Seen.of(pressed) } else { @decision.seen }
-    await Server.declining.decline(seen, reason) catch error {
-      if error.code == "changed_elsewhere" { (@unsettled, @is_declining) = (none, false) }
-      fail error
-    }
-
-    (@is_declining, @has_declined) = (false, true)
-    toasts.show("You've declined edition {pressed.edition}.")
-  }
-
-  <form class="card agreement" on.submit={await agree()}>
-    <p>
-      "You're agreeing to "
-      <a href="/editions/{offer.edition}">"edition {offer.edition}"</a>
-      " of the terms. "
-      children()
-    </p>
-    <div class="row">
-      if may_decline {
-        <button type="button" disabled={is_declined} on.click={@is_declining = true}>
-          if is_declined { "Declined" } else { "Decline" }
-        </button>
-      }
-      <button class="primary">"I agree"</button>
-    </div>
-  </form>
-  if @is_declining {
-    <DeclineDialog
-      edition={offer.edition}
-      on.confirm={await decline(value)}
-      on.close={@is_declining = false}
-    />
-  }
 }
 
 view UpToDate(standing: Standing) {
   live review = standing.review
 
-  task settle { @unsettled = none }
+  task settle { agreement.settle(standing) }
 
   <div class="card stack settled" role="status">
     <Icon name={icons.badge_check}/>
