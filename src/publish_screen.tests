@@ -1,7 +1,8 @@
 import test_tabs { BrowserTab, css }
 import server/scenarios { TestClient }
-import ./account { signed_in }
+import ./account { let_sessions_end, sign_in_by_form, signed_in }
 import ./drafting { lawyer_with_example, move_before, rename, rewrite }
+import ./editions
 import ./main { play }
 import ./mentions { lawyer_with }
 import ./publishing { amend, lawyer_with_edition, mark_as, publish_draft }
@@ -85,6 +86,67 @@ test "from the second edition on, the form takes a notice period, and refuses a 
     tab.type("Notice period in days", "10")
     press_publish(tab)
     expect tab.address() == "/editions"
+  })
+}
+
+// ## Coming back to the screen
+
+// Lee has reworded "Fee", and has the publishing screen open in this tab.
+fn reviewing_fee() -> BrowserTab {
+  lee = lawyer_with_edition()
+  amend(lee, "Fee", :substantial, "means $9.")
+  lee.open_tab("/draft/publish")
+}
+
+fn colleague_rewords(text: Str) { amend(signed_in("admin"), "Disputes", :minor, text) }
+
+fn edition_count() -> Int { signed_in("admin").send(Server.editions.list()).size }
+
+fn expect_stop(tab: BrowserTab) {
+  press_publish(tab)
+  expect edition_count() == 1 and tab.has_text(css("body"), "The draft has changed")
+}
+
+fn expect_published(tab: BrowserTab) {
+  press_publish(tab)
+  expect edition_count() == 2
+}
+
+test "after a preview, Publish is stopped just if a colleague has changed the draft meanwhile" {
+  play(() => {
+    (tab, is_changed) = (reviewing_fee(), each(true, false))
+    tab.click("1 clause")
+    if is_changed { colleague_rewords("Irish law applies.") }
+    test_tabs.wait(each(10s, 0s))  // The page may or may not have heard of it.
+    if each(true, false) { tab.back() } else { tab.click("Back to publishing") }
+    if is_changed { expect_stop(tab) }
+    expect_published(tab)
+    text = signed_in("admin").send(Server.editions.whole(2)).text
+    expect text.contains("means $9.") and text.contains("Irish law applies.") == is_changed
+  })
+}
+
+test "after signing in again, Publish is stopped if a colleague has changed the draft" {
+  play(() => {
+    tab = reviewing_fee()
+    let_sessions_end()
+    if each(false, true) { tab.reload() }
+    colleague_rewords("Irish law applies.")
+    sign_in_by_form(tab, "lee", "a-password")
+    expect_stop(tab)
+    expect_published(tab)
+  })
+}
+
+test "opening the screen from the draft is a fresh look" {
+  play(() => {
+    tab = reviewing_fee()
+    tab.click("1 clause")
+    tab.click("Draft")
+    colleague_rewords("Irish law applies.")
+    test_tabs.wait(10s)
+    tab.click("Review 2 changes")
+    expect_published(tab)
   })
 }
 
