@@ -1,3 +1,4 @@
+import calls { Seen }
 import test_tabs { BrowserTab, css }
 import server/scenarios { TestClient }
 import ./account { let_sessions_end, sign_in_by_form, signed_in }
@@ -5,7 +6,7 @@ import ./drafting { lawyer_with_example, move_before, rename, rewrite }
 import ./editions
 import ./main { play }
 import ./mentions { lawyer_with }
-import ./publishing { amend, lawyer_with_edition, mark_as, publish_draft }
+import ./publishing { amend, change_titled, lawyer_with_edition, mark_as, publish_draft }
 
 with scenarios, test_tabs
 
@@ -146,6 +147,77 @@ test "opening the screen from the draft is a fresh look" {
     colleague_rewords("Irish law applies.")
     test_tabs.wait(10s)
     tab.click("Review 2 changes")
+    expect_published(tab)
+  })
+}
+
+type Trip = stay | preview | preview_and_back | reloaded_preview | editions | sign_in | draft
+type Work = rewords | moves | rewords_and_undoes
+
+// The lawyer makes a trip, while a colleague may work on the draft. Then they may change a mark.
+data Turn { trip: Trip, meanwhile: Work?, marks_fee: Bool }
+
+type Turns = List<Turn> where 1 <= it.size <= 4
+
+fn make_trip(tab: BrowserTab, trip: Trip, meanwhile: fn()) {
+  match trip {
+    :preview | :preview_and_back | :reloaded_preview => tab.click(css(".audiences a"))
+    :editions => tab.click("Editions")
+    :sign_in => let_sessions_end()
+    :draft => tab.click("Back to the draft")
+    :stay => {}
+  }
+
+  meanwhile()
+  test_tabs.wait(10s)
+  if trip == :reloaded_preview { tab.reload() }
+  match trip {
+    :preview | :reloaded_preview => tab.click("Back to publishing")
+    :preview_and_back | :editions => tab.back()
+    :sign_in => sign_in_by_form(tab, "lee", "a-password")
+    :draft => tab.click(css("main a.primary"))
+    :stay => {}
+  }
+}
+
+fn colleague_does(work: Work, turn: Int) {
+  admin = signed_in("admin")
+  match work {
+    :rewords => colleague_rewords("Law {turn} applies.")
+    :moves => {
+      first = admin.send(Server.drafting.workspace()).clauses[0].item.id
+      admin.send(Server.drafting.move(first, none))
+    }
+    :rewords_and_undoes => {
+      rewrite(admin, "Leaving", "Never.")
+      test_tabs.wait(10s)
+      admin.send(Server.publishing.undo(Seen.of(change_titled(admin, "Leaving"))))
+    }
+  }
+}
+
+test "Publish is stopped just if a colleague's work has come since the lawyer's fresh look" (
+  turns: Turns,
+) {
+  set_time_limit(5m)
+  play(() => {
+    tab = reviewing_fee()
+    var has_changed = false
+    for index, turn in turns {
+      make_trip(tab, turn.trip, () => {
+        if turn.meanwhile is some(work) { colleague_does(work, index) }
+      })
+
+      // A change that came and went while they were away was never on their screen.
+      is_unseen = turn.meanwhile == :rewords_and_undoes and turn.trip != :stay
+      if turn.meanwhile is not none and not is_unseen { has_changed = true }
+      if turn.trip == :draft { has_changed = false }
+      if turn.marks_fee {
+        tab.click(css("[aria-pressed=false][aria-label^='Mark Fee']"))
+      }
+    }
+
+    if has_changed { expect_stop(tab) }
     expect_published(tab)
   })
 }
