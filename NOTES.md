@@ -114,6 +114,9 @@ About deadlines, mail and declining. An edition **asks** a customer who has agre
 - From the second edition on, the publishing form names each definition whose change is marked substantial and reaches no clause of the draft, whether it's new, reworded or removed. It warns that the name may be spelled differently in the text.
   - Nothing is published until the lawyer ticks a box to go ahead. With no such definition, there's no box.
   - The tick lapses if that list changes, even if it then changes back, and a reload doesn't keep it.
+- If anyone else changes the draft after a lawyer opens the publishing screen, their next press of Publish in that tab publishes nothing, and says that the draft has changed.
+  - That holds after a preview, any other screen but the draft, or signing in again. Opening the screen from the draft, or in a new tab, is a fresh look. So is reloading it, unless they've been away from it since that look.
+  - A colleague's change that arrives with the answer to the lawyer's own mark, explanation or Undo is taken for theirs.
 - A draft has to fit in a request's 2 MB to be published.
 - With 200 editions of 150 clauses and 100 definitions, and a customer left on each, the register and the publishing screen each load within 2 seconds.
 - A heading or a term has up to 100 characters and no square brackets, a text up to 20,000, an explanation up to 500, and an edition's summary up to 1,000. A renaming may make a text longer, and it then has to be cut when it's next edited.

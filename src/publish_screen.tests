@@ -65,6 +65,7 @@ test "Publish is stopped if a colleague has changed the draft meanwhile" {
     test_tabs.wait(each(0s, 10s))  // The page may or may not have heard of it.
     press_publish(tab)
     expect tab.address() == "/draft/publish" and tab.has_text(css("body"), "has changed since")
+    expect_published(tab)
   })
 }
 
@@ -135,6 +136,30 @@ test "after signing in again, Publish is stopped if a colleague has changed the 
     colleague_rewords("Irish law applies.")
     sign_in_by_form(tab, "lee", "a-password")
     expect_stop(tab)
+    expect_published(tab)
+  })
+}
+
+test "a lawyer's own change doesn't stop them, even if they leave before it's answered" {
+  play(() => {
+    tab = reviewing_fee()
+    tab.set_network(each(:ok, :late_reply(1s), :lost_reply(1)))
+    tab.click("Mark Fee minor")
+    tab.click(css(".audiences a"))
+    test_tabs.wait(10s)
+    tab.click("Back to publishing")
+    expect_published(tab)
+  })
+}
+
+test "reloading the screen is a fresh look, until the lawyer has been away from it" {
+  play(() => {
+    (tab, has_left) = (reviewing_fee(), each(false, true))
+    if has_left { tab.click("1 clause") }
+    colleague_rewords("Irish law applies.")
+    if has_left { tab.back() }
+    tab.reload()
+    if has_left { expect_stop(tab) }
     expect_published(tab)
   })
 }

@@ -1,6 +1,7 @@
 // How lawyers mark the draft's changes, and publish it as an edition.
 import calls { Edit, Seen }
 import codec
+import json { Json }
 import sha256
 import server/backend { Staff, Tx }
 import ../share/document { Document, Id, Provision }
@@ -24,12 +25,16 @@ pub data ListedChange { change: Change, note: Note, may_be_minor: Bool, reaches:
 // All that a lawyer is approving when they publish.
 pub data Proposal { edition: Int, document: Document, marks: Marks }
 
+pub Proposal is Json
+
 // A definition whose substantial change reaches no clause, perhaps because no text spells its name.
 pub data Unreached { key id: Id, name: Text }
 
+// `digest` stands for the proposal, which is too long and too private for a browser to keep.
 // `obstacle` says why the draft can't be published yet.
 pub data Plan {
   proposal: Proposal,
+  digest: Text,
   published: Document,
   changes: List<ListedChange>,
   unreached: List<Unreached>,
@@ -41,6 +46,7 @@ export query plan(staff: Staff, db: State) -> Plan {
   proposal = proposal_of(db, draft)
   Plan {
     proposal,
+    digest: codec.hex(sha256.sha256(json.encode(proposal))),
     published,
     changes: changes.in_reading_order(published, draft.document)
       .map(id => listed(draft, published, id)),

@@ -6,6 +6,7 @@ import widgets/dialog
 import widgets/toasts
 import widgets/tooltips
 import ../../src/account { Profile }
+import ./last_look { Whereabouts }
 import ./sign_in { SignInAgain }
 
 // Goes around every screen, including the sign-in form.
@@ -27,6 +28,7 @@ pub view Layout(children: view()) {
 pub view Shell(children: view()) in Layout {
   live profile = await Server.account.profile()
 
+  <Whereabouts is_signed_in={@profile is not none and not Server.session_ended}/>
   <div class="shell">
     <header>
       <a class="brand" href="/"><Icon name={icons.scale}/>"Fresh Consent"</a>

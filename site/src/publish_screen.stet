@@ -6,6 +6,7 @@ import widgets/toasts
 import ../../src/previews
 import ../../src/publishing { NoticeDays, Plan, Summary, Unreached }
 import ./change_card { ChangeCard }
+import ./last_look
 import ./layout { Shell }
 import ./preview_screen { Audiences }
 
@@ -59,7 +60,7 @@ view Renumbering(plan: Plan) {
 }
 
 view PublishForm(plan: Plan) {
-  live decision = calls.deciding_on(plan.proposal)
+  live look = last_look.watching(plan.digest)
   live unreached = plan.unreached
   var ticked: List<Unreached> = []
   live may_go_ahead = @unreached.is_empty() or @ticked == @unreached
@@ -74,7 +75,15 @@ view PublishForm(plan: Plan) {
     question = "Publish edition {plan.proposal.edition}?"
     detail = "Customers will see it at once, and it can never be changed."
     if not await dialog.confirm(question, detail: detail, accept: "Publish") { return }
-    number = await Server.publishing.publish(@decision.seen, summary, @ticked, notice_days)
+    if @look.has_changed {
+      @look.take_afresh()
+      fail calls.invalid("The draft has changed since you saw it. Look it over again.")
+    }
+
+    // allow(unchecked-edit): `look` has just stopped for any change that a refresh has brought.
+    seen = calls.Seen.of(plan.proposal)
+    number = await Server.publishing.publish(seen, summary, @ticked, notice_days)
+    last_look.forget()
     toasts.show("Edition {number} is published.", kind: :success)
     router.push("/editions")
   }
