@@ -1,0 +1,62 @@
+// What a customer is shown of a title that they accepted, once something new has that title.
+import calls { Seen }
+import test_tabs { BrowserTab, css }
+import server/scenarios { TestClient }
+import ../share/document { Kind }
+import ./consenting { agreed, due }
+import ./draft { Wording }
+import ./drafting { item_titled }
+import ./main { play }
+import ./publishing { lawyer_with_edition, mark_all, mark_as, publish_draft }
+
+with scenarios, test_tabs
+
+const old_fee = "“Fee” means the monthly price that was shown when you chose your plan."
+const old_disputes = "7. Disputes These terms are governed by the law of Ireland, and either of us may go to its courts."
+
+fn remove(lawyer: TestClient, title: Str) {
+  lawyer.send(Server.drafting.remove(Seen.of(item_titled(lawyer, title))))
+}
+
+fn add(lawyer: TestClient, kind: Kind, title: Str, text: Str) {
+  lawyer.send(Server.drafting.add(kind, Wording { title, text }))
+}
+
+fn reasons_and_texts(tab: BrowserTab) -> List<Text> { tab.texts(css(".why, .pair .legal")) }
+
+test "what's brought back is shown beside the text that was accepted, to those who had accepted it" {
+  play(() => {
+    (lee, ann) = (lawyer_with_edition(), agreed("ann"))
+    for title in ["Fee", "Disputes"] { remove(lee, title) }
+    mark_all(lee, :minor)
+    publish_draft(lee)
+    cy = agreed("cy")
+    add(lee, :definition, "Fee", "means $90 a month.")
+    add(lee, :clause, "Disputes", "You may only sue us in Delaware.")
+    expect mark_as(lee, "Disputes", :minor) fails e and e.message.contains("can't be minor")
+    mark_as(lee, "Fee", :substantial)
+    previewed = reasons_and_texts(lee.open_tab("/draft/preview/1"))
+    publish_draft(lee)
+
+    expect due(ann) == ["3. Paying", "7. Disputes"] and due(cy) == due(ann)
+    paying = "3. Paying {item_titled(lee, "Paying").wording.text}"
+    expect reasons_and_texts(ann.open_tab("/")) == [
+      old_fee,
+      "“Fee” means $90 a month.",
+      "This clause uses “Fee”, which was brought back in edition 3.",
+      paying,
+      paying,
+      "This clause was brought back in edition 3.",
+      old_disputes,
+      "7. Disputes You may only sue us in Delaware.",
+    ]
+    expect previewed == reasons_and_texts(ann.open_tab("/"))
+    expect cy.open_tab("/").texts(css(".why, .accepted .legal")) == [
+      "This wasn't there.",
+      "This clause uses “Fee”, which was first defined in edition 3.",
+      paying,
+      "This clause was added in edition 3.",
+      "This wasn't there.",
+    ]
+  })
+}
