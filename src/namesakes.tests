@@ -3,9 +3,11 @@ import calls { Seen }
 import test_tabs { BrowserTab, css }
 import server/scenarios { TestClient }
 import ../share/document { Kind }
+import ./account { signed_in }
+import ./changes { Weight }
 import ./consenting { agreed, due }
 import ./draft { Wording }
-import ./drafting { item_titled }
+import ./drafting { item_titled, rename, rewrite }
 import ./main { play }
 import ./publishing { lawyer_with_edition, mark_all, mark_as, publish_draft }
 
@@ -58,5 +60,74 @@ test "what's brought back is shown beside the text that was accepted, to those w
       "This clause was added in edition 3.",
       "This wasn't there.",
     ]
+  })
+}
+
+// ## Any history of titles
+
+// Edition 1 has those that are accepted.
+table Title | text: Str | kind: Kind  | is_accepted: Bool {
+  fee       | "Fee"     | :definition | true
+  levy      | "Levy"    | :definition | false
+  paying    | "Paying"  | :clause     | true
+  suing     | "Suing"   | :clause     | false
+}
+
+table partner(title: Title) -> Title {
+  :fee    => :levy
+  :levy   => :fee
+  :paying => :suing
+  :suing  => :paying
+}
+
+type Step = write(Title) | remove(Title) | rename(Title)
+type Steps = List<Step> where 1 <= it.size <= 3
+
+data Round { steps: Steps, weight: Weight }
+
+type Rounds = List<Round> where 2 <= it.size <= 5
+
+fn has_title(lawyer: TestClient, title: Title) -> Bool {
+  lawyer.send(Server.drafting.workspace()).document.find(title.kind, title.text) is not none
+}
+
+fn take_step(lawyer: TestClient, step: Step, text: Str) {
+  match step {
+    :write(title) if has_title(lawyer, title) => rewrite(lawyer, title.text, text)
+    :write(title) => add(lawyer, title.kind, title.text, text)
+    :remove(title) if has_title(lawyer, title) => remove(lawyer, title.text)
+    :rename(title) if has_title(lawyer, title) and not has_title(lawyer, partner(title)) =>
+      rename(lawyer, title.text, partner(title).text)
+    else => {}
+  }
+}
+
+test "a customer is never told that a title they accepted wasn't there" (rounds: Rounds) {
+  set_time_limit(5m)
+  play(() => {
+    admin = signed_in("admin")
+    add(admin, :clause, "Owing", "You owe the Fee and the Levy.")
+    for title in Title.all.filter(it => it.is_accepted) {
+      add(admin, title.kind, title.text, "As accepted.")
+    }
+
+    publish_draft(admin)
+    tab = agreed("ann").open_tab("/")
+    for index, round in rounds {
+      for step in round.steps { take_step(admin, step, "Wording {index}.") }
+      mark_all(admin, round.weight)
+      if admin.send(Server.publishing.plan()).obstacle is not none { continue }
+      publish_draft(admin)
+      tab.reload()
+
+      (accepted, current) = (tab.texts(css(".accepted .legal")), tab.texts(css(".current .legal")))
+      for at, text in current {
+        if text.contains("“Fee”") or text.contains(". Paying") {
+          expect accepted[at].ends_with("As accepted.")
+        }
+      }
+
+      expect not tab.texts(css(".why")).any(it => it.contains("“Fee”, which was first defined"))
+    }
   })
 }
