@@ -17,7 +17,7 @@ About consent:
 1. If a definition has changed substantially since I last agreed, I'm asked again about every clause that mentions it in any form that's recognized, directly or through other definitions, also where its name overlaps another, and however many editions I've missed.
 2. I'm asked about every clause that's new to me, or that has itself changed substantially.
 3. I'm asked about nothing else. Renumbering alone never asks for my consent.
-4. Each clause that I'm asked about again comes with its reason, beside the text that I last accepted.
+4. Each clause that I'm asked about again comes with its reason, beside the text that I last accepted. I'm never told that a title I accepted wasn't there.
 5. My consent is recorded only when I give it, and only for the edition that I was shown. If the edition that I'm reading is replaced, my press records nothing until I've been told.
 6. My consent is never altered or removed.
 
@@ -74,7 +74,11 @@ About deadlines, mail and declining. An edition **asks** a customer who has agre
   - A text that only renamings have touched is rewritten from its published words. While another renaming is left in it, it stands in the way only if Undo would rewrite it and it would stop using a renamed term.
   - Two renamings can each stand in the way of the other's Undo. Giving either term another name, or rewording the text, frees them.
 - A text that nobody has retyped gets its published words back once every renaming in it has been undone.
-- If a draft removes a clause or a definition, and adds one with exactly its title, they count as one. That's a rewording, or no change at all. A title that comes back in a later edition is new.
+- If a draft removes a clause or a definition, and adds one with exactly its title, they count as one. That's a rewording, or no change at all.
+- A title that comes back in a later edition is new, for marking and for which clauses are due.
+  - If a customer's edition had a clause or a definition of the same kind with exactly that title, their screen and its preview show that text as what they accepted. The reason says that it was brought back, and in which edition, even if that change was minor.
+  - A definition that's brought back is shown once, even if its removal was substantial. A clause whose removal was substantial is also listed as removed.
+  - If what had the title has only been renamed, its accepted text is shown all the same. The reason then says "added" or "defined afresh".
 - A clause can't be removed while something refers to it. A definition can be, and if that's substantial, it reaches the clauses that used it.
 - A clause whose removal is undone goes back after the nearest clause that it followed, among those that are in the draft.
 - A new clause can't be minor, since nobody is held to a clause that they never accepted. Lawyers judge every other change, removals too.

@@ -332,6 +332,11 @@ test "what customers are asked, the previews and the register all agree with a p
         expect shown.accepted == account.edition and shown.edition == model.edition
         expect account.accepted.all(it => shown.before.text_of(it.id) == it.text)
         expect model.published.all(it => shown.after.text_of(it.id) == it.text)
+        for entry in model.published {
+          namesake = account.accepted.first_where(it => it.part == entry.part and it.id != entry.id)
+          expect shown.namesakes.get(entry.id)?.accepted == namesake?.id
+        }
+
         row = register.first_where(it => it.name == person.name) else panic("they aren't listed")
         expect row.due_count == due.size and row.status == account.status(model.published)
         expect row.deadline == account.deadline(model.published)

@@ -2,14 +2,13 @@
 import calls { Seen }
 import test_tabs { BrowserTab, css }
 import server/scenarios { TestClient }
-import ../share/document { Kind }
 import ./account { signed_in }
 import ./changes { Weight }
 import ./consenting { agreed, due }
 import ./draft { Wording }
 import ./drafting { item_titled, rename, rewrite }
 import ./main { play }
-import ./publishing { lawyer_with_edition, mark_all, mark_as, publish_draft }
+import ./publishing { amend, lawyer_with_edition, mark_all, mark_as, publish_draft }
 
 with scenarios, test_tabs
 
@@ -59,6 +58,93 @@ test "what's brought back is shown beside the text that was accepted, to those w
       paying,
       "This clause was added in edition 3.",
       "This wasn't there.",
+    ]
+  })
+}
+
+test "a definition's return is told of once, whichever of its changes were substantial" {
+  play(() => {
+    (lee, ann) = (lawyer_with_edition(), agreed("ann"))
+    (removal, comeback) =
+      (each(Weight.minor, Weight.substantial), each(Weight.minor, Weight.substantial))
+    remove(lee, "Fee")
+    mark_all(lee, removal)
+    publish_draft(lee)
+    add(lee, :definition, "Fee", "means $9.")
+    mark_all(lee, comeback)
+    publish_draft(lee)
+    if removal == :minor and comeback == :minor {
+      amend(lee, "Fee", :substantial, "means $9.00.")
+      publish_draft(lee)
+    }
+
+    tab = ann.open_tab("/")
+    expect tab.texts(css(".definitions .legal"))
+      == [old_fee, "“Fee” {item_titled(lee, "Fee").wording.text}"]
+    removed = "This clause used “Fee”, which was removed in edition 2."
+    returned = "This clause uses “Fee”, which was brought back in edition 3."
+    aside = "“Fee” was brought back in edition 3."
+    expected: List<Text> = match (removal, comeback) {
+      (:minor, :minor) => [
+        "This clause uses “Fee”, which changed substantially in edition 4. {aside}",
+      ]
+      (:minor, :substantial) => [returned]
+      (:substantial, :minor) => ["{removed} {aside}"]
+      (:substantial, :substantial) => [removed, returned]
+    }
+
+    expect tab.texts(css(".why")) == expected
+  })
+}
+
+test "a clause that's brought back word for word is still due, and is labelled" {
+  play(() => {
+    (lee, ann) = (lawyer_with_edition(), agreed("ann"))
+    text = item_titled(lee, "Sharing").wording.text
+    remove(lee, "Sharing")
+    mark_all(lee, :substantial)
+    publish_draft(lee)
+    add(lee, :clause, "Sharing", text)
+    publish_draft(lee)
+    tab = ann.open_tab("/")
+    expect tab.texts(css(".due h2, .same-words, .why, del, ins")) == [
+      "7. Sharing",
+      "Same words as you accepted",
+      "This clause was brought back in edition 3. The wording is now back to what you accepted.",
+      "Sharing (removed)",
+      "This clause was removed in edition 2. “Sharing” was brought back in edition 3.",
+    ]
+  })
+}
+
+test "a title with other capitals, or on the other kind, isn't one that they accepted" {
+  play(() => {
+    (lee, ann) = (lawyer_with_edition(), agreed("ann"))
+    for title in ["Fee", "Disputes"] { remove(lee, title) }
+    mark_all(lee, :minor)
+    publish_draft(lee)
+    add(lee, :clause, each("DISPUTES", "Fee"), "Something else.")
+    publish_draft(lee)
+    expect ann.open_tab("/").texts(css(".why, .accepted .legal"))
+      == ["This clause was added in edition 3.", "This wasn't there."]
+  })
+}
+
+test "a name that a renaming freed is shown beside what it used to mean, but isn't brought back" {
+  play(() => {
+    (lee, ann) = (lawyer_with_edition(), agreed("ann"))
+    text = item_titled(lee, "Paying").wording.text
+    rename(lee, "Fee", "Charge")
+    add(lee, :definition, "Fee", "means $90 a month.")
+    rewrite(lee, "Paying", text)
+    mark_as(lee, "Charge", :minor)
+    change = lee.send(Server.publishing.plan()).changes.first_where(it => it.change.kind == :added)
+    lee.send(Server.publishing.mark(Seen.of(change?.change else panic("it's new")), :substantial))
+    publish_draft(lee)
+    expect reasons_and_texts(ann.open_tab("/"))[..3] == [
+      old_fee,
+      "“Fee” means $90 a month.",
+      "This clause uses “Fee”, which was defined afresh in edition 2.",
     ]
   })
 }

@@ -1,5 +1,6 @@
 // What a customer is shown, which is each clause that's due, with its reasons.
 import ../share/document { Document, Id }
+import ./namesakes { Namesakes }
 import ./reasons { Reason }
 import ./reliance { relies_on }
 import ./renewal { History, Revision }
@@ -14,6 +15,7 @@ pub data Review {
   edition: Int,
   after: Document,
   clauses: List<DueClause>,
+  namesakes: Namesakes,
 }
 
 pub fn history_since(db: State, accepted: Int) -> History {
@@ -52,9 +54,18 @@ pub fn of_history(
     lists_what_is_due(result.clauses, history)
   }
 
+  claim namesakes.are_right(result.namesakes, history)
+
   ids = due_in_order(history, before, after)
   clauses = ids.map(id => DueClause { id, reasons: reasons.for_clause(history, id) })
-  Review { accepted, before, edition: accepted + history.since.size, after, clauses }
+  Review {
+    accepted,
+    before,
+    edition: accepted + history.since.size,
+    after,
+    clauses,
+    namesakes: namesakes.of_history(history),
+  }
 }
 
 // The clauses come in their new order, followed by any that have been removed.
@@ -94,13 +105,15 @@ pub fn headings(clauses: [Id], before: Document, after: Document) -> List<Text> 
 // ## What a review has to be
 
 // It has the saved documents of the edition that was accepted and of the latest, and lists what the
-// editions in between have made due, each with a reason.
+// editions in between have made due, each with a reason, and what has taken an accepted title.
 pub spec fn Review.is_true_to(self, db: State) -> Bool {
   @edition == db.latest_number()
     and is_saved_as(@before, db, @accepted)
     and is_saved_as(@after, db, @edition)
     and any history: History {
-      is_history_since(history, db, @accepted) and lists_what_is_due(@clauses, history)
+      is_history_since(history, db, @accepted)
+        and lists_what_is_due(@clauses, history)
+        and namesakes.are_right(@namesakes, history)
     }
 }
 

@@ -30,8 +30,8 @@ pub view Term(document: Document, ids: List<Id>, written: Str) {
   <span class="term" tabindex="0" data-tip={@definitions.join("\n\n")}>{written}</span>
 }
 
-// How a reference in `id` reads in a comparison. If that number leads to another clause on the
-// other side, only their headings can show the difference.
+// How a reference reads in a comparison with `other`'s text for `id`. If that number leads to
+// another clause there, only their headings can show the difference.
 pub fn cite_beside(document: Document, other: Document, id: Id, cited: Id) -> Text {
   is_ambiguous = other.provisions.get(id) is some(counterpart)
     and counterpart.references().any(it => it != cited and other.cite(it) == document.cite(cited))

@@ -9,6 +9,9 @@ type Side = accepted | current
 // A stretch of one side's text. It's changed if the other side doesn't have it.
 data Run { text: Text, is_changed: Bool, terms: List<Id> }
 
+// What it's compared with, which for something new is whatever they accepted under its title.
+pub fn accepted_id(review: Review, id: Id) -> Id { review.namesakes.get(id)?.accepted else id }
+
 pub view SideBySide(review: Review, id: Id) {
   <div class="pair">
     <Column review={review} id={id} side={:accepted}/>
@@ -18,7 +21,9 @@ pub view SideBySide(review: Review, id: Id) {
 
 view Column(review: Review, id: Id, side: Side) {
   live document = if side == :accepted { review.before } else { review.after }
-  live is_in_both = review.before.provisions.has(id) and review.after.provisions.has(id)
+  live was = accepted_id(review, id)
+  live own_id = if side == :accepted { @was } else { id }
+  live is_in_both = review.before.provisions.has(@was) and review.after.provisions.has(id)
 
   <div class={side.name}>
     <p class="eyebrow">
@@ -27,10 +32,10 @@ view Column(review: Review, id: Id, side: Side) {
         :current => "Now · edition {review.edition}"
       }
     </p>
-    if @document.provisions.has(id) {
+    if @document.provisions.has(@own_id) {
       <p class="legal">
-        <b class={@document.provision(id).kind.name}>"{@document.heading_of(id)} "</b>
-        for index, run in runs(review.before, review.after, id, side) key index {
+        <b class={@document.provision(@own_id).kind.name}>"{@document.heading_of(@own_id)} "</b>
+        for index, run in runs(review.before, review.after, @was, id, side) key index {
           if not run.is_changed or not @is_in_both {
             <Words document={@document} run={run}/>
           } else if side == :accepted {
@@ -58,8 +63,8 @@ view Words(document: Document, run: Run) {
   }
 }
 
-fn runs(before: Document, after: Document, id: Id, side: Side) -> List<Run> {
-  pieces = prose_diff.compare(paragraph(before, after, id), paragraph(after, before, id))
+fn runs(before: Document, after: Document, was: Id, id: Id, side: Side) -> List<Run> {
+  pieces = prose_diff.compare(paragraph(before, was, after, id), paragraph(after, id, before, was))
     .flat_map(row => row.pieces)
   pieces.filter_map(piece => match (piece.change, side) {
     (:added, :current) | (:removed, :accepted) =>
@@ -74,7 +79,7 @@ fn runs(before: Document, after: Document, id: Id, side: Side) -> List<Run> {
 
 // The text is compared as one paragraph, so that each side keeps its own line breaks. A term's id
 // goes through the comparison as a mark.
-fn paragraph(document: Document, other: Document, id: Id) -> List<Paragraph> {
+fn paragraph(document: Document, id: Id, other: Document, other_id: Id) -> List<Paragraph> {
   provision = document.provisions.get(id) else return []
   spans = provision.body.map(piece => match piece {
     :words(text) => Span { text }
@@ -82,7 +87,7 @@ fn paragraph(document: Document, other: Document, id: Id) -> List<Paragraph> {
       text,
       marks: piece.mentions().map(it => Mark.other("{it.id}")),
     }
-    :reference(clause) => Span { text: cite_beside(document, other, id, clause) }
+    :reference(clause) => Span { text: cite_beside(document, other, other_id, clause) }
   })
 
   [Paragraph { spans }]
