@@ -1,5 +1,5 @@
 import calls { Seen }
-import test_tabs { css }
+import test_tabs { BrowserTab, css }
 import server/scenarios
 import ./account { signed_in }
 import ./draft { Wording }
@@ -147,5 +147,28 @@ test "every editor closes at Escape, and asks first just if something has been t
     }
 
     expect not tab.is_visible(field)
+  })
+}
+
+// ## Picking a clause
+
+// Types `keys` between the two halves of a text, and picks "Leaving" from the list that opens.
+fn pick_leaving(tab: BrowserTab, before: Str, keys: Str, after: Str) {
+  tab.type("Text", "{before}{after}")
+  for _ in after.chars { tab.press("left") }
+  for key in keys.chars { tab.press("{key}") }
+  tab.click(css("[role=option]", text: "6. Leaving"))
+}
+
+test "picking a clause inside a reference replaces it, and picking one before it doesn't" {
+  play(() => {
+    tab = lawyer_with_example().open_tab("/draft")
+    tab.click("Edit Sharing")
+    start = "We give Personal Data to Partners only for the purposes in"
+    pick_leaving(tab, "{start} [[", "Lea", "]].")
+    expect tab.value("Text") == "{start} [[Leaving]]."
+    expect tab.texts(css(".preview .legal")) == ["{start} clause 6."]
+    pick_leaving(tab, "See ", "[[Lea", " and [[Privacy]].")
+    expect tab.value("Text") == "See [[Leaving]] and [[Privacy]]."
   })
 }
