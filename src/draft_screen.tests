@@ -172,3 +172,38 @@ test "picking a clause inside a reference replaces it, and picking one before it
     expect tab.value("Text") == "See [[Leaving]] and [[Privacy]]."
   })
 }
+
+table Stretch | text: Str {
+  words       | " and so "
+  bracketed   | " [sic] "
+  nested      | " [a [b]] "
+  reference   | " [[Your photos]] "
+  strays      | " [[Privacy]]]] "
+  next_line   | "\nb]] "
+}
+
+// What's been typed of the reference at the caret, and what's left of it after the caret.
+table Spot   | opened: Str | keys: Str | rest: Str {
+  new        | ""          | "[[Lea"   | ""
+  emptied    | "[["        | "Lea"     | "]]"
+  at_start   | "[["        | "Lea"     | "Privacy]]"
+  in_word    | "[[L"       | "e"       | "xving]]"
+  first_word | "[["        | "Lea"     | " may join]]"
+}
+
+type Stretches = List<Stretch> where it.size <= 3
+
+test "a pick writes one whole reference, and leaves the rest of the text as it was" (
+  before: Stretches,
+  spot: Spot,
+  after: Stretches,
+) {
+  set_time_limit(2m)
+  play(() => {
+    tab = lawyer_with_example().open_tab("/draft")
+    tab.click("Edit Sharing")
+    (start, end) = (before.map(it => it.text).join(""), after.map(it => it.text).join(""))
+    pick_leaving(tab, "{start}{spot.opened}", spot.keys, "{spot.rest}{end}")
+    expect tab.value("Text") == "{start}[[Leaving]]{end}"
+  })
+}
