@@ -62,6 +62,7 @@ About deadlines, mail and declining. An edition **asks** a customer who has agre
 - A customer who has agreed to a later edition isn't asked about a clause that an earlier release missed.
 - Definitions may mention each other in a circle.
 - A reference to a clause is written `[[Its heading]]`, and reads as "clause 4". A number that's typed by hand is just text, and the editor warns of it.
+- Picking a clause inside a reference replaces that whole reference, and nothing else. The caret is inside one if `]]` follows it on that line, with no other square bracket between.
 - In a comparison, a reference also gives its clause's heading, in square brackets, if the same number leads to another clause on the other side.
 - Escape asks before it discards what's been typed in an editor. Cancel doesn't.
 - No two clauses share a heading, and no two definitions share a name, whatever their capitals.

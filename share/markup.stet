@@ -17,6 +17,13 @@ pub fn write(document: Document, id: Id) -> Text {
 
 pub fn reference_to(document: Document, id: Id) -> Text { "[[{document.provision(id).title}]]" }
 
+// Given the text from somewhere inside a reference, this is what follows that reference. One that's
+// still being typed has no end yet, and a heading has no bracket or line break to mistake for one.
+pub fn after_reference(rest: Str) -> Str {
+  (heading, some(after)) = rest.cut_text("]]") else return rest
+  if heading.has('[') or heading.has(']') or heading.has('\n') { rest } else { after }
+}
+
 // This finds the references, and leaves the terms for a Glossary.
 pub fn parse(document: Document, typed: Str) -> List<Piece> fails Mistake {
   text = tidy(typed)

@@ -64,7 +64,7 @@ view Fields(kind: Kind, document: Document, edit wording: Draft<Wording>, on.can
   fn refer_to(id: Id) {
     begun = copy (@reference else return)
     start = "{begun.before}{markup.reference_to(document, id)}"
-    @wording.text.set("{start}{begun.after}")
+    @wording.text.set("{start}{markup.after_reference(begun.after)}")
     Window.place_caret("provision-text", start)
   }
 
