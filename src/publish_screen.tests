@@ -2,7 +2,7 @@ import calls { Seen }
 import test_tabs { BrowserTab, css }
 import server/scenarios { TestClient }
 import ./account { let_sessions_end, sign_in_by_form, signed_in }
-import ./drafting { lawyer_with_example, move_before, rename, rewrite }
+import ./drafting { item_titled, lawyer_with_example, move_before, rename, rewrite }
 import ./editions
 import ./main { play }
 import ./mentions { lawyer_with }
@@ -314,5 +314,66 @@ test "the tick lapses when the list changes, even back again, and not when somet
     tab.click(go_ahead)
     tab.reload()
     expect not tab.is_checked(go_ahead) and is_held_back(tab)
+  })
+}
+
+// ## Putting back clauses that refer to each other
+
+fn remove_clause(lawyer: TestClient, title: Str) {
+  lawyer.send(Server.drafting.remove(Seen.of(item_titled(lawyer, title))))
+}
+
+fn undo(tab: BrowserTab, title: Str) {
+  tab.click("Undo {title}")
+  tab.click(css("dialog button", text: "Undo"))
+}
+
+test "Undo on any clause of a removed circle puts them all back, and says so" {
+  play(() => {
+    (lee, has_three) = (lawyer_with_example(), each(false, true))
+    next = if has_three { "Leaving" } else { "Sharing" }
+    rewrite(lee, "Privacy", "We use your Personal Data, and share it only as [[{next}]] says.")
+    if has_three {
+      rewrite(lee, "Leaving", "You may leave, and [[Sharing]] then ends.")
+    }
+
+    publish_draft(lee)
+    published = lee.send(Server.drafting.workspace()).document
+
+    rewrite(lee, "Privacy", "We use your Personal Data.")
+    circle: List<Text> = if has_three {
+      ["Leaving", "Sharing", "Privacy"]
+    } else {
+      ["Sharing", "Privacy"]
+    }
+
+    for title in circle { remove_clause(lee, title) }
+    tab = lee.open_tab("/draft/publish")
+    undo(tab, circle[each(0..circle.size)])
+
+    expect lee.send(Server.drafting.workspace()).document == published
+    expect tab.is_visible("No wording has changed.")
+    names = if has_three {
+      "“Privacy”, “Sharing”, and “Leaving”"
+    } else {
+      "“Privacy” and “Sharing”"
+    }
+
+    expect tab.has_text(
+      css(".toast"),
+      "{names} have been put back, since they refer to each other.",
+    )
+  })
+}
+
+test "a removed clause that only refers to another still waits for that, which comes back alone" {
+  play(() => {
+    lee = lawyer_with_edition()
+    for title in ["Sharing", "Privacy"] { remove_clause(lee, title) }
+    tab = lee.open_tab("/draft/publish")
+    undo(tab, "Sharing")
+    expect tab.has_text(css("body"), "This refers to “Privacy”. Put that back first.")
+    undo(tab, "Privacy")
+    expect tab.texts(css(".change h2, .toast")) == ["5. Sharing"]
   })
 }
