@@ -152,6 +152,65 @@ test "removing clauses and putting them back never reorders them" (toggled: List
   }
 }
 
+// Those that lead to `id` and back, going only through `removed`.
+fn circle_by_brute_force(links: [(AnyId, AnyId)], removed: [Id], id: Id) -> List<Id> {
+  var paths = Set.of(
+    links.filter(it => removed.has(it.0) and removed.has(it.1)).map(it => (Int(it.0), Int(it.1)))
+  )
+  for via in 1..=5 {
+    for from in 1..=5 {
+      for to in 1..=5 {
+        if paths.has((from, via)) and paths.has((via, to)) { paths.add((from, to)) }
+      }
+    }
+  }
+
+  removed.filter(it => it == id or (paths.has((id, it)) and paths.has((it, id))))
+}
+
+test "each refusal of a removal's Undo names a step, and following those brings every clause back" (
+  links: List<(AnyId, AnyId)>,
+  kept: AnyId?,
+  undone: List<AnyId>,
+) {
+  var draft = Draft()
+  for id in 1..=5 {
+    _ = draft.add(:clause, Wording { title: "{id}", text: "Text." })
+  }
+
+  for id in 1..=5 {
+    cited = links.filter(it => it.0 == id).map(it => " [[{it.1}]]").join("")
+    draft.reword(id, Wording { title: "{id}", text: "Text.{cited}" })
+  }
+
+  draft.begin_next_edition()
+  published = copy draft.document
+  for id in 1..=5 { draft.reword(id, Wording { title: "{id}", text: "Text." }) }
+  for id in published.order.filter(it => kept != it) { draft.remove(id) }
+
+  for first in undone.map(it => Int(it)) + published.order {
+    var waiting: List<Id> = [first]
+    while waiting.last() is some(last) {
+      (id, before) = (copy last, copy draft)
+      removed = published.order.filter(it => not before.document.order.has(it))
+      circle = circle_by_brute_force(links, removed, id)
+      draft.restore(id, published) catch refusal {
+        expect draft == before and refusal.message.ends_with("”. Put that back first.")
+        named = removed.first_where(it => refusal.message.contains("“{it}”")) else panic("no step")
+        expect not waiting.has(named) and not circle.has(named)
+        waiting.push(named)
+        continue
+      }
+
+      expect draft.document.order == (before.document.order + circle).sorted()
+      expect circle.all(it => draft.existing(it) == published.provision(it))
+      _ = waiting.pop()
+    }
+  }
+
+  expect draft.document == published
+}
+
 table Phrase | text: Str {
   fee        | "Fee"
   fees       | "Fees"
