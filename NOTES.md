@@ -82,6 +82,8 @@ About deadlines, mail and declining. An edition **asks** a customer who has agre
   - If what had the title has only been renamed, its accepted text is shown all the same. The reason then says "added" or "defined afresh".
 - A clause can't be removed while something refers to it. A definition can be, and if that's substantial, it reaches the clauses that used it.
 - A clause whose removal is undone goes back after the nearest clause that it followed, among those that are in the draft.
+  - Undo on a removed clause that's in a circle of published references with other removed clauses puts them all back, as published and in their places, and names them.
+  - It's refused if a clause refers to a removed one outside its circle, and says to put that back first. If one of a circle can't come back, none does, and the refusal gives a step to take.
 - A new clause can't be minor, since nobody is held to a clause that they never accepted. Lawyers judge every other change, removals too.
 - A new clause is shown with each definition that it uses, directly or not, that has had a substantial change since the customer agreed.
 - A substantial change that's later undone still asks for consent. Someone who missed both editions is told that the wording is back to what they accepted.

@@ -100,18 +100,24 @@ pub fn Draft.move(edit self, id: Id, before: Id?) {
   @document.order = order
 }
 
-// Puts a provision back as it was published. A removed clause returns to just after the last of
-// those that came before it.
-pub fn Draft.restore(edit self, id: Id, published: Document) {
-  provision = copy (published.provisions.get(id) else return @remove(id))
-  @check_title_is_free(id, provision.kind, provision.title)
-  if provision.references().first_where(it => it != id and not @document.order.has(it))
-      is some(gone) {
-    fail calls.invalid("This refers to “{published.provision(gone).title}”. Put that back first.")
+// Puts a provision back as it was published, and returns all that came back. A removed clause
+// brings the rest of its circle, and each returns to just after the last of those that came before
+// it.
+pub fn Draft.restore(edit self, id: Id, published: Document) -> ignorable List<Id> {
+  if not published.provisions.has(id) {
+    @remove(id)
+    return []
+  }
+
+  ids = @circle_of(id, published)
+  if ids.size == 1 {
+    @check_can_return(id, published)
+  } else {
+    @check_circle_can_return(ids, published)
   }
 
   var document = copy @document
-  document.provisions[id] = provision
+  for it in ids { document.provisions[it] = published.provision(it) }
 
   // Renaming a term back would also rewrite the words that had its new name all along. So any text
   // that only renaming has touched starts again from what was published.
@@ -123,7 +129,7 @@ pub fn Draft.restore(edit self, id: Id, published: Document) {
     has_no_renaming_left = @untouched.get(other) is some(renamed)
       and renamed.all(term => term == id)
       and kept.terms_in(was).is_empty()
-    if other == id
+    if ids.has(other)
         or has_no_renaming_left
         or read_alike(now, Provision { ..now, body: made.rewrite(was.body) }) {
       now.body = kept.rewrite(was.body)
@@ -131,16 +137,66 @@ pub fn Draft.restore(edit self, id: Id, published: Document) {
     }
   }
 
-  if published.order.find(id) is some(index) and not document.order.has(id) {
+  for index, clause in published.order {
+    if not ids.has(clause) or document.order.has(clause) { continue }
     earlier = published.order[..index].filter_map(other => document.number_of(other))
-    document.order.insert(earlier.last() else 0, id)
+    document.order.insert(earlier.last() else 0, clause)
   }
 
-  @check_undoing(id, document, published, restarted)
+  @check_undoing(ids, document, published, restarted)
   @revise(document)
-  _ = @notes.swap_remove(id)
+  @notes.retain((other, _) => not ids.has(other))
   for _, edit renamed in @untouched { renamed.retain(term => term != id) }
-  @untouched[id] = kept.terms_in(published.provision(id))
+  for it in ids { @untouched[it] = kept.terms_in(published.provision(it)) }
+  ids
+}
+
+// The removed clauses whose published references lead to `id` and back, in their published order.
+// Anything else is a circle by itself.
+fn Draft.circle_of(self, id: Id, published: Document) -> List<Id> {
+  if @document.provisions.has(id) or not published.order.has(id) { return [id] }
+  needed = @needed_by(id, published)
+  published.order.filter(it => needed.has(it) and @needed_by(it, published).has(id))
+}
+
+// That clause, and every removed one that it refers to, directly or through other removed ones.
+fn Draft.needed_by(self, id: Id, published: Document) -> Set<Id> {
+  var found = Set.of([id]), waiting: List<Id> = [id]
+  while waiting.pop() is some(clause) {
+    for cited in published.provision(clause).references() {
+      if found.has(cited) or @document.provisions.has(cited) { continue }
+      found.add(cited)
+      waiting.push(cited)
+    }
+  }
+
+  found
+}
+
+fn Draft.check_can_return(self, id: Id, published: Document) {
+  provision = published.provision(id)
+  @check_title_is_free(id, provision.kind, provision.title)
+  if provision.references().first_where(it => it != id and not @document.order.has(it))
+      is some(gone) {
+    fail calls.invalid("This refers to “{published.provision(gone).title}”. Put that back first.")
+  }
+}
+
+fn Draft.check_circle_can_return(self, circle: [Id], published: Document) {
+  for id in circle {
+    provision = published.provision(id)
+    @check_title_is_free(id, :clause, provision.title) catch refusal {
+      fail calls.invalid("{refusal.message} Give it another heading first.")
+    }
+  }
+
+  // The one that needs the fewest waits for nothing outside its own circle.
+  outside = @needed_by(circle[0], published).keys().filter(it => not circle.has(it))
+  if outside.min_by(it => @needed_by(it, published).size) is some(gone) {
+    fail calls.invalid(
+      "This and the clauses that come back with it need “{published.provision(gone).title}”. Put that back first."
+    )
+  }
 }
 
 // To a customer, what's been removed and then added under the same title is one provision. So it
@@ -220,7 +276,7 @@ fn Draft.check_mentions_follow(self, renamed: Document) {
 
 // Undoing is refused where renaming would be. `restarted` has the texts that were rewritten from
 // what was published, and not from what the draft says.
-fn Draft.check_undoing(self, id: Id, undone: Document, published: Document, restarted: Set<Id>) {
+fn Draft.check_undoing(self, ids: [Id], undone: Document, published: Document, restarted: Set<Id>) {
   made = Renaming.between(published.provisions, @document.provisions)
   kept = Renaming.between(published.provisions, undone.provisions)
   renames = Renaming.between(@document.provisions, undone.provisions)
@@ -229,8 +285,8 @@ fn Draft.check_undoing(self, id: Id, undone: Document, published: Document, rest
     now = Provision { ..text, body: terms.link(renames.rewrite(text.body)) }
     if has_words_of(published, other, now) { continue }
     if restarted.has(other) and has_words_of(@document, other, now) { continue }
-    found = if other == id {
-      kept.snag(published.provision(id), now)
+    found = if ids.has(other) {
+      kept.snag(published.provision(other), now)
     } else if restarted.has(other) {
       made.lost_term(@document.provision(other), now)
     } else {
@@ -238,7 +294,7 @@ fn Draft.check_undoing(self, id: Id, undone: Document, published: Document, rest
     }
 
     snag = found else continue
-    advice = if snag.term == id { "Reword that first." } else { "Undo that renaming first." }
+    advice = if ids.has(snag.term) { "Reword that first." } else { "Undo that renaming first." }
     fail calls.invalid("{explanation(undone, other, snag)} {advice}")
   }
 }

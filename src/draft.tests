@@ -152,6 +152,45 @@ test "removing clauses and putting them back never reorders them" (toggled: List
   }
 }
 
+// "Paying" and "Leaving" refer to each other as published, and have both been removed.
+fn without_circle() -> (Draft, Document) {
+  var draft = small_draft()
+  draft.reword(paying, Wording { title: "Paying", text: "Pay the Fee until [[Leaving]]." })
+  draft.begin_next_edition()
+  published = copy draft.document
+  draft.reword(paying, Wording { title: "Paying", text: "Pay." })
+  for id in [leaving, paying] { draft.remove(id) }
+  (draft, published)
+}
+
+test "a circle stays away while one of its headings is taken, and the refusal says what to do" {
+  var (draft, published) = without_circle()
+  id = each(paying, leaving)
+  rival = draft.add(:clause, Wording { title: "LEAVING", text: "Go." })
+  before = copy draft
+  expect draft.restore(id, published) fails e
+    and e.message == "Another clause is already called “Leaving”. Give it another heading first."
+  expect draft == before
+  draft.reword(rival, Wording { title: "Going", text: "Go." })
+  expect draft.restore(id, published) == [paying, leaving]
+}
+
+test "each text of a circle follows the renamings since, or else none comes back" {
+  var (draft, published) = without_circle()
+  id = each(paying, leaving)
+  draft.reword(fee, Wording { title: "Levy", text: "means $5." })
+  rival = draft.add(:definition, Wording { title: "the Levy", text: "means $6." })
+  before = copy draft
+  expect draft.restore(id, published) fails e and e.message.ends_with("Undo that renaming first.")
+  expect draft == before
+
+  draft.remove(rival)
+  draft.restore(id, published)
+  expect draft.document.text_of(paying) == "Pay the Levy until clause 2."
+  draft.restore(fee, published)
+  expect draft.document == published
+}
+
 // Those that lead to `id` and back, going only through `removed`.
 fn circle_by_brute_force(links: [(AnyId, AnyId)], removed: [Id], id: Id) -> List<Id> {
   var paths = Set.of(
@@ -198,6 +237,11 @@ test "each refusal of a removal's Undo names a step, and following those brings 
         expect draft == before and refusal.message.ends_with("”. Put that back first.")
         named = removed.first_where(it => refusal.message.contains("“{it}”")) else panic("no step")
         expect not waiting.has(named) and not circle.has(named)
+        if circle.size > 1 {
+          var tried = copy draft
+          expect tried.restore(named, published).has(named)
+        }
+
         waiting.push(named)
         continue
       }

@@ -176,7 +176,7 @@ test "undoing gives back the published words, even after a second renaming" {
     rename(lee, "Fee", "Subscription Fee")
     rename(lee, "Subscription Fee", "Subscription Charge")
     change = lee.send(Server.publishing.plan()).changes[0].change
-    lee.send(Server.publishing.undo(Seen.of(change)))
+    _ = lee.send(Server.publishing.undo(Seen.of(change)))
     expect item_titled(lee, "A").wording.text == paying
   })
 }
@@ -235,7 +235,7 @@ fn lawyer_with_paying(names: [Str], text: Str) -> TestClient {
 }
 
 fn undo(lawyer: TestClient, title: Str) {
-  lawyer.send(Server.publishing.undo(Seen.of(change_titled(lawyer, title))))
+  _ = lawyer.send(Server.publishing.undo(Seen.of(change_titled(lawyer, title))))
 }
 
 test "a renaming is refused if it would rewrite words that another name shares" {

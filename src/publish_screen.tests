@@ -216,7 +216,7 @@ fn colleague_does(work: Work, turn: Int) {
     :rewords_and_undoes => {
       rewrite(admin, "Leaving", "Never.")
       test_tabs.wait(10s)
-      admin.send(Server.publishing.undo(Seen.of(change_titled(admin, "Leaving"))))
+      _ = admin.send(Server.publishing.undo(Seen.of(change_titled(admin, "Leaving"))))
     }
   }
 }

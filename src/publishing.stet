@@ -75,12 +75,14 @@ export mutation explain(staff: Staff, edit db: State, id: Id, note: Edit<Note>) 
   draft.note_on(id)
 }
 
-export mutation undo(staff: Staff, edit db: State, seen: Seen<Change>) {
+// Returns the titles of all that was put back.
+export mutation undo(staff: Staff, edit db: State, seen: Seen<Change>) -> List<Text> {
   var draft = access.draft(db, staff)
   published = db.latest_document()
   seen.check_unchanged(change_to(draft, published, seen.value.id))
-  draft.restore(seen.value.id, published)
+  restored = draft.restore(seen.value.id, published)
   db.save_draft(draft)
+  restored.map(id => published.provision(id).title)
 }
 
 // Returns the new edition's number. `ticked` is the plan's `unreached`, if the lawyer has ticked

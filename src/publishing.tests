@@ -89,7 +89,7 @@ test "an explanation doesn't outlast its change, whether that's published or und
     if each(true, false) {
       publish_draft(lee)
     } else {
-      lee.send(Server.publishing.undo(Seen.of(change)))
+      _ = lee.send(Server.publishing.undo(Seen.of(change)))
     }
 
     rewrite(lee, "Fee", "means $90.")

@@ -1,7 +1,9 @@
 // One change in the draft, for a lawyer to mark, explain or undo.
 import calls
 import editing { Draft }
+import locale
 import widgets/dialog
+import widgets/toasts
 import ../../share/document { Document, Id }
 import ../../src/changes { Note, Weight }
 import ../../src/publishing { ListedChange }
@@ -24,7 +26,11 @@ pub view ChangeCard(listed: ListedChange, before: Document, after: Document) {
       accept: "Undo",
       is_destructive: true,
     ) {
-      await Server.publishing.undo(@decision.seen)
+      titles = await Server.publishing.undo(@decision.seen)
+      if titles.size > 1 {
+        names = locale.list(titles.map(title => "“{title}”"))
+        toasts.show("{names} have been put back, since they refer to each other.", duration: 10s)
+      }
     }
   }
 
