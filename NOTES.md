@@ -1,8 +1,8 @@
 # Notes
 
 ## Open questions
-- **May a new deadline cut an edition's notice period short?** The ticket doesn't exclude it, but rule 15 does. So today it's refused, with the fewest days that would do. On day 3 of 30 days' notice, that includes the default of 14.
-- **May a new deadline be earlier than one that a lawyer set before?** Today it may, so that a slip such as 140 days can be put right. No mail tells the customer until its reminder.
+- **Is someone who comes back to an edition that they've declined still reading it?** Today they've seen their last answer recorded, so if they follow a link, and a newer edition comes before they return, one press agrees to that. If they stay on the screen, the press is stopped.
+- **Should reloading the publishing screen stop the next press, as it does for a customer?** Today it's a fresh look, unless the lawyer has been away from that screen since they opened it.
 
 ## Rules that always hold
 Who may see and do what:
@@ -70,6 +70,7 @@ About deadlines, mail and declining. An edition **asks** a customer who has agre
 - A renaming is refused, naming the text, if it would rewrite words that another mention shares, even one of the same term. One that keeps those words, as from "Annual Subscription" to "Yearly Subscription", is allowed, and so is one that only creates an overlap.
 - A renaming, or its Undo, may take over another term's mention in a text that it doesn't rewrite, as a new definition may. With "Term" defined, renaming "Conditions" to "Terms" makes "all Terms" a use of that, with no change to mark.
 - A renaming is refused if a text would stop using the term, because the new name would be taken for another term there.
+- A renaming rewrites every recognized mention, even words that weren't meant as the term. It doesn't reach a text that a colleague is still typing.
 - Undo is refused wherever the same renaming would be, naming the text and changing nothing. A text that gets its published words back never stands in its way.
   - Putting a text back applies the renamings since, so that's refused if it couldn't follow one of them.
   - A text that only renamings have touched is rewritten from its published words. While another renaming is left in it, it stands in the way only if Undo would rewrite it and it would stop using a renamed term.
@@ -95,14 +96,14 @@ About deadlines, mail and declining. An edition **asks** a customer who has agre
 - Agreeing again to the same edition, as from a second tab, succeeds and records nothing more.
 - From the second edition on, the publishing form takes a notice period of 10 to 365 whole days, 30 by default. The edition's deadline is that many times 24 hours after it's published.
 - A customer with clauses due has the latest deadline among the editions that have asked them since they last agreed, and the last new deadline that a lawyer has set them since then. Editions from before there were deadlines give none.
-  - Their screen shows it in their own time zone. From that moment they're "Overdue", unless they've declined. They can still agree or decline, and nothing else happens to them.
+  - It runs whether or not any mail has reached them. Their screen shows it in their own time zone. From that moment they're "Overdue", unless they've declined. They can still agree or decline, and nothing else happens to them.
   - Whether an edition asks goes by what's due once it's published. So it doesn't ask by removing a clause that they never accepted.
 - A customer's record shows a lawyer their status and deadline, and takes a new deadline of 10 to 365 whole days, 14 by default. It falls that many times 24 hours after it's set.
-  - It replaces any earlier new deadline. An edition that then asks them can move their deadline later, and never earlier. Once they agree, it no longer counts.
+  - It replaces any earlier new deadline, and may fall before that one, with no warning. An edition that then asks them can move their deadline later, and never earlier. Once they agree, it no longer counts.
   - Someone who has declined stays "Declined".
   - Their record lists each one, with the time at which it was set.
   - Setting it sends no mail. A waiting reminder is dropped, and a waiting notice goes as it was written.
-  - It's refused, with the reason, if they're inactive or have no deadline, or if it would break rule 15. If their deadline has changed since the lawyer saw it, nothing is saved, and the lawyer can press again.
+  - It's refused, with the reason, if they're inactive or have no deadline, or if it would break rule 15, when it gives the fewest days that would do. If their deadline has changed since the lawyer saw it, nothing is saved, and the lawyer can press again.
 - Each active customer whom an edition asks gets one notice, with its number and summary, the headings of all their due clauses, their deadline in UTC, and a link that records nothing. An inactive one's is recorded as dropped. If they're enabled again it isn't sent, and they have its deadline all the same.
 - Seven days before their deadline, an active customer who hasn't declined gets one reminder, with the same details for the edition that's then current. A deadline that moves gets its own, whether an edition or a lawyer moved it, and the one that it replaced gets none from then on. If the server is down then, it's sent once it's back.
 - Unsent mail is tried again, also after a restart, and says what it would have said on time, even once the deadline has passed. Only a crash or a lost reply while sending may repeat one.
@@ -116,7 +117,7 @@ About deadlines, mail and declining. An edition **asks** a customer who has agre
 - A customer's screen, and a preview, show each changed definition once, old beside new, above the editions' summaries and the clauses. A clause is labelled if its own words are the ones that they accepted, even if a reference in it has a new number.
 - A clause is asked about if it used the changed definition in any edition since the change, even if it no longer does. One that stops using a definition in the edition that changes it isn't asked about for that change.
 - A removed clause is shown only to those who had accepted it, and only if its removal, or a change that reached it since they agreed, was substantial.
-- An edition with only minor changes asks nothing and records nothing. A customer's record goes on naming the edition that they really accepted.
+- An edition with only minor changes asks a customer only if it makes a clause use a term that has changed substantially since they agreed. Otherwise it asks nothing and records nothing, and their record goes on naming the edition that they really accepted.
 - An edition needs at least one clause, and has to differ from the one before, if only in its order. It's in force as soon as it's published.
 - From the second edition on, the publishing form names each definition whose change is marked substantial and reaches no clause of the draft, whether it's new, reworded or removed. It warns that the name may be spelled differently in the text.
   - Nothing is published until the lawyer ticks a box to go ahead. With no such definition, there's no box.
@@ -124,8 +125,10 @@ About deadlines, mail and declining. An edition **asks** a customer who has agre
 - If anyone else changes the draft after a lawyer opens the publishing screen, their next press of Publish in that tab publishes nothing, and says that the draft has changed.
   - That holds after a preview, any other screen but the draft, or signing in again. Opening the screen from the draft, or in a new tab, is a fresh look. So is reloading it, unless they've been away from it since that look.
   - A colleague's change that arrives with the answer to the lawyer's own mark, explanation or Undo is taken for theirs.
-- A draft has to fit in a request's 2 MB to be published.
+- Leaving a preview by its link clears what was typed in the publishing form, and quotes it. The browser's Back keeps it.
+- A draft has to fit in a request's 2 MB to be published. With many mentions, that can be as little as 1 MB of text.
 - With 200 editions of 150 clauses and 100 definitions, and a customer left on each, the register and the publishing screen each load within 2 seconds.
 - A heading or a term has up to 100 characters and no square brackets, a text up to 20,000, an explanation up to 500, and an edition's summary up to 1,000. A renaming may make a text longer, and it then has to be cut when it's next edited.
 - A lawyer's explanation is shown to customers only if its change is substantial. A preview leaves out the changes that aren't marked yet.
+  - An explanation stays when its change is reworded, and Undo erases it. One for a later change to a clause isn't shown to a customer to whom that clause is new.
 - Someone who is disabled, or has become a lawyer, keeps their record. The register lists them as inactive, and leaves them out of its totals.

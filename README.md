@@ -10,6 +10,8 @@ Anyone can read, compare and download every edition. A consent records the SHA-2
 
 Defined terms are recognized by their spelling, in the singular or a regular English plural. **Irregular plurals aren't recognized,** so a change to “Child” doesn't reach a clause that only says “Children”. To have it do so, also define “Children”, as “more than one Child”. Initials that end in S are taken for a plural, so “PO” is a use of “POS” unless it's defined too.
 
+**Capitals count,** so “Third-party” isn't a use of “Third Party”, though “Third-Party” is. **A renaming doesn't mend the grammar around it,** so renaming “Fee” to “Amount” turns “a Fee” into “a Amount”. Each text that it rewrites is listed as a change, for a lawyer to read.
+
 **A name that no text spells out isn't guessed at,** so “Service(s)” isn't found in “the Services”, nor “We, Us or Our” in “We”. Define “Service”, or each of those words, instead. If a substantial change to a definition reaches no clause, the publishing form names it, and a lawyer has to tick a box to go ahead.
 
 ## Starting it
@@ -33,6 +35,7 @@ Which clauses are due:
 - If every change since a customer agreed is minor, no clause that they accepted is due. A minor change can still make a clause due, by having it use a term that has changed substantially since they agreed.
 - Moving a clause changes no wording, and editions that only renumber make no clause due. That a clause is known again when it's cut and pasted is only tested.
 - Each due clause comes with at least one reason. What the reasons say, and that they leave out no changed definition, are only tested.
+- If something that's new to a customer has exactly the title of a clause or a definition that they accepted, and is of the same kind, they're sent the two as a pair. That their screen and its preview show the pair, and say when it was brought back, is only tested.
 - The search behind the lawyers' counts finds the same clauses for each edition. Giving each customer their own edition's count is only tested.
 - The search for one customer's due clauses ends, even if definitions form a circle. That the searches for their reasons and for the lawyers' counts end is only tested.
 
@@ -73,18 +76,18 @@ A build that changes these checks, or the code that they use, also runs them on 
 Each write is checked for these too: only a lawyer sets someone else's name, a notice is only recorded with its edition, and no notice or reminder is removed.
 
 ## What's only tested
-- Everything on the page, including that it shows the text that a consent names, sends what it showed, and stops a press if that has just changed.
+- Everything on the page, including that it shows the text that a consent names, sends what it showed, and stops a press if that has changed. src/agreement.tests and src/publish_screen.tests try that on drawn links, reloads and sign-ins.
 - The order of the clauses that are due, the previews and their counts, the register, a customer's record, and who is mailed and reminded. src/model.tests compares those with a plain model, on drawn editions, consents, declines, new deadlines and waits.
 - That a notice is mailed or shown as unsent, what a mail says, when it's dropped, and that it outlasts a crash or a relay that's down. Also that a new deadline sends no mail, and gets its own reminder.
 - That earlier releases' data opens. test/earlier_data is from before deadlines, and gives no deadline and no mail. test/earlier_mail has reminders, sent and waiting, from before new deadlines.
 - What the reasons say, and the side-by-side text.
 - That a term is found in each of its forms, and that every name counts unless it's inside a longer one. share/glossary.tests compares that with a slow model.
-- Editing the draft, tidying what's typed, renaming a term, and undoing a change. Each renaming and Undo checks that the texts it rewrites keep their terms, and src/renaming.tests tries those checks on drawn names and edits.
+- Editing the draft, picking a clause for a reference, tidying what's typed, renaming a term, and undoing a change, also for a circle of removed clauses. Each renaming and Undo checks that the texts it rewrites keep their terms, and src/renaming.tests tries those checks on drawn names and edits.
 - That a rightful publication succeeds.
 - That no reply gives away another customer's consent, decline, new deadline or mail, and no reply to a write gives away the draft.
 - Two people acting at once, a lost reply and a power cut.
 
-test/long_terms.py runs 150 clauses, a chain of 100 definitions and 31 editions through the built server. test/many_editions.py publishes 200 editions, leaves a customer on each, and gives the queries of a lawyer's screens 2 seconds. The register and the publishing screen then load in about 0.4, and their time grows in step with the number of editions. Publishing the 200th takes 0.2, and setting a new deadline up to 0.1, and other writes wait for those. Measured by hand with 3,000 customers, publishing took under 0.3, and a relay on the same machine had their notices in 4. The register sends all of its rows to the page, which suits thousands of customers and not millions. Publishing sends the whole draft back, so that has to fit in a request's 2 MB.
+test/long_terms.py runs 150 clauses, a chain of 100 definitions and 31 editions through the built server. test/long_circle.py puts a circle of 150 removed clauses back, in about 0.03 seconds. test/many_editions.py publishes 200 editions, leaves a customer on each, and gives the queries of a lawyer's screens 2 seconds. The register and the publishing screen then load in about 0.4, and their time grows in step with the number of editions. Publishing the 200th takes 0.2, and setting a new deadline up to 0.1, and other writes wait for those. Measured by hand with 3,000 customers, publishing took under 0.3, and a relay on the same machine had their notices in 4. The register sends all of its rows to the page, which suits thousands of customers and not millions. Publishing sends the whole draft back, so that has to fit in a request's 2 MB.
 
 ## Finding your way
 | Where | What |
@@ -95,11 +98,12 @@ test/long_terms.py runs 150 clauses, a chain of 100 definitions and 31 editions 
 | src/asking.stet, deadlines.stet | Whom an edition asks, and each customer's deadline and status |
 | src/new_deadlines.stet | How a lawyer sets one customer's deadline |
 | src/notices.stet, reminders.stet, outbox.stet | Recording each mail, and sending it |
-| src/review.stet | What a customer is shown, and its claims about the saved editions |
+| src/review.stet, namesakes.stet | What a customer is shown, and its claims about the saved editions |
 | src/draft.stet, renaming.stet, changes.stet | Edits and marks |
 | src/state.stet, access.stet | What's saved, the rules on every write, and who may read what |
 | src/routes.stet | The files of queries and mutations |
 | site/src/ | The page, which starts in app.stet |
+| site/src/agreement.stet, last_look.stet | What a tab remembers having shown, so that it can stop a press |
 
 The page uses Stet's look, data_table, sortable, diff_view, dialog, toasts, tooltips, menus and combobox. These parts were left:
 - **diff_view, for a customer's side-by-side.** Its prose view has one column, and its two-column view is for lines of code. So that screen draws prose_diff's result itself.

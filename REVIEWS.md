@@ -1,4 +1,5 @@
 # Reviews
+The three bugs below have since been fixed, and so have cases 10 and 11. The owner has settled the other cases as the app answers them, and NOTES.md has those rules.
 
 ## 2027-01-08, after "Set a new deadline for one customer"
 **No bug was found.**
