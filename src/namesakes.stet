@@ -42,17 +42,7 @@ fn titles_in(provisions: Provisions) -> Map<(Kind, Text), Id> {
   claim every _, it in provisions { result.has((it.kind, it.title)) }
 
   var by_title = Map<(Kind, Text), Id>()
-  for id, provision in provisions {
-    invariant every title, other in by_title {
-      provisions.get(other) is some(it) and title == (it.kind, it.title)
-    }
-
-    invariant every other, it in provisions {
-      _rest.has(other) or by_title.has((it.kind, it.title))
-    }
-
-    by_title[(provision.kind, provision.title)] = id
-  }
+  for id, provision in provisions { by_title[(provision.kind, provision.title)] = id }
 
   by_title
 }
