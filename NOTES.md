@@ -1,7 +1,7 @@
 # Notes
 
 ## Open questions
-- **Is someone who comes back to an edition that they've declined still reading it?** Today they've seen their last answer recorded, so if they follow a link, and a newer edition comes before they return, one press agrees to that. If they stay on the screen, the press is stopped.
+- **Is someone who comes back to an edition that they've declined still reading it?** Today they've seen their last answer recorded, so if a newer edition comes, and they reload or come back from a link, one press agrees to that. If they stay on the screen, the press is stopped.
 - **Should reloading the publishing screen stop the next press, as it does for a customer?** Today it's a fresh look, unless the lawyer has been away from that screen since they opened it.
 
 ## Rules that always hold
@@ -92,7 +92,7 @@ About deadlines, mail and declining. An edition **asks** a customer who has agre
 - Once a tab has shown a customer an edition to answer, and a newer one comes before that tab has shown their answer recorded, their next press there records nothing. It tells them that the terms have changed, at the top of the screen, and takes them there.
   - That holds after a link, Back, a reload, or signing in again, even after signing out. For that, the tab's storage keeps their account's id and the edition until it's closed or they've answered.
   - One press is enough in a new tab, for another customer, or once the tab has shown their last answer recorded.
-  - Someone who has declined, and stays on their screen while a newer edition comes, is stopped too.
+  - Someone who has declined is stopped too, if they stay on their screen from before a newer edition comes until they press. Signing in again by the dialog counts as staying.
 - Agreeing again to the same edition, as from a second tab, succeeds and records nothing more.
 - From the second edition on, the publishing form takes a notice period of 10 to 365 whole days, 30 by default. The edition's deadline is that many times 24 hours after it's published.
 - A customer with clauses due has the latest deadline among the editions that have asked them since they last agreed, and the last new deadline that a lawyer has set them since then. Editions from before there were deadlines give none.

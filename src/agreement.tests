@@ -154,6 +154,32 @@ test "one press is enough once they've seen their decline, and left" {
   })
 }
 
+test "after their decline, a newer edition stops a press only while they stay on the screen" {
+  play(() => {
+    tab = reading_edition_2()
+    expect_one_press(tab, "ann", :decline, 2)
+    collect("your exact location")
+    wait(10s)
+    if each(true, false) { tab.reload() } else { expect_stop(tab, "ann", :agree) }
+    expect_one_press(tab, "ann", :agree, 3)
+  })
+}
+
+test "a consent that they haven't seen recorded isn't settled by their earlier decline" {
+  play(() => {
+    tab = reading_edition_2()
+    expect_one_press(tab, "ann", :decline, 2)
+    wait(1s)
+    tab.set_network(:lost_reply(1))
+    tab.click("I agree")
+    collect("your exact location")
+    wait(10s)
+    tab.reload()
+    expect_stop(tab, "ann", :agree)
+    expect_one_press(tab, "ann", :agree, 3)
+  })
+}
+
 test "one press is enough for another customer in the same tab" {
   play(() => {
     (tab, _) = (reading_edition_2(), joined("bo"))
@@ -204,7 +230,7 @@ test "a press is stopped just when this tab showed them an older edition that's 
     var tab = signed_in("ann").open_tab("/"), name = "ann", latest = 2
 
     // By customer, the edition that this tab first gave them to answer.
-    var reading = Map.of([name], it => (it, 2))
+    var reading = Map.of([name], it => (it, 2)), is_replaced = false
     for turn in turns {
       if turn.move == :swap_customer {
         name = if name == "ann" { "bo" } else { "ann" }
@@ -212,10 +238,10 @@ test "a press is stopped just when this tab showed them an older edition that's 
 
       if turn.move == :new_tab { reading.clear() }
 
-      // Someone who has declined, and stays, is still reading that edition.
-      if turn.move == :stay and turn.brings_edition and tab.is_visible("Declined") {
-        _ = reading.get_or_insert(name, latest)
-      }
+      // Someone who has declined is still reading that edition, for as long as its screen stays,
+      // which it does behind the dialog for signing in again.
+      is_replaced = is_replaced or (turn.brings_edition and tab.is_visible("Declined"))
+      if turn.move is not :stay | :sign_in_again { is_replaced = false }
 
       if turn.brings_edition { latest += 1 }
       make_move(edit tab, name, turn.move, () => {
@@ -225,8 +251,9 @@ test "a press is stopped just when this tab showed them an older edition that's 
       if tab.is_visible("Decline") { _ = reading.get_or_insert(name, latest) }
       answer = turn.answer else continue
       if not tab.is_visible(if answer == :agree { "I agree" } else { "Decline" }) { continue }
-      if (reading.get(name) else latest) < latest {
+      if is_replaced or (reading.get(name) else latest) < latest {
         expect_stop(tab, name, answer)
+        is_replaced = false
         reading[name] = latest
       } else {
         expect_one_press(tab, name, answer, latest)

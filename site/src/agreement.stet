@@ -30,12 +30,19 @@ pub view Agreement(standing: Standing, children: view()) {
   var is_declining = false
   var stopped: Stop? = none
 
-  task remember {
-    restart on (@reading, @is_declined)
+  task note_shown {
+    restart on (@offer, @is_declined)
 
-    if @is_declined and @reading == @offer { return settle(standing) }
-    (id, begun) = (copy standing.customer_id, copy @reading)
-    @unanswered.change(it => it[id] = begun)
+    if @is_declined and @reading == @offer {
+      settle(standing)
+    } else if not @unanswered.value.has(standing.customer_id) {
+      remember(@offer)
+    }
+  }
+
+  fn remember(shown: Offer) {
+    (id, kept) = (copy standing.customer_id, copy shown)
+    @unanswered.change(it => it[id] = kept)
   }
 
   // The new edition may reach the page after the refusal does.
@@ -45,6 +52,7 @@ pub view Agreement(standing: Standing, children: view()) {
     if @stopped?.offer != @reading { return }
     await next_draw()  // If the dialog went any sooner, the page would repeat its refusal.
     (@reading, @is_declining) = (@offer, false)
+    if @is_declined { settle(standing) } else { remember(@offer) }
     Window.focus("replaced")
     Window.scroll("html", 0, 0)
   }
@@ -54,6 +62,9 @@ pub view Agreement(standing: Standing, children: view()) {
   fn agree() {
     (pressed, is_replaced) = (copy @reading, @reading != @offer)
     @stopped = none
+
+    // If they had declined it, it's unanswered again until they see this recorded.
+    remember(pressed)
 
     // allow(unchecked-edit): No refresh changes `reading`.
     await Server.consenting.agree(calls.Seen.of(pressed)) catch error {
