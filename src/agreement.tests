@@ -2,9 +2,10 @@
 import test_tabs { BrowserTab, css, wait }
 import server/scenarios { TestClient }
 import ./account { joined, let_sessions_end, sign_in_by_form, signed_in }
-import ./consenting { agreed }
-import ./declining
+import ./consenting { agree_to_latest, agreed }
+import ./declining { decline_latest }
 import ./main { play }
+import ./notices { change_fee, tidy_disputes }
 import ./publishing { amend, lawyer_with_edition, publish_draft }
 
 with scenarios, test_tabs
@@ -77,6 +78,27 @@ test "after Back, a press is stopped if an edition came meanwhile, and its chang
   })
 }
 
+test "a press is stopped after Back, though they've given that answer on another device" {
+  play(() => {
+    (tab, answer) = (reading_edition_2(), each(Answer.agree, Answer.decline))
+    (admin, elsewhere) = (signed_in("admin"), signed_in("ann"))
+    tab.click("all the differences")
+    if answer == :agree { agree_to_latest(elsewhere) } else { decline_latest(elsewhere) }
+    change_fee(admin)
+    tab.back()
+    expect_stop(tab, "ann", answer)
+    (warning, due_count) = match answer {
+      :agree => ("You've agreed to edition 2, but the terms have changed since.", 1)
+      :decline => ("The terms have changed since you saw them, so nothing was recorded.", 4)
+    }
+
+    expect tab.texts(css("#replaced")) == ["{warning} Please read the new edition."]
+    expect tab.count(css(".due")) == due_count
+    expect_one_press(tab, "ann", answer, 3)
+    expect recorded("ann", answer) == if answer == :agree { [3, 2, 1] } else { [3, 2] }
+  })
+}
+
 test "after Back, one press is enough if no edition came meanwhile" {
   play(() => {
     tab = reading_edition_2()
@@ -102,6 +124,16 @@ test "a press is stopped after a reload, even a second one" {
     tab = reading_edition_2()
     collect("your exact location")
     for _ in 0..each(1, 2) { tab.reload() }
+    expect_stop(tab, "ann", :agree)
+    expect_one_press(tab, "ann", :agree, 3)
+  })
+}
+
+test "a press is stopped after a reload, even if the new edition has only minor changes" {
+  play(() => {
+    tab = reading_edition_2()
+    tidy_disputes(signed_in("admin"))
+    tab.reload()
     expect_stop(tab, "ann", :agree)
     expect_one_press(tab, "ann", :agree, 3)
   })

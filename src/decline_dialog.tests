@@ -63,6 +63,18 @@ test "a customer declines after confirming, and they and a lawyer read it in the
   })
 }
 
+test "a record says when a decline gave no reason" {
+  play(() => {
+    (lee, ann, _) = two_customers()
+    change_usage_data(lee)
+    tab = ann.open_tab("/")
+    decline(tab)
+    tab.click("Your record")
+    expect tab.texts(css(".timeline h2, .timeline .legal"))[..2]
+      == ["Declined edition 2", "No reason was given."]
+  })
+}
+
 test "an edition that's published while a customer reads isn't declined by their press" {
   play(() => {
     (lee, _, bo) = two_customers()

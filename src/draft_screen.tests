@@ -62,6 +62,23 @@ test "a lawyer is told of a mistake, and keeps what they typed" {
   })
 }
 
+test "a reference that can't be read gets the same words in the preview and from Save" {
+  play(() => {
+    (text, mistake) = each(
+      ("See [[Refunds]].", "No clause has the heading “Refunds”."),
+      ("See [[Privacy.", "A reference that begins with [[ has to end with ]]."),
+    )
+    lee = lawyer_with_example()
+    (tab, before) = (lee.open_tab("/draft"), lee.send(Server.drafting.workspace()))
+    tab.click("Edit Sharing")
+    tab.type("Text", text)
+    expect tab.texts(css(".preview p")) == ["How it will read", mistake]
+    tab.click("Save")
+    expect tab.texts(css("dialog"))[0].split_text(mistake).list().size == 3
+    expect lee.send(Server.drafting.workspace()) == before
+  })
+}
+
 test "moving or removing a clause renumbers the references to others" {
   play(() => {
     tab = lawyer_with_example().open_tab("/draft")

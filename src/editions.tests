@@ -5,6 +5,7 @@ import server/scenarios { anonymous, power_loss, start }
 import ./account { joined }
 import ./drafting { move_before }
 import ./main { play }
+import ./notices { change_usage_data }
 import ./publishing { amend, lawyer_with_edition, publish_draft }
 
 with scenarios, test_tabs
@@ -47,6 +48,16 @@ test "an old edition reads as it did, after rewording, renumbering and a power c
     tab.click("Read the current one")
     expect tab.texts(css("h3"))[0] == "1. Privacy" and tab.texts(css(".reference")) == ["clause 1"]
     expect tab.has_text(css(".paper"), "the weekly price")
+  })
+}
+
+test "only an edition that has been replaced says so, and leads to the current one" {
+  play(() => {
+    change_usage_data(lawyer_with_edition())
+    tab = open_tab("/editions/1")
+    expect tab.has_text(css("main"), "This edition has been replaced.")
+    tab.click("Read the current one")
+    expect tab.address() == "/editions/2" and not tab.has_text(css("main"), "has been replaced")
   })
 }
 

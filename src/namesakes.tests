@@ -4,7 +4,7 @@ import test_tabs { BrowserTab, css }
 import server/scenarios { TestClient }
 import ./account { signed_in }
 import ./changes { Weight }
-import ./consenting { agreed, due }
+import ./consenting { agree_to_latest, agreed, due }
 import ./draft { Wording }
 import ./drafting { item_titled, rename, rewrite }
 import ./main { play }
@@ -114,6 +114,25 @@ test "a clause that's brought back word for word is still due, and is labelled" 
       "Sharing (removed)",
       "This clause was removed in edition 2. “Sharing” was brought back in edition 3.",
     ]
+  })
+}
+
+test "a notice and a record list both a clause that's brought back and the one that was removed" {
+  play(() => {
+    (lee, ann) = (lawyer_with_edition(), agreed("ann"))
+    remove(lee, "Disputes")
+    mark_all(lee, :substantial)
+    publish_draft(lee)
+    add(lee, :clause, "Disputes", "You may only sue us in Delaware.")
+    publish_draft(lee)
+    scenarios.wait(5s)
+    notice = scenarios.last_as_reply(scenarios.Checkpoint {}.outgoing_calls("MAIL ann@example.com"))
+    expect notice.contains("edition 3")
+    expect notice.body.lines().filter(line => line.contains("Disputes"))
+      == ["7. Disputes", "Disputes (removed)"]
+
+    agree_to_latest(ann)
+    expect ann.open_tab("/record").is_visible("Asked about: 7. Disputes; Disputes (removed).")
   })
 }
 

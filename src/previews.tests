@@ -2,8 +2,9 @@ import test_tabs { css }
 import server/scenarios
 import ./account { signed_in }
 import ./customers { lawyer_with_customers }
+import ./drafting { rewrite }
 import ./main { play }
-import ./publishing { amend, publish_draft }
+import ./publishing { amend, lawyer_with_edition, mark_as, publish_draft }
 
 test "a lawyer's preview is what customers are then shown" with scenarios, test_tabs {
   play(() => {
@@ -23,5 +24,20 @@ test "a lawyer's preview is what customers are then shown" with scenarios, test_
     expect bo.send(Server.previews.as_customer(2)) fails e and e.kind is :forbidden
     publish_draft(lee)
     expect bo.open_tab("/").texts(css(".definitions, .due")) == previewed
+  })
+}
+
+test "a preview follows the marks, and is only of a published edition" with scenarios, test_tabs {
+  play(() => {
+    lee = lawyer_with_edition()
+    rewrite(lee, "Fee", "means $9.")
+    expect lee.open_tab("/draft/preview/1").is_visible("They wouldn't be asked anything.")
+    mark_as(lee, "Fee", :minor)
+    expect lee.open_tab("/draft/preview/1").is_visible("They wouldn't be asked anything.")
+    mark_as(lee, "Fee", :substantial)
+    expect lee.open_tab("/draft/preview/1").texts(css(".empty, .due h2")) == ["3. Paying"]
+    for number in [0, 2] {
+      expect lee.open_tab("/draft/preview/{number}").is_visible("There's no edition {number}.")
+    }
   })
 }

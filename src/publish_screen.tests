@@ -2,6 +2,7 @@ import calls { Seen }
 import test_tabs { BrowserTab, css }
 import server/scenarios { TestClient }
 import ./account { let_sessions_end, sign_in_by_form, signed_in }
+import ./draft { Wording }
 import ./drafting { item_titled, lawyer_with_example, move_before, rename, rewrite }
 import ./editions
 import ./main { play }
@@ -375,5 +376,18 @@ test "a removed clause that only refers to another still waits for that, which c
     expect tab.has_text(css("body"), "This refers to “Privacy”. Put that back first.")
     undo(tab, "Privacy")
     expect tab.texts(css(".change h2, .toast")) == ["5. Sharing"]
+  })
+}
+
+test "a removed clause stays away while another has its heading, whatever the capitals" {
+  play(() => {
+    lee = lawyer_with_edition()
+    remove_clause(lee, "Disputes")
+    lee.send(Server.drafting.add(:clause, Wording { title: "DISPUTES", text: "Sue us." }))
+    call = Server.publishing.undo(Seen.of(change_titled(lee, "Disputes")))
+    expect lee.send(call) fails e and e.message == "Another clause is already called “Disputes”."
+    rename(lee, "DISPUTES", "Courts")
+    undo(lee.open_tab("/draft/publish"), "Disputes")
+    expect lee.open_tab("/draft").texts(css(".clauses h3"))[6..] == ["7. Disputes", "8. Courts"]
   })
 }
