@@ -6,7 +6,7 @@ import ../share/document { Document, Id, Kind, Provision, Provisions, read_alike
 import ../share/glossary { Glossary }
 import ../share/markup
 import ./changes { Mark, Marks, Note, Weight, change_of }
-import ./renaming { Renaming, Snag }
+import ./renaming { Renaming, Rewriter }
 
 const max_title_chars = 100
 const max_text_chars = 20_000
@@ -263,13 +263,12 @@ fn Draft.check_title_is_free(self, id: Id, kind: Kind, title: Str) {
 }
 
 fn Draft.check_mentions_follow(self, renamed: Document) {
-  renames = Renaming.between(@document.provisions, renamed.provisions)
-  terms = Glossary.of(renamed.provisions)
+  rewriter = Rewriter.between(@document.provisions, renamed.provisions)
   for id, was in renamed.provisions {
-    if renames.terms_in(was).is_empty() { continue }
-    now = Provision { ..was, body: terms.link(renames.rewrite(was.body)) }
-    if renames.snag(was, now) is some(snag) {
-      fail calls.invalid("{explanation(renamed, id, snag)} Reword that first.", field: "title")
+    if rewriter.renaming.terms_in(was).is_empty() { continue }
+    now = Provision { ..was, body: rewriter.carry_over(was.body) }
+    if rewriter.renaming.snag(was, now) is some(snag) {
+      fail calls.invalid("{snag.message(renamed, id)} Reword that first.", field: "title")
     }
   }
 }
@@ -279,10 +278,9 @@ fn Draft.check_mentions_follow(self, renamed: Document) {
 fn Draft.check_undoing(self, ids: [Id], undone: Document, published: Document, restarted: Set<Id>) {
   made = Renaming.between(published.provisions, @document.provisions)
   kept = Renaming.between(published.provisions, undone.provisions)
-  renames = Renaming.between(@document.provisions, undone.provisions)
-  terms = Glossary.of(undone.provisions)
+  rewriter = Rewriter.between(@document.provisions, undone.provisions)
   for other, text in undone.provisions {
-    now = Provision { ..text, body: terms.link(renames.rewrite(text.body)) }
+    now = Provision { ..text, body: rewriter.carry_over(text.body) }
     if has_words_of(published, other, now) { continue }
     if restarted.has(other) and has_words_of(@document, other, now) { continue }
     found = if ids.has(other) {
@@ -290,12 +288,12 @@ fn Draft.check_undoing(self, ids: [Id], undone: Document, published: Document, r
     } else if restarted.has(other) {
       made.lost_term(@document.provision(other), now)
     } else {
-      renames.snag(text, now)
+      rewriter.renaming.snag(text, now)
     }
 
     snag = found else continue
     advice = if ids.has(snag.term) { "Reword that first." } else { "Undo that renaming first." }
-    fail calls.invalid("{explanation(undone, other, snag)} {advice}")
+    fail calls.invalid("{snag.message(undone, other)} {advice}")
   }
 }
 
@@ -304,19 +302,16 @@ fn has_words_of(document: Document, id: Id, text: Provision) -> Bool {
     and read_alike(other, Provision { ..other, body: text.body })
 }
 
-fn explanation(document: Document, id: Id, snag: Snag) -> Text {
-  name = document.provision(snag.term).title
-  "In {document.heading_of(id)}, the name “{name}” {snag.trouble.message}."
-}
-
 // Every change of wording ends here. One new name can make a term of words anywhere, so all of the
 // text is linked again.
 fn Draft.revise(edit self, take document: Document) {
-  renames = Renaming.between(@document.provisions, document.provisions)
-  terms = Glossary.of(document.provisions)
+  rewriter = Rewriter.between(@document.provisions, document.provisions)
   for id, edit provision in document.provisions {
-    if edit @untouched.get(id) is some(renamed) { renamed.append(renames.terms_in(provision)) }
-    provision.body = terms.link(renames.rewrite(provision.body))
+    if edit @untouched.get(id) is some(renamed) {
+      renamed.append(rewriter.renaming.terms_in(provision))
+    }
+
+    provision.body = rewriter.carry_over(provision.body)
   }
 
   before = replace(edit @document, document)

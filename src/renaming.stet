@@ -1,5 +1,5 @@
 // Rewrites the mentions of terms that have been renamed.
-import ../share/document { Id, Mention, Piece, Provision, Provisions }
+import ../share/document { Document, Id, Mention, Piece, Provision, Provisions }
 import ../share/glossary { Glossary, first_word }
 import ../share/plurals { last_word }
 
@@ -40,12 +40,30 @@ pub fn Renaming.rewrite(self, take body: List<Piece>) -> List<Piece> {
   body
 }
 
+// Carries texts over from one set of provisions to another.
+pub type Rewriter { pub readonly renaming: Renaming, terms: Glossary }
+
+pub fn Rewriter.between(before: Provisions, after: Provisions) -> Rewriter {
+  Rewriter { renaming: Renaming.between(before, after), terms: Glossary.of(after) }
+}
+
+// The text with the new names in it, and its mentions found afresh.
+pub fn Rewriter.carry_over(self, take body: List<Piece>) -> List<Piece> {
+  @terms.link(@renaming.rewrite(body))
+}
+
 // Why a text can't follow a term's new name.
 pub data Snag { term: Id, trouble: Trouble }
 
 pub table Trouble | message: Str {
   shared          | "would replace words that are also part of another name"
   taken           | "would be taken for another term"
+}
+
+// Tells a lawyer what's wrong with that text of the document.
+pub fn Snag.message(self, document: Document, id: Id) -> Text {
+  name = document.provision(@term).title
+  "In {document.heading_of(id)}, the name “{name}” {@trouble.message}."
 }
 
 // `now` is what `was` comes to, once it's rewritten and linked again. A change to a definition
