@@ -2,11 +2,12 @@
 // lawyer, or leaves a whole document.
 import calls
 import server/store
-import ../share/document { Document, Id, Kind, Provision, Provisions, read_alike, reads_the_same }
+import ../share/document { Document, Id, Kind, Provision, Provisions, reads_the_same }
 import ../share/glossary { Glossary }
 import ../share/markup
 import ./changes { Mark, Marks, Note, Weight, change_of }
-import ./renaming { Renaming, Rewriter }
+import ./renaming { Rewriter }
+import ./undoing { Undone }
 
 const max_title_chars = 100
 const max_text_chars = 20_000
@@ -100,105 +101,6 @@ pub fn Draft.move(edit self, id: Id, before: Id?) {
   @document.order = order
 }
 
-// Puts a provision back as it was published, and returns all that came back. A removed clause
-// brings the rest of its circle, and each returns to just after the last of those that came before
-// it.
-pub fn Draft.restore(edit self, id: Id, published: Document) -> ignorable List<Id> {
-  if not published.provisions.has(id) {
-    @remove(id)
-    return []
-  }
-
-  ids = @circle_of(id, published)
-  if ids.size == 1 {
-    @check_can_return(id, published)
-  } else {
-    @check_circle_can_return(ids, published)
-  }
-
-  var document = copy @document
-  for it in ids { document.provisions[it] = published.provision(it) }
-
-  // Renaming a term back would also rewrite the words that had its new name all along. So any text
-  // that only renaming has touched starts again from what was published.
-  made = Renaming.between(published.provisions, @document.provisions)
-  kept = Renaming.between(published.provisions, document.provisions)
-  var restarted = Set<Id>()
-  for other, edit now in document.provisions {
-    was = published.provisions.get(other) else continue
-    has_no_renaming_left = @untouched.get(other) is some(renamed)
-      and renamed.all(term => term == id)
-      and kept.terms_in(was).is_empty()
-    if ids.has(other)
-        or has_no_renaming_left
-        or read_alike(now, Provision { ..now, body: made.rewrite(was.body) }) {
-      now.body = kept.rewrite(was.body)
-      restarted.add(other)
-    }
-  }
-
-  for index, clause in published.order {
-    if not ids.has(clause) or document.order.has(clause) { continue }
-    earlier = published.order[..index].filter_map(other => document.number_of(other))
-    document.order.insert(earlier.last() else 0, clause)
-  }
-
-  @check_undoing(ids, document, published, restarted)
-  @revise(document)
-  @notes.retain((other, _) => not ids.has(other))
-  for _, edit renamed in @untouched { renamed.retain(term => term != id) }
-  for it in ids { @untouched[it] = kept.terms_in(published.provision(it)) }
-  ids
-}
-
-// The removed clauses whose published references lead to `id` and back, in their published order.
-// Anything else is a circle by itself.
-fn Draft.circle_of(self, id: Id, published: Document) -> List<Id> {
-  if @document.provisions.has(id) or not published.order.has(id) { return [id] }
-  needed = @needed_by(id, published)
-  published.order.filter(it => needed.has(it) and @needed_by(it, published).has(id))
-}
-
-// That clause, and every removed one that it refers to, directly or through other removed ones.
-fn Draft.needed_by(self, id: Id, published: Document) -> Set<Id> {
-  var found = Set.of([id]), waiting: List<Id> = [id]
-  while waiting.pop() is some(clause) {
-    for cited in published.provision(clause).references() {
-      if found.has(cited) or @document.provisions.has(cited) { continue }
-      found.add(cited)
-      waiting.push(cited)
-    }
-  }
-
-  found
-}
-
-fn Draft.check_can_return(self, id: Id, published: Document) {
-  provision = published.provision(id)
-  @check_title_is_free(id, provision.kind, provision.title)
-  if provision.references().first_where(it => it != id and not @document.order.has(it))
-      is some(gone) {
-    fail calls.invalid("This refers to “{published.provision(gone).title}”. Put that back first.")
-  }
-}
-
-fn Draft.check_circle_can_return(self, circle: [Id], published: Document) {
-  for id in circle {
-    provision = published.provision(id)
-    @check_title_is_free(id, :clause, provision.title) catch refusal {
-      fail calls.invalid("{refusal.message} Give it another heading first.")
-    }
-  }
-
-  // The one that needs the fewest waits for nothing outside its own circle.
-  outside = @needed_by(circle[0], published).keys().filter(it => not circle.has(it))
-  if outside.min_by(it => @needed_by(it, published).size) is some(gone) {
-    fail calls.invalid(
-      "This and the clauses that come back with it need “{published.provision(gone).title}”. Put that back first."
-    )
-  }
-}
-
 // To a customer, what's been removed and then added under the same title is one provision. So it
 // gets its published id back.
 pub fn Draft.reclaim_ids(edit self, published: Provisions) {
@@ -248,7 +150,7 @@ fn Draft.read_wording(self, id: Id, kind: Kind, wording: Wording) -> Provision {
     fail calls.invalid("Write 1 to {max_text_chars.with_commas()} characters.", field: "text")
   }
 
-  @check_title_is_free(id, kind, title)
+  check_title_is_free(@document, id, kind, title)
   body = markup.parse(@document, wording.text) catch mistake {
     fail calls.invalid(mistake.message(), field: "text")
   }
@@ -256,8 +158,8 @@ fn Draft.read_wording(self, id: Id, kind: Kind, wording: Wording) -> Provision {
   Provision { kind, title, body: Glossary.of(@document.provisions).link(body) }
 }
 
-fn Draft.check_title_is_free(self, id: Id, kind: Kind, title: Str) {
-  if @document.find(kind, title) is some(other) and other != id {
+pub fn check_title_is_free(document: Document, id: Id, kind: Kind, title: Str) {
+  if document.find(kind, title) is some(other) and other != id {
     fail calls.invalid("Another {kind.name} is already called “{title}”.", field: "title")
   }
 }
@@ -271,35 +173,6 @@ fn Draft.check_mentions_follow(self, renamed: Document) {
       fail calls.invalid("{snag.message(renamed, id)} Reword that first.", field: "title")
     }
   }
-}
-
-// Undoing is refused where renaming would be. `restarted` has the texts that were rewritten from
-// what was published, and not from what the draft says.
-fn Draft.check_undoing(self, ids: [Id], undone: Document, published: Document, restarted: Set<Id>) {
-  made = Renaming.between(published.provisions, @document.provisions)
-  kept = Renaming.between(published.provisions, undone.provisions)
-  rewriter = Rewriter.between(@document.provisions, undone.provisions)
-  for other, text in undone.provisions {
-    now = Provision { ..text, body: rewriter.carry_over(text.body) }
-    if has_words_of(published, other, now) { continue }
-    if restarted.has(other) and has_words_of(@document, other, now) { continue }
-    found = if ids.has(other) {
-      kept.snag(published.provision(other), now)
-    } else if restarted.has(other) {
-      made.lost_term(@document.provision(other), now)
-    } else {
-      rewriter.renaming.snag(text, now)
-    }
-
-    snag = found else continue
-    advice = if ids.has(snag.term) { "Reword that first." } else { "Undo that renaming first." }
-    fail calls.invalid("{snag.message(undone, other)} {advice}")
-  }
-}
-
-fn has_words_of(document: Document, id: Id, text: Provision) -> Bool {
-  document.provisions.get(id) is some(other)
-    and read_alike(other, Provision { ..other, body: text.body })
 }
 
 // Every change of wording ends here. One new name can make a term of words anywhere, so all of the
@@ -317,6 +190,23 @@ fn Draft.revise(edit self, take document: Document) {
   before = replace(edit @document, document)
   reworded = changes.changed_ids(before.provisions, @document.provisions)
   @weights.retain((id, _) => not reworded.has(id))
+}
+
+// ## Undoing
+
+// Puts a provision back as it was published, and returns all that came back with it. One that was
+// never published is removed.
+pub fn Draft.restore(edit self, id: Id, published: Document) -> ignorable List<Id> {
+  if not published.provisions.has(id) {
+    @remove(id)
+    return []
+  }
+
+  Undone { returned, document, untouched } = undoing.undo(id, published, @document, @untouched)
+  @revise(document)
+  @untouched = untouched
+  @notes.retain((other, _) => not returned.has(other))
+  returned
 }
 
 // ## Marking
