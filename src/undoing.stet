@@ -138,15 +138,24 @@ fn Undo.check_texts_keep_their_terms(self, document: Document, restarted: Set<Id
     }
 
     snag = found else continue
-    advice = if @returning.has(snag.term) { "Reword that first." } else { "Undo that renaming first." }
+    advice = if @returning.has(snag.term) {
+      "Reword that first."
+    } else {
+      "Undo that renaming first."
+    }
+
     fail calls.invalid("{snag.message(document, id)} {advice}")
   }
 }
 
-// The term that's undone is no longer renamed in any text, and what has returned is untouched again.
+// The term that's undone is no longer renamed in any text, and what has returned is untouched
+// again.
 fn Undo.left_untouched(self, take untouched: Map<Id, List<Id>>) -> Map<Id, List<Id>> {
   for _, edit renamed in untouched { renamed.retain(term => term != @id) }
-  for id in @returning { untouched[id] = @renamed_after.terms_in(@published.provision(id)) }
+  for id in @returning {
+    untouched[id] = @renamed_after.terms_in(@published.provision(id))
+  }
+
   untouched
 }
 
