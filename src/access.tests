@@ -3,15 +3,19 @@ import server/access_test { Customer }
 import server/scenarios { TestClient, anonymous, checkpoint }
 import server/two_worlds
 import ./account { joined, mailed_code, signed_in }
-import ./consenting { Offer, agree_to_latest, agreed, standing_of }
-import ./declining { decline_latest }
+import ./consenting { Offer }
+import ./declining
 import ./draft { Draft, Wording }
-import ./drafting { Item, move_before }
+import ./drafting { Item }
 import ./main { play }
-import ./new_deadlines { seen_deadline, set_days }
+import ./new_deadlines
 import ./people { invited }
-import ./publishing { Change, Proposal, amend, lawyer_with_edition, publish_draft }
+import ./publishing { Change, Proposal }
 import ./reset
+import ./scenes {
+  agree_to_latest, agreed, amend, decline_latest, lawyer_with_edition, move_before, publish_draft,
+  seen_deadline, set_days, standing_of,
+}
 
 // This fails if a user can see or change what's another's, or use what's only for staff. It finds
 // each export by itself. What's meant for everyone is listed here.

@@ -1,12 +1,14 @@
 // A customer's press never answers an edition that replaced the one that they were reading.
 import test_tabs { BrowserTab, css, wait }
-import server/scenarios { TestClient }
+import server/scenarios
 import ./account { joined, let_sessions_end, sign_in_by_form, signed_in }
-import ./consenting { agree_to_latest, agreed }
-import ./declining { decline_latest }
+import ./consenting
+import ./declining
 import ./main { play }
-import ./notices { change_fee, tidy_disputes }
-import ./publishing { amend, lawyer_with_edition, publish_draft }
+import ./scenes {
+  agree_to_latest, agreed, amend, change_fee, decline_latest, lawyer_with_edition, publish_draft,
+  tidy_disputes,
+}
 
 with scenarios, test_tabs
 

@@ -2,31 +2,15 @@ import tasks
 import server/scenarios { TestClient, anonymous, power_loss, start, stored_rows }
 import ./account { joined }
 import ./draft { Wording }
-import ./drafting { item_titled, move_before, rename, rewrite }
+import ./drafting
 import ./main { play }
-import ./publishing { amend, lawyer_with_edition, mark_all, publish_draft, seen_draft }
+import ./publishing
+import ./scenes {
+  agree_to_latest, agreed, amend, due, item_titled, lawyer_with_edition, mark_all, move_before,
+  publish_draft, rename, rewrite, seen_draft, standing_of,
+}
 
 with scenarios
-
-pub fn standing_of(customer: TestClient) -> Standing {
-  customer.send(Server.consenting.standing()) else panic("nothing has been published")
-}
-
-pub fn agree_to_latest(customer: TestClient) {
-  customer.send(Server.consenting.agree(Seen.of(standing_of(customer).offer)))
-}
-
-// Returns a new customer, who has agreed to the latest edition.
-pub fn agreed(name: Str) -> TestClient {
-  customer = joined(name)
-  agree_to_latest(customer)
-  customer
-}
-
-pub fn due(customer: TestClient) -> List<Text> {
-  shown = standing_of(customer).review
-  shown.clauses.map(clause => shown.after.heading_of(clause.id))
-}
 
 test "customers who last agreed to different editions are asked about different clauses" {
   play(() => {

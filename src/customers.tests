@@ -1,42 +1,11 @@
 import test_tabs { css }
-import server/scenarios { TestClient, day, wait }
+import server/scenarios
 import ./account { joined, signed_in }
-import ./consenting { agree_to_latest, agreed }
-import ./drafting { move_before }
 import ./main { play }
 import ./people { id_of, invited }
-import ./publishing { amend, lawyer_with_edition, publish_draft }
+import ./scenes { agree_to_latest, lawyer_with_customers, lawyer_with_edition }
 
 with scenarios, test_tabs
-
-// Ann last agreed to edition 1, Bo to 2 and Cy to 3. Edition 4 only renumbers. Di and Ed have never
-// agreed, and Flo has left.
-pub fn lawyer_with_customers() -> TestClient {
-  (lee, _, bo) = (lawyer_with_edition(), agreed("ann"), agreed("bo"))
-  (flo, flo_id) = invited("flo")
-  agree_to_latest(flo)
-  lee.send(Server.people.set_disabled(flo_id, true))
-  wait(day)
-  amend(
-    lee,
-    "Usage Data",
-    :substantial,
-    "means the times at which you sign in, your approximate location, and the kind of device that you use.",
-  )
-  publish_draft(lee, "We now record roughly where you sign in from, to spot stolen passwords.")
-  agree_to_latest(bo)
-  amend(
-    lee,
-    "Fee",
-    :substantial,
-    "means the monthly price that is on our price list for your plan.",
-  )
-  publish_draft(lee, "Your price can now change.")
-  _ = (agreed("cy"), joined("di"), joined("ed"))
-  move_before(lee, "Privacy", "Paying")
-  publish_draft(lee, "Privacy now comes before paying.")
-  lee
-}
 
 test "the register shows where each customer stands" {
   play(() => {

@@ -1,12 +1,13 @@
 import test_tabs { BrowserTab, css }
 import server/scenarios { stored_rows, wait }
 import ./account { signed_in }
-import ./consenting { agree_to_latest }
-import ./deadlines { day, go_to, lawyer_on }
 import ./main { play }
-import ./new_deadlines { recorded, set_days }
-import ./notices { change_usage_data, two_customers }
+import ./new_deadlines
 import ./people { id_of }
+import ./scenes {
+  agree_to_latest, change_usage_data, day, go_to, lawyer_on, new_deadlines_of, set_days,
+  two_customers,
+}
 
 with scenarios, test_tabs
 
@@ -85,7 +86,7 @@ test "the form says why it's refused, and can then be used more than once" {
     expect read_all(tab, ".position dd") == ["Up to date", "None"]
     tab.click("Set a new deadline")
     expect tab.has_text(css(".position form"), "This customer is up to date")
-    expect recorded("bo") == [(3, 368), (3, 43)]
+    expect new_deadlines_of("bo") == [(3, 368), (3, 43)]
   })
 }
 
@@ -95,9 +96,9 @@ test "a press doesn't replace a colleague's new deadline unseen" {
     set_days(signed_in("admin"), "bo", 60)
     wait(2s)
     tab.click("Set a new deadline")
-    expect recorded("bo") == [(28, 88)] and tab.has_text(css(".position form"), "changed")
+    expect new_deadlines_of("bo") == [(28, 88)] and tab.has_text(css(".position form"), "changed")
     tab.click("Set a new deadline")
-    expect recorded("bo") == [(28, 88), (28, 42)]
+    expect new_deadlines_of("bo") == [(28, 88), (28, 42)]
   })
 }
 
@@ -107,6 +108,7 @@ test "a new deadline whose reply is lost is recorded once" {
     tab.set_network(:lost_reply(1))
     tab.click("Set a new deadline")
     wait(1m)
-    expect recorded("bo") == [(28, 42)] and not tab.has_text(css(".position form"), "changed")
+    expect new_deadlines_of("bo") == [(28, 42)]
+      and not tab.has_text(css(".position form"), "changed")
   })
 }

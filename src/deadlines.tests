@@ -1,46 +1,15 @@
 import test_tabs { css }
-import server/scenarios { TestClient, anonymous, checkpoint, move_clock, wait }
+import server/scenarios
 import ./account { signed_in }
-import ./consenting { agree_to_latest, due }
+import ./consenting
 import ./customers
-import ./editions
 import ./main { play }
-import ./notices { change_fee, change_usage_data, tidy_disputes, two_customers }
-import ./publishing
-import ./publish_screen
+import ./scenes {
+  agree_to_latest, amend, change_fee, change_usage_data, day, due, go_to, lawyer_on, press_publish,
+  stands, tidy_disputes, two_customers,
+}
 
 with scenarios, test_tabs
-
-// So many times 24 hours after edition 2 was published.
-pub fn day(number: Int) -> Moment {
-  anonymous().send(Server.editions.whole(2)).published_at + 24h * number
-}
-
-pub fn time_now() -> Moment { Moment.from_ms(checkpoint().at) }
-
-pub fn go_to(moment: Moment) { move_clock(moment - time_now()) }
-
-// A session lasts 30 days, so this signs in afresh.
-pub fn lawyer_on(number: Int) -> TestClient {
-  go_to(day(number))
-  signed_in("lee")
-}
-
-// Their status in the register, and the day of their deadline. Their record and their own screen
-// have to agree.
-pub fn stands(name: Str) -> (Status, Int?) {
-  admin = signed_in("admin")
-  everyone = admin.send(Server.customers.list())
-  row = everyone.first_where(it => it.name == name) else panic("they aren't listed")
-  listed = Position { status: row.status, deadline: row.deadline }
-  expect admin.send(Server.customers.record(row.id)).position == listed
-  if row.status != :inactive {
-    expect signed_in(name).send(Server.consenting.standing())?.position == listed
-  }
-
-  first = day(0)
-  (row.status, row.deadline.map(at => (at - first) / 24h))
-}
 
 test "a customer is overdue from the very moment of their deadline" {
   deadline = Moment.epoch() + 720h
@@ -115,10 +84,10 @@ test "a shorter notice period doesn't cut an earlier one short" {
 test "the period that's typed in the form sets the deadline" {
   play(() => {
     (lee, _, _) = two_customers()
-    publishing.amend(lee, "Fee", :substantial, "means $9.")
+    amend(lee, "Fee", :substantial, "means $9.")
     tab = lee.open_tab("/draft/publish")
     tab.type("Notice period in days", "365")
-    publish_screen.press_publish(tab)
+    press_publish(tab)
     expect lee.send(Server.customers.list())[0].deadline == day(365)
   })
 }

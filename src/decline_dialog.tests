@@ -1,12 +1,12 @@
 import test_tabs { BrowserTab, css, wait }
 import server/scenarios { stored_rows }
-import ./consenting { standing_of }
+import ./account { joined }
 import ./declining
 import ./main { play }
-import ./notices { change_fee, change_usage_data, tidy_disputes, two_customers }
-import ./account { joined }
 import ./people { id_of }
-import ./publishing
+import ./scenes {
+  amend, change_fee, change_usage_data, publish_draft, standing_of, tidy_disputes, two_customers,
+}
 
 with scenarios, test_tabs
 
@@ -96,11 +96,11 @@ test "neither button decides on an edition that came with the answer to either" 
   play(() => {
     (lee, _, bo) = two_customers()
     change_usage_data(lee)
-    publishing.amend(lee, "Fee", :substantial, "means $9.")
+    amend(lee, "Fee", :substantial, "means $9.")
     tab = bo.open_tab("/")
     tab.set_network(:lost_reply(1))
     if each(true, false) { decline(tab) } else { tab.click("I agree") }
-    publishing.publish_draft(lee)
+    publish_draft(lee)
     wait(10s)
 
     recorded = (stored_rows("consents"), stored_rows("declines"))

@@ -1,22 +1,19 @@
 import json
 import tasks
-import server/scenarios { TestClient, anonymous, power_loss, set_peer, start, stored_rows, wait }
+import server/scenarios { anonymous, power_loss, set_peer, start, stored_rows, wait }
 import ./account { joined, signed_in }
-import ./consenting { agree_to_latest, due, standing_of }
-import ./deadlines { Status, day, go_to, lawyer_on, stands }
-import ./main { play }
-import ./notices { change_fee, change_usage_data, letters, tidy_disputes, two_customers }
-import ./people { id_of }
-import ./reminders { mailed_by }
-import ./editions
 import ./customers
+import ./deadlines { Status }
+import ./editions
+import ./main { play }
+import ./people { id_of }
 import ./publishing
+import ./scenes {
+  agree_to_latest, amend, change_fee, change_usage_data, day, decline_latest, due, go_to, lawyer_on,
+  letters, mailed_by, seen_draft, standing_of, stands, tidy_disputes, two_customers,
+}
 
 with scenarios
-
-pub fn decline_latest(customer: TestClient, reason: DeclineReason = "") {
-  customer.send(Server.declining.decline(Seen.of(standing_of(customer).offer), reason))
-}
 
 test "a decline is recorded once, and stands until a later edition asks them" {
   play(() => {
@@ -131,9 +128,9 @@ test "a customer who declines just as an edition is published is still asked by 
   play(() => {
     (lee, _, bo) = two_customers()
     change_usage_data(lee)
-    publishing.amend(lee, "Fee", :substantial, "means $9.")
+    amend(lee, "Fee", :substantial, "means $9.")
     call = Server.declining.decline(Seen.of(standing_of(bo).offer), "")
-    publication = Server.publishing.publish(publishing.seen_draft(lee), "A new price.")
+    publication = Server.publishing.publish(seen_draft(lee), "A new price.")
     simulate(only: [], () => {
       (reply, _) = tasks.all(() => bo.post_call(call), () => lee.send(publication))
       declined = bo.send(Server.declining.record()).map(it => it.edition)

@@ -3,9 +3,9 @@ import test_tabs { BrowserTab, css }
 import server/scenarios
 import ./account { signed_in }
 import ./draft { Wording }
-import ./drafting { item_titled, lawyer_with_example, rewrite }
+import ./drafting
 import ./main { play }
-import ./publishing { lawyer_with_edition }
+import ./scenes { item_titled, lawyer_with_edition, lawyer_with_example, rewrite }
 
 with scenarios, test_tabs
 

@@ -1,38 +1,8 @@
 import tasks
-import server/scenarios { TestClient, anonymous }
+import server/scenarios { anonymous }
 import ./account { joined, signed_in }
 import ./main { play }
-import ./people { invited }
-
-// Returns a lawyer, Lee, who has put the example in the draft.
-pub fn lawyer_with_example() -> TestClient {
-  (lee, _) = invited("lee", :lawyer)
-  lee.send(Server.drafting.load_example())
-  lee
-}
-
-pub fn item_titled(lawyer: TestClient, title: Str) -> Item {
-  shown = lawyer.send(Server.drafting.workspace())
-  items = (shown.clauses + shown.definitions).map(it => it.item)
-  items.first_where(it => it.wording.title == title) else panic("not in the draft")
-}
-
-pub fn rewrite(lawyer: TestClient, title: Str, text: Str) {
-  item = item_titled(lawyer, title)
-  _ = lawyer.send(Server.drafting.reword(item.id, Edit.of(item.wording, Wording { title, text })))
-}
-
-pub fn rename(lawyer: TestClient, title: Str, new_title: Str) {
-  item = item_titled(lawyer, title)
-  change = Edit.of(item.wording, Wording { ..item.wording, title: new_title })
-  _ = lawyer.send(Server.drafting.reword(item.id, change))
-}
-
-pub fn move_before(lawyer: TestClient, title: Str, next_title: Str) {
-  lawyer.send(
-    Server.drafting.move(item_titled(lawyer, title).id, item_titled(lawyer, next_title).id)
-  )
-}
+import ./scenes { item_titled, lawyer_with_example, rewrite }
 
 test "a lawyer whose screen is out of date can't undo a colleague's work" with scenarios {
   play(() => {

@@ -3,15 +3,14 @@
 import test_tabs { css }
 import server/scenarios { anonymous, checkpoint, wait }
 import ./account { mailed_code, signed_in }
-import ./deadlines { Status, day, go_to, stands }
-import ./declining { decline_latest }
+import ./deadlines { Status }
 import ./editions
 import ./main { play_on }
-import ./new_deadlines { set_days }
-import ./notices { change_fee, letters, tidy_disputes }
-import ./outbox { mailed }
-import ./reminders { mailed_by }
 import ./reset
+import ./scenes {
+  change_fee, day, decline_latest, go_to, letters, mailed, mailed_by, set_days, stands,
+  tidy_disputes,
+}
 
 with scenarios, test_tabs
 

@@ -1,12 +1,10 @@
 import codec
 import sha256
 import test_tabs { css, open_tab }
-import server/scenarios { anonymous, power_loss, start }
+import server/scenarios { power_loss, start }
 import ./account { joined }
-import ./drafting { move_before }
 import ./main { play }
-import ./notices { change_usage_data }
-import ./publishing { amend, lawyer_with_edition, publish_draft }
+import ./scenes { amend, change_usage_data, lawyer_with_edition, move_before, publish_draft }
 
 with scenarios, test_tabs
 

@@ -2,11 +2,14 @@ import calls { Seen }
 import test_tabs { css, open_tab, wait }
 import server/scenarios { stored_rows }
 import ./account { join_by_form, joined }
-import ./consenting { agree_to_latest, agreed, standing_of }
 import ./draft { Wording }
-import ./drafting { item_titled, move_before }
+import ./drafting
 import ./main { play }
-import ./publishing { Summary, amend, lawyer_with_edition, mark_all, mark_as, publish_draft }
+import ./publishing { Summary }
+import ./scenes {
+  agree_to_latest, agreed, amend, item_titled, lawyer_with_edition, mark_all, mark_as, move_before,
+  publish_draft, standing_of,
+}
 
 with scenarios, test_tabs
 

@@ -2,29 +2,16 @@
 import calls { Seen }
 import test_tabs { css, open_tab }
 import server/scenarios { TestClient }
-import ./account { signed_in }
-import ./consenting { agreed, due }
 import ./draft { Wording }
-import ./drafting { item_titled, rename, rewrite }
+import ./drafting
 import ./editions
 import ./main { play }
-import ./publishing { amend, change_titled, publish_draft }
+import ./publishing
+import ./scenes {
+  agreed, amend, change_titled, due, item_titled, lawyer_with, publish_draft, rename, rewrite,
+}
 
 with scenarios, test_tabs
-
-// The clauses are headed A, B and so on.
-pub fn lawyer_with(names: [Str], clauses: [Str]) -> TestClient {
-  lawyer = signed_in("admin")
-  for title in names {
-    lawyer.send(Server.drafting.add(:definition, Wording { title, text: "means one thing." }))
-  }
-
-  for index, text in clauses {
-    lawyer.send(Server.drafting.add(:clause, Wording { title: "ABCD"[index..=index], text }))
-  }
-
-  lawyer
-}
 
 // Returns a customer who agreed to the draft, before these definitions changed substantially.
 fn customer_behind(lawyer: TestClient, changed: [Str]) -> TestClient {

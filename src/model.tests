@@ -3,18 +3,21 @@
 import calls { Seen }
 import server/scenarios { TestClient, checkpoint, move_clock, wait }
 import ./account { joined, signed_in }
-import ./consenting { agree_to_latest, standing_of }
+import ./consenting
 import ./customers
-import ./deadlines { Status, time_now }
-import ./declining { decline_latest }
+import ./deadlines { Status }
 import ./draft { Wording }
-import ./drafting { item_titled, rewrite }
+import ./drafting
 import ./editions
 import ./main { play }
-import ./new_deadlines { set_days }
+import ./new_deadlines
 import ./notices
 import ./previews
-import ./publishing { publish_draft, seen_draft }
+import ./publishing
+import ./scenes {
+  agree_to_latest, decline_latest, item_titled, publish_draft, rewrite, seen_draft, set_days,
+  standing_of, time_now,
+}
 
 table Part | title: Str | is_clause: Bool {
   fee      | "Fee"      | false

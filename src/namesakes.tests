@@ -4,11 +4,14 @@ import test_tabs { BrowserTab, css }
 import server/scenarios { TestClient }
 import ./account { signed_in }
 import ./changes { Weight }
-import ./consenting { agree_to_latest, agreed, due }
 import ./draft { Wording }
-import ./drafting { item_titled, rename, rewrite }
+import ./drafting
 import ./main { play }
-import ./publishing { amend, lawyer_with_edition, mark_all, mark_as, publish_draft }
+import ./publishing
+import ./scenes {
+  agree_to_latest, agreed, amend, due, item_titled, lawyer_with_edition, mark_all, mark_as,
+  publish_draft, rename, rewrite,
+}
 
 with scenarios, test_tabs
 

@@ -4,38 +4,19 @@ import server/scenarios {
   TestClient, checkpoint, kill, power_loss, set_peer, start, stored_rows, wait,
 }
 import ./account { joined, signed_in }
-import ./consenting { agree_to_latest, agreed, due }
-import ./customers
-import ./deadlines { Status, day, go_to, lawyer_on, stands }
-import ./declining { decline_latest }
+import ./consenting
+import ./deadlines { Status }
 import ./draft { Wording }
-import ./drafting { item_titled }
+import ./drafting
 import ./main { play }
-import ./notices { change_fee, change_usage_data, letters, two_customers }
-import ./outbox { mailed }
 import ./people { id_of, invited }
-import ./publishing { mark_as, publish_draft }
-import ./reminders { mailed_by }
+import ./scenes {
+  agree_to_latest, agreed, change_fee, change_usage_data, day, decline_latest, due, go_to,
+  item_titled, lawyer_on, letters, mailed, mailed_by, mark_as, new_deadlines_of, publish_draft,
+  seen_deadline, set_days, stands, two_customers,
+}
 
 with scenarios
-
-pub fn seen_deadline(lawyer: TestClient, name: Str) -> Seen<Replaced> {
-  customer_id = id_of(lawyer, name)
-  deadline = lawyer.send(Server.customers.record(customer_id)).position.deadline
-  Seen.of(Replaced { customer_id, deadline })
-}
-
-pub fn set_days(lawyer: TestClient, name: Str, days: Days) {
-  lawyer.send(Server.new_deadlines.set(seen_deadline(lawyer, name), days))
-}
-
-// The day on which each was set, and its own day, oldest first. They and a lawyer have to agree.
-pub fn recorded(name: Str) -> List<(Int, Int)> {
-  (admin, first) = (signed_in("admin"), day(0))
-  own = signed_in(name).send(Server.new_deadlines.record())
-  expect admin.send(Server.customers.record(id_of(admin, name))).new_deadlines == own
-  own.reversed().map(it => ((it.set_at - first) / 24h, (it.deadline - first) / 24h))
-}
 
 // Ann and Bo have had their notices of edition 2. This returns Lee on that day, once any reminders
 // have gone too.
@@ -76,7 +57,7 @@ test "a new deadline no longer counts once they agree, but stays in their record
     expect mailed(since).has("bo Notice: edition 3, clauses [3] by day 36")
     expect mailed_by(day(36) + 1s).has("bo Reminder: edition 3, clauses [3] by day 36")
     expect stands("bo") == (Status.overdue, some(36))
-    expect mailed_by(day(74)) == [] and recorded("bo") == [(20, 80)]
+    expect mailed_by(day(74)) == [] and new_deadlines_of("bo") == [(20, 80)]
   })
 }
 
@@ -154,8 +135,9 @@ test "an overdue customer can be set one deadline after another, which outlast a
     set_days(lawyer_on(44), "bo", 20)
     if each(true, false) { kill() } else { power_loss() }
     start([])
-    expect stands("bo") == (Status.asked_again, some(64)) and recorded("bo") == [(35, 45), (44, 64)]
-    expect stands("ann") == (Status.overdue, some(30)) and recorded("ann") == []
+    expect stands("bo") == (Status.asked_again, some(64))
+      and new_deadlines_of("bo") == [(35, 45), (44, 64)]
+    expect stands("ann") == (Status.overdue, some(30)) and new_deadlines_of("ann") == []
     expect mailed_by(day(58)) == ["bo Reminder: edition 2, clauses [4, 5, 6] by day 64"]
 
     last = bo.send(Server.new_deadlines.record())[0]
@@ -222,7 +204,7 @@ test "a new deadline may shorten the last one, but never an edition's notice per
     go_to(day(3) + 1h)
     expect set_days(lee, "bo", 26) fails e
       and e.message == "That would cut their notice period short. Give at least 27 days."
-    expect recorded("bo") == []
+    expect new_deadlines_of("bo") == []
     set_days(lee, "bo", 140)
     expect set_days(lee, "bo", 14) fails e and e.message.contains("at least 27 days")
     expect stands("bo") == (Status.asked_again, some(143))
@@ -262,7 +244,7 @@ test "of two lawyers who set a deadline at once, one is told that it has changed
         () => lee.post_call(Server.new_deadlines.set(seen, 60)).status() == 200,
         () => mo.post_call(Server.new_deadlines.set(seen, 40)).status() == 200,
       )
-      expect first != second and recorded("bo") == [(0, if first { 60 } else { 40 })]
+      expect first != second and new_deadlines_of("bo") == [(0, if first { 60 } else { 40 })]
     })
   })
 }

@@ -1,45 +1,17 @@
 import calls { Seen }
 import test_tabs { css }
-import server/scenarios { TestClient, set_peer }
+import server/scenarios { set_peer }
 import ./account { joined, signed_in }
-import ./consenting { agree_to_latest, agreed }
 import ./draft { Wording }
-import ./drafting { item_titled }
+import ./drafting
 import ./main { play }
 import ./people { id_of }
-import ./publishing { NoticeDays, amend, lawyer_with_edition, mark_as, publish_draft }
-import ./customers
+import ./scenes {
+  agree_to_latest, agreed, change_fee, change_usage_data, item_titled, letters, mark_as,
+  publish_draft, tidy_disputes, two_customers,
+}
 
 with scenarios, test_tabs
-
-// Returns Lee, and Ann and Bo, who have agreed to edition 1.
-pub fn two_customers() -> (TestClient, TestClient, TestClient) {
-  (lawyer_with_edition(), agreed("ann"), agreed("bo"))
-}
-
-pub fn change_usage_data(lawyer: TestClient, days: NoticeDays = 30) {
-  amend(lawyer, "Usage Data", :substantial, "means where you are.")
-  publish_draft(lawyer, "We now record your location.", days)
-}
-
-pub fn change_fee(lawyer: TestClient, days: NoticeDays = 30) {
-  amend(lawyer, "Fee", :substantial, "means $9.")
-  publish_draft(lawyer, "A new price.", days)
-}
-
-pub fn tidy_disputes(lawyer: TestClient) {
-  amend(lawyer, "Disputes", :minor, "Irish law governs these terms.")
-  publish_draft(lawyer, "Fewer words.")
-}
-
-// What a lawyer reads in their record, oldest first.
-pub fn letters(name: Str) -> List<Text> {
-  admin = signed_in("admin")
-  admin.send(Server.customers.record(id_of(admin, name))).letters.reversed().map(it => {
-    delivery = if it.delivery is :sent(_) { "sent" } else { "{it.delivery}" }
-    "{it.purpose.name} {it.edition} {delivery}"
-  })
-}
 
 test "a notice is recorded for each customer who is asked, and is dropped if they're inactive" {
   play(() => {

@@ -1,32 +1,18 @@
 import test_tabs
 import server/scenarios {
-  Checkpoint, becomes_true, checkpoint, kill, power_loss, set_peer, start, stored_rows, wait,
+  becomes_true, checkpoint, kill, power_loss, set_peer, start, stored_rows, wait,
 }
-import ./account { joined, signed_in }
-import ./consenting { agree_to_latest, agreed }
-import ./deadlines { Status, lawyer_on, stands, time_now }
+import ./account { joined }
 import ./main { play }
-import ./notices { change_fee, change_usage_data, letters, tidy_disputes, two_customers }
+import ./notices
 import ./people { id_of }
-import ./publishing { amend, publish_draft }
+import ./publishing
+import ./scenes {
+  agree_to_latest, agreed, amend, change_fee, change_usage_data, lawyer_on, lawyer_with_edition,
+  letters, mailed, publish_draft, seen_draft, stands, tidy_disputes, time_now, two_customers,
+}
 
 with scenarios, test_tabs
-
-// Who has been mailed since then, with each mail's kind, edition, clauses and day of deadline.
-pub fn mailed(since: Checkpoint) -> List<Text> {
-  wait(3s)
-  found = since.outgoing_calls("MAIL").map(it => {
-    lines = it.body.lines()
-    clauses = lines.filter_map(line => line.cut('.').0.to_int())
-    date = lines.filter_map(line => line.strip_prefix("Your deadline is "))[0].first_bytes(10)
-    days =
-      time.days_between(time.date(deadlines.day(0)), time.Date.parse(date) else panic("no date"))
-    subject = it.header("subject").cut_text(" of ").0
-    "{it.text.cut('@').0.replace("MAIL ", "")} {subject}, clauses {clauses} by day {days}"
-  })
-
-  found.sorted()
-}
 
 test "each active customer who is asked gets one notice, and nobody else does" {
   play(() => {
@@ -169,9 +155,9 @@ test "a notice is sent whatever its summary has in it" (odd: Text) {
 test "whatever fails, a customer who is asked gets a notice in the end" {
   set_time_limit(5m)
   play(() => {
-    (lee, ann) = (publishing.lawyer_with_edition(), agreed("ann"))
+    (lee, ann) = (lawyer_with_edition(), agreed("ann"))
     amend(lee, "Fee", :substantial, "means $9.")
-    call = Server.publishing.publish(publishing.seen_draft(lee), "A new price.")
+    call = Server.publishing.publish(seen_draft(lee), "A new price.")
     since = checkpoint()
     simulate(() => {
       _ = lee.post_call(call)

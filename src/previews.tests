@@ -1,10 +1,10 @@
 import test_tabs { css }
 import server/scenarios
 import ./account { signed_in }
-import ./customers { lawyer_with_customers }
-import ./drafting { rewrite }
 import ./main { play }
-import ./publishing { amend, lawyer_with_edition, mark_as, publish_draft }
+import ./scenes {
+  amend, lawyer_with_customers, lawyer_with_edition, mark_as, publish_draft, rewrite,
+}
 
 test "a lawyer's preview is what customers are then shown" with scenarios, test_tabs {
   play(() => {

@@ -3,19 +3,16 @@ import test_tabs { BrowserTab, css }
 import server/scenarios { TestClient }
 import ./account { let_sessions_end, sign_in_by_form, signed_in }
 import ./draft { Wording }
-import ./drafting { item_titled, lawyer_with_example, move_before, rename, rewrite }
+import ./drafting
 import ./editions
 import ./main { play }
-import ./mentions { lawyer_with }
-import ./publishing { amend, change_titled, lawyer_with_edition, mark_as, publish_draft }
+import ./publishing
+import ./scenes {
+  amend, change_titled, item_titled, lawyer_with, lawyer_with_edition, lawyer_with_example,
+  move_before, press_publish, publish_draft, rename, rewrite,
+}
 
 with scenarios, test_tabs
-
-pub fn press_publish(tab: BrowserTab) {
-  tab.type("Summary for customers", "We collect more.")
-  tab.click(css("button", text: "Publish edition 2"))
-  tab.click("Publish")
-}
 
 test "a lawyer sees how far each change reaches, marks it and publishes" {
   play(() => {

@@ -1,52 +1,16 @@
 import tasks
-import server/scenarios { TestClient }
+import server/scenarios
 import ./account { joined, signed_in }
 import ./draft { Wording }
-import ./drafting { item_titled, lawyer_with_example, rewrite }
+import ./drafting
 import ./editions
 import ./main { play }
+import ./scenes {
+  amend, change_titled, lawyer_with_edition, lawyer_with_example, mark_as, publish_draft, rewrite,
+  seen_draft,
+}
 
 with scenarios
-
-pub fn change_titled(lawyer: TestClient, title: Str) -> Change {
-  listed_changes = lawyer.send(Server.publishing.plan()).changes.map(it => it.change)
-  listed_changes.first_where(it => it.after?.title == title or it.before?.title == title)
-    else panic("it hasn't changed")
-}
-
-pub fn mark_as(lawyer: TestClient, title: Str, weight: Weight) {
-  lawyer.send(Server.publishing.mark(Seen.of(change_titled(lawyer, title)), weight))
-}
-
-pub fn mark_all(lawyer: TestClient, weight: Weight) {
-  for it in lawyer.send(Server.publishing.plan()).changes.filter(it => it.may_be_minor) {
-    lawyer.send(Server.publishing.mark(Seen.of(it.change), weight))
-  }
-}
-
-pub fn amend(lawyer: TestClient, title: Str, weight: Weight, text: Str) {
-  rewrite(lawyer, title, text)
-  mark_as(lawyer, title, weight)
-}
-
-pub fn seen_draft(lawyer: TestClient) -> Seen<Proposal> {
-  Seen.of(lawyer.send(Server.publishing.plan()).proposal)
-}
-
-// This ticks the box to go ahead, if there is one.
-pub fn publish_draft(lawyer: TestClient, summary: Summary = "An update.", days: NoticeDays = 30) {
-  shown = lawyer.send(Server.publishing.plan())
-  _ = lawyer.send(
-    Server.publishing.publish(Seen.of(shown.proposal), summary, shown.unreached, days)
-  )
-}
-
-// Returns a lawyer, Lee, who has published the example as edition 1.
-pub fn lawyer_with_edition() -> TestClient {
-  lee = lawyer_with_example()
-  publish_draft(lee, "Our first terms.")
-  lee
-}
 
 test "a draft isn't published while it's empty, unchanged or unmarked" {
   play(() => {

@@ -1,25 +1,16 @@
 import calls { Seen }
 import test_tabs { css }
 import server/scenarios { checkpoint, kill, set_peer, start, wait }
-import ./consenting { agree_to_latest }
-import ./deadlines { day, go_to, lawyer_on }
 import ./draft { Wording }
-import ./drafting { item_titled, move_before }
+import ./drafting
 import ./main { play }
-import ./notices { change_fee, change_usage_data, letters, tidy_disputes, two_customers }
-import ./outbox { mailed }
 import ./people { id_of }
-import ./publishing { mark_as, publish_draft }
+import ./scenes {
+  agree_to_latest, change_fee, change_usage_data, day, go_to, item_titled, lawyer_on, letters,
+  mailed, mailed_by, mark_as, move_before, publish_draft, tidy_disputes, two_customers,
+}
 
 with scenarios, test_tabs
-
-// What's mailed as the clock is moved on to that moment.
-pub fn mailed_by(moment: Moment) -> List<Text> {
-  wait(3s)
-  since = checkpoint()
-  go_to(moment)
-  mailed(since)
-}
 
 test "only a customer who hasn't agreed is reminded, once, seven days before their deadline" {
   play(() => {
