@@ -13,8 +13,8 @@ import ./people { invited }
 import ./publishing { Change, Proposal }
 import ./reset
 import ./scenes {
-  agree_to_latest, agreed, amend, decline_latest, lawyer_with_edition, move_before, publish_draft,
-  seen_deadline, set_days, standing_of,
+  add_item, agree_to_latest, agreed, amend, decline_latest, lawyer_with_edition, move_before,
+  publish_draft, seen_deadline, set_days, standing_of,
 }
 
 // This fails if a user can see or change what's another's, or use what's only for staff. It finds
@@ -69,7 +69,7 @@ test "a customer can't tell which of the others has agreed" with scenarios {
   two_worlds.run(play, worlds => {
     // The outsiders try every word of the scene in every route, so the terms have to be short.
     admin = signed_in("admin")
-    admin.send(Server.drafting.add(:clause, Wording { title: "Paying", text: "Pay." }))
+    add_item(admin, :clause, "Paying", "Pay.")
     publish_draft(admin)
     (ann, bo, cy, di) = (joined("ann"), joined("bo"), joined("cy"), agreed("di"))
     amend(admin, "Paying", :substantial, "Pay more.")  // so that Di has something to decline
@@ -92,7 +92,7 @@ test "a customer can't tell which of the others has declined" with scenarios {
   set_time_limit(5m)
   two_worlds.run(play, worlds => {
     admin = signed_in("admin")
-    admin.send(Server.drafting.add(:clause, Wording { title: "Paying", text: "Pay." }))
+    add_item(admin, :clause, "Paying", "Pay.")
     publish_draft(admin)
     (ann, bo, cy) = (agreed("ann"), agreed("bo"), agreed("cy"))
     amend(admin, "Paying", :substantial, "Pay more.")
@@ -119,7 +119,7 @@ test "a customer can't tell which of the others has a new deadline" with scenari
   set_time_limit(5m)
   two_worlds.run(play, worlds => {
     admin = signed_in("admin")
-    admin.send(Server.drafting.add(:clause, Wording { title: "Paying", text: "Pay." }))
+    add_item(admin, :clause, "Paying", "Pay.")
     publish_draft(admin)
     (_, _, cy) = (agreed("ann"), agreed("bo"), agreed("cy"))
     amend(admin, "Paying", :substantial, "Pay more.")

@@ -6,35 +6,23 @@ import ./consenting
 import ./declining
 import ./main { play }
 import ./scenes {
-  agree_to_latest, agreed, amend, change_fee, decline_latest, lawyer_with_edition, publish_draft,
-  tidy_disputes,
+  agree_to_latest, agreed, change_fee, change_usage_data, decline_latest, lawyer_with_edition,
+  press_decline, tidy_disputes,
 }
 
 with scenarios, test_tabs
 
-fn collect(what: Str) {
-  admin = signed_in("admin")
-  amend(admin, "Usage Data", :substantial, "means your device and {what}.")
-  publish_draft(admin)
-}
-
 // Ann has agreed to edition 1, and this tab shows her edition 2.
 fn reading_edition_2() -> BrowserTab {
   (_, ann) = (lawyer_with_edition(), agreed("ann"))
-  collect("your browser")
+  change_usage_data(signed_in("admin"), to: "your browser")
   ann.open_tab("/")
 }
 
 type Answer = agree | decline
 
 fn press(tab: BrowserTab, answer: Answer) {
-  match answer {
-    :agree => tab.click("I agree")
-    :decline => {
-      tab.click("Decline")
-      tab.click("Yes, decline")
-    }
-  }
+  if answer == :agree { tab.click("I agree") } else { press_decline(tab) }
 }
 
 // The editions that they've given that answer to, newest first.
@@ -66,7 +54,7 @@ test "after Back, a press is stopped if an edition came meanwhile, and its chang
     (width, height) = each((1280, 720), (390, 800))
     tab.resize(width, height)
     tab.click("all the differences")
-    collect("your exact location")
+    change_usage_data(signed_in("admin"), to: "your device and your exact location")
     wait(each(10s, 0s))  // The page may or may not have heard of it.
     tab.back()
     expect_stop(tab, "ann", answer)
@@ -114,7 +102,7 @@ test "a new customer's press is stopped after they come back from the edition th
   play(() => {
     (_, tab) = (lawyer_with_edition(), joined("bo").open_tab("/"))
     tab.click("edition 1")
-    collect("your browser")
+    change_usage_data(signed_in("admin"), to: "your browser")
     tab.back()
     expect_stop(tab, "bo", :agree)
     expect_one_press(tab, "bo", :agree, 2)
@@ -124,7 +112,7 @@ test "a new customer's press is stopped after they come back from the edition th
 test "a press is stopped after a reload, even a second one" {
   play(() => {
     tab = reading_edition_2()
-    collect("your exact location")
+    change_usage_data(signed_in("admin"), to: "your exact location")
     for _ in 0..each(1, 2) { tab.reload() }
     expect_stop(tab, "ann", :agree)
     expect_one_press(tab, "ann", :agree, 3)
@@ -148,7 +136,7 @@ test "a press is stopped after signing in again" {
     (tab, absence) = (reading_edition_2(), Absence.all[each(0..3)])
     if absence == :signs_out { tab.click("Sign out") } else { let_sessions_end() }
     if absence == :session_ends_and_page_reloads { tab.reload() }
-    collect("your exact location")
+    change_usage_data(signed_in("admin"), to: "your exact location")
     sign_in_by_form(tab, "ann", "a-password")
     expect_stop(tab, "ann", :agree)
     expect_one_press(tab, "ann", :agree, 3)
@@ -159,10 +147,10 @@ test "a press is stopped after a link, even if the browser will store nothing" {
   play(() => {
     tab = reading_edition_2()
     tab.set_storage_full(true)
-    collect("your exact location")
+    change_usage_data(signed_in("admin"), to: "your exact location")
     expect_stop(tab, "ann", :agree)
     tab.click("Your record")
-    collect("your contacts")
+    change_usage_data(signed_in("admin"), to: "your contacts")
     tab.click("Your terms")
     expect_stop(tab, "ann", :agree)
     expect_one_press(tab, "ann", :agree, 4)
@@ -172,7 +160,7 @@ test "a press is stopped after a link, even if the browser will store nothing" {
 test "one press is enough in a new tab" {
   play(() => {
     _ = reading_edition_2()
-    collect("your exact location")
+    change_usage_data(signed_in("admin"), to: "your exact location")
     expect_one_press(signed_in("ann").open_tab("/"), "ann", :agree, 3)
   })
 }
@@ -182,7 +170,7 @@ test "one press is enough once they've seen their decline, and left" {
     tab = reading_edition_2()
     expect_one_press(tab, "ann", :decline, 2)
     tab.click("Your record")
-    collect("your exact location")
+    change_usage_data(signed_in("admin"), to: "your exact location")
     if each(true, false) { tab.back() } else { tab.click("Your terms") }
     expect_one_press(tab, "ann", :agree, 3)
   })
@@ -192,7 +180,7 @@ test "after their decline, a newer edition stops a press only while they stay on
   play(() => {
     tab = reading_edition_2()
     expect_one_press(tab, "ann", :decline, 2)
-    collect("your exact location")
+    change_usage_data(signed_in("admin"), to: "your exact location")
     wait(10s)
     if each(true, false) { tab.reload() } else { expect_stop(tab, "ann", :agree) }
     expect_one_press(tab, "ann", :agree, 3)
@@ -206,7 +194,7 @@ test "a consent that they haven't seen recorded isn't settled by their earlier d
     wait(1s)
     tab.set_network(:lost_reply(1))
     tab.click("I agree")
-    collect("your exact location")
+    change_usage_data(signed_in("admin"), to: "your exact location")
     wait(10s)
     tab.reload()
     expect_stop(tab, "ann", :agree)
@@ -218,7 +206,7 @@ test "one press is enough for another customer in the same tab" {
   play(() => {
     (tab, _) = (reading_edition_2(), joined("bo"))
     tab.click("Sign out")
-    collect("your exact location")
+    change_usage_data(signed_in("admin"), to: "your exact location")
     sign_in_by_form(tab, "bo", "a-password")
     expect_one_press(tab, "bo", :agree, 3)
   })
@@ -260,7 +248,7 @@ test "a press is stopped just when this tab showed them an older edition that's 
   set_time_limit(5m)
   play(() => {
     (_, _, _) = (lawyer_with_edition(), agreed("ann"), agreed("bo"))
-    collect("edition 2")
+    change_usage_data(signed_in("admin"), to: "edition 2")
     var tab = signed_in("ann").open_tab("/"), name = "ann", latest = 2
 
     // By customer, the edition that this tab first gave them to answer.
@@ -279,7 +267,9 @@ test "a press is stopped just when this tab showed them an older edition that's 
 
       if turn.brings_edition { latest += 1 }
       make_move(edit tab, name, turn.move, () => {
-        if turn.brings_edition { collect("edition {latest}") }
+        if turn.brings_edition {
+          change_usage_data(signed_in("admin"), to: "edition {latest}")
+        }
       })
 
       if tab.is_visible("Decline") { _ = reading.get_or_insert(name, latest) }

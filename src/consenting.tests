@@ -1,13 +1,12 @@
 import tasks
 import server/scenarios { TestClient, anonymous, power_loss, start, stored_rows }
 import ./account { joined }
-import ./draft { Wording }
 import ./drafting
 import ./main { play }
 import ./publishing
 import ./scenes {
-  agree_to_latest, agreed, amend, due, item_titled, lawyer_with_edition, mark_all, move_before,
-  publish_draft, rename, rewrite, seen_draft, standing_of,
+  add_item, agree_to_latest, agreed, amend, due, item_titled, lawyer_with_edition, mark_all,
+  move_before, publish_draft, remove_item, rename, rewrite, seen_draft, standing_of,
 }
 
 with scenarios
@@ -45,8 +44,8 @@ test "moving a clause by cutting and pasting it asks nothing" {
   play(() => {
     (lee, ann) = (lawyer_with_edition(), agreed("ann"))
     cut = item_titled(lee, "Paying")
-    lee.send(Server.drafting.remove(Seen.of(cut)))
-    lee.send(Server.drafting.add(:clause, cut.wording))
+    remove_item(lee, "Paying")
+    add_item(lee, :clause, "Paying", cut.wording.text)
     mark_all(lee, :minor)
     publish_draft(lee)
     expect due(ann) == []
@@ -76,21 +75,21 @@ fn retype(lawyer: TestClient, title: Str, way: Retyping) {
   match way {
     :cut_first => {
       replace_throughout(lawyer, "[[{title}]]", "[to follow]")
-      lawyer.send(Server.drafting.remove(Seen.of(item)))
-      lawyer.send(Server.drafting.add(item.kind, item.wording))
+      remove_item(lawyer, title)
+      add_item(lawyer, item.kind, title, item.wording.text)
       replace_throughout(lawyer, "[to follow]", "[[{title}]]")
     }
     :paste_first => {
-      lawyer.send(Server.drafting.add(item.kind, Wording { ..item.wording, title: "Copy" }))
+      add_item(lawyer, item.kind, "Copy", item.wording.text)
       replace_throughout(lawyer, "[[{title}]]", "[[Copy]]")
-      lawyer.send(Server.drafting.remove(Seen.of(item)))
+      remove_item(lawyer, title)
       rename(lawyer, "Copy", title)
     }
     :set_aside => {
       rename(lawyer, title, "Old {title}")
-      lawyer.send(Server.drafting.add(item.kind, item.wording))
+      add_item(lawyer, item.kind, title, item.wording.text)
       replace_throughout(lawyer, "Old {title}", title)
-      lawyer.send(Server.drafting.remove(Seen.of(item_titled(lawyer, "Old {title}"))))
+      remove_item(lawyer, "Old {title}")
     }
   }
 }

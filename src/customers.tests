@@ -3,7 +3,9 @@ import server/scenarios
 import ./account { joined, signed_in }
 import ./main { play }
 import ./people { id_of, invited }
-import ./scenes { agree_to_latest, lawyer_with_customers, lawyer_with_edition }
+import ./scenes {
+  agree_to_latest, download_register, lawyer_with_customers, lawyer_with_edition, plain_texts,
+}
 
 with scenarios, test_tabs
 
@@ -21,8 +23,7 @@ test "the register shows where each customer stands" {
     expect tab.texts(css("tbody tr > :nth-child(4)")) == ["4", "1", "0", "7", "7", "4"]
     expect tab.texts(css("tbody tr > :nth-child(5)")) == ["1", "2", "3", "", "", "1"]
 
-    tab.click("Download as CSV")
-    lines = tab.downloads()[0].text().replace("\"", "").lines().map(line => Text(line))
+    lines = download_register(tab)
     expect lines.size == 7 and lines[4] == "di,di@example.com,Never agreed,7,,,"
     expect lines[2].starts_with("bo,bo@example.com,To agree again,1,2,2027-03-02T09:")
   })
@@ -33,16 +34,14 @@ test "a customer and a lawyer read the same record, which names the exact text" 
     office = lawyer_with_customers().open_tab("/customers")
     office.click("bo")
     for tab in [office, signed_in("bo").open_tab("/record")] {
-      expect tab.texts(css(".timeline .row > *, .timeline .legal"))
-          .map(it => it.replace("\u{202f}", " "))
-        == [
-          "Agreed to edition 2",
-          "Mar 2, 2027, 9:00 AM",
-          "Asked about: 4. Privacy; 5. Sharing; 6. Leaving.",
-          "Agreed to edition 1",
-          "Mar 1, 2027, 9:00 AM",
-          "Shown in full.",
-        ]
+      expect plain_texts(tab, ".timeline .row > *, .timeline .legal") == [
+        "Agreed to edition 2",
+        "Mar 2, 2027, 9:00 AM",
+        "Asked about: 4. Privacy; 5. Sharing; 6. Leaving.",
+        "Agreed to edition 1",
+        "Mar 1, 2027, 9:00 AM",
+        "Shown in full.",
+      ]
       fingerprints = tab.texts(css("code"))
       tab.click("Agreed to edition 1")
       expect tab.texts(css("code")) == fingerprints[1..]
@@ -61,8 +60,7 @@ test "a customer's record shows a lawyer their status and deadline" {
       ("lee", "Inactive", "None"),
     ] {
       tab = lee.open_tab("/customers/{id_of(lee, name)}")
-      expect tab.texts(css(".position dd")).map(it => it.replace("\u{202f}", " "))
-        == [status, deadline]
+      expect plain_texts(tab, ".position dd") == [status, deadline]
     }
   })
 }

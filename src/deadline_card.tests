@@ -5,8 +5,8 @@ import ./main { play }
 import ./new_deadlines
 import ./people { id_of }
 import ./scenes {
-  agree_to_latest, change_usage_data, day, go_to, lawyer_on, new_deadlines_of, set_days,
-  two_customers,
+  agree_to_latest, change_usage_data, day, download_register, go_to, lawyer_on, new_deadlines_of,
+  plain_texts, set_days, two_customers,
 }
 
 with scenarios, test_tabs
@@ -22,26 +22,22 @@ fn record_on(number: Int) -> BrowserTab {
   tab
 }
 
-fn read_all(tab: BrowserTab, selector: Str) -> List<Text> {
-  tab.texts(css(selector)).map(it => it.replace("\u{202f}", " "))
-}
-
 test "a new deadline shows in both records, on their screen, in the register and in its download" {
   play(() => {
     office = record_on(28)
-    expect read_all(office, ".position dd") == ["To agree again", "Mar 31, 2027, 9:00 AM"]
+    expect plain_texts(office, ".position dd") == ["To agree again", "Mar 31, 2027, 9:00 AM"]
     expect office.value("Days from now") == "14" and office.count(css(".new-deadlines")) == 0
     office.click("Set a new deadline")
-    expect read_all(office, ".position dd") == ["To agree again", "Apr 12, 2027, 9:00 AM"]
+    expect plain_texts(office, ".position dd") == ["To agree again", "Apr 12, 2027, 9:00 AM"]
 
     go_to(day(35) + 10s)
     wait(3s)
     (lee, bo) = (signed_in("lee"), signed_in("bo"))
-    expect read_all(bo.open_tab("/"), ".deadline") == ["Your deadline is Apr 12, 2027, 9:00 AM."]
+    expect plain_texts(bo.open_tab("/"), ".deadline") == ["Your deadline is Apr 12, 2027, 9:00 AM."]
     for tab in [bo.open_tab("/record"), lee.open_tab("/customers/{id_of(lee, "bo")}")] {
-      expect read_all(tab, ".new-deadlines li > *")
+      expect plain_texts(tab, ".new-deadlines li > *")
         == ["Apr 12, 2027, 9:00 AM", "Set Mar 29, 2027, 9:00 AM"]
-      expect read_all(tab, ".letters li > *")[..4] == [
+      expect plain_texts(tab, ".letters li > *")[..4] == [
         "Reminder of edition 2", "Sent Apr 5, 2027, 9:00 AM",
         "Reminder of edition 2", "Sent Mar 24, 2027, 9:00 AM",
       ]
@@ -49,11 +45,10 @@ test "a new deadline shows in both records, on their screen, in the register and
 
     expect signed_in("ann").open_tab("/record").count(css(".new-deadlines")) == 0
     register = lee.open_tab("/customers")
-    expect read_all(register, "tbody .status") == ["Overdue", "To agree again"]
-    expect read_all(register, "tbody tr > :nth-child(7)").map(it => it.first_bytes(12))
+    expect plain_texts(register, "tbody .status") == ["Overdue", "To agree again"]
+    expect plain_texts(register, "tbody tr > :nth-child(7)").map(it => it.first_bytes(12))
       == ["Mar 31, 2027", "Apr 12, 2027"]
-    register.click("Download as CSV")
-    lines = register.downloads()[0].text().replace("\"", "").lines().map(line => Text(line))
+    lines = download_register(register)
     expect lines[1].ends_with(",{day(30)}")
     expect lines[2].ends_with(",{bo.send(Server.new_deadlines.record())[0].deadline}")
   })
@@ -79,11 +74,11 @@ test "the form says why it's refused, and can then be used more than once" {
       wait(2s)
     }
 
-    expect read_all(tab, ".new-deadlines li > div")
+    expect plain_texts(tab, ".new-deadlines li > div")
       == ["Apr 13, 2027, 9:00 AM", "Mar 3, 2028, 9:00 AM"]
     agree_to_latest(signed_in("bo"))
     wait(2s)
-    expect read_all(tab, ".position dd") == ["Up to date", "None"]
+    expect plain_texts(tab, ".position dd") == ["Up to date", "None"]
     tab.click("Set a new deadline")
     expect tab.has_text(css(".position form"), "This customer is up to date")
     expect new_deadlines_of("bo") == [(3, 368), (3, 43)]

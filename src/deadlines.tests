@@ -5,8 +5,8 @@ import ./consenting
 import ./customers
 import ./main { play }
 import ./scenes {
-  agree_to_latest, amend, change_fee, change_usage_data, day, due, go_to, lawyer_on, press_publish,
-  stands, tidy_disputes, two_customers,
+  agree_to_latest, amend, change_fee, change_usage_data, day, download_register, due, go_to,
+  lawyer_on, plain_texts, press_publish, stands, tidy_disputes, two_customers,
 }
 
 with scenarios, test_tabs
@@ -38,7 +38,7 @@ test "an overdue customer has the same clauses due and no new consent, and can s
     bo = signed_in("bo")
     expect due(bo).size == 3 and bo.send(Server.consenting.record()).map(it => it.edition) == [1]
     tab = bo.open_tab("/")
-    expect tab.texts(css(".deadline")).map(it => it.replace("\u{202f}", " "))
+    expect plain_texts(tab, ".deadline")
       == ["Your deadline was Mar 31, 2027, 9:00 AM. You can still answer."]
     tab.click("I agree")
     expect stands("bo") == (Status.up_to_date, none) and tab.count(css(".deadline")) == 0
@@ -67,15 +67,13 @@ test "a shorter notice period doesn't cut an earlier one short" {
     go_to(day(21))
     expect stands("ann") == (Status.overdue, some(20))
     expect stands("bo") == (Status.asked_again, some(60))
-    expect bo.open_tab("/").texts(css(".deadline")).map(it => it.replace("\u{202f}", " "))
-      == ["Your deadline is Apr 30, 2027, 9:00 AM."]
+    expect plain_texts(bo.open_tab("/"), ".deadline") == ["Your deadline is Apr 30, 2027, 9:00 AM."]
 
     tab = lee.open_tab("/customers")
     expect tab.texts(css(".stats dt, .stats dd"))[..4] == ["To agree again", "1", "Overdue", "1"]
     expect tab.texts(css("tbody tr > :nth-child(7)")).map(it => it.first_bytes(12))
       == ["Mar 21, 2027", "Apr 30, 2027"]
-    tab.click("Download as CSV")
-    lines = tab.downloads()[0].text().replace("\"", "").lines().map(line => Text(line))
+    lines = download_register(tab)
     expect lines[0].ends_with(",Agreed on,Deadline") and lines[1].contains(",Overdue,1,2,")
     expect lines[2].ends_with(",{day(60)}")
   })

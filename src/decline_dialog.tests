@@ -1,19 +1,15 @@
-import test_tabs { BrowserTab, css, wait }
+import test_tabs { css, wait }
 import server/scenarios { stored_rows }
 import ./account { joined }
 import ./declining
 import ./main { play }
 import ./people { id_of }
 import ./scenes {
-  amend, change_fee, change_usage_data, publish_draft, standing_of, tidy_disputes, two_customers,
+  amend, change_fee, change_usage_data, press_decline, publish_draft, standing_of, tidy_disputes,
+  two_customers,
 }
 
 with scenarios, test_tabs
-
-fn decline(tab: BrowserTab) {
-  tab.click("Decline")
-  tab.click("Yes, decline")
-}
 
 test "a customer declines after confirming, and they and a lawyer read it in their record" {
   play(() => {
@@ -68,7 +64,7 @@ test "a record says when a decline gave no reason" {
     (lee, ann, _) = two_customers()
     change_usage_data(lee)
     tab = ann.open_tab("/")
-    decline(tab)
+    press_decline(tab)
     tab.click("Your record")
     expect tab.texts(css(".timeline h2, .timeline .legal"))[..2]
       == ["Declined edition 2", "No reason was given."]
@@ -83,10 +79,10 @@ test "an edition that's published while a customer reads isn't declined by their
     if is_confirming { tab.click("Decline") }
     change_fee(lee)
     wait(each(0s, 10s))  // The page may or may not have heard of it.
-    if is_confirming { tab.click("Yes, decline") } else { decline(tab) }
+    if is_confirming { tab.click("Yes, decline") } else { press_decline(tab) }
     expect tab.has_text(css("body"), "changed since") and stored_rows("declines") == []
     expect tab.count(css("dialog")) == 0 and tab.has_text(css("main"), "$9")
-    decline(tab)
+    press_decline(tab)
     expect bo.send(Server.declining.record()).map(it => it.edition) == [3]
   })
 }
@@ -99,12 +95,12 @@ test "neither button decides on an edition that came with the answer to either" 
     amend(lee, "Fee", :substantial, "means $9.")
     tab = bo.open_tab("/")
     tab.set_network(:lost_reply(1))
-    if each(true, false) { decline(tab) } else { tab.click("I agree") }
+    if each(true, false) { press_decline(tab) } else { tab.click("I agree") }
     publish_draft(lee)
     wait(10s)
 
     recorded = (stored_rows("consents"), stored_rows("declines"))
-    if each(true, false) { decline(tab) } else { tab.click("I agree") }
+    if each(true, false) { press_decline(tab) } else { tab.click("I agree") }
     expect (stored_rows("consents"), stored_rows("declines")) == recorded
     expect tab.has_text(css("body"), "changed since")
     tab.click("I agree")
@@ -117,7 +113,7 @@ test "one press is enough for an edition that came after they saw their decline,
     (lee, _, bo) = two_customers()
     change_usage_data(lee)
     tab = bo.open_tab("/")
-    decline(tab)
+    press_decline(tab)
     tab.click("Your record")
     tidy_disputes(lee)
     tab.click("Your terms")

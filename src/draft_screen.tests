@@ -1,11 +1,9 @@
-import calls { Seen }
 import test_tabs { BrowserTab, css }
 import server/scenarios
 import ./account { signed_in }
-import ./draft { Wording }
 import ./drafting
 import ./main { play }
-import ./scenes { item_titled, lawyer_with_edition, lawyer_with_example, rewrite }
+import ./scenes { add_item, lawyer_with_edition, lawyer_with_example, remove_item, rewrite }
 
 with scenarios, test_tabs
 
@@ -110,7 +108,7 @@ test "the draft shows what's new or reworded since the last edition" {
   play(() => {
     lee = lawyer_with_edition()
     rewrite(lee, "Fee", "means $9.")
-    lee.send(Server.drafting.add(:clause, Wording { title: "Ads", text: "We show ads." }))
+    add_item(lee, :clause, "Ads", "We show ads.")
     expect lee.open_tab("/draft").texts(css(".entry .badge")) == ["New", "Reworded"]
   })
 }
@@ -120,7 +118,7 @@ test "a lawyer keeps their typing if a colleague removes the clause meanwhile" {
     (tab, admin) = (lawyer_with_example().open_tab("/draft"), signed_in("admin"))
     tab.click("Edit Disputes")
     tab.type("Text", "Dutch law applies.")
-    admin.send(Server.drafting.remove(Seen.of(item_titled(admin, "Disputes"))))
+    remove_item(admin, "Disputes")
     test_tabs.wait(10s)
     tab.click("Save")
     expect tab.has_text(css("dialog"), "That has been removed from the draft.")

@@ -1,14 +1,11 @@
-import calls { Seen }
 import test_tabs { css, open_tab, wait }
 import server/scenarios { stored_rows }
 import ./account { join_by_form, joined }
-import ./draft { Wording }
-import ./drafting
 import ./main { play }
 import ./publishing { Summary }
 import ./scenes {
-  agree_to_latest, agreed, amend, item_titled, lawyer_with_edition, mark_all, mark_as, move_before,
-  publish_draft, standing_of,
+  add_item, agree_to_latest, agreed, amend, explain_change, item_titled, lawyer_with_edition,
+  mark_all, mark_as, move_before, publish_draft, remove_item, standing_of,
 }
 
 with scenarios, test_tabs
@@ -30,12 +27,7 @@ test "a customer sees each clause that a definition reaches, with the reason and
   play(() => {
     (lee, ann) = (lawyer_with_edition(), agreed("ann"))
     amend(lee, "Usage Data", :substantial, "means where you are.")
-    _ = lee.send(
-      Server.publishing.explain(
-        item_titled(lee, "Usage Data").id,
-        calls.Edit.of("", "We track you."),
-      )
-    )
+    explain_change(lee, "Usage Data", "We track you.")
     move_before(lee, "Privacy", "Who may join")
     publish_draft(lee, "More data.")
 
@@ -73,7 +65,7 @@ test "each changed definition is shown once, above the clauses, and unchanged wo
     amend(lee, "Partner", :substantial, "means anyone.")
     amend(lee, "Privacy", :minor, "We use your Personal Data.")
     amend(lee, "Disputes", :substantial, "French law applies.")
-    lee.send(Server.drafting.add(:clause, Wording { title: "Ads", text: "We use Usage Data." }))
+    add_item(lee, :clause, "Ads", "We use Usage Data.")
     previewed = lee.open_tab("/draft/preview/1")
     parts = css(".current b, .same-words")
     label = "Same words as you accepted"
@@ -127,7 +119,7 @@ test "wording is back to what was accepted, even if one of its words has since b
     amend(lee, "Disputes", :substantial, "French law applies.")
     publish_draft(lee)
     amend(lee, "Disputes", :minor, original)
-    lee.send(Server.drafting.add(:definition, Wording { title: "Ireland", text: "means Éire." }))
+    add_item(lee, :definition, "Ireland", "means Éire.")
     mark_as(lee, "Ireland", :minor)
     publish_draft(lee)
     expect ann.open_tab("/").texts(css(".why")) == [
@@ -139,8 +131,8 @@ test "wording is back to what was accepted, even if one of its words has since b
 test "a customer is shown a clause that's new, and one that's gone" {
   play(() => {
     (lee, ann) = (lawyer_with_edition(), agreed("ann"))
-    lee.send(Server.drafting.add(:clause, Wording { title: "Ads", text: "We show ads." }))
-    lee.send(Server.drafting.remove(Seen.of(item_titled(lee, "Your photos"))))
+    add_item(lee, :clause, "Ads", "We show ads.")
+    remove_item(lee, "Your photos")
     mark_as(lee, "Your photos", :substantial)
     publish_draft(lee)
     tab = ann.open_tab("/")
@@ -158,11 +150,10 @@ test "a customer is shown a clause that's new, and one that's gone" {
 test "a new clause comes with the new definition that gives it its meaning" {
   play(() => {
     (lee, ann) = (lawyer_with_edition(), agreed("ann"))
-    lee.send(Server.drafting.add(:clause, Wording { title: "Exit", text: "You pay the Levy." }))
-    lee.send(Server.drafting.add(:definition, Wording { title: "Levy", text: "means $5,000." }))
+    add_item(lee, :clause, "Exit", "You pay the Levy.")
+    add_item(lee, :definition, "Levy", "means $5,000.")
     mark_as(lee, "Levy", :substantial)
-    levy = item_titled(lee, "Levy").id
-    _ = lee.send(Server.publishing.explain(levy, calls.Edit.of("", "Leaving now costs money.")))
+    explain_change(lee, "Levy", "Leaving now costs money.")
     publish_draft(lee)
     expect ann.open_tab("/").texts(css(".why, .note, .current .legal")) == [
       "“Levy” means $5,000.",
@@ -177,10 +168,10 @@ test "a new clause comes with the new definition that gives it its meaning" {
 test "a customer is told of a term that was defined and then dropped, while they were away" {
   play(() => {
     (lee, ann) = (lawyer_with_edition(), agreed("ann"))
-    lee.send(Server.drafting.add(:definition, Wording { title: "Ireland", text: "means Dublin." }))
+    add_item(lee, :definition, "Ireland", "means Dublin.")
     mark_as(lee, "Ireland", :substantial)
     publish_draft(lee)
-    lee.send(Server.drafting.remove(Seen.of(item_titled(lee, "Ireland"))))
+    remove_item(lee, "Ireland")
     mark_as(lee, "Ireland", :substantial)
     publish_draft(lee)
     expect ann.open_tab("/").texts(css(".due h2, .why")) == [
@@ -295,8 +286,8 @@ test "after a renumbering, a customer is up to date, and can read what they agre
 test "a definition that's removed and written afresh is shown beside what was accepted" {
   play(() => {
     (lee, ann) = (lawyer_with_edition(), agreed("ann"))
-    lee.send(Server.drafting.remove(Seen.of(item_titled(lee, "Fee"))))
-    lee.send(Server.drafting.add(:definition, Wording { title: "Fee", text: "means $9." }))
+    remove_item(lee, "Fee")
+    add_item(lee, :definition, "Fee", "means $9.")
     mark_all(lee, :substantial)
     publish_draft(lee)
     expect ann.open_tab("/").texts(css(".why, .accepted .legal")) == [

@@ -1,14 +1,13 @@
 // Scenes that follow each way of mentioning a term from the lawyer's draft to the customer.
-import calls { Seen }
 import test_tabs { css, open_tab }
 import server/scenarios { TestClient }
-import ./draft { Wording }
 import ./drafting
 import ./editions
 import ./main { play }
 import ./publishing
 import ./scenes {
-  agreed, amend, change_titled, due, item_titled, lawyer_with, publish_draft, rename, rewrite,
+  add_item, agreed, amend, due, item_titled, lawyer_with, press_undo, publish_draft, rename,
+  rewrite, undo_change,
 }
 
 with scenarios, test_tabs
@@ -149,8 +148,7 @@ test "undoing a renaming leaves the clauses as they were published" {
     publish_draft(lee)
     rename(lee, "Fee", "Subscription Fee")
     tab = lee.open_tab("/draft/publish")
-    tab.click("Undo Subscription Fee")
-    tab.click("Undo")
+    press_undo(tab, "Subscription Fee")
     expect lee.open_tab("/draft").texts(css(".clauses .legal, .entry .badge"))
       == [paying, "The Fee is due monthly."]
   })
@@ -162,8 +160,7 @@ test "undoing gives back the published words, even after a second renaming" {
     publish_draft(lee)
     rename(lee, "Fee", "Subscription Fee")
     rename(lee, "Subscription Fee", "Subscription Charge")
-    change = lee.send(Server.publishing.plan()).changes[0].change
-    _ = lee.send(Server.publishing.undo(Seen.of(change)))
+    undo_change(lee, "Subscription Charge")
     expect item_titled(lee, "A").wording.text == paying
   })
 }
@@ -217,12 +214,8 @@ test "a name that lies wholly inside either of two that overlap isn't used" {
 
 fn lawyer_with_paying(names: [Str], text: Str) -> TestClient {
   lee = lawyer_with(names, [])
-  lee.send(Server.drafting.add(:clause, Wording { title: "Paying", text }))
+  add_item(lee, :clause, "Paying", text)
   lee
-}
-
-fn undo(lawyer: TestClient, title: Str) {
-  _ = lawyer.send(Server.publishing.undo(Seen.of(change_titled(lawyer, title))))
 }
 
 test "a renaming is refused if it would rewrite words that another name shares" {
@@ -248,7 +241,7 @@ test "a renaming may make two names overlap, and can be undone" {
     expect lee.open_tab("/draft").texts(css(".clauses .legal, .definitions small"))
       == ["The Annual Subscription Fee.", "Used by clause 1", "Used by clause 1"]
 
-    undo(lee, "Subscription Fee")
+    undo_change(lee, "Subscription Fee")
     expect item_titled(lee, "Paying").wording.text == "The Annual Fee."
     expect lee.send(Server.publishing.plan()).changes.is_empty()
   })
@@ -261,22 +254,18 @@ test "Undo is refused while it would hand a clause's mention to another term" {
     lee = lawyer_with(["Term", "Terms"], ["This lasts for the Term."])
     publish_draft(lee)
     rename(lee, "Term", "Period")
-    lee.send(Server.drafting.add(:clause, Wording {
-      title: "Renewal",
-      text: "We bill for all Periods.",
-    }))
+    add_item(lee, :clause, "Renewal", "We bill for all Periods.")
 
     before = lee.send(Server.drafting.workspace())
     tab = lee.open_tab("/draft/publish")
-    tab.click("Undo Period")
-    tab.click("Undo")
+    press_undo(tab, "Period")
     expect lee.send(Server.drafting.workspace()) == before
     expect tab.is_visible(
       "In 2. Renewal, the name “Term” would be taken for another term. Reword that first."
     )
 
     rewrite(lee, "Renewal", "We bill for each Period.")
-    undo(lee, "Period")
+    undo_change(lee, "Period")
     expect lee.open_tab("/draft").texts(css(".clauses .legal"))
       == ["This lasts for the Term.", "We bill for each Term."]
   })
@@ -288,7 +277,7 @@ test "Undo is refused if it would rewrite words that another name shares" {
     publish_draft(lee)
     rename(lee, "Fee", "Subscription Fee")
     rewrite(lee, "A", "The Annual Subscription Fee.")
-    expect undo(lee, "Subscription Fee") fails e
+    expect undo_change(lee, "Subscription Fee") fails e
       and e.message.starts_with("In 1. A, the name “Fee” would replace")
   })
 }
@@ -299,10 +288,10 @@ test "a clause isn't put back if a renaming since would hand its mention to anot
     publish_draft(lee)
     rewrite(lee, "A", "We bill.")
     rename(lee, "Period", "Term")
-    expect undo(lee, "A") fails e
+    expect undo_change(lee, "A") fails e
       and e.message
         == "In 1. A, the name “Term” would be taken for another term. Undo that renaming first."
-    for title in ["Term", "A"] { undo(lee, title) }
+    for title in ["Term", "A"] { undo_change(lee, title) }
     expect lee.send(Server.publishing.plan()).changes.is_empty()
   })
 }

@@ -6,7 +6,6 @@ import ./account { joined, signed_in }
 import ./consenting
 import ./customers
 import ./deadlines { Status }
-import ./draft { Wording }
 import ./drafting
 import ./editions
 import ./main { play }
@@ -15,8 +14,8 @@ import ./notices
 import ./previews
 import ./publishing
 import ./scenes {
-  agree_to_latest, decline_latest, item_titled, publish_draft, rewrite, seen_draft, set_days,
-  standing_of, time_now,
+  add_item, agree_to_latest, decline_latest, publish_draft, remove_item, rewrite, seen_draft,
+  set_days, standing_of, time_now,
 }
 
 table Part | title: Str | is_clause: Bool {
@@ -116,10 +115,7 @@ fn Model.take_step(edit self, lawyer: TestClient, step: Step) {
         @draft[at] = Entry { ..@draft[at], says, text }
         @is_substantial[@draft[at].id] = is_substantial
       } else {
-        wording = Wording { title: part.title, text }
-        lawyer.send(
-          Server.drafting.add(if part.is_clause { :clause } else { :definition }, wording)
-        )
+        add_item(lawyer, if part.is_clause { :clause } else { :definition }, part.title, text)
         @last_id += 1
         id = @published.first_where(it => it.part == part)?.id else @last_id
         @draft.push(Entry { id, part, says, text })
@@ -128,7 +124,7 @@ fn Model.take_step(edit self, lawyer: TestClient, step: Step) {
     }
     :remove(part, is_substantial) => {
       at = @draft.find_where(it => it.part == part) else return
-      lawyer.send(Server.drafting.remove(Seen.of(item_titled(lawyer, part.title))))
+      remove_item(lawyer, part.title)
       gone = @draft.remove(at)
       @is_substantial[gone.id] = is_substantial
     }

@@ -4,13 +4,12 @@ import test_tabs { BrowserTab, css }
 import server/scenarios { TestClient }
 import ./account { signed_in }
 import ./changes { Weight }
-import ./draft { Wording }
 import ./drafting
 import ./main { play }
 import ./publishing
 import ./scenes {
-  agree_to_latest, agreed, amend, due, item_titled, lawyer_with_edition, mark_all, mark_as,
-  publish_draft, rename, rewrite,
+  add_item, agree_to_latest, agreed, amend, due, item_titled, lawyer_with_edition, mark_all,
+  mark_as, publish_draft, remove_item, rename, rewrite,
 }
 
 with scenarios, test_tabs
@@ -18,25 +17,17 @@ with scenarios, test_tabs
 const old_fee = "“Fee” means the monthly price that was shown when you chose your plan."
 const old_disputes = "7. Disputes These terms are governed by the law of Ireland, and either of us may go to its courts."
 
-fn remove(lawyer: TestClient, title: Str) {
-  lawyer.send(Server.drafting.remove(Seen.of(item_titled(lawyer, title))))
-}
-
-fn add(lawyer: TestClient, kind: Kind, title: Str, text: Str) {
-  lawyer.send(Server.drafting.add(kind, Wording { title, text }))
-}
-
 fn reasons_and_texts(tab: BrowserTab) -> List<Text> { tab.texts(css(".why, .pair .legal")) }
 
 test "what's brought back is shown beside the text that was accepted, to those who had accepted it" {
   play(() => {
     (lee, ann) = (lawyer_with_edition(), agreed("ann"))
-    for title in ["Fee", "Disputes"] { remove(lee, title) }
+    for title in ["Fee", "Disputes"] { remove_item(lee, title) }
     mark_all(lee, :minor)
     publish_draft(lee)
     cy = agreed("cy")
-    add(lee, :definition, "Fee", "means $90 a month.")
-    add(lee, :clause, "Disputes", "You may only sue us in Delaware.")
+    add_item(lee, :definition, "Fee", "means $90 a month.")
+    add_item(lee, :clause, "Disputes", "You may only sue us in Delaware.")
     expect mark_as(lee, "Disputes", :minor) fails e and e.message.contains("can't be minor")
     mark_as(lee, "Fee", :substantial)
     previewed = reasons_and_texts(lee.open_tab("/draft/preview/1"))
@@ -70,10 +61,10 @@ test "a definition's return is told of once, whichever of its changes were subst
     (lee, ann) = (lawyer_with_edition(), agreed("ann"))
     (removal, comeback) =
       (each(Weight.minor, Weight.substantial), each(Weight.minor, Weight.substantial))
-    remove(lee, "Fee")
+    remove_item(lee, "Fee")
     mark_all(lee, removal)
     publish_draft(lee)
-    add(lee, :definition, "Fee", "means $9.")
+    add_item(lee, :definition, "Fee", "means $9.")
     mark_all(lee, comeback)
     publish_draft(lee)
     if removal == :minor and comeback == :minor {
@@ -104,10 +95,10 @@ test "a clause that's brought back word for word is still due, and is labelled" 
   play(() => {
     (lee, ann) = (lawyer_with_edition(), agreed("ann"))
     text = item_titled(lee, "Sharing").wording.text
-    remove(lee, "Sharing")
+    remove_item(lee, "Sharing")
     mark_all(lee, :substantial)
     publish_draft(lee)
-    add(lee, :clause, "Sharing", text)
+    add_item(lee, :clause, "Sharing", text)
     publish_draft(lee)
     tab = ann.open_tab("/")
     expect tab.texts(css(".due h2, .same-words, .why, del, ins")) == [
@@ -123,10 +114,10 @@ test "a clause that's brought back word for word is still due, and is labelled" 
 test "a notice and a record list both a clause that's brought back and the one that was removed" {
   play(() => {
     (lee, ann) = (lawyer_with_edition(), agreed("ann"))
-    remove(lee, "Disputes")
+    remove_item(lee, "Disputes")
     mark_all(lee, :substantial)
     publish_draft(lee)
-    add(lee, :clause, "Disputes", "You may only sue us in Delaware.")
+    add_item(lee, :clause, "Disputes", "You may only sue us in Delaware.")
     publish_draft(lee)
     scenarios.wait(5s)
     notice = scenarios.last_as_reply(scenarios.Checkpoint {}.outgoing_calls("MAIL ann@example.com"))
@@ -142,10 +133,10 @@ test "a notice and a record list both a clause that's brought back and the one t
 test "a title with other capitals, or on the other kind, isn't one that they accepted" {
   play(() => {
     (lee, ann) = (lawyer_with_edition(), agreed("ann"))
-    for title in ["Fee", "Disputes"] { remove(lee, title) }
+    for title in ["Fee", "Disputes"] { remove_item(lee, title) }
     mark_all(lee, :minor)
     publish_draft(lee)
-    add(lee, :clause, each("DISPUTES", "Fee"), "Something else.")
+    add_item(lee, :clause, each("DISPUTES", "Fee"), "Something else.")
     publish_draft(lee)
     expect ann.open_tab("/").texts(css(".why, .accepted .legal"))
       == ["This clause was added in edition 3.", "This wasn't there."]
@@ -157,7 +148,7 @@ test "a name that a renaming freed is shown beside what it used to mean, but isn
     (lee, ann) = (lawyer_with_edition(), agreed("ann"))
     text = item_titled(lee, "Paying").wording.text
     rename(lee, "Fee", "Charge")
-    add(lee, :definition, "Fee", "means $90 a month.")
+    add_item(lee, :definition, "Fee", "means $90 a month.")
     rewrite(lee, "Paying", text)
     mark_as(lee, "Charge", :minor)
     change = lee.send(Server.publishing.plan()).changes.first_where(it => it.change.kind == :added)
@@ -202,8 +193,8 @@ fn has_title(lawyer: TestClient, title: Title) -> Bool {
 fn take_step(lawyer: TestClient, step: Step, text: Str) {
   match step {
     :write(title) if has_title(lawyer, title) => rewrite(lawyer, title.text, text)
-    :write(title) => add(lawyer, title.kind, title.text, text)
-    :remove(title) if has_title(lawyer, title) => remove(lawyer, title.text)
+    :write(title) => add_item(lawyer, title.kind, title.text, text)
+    :remove(title) if has_title(lawyer, title) => remove_item(lawyer, title.text)
     :rename(title) if has_title(lawyer, title) and not has_title(lawyer, partner(title)) =>
       rename(lawyer, title.text, partner(title).text)
     else => {}
@@ -214,9 +205,9 @@ test "a customer is never told that a title they accepted wasn't there" (rounds:
   set_time_limit(5m)
   play(() => {
     admin = signed_in("admin")
-    add(admin, :clause, "Owing", "You owe the Fee and the Levy.")
+    add_item(admin, :clause, "Owing", "You owe the Fee and the Levy.")
     for title in Title.all.filter(it => it.is_accepted) {
-      add(admin, title.kind, title.text, "As accepted.")
+      add_item(admin, title.kind, title.text, "As accepted.")
     }
 
     publish_draft(admin)

@@ -6,13 +6,11 @@ import server/scenarios {
 import ./account { joined, signed_in }
 import ./consenting
 import ./deadlines { Status }
-import ./draft { Wording }
-import ./drafting
 import ./main { play }
 import ./people { id_of, invited }
 import ./scenes {
-  agree_to_latest, agreed, change_fee, change_usage_data, day, decline_latest, due, go_to,
-  item_titled, lawyer_on, letters, mailed, mailed_by, mark_as, new_deadlines_of, publish_draft,
+  add_item, agree_to_latest, agreed, change_fee, change_usage_data, day, decline_latest, due, go_to,
+  lawyer_on, letters, mailed, mailed_by, mark_as, new_deadlines_of, publish_draft, remove_item,
   seen_deadline, set_days, stands, two_customers,
 }
 
@@ -186,10 +184,10 @@ test "a request that can't be granted is refused with the reason, and saves noth
 test "a customer has no deadline to replace once an edition has left them nothing due" {
   play(() => {
     (lee, _, _) = two_customers()
-    lee.send(Server.drafting.add(:clause, Wording { title: "Ads", text: "We show ads." }))
+    add_item(lee, :clause, "Ads", "We show ads.")
     publish_draft(lee)
     set_days(lee, "bo", 60)
-    lee.send(Server.drafting.remove(Seen.of(item_titled(lee, "Ads"))))
+    remove_item(lee, "Ads")
     mark_as(lee, "Ads", :minor)
     publish_draft(lee)
     expect stands("bo") == (Status.up_to_date, none)

@@ -1,14 +1,11 @@
-import calls { Seen }
 import test_tabs { css }
 import server/scenarios { set_peer }
 import ./account { joined, signed_in }
-import ./draft { Wording }
-import ./drafting
 import ./main { play }
 import ./people { id_of }
 import ./scenes {
-  agree_to_latest, agreed, change_fee, change_usage_data, item_titled, letters, mark_as,
-  publish_draft, tidy_disputes, two_customers,
+  add_item, agree_to_latest, agreed, change_fee, change_usage_data, letters, mark_as, publish_draft,
+  remove_item, tidy_disputes, two_customers,
 }
 
 with scenarios, test_tabs
@@ -55,9 +52,9 @@ test "a waiting notice is dropped if an edition leaves nothing due" {
   play(() => {
     (lee, _, _) = two_customers()
     set_peer("smtp", :down)
-    lee.send(Server.drafting.add(:clause, Wording { title: "Ads", text: "We show ads." }))
+    add_item(lee, :clause, "Ads", "We show ads.")
     publish_draft(lee)
-    lee.send(Server.drafting.remove(Seen.of(item_titled(lee, "Ads"))))
+    remove_item(lee, "Ads")
     mark_as(lee, "Ads", :substantial)
     publish_draft(lee)
     expect letters("ann") == ["notice 2 dropped"]

@@ -1,15 +1,12 @@
-import calls { Seen }
 import test_tabs { BrowserTab, css }
 import server/scenarios { TestClient }
 import ./account { let_sessions_end, sign_in_by_form, signed_in }
-import ./draft { Wording }
 import ./drafting
 import ./editions
 import ./main { play }
-import ./publishing
 import ./scenes {
-  amend, change_titled, item_titled, lawyer_with, lawyer_with_edition, lawyer_with_example,
-  move_before, press_publish, publish_draft, rename, rewrite,
+  add_item, amend, lawyer_with, lawyer_with_edition, lawyer_with_example, move_before,
+  press_publish, press_undo, publish_draft, remove_item, rename, rewrite, undo_change,
 }
 
 with scenarios, test_tabs
@@ -48,8 +45,7 @@ test "a removed definition reaches the clauses that used it, and can be put back
     tab.click("Remove")
     tab.click("Review 1 change")
     expect tab.texts(css(".reach")) == ["Reaches clauses 4, 5, and 6"]
-    tab.click("Undo Personal Data")
-    tab.click(css("dialog button", text: "Undo"))
+    press_undo(tab, "Personal Data")
     expect tab.is_visible("Nothing has changed since the last edition.")
   })
 }
@@ -214,7 +210,7 @@ fn colleague_does(work: Work, turn: Int) {
     :rewords_and_undoes => {
       rewrite(admin, "Leaving", "Never.")
       test_tabs.wait(10s)
-      _ = admin.send(Server.publishing.undo(Seen.of(change_titled(admin, "Leaving"))))
+      undo_change(admin, "Leaving")
     }
   }
 }
@@ -317,15 +313,6 @@ test "the tick lapses when the list changes, even back again, and not when somet
 
 // ## Putting back clauses that refer to each other
 
-fn remove_clause(lawyer: TestClient, title: Str) {
-  lawyer.send(Server.drafting.remove(Seen.of(item_titled(lawyer, title))))
-}
-
-fn undo(tab: BrowserTab, title: Str) {
-  tab.click("Undo {title}")
-  tab.click(css("dialog button", text: "Undo"))
-}
-
 test "Undo on any clause of a removed circle puts them all back, and says so" {
   play(() => {
     (lee, has_three) = (lawyer_with_example(), each(false, true))
@@ -345,9 +332,9 @@ test "Undo on any clause of a removed circle puts them all back, and says so" {
       ["Sharing", "Privacy"]
     }
 
-    for title in circle { remove_clause(lee, title) }
+    for title in circle { remove_item(lee, title) }
     tab = lee.open_tab("/draft/publish")
-    undo(tab, circle[each(0..circle.size)])
+    press_undo(tab, circle[each(0..circle.size)])
 
     expect lee.send(Server.drafting.workspace()).document == published
     expect tab.is_visible("No wording has changed.")
@@ -367,11 +354,11 @@ test "Undo on any clause of a removed circle puts them all back, and says so" {
 test "a removed clause that only refers to another still waits for that, which comes back alone" {
   play(() => {
     lee = lawyer_with_edition()
-    for title in ["Sharing", "Privacy"] { remove_clause(lee, title) }
+    for title in ["Sharing", "Privacy"] { remove_item(lee, title) }
     tab = lee.open_tab("/draft/publish")
-    undo(tab, "Sharing")
+    press_undo(tab, "Sharing")
     expect tab.has_text(css("body"), "This refers to “Privacy”. Put that back first.")
-    undo(tab, "Privacy")
+    press_undo(tab, "Privacy")
     expect tab.texts(css(".change h2, .toast")) == ["5. Sharing"]
   })
 }
@@ -379,12 +366,12 @@ test "a removed clause that only refers to another still waits for that, which c
 test "a removed clause stays away while another has its heading, whatever the capitals" {
   play(() => {
     lee = lawyer_with_edition()
-    remove_clause(lee, "Disputes")
-    lee.send(Server.drafting.add(:clause, Wording { title: "DISPUTES", text: "Sue us." }))
-    call = Server.publishing.undo(Seen.of(change_titled(lee, "Disputes")))
-    expect lee.send(call) fails e and e.message == "Another clause is already called “Disputes”."
+    remove_item(lee, "Disputes")
+    add_item(lee, :clause, "DISPUTES", "Sue us.")
+    expect undo_change(lee, "Disputes") fails e
+      and e.message == "Another clause is already called “Disputes”."
     rename(lee, "DISPUTES", "Courts")
-    undo(lee.open_tab("/draft/publish"), "Disputes")
+    press_undo(lee.open_tab("/draft/publish"), "Disputes")
     expect lee.open_tab("/draft").texts(css(".clauses h3"))[6..] == ["7. Disputes", "8. Courts"]
   })
 }

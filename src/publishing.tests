@@ -1,13 +1,11 @@
 import tasks
 import server/scenarios
 import ./account { joined, signed_in }
-import ./draft { Wording }
-import ./drafting
 import ./editions
 import ./main { play }
 import ./scenes {
-  amend, change_titled, lawyer_with_edition, lawyer_with_example, mark_as, publish_draft, rewrite,
-  seen_draft,
+  add_item, amend, change_titled, explain_change, lawyer_with_edition, lawyer_with_example, mark_as,
+  publish_draft, rewrite, seen_draft, undo_change,
 }
 
 with scenarios
@@ -48,14 +46,8 @@ test "an explanation doesn't outlast its change, whether that's published or und
   play(() => {
     lee = lawyer_with_edition()
     amend(lee, "Fee", :substantial, "means $1.")
-    change = change_titled(lee, "Fee")
-    _ = lee.send(Server.publishing.explain(change.id, Edit.of("", "It's cheaper.")))
-    if each(true, false) {
-      publish_draft(lee)
-    } else {
-      _ = lee.send(Server.publishing.undo(Seen.of(change)))
-    }
-
+    explain_change(lee, "Fee", "It's cheaper.")
+    if each(true, false) { publish_draft(lee) } else { undo_change(lee, "Fee") }
     rewrite(lee, "Fee", "means $90.")
     expect lee.send(Server.publishing.plan()).changes[0].note == ""
   })
@@ -64,7 +56,7 @@ test "an explanation doesn't outlast its change, whether that's published or und
 test "a new clause can't be marked minor" {
   play(() => {
     lee = lawyer_with_edition()
-    lee.send(Server.drafting.add(:clause, Wording { title: "Ads", text: "We show ads." }))
+    add_item(lee, :clause, "Ads", "We show ads.")
     expect mark_as(lee, "Ads", :minor) fails e and e.message.contains("can't be minor")
   })
 }
@@ -86,7 +78,7 @@ test "a tick for one list of changes that reach no clause doesn't do for another
     lee = lawyer_with_edition()
     var ticked = List<Unreached>()
     for title in ["Service(s)", "We, Us or Our"] {
-      lee.send(Server.drafting.add(:definition, Wording { title, text: "means more." }))
+      add_item(lee, :definition, title, "means more.")
       mark_as(lee, title, :substantial)
       expect lee.send(Server.publishing.publish(seen_draft(lee), "More.", ticked)) fails e
         and e.message.contains("tick the box")

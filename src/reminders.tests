@@ -1,13 +1,10 @@
-import calls { Seen }
 import test_tabs { css }
 import server/scenarios { checkpoint, kill, set_peer, start, wait }
-import ./draft { Wording }
-import ./drafting
 import ./main { play }
 import ./people { id_of }
 import ./scenes {
-  agree_to_latest, change_fee, change_usage_data, day, go_to, item_titled, lawyer_on, letters,
-  mailed, mailed_by, mark_as, move_before, publish_draft, tidy_disputes, two_customers,
+  add_item, agree_to_latest, change_fee, change_usage_data, day, go_to, lawyer_on, letters, mailed,
+  mailed_by, mark_as, move_before, publish_draft, remove_item, tidy_disputes, two_customers,
 }
 
 with scenarios, test_tabs
@@ -71,9 +68,9 @@ test "nobody is reminded while they're inactive, or have nothing due" {
     (lee, ann, _) = two_customers()
     change_usage_data(lee)
     agree_to_latest(ann)
-    lee.send(Server.drafting.add(:clause, Wording { title: "Ads", text: "We show ads." }))
+    add_item(lee, :clause, "Ads", "We show ads.")
     publish_draft(lee)
-    lee.send(Server.drafting.remove(Seen.of(item_titled(lee, "Ads"))))
+    remove_item(lee, "Ads")
     mark_as(lee, "Ads", :minor)
     publish_draft(lee)
     lee.send(Server.people.set_disabled(id_of(lee, "bo"), true))

@@ -4,8 +4,9 @@ import calls { Edit, Seen }
 import test_tabs { BrowserTab, css }
 import time
 import server/scenarios { Checkpoint, TestClient, anonymous, checkpoint, move_clock, wait }
+import ../share/document { Kind }
 import ./account { joined, signed_in }
-import ./changes { Weight }
+import ./changes { Note, Weight }
 import ./consenting { Standing }
 import ./customers
 import ./deadlines { Position, Status }
@@ -70,13 +71,9 @@ pub fn lawyer_with_customers() -> TestClient {
 // The clauses are headed A, B and so on.
 pub fn lawyer_with(names: [Str], clauses: [Str]) -> TestClient {
   lawyer = signed_in("admin")
-  for title in names {
-    lawyer.send(Server.drafting.add(:definition, Wording { title, text: "means one thing." }))
-  }
+  for title in names { add_item(lawyer, :definition, title, "means one thing.") }
 
-  for index, text in clauses {
-    lawyer.send(Server.drafting.add(:clause, Wording { title: "ABCD"[index..=index], text }))
-  }
+  for index, text in clauses { add_item(lawyer, :clause, "ABCD"[index..=index], text) }
 
   lawyer
 }
@@ -87,6 +84,14 @@ pub fn item_titled(lawyer: TestClient, title: Str) -> Item {
   shown = lawyer.send(Server.drafting.workspace())
   items = (shown.clauses + shown.definitions).map(it => it.item)
   items.first_where(it => it.wording.title == title) else panic("not in the draft")
+}
+
+pub fn add_item(lawyer: TestClient, kind: Kind, title: Str, text: Str) {
+  lawyer.send(Server.drafting.add(kind, Wording { title, text }))
+}
+
+pub fn remove_item(lawyer: TestClient, title: Str) {
+  lawyer.send(Server.drafting.remove(Seen.of(item_titled(lawyer, title))))
 }
 
 pub fn rewrite(lawyer: TestClient, title: Str, text: Str) {
@@ -129,6 +134,14 @@ pub fn amend(lawyer: TestClient, title: Str, weight: Weight, text: Str) {
   mark_as(lawyer, title, weight)
 }
 
+pub fn explain_change(lawyer: TestClient, title: Str, note: Note) {
+  _ = lawyer.send(Server.publishing.explain(change_titled(lawyer, title).id, Edit.of("", note)))
+}
+
+pub fn undo_change(lawyer: TestClient, title: Str) {
+  _ = lawyer.send(Server.publishing.undo(Seen.of(change_titled(lawyer, title))))
+}
+
 pub fn seen_draft(lawyer: TestClient) -> Seen<Proposal> {
   Seen.of(lawyer.send(Server.publishing.plan()).proposal)
 }
@@ -141,16 +154,10 @@ pub fn publish_draft(lawyer: TestClient, summary: Summary = "An update.", days: 
   )
 }
 
-pub fn press_publish(tab: BrowserTab) {
-  tab.type("Summary for customers", "We collect more.")
-  tab.click(css("button", text: "Publish edition 2"))
-  tab.click("Publish")
-}
-
 // ## New editions of the example
 
-pub fn change_usage_data(lawyer: TestClient, days: NoticeDays = 30) {
-  amend(lawyer, "Usage Data", :substantial, "means where you are.")
+pub fn change_usage_data(lawyer: TestClient, days: NoticeDays = 30, to: Str = "where you are") {
+  amend(lawyer, "Usage Data", :substantial, "means {to}.")
   publish_draft(lawyer, "We now record your location.", days)
 }
 
@@ -275,4 +282,33 @@ pub fn mailed_by(moment: Moment) -> List<Text> {
   since = checkpoint()
   go_to(moment)
   mailed(since)
+}
+
+// ## On the page
+
+pub fn press_publish(tab: BrowserTab) {
+  tab.type("Summary for customers", "We collect more.")
+  tab.click(css("button", text: "Publish edition 2"))
+  tab.click("Publish")
+}
+
+pub fn press_undo(tab: BrowserTab, title: Str) {
+  tab.click("Undo {title}")
+  tab.click(css("dialog button", text: "Undo"))
+}
+
+pub fn press_decline(tab: BrowserTab) {
+  tab.click("Decline")
+  tab.click("Yes, decline")
+}
+
+// A time has a narrow space before its "AM", which this makes an ordinary one.
+pub fn plain_texts(tab: BrowserTab, selector: Str) -> List<Text> {
+  tab.texts(css(selector)).map(it => it.replace("\u{202f}", " "))
+}
+
+// Gives the lines of the file, without their quotes.
+pub fn download_register(tab: BrowserTab) -> List<Text> {
+  tab.click("Download as CSV")
+  tab.downloads()[0].text().replace("\"", "").lines().map(line => Text(line))
 }
