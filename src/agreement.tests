@@ -1,13 +1,13 @@
 // A customer's press never answers an edition that replaced the one that they were reading.
 import test_tabs { BrowserTab, css, wait }
-import server/scenarios
+import server/scenarios { stored_rows }
 import ./account { joined, let_sessions_end, sign_in_by_form, signed_in }
 import ./consenting
 import ./declining
 import ./main { play }
 import ./scenes {
-  agree_to_latest, agreed, change_fee, change_usage_data, decline_latest, lawyer_with_edition,
-  press_decline, tidy_disputes,
+  agree_to_latest, agreed, amend, change_fee, change_usage_data, decline_latest,
+  lawyer_with_edition, press_decline, publish_draft, standing_of, tidy_disputes, two_customers,
 }
 
 with scenarios, test_tabs
@@ -46,6 +46,56 @@ fn expect_stop(tab: BrowserTab, name: Str, answer: Answer) {
   press(tab, answer)
   expect recorded(name, answer) == earlier and is_told(tab)
 }
+
+// ## Staying on the screen
+
+test "an edition that's published while a customer reads isn't accepted by their press" {
+  play(() => {
+    (lee, ann) =
+      (lawyer_with_edition(), if each(true, false) { agreed("ann") } else { joined("ann") })
+    amend(lee, "Fee", :substantial, "means $9.")
+    publish_draft(lee)
+    (tab, recorded) = (ann.open_tab("/"), stored_rows("consents"))
+    amend(lee, "Fee", :substantial, "means $90.")
+    publish_draft(lee)
+    wait(each(0s, 10s))  // The page may or may not have heard of it.
+
+    tab.click("I agree")
+    expect tab.has_text(css("body"), "changed since") and stored_rows("consents") == recorded
+    expect tab.has_text(css("main"), "$90")
+    tab.click("I agree")
+    expect tab.is_visible("You agreed to edition 3 on Mar 1, 2027.")
+  })
+}
+
+test "an edition that's published while a customer reads isn't declined by their press" {
+  play(() => {
+    (lee, _, bo) = two_customers()
+    change_usage_data(lee)
+    (tab, is_confirming) = (bo.open_tab("/"), each(true, false))
+    if is_confirming { tab.click("Decline") }
+    change_fee(lee)
+    wait(each(0s, 10s))  // The page may or may not have heard of it.
+    if is_confirming { tab.click("Yes, decline") } else { press_decline(tab) }
+    expect tab.has_text(css("body"), "changed since") and stored_rows("declines") == []
+    expect tab.count(css("dialog")) == 0 and tab.has_text(css("main"), "$9")
+    press_decline(tab)
+    expect bo.send(Server.declining.record()).map(it => it.edition) == [3]
+  })
+}
+
+test "after their decline, a newer edition stops a press only while they stay on the screen" {
+  play(() => {
+    tab = reading_edition_2()
+    expect_one_press(tab, "ann", :decline, 2)
+    change_usage_data(signed_in("admin"), to: "your exact location")
+    wait(10s)
+    if each(true, false) { tab.reload() } else { expect_stop(tab, "ann", :agree) }
+    expect_one_press(tab, "ann", :agree, 3)
+  })
+}
+
+// ## Leaving it and coming back
 
 test "after Back, a press is stopped if an edition came meanwhile, and its change is in view" {
   set_time_limit(2m)
@@ -86,15 +136,6 @@ test "a press is stopped after Back, though they've given that answer on another
     expect tab.count(css(".due")) == due_count
     expect_one_press(tab, "ann", answer, 3)
     expect recorded("ann", answer) == if answer == :agree { [3, 2, 1] } else { [3, 2] }
-  })
-}
-
-test "after Back, one press is enough if no edition came meanwhile" {
-  play(() => {
-    tab = reading_edition_2()
-    tab.click("all the differences")
-    tab.back()
-    expect_one_press(tab, "ann", each(Answer.agree, Answer.decline), 2)
   })
 }
 
@@ -157,33 +198,73 @@ test "a press is stopped after a link, even if the browser will store nothing" {
   })
 }
 
-test "one press is enough in a new tab" {
-  play(() => {
-    _ = reading_edition_2()
-    change_usage_data(signed_in("admin"), to: "your exact location")
-    expect_one_press(signed_in("ann").open_tab("/"), "ann", :agree, 3)
-  })
-}
+// ## When a reply is lost
 
-test "one press is enough once they've seen their decline, and left" {
+test "a second press doesn't accept an edition that came with the answer to the first" {
   play(() => {
-    tab = reading_edition_2()
-    expect_one_press(tab, "ann", :decline, 2)
-    tab.click("Your record")
-    change_usage_data(signed_in("admin"), to: "your exact location")
-    if each(true, false) { tab.back() } else { tab.click("Your terms") }
-    expect_one_press(tab, "ann", :agree, 3)
-  })
-}
-
-test "after their decline, a newer edition stops a press only while they stay on the screen" {
-  play(() => {
-    tab = reading_edition_2()
-    expect_one_press(tab, "ann", :decline, 2)
-    change_usage_data(signed_in("admin"), to: "your exact location")
+    (lee, ann) = (lawyer_with_edition(), agreed("ann"))
+    amend(lee, "Fee", :substantial, "means $9.")
+    publish_draft(lee)
+    amend(lee, "Fee", :substantial, "means $90.")
+    tab = ann.open_tab("/")
+    tab.set_network(:lost_reply(1))
+    tab.click("I agree")
+    publish_draft(lee)
     wait(10s)
-    if each(true, false) { tab.reload() } else { expect_stop(tab, "ann", :agree) }
-    expect_one_press(tab, "ann", :agree, 3)
+
+    tab.click("I agree")
+    expect standing_of(ann).review.accepted == 2 and tab.has_text(css("body"), "changed since")
+    tab.click("I agree")
+    expect tab.is_visible("You agreed to edition 3 on Mar 1, 2027.")
+  })
+}
+
+test "neither button decides on an edition that came with the answer to either" {
+  set_time_limit(2m)
+  play(() => {
+    (lee, _, bo) = two_customers()
+    change_usage_data(lee)
+    amend(lee, "Fee", :substantial, "means $9.")
+    tab = bo.open_tab("/")
+    tab.set_network(:lost_reply(1))
+    if each(true, false) { press_decline(tab) } else { tab.click("I agree") }
+    publish_draft(lee)
+    wait(10s)
+
+    recorded = (stored_rows("consents"), stored_rows("declines"))
+    if each(true, false) { press_decline(tab) } else { tab.click("I agree") }
+    expect (stored_rows("consents"), stored_rows("declines")) == recorded
+    expect tab.has_text(css("body"), "changed since")
+    tab.click("I agree")
+    expect tab.is_visible("You agreed to edition 3 on Mar 1, 2027.")
+  })
+}
+
+test "a customer who keeps pressing is told of a new edition before they're bound by it" {
+  set_time_limit(5m)
+  play(() => {
+    (lee, ann) =
+      (lawyer_with_edition(), if each(true, false) { agreed("ann") } else { joined("ann") })
+    amend(lee, "Fee", :substantial, "means $9.")
+    publish_draft(lee)
+    amend(lee, "Fee", :substantial, "means $90.")
+    tab = ann.open_tab("/")
+    tab.set_network(each(:lost_reply(99), :late_request(5s), :offline))
+    tab.click("I agree")
+    if each(true, false) { agree_to_latest(ann) }  // on another device
+    publish_draft(lee)
+    wait(each(0s, 1m))  // The page may have given up, without knowing whether it was recorded.
+    tab.set_network(:ok)
+    wait(20s)
+
+    var was_told = false
+    for _ in 0..3 {
+      was_told = was_told or tab.has_text(css("body"), "changed since")
+      if tab.is_visible("I agree") { tab.double_click("I agree") }
+      expect was_told or standing_of(ann).review.accepted < 3
+    }
+
+    expect standing_of(ann).review.accepted == 3
   })
 }
 
@@ -202,6 +283,25 @@ test "a consent that they haven't seen recorded isn't settled by their earlier d
   })
 }
 
+// ## When one press is enough
+
+test "after Back, one press is enough if no edition came meanwhile" {
+  play(() => {
+    tab = reading_edition_2()
+    tab.click("all the differences")
+    tab.back()
+    expect_one_press(tab, "ann", each(Answer.agree, Answer.decline), 2)
+  })
+}
+
+test "one press is enough in a new tab" {
+  play(() => {
+    _ = reading_edition_2()
+    change_usage_data(signed_in("admin"), to: "your exact location")
+    expect_one_press(signed_in("ann").open_tab("/"), "ann", :agree, 3)
+  })
+}
+
 test "one press is enough for another customer in the same tab" {
   play(() => {
     (tab, _) = (reading_edition_2(), joined("bo"))
@@ -209,6 +309,44 @@ test "one press is enough for another customer in the same tab" {
     change_usage_data(signed_in("admin"), to: "your exact location")
     sign_in_by_form(tab, "bo", "a-password")
     expect_one_press(tab, "bo", :agree, 3)
+  })
+}
+
+test "one press is enough for an edition that came after they saw that they were up to date" {
+  play(() => {
+    (lee, tab) = (lawyer_with_edition(), joined("ann").open_tab("/"))
+    tab.click("I agree")
+    amend(lee, "Fee", :substantial, "means $9.")
+    publish_draft(lee)
+    wait(10s)
+    tab.click("I agree")
+    expect tab.is_visible("You agreed to edition 2 on Mar 1, 2027.")
+  })
+}
+
+test "one press is enough once they've seen their decline, and left" {
+  play(() => {
+    tab = reading_edition_2()
+    expect_one_press(tab, "ann", :decline, 2)
+    tab.click("Your record")
+    change_usage_data(signed_in("admin"), to: "your exact location")
+    if each(true, false) { tab.back() } else { tab.click("Your terms") }
+    expect_one_press(tab, "ann", :agree, 3)
+  })
+}
+
+test "one press is enough for an edition that came after they saw their decline, and left" {
+  play(() => {
+    (lee, _, bo) = two_customers()
+    change_usage_data(lee)
+    tab = bo.open_tab("/")
+    press_decline(tab)
+    tab.click("Your record")
+    tidy_disputes(lee)
+    tab.click("Your terms")
+    expect tab.has_text(css(".declined"), "You declined edition 2") and tab.is_visible("Decline")
+    tab.click("I agree")
+    expect tab.is_visible("You agreed to edition 3 on Mar 1, 2027.")
   })
 }
 

@@ -1,13 +1,9 @@
-import test_tabs { css, wait }
+import test_tabs { css }
 import server/scenarios { stored_rows }
 import ./account { joined }
-import ./declining
 import ./main { play }
 import ./people { id_of }
-import ./scenes {
-  amend, change_fee, change_usage_data, press_decline, publish_draft, standing_of, tidy_disputes,
-  two_customers,
-}
+import ./scenes { change_usage_data, press_decline, standing_of, two_customers }
 
 with scenarios, test_tabs
 
@@ -68,57 +64,5 @@ test "a record says when a decline gave no reason" {
     tab.click("Your record")
     expect tab.texts(css(".timeline h2, .timeline .legal"))[..2]
       == ["Declined edition 2", "No reason was given."]
-  })
-}
-
-test "an edition that's published while a customer reads isn't declined by their press" {
-  play(() => {
-    (lee, _, bo) = two_customers()
-    change_usage_data(lee)
-    (tab, is_confirming) = (bo.open_tab("/"), each(true, false))
-    if is_confirming { tab.click("Decline") }
-    change_fee(lee)
-    wait(each(0s, 10s))  // The page may or may not have heard of it.
-    if is_confirming { tab.click("Yes, decline") } else { press_decline(tab) }
-    expect tab.has_text(css("body"), "changed since") and stored_rows("declines") == []
-    expect tab.count(css("dialog")) == 0 and tab.has_text(css("main"), "$9")
-    press_decline(tab)
-    expect bo.send(Server.declining.record()).map(it => it.edition) == [3]
-  })
-}
-
-test "neither button decides on an edition that came with the answer to either" {
-  set_time_limit(2m)
-  play(() => {
-    (lee, _, bo) = two_customers()
-    change_usage_data(lee)
-    amend(lee, "Fee", :substantial, "means $9.")
-    tab = bo.open_tab("/")
-    tab.set_network(:lost_reply(1))
-    if each(true, false) { press_decline(tab) } else { tab.click("I agree") }
-    publish_draft(lee)
-    wait(10s)
-
-    recorded = (stored_rows("consents"), stored_rows("declines"))
-    if each(true, false) { press_decline(tab) } else { tab.click("I agree") }
-    expect (stored_rows("consents"), stored_rows("declines")) == recorded
-    expect tab.has_text(css("body"), "changed since")
-    tab.click("I agree")
-    expect tab.is_visible("You agreed to edition 3 on Mar 1, 2027.")
-  })
-}
-
-test "one press is enough for an edition that came after they saw their decline, and left" {
-  play(() => {
-    (lee, _, bo) = two_customers()
-    change_usage_data(lee)
-    tab = bo.open_tab("/")
-    press_decline(tab)
-    tab.click("Your record")
-    tidy_disputes(lee)
-    tab.click("Your terms")
-    expect tab.has_text(css(".declined"), "You declined edition 2") and tab.is_visible("Decline")
-    tab.click("I agree")
-    expect tab.is_visible("You agreed to edition 3 on Mar 1, 2027.")
   })
 }

@@ -4,8 +4,8 @@ import ./account { join_by_form, joined }
 import ./main { play }
 import ./publishing { Summary }
 import ./scenes {
-  add_item, agree_to_latest, agreed, amend, explain_change, item_titled, lawyer_with_edition,
-  mark_all, mark_as, move_before, publish_draft, remove_item, standing_of,
+  add_item, agreed, amend, explain_change, item_titled, lawyer_with_edition, mark_all, mark_as,
+  move_before, publish_draft, remove_item,
 }
 
 with scenarios, test_tabs
@@ -179,84 +179,6 @@ test "a customer is told of a term that was defined and then dropped, while they
       "This clause used “Ireland”, which was first defined in edition 2.",
       "This clause used “Ireland”, which was removed in edition 3.",
     ]
-  })
-}
-
-test "an edition that's published while a customer reads isn't accepted by their press" {
-  play(() => {
-    (lee, ann) =
-      (lawyer_with_edition(), if each(true, false) { agreed("ann") } else { joined("ann") })
-    amend(lee, "Fee", :substantial, "means $9.")
-    publish_draft(lee)
-    (tab, recorded) = (ann.open_tab("/"), stored_rows("consents"))
-    amend(lee, "Fee", :substantial, "means $90.")
-    publish_draft(lee)
-    wait(each(0s, 10s))  // The page may or may not have heard of it.
-
-    tab.click("I agree")
-    expect tab.has_text(css("body"), "changed since") and stored_rows("consents") == recorded
-    expect tab.has_text(css("main"), "$90")
-    tab.click("I agree")
-    expect tab.is_visible("You agreed to edition 3 on Mar 1, 2027.")
-  })
-}
-
-test "a second press doesn't accept an edition that came with the answer to the first" {
-  play(() => {
-    (lee, ann) = (lawyer_with_edition(), agreed("ann"))
-    amend(lee, "Fee", :substantial, "means $9.")
-    publish_draft(lee)
-    amend(lee, "Fee", :substantial, "means $90.")
-    tab = ann.open_tab("/")
-    tab.set_network(:lost_reply(1))
-    tab.click("I agree")
-    publish_draft(lee)
-    wait(10s)
-
-    tab.click("I agree")
-    expect standing_of(ann).review.accepted == 2 and tab.has_text(css("body"), "changed since")
-    tab.click("I agree")
-    expect tab.is_visible("You agreed to edition 3 on Mar 1, 2027.")
-  })
-}
-
-test "a customer who keeps pressing is told of a new edition before they're bound by it" {
-  set_time_limit(5m)
-  play(() => {
-    (lee, ann) =
-      (lawyer_with_edition(), if each(true, false) { agreed("ann") } else { joined("ann") })
-    amend(lee, "Fee", :substantial, "means $9.")
-    publish_draft(lee)
-    amend(lee, "Fee", :substantial, "means $90.")
-    tab = ann.open_tab("/")
-    tab.set_network(each(:lost_reply(99), :late_request(5s), :offline))
-    tab.click("I agree")
-    if each(true, false) { agree_to_latest(ann) }  // on another device
-    publish_draft(lee)
-    wait(each(0s, 1m))  // The page may have given up, without knowing whether it was recorded.
-    tab.set_network(:ok)
-    wait(20s)
-
-    var was_told = false
-    for _ in 0..3 {
-      was_told = was_told or tab.has_text(css("body"), "changed since")
-      if tab.is_visible("I agree") { tab.double_click("I agree") }
-      expect was_told or standing_of(ann).review.accepted < 3
-    }
-
-    expect standing_of(ann).review.accepted == 3
-  })
-}
-
-test "one press is enough for an edition that came after they saw that they were up to date" {
-  play(() => {
-    (lee, tab) = (lawyer_with_edition(), joined("ann").open_tab("/"))
-    tab.click("I agree")
-    amend(lee, "Fee", :substantial, "means $9.")
-    publish_draft(lee)
-    wait(10s)
-    tab.click("I agree")
-    expect tab.is_visible("You agreed to edition 2 on Mar 1, 2027.")
   })
 }
 
