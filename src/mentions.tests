@@ -6,8 +6,8 @@ import ./editions
 import ./main { play }
 import ./publishing
 import ./scenes {
-  add_item, agreed, amend, due, item_titled, lawyer_with, press_undo, publish_draft, rename,
-  rewrite, undo_change,
+  add_item, agreed, amend, due, item_titled, lawyer_with, publish_draft, rename, rewrite,
+  undo_change,
 }
 
 with scenarios, test_tabs
@@ -129,39 +129,15 @@ test "a renaming is refused if it would hand a clause's mention to another term"
   })
 }
 
-const paying = "You pay the Subscription Fees."
-
 test "renaming leaves a mention that's already part of the new name" {
   play(() => {
+    paying = "You pay the Subscription Fees."
     lee = lawyer_with(["Fee"], [paying, "The Fee is due monthly."])
     publish_draft(lee)
     rename(lee, "Fee", "Subscription Fee")
     expect lee.open_tab("/draft").texts(css(".clauses .legal, .clauses .term"))
       == [paying, "Subscription Fees", "The Subscription Fee is due monthly.", "Subscription Fee"]
     expect lee.open_tab("/draft/publish").texts(css(".change h2")) == ["“Subscription Fee”", "2. B"]
-  })
-}
-
-test "undoing a renaming leaves the clauses as they were published" {
-  play(() => {
-    lee = lawyer_with(["Fee"], [paying, "The Fee is due monthly."])
-    publish_draft(lee)
-    rename(lee, "Fee", "Subscription Fee")
-    tab = lee.open_tab("/draft/publish")
-    press_undo(tab, "Subscription Fee")
-    expect lee.open_tab("/draft").texts(css(".clauses .legal, .entry .badge"))
-      == [paying, "The Fee is due monthly."]
-  })
-}
-
-test "undoing gives back the published words, even after a second renaming" {
-  play(() => {
-    lee = lawyer_with(["Fee"], [paying])
-    publish_draft(lee)
-    rename(lee, "Fee", "Subscription Fee")
-    rename(lee, "Subscription Fee", "Subscription Charge")
-    undo_change(lee, "Subscription Charge")
-    expect item_titled(lee, "A").wording.text == paying
   })
 }
 
@@ -243,55 +219,6 @@ test "a renaming may make two names overlap, and can be undone" {
 
     undo_change(lee, "Subscription Fee")
     expect item_titled(lee, "Paying").wording.text == "The Annual Fee."
-    expect lee.send(Server.publishing.plan()).changes.is_empty()
-  })
-}
-
-// ## Undoing a renaming
-
-test "Undo is refused while it would hand a clause's mention to another term" {
-  play(() => {
-    lee = lawyer_with(["Term", "Terms"], ["This lasts for the Term."])
-    publish_draft(lee)
-    rename(lee, "Term", "Period")
-    add_item(lee, :clause, "Renewal", "We bill for all Periods.")
-
-    before = lee.send(Server.drafting.workspace())
-    tab = lee.open_tab("/draft/publish")
-    press_undo(tab, "Period")
-    expect lee.send(Server.drafting.workspace()) == before
-    expect tab.is_visible(
-      "In 2. Renewal, the name “Term” would be taken for another term. Reword that first."
-    )
-
-    rewrite(lee, "Renewal", "We bill for each Period.")
-    undo_change(lee, "Period")
-    expect lee.open_tab("/draft").texts(css(".clauses .legal"))
-      == ["This lasts for the Term.", "We bill for each Term."]
-  })
-}
-
-test "Undo is refused if it would rewrite words that another name shares" {
-  play(() => {
-    lee = lawyer_with(["Annual Subscription", "Fee"], ["The Fee."])
-    publish_draft(lee)
-    rename(lee, "Fee", "Subscription Fee")
-    rewrite(lee, "A", "The Annual Subscription Fee.")
-    expect undo_change(lee, "Subscription Fee") fails e
-      and e.message.starts_with("In 1. A, the name “Fee” would replace")
-  })
-}
-
-test "a clause isn't put back if a renaming since would hand its mention to another term" {
-  play(() => {
-    lee = lawyer_with(["Period", "Terms"], ["We bill for all Periods."])
-    publish_draft(lee)
-    rewrite(lee, "A", "We bill.")
-    rename(lee, "Period", "Term")
-    expect undo_change(lee, "A") fails e
-      and e.message
-        == "In 1. A, the name “Term” would be taken for another term. Undo that renaming first."
-    for title in ["Term", "A"] { undo_change(lee, title) }
     expect lee.send(Server.publishing.plan()).changes.is_empty()
   })
 }

@@ -1,4 +1,4 @@
-// Undo on a draft by itself.
+// Undo on a draft by itself. undo_button.tests has the scenes.
 import ./changes
 import ./draft { AnyId, Draft, Wording, fee, leaving, paying, small_draft }
 
