@@ -3,11 +3,8 @@ import ../../src/declining { DeclineReason }
 import ./editor_dialog { EditorDialog }
 
 pub view DeclineDialog(edition: Int, on.confirm: DeclineReason, on.close) {
-  fn confirm(reason: DeclineReason) {
-    await on.confirm(reason) catch error {
-      if error.code != "changed_elsewhere" { fail error }  // The screen tells them of that one.
-    }
-  }
+  // The form's field is found by this parameter's name.
+  fn confirm(reason: DeclineReason) { await on.confirm(reason) }
 
   <EditorDialog form_id="decline" label="Decline the edition" on.close={on.close()}>
     <form id="decline" on.submit={await confirm(form)}>

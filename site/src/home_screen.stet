@@ -6,6 +6,7 @@ import ../../src/account
 import ../../src/consenting { Standing }
 import ../../src/editions { ListedEdition }
 import ./agreement { Agreement }
+import ./customer_look
 import ./due_clauses { ChangedDefinitions, DueClauses }
 import ./layout { Shell }
 import ./paper { Paper }
@@ -94,7 +95,7 @@ view FreshConsent(standing: Standing, published: List<ListedEdition>) {
 view UpToDate(standing: Standing) {
   live review = standing.review
 
-  task settle { agreement.settle(standing) }
+  task forget_look { customer_look.forget(standing) }
 
   <div class="card stack settled" role="status">
     <Icon name={icons.badge_check}/>
