@@ -5,6 +5,7 @@ import json { Json }
 import sha256
 import server/backend { Staff, Tx }
 import ../share/document { Document, Id, Provision }
+import ../share/refusals
 import ./access
 import ./changes { ChangeKind, Marks, Note, Weight }
 import ./draft { Draft }
@@ -131,7 +132,7 @@ export mutation publish(
     fail calls.invalid("Edition {seen.value.edition} has already been published.")
   }
 
-  seen.check_unchanged(proposal, "The draft has changed since you saw it. Look it over again.")
+  seen.check_unchanged(proposal, refusals.draft_has_changed)
   if obstacle(db.latest_document(), proposal) is some(reason) { fail calls.invalid(reason) }
   if unreached(db.latest_document(), proposal) != ticked {
     fail calls.invalid(

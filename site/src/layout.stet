@@ -6,7 +6,7 @@ import widgets/dialog
 import widgets/toasts
 import widgets/tooltips
 import ../../src/account { Profile }
-import ./last_look { Whereabouts }
+import ./lawyer_look { Whereabouts }
 import ./sign_in { SignInAgain }
 
 // Goes around every screen, including the sign-in form.

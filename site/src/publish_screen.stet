@@ -6,7 +6,7 @@ import widgets/toasts
 import ../../src/previews
 import ../../src/publishing { NoticeDays, Plan, Summary, Unreached }
 import ./change_card { ChangeCard }
-import ./last_look
+import ./lawyer_look
 import ./layout { Shell }
 import ./preview_screen { Audiences }
 
@@ -60,7 +60,7 @@ view Renumbering(plan: Plan) {
 }
 
 view PublishForm(plan: Plan) {
-  live look = last_look.watching(plan.digest)
+  live look = lawyer_look.watching(plan.digest)
   live unreached = plan.unreached
   var ticked: List<Unreached> = []
   live may_go_ahead = @unreached.is_empty() or @ticked == @unreached
@@ -75,15 +75,12 @@ view PublishForm(plan: Plan) {
     question = "Publish edition {plan.proposal.edition}?"
     detail = "Customers will see it at once, and it can never be changed."
     if not await dialog.confirm(question, detail: detail, accept: "Publish") { return }
-    if @look.has_changed {
-      @look.take_afresh()
-      fail calls.invalid("The draft has changed since you saw it. Look it over again.")
-    }
+    @look.stop_if_outdated()
 
     // allow(unchecked-edit): `look` has just stopped for any change that a refresh has brought.
     seen = calls.Seen.of(plan.proposal)
     number = await Server.publishing.publish(seen, summary, @ticked, notice_days)
-    last_look.forget()
+    lawyer_look.forget()
     toasts.show("Edition {number} is published.", kind: :success)
     router.push("/editions")
   }
