@@ -332,8 +332,8 @@ test "what customers are asked, the previews and the register all agree with a p
         expect account.accepted.all(it => shown.before.text_of(it.id) == it.text)
         expect model.published.all(it => shown.after.text_of(it.id) == it.text)
         for entry in model.published {
-          namesake = account.accepted.first_where(it => it.part == entry.part and it.id != entry.id)
-          expect shown.namesakes.get(entry.id)?.accepted == namesake?.id
+          original = account.accepted.first_where(it => it.part == entry.part and it.id != entry.id)
+          expect shown.namesakes.get(entry.id)?.accepted == original?.id
         }
 
         row = register.first_where(it => it.name == person.name) else panic("they aren't listed")

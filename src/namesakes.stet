@@ -1,11 +1,13 @@
-// Finds what's new to a customer, but has had a title that they accepted. It's due like anything
-// else that's new, and this only decides what it's shown beside.
+// A *namesake* is new to a customer, but has had the title of something that they accepted, which
+// is its *original*. It's due like anything else that's new, and is shown beside that. This file
+// finds them, and site/src/namesakes.stet is where the page looks them up.
 import ../share/document { Id, Kind, Provision, Provisions }
 import ./renewal { History }
 
-// `accepted` is what had the title when they agreed, and `edition` is where this one took it.
+// `accepted` is its original, and `edition` is where it took the title.
 pub data Namesake { accepted: Id, edition: Int }
 
+// By the namesake's own id.
 pub type Namesakes = Map<Id, Namesake>
 
 pub fn of_history(history: History) -> Namesakes {
@@ -24,9 +26,9 @@ pub fn of_history(history: History) -> Namesakes {
       }
 
       if history.accepted.has(id) { continue }
-      earlier = by_title.get((now.kind, now.title)) else continue
-      if found.get(id)?.accepted != earlier {
-        found[id] = Namesake { accepted: earlier, edition: revision.edition }
+      original = by_title.get((now.kind, now.title)) else continue
+      if found.get(id)?.accepted != original {
+        found[id] = Namesake { accepted: original, edition: revision.edition }
       }
     }
   }

@@ -59,15 +59,15 @@ test "what's brought back is shown beside the text that was accepted, to those w
 test "a definition's return is told of once, whichever of its changes were substantial" {
   play(() => {
     (lee, ann) = (lawyer_with_edition(), agreed("ann"))
-    (removal, comeback) =
+    (removal, addition) =
       (each(Weight.minor, Weight.substantial), each(Weight.minor, Weight.substantial))
     remove_item(lee, "Fee")
     mark_all(lee, removal)
     publish_draft(lee)
     add_item(lee, :definition, "Fee", "means $9.")
-    mark_all(lee, comeback)
+    mark_all(lee, addition)
     publish_draft(lee)
-    if removal == :minor and comeback == :minor {
+    if removal == :minor and addition == :minor {
       amend(lee, "Fee", :substantial, "means $9.00.")
       publish_draft(lee)
     }
@@ -78,7 +78,7 @@ test "a definition's return is told of once, whichever of its changes were subst
     removed = "This clause used “Fee”, which was removed in edition 2."
     returned = "This clause uses “Fee”, which was brought back in edition 3."
     aside = "“Fee” was brought back in edition 3."
-    expected: List<Text> = match (removal, comeback) {
+    expected: List<Text> = match (removal, addition) {
       (:minor, :minor) => [
         "This clause uses “Fee”, which changed substantially in edition 4. {aside}",
       ]

@@ -3,14 +3,12 @@ import extra/prose_diff { Mark, Paragraph, Span }
 import ../../share/document { Document, Id }
 import ../../src/review { Review }
 import ./legal_text { Term, cite_beside }
+import ./namesakes { original_of }
 
 type Side = accepted | current
 
 // A stretch of one side's text. It's changed if the other side doesn't have it.
 data Run { text: Text, is_changed: Bool, terms: List<Id> }
-
-// What it's compared with, which for something new is whatever they accepted under its title.
-pub fn accepted_id(review: Review, id: Id) -> Id { review.namesakes.get(id)?.accepted else id }
 
 pub view SideBySide(review: Review, id: Id) {
   <div class="pair">
@@ -21,7 +19,7 @@ pub view SideBySide(review: Review, id: Id) {
 
 view Column(review: Review, id: Id, side: Side) {
   live document = if side == :accepted { review.before } else { review.after }
-  live was = accepted_id(review, id)
+  live was = original_of(review, id)
   live own_id = if side == :accepted { @was } else { id }
   live is_in_both = review.before.provisions.has(@was) and review.after.provisions.has(id)
 
