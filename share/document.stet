@@ -228,6 +228,11 @@ pub fn Document.heading_of(self, id: Id) -> Text {
   if @number_of(id) is some(number) { "{number}. {title}" } else { "“{title}”" }
 }
 
+// How a clause is listed for someone who accepted `earlier`, even if it has since been removed.
+pub fn Document.heading_since(self, earlier: Document, id: Id) -> Text {
+  if @provisions.has(id) { @heading_of(id) } else { "{earlier.provision(id).title} (removed)" }
+}
+
 // Whether each clause has one number, and each reference and term leads to what it should.
 pub fn Document.is_whole(self) -> Bool {
   claim if result { @numbers_its_clauses() }

@@ -93,13 +93,7 @@ pub fn in_order(clauses: Set<Id>, before: Document, after: Document) -> List<Id>
 }
 
 pub fn headings(clauses: [Id], before: Document, after: Document) -> List<Text> {
-  clauses.map(id => {
-    if after.provisions.has(id) {
-      after.heading_of(id)
-    } else {
-      "{before.provision(id).title} (removed)"
-    }
-  })
+  clauses.map(id => after.heading_since(before, id))
 }
 
 // ## What a review has to be

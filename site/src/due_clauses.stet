@@ -31,13 +31,7 @@ pub view DueClauses(review: Review) {
 
 view DueCard(review: Review, clause: DueClause) {
   <article class="card stack due">
-    <h2>
-      if review.after.provisions.has(clause.id) {
-        "{review.after.heading_of(clause.id)}"
-      } else {
-        "{review.before.provision(clause.id).title} (removed)"
-      }
-    </h2>
+    <h2>{review.after.heading_since(review.before, clause.id)}</h2>
     if has_same_words(review, clause.id) {
       <div><span class="badge same-words">"Same words as you accepted"</span></div>
     }

@@ -7,6 +7,11 @@ import ./namesakes { original_of }
 
 type Side = accepted | current
 
+// One side of the comparison. Its document may not have that provision.
+data Version { document: read Document, id: Id }
+
+fn Version.is_there(self) -> Bool { @document.provisions.has(@id) }
+
 // A stretch of one side's text. It's changed if the other side doesn't have it.
 data Run { text: Text, is_changed: Bool, terms: List<Id> }
 
@@ -18,10 +23,10 @@ pub view SideBySide(review: Review, id: Id) {
 }
 
 view Column(review: Review, id: Id, side: Side) {
-  live document = if side == :accepted { review.before } else { review.after }
-  live was = original_of(review, id)
-  live own_id = if side == :accepted { @was } else { id }
-  live is_in_both = review.before.provisions.has(@was) and review.after.provisions.has(id)
+  live accepted = Version { document: review.before, id: original_of(review, id) }
+  live current = Version { document: review.after, id }
+  live own = if side == :accepted { @accepted } else { @current }
+  live is_in_both = @accepted.is_there() and @current.is_there()
 
   <div class={side.name}>
     <p class="eyebrow">
@@ -30,16 +35,18 @@ view Column(review: Review, id: Id, side: Side) {
         :current => "Now · edition {review.edition}"
       }
     </p>
-    if @document.provisions.has(@own_id) {
+    if @own.is_there() {
       <p class="legal">
-        <b class={@document.provision(@own_id).kind.name}>"{@document.heading_of(@own_id)} "</b>
-        for index, run in runs(review.before, review.after, @was, id, side) key index {
+        <b class={@own.document.provision(@own.id).kind.name}>
+          "{@own.document.heading_of(@own.id)} "
+        </b>
+        for index, run in runs(@accepted, @current, side) key index {
           if not run.is_changed or not @is_in_both {
-            <Words document={@document} run={run}/>
+            <Words document={@own.document} run={run}/>
           } else if side == :accepted {
-            <del><Words document={@document} run={run}/></del>
+            <del><Words document={@own.document} run={run}/></del>
           } else {
-            <ins><Words document={@document} run={run}/></ins>
+            <ins><Words document={@own.document} run={run}/></ins>
           }
         }
       </p>
@@ -61,9 +68,11 @@ view Words(document: Document, run: Run) {
   }
 }
 
-fn runs(before: Document, after: Document, was: Id, id: Id, side: Side) -> List<Run> {
-  pieces = prose_diff.compare(paragraph(before, was, after, id), paragraph(after, id, before, was))
-    .flat_map(row => row.pieces)
+fn runs(accepted: Version, current: Version, side: Side) -> List<Run> {
+  pieces = prose_diff.compare(
+    accepted.paragraph_beside(current),
+    current.paragraph_beside(accepted),
+  ).flat_map(row => row.pieces)
   pieces.filter_map(piece => match (piece.change, side) {
     (:added, :current) | (:removed, :accepted) =>
       some(Run { text: piece.text, is_changed: true, terms: terms_of(piece.marks) })
@@ -77,15 +86,15 @@ fn runs(before: Document, after: Document, was: Id, id: Id, side: Side) -> List<
 
 // The text is compared as one paragraph, so that each side keeps its own line breaks. A term's id
 // goes through the comparison as a mark.
-fn paragraph(document: Document, id: Id, other: Document, other_id: Id) -> List<Paragraph> {
-  provision = document.provisions.get(id) else return []
+fn Version.paragraph_beside(self, other: Version) -> List<Paragraph> {
+  provision = @document.provisions.get(@id) else return []
   spans = provision.body.map(piece => match piece {
     :words(text) => Span { text }
     :term(_, text) | :overlap(_, text) => Span {
       text,
       marks: piece.mentions().map(it => Mark.other("{it.id}")),
     }
-    :reference(clause) => Span { text: cite_beside(document, other, other_id, clause) }
+    :reference(clause) => Span { text: cite_beside(@document, other.document, other.id, clause) }
   })
 
   [Paragraph { spans }]

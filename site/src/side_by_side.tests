@@ -20,7 +20,7 @@ fn document_of(words: [Word]) -> Document {
 test "each side has exactly its own edition's words and terms" (was: List<Word>, now: List<Word>) {
   (before, after) = (document_of(was), document_of(now))
   for (side, words) in [(Side.accepted, was), (Side.current, now)] {
-    shown = runs(before, after, 1, 1, side)
+    shown = runs(Version { document: before, id: 1 }, Version { document: after, id: 1 }, side)
     expect shown.map(run => run.text).join("") == words.map(word => word.text).join("")
     expect words.has(:term) or shown.all(run => run.terms.is_empty())
   }
@@ -31,7 +31,7 @@ test "something is picked out whenever a reference leads elsewhere, and nothing 
   now: (ClauseId, List<ClauseId>),
 ) {
   (before, after) = (citing(was.0, was.1), citing(now.0, now.1))
-  shown = runs(before, after, 1, 1, :current)
+  shown = runs(Version { document: before, id: 1 }, Version { document: after, id: 1 }, :current)
   if was.0 == now.0 {
     expect shown.map(run => run.text).join("") == after.text_of(1)
   } else {
