@@ -6,7 +6,7 @@ import server/members { Member }
 import server/private_rows { Private }
 import ./draft { Draft }
 import ./roles { Role }
-import ./state { Consent, Decline, State }
+import ./state { Answers, State }
 
 // An admin is a lawyer too.
 pub fn is_lawyer(rank: Int) -> Bool { rank >= Role.lawyer.rank() }
@@ -19,15 +19,10 @@ pub fn is_active(tx: Tx, customer_id: Str) -> Bool {
   tx.members.get(customer_id) is some(member) and is_active_customer(member)
 }
 
-pub fn check_may_agree(rank: Int) {
+// `verb` is how they're trying to answer, such as "agree to".
+pub fn check_may_answer(rank: Int, verb: Str) {
   if is_lawyer(rank) {
-    fail calls.forbidden("Only customers agree to the terms, and you're signed in as a lawyer.")
-  }
-}
-
-pub fn check_may_decline(rank: Int) {
-  if is_lawyer(rank) {
-    fail calls.forbidden("Only customers decline the terms, and you're signed in as a lawyer.")
+    fail calls.forbidden("Only customers {verb} the terms, and you're signed in as a lawyer.")
   }
 }
 
@@ -51,14 +46,8 @@ pub fn draft(db: State, staff: Staff) -> Draft {
   open_as_lawyer(staff, stored)
 }
 
-pub fn last_agreed(db: State, user: User) -> Int {
-  claim is_last_agreed(db, user.id, result)
-
-  last_agreed_by(db, user.id)
-}
-
 // The last edition that they agreed to, or else 0.
-pub fn last_agreed_by(db: State, customer_id: Str) -> Int {
+pub fn last_agreed(db: State, customer_id: Str) -> Int {
   claim is_last_agreed(db, customer_id, result)
 
   db.consents.all().under(customer_id).keys().last().map(key => key.1) else 0
@@ -96,28 +85,15 @@ pub spec fn is_last_agreed(db: State, customer_id: Text, number: Int) -> Bool {
   }
 }
 
-// Gives the oldest first.
-pub fn own_consents(db: State, user: User) -> List<Consent> {
-  db.consents.all()
+// Gives their consents or their declines, oldest first.
+pub fn own_answers<T: Copy + Owned>(answers: Answers<T>, user: User) -> List<T> {
+  answers.all()
     .under(user.id)
     .values()
     .filter_map(stored => some(copy (try open_own(user, stored))))
 }
 
-// Gives the oldest first.
-pub fn consents_of(db: State, staff: Staff, customer_id: Str) -> List<Consent> {
-  db.consents.all().under(customer_id).values().map(stored => copy open_as_lawyer(staff, stored))
-}
-
-// Gives the oldest first.
-pub fn own_declines(db: State, user: User) -> List<Decline> {
-  db.declines.all()
-    .under(user.id)
-    .values()
-    .filter_map(stored => some(copy (try open_own(user, stored))))
-}
-
-// Gives the oldest first.
-pub fn declines_of(db: State, staff: Staff, customer_id: Str) -> List<Decline> {
-  db.declines.all().under(customer_id).values().map(stored => copy open_as_lawyer(staff, stored))
+// The same for any customer.
+pub fn answers_of<T: Copy + Owned>(answers: Answers<T>, staff: Staff, customer_id: Str) -> List<T> {
+  answers.all().under(customer_id).values().map(stored => copy open_as_lawyer(staff, stored))
 }

@@ -50,14 +50,14 @@ export query standing(user: User, db: State, now: Now) -> Standing? {
   }
 
   offer = try current_offer(db)
-  latest = review.of_latest(db, access.last_agreed(db, user))
+  latest = review.of_latest(db, access.last_agreed(db, user.id))
   Standing {
     customer_id: user.id,
     offer,
     position: deadlines.position(db, user.id, latest.accepted, not latest.clauses.is_empty(), now),
     review: latest,
-    last_decline: declining.receipts(access.own_declines(db, user)).first(),
-    accepted_at: access.own_consents(db, user).last()?.at,
+    last_decline: declining.receipts(access.own_answers(db.declines, user)).first(),
+    accepted_at: access.own_answers(db.consents, user).last()?.at,
   }
 }
 
@@ -81,12 +81,12 @@ export mutation agree(user: User, edit db: State, edit tx: Tx, seen: Seen<Offer>
     succeeds
   }
 
-  access.check_may_agree(tx.role)
+  access.check_may_answer(tx.role, "agree to")
   offer = seen.value
   if db.consents.has((tx.user_id, offer.edition)) { return }  // They agreed in another tab.
   check_is_current(db, seen)
 
-  asked = headings_due(db, access.last_agreed(db, user))
+  asked = headings_due(db, access.last_agreed(db, user.id))
   if asked.is_empty() {
     fail calls.invalid("There's nothing new for you to agree to.")
   }
@@ -103,7 +103,7 @@ export mutation agree(user: User, edit db: State, edit tx: Tx, seen: Seen<Offer>
 }
 
 export query record(user: User, db: State) -> List<Receipt> {
-  receipts(access.own_consents(db, user))
+  receipts(access.own_answers(db.consents, user))
 }
 
 // Gives the newest first.

@@ -46,7 +46,7 @@ export query list(request: http.Request, staff: Staff, now: Now) -> List<Custome
 pub fn register(db: State, staff: Staff, accounts: [Member], now: Moment) -> List<Customer> {
   var listed = List<(Member, Consent?)>()
   for member in accounts {
-    latest = copy access.consents_of(db, staff, member.id).last()
+    latest = copy access.answers_of(db.consents, staff, member.id).last()
     if latest is not none or not access.is_lawyer(member.role) { listed.push((member, latest)) }
   }
 
@@ -78,14 +78,14 @@ fn position_of(db: State, member: Member, accepted: Int, has_due: Bool, now: Mom
 export query record(staff: Staff, now: Now, id: Text) -> Record {
   db = database.state()
   member = database.members().get(id) else fail calls.not_found("There's no such customer.")
-  accepted = access.last_agreed_by(db, id)
+  accepted = access.last_agreed(db, id)
   has_due = not consenting.headings_due(db, accepted).is_empty()
   Record {
     name: account.name_of(db, id),
     email: member.name,
     position: position_of(db, member, accepted, has_due, now),
-    receipts: consenting.receipts(access.consents_of(db, staff, id)),
-    declines: declining.receipts(access.declines_of(db, staff, id)),
+    receipts: consenting.receipts(access.answers_of(db.consents, staff, id)),
+    declines: declining.receipts(access.answers_of(db.declines, staff, id)),
     new_deadlines: new_deadlines.set_for(db, id),
     letters: notices.letters_to(db, id),
   }

@@ -44,9 +44,9 @@ export mutation decline(
   // What's due follows from these two alone.
   claim identical(db.consents, old db.consents) and identical(db.editions, old db.editions)
 
-  access.check_may_decline(tx.role)
+  access.check_may_answer(tx.role, "decline")
   consenting.check_is_current(db, seen)
-  accepted = access.last_agreed(db, user)
+  accepted = access.last_agreed(db, user.id)
   if accepted == 0 {
     fail calls.invalid("You haven't agreed to any edition, so there's nothing to decline.")
   }
@@ -63,7 +63,7 @@ export mutation decline(
 }
 
 export query record(user: User, db: State) -> List<DeclineReceipt> {
-  receipts(access.own_declines(db, user))
+  receipts(access.own_answers(db.declines, user))
 }
 
 // Gives the newest first.

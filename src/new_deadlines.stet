@@ -47,7 +47,7 @@ export mutation set(_: Staff, edit db: State, edit tx: Tx, seen: Seen<Replaced>,
     fail calls.invalid("This customer is inactive, so they can't be given a new deadline.")
   }
 
-  accepted = access.last_agreed_by(db, customer_id)
+  accepted = access.last_agreed(db, customer_id)
   if accepted == 0 {
     fail calls.invalid("This customer has never agreed, so they have no deadline.")
   }

@@ -47,6 +47,9 @@ pub type DeclineReason = Text where it.char_count() <= 500, "Keep your reason to
 // `reason` may be empty.
 pub data Decline { edition: Int, fingerprint: Text, at: Moment, reason: DeclineReason }
 
+// An answer is a consent or a decline. Each is kept by customer and then edition.
+pub type Answers<T: Copy + Owned> = store.Table<(Text, Int), Private<T>>
+
 // One that a lawyer has set for a customer. It counts until they agree to an edition after
 // `accepted`, or are set another.
 pub data NewDeadline { deadline: Moment, set_at: Moment, accepted: Int }
