@@ -3,12 +3,13 @@ import server/access_test { Customer }
 import server/scenarios { TestClient, anonymous, checkpoint }
 import server/two_worlds
 import ./account { joined, mailed_code, signed_in }
-import ./consenting { Offer }
+import ./consenting
 import ./declining
 import ./draft { Draft, Wording }
 import ./drafting { Item }
 import ./main { play }
 import ./new_deadlines
+import ./offers { Offer }
 import ./people { invited }
 import ./publishing { Change, Proposal }
 import ./reset

@@ -1,21 +1,14 @@
 // How a customer sees what they have to accept, and agrees to it.
 import calls { Seen }
-import json { Json }
 import server/backend { Now, Tx, User }
 import server/private_rows { Private }
-import ../share/document { Id }
 import ./access
 import ./deadlines { Position }
 import ./declining { DeclineReceipt }
 import ./notices
-import ./renewal { History }
+import ./offers { Offer }
 import ./review { Review }
 import ./state { Consent, State }
-
-// The edition that a customer was shown. The fingerprint ties their consent to its exact text.
-pub data Offer { edition: Int, fingerprint: Text }
-
-pub Offer is Json  // The page keeps one in its tab's storage.
 
 pub data Standing {
   customer_id: Text,
@@ -49,7 +42,7 @@ export query standing(user: User, db: State, now: Now) -> Standing? {
       and deadlines.has_had_time_promised(db, user.id, shown.review.accepted, now)
   }
 
-  offer = try current_offer(db)
+  offer = try offers.current(db)
   latest = review.of_latest(db, access.last_agreed(db, user.id))
   Standing {
     customer_id: user.id,
@@ -71,22 +64,21 @@ export mutation agree(user: User, edit db: State, edit tx: Tx, seen: Seen<Offer>
 
   // A new consent needs the current edition's number and fingerprint. A customer who sends those,
   // and has a clause due, is never refused.
-  spec is_current = seen.value.edition == (old db).latest_number()
-    and (old db).editions.row(seen.value.edition)?.fingerprint == seen.value.fingerprint
+  spec is_current = seen.value.is_current_in(old db)
   claim if succeeds and (old db.consents).row((tx.user_id, seen.value.edition)) is none {
     is_current
   }
 
-  claim if is_current and not access.is_lawyer(tx.role) and has_clause_due(old db, user) {
+  claim if is_current and not access.is_lawyer(tx.role) and review.has_clause_due(old db, user.id) {
     succeeds
   }
 
   access.check_may_answer(tx.role, "agree to")
   offer = seen.value
   if db.consents.has((tx.user_id, offer.edition)) { return }  // They agreed in another tab.
-  check_is_current(db, seen)
+  offers.check_is_current(db, seen)
 
-  asked = headings_due(db, access.last_agreed(db, user.id))
+  asked = review.headings_due(db, access.last_agreed(db, user.id))
   if asked.is_empty() {
     fail calls.invalid("There's nothing new for you to agree to.")
   }
@@ -114,40 +106,4 @@ pub fn receipts(consents: [Consent]) -> List<Receipt> {
     at: it.at,
     clauses: it.clauses,
   })
-}
-
-pub fn check_is_current(db: State, seen: Seen<Offer>) {
-  seen.check_unchanged(
-    current_offer(db) else fail calls.not_found("No terms have been published yet."),
-    "The terms have changed since you saw them, so nothing was recorded. Please read the new edition.",
-  )
-}
-
-fn current_offer(db: State) -> Offer? {
-  edition = db.latest_number()
-  Offer { edition, fingerprint: (try db.editions.get(edition)).fingerprint }
-}
-
-// This leaves out the reasons, which are most of a review's work, since other writes wait for it.
-pub fn headings_due(db: State, accepted: Int) -> List<Text> {
-  claim if accepted == 0 or db.editions.row(accepted) is not none { succeeds }
-  claim if succeeds and db.is_valid() {
-    every history: History, id: Id {
-      if review.is_history_since(history, db, accepted) and history.is_due(id) {
-        not result.is_empty()
-      }
-    }
-  }
-
-  (before, after) = (db.document_of(accepted), db.latest_document())
-  due = review.due_in_order(review.history_since(db, accepted), before, after)
-  review.headings(due, before, after)
-}
-
-pub spec fn has_clause_due(db: State, user: User) -> Bool {
-  db.is_valid() and any accepted: Int, history: History, id: Id {
-    access.is_last_agreed(db, user.id, accepted)
-      and review.is_history_since(history, db, accepted)
-      and history.is_due(id)
-  }
 }

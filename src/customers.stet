@@ -79,7 +79,7 @@ export query record(staff: Staff, now: Now, id: Text) -> Record {
   db = database.state()
   member = database.members().get(id) else fail calls.not_found("There's no such customer.")
   accepted = access.last_agreed(db, id)
-  has_due = not consenting.headings_due(db, accepted).is_empty()
+  has_due = not review.headings_due(db, accepted).is_empty()
   Record {
     name: account.name_of(db, id),
     email: member.name,

@@ -3,8 +3,9 @@ import calls { Seen }
 import server/backend { Tx, User }
 import server/private_rows { Private }
 import ./access
-import ./consenting { Offer }
 import ./notices
+import ./offers { Offer }
+import ./review
 import ./state { Decline, State }
 
 pub type DeclineReason = state.DeclineReason
@@ -27,8 +28,7 @@ export mutation decline(
 
   // It needs the current edition's number and fingerprint. A customer who sends those, has agreed
   // before and has a clause due is never refused.
-  spec is_current = seen.value.edition == (old db).latest_number()
-    and (old db).editions.row(seen.value.edition)?.fingerprint == seen.value.fingerprint
+  spec is_current = seen.value.is_current_in(old db)
   spec has_agreed = any number in 1..seen.value.edition {
     (old db).consents.row((user.id, number)) is not none
   }
@@ -37,7 +37,7 @@ export mutation decline(
   claim if is_current
       and has_agreed
       and not access.is_lawyer(tx.role)
-      and consenting.has_clause_due(old db, user) {
+      and review.has_clause_due(old db, user.id) {
     succeeds
   }
 
@@ -45,13 +45,13 @@ export mutation decline(
   claim identical(db.consents, old db.consents) and identical(db.editions, old db.editions)
 
   access.check_may_answer(tx.role, "decline")
-  consenting.check_is_current(db, seen)
+  offers.check_is_current(db, seen)
   accepted = access.last_agreed(db, user.id)
   if accepted == 0 {
     fail calls.invalid("You haven't agreed to any edition, so there's nothing to decline.")
   }
 
-  if consenting.headings_due(db, accepted).is_empty() {
+  if review.headings_due(db, accepted).is_empty() {
     fail calls.invalid("You're up to date, so there's nothing to decline.")
   }
 

@@ -2,10 +2,10 @@
 import calls { Seen }
 import server/backend { Staff, Tx, User }
 import ./access
-import ./consenting
 import ./deadlines
 import ./notices
 import ./reminders
+import ./review
 import ./state { NewDeadline, State }
 
 pub type Days = Int where 10 <= it <= 365, "Give 10 to 365 whole days."
@@ -52,7 +52,7 @@ export mutation set(_: Staff, edit db: State, edit tx: Tx, seen: Seen<Replaced>,
     fail calls.invalid("This customer has never agreed, so they have no deadline.")
   }
 
-  if consenting.headings_due(db, accepted).is_empty() {
+  if review.headings_due(db, accepted).is_empty() {
     fail calls.invalid("This customer is up to date, so they have no deadline.")
   }
 

@@ -1,5 +1,6 @@
 // What a customer is shown, which is each clause that's due, with its reasons.
 import ../share/document { Document, Id }
+import ./access
 import ./namesakes { Namesakes }
 import ./reasons { Reason }
 import ./reliance { relies_on }
@@ -96,6 +97,20 @@ pub fn headings(clauses: [Id], before: Document, after: Document) -> List<Text> 
   clauses.map(id => after.heading_since(before, id))
 }
 
+// This leaves out the reasons, which are most of a review's work, since other writes wait for it.
+pub fn headings_due(db: State, accepted: Int) -> List<Text> {
+  claim if accepted == 0 or db.editions.row(accepted) is not none { succeeds }
+  claim if succeeds and db.is_valid() {
+    every history: History, id: Id {
+      if is_history_since(history, db, accepted) and history.is_due(id) { not result.is_empty() }
+    }
+  }
+
+  (before, after) = (db.document_of(accepted), db.latest_document())
+  due = due_in_order(history_since(db, accepted), before, after)
+  headings(due, before, after)
+}
+
 // ## What a review has to be
 
 // It has the saved documents of the edition that was accepted and of the latest, and lists what the
@@ -136,6 +151,14 @@ pub spec fn is_history_since(history: History, db: State, accepted: Int) -> Bool
         and identical(revision.provisions, edition.document.provisions)
         and identical(revision.marks, edition.marks)
     }
+}
+
+pub spec fn has_clause_due(db: State, customer_id: Text) -> Bool {
+  db.is_valid() and any accepted: Int, history: History, id: Id {
+    access.is_last_agreed(db, customer_id, accepted)
+      and is_history_since(history, db, accepted)
+      and history.is_due(id)
+  }
 }
 
 spec fn lists_what_is_due(clauses: [DueClause], history: History) -> Bool {

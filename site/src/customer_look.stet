@@ -14,8 +14,9 @@
 // - `stop` is what they're told. It lasts from a stopped press until the next press.
 import calls
 import storage
-import ../../src/consenting { Offer, Standing }
+import ../../src/consenting { Standing }
 import ../../src/declining { DeclineReason }
+import ../../src/offers { Offer }
 
 // By customer. The area outlasts a reload and a sign-out, and a new tab starts without it.
 live kept_looks = storage.slot("unanswered", Map<Text, Offer>(), area: :tab, shows_notice: false)
