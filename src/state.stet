@@ -5,7 +5,7 @@ import codec
 import sha256
 import server/members
 import server/private_rows { Private }
-import server/saved_state
+import server/saved_state { Tx }
 import server/store
 import ../share/document { Document }
 import ./changes { Marks }
@@ -183,7 +183,7 @@ pub State is saved_state.Stored {
 
   // This runs after every change, whichever mutation, job or sign-up made it. If a rule is broken,
   // nothing is saved. state.tests breaks each one on purpose.
-  fn rules(before: State, after: State, edit tx: saved_state.Tx) {
+  fn rules(before: State, after: State, edit tx: Tx) {
     // A new table won't compile until it's listed here. Give it a rule, or write `name: _`.
     State {
       names,
@@ -198,108 +198,21 @@ pub State is saved_state.Stored {
     } = after
 
     only_own_name = names.all_changes(before.names, (member_id, _, _) => member_id == tx.user_id)
-    tx.guard_rule(
-      "only a lawyer can set someone else's name",
-      only_own_name or tx.role >= Role.lawyer.rank(),
-    )
+    tx.guard_rule("only a lawyer can set someone else's name", only_own_name or is_by_lawyer(tx))
 
-    only_lawyers_draft =
-      tx.role >= Role.lawyer.rank() or drafts.all_changes(before.drafts, (_, _, _) => false)
+    // One `proved require` has to stay in this body, or the functions below can't leave theirs for
+    // each route to prove.
+    only_lawyers_draft = is_by_lawyer(tx) or drafts.all_changes(before.drafts, (_, _, _) => false)
     kept_only_lawyers_draft =
       tx.keeps_rule("only a lawyer can change the draft", only_lawyers_draft)
     proved require kept_only_lawyers_draft
 
-    editions_stay = editions.all_old_rows(before.editions, _ => false)
-    kept_editions_stay = tx.keeps_rule("a published edition never changes", editions_stay)
-    proved require kept_editions_stay
-
-    lawyers_publish = editions.all_new_values(
-      before.editions,
-      edition => edition.published_by,
-      id => id == tx.user_id and tx.role >= Role.lawyer.rank(),
-    )
-    kept_lawyers_publish =
-      tx.keeps_rule("only a lawyer publishes, in their own name", lawyers_publish)
-    proved require kept_lawyers_publish
-
-    is_marked = editions.all_changes(before.editions, (number, _, edition) => {
-      edition is some(new) and before.is_followed_by(number, new)
-    })
-
-    kept_is_marked = tx.keeps_rule("an edition marks just its changes from the last", is_marked)
-    proved require kept_is_marked
-
-    consents_stay = consents.all_old_rows(before.consents, _ => false)
-    kept_consents_stay = tx.keeps_rule("a consent is never altered or removed", consents_stay)
-    proved require kept_consents_stay
-
-    is_own = consents.all_changes(before.consents, (key, _, stored) => {
-      key.0 == tx.user_id and stored?.owner == tx.user_id and tx.role < Role.lawyer.rank()
-    })
-
-    kept_is_own = tx.keeps_rule("only a customer consents, and only for themselves", is_own)
-    proved require kept_is_own
-
-    is_current = consents.all_changes(before.consents, (key, _, stored) => {
-      stored is some(row)
-        and row.read(private_rows.read_as(row.owner)) is some(consent)
-        and key.1 == consent.edition
-        and consent.edition == before.latest_number()
-        and before.editions.get(consent.edition)?.fingerprint == consent.fingerprint
-        and consent.at == tx.now
-    })
-
-    kept_is_current =
-      tx.keeps_rule("a consent is to the text that's current when it's given", is_current)
-    proved require kept_is_current
-
-    declines_stay = declines.all_old_rows(before.declines, _ => false)
-    kept_declines_stay = tx.keeps_rule("a decline is never altered or removed", declines_stay)
-    proved require kept_declines_stay
-
-    is_own_decline = declines.all_changes(before.declines, (key, _, stored) => {
-      key.0 == tx.user_id and stored?.owner == tx.user_id and tx.role < Role.lawyer.rank()
-    })
-
-    kept_is_own_decline =
-      tx.keeps_rule("only a customer declines, and only for themselves", is_own_decline)
-    proved require kept_is_own_decline
-
-    is_current_decline = declines.all_changes(before.declines, (key, _, stored) => {
-      stored is some(row)
-        and row.read(private_rows.read_as(row.owner)) is some(decline)
-        and key.1 == decline.edition
-        and decline.edition == before.latest_number()
-        and before.editions.get(decline.edition)?.fingerprint == decline.fingerprint
-        and decline.at == tx.now
-    })
-
-    kept_is_current_decline =
-      tx.keeps_rule("a decline is of the text that's current when it's given", is_current_decline)
-    proved require kept_is_current_decline
-
-    new_deadlines_stay = new_deadlines.all_old_rows(before.new_deadlines, _ => false)
-    kept_new_deadlines_stay =
-      tx.keeps_rule("a new deadline is never altered or removed", new_deadlines_stay)
-    proved require kept_new_deadlines_stay
-
-    lawyers_set = new_deadlines.all_changes(before.new_deadlines, (_, _, row) => {
-      tx.role >= Role.lawyer.rank() and row?.set_at == tx.now
-    })
-
-    kept_lawyers_set =
-      tx.keeps_rule("only a lawyer sets a new deadline, and it has the time", lawyers_set)
-    proved require kept_lawyers_set
-
-    notices_stay = notices.all_changes(before.notices, (key, was, now) => {
-      now is not none
-        and (was is not none or before.latest_number() < key.1 <= after.latest_number())
-    })
-
-    tx.guard_rule("a notice is recorded with its edition, and never removed", notices_stay)
-
-    reminders_stay = reminders.all_changes(before.reminders, (_, _, now) => now is not none)
-    tx.guard_rule("a reminder is never removed", reminders_stay)
+    edition_rules(before, editions, edit tx)
+    consent_rules(before, consents, edit tx)
+    decline_rules(before, declines, edit tx)
+    new_deadline_rules(before, new_deadlines, edit tx)
+    notice_rules(before, notices, after.latest_number(), edit tx)
+    reminder_rules(before, reminders, edit tx)
   }
 
   // These run after every change too. A new build also tests them on all the saved rows, and won't
@@ -343,4 +256,128 @@ pub State is saved_state.Stored {
 
     proved require if before.is_valid() and checks.have_passed() { after.is_valid() }
   }
+}
+
+// ## The rest of `State.rules`, table by table
+
+fn is_by_lawyer(tx: Tx) -> Bool { tx.role >= Role.lawyer.rank() }
+
+fn edition_rules(before: State, editions: store.Table<Int, Edition>, edit tx: Tx) {
+  editions_stay = editions.all_old_rows(before.editions, _ => false)
+  kept_editions_stay = tx.keeps_rule("a published edition never changes", editions_stay)
+  proved require kept_editions_stay
+
+  lawyers_publish = editions.all_new_values(
+    before.editions,
+    edition => edition.published_by,
+    id => id == tx.user_id and is_by_lawyer(tx),
+  )
+  kept_lawyers_publish =
+    tx.keeps_rule("only a lawyer publishes, in their own name", lawyers_publish)
+  proved require kept_lawyers_publish
+
+  is_marked = editions.all_changes(before.editions, (number, _, edition) => {
+    edition is some(new) and before.is_followed_by(number, new)
+  })
+
+  kept_is_marked = tx.keeps_rule("an edition marks just its changes from the last", is_marked)
+  proved require kept_is_marked
+}
+
+fn consent_rules(before: State, consents: Answers<Consent>, edit tx: Tx) {
+  consents_stay = consents.all_old_rows(before.consents, _ => false)
+  kept_consents_stay = tx.keeps_rule("a consent is never altered or removed", consents_stay)
+  proved require kept_consents_stay
+
+  is_own_consent =
+    consents.all_changes(before.consents, (key, _, stored) => is_own_answer(key, stored, tx))
+  kept_is_own_consent =
+    tx.keeps_rule("only a customer consents, and only for themselves", is_own_consent)
+  proved require kept_is_own_consent
+
+  is_current_consent = consents.all_changes(before.consents, (key, _, stored) => {
+    stored is some(row)
+      and row.read(private_rows.read_as(row.owner)) is some(consent)
+      and before.is_current_text(key, consent.edition, consent.fingerprint)
+      and consent.at == tx.now
+  })
+
+  kept_is_current_consent =
+    tx.keeps_rule("a consent is to the text that's current when it's given", is_current_consent)
+  proved require kept_is_current_consent
+}
+
+fn decline_rules(before: State, declines: Answers<Decline>, edit tx: Tx) {
+  declines_stay = declines.all_old_rows(before.declines, _ => false)
+  kept_declines_stay = tx.keeps_rule("a decline is never altered or removed", declines_stay)
+  proved require kept_declines_stay
+
+  is_own_decline =
+    declines.all_changes(before.declines, (key, _, stored) => is_own_answer(key, stored, tx))
+  kept_is_own_decline =
+    tx.keeps_rule("only a customer declines, and only for themselves", is_own_decline)
+  proved require kept_is_own_decline
+
+  is_current_decline = declines.all_changes(before.declines, (key, _, stored) => {
+    stored is some(row)
+      and row.read(private_rows.read_as(row.owner)) is some(decline)
+      and before.is_current_text(key, decline.edition, decline.fingerprint)
+      and decline.at == tx.now
+  })
+
+  kept_is_current_decline =
+    tx.keeps_rule("a decline is of the text that's current when it's given", is_current_decline)
+  proved require kept_is_current_decline
+}
+
+// Whether it's written by a customer, for themselves.
+fn is_own_answer<T>(key: (Text, Int), stored: read Private<T>?, tx: Tx) -> Bool {
+  (customer_id, _) = key
+  customer_id == tx.user_id and stored?.owner == tx.user_id and not is_by_lawyer(tx)
+}
+
+// Whether an answer that's kept under `key` has the current edition's number and fingerprint.
+fn State.is_current_text(self, key: (Text, Int), edition: Int, fingerprint: Str) -> Bool {
+  (_, kept_under) = key
+  kept_under == edition
+    and edition == @latest_number()
+    and @editions.get(edition)?.fingerprint == fingerprint
+}
+
+fn new_deadline_rules(
+  before: State,
+  new_deadlines: store.Table<(Text, Int), NewDeadline>,
+  edit tx: Tx,
+) {
+  new_deadlines_stay = new_deadlines.all_old_rows(before.new_deadlines, _ => false)
+  kept_new_deadlines_stay =
+    tx.keeps_rule("a new deadline is never altered or removed", new_deadlines_stay)
+  proved require kept_new_deadlines_stay
+
+  lawyers_set = new_deadlines.all_changes(before.new_deadlines, (_, _, row) => {
+    is_by_lawyer(tx) and row?.set_at == tx.now
+  })
+
+  kept_lawyers_set =
+    tx.keeps_rule("only a lawyer sets a new deadline, and it has the time", lawyers_set)
+  proved require kept_lawyers_set
+}
+
+// `latest` is the number of the latest edition, once the change is made.
+fn notice_rules(
+  before: State,
+  notices: store.Table<(Text, Int), Delivery>,
+  latest: Int,
+  edit tx: Tx,
+) {
+  notices_stay = notices.all_changes(before.notices, ((_, edition), was, now) => {
+    now is not none and (was is not none or before.latest_number() < edition <= latest)
+  })
+
+  tx.guard_rule("a notice is recorded with its edition, and never removed", notices_stay)
+}
+
+fn reminder_rules(before: State, reminders: store.Table<ReminderKey, Delivery>, edit tx: Tx) {
+  reminders_stay = reminders.all_changes(before.reminders, (_, _, now) => now is not none)
+  tx.guard_rule("a reminder is never removed", reminders_stay)
 }
