@@ -5,7 +5,7 @@ import server/private_rows { Private }
 import ./access
 import ./deadlines { Position }
 import ./declining { DeclineReceipt }
-import ./notices
+import ./letters
 import ./offers { Offer }
 import ./review { Review }
 import ./state { Consent, State }
@@ -91,7 +91,7 @@ export mutation agree(user: User, edit db: State, edit tx: Tx, seen: Seen<Offer>
   }
 
   db.consents.insert((tx.user_id, offer.edition), Private(tx.user_id, consent))
-  notices.drop_waiting(edit db, tx.user_id)
+  letters.drop_waiting(edit db, tx.user_id)
 }
 
 export query record(user: User, db: State) -> List<Receipt> {

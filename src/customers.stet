@@ -10,8 +10,8 @@ import ./backlog
 import ./consenting { Receipt }
 import ./deadlines { Position, Status }
 import ./declining { DeclineReceipt }
+import ./letters { ListedLetter }
 import ./new_deadlines { ListedDeadline }
-import ./notices { Letter }
 import ./review
 import ./state { Consent, State, database }
 
@@ -35,7 +35,7 @@ pub data Record {
   receipts: List<Receipt>,
   declines: List<DeclineReceipt>,
   new_deadlines: List<ListedDeadline>,
-  letters: List<Letter>,
+  letters: List<ListedLetter>,
 }
 
 export query list(request: http.Request, staff: Staff, now: Now) -> List<Customer> {
@@ -87,6 +87,6 @@ export query record(staff: Staff, now: Now, id: Text) -> Record {
     receipts: consenting.receipts(access.answers_of(db.consents, staff, id)),
     declines: declining.receipts(access.answers_of(db.declines, staff, id)),
     new_deadlines: new_deadlines.set_for(db, id),
-    letters: notices.letters_to(db, id),
+    letters: letters.listed_for(db, id),
   }
 }

@@ -3,7 +3,7 @@ import calls { Seen }
 import server/backend { Tx, User }
 import server/private_rows { Private }
 import ./access
-import ./notices
+import ./letters
 import ./offers { Offer }
 import ./review
 import ./state { Decline, State }
@@ -59,7 +59,7 @@ export mutation decline(
   if db.declines.has((tx.user_id, edition)) { return }  // They declined in another tab.
   given = Decline { edition, fingerprint, at: tx.now, reason }
   db.declines.insert((tx.user_id, edition), Private(tx.user_id, given))
-  notices.drop_waiting(edit db, tx.user_id)
+  letters.drop_waiting(edit db, tx.user_id)
 }
 
 export query record(user: User, db: State) -> List<DeclineReceipt> {

@@ -3,7 +3,7 @@ import calls { Seen }
 import server/backend { Staff, Tx, User }
 import ./access
 import ./deadlines
-import ./notices
+import ./letters
 import ./reminders
 import ./review
 import ./state { NewDeadline, State }
@@ -74,7 +74,7 @@ export mutation set(_: Staff, edit db: State, edit tx: Tx, seen: Seen<Replaced>,
 
   number = deadlines.last_new_number(db, customer_id) + 1
   db.new_deadlines.insert((customer_id, number), NewDeadline { deadline, set_at: tx.now, accepted })
-  notices.drop_reminders(edit db, customer_id)
+  letters.drop_reminders(edit db, customer_id)
 
   // Even if they've declined, since an edition may ask them again before then.
   reminders.schedule(edit db, deadline)

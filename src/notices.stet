@@ -1,36 +1,18 @@
-// Who is given notice of an edition. Each change that calls for a mail also records it.
+// Who is given notice of an edition. The change that publishes it also records their letters.
 import server/backend { Tx, User }
 import server/jobs { Queue }
-import server/store
 import ./access
 import ./asking { Effect }
 import ./backlog
 import ./deadlines
-import ./outbox { Mailing, Outbox }
+import ./letters { Letter, ListedLetter }
+import ./outbox { Outbox }
 import ./renewal { History }
 import ./review
-import ./state { Delivery, ReminderKey, State }
+import ./state { State }
 
-pub table Purpose | title: Str {
-  notice          | "Notice"
-  reminder        | "Reminder"
-}
-
-// A mail, as a customer's record lists it.
-pub data Letter { edition: Int, purpose: Purpose, delivery: Delivery }
-
-export query record(user: User, db: State) -> List<Letter> { letters_to(db, user.id) }
-
-// Gives the newest first.
-pub fn letters_to(db: State, customer_id: Str) -> List<Letter> {
-  given = db.notices.all()
-    .under(customer_id)
-    .map(row => Letter { edition: row.key().1, purpose: :notice, delivery: row.value() })
-  reminded = db.reminders.all()
-    .under(customer_id)
-    .map(row => Letter { edition: row.key().1, purpose: :reminder, delivery: row.value() })
-  (given + reminded).sorted_by(it => it.edition).reversed()
-}
+// This lists their reminders too. It's in this file because that gives it its address.
+export query record(user: User, db: State) -> List<ListedLetter> { letters.listed_for(db, user.id) }
 
 // Call this in the change that publishes an edition. Everyone whom it asks gets a row, even if
 // they're inactive, since that's also what gives them its deadline.
@@ -83,12 +65,12 @@ fn tell(edit db: State, edit tx: Tx, customer_id: Str, accepted: Int, effect: Ef
     }
   }
 
-  if effect.is_asked or effect.due.is_empty() { drop_waiting(edit db, customer_id) }
+  if effect.is_asked or effect.due.is_empty() { letters.drop_waiting(edit db, customer_id) }
   if not effect.is_asked { return }
   (edition, is_active) = (db.latest_number(), access.is_active(tx, customer_id))
   db.notices.insert((customer_id, edition), if is_active { :waiting } else { :dropped })
   if not is_active { return }
-  Outbox {}.add(edit tx, customer_id, Mailing {
+  Outbox {}.add(edit tx, customer_id, Letter {
     customer_id,
     purpose: :notice,
     edition,
@@ -96,49 +78,6 @@ fn tell(edit db: State, edit tx: Tx, customer_id: Str, accepted: Int, effect: Ef
     due: effect.due.keys(),
     deadline: deadlines.of_customer(db, customer_id, accepted) else panic("this edition has one"),
   })
-}
-
-pub fn drop_waiting(edit db: State, customer_id: Str) {
-  claim identical(db, State { ..old db, notices: db.notices, reminders: db.reminders })
-  claim every key: (Text, Int) {
-    (db.notices.row(key) is none) == ((old db).notices.row(key) is none)
-  }
-
-  claim every key: (Text, Int) {
-    db.notices.row(key) == dropped_if(key.0 == customer_id, (old db).notices.row(key))
-  }
-
-  keys = db.notices.all().under(customer_id).keys()
-  drop_from(edit db.notices, keys)
-  drop_reminders(edit db, customer_id)
-}
-
-pub fn drop_reminders(edit db: State, customer_id: Str) {
-  claim identical(db, State { ..old db, reminders: db.reminders })
-  claim every key: ReminderKey {
-    db.reminders.row(key) == dropped_if(key.0 == customer_id, (old db).reminders.row(key))
-  }
-
-  keys = db.reminders.all().under(customer_id).keys()
-  drop_from(edit db.reminders, keys)
-}
-
-fn drop_from<Key: store.SavedKey>(edit letters: store.Table<Key, Delivery>, keys: [Key]) {
-  claim every key: Key {
-    letters.row(key) == dropped_if(keys.has(key), (old letters).row(key))
-  }
-
-  for at, key in keys {
-    invariant every other: Key {
-      letters.row(other) == dropped_if(keys[..at].has(other), (old letters).row(other))
-    }
-
-    if letters.get(key) == :waiting { letters.put(key, :dropped) }
-  }
-}
-
-spec fn dropped_if(is_chosen: Bool, was: Delivery?) -> Delivery? {
-  if is_chosen and was == :waiting { some(Delivery.dropped) } else { was }
 }
 
 // Whether the notices that are new since `before` are of the latest edition, to just those it asks.

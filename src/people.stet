@@ -11,7 +11,7 @@ import server/password_reset
 import ./account
 import ./account { UserName }
 import ./account_mail
-import ./notices
+import ./letters
 import ./roles
 import ./roles { Role }
 import ./state { database, State }
@@ -81,7 +81,7 @@ export mutation withdraw(staff: Staff, edit db: State, edit tx: Tx, id: Text) {
 export mutation set_role(staff: Staff, edit db: State, edit tx: Tx, id: Text, role: Role) {
   roles.check_at_least(staff.role, :admin)
   members.set_role(edit tx, id, role.rank(), members.as_staff(staff), database)
-  if role != :customer { notices.drop_waiting(edit db, id) }
+  if role != :customer { letters.drop_waiting(edit db, id) }
 }
 
 // For someone who has left. They're signed out and can't sign in, and their rows stay.
@@ -94,7 +94,7 @@ export mutation set_disabled(
 ) {
   if is_disabled {
     members.disable(edit tx, id, members.as_staff(staff), database)
-    notices.drop_waiting(edit db, id)
+    letters.drop_waiting(edit db, id)
   } else {
     members.enable(edit tx, id, members.as_staff(staff), database)
   }

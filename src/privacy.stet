@@ -8,8 +8,9 @@ import ./consenting { Receipt, Standing }
 import ./declining { DeclineReceipt }
 import ./draft { Draft }
 import ./editions { ListedEdition, WholeEdition }
+import ./letters { ListedLetter }
 import ./new_deadlines { ListedDeadline }
-import ./notices { Letter }
+import ./notices
 import ./state { State }
 
 // A refusal can give a secret away too.
@@ -34,7 +35,7 @@ data Replies {
   standing: Outcome<Standing?>,
   declines: Outcome<List<DeclineReceipt>>,
   new_deadlines: Outcome<List<ListedDeadline>>,
-  letters: Outcome<List<Letter>>,
+  letters: Outcome<List<ListedLetter>>,
 }
 
 fn replies(db: State, user: User, visitor: User?, number: Int, now: Now) -> Replies {

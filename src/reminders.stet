@@ -4,7 +4,8 @@ import server/saved_state { Tx }
 import ./access
 import ./backlog
 import ./deadlines
-import ./outbox { Mailing, Outbox }
+import ./letters { Letter }
+import ./outbox { Outbox }
 import ./review
 import ./state { State, database }
 
@@ -37,7 +38,7 @@ fn remind(edit db: State, edit tx: Tx, deadline: Moment) {
   for customer_id, accepted in agreed {
     due = all_due[accepted - oldest].keys()
     if due.is_empty() { continue }
-    mailing = Mailing {
+    letter = Letter {
       customer_id,
       purpose: :reminder,
       edition,
@@ -47,7 +48,7 @@ fn remind(edit db: State, edit tx: Tx, deadline: Moment) {
       new_deadline_number: deadlines.last_new_number(db, customer_id),
     }
 
-    db.reminders.insert(mailing.reminder_key(), :waiting)
-    Outbox {}.add(edit tx, customer_id, mailing)
+    db.reminders.insert(letter.reminder_key(), :waiting)
+    Outbox {}.add(edit tx, customer_id, letter)
   }
 }

@@ -54,7 +54,7 @@ pub type Answers<T: Copy + Owned> = store.Table<(Text, Int), Private<T>>
 // `accepted`, or are set another.
 pub data NewDeadline { deadline: Moment, set_at: Moment, accepted: Int }
 
-// A mail has failed if the relay has refused it for good.
+// A letter has failed if the relay has refused it for good.
 pub type Delivery = waiting | dropped | failed | sent(at: Moment)
 
 // The customer, the edition that was current, and the number of their last new deadline, or else 0.

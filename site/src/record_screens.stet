@@ -3,8 +3,9 @@ import locale
 import ../../src/consenting { Receipt }
 import ../../src/customers
 import ../../src/declining { DeclineReceipt }
+import ../../src/letters { ListedLetter }
 import ../../src/new_deadlines { ListedDeadline }
-import ../../src/notices { Letter }
+import ../../src/notices
 import ./deadline_card { DeadlineCard }
 import ./layout { Shell }
 
@@ -94,7 +95,7 @@ view NewDeadlines(deadlines: List<ListedDeadline>) {
   </section>
 }
 
-view Letters(letters: List<Letter>) {
+view Letters(letters: List<ListedLetter>) {
   if letters.is_empty() { return }
   <section class="letters">
     <h2>"Notices and reminders"</h2>
