@@ -12,32 +12,29 @@ import ./mail_settings { Mailer }
 
 // Keeps someone from waiting for a mail that can't come.
 pub fn check_can_send() {
-  _ = read_settings() catch _ { fail calls.forbidden("This site can't send email yet.") }
+  _ = mail_settings.mailer_and_site_url() catch _ { fail calls.forbidden("This site can't send email yet.") }
 }
-
-pub fn read_settings() -> (Mailer, Href) { (mail_settings.mailer(), mail_settings.site_url()) }
 
 // Sends the codes to join until the server stops. `send_links` logs what's wrong with the settings.
 pub fn send_codes<D: email_codes.Database>(database: D) {
-  (mailer, _) = read_settings() catch _ { return }
+  (mailer, _) = mail_settings.mailer_and_site_url() catch _ { return }
   email_codes.send_codes(database, (address, code) => send_code(mailer, address, code))
 }
 
 // If this fails, it's called again later.
 fn send_code(mailer: Mailer, address: smtp.Address, code: Str) {
-  message = smtp.Mail {
-    sender: smtp.Mailbox { name: "", address: mailer.sender },
-    to: [smtp.Mailbox { name: "", address }],
-    subject: "Your code to join",
-    text: "{code}\n\nEnter that code within an hour. {closing}",
-  }
+  message = mailer.message_to(
+    address,
+    "Your code to join",
+    "{code}\n\nEnter that code within an hour. {closing}",
+  )
 
   with mail.Transport = mailer.relay { jobs.require_sent(mail.try_send("", message)) }
 }
 
 // Sends the links to choose a password until the server stops.
 pub fn send_links<D: members.Database>(database: D) {
-  (mailer, site_url) = read_settings() catch e {
+  (mailer, site_url) = mail_settings.mailer_and_site_url() catch e {
     logging.warn("nobody can join, be invited or reset a password, since mail can't be sent: {e}")
     return
   }

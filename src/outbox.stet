@@ -5,7 +5,6 @@ import time
 import server/jobs
 import server/mail
 import server/saved_state { Tx }
-import ./account_mail
 import ./letters { Letter }
 import ./mail_settings { Mailer }
 import ./review
@@ -20,7 +19,7 @@ pub Outbox is jobs.Queue {
 
 // Runs until the server stops. With no settings, the mail waits for a start that has them.
 pub fn send_all() {
-  (mailer, site_url) = account_mail.read_settings() catch e {
+  (mailer, site_url) = mail_settings.mailer_and_site_url() catch e {
     logging.warn("notices and reminders will wait, since mail can't be sent: {e}")
     return
   }
@@ -36,12 +35,11 @@ fn send(mailer: Mailer, site_url: Href, job: jobs.Job<Letter>) -> Delivery {
   if not letter.is_waiting(database.state()) { return :dropped }
   member = database.members().get(letter.customer_id) else panic("a customer's account stays")
   address = smtp.Address.parse_international(member.name) else return :failed
-  message = smtp.Mail {
-    sender: smtp.Mailbox { name: "", address: mailer.sender },
-    to: [smtp.Mailbox { name: "", address }],
-    subject: "{letter.purpose.title}: edition {letter.edition} of our terms needs your consent",
-    text: text_of(database.state(), letter, site_url),
-  }
+  message = mailer.message_to(
+    address,
+    "{letter.purpose.title}: edition {letter.edition} of our terms needs your consent",
+    text_of(database.state(), letter, site_url),
+  )
 
   // A slow relay leaves time for it to be dropped, so that's asked again at the last moment.
   verdict = mail.try_send_smtp_if(
