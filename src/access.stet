@@ -50,7 +50,7 @@ pub fn draft(db: State, staff: Staff) -> Draft {
 pub fn last_agreed(db: State, customer_id: Str) -> Int {
   claim is_last_agreed(db, customer_id, result)
 
-  db.consents.all().under(customer_id).keys().last().map(key => key.1) else 0
+  db.consents.all().under(customer_id).keys().last().map(((_, edition)) => edition) else 0
 }
 
 // The last edition that each customer agreed to, if there is one.
@@ -66,7 +66,8 @@ pub fn last_agreed_by_each(db: State) -> Map<Text, Int> {
   for at, (customer_id, edition) in keys {
     invariant every id, last in found { db.consents.row((id, last)) is not none }
     invariant every earlier in 0..at {
-      found.get(keys[earlier].0) is some(last) and keys[earlier].1 <= last
+      (id, agreed) = keys[earlier]
+      found.get(id) is some(last) and agreed <= last
     }
 
     found[customer_id] = max(edition, found.get(customer_id) else edition)

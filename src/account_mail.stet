@@ -12,7 +12,9 @@ import ./mail_settings { Mailer }
 
 // Keeps someone from waiting for a mail that can't come.
 pub fn check_can_send() {
-  _ = mail_settings.mailer_and_site_url() catch _ { fail calls.forbidden("This site can't send email yet.") }
+  _ = mail_settings.mailer_and_site_url() catch _ {
+    fail calls.forbidden("This site can't send email yet.")
+  }
 }
 
 // Sends the codes to join until the server stops. `send_links` logs what's wrong with the settings.

@@ -1,6 +1,6 @@
 // By when a customer has to answer, and where that leaves them.
 import server/store
-import ./state { State }
+import ./state { EditionKey, State }
 
 // Someone is inactive if their account is disabled, or they've become a lawyer.
 pub table Status | label: Str {
@@ -66,8 +66,8 @@ pub fn has_declined(db: State, customer_id: Str, accepted: Int) -> Bool {
       }
   }
 
-  declined = numbers_in(db.declines, customer_id).max() else return false
-  declined > accepted and numbers_in(db.notices, customer_id).all(number => number <= declined)
+  declined = editions_in(db.declines, customer_id).max() else return false
+  declined > accepted and editions_in(db.notices, customer_id).all(asked => asked <= declined)
 }
 
 // Their deadline, if they have clauses due. Neither an edition nor a lawyer takes away time that
@@ -75,39 +75,46 @@ pub fn has_declined(db: State, customer_id: Str, accepted: Int) -> Bool {
 pub fn of_customer(db: State, customer_id: Str, accepted: Int) -> Moment? {
   claim is_deadline(result, db, customer_id, accepted)
 
-  from_editions = latest_since(db, customer_id, accepted)
-  from_lawyer = new_since(db, customer_id, accepted) else return from_editions
-  max(from_lawyer, from_editions else from_lawyer)
+  by_editions = set_by_editions(db, customer_id, accepted)
+  by_lawyer = set_by_lawyer(db, customer_id, accepted) else return by_editions
+  max(by_lawyer, by_editions else by_lawyer)
 }
 
 // The last new deadline that they were set, unless they've agreed since.
-fn new_since(db: State, customer_id: Str, accepted: Int) -> Moment? {
-  last = try db.new_deadlines.get((customer_id, last_new_number(db, customer_id)))
+fn set_by_lawyer(db: State, customer_id: Str, accepted: Int) -> Moment? {
+  last = try db.new_deadlines.get((customer_id, last_new_deadline_number(db, customer_id)))
   if last.accepted == accepted { last.deadline } else { none }
 }
 
 // This is 0 if they've never been set a new deadline.
-pub fn last_new_number(db: State, customer_id: Str) -> Int {
-  numbers_in(db.new_deadlines, customer_id).max() else 0
+pub fn last_new_deadline_number(db: State, customer_id: Str) -> Int {
+  claim every number: Int {
+    if db.new_deadlines.row((customer_id, number)) is not none {
+      number <= result and db.new_deadlines.row((customer_id, result)) is not none
+    }
+  }
+
+  db.new_deadlines.all().under(customer_id).keys().map(((_, number)) => number).max() else 0
 }
 
 // The latest deadline among the editions that have asked them since that one.
-pub fn latest_since(db: State, customer_id: Str, accepted: Int) -> Moment? {
-  claim is_latest_since(result, db, customer_id, accepted)
+pub fn set_by_editions(db: State, customer_id: Str, accepted: Int) -> Moment? {
+  claim is_set_by_editions(result, db, customer_id, accepted)
 
-  asked = numbers_in(db.notices, customer_id).filter(number => number > accepted)
-  asked.filter_map(number => db.deadline_of(number)).max()
+  asked = editions_in(db.notices, customer_id).filter(edition => edition > accepted)
+  asked.filter_map(edition => db.deadline_of(edition)).max()
 }
 
-fn numbers_in<Row: Copy + Owned>(
-  rows: store.Table<(Text, Int), Row>,
+// The editions for which that customer has a row.
+fn editions_in<Row: Copy + Owned>(
+  rows: store.Table<EditionKey, Row>,
   customer_id: Str,
 ) -> List<Int> {
-  claim every number: Int {
-    result.has(number) == (rows.row((customer_id, number)) is not none)
+  claim every edition: Int {
+    result.has(edition) == (rows.row((customer_id, edition)) is not none)
   }
 
-  rows.all().under(customer_id).keys().map(key => key.1)
+  rows.all().under(customer_id).keys().map(((_, edition)) => edition)
 }
 
 // The deadline of that edition, if it has asked them.
@@ -119,7 +126,7 @@ spec fn deadline_from(db: State, customer_id: Str, number: Int) -> Moment? {
   }
 }
 
-spec fn is_latest_since(latest: Moment?, db: State, customer_id: Str, accepted: Int) -> Bool {
+spec fn is_set_by_editions(latest: Moment?, db: State, customer_id: Str, accepted: Int) -> Bool {
   (latest is none or any number: Int {
     number > accepted and deadline_from(db, customer_id, number) == latest
   })

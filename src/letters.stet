@@ -3,7 +3,7 @@
 import json { Json }
 import server/store
 import ../share/document { Id }
-import ./state { Delivery, ReminderKey, State }
+import ./state { Delivery, EditionKey, ReminderKey, State }
 
 pub table Purpose | title: Str {
   notice          | "Notice"
@@ -23,7 +23,7 @@ pub data Letter {
 
 pub Letter is Json { is_saved = true }
 
-fn Letter.notice_key(self) -> (Text, Int) { (@customer_id, @edition) }
+fn Letter.notice_key(self) -> EditionKey { (@customer_id, @edition) }
 
 pub fn Letter.reminder_key(self) -> ReminderKey { (@customer_id, @edition, @new_deadline_number) }
 
@@ -48,13 +48,17 @@ pub data ListedLetter { edition: Int, purpose: Purpose, delivery: Delivery }
 
 // Gives the newest first.
 pub fn listed_for(db: State, customer_id: Str) -> List<ListedLetter> {
-  given = db.notices.all()
-    .under(customer_id)
-    .map(row => ListedLetter { edition: row.key().1, purpose: :notice, delivery: row.value() })
-  reminded = db.reminders.all()
-    .under(customer_id)
-    .map(row => ListedLetter { edition: row.key().1, purpose: :reminder, delivery: row.value() })
-  (given + reminded).sorted_by(it => it.edition).reversed()
+  notices = db.notices.all().under(customer_id).map(row => {
+    (_, edition) = row.key()
+    ListedLetter { edition, purpose: :notice, delivery: row.value() }
+  })
+
+  reminders = db.reminders.all().under(customer_id).map(row => {
+    (_, edition, _) = row.key()
+    ListedLetter { edition, purpose: :reminder, delivery: row.value() }
+  })
+
+  (notices + reminders).sorted_by(it => it.edition).reversed()
 }
 
 // ## Dropping
@@ -62,11 +66,11 @@ pub fn listed_for(db: State, customer_id: Str) -> List<ListedLetter> {
 // Call this in any change that ends the need for a customer's mail.
 pub fn drop_waiting(edit db: State, customer_id: Str) {
   claim identical(db, State { ..old db, notices: db.notices, reminders: db.reminders })
-  claim every key: (Text, Int) {
+  claim every key: EditionKey {
     (db.notices.row(key) is none) == ((old db).notices.row(key) is none)
   }
 
-  claim every key: (Text, Int) {
+  claim every key: EditionKey {
     db.notices.row(key) == dropped_if(key.0 == customer_id, (old db).notices.row(key))
   }
 

@@ -56,7 +56,7 @@ export mutation set(_: Staff, edit db: State, edit tx: Tx, seen: Seen<Replaced>,
     fail calls.invalid("This customer is up to date, so they have no deadline.")
   }
 
-  notice_ends = deadlines.latest_since(db, customer_id, accepted)
+  notice_ends = deadlines.set_by_editions(db, customer_id, accepted)
     else fail calls.invalid("This customer has no deadline, since no edition has given them one.")
   seen.check_unchanged(
     Replaced { customer_id, deadline: deadlines.of_customer(db, customer_id, accepted) },
@@ -72,7 +72,7 @@ export mutation set(_: Staff, edit db: State, edit tx: Tx, seen: Seen<Replaced>,
     )
   }
 
-  number = deadlines.last_new_number(db, customer_id) + 1
+  number = deadlines.last_new_deadline_number(db, customer_id) + 1
   db.new_deadlines.insert((customer_id, number), NewDeadline { deadline, set_at: tx.now, accepted })
   letters.drop_reminders(edit db, customer_id)
 
@@ -84,9 +84,8 @@ export query record(user: User, db: State) -> List<ListedDeadline> { set_for(db,
 
 // Gives the newest first.
 pub fn set_for(db: State, customer_id: Str) -> List<ListedDeadline> {
-  db.new_deadlines.all().under(customer_id).reversed().map(row => ListedDeadline {
-    number: row.key().1,
-    deadline: row.value().deadline,
-    set_at: row.value().set_at,
+  db.new_deadlines.all().under(customer_id).reversed().map(row => {
+    (_, number) = row.key()
+    ListedDeadline { number, deadline: row.value().deadline, set_at: row.value().set_at }
   })
 }

@@ -9,7 +9,7 @@ import ./letters { Letter, ListedLetter }
 import ./outbox { Outbox }
 import ./renewal { History }
 import ./review
-import ./state { State }
+import ./state { EditionKey, State }
 
 // This lists their reminders too. It's in this file because that gives it its address.
 export query record(user: User, db: State) -> List<ListedLetter> { letters.listed_for(db, user.id) }
@@ -26,13 +26,13 @@ pub fn give(edit db: State, edit tx: Tx) {
   spec whole = history
   effects = asking.effects(history)
   for customer_id, accepted in agreed {
-    invariant every key: (Text, Int) {
-      if is_new(old db, db, key) {
-        key.1 == edition and agreed.has(key.0) and not _rest.has(key.0)
+    invariant every id: Text, noticed: Int {
+      if is_new(old db, db, (id, noticed)) {
+        noticed == edition and agreed.has(id) and not _rest.has(id)
       }
     }
 
-    invariant every key: (Text, Int) {
+    invariant every key: EditionKey {
       if (old db).notices.row(key) is not none { db.notices.row(key) is not none }
     }
 
@@ -57,7 +57,7 @@ pub fn give(edit db: State, edit tx: Tx) {
 
 fn tell(edit db: State, edit tx: Tx, customer_id: Str, accepted: Int, effect: Effect) {
   claim identical(db, State { ..old db, notices: db.notices, reminders: db.reminders })
-  claim every key: (Text, Int) {
+  claim every key: EditionKey {
     if effect.is_asked and key == (customer_id, db.latest_number()) {
       is_new(old db, db, key)
     } else {
@@ -82,10 +82,10 @@ fn tell(edit db: State, edit tx: Tx, customer_id: Str, accepted: Int, effect: Ef
 
 // Whether the notices that are new since `before` are of the latest edition, to just those it asks.
 pub spec fn has_told_those_asked(before: State, db: State) -> Bool {
-  (every key: (Text, Int) {
-    if is_new(before, db, key) {
-      key.1 == db.latest_number()
-        and any agreed: Int { db.consents.row((key.0, agreed)) is not none }
+  (every customer_id: Text, edition: Int {
+    if is_new(before, db, (customer_id, edition)) {
+      edition == db.latest_number()
+        and any agreed: Int { db.consents.row((customer_id, agreed)) is not none }
     }
   })
     and every customer_id: Text, accepted: Int, earlier: History, own: History {
@@ -99,6 +99,6 @@ pub spec fn has_told_those_asked(before: State, db: State) -> Bool {
     }
 }
 
-spec fn is_new(before: State, db: State, key: (Text, Int)) -> Bool {
+spec fn is_new(before: State, db: State, key: EditionKey) -> Bool {
   before.notices.row(key) is none and db.notices.row(key) is not none
 }

@@ -45,7 +45,7 @@ fn remind(edit db: State, edit tx: Tx, deadline: Moment) {
       accepted,
       due,
       deadline,
-      new_deadline_number: deadlines.last_new_number(db, customer_id),
+      new_deadline_number: deadlines.last_new_deadline_number(db, customer_id),
     }
 
     db.reminders.insert(letter.reminder_key(), :waiting)

@@ -47,9 +47,6 @@ pub type DeclineReason = Text where it.char_count() <= 500, "Keep your reason to
 // `reason` may be empty.
 pub data Decline { edition: Int, fingerprint: Text, at: Moment, reason: DeclineReason }
 
-// An answer is a consent or a decline. Each is kept by customer and then edition.
-pub type Answers<T: Copy + Owned> = store.Table<(Text, Int), Private<T>>
-
 // One that a lawyer has set for a customer. It counts until they agree to an edition after
 // `accepted`, or are set another.
 pub data NewDeadline { deadline: Moment, set_at: Moment, accepted: Int }
@@ -57,9 +54,18 @@ pub data NewDeadline { deadline: Moment, set_at: Moment, accepted: Int }
 // A letter has failed if the relay has refused it for good.
 pub type Delivery = waiting | dropped | failed | sent(at: Moment)
 
+// The customer and the edition.
+pub type EditionKey = (Text, Int)
+
+// The customer, and the number of one of their new deadlines, counting from 1.
+pub type NewDeadlineKey = (Text, Int)
+
 // The customer, the edition that was current, and the number of their last new deadline, or else 0.
 // Their deadline only moves when one of those changes.
 pub type ReminderKey = (Text, Int, Int)
+
+// An answer is a consent or a decline.
+pub type Answers<T: Copy + Owned> = store.Table<EditionKey, Private<T>>
 
 pub data ReminderIndexes { due: store.Due }
 
@@ -74,15 +80,12 @@ pub type State {
   pub editions: store.Table<Int, Edition> = store.Table(),        // by number, from 1
   pub drafts: store.Table<Text, Private<Draft>> = store.Table(),  // just one, under `lawyers`
 
-  // By customer and then edition.
-  pub consents: store.Table<(Text, Int), Private<Consent>> = store.Table(),
-  pub declines: store.Table<(Text, Int), Private<Decline>> = store.Table(),
-
-  // By customer, who has theirs numbered from 1.
-  pub new_deadlines: store.Table<(Text, Int), NewDeadline> = store.Table(),
+  pub consents: Answers<Consent> = store.Table(),
+  pub declines: Answers<Decline> = store.Table(),
+  pub new_deadlines: store.Table<NewDeadlineKey, NewDeadline> = store.Table(),
 
   // One for each time that an edition with a deadline has asked a customer.
-  pub notices: store.Table<(Text, Int), Delivery> = store.Table(),
+  pub notices: store.Table<EditionKey, Delivery> = store.Table(),
   pub reminders: store.Table<ReminderKey, Delivery> = store.Table(),
 
   // By deadline, until its reminders have been recorded.
@@ -91,7 +94,7 @@ pub type State {
 
 pub State is store.Tables { reminders as store.key_version(2, by: with_no_new_deadline) }
 
-fn with_no_new_deadline(saved: (Text, Int)) -> ReminderKey? { (saved.0, saved.1, 0) }
+fn with_no_new_deadline(saved: EditionKey) -> ReminderKey? { (saved.0, saved.1, 0) }
 
 // The key and the owner of the draft. No account has this id.
 pub const lawyers = "lawyers"
@@ -331,13 +334,13 @@ fn decline_rules(before: State, declines: Answers<Decline>, edit tx: Tx) {
 }
 
 // Whether it's written by a customer, for themselves.
-fn is_own_answer<T>(key: (Text, Int), stored: read Private<T>?, tx: Tx) -> Bool {
+fn is_own_answer<T>(key: EditionKey, stored: read Private<T>?, tx: Tx) -> Bool {
   (customer_id, _) = key
   customer_id == tx.user_id and stored?.owner == tx.user_id and not is_by_lawyer(tx)
 }
 
 // Whether an answer that's kept under `key` has the current edition's number and fingerprint.
-fn State.is_current_text(self, key: (Text, Int), edition: Int, fingerprint: Str) -> Bool {
+fn State.is_current_text(self, key: EditionKey, edition: Int, fingerprint: Str) -> Bool {
   (_, kept_under) = key
   kept_under == edition
     and edition == @latest_number()
@@ -346,7 +349,7 @@ fn State.is_current_text(self, key: (Text, Int), edition: Int, fingerprint: Str)
 
 fn new_deadline_rules(
   before: State,
-  new_deadlines: store.Table<(Text, Int), NewDeadline>,
+  new_deadlines: store.Table<NewDeadlineKey, NewDeadline>,
   edit tx: Tx,
 ) {
   new_deadlines_stay = new_deadlines.all_old_rows(before.new_deadlines, _ => false)
@@ -366,7 +369,7 @@ fn new_deadline_rules(
 // `latest` is the number of the latest edition, once the change is made.
 fn notice_rules(
   before: State,
-  notices: store.Table<(Text, Int), Delivery>,
+  notices: store.Table<EditionKey, Delivery>,
   latest: Int,
   edit tx: Tx,
 ) {
