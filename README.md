@@ -1,125 +1,117 @@
 # Fresh Consent
 
-A terms of service site, written in Stet. Lawyers draft clauses and defined terms, mark each change as minor or substantial, preview who will be asked what, and publish an edition. Each customer is then shown just the clauses that they have to accept again, beside the text that they last accepted, with a reason such as:
+This is a terms of service site, written in Stet. Lawyers draft clauses and defined terms, mark each change as minor or substantial, and publish an edition. Each customer is then shown just the clauses that they have to accept again, beside the text that they last accepted, and with the reason.
 
-> This clause uses “Account Records”, which uses “Personal Data”, which uses “Usage Data”, which changed substantially in edition 2.
+They're sent two kinds of letter, a notice with a deadline and then a reminder, and can agree or decline. A consent records the fingerprint of its edition, which is the SHA-256 of its text. The lawyers' register shows who is overdue, and anyone can read, compare and download every edition. [NOTES.md](NOTES.md) has the rules.
 
-Each customer whom an edition asks is mailed a notice with a deadline, and a reminder seven days before it. They can agree or decline, and the lawyers' register shows who is overdue. From a customer's record, a lawyer can set them a new deadline.
-
-Anyone can read, compare and download every edition. A consent records the SHA-256 of its edition's text. [NOTES.md](NOTES.md) has the rules.
-
-Defined terms are recognized by their spelling, in the singular or a regular English plural. **Irregular plurals aren't recognized,** so a change to “Child” doesn't reach a clause that only says “Children”. To have it do so, also define “Children”, as “more than one Child”. Initials that end in S are taken for a plural, so “PO” is a use of “POS” unless it's defined too.
-
-**Capitals count,** so “Third-party” isn't a use of “Third Party”, though “Third-Party” is. **A renaming doesn't mend the grammar around it,** so renaming “Fee” to “Amount” turns “a Fee” into “a Amount”. Each text that it rewrites is listed as a change, for a lawyer to read.
-
-**A name that no text spells out isn't guessed at,** so “Service(s)” isn't found in “the Services”, nor “We, Us or Our” in “We”. Define “Service”, or each of those words, instead. If a substantial change to a definition reaches no clause, the publishing form names it, and a lawyer has to tick a box to go ahead.
-
-## Starting it
+## Trying it
+You need Stet, and Node 22.15 or later. Start the app from this folder:
 
     ADMIN_EMAIL=you@example.com ADMIN_PASSWORD=a-long-password stet run --watch
 
-That needs Node 22.15 or later. Sign in at http://127.0.0.1:8081, press **Load an example**, and publish it. In a private window, join as a customer, with the code that the server prints, and agree. Then reword “Usage Data” in the draft, mark it substantial, publish, and look at the customer's window. The server prints their notice too.
+1. Open http://127.0.0.1:8081, and sign in with that address and password. Press **Load an example**, and then **Review and publish**. Type a summary, and publish edition 1.
+2. In a private window, press **Create an account**, and join with the code that the server prints. Whoever joins is a customer. Press **I agree**.
+3. In the first window, go to **Draft**, and edit “Usage Data” to say "means where you are." Press **Review 1 change**, mark it **Substantial**, and publish edition 2.
 
-Whoever joins is a customer. Admins make lawyers on the People screen, and can demote or disable each other.
+The server prints the customer's notice, and their window now asks about “Privacy”, “Sharing” and “Leaving”. Under the last, it says:
 
-    stet prove --thorough             # proves the claims
-    stet test --thorough --scripts    # runs the tests, which need Chromium and Python 3
-    stet accept                       # records the saved types, after they change
+> This clause uses “Account Records”, which uses “Personal Data”, which uses “Usage Data”, which changed substantially in edition 2.
+
+Admins make lawyers on the People screen, and can demote or disable each other.
+
+## Limits on recognizing terms
+Terms are recognized by their spelling, in the singular or a regular English plural.
+
+- **Irregular plurals aren't recognized,** so a change to “Child” doesn't reach a clause that only says “Children”. To have it do so, also define “Children”, as “more than one Child”.
+- **Initials that end in S are taken for a plural,** so “PO” is a use of “POS” unless it's defined too.
+- **Capitals count,** so “Third-party” isn't a use of “Third Party”, though “Third-Party” is.
+- **A name that no text spells out isn't guessed at,** so “Service(s)” isn't found in “the Services”, nor “We, Us or Our” in “We”. Define “Service”, or each of those words, instead.
+- **A renaming doesn't mend the grammar around it,** so renaming “Fee” to “Amount” turns “a Fee” into “a Amount”. Each text that it rewrites is a change for a lawyer to read and mark.
 
 ## What's proved
-These are about the server, for calls that don't panic. They trust the store to keep what's saved, and they follow each edition's saved mentions of its terms, which are checked as below. The page, the mail, and what the register and a customer's record show are only tested.
+The proofs are about the server, for calls that don't panic. They trust the store to keep what's saved, and they follow the mentions of terms that are saved with each edition.
 
 Which clauses are due:
-- A customer is sent the edition that they last agreed to, the latest edition, and exactly the clauses that are due. A clause is due if it's new to them, or if a substantial change since they agreed has reached it, directly or through any chain of definitions.
-- Substantially removing a definition makes each accepted clause that relied on it due.
-- If every change since a customer agreed is minor, no clause that they accepted is due. A minor change can still make a clause due, by having it use a term that has changed substantially since they agreed.
-- Moving a clause changes no wording, and editions that only renumber make no clause due. That a clause is known again when it's cut and pasted is only tested.
-- Each due clause comes with at least one reason. What the reasons say, and that they leave out no changed definition, are only tested.
-- If something that's new to a customer has exactly the title of a clause or a definition that they accepted, and is of the same kind, they're sent the two as a pair. That their screen and its preview show the pair, and say when it was brought back, is only tested.
-- The search behind the lawyers' counts finds the same clauses for each edition. Giving each customer their own edition's count is only tested.
-- The search for one customer's due clauses ends, even if definitions form a circle. That the searches for their reasons and for the lawyers' counts end is only tested.
+- A customer is sent the edition that they last agreed to, the latest edition, and exactly the clauses that are due, each with at least one reason. A clause is due if it's new to them, or if a substantial change or removal since they agreed has reached it, directly or through any chain of definitions.
+- If every change since they agreed is minor, no clause that they accepted is due. Moving a clause changes no wording, and editions that only renumber make no clause due.
+- If something that's new to them has exactly the title and the kind of something that they accepted, they're sent the two as a pair.
+- The search for one customer's clauses ends, even if definitions form a circle. The search behind the lawyers' counts finds the same clauses.
 
 Drafting and publishing:
 - Only a lawyer changes the draft or publishes. What's published has the wording and the marks that their page says it showed.
-- An edition has a mark for each clause or definition that's been added or removed, or whose title, words or references have changed, and for nothing else.
-- Changing a wording takes away the mark that a lawyer gave it. Saving the mark that they chose is only tested.
+- An edition has a mark for each change, and for nothing else. Changing a wording takes away the mark that a lawyer gave it.
+- From the second edition on, the publishing form is sent just those definitions whose substantial change reaches no clause, and nothing is published unless the page says that they were ticked.
 - Recognizing terms never alters a text's characters or references, even in an edition that an earlier release saved.
-- From the second edition on, the publishing form is sent just those definitions whose substantial change reaches no clause, and nothing is published unless the page says that they were ticked. The names that it's sent for them are only tested.
-- An edition's fingerprint is the SHA-256 of its text, which has the words of every clause and definition. That text's headings and layout are only tested.
+- An edition's fingerprint is the SHA-256 of its text, which has the words of every clause and definition.
 
 Agreeing and declining:
 - Only a customer agrees or declines, and only for themselves. It's recorded with the time, and the current edition's number and fingerprint, and only if their page says that it showed that edition.
-- A customer who was shown the current edition and has a clause due can always agree. They can decline too, if they've agreed before. That other customers are refused, and that a reason is saved as typed, are only tested.
-- Nothing changes or removes a published edition, a consent, a decline or a new deadline.
-- Declining, reminding and recording what came of a mail change no consent or edition, and so don't change which clauses are due. Publishing changes no consent.
+- A customer who was shown the current edition and has a clause due can always agree. They can decline too, if they've agreed before.
+- Nothing changes or removes a published edition, a consent, a decline or a new deadline. Publishing records no consent. Nor do declining, reminding or mailing, and those leave the same clauses due.
 
 Deadlines:
-- From the second edition on, an edition's deadline is its notice period after it's published, in days of 24 hours. The first has none.
-- Publishing records a notice for each customer whom the edition asks, and for nobody else.
-- Only a lawyer sets a new deadline, and it's recorded with the time. It becomes that customer's deadline, the chosen number of days from then. It cuts no edition's notice period short, though it may be earlier than the last new deadline. Which requests are granted is only tested.
-- Setting one changes nobody else's deadline, and no consent, decline, edition or notice.
-- A customer is never told that they're overdue before the deadline of any edition that has asked them since they last agreed, or before the last new deadline that they've been set since then.
-- One function works out a customer's deadline and status. It gives the latest of those deadlines, and says "Declined" and "Overdue" just when NOTES.md does. Beyond the rule above, the deadline and status that reach each screen, even the customer's own, are only tested.
+- From the second edition on, an edition's deadline is its notice period after it's published. Publishing records a notice for each customer whom the edition asks, and for nobody else.
+- Only a lawyer sets a new deadline, and it's recorded with the time. It becomes that customer's deadline, cuts no edition's notice period short, and changes nobody else's deadline, nor any consent, decline, edition or notice.
+- The function that works out a customer's deadline and status gives the deadline that NOTES.md does, and says "Declined" and "Overdue" just when it does. A customer is never sent "Overdue" before the deadline of any edition that has asked them since they last agreed, or the last new deadline that they've been set since then.
 
 Privacy:
-- Only two functions in src/access.stet, and the store's rules, can open the saved draft, a consent or a decline. The one for customers opens only their own. That doesn't cover who has answered which edition, or the lists of mail and new deadlines.
+- Only two functions in src/access.stet, and the store's rules, can open the saved draft, a consent or a decline. The one for customers opens only their own. That doesn't cover who has answered which edition, or the lists of letters and new deadlines.
 - The draft makes no difference to the reply or refusal of any query that's open to customers or visitors. src/privacy.stet lists those queries by hand, and says nothing of timing.
 
 ## What's checked as it runs
-The store refuses to publish an edition that breaks one of these. That a lawyer's edits never lead to that is only tested.
-- Its mentions are just those that are found in its words. The check uses the editor's own search, so it catches a mention that's stale or was dropped, and not a fault in the search.
-- Each clause has one number, and its references and terms all lead somewhere.
-- The editions are numbered from 1, with no gaps.
+The store refuses an edition unless it has the next number, each clause has one number, its references and terms all lead somewhere, and its mentions are just those in its words. That last check uses the editor's own search, so it can't catch a fault in the search.
 
-A build that changes these checks, or the code that they use, also runs them on every saved edition as it starts. It checks their texts and fingerprints then too.
-
-Each write is checked for these too: only a lawyer sets someone else's name, a notice is only recorded with its edition, and no notice or reminder is removed.
+Each write is also checked so that only a lawyer sets someone else's name, a notice is only recorded with its edition, and no notice or reminder is removed. Each renaming and Undo checks that the texts it rewrites keep their terms.
 
 ## What's only tested
-- Everything on the page, including that it shows the text that a consent names, sends what it showed, and stops a press if that has changed. src/agreement.tests and src/publish_screen.tests try that on drawn links, reloads and sign-ins.
-- The order of the clauses that are due, the previews and their counts, the register, a customer's record, and who is mailed and reminded. src/model.tests compares those with a plain model, on drawn editions, consents, declines, new deadlines and waits.
-- That a notice is mailed or shown as unsent, what a mail says, when it's dropped, and that it outlasts a crash or a relay that's down. Also that a new deadline sends no mail, and gets its own reminder.
-- That earlier releases' data opens. test/earlier_data is from before deadlines, and gives no deadline and no mail. test/earlier_mail has reminders, sent and waiting, from before new deadlines.
-- What the reasons say, and the side-by-side text.
-- That a term is found in each of its forms, and that every name counts unless it's inside a longer one. share/glossary.tests compares that with a slow model.
-- Editing the draft, picking a clause for a reference, tidying what's typed, renaming a term, and undoing a change, also for a circle of removed clauses. Each renaming and Undo checks that the texts it rewrites keep their terms, and src/renaming.tests tries those checks on drawn names and edits.
-- That a rightful publication succeeds.
-- That no reply gives away another customer's consent, decline, new deadline or mail, and no reply to a write gives away the draft.
-- Two people acting at once, a lost reply and a power cut.
+- **The page** is only tested. That includes showing the text that a consent names, sending what it showed, stopping a press, and the words of each reason.
+- **Finding terms** in a text is compared with a slow model, in share/glossary.tests.
+- **The order of the due clauses** is tested. So is that the reasons leave out no changed definition, and that the searches for reasons and for counts end.
+- **The previews, the register, the records and who is mailed** are compared with a plain model, in src/model.tests. That covers each customer's count, deadline and status.
+- **Editing the draft** is tested, with renaming, Undo, saving a mark, and knowing a clause again when it's cut and pasted. So are the names on the publishing form, the layout of an edition's text, and that a rightful publication succeeds.
+- **Refusals** are tested for customers who may not answer, and for new deadlines that may not be set. So is saving a decline's reason as it was typed.
+- **Mail** is tested for what it says, when it's dropped, and that it outlasts a crash or a relay that's down.
+- **The rest of privacy** is tested. No reply gives away another customer's record, and no reply to a write gives away the draft.
+- **Trouble** is tested with two people acting at once, a lost reply, a power cut, and earlier releases' data.
 
-test/long_terms.py runs 150 clauses, a chain of 100 definitions and 31 editions through the built server. test/long_circle.py puts a circle of 150 removed clauses back, in about 0.03 seconds. test/many_editions.py publishes 200 editions, leaves a customer on each, and gives the queries of a lawyer's screens 2 seconds. The register and the publishing screen then load in about 0.4, and their time grows in step with the number of editions. Publishing the 200th takes 0.2, and setting a new deadline up to 0.1, and other writes wait for those. Measured by hand with 3,000 customers, publishing took under 0.3, and a relay on the same machine had their notices in 4. The register sends all of its rows to the page, which suits thousands of customers and not millions. Publishing sends the whole draft back, so that has to fit in a request's 2 MB.
+These commands run the checks. The tests need Chromium and Python 3.
+
+    stet prove --thorough
+    stet test --thorough --scripts
+
+The scripts in test/ run long terms through the built server. With 200 editions of 150 clauses, the register and the publishing screen load in under half a second. The register sends all of its rows to the page, which suits thousands of customers and not millions. Publishing sends the whole draft in a request of up to 2 MB, which with many mentions can be as little as 1 MB of text.
 
 ## Finding your way
+The server is in src/, the page is in site/src/, and share/ has what both use.
+
 | Where | What |
 |-|-|
-| share/ | The document, and how terms and references are found in its text |
-| src/reliance.stet, renewal.stet, reasons.stet | Which clauses are due, and why |
-| src/backlog.stet | The same clauses for every edition's customers at once, for the lawyers' counts |
-| src/asking.stet, deadlines.stet | Whom an edition asks, and each customer's deadline and status |
-| src/new_deadlines.stet | How a lawyer sets one customer's deadline |
-| src/notices.stet, reminders.stet, outbox.stet | Recording each mail, and sending it |
-| src/review.stet, namesakes.stet | What a customer is shown, and its claims about the saved editions |
-| src/draft.stet, renaming.stet, changes.stet | Edits and marks |
+| share/ | The document, and how terms and references are found in it |
 | src/state.stet, access.stet | What's saved, the rules on every write, and who may read what |
 | src/routes.stet | The files of queries and mutations |
-| site/src/ | The page, which starts in app.stet |
-| site/src/agreement.stet, last_look.stet | What a tab remembers having shown, so that it can stop a press |
+| src/draft.stet, renaming.stet, undoing.stet | Editing and marking, renaming a term, and Undo |
+| src/reliance.stet, renewal.stet, backlog.stet | Which clauses are due, for one customer or for all |
+| src/review.stet, reasons.stet, namesakes.stet | What a customer is shown |
+| src/offers.stet, consenting.stet, declining.stet | How they answer |
+| src/asking.stet, deadlines.stet, new_deadlines.stet | Whom an edition asks, and by when |
+| src/notices.stet, reminders.stet, letters.stet, outbox.stet | Who gets a letter, and mailing it |
+| src/scenes.tests | The helpers that set up a test |
+| site/src/app.stet | The list of screens |
+| site/src/customer_look.stet, lawyer_look.stet | When a press is stopped |
 
-The page uses Stet's look, data_table, sortable, diff_view, dialog, toasts, tooltips, menus and combobox. These parts were left:
-- **diff_view, for a customer's side-by-side.** Its prose view has one column, and its two-column view is for lines of code. So that screen draws prose_diff's result itself.
-- **tree_view, for what a definition reaches.** Definitions can share dependents and form circles, so they aren't a tree.
-- **panes, for the draft.** Its columns scroll with the page and stack on a phone, where panes fill a fixed box.
+The page uses Stet's ready-made parts, except in three places. A customer's side-by-side text doesn't use diff_view, whose two columns are for code. What a definition reaches isn't a tree_view, since definitions can form circles. The draft doesn't use panes, since its columns scroll with the page and stack on a phone.
 
 ## Putting it online
-Stet's pages are experimental, and `stet doc KNOWN.pages` lists their known bugs.
+Stet's web pages are experimental. Run `stet release --target x86_64-linux-gnu`, ship everything in out/, and start out/main with these settings.
 
-For a hosting service, run `stet release --verify --target x86_64-linux-gnu` and then `stet deploy docker`, which adds a Dockerfile and out/backup. Ship everything in out/, and give it these settings. `stet doc DEPLOY BACKUPS` has the rest.
-- HOST=0.0.0.0 serves other machines, and PORT is 8080 by default. HOSTS lists the names that people call it by, separated by commas, such as notes.example.com or a router's nas.lan or nas.fritz.box. The server refuses any other, apart from an address or a local name such as localhost.
+- HOST=0.0.0.0 serves other machines, and PORT is 8080 by default. HOSTS lists the names that people call it by, such as terms.example.com, separated by commas. The server refuses any other, apart from an address or a local name such as localhost.
 - STET_BEHIND_PROXY=https says that a proxy in front of it handles TLS. With no proxy, as on a local network, set it to `none`. Passwords and cookies then travel unencrypted.
-- DATA is the folder that it saves in, which has to be on a disk that lasts. After the first start, set DATA_THERE=1, so that it won't start empty if that disk is missing. Back it up with `out/backup --from FOLDER --to NEW_FOLDER`, and never with cp.
+- DATA is the folder that it saves in, which has to be on a disk that lasts. After the first start, set DATA_THERE=1, so that it won't start empty if that disk is missing.
 - ADMIN_EMAIL and ADMIN_PASSWORD add an admin. Use an address that's yours, since its mail can reset the password. If no admin can sign in, a new address adds another.
-- SMTP is the mail relay's HOST:PORT, and SMTP_LOGIN is user:password@HOST if it needs a login. MAIL_FROM is the sender's address, and SITE_URL is where a mail's links lead. Without them, notices and reminders wait, though deadlines still run. Never use SMTP=log with real customers, since a mail that's printed is recorded as sent.
+- SMTP is the mail relay's HOST:PORT, and SMTP_LOGIN is user:password@HOST if it needs a login. MAIL_FROM is the sender's address, and SITE_URL is where a mail's links lead. Without them, nobody can join, and letters wait while deadlines still run. Never use SMTP=log with real customers, since a letter that's printed is recorded as sent.
 
-Take a backup before you start this on an earlier release's data, since that release can't read what this one saves. Editions from before there were deadlines get none, and send no mail. If the data is from before overlapping names were counted, terms are recognized afresh in every edition, so some customers who were up to date may have clauses due. For 200 long editions, the first start takes about 1.5 seconds, or 5 if it has to do that.
+`stet deploy docker` adds a Dockerfile and out/backup. It needs Stet's extra tools, which are a separate download, as does `stet release --verify`. Back up with `out/backup --from FOLDER --to NEW_FOLDER`, and never with cp.
 
-If a saved edition fails one of the checks above, the server doesn't start, and changes nothing. Its log names the rule.
+Take a backup before you start this on an earlier release's data, since that release may not read what this one saves. Editions from before there were deadlines get none, and send no mail. If the data is from before overlapping names were counted, terms are recognized afresh, so some customers who were up to date may have clauses due.
+
+A new build may check every saved edition as it starts, along with its text and fingerprint, which takes up to 5 seconds for 200 long ones. If one fails, the server changes nothing and doesn't start, and its log names the rule.

@@ -18,7 +18,7 @@ import ./reminders
 import ./reset
 import ./state { database }
 
-// To keep one user from filling the server, add `calls_per_tenant` (`stet doc OVERLOAD`).
+// To keep one user from filling the server, add `calls_per_tenant`.
 pub fn config() -> http.Config {
   http.Config {
     logged_params: ["id"],  // The log shows each mutation's id, so it mustn't be a secret.
