@@ -47,7 +47,7 @@ Drafting and publishing:
 Agreeing and declining:
 - Only a customer agrees or declines, and only for themselves. It's recorded with the time, and the current edition's number and fingerprint, and only if their page says that it showed that edition.
 - A customer who was shown the current edition and has a clause due can always agree. They can decline too, if they've agreed before.
-- Nothing changes or removes a published edition, a consent, a decline or a new deadline. Publishing records no consent. Nor do declining, reminding or mailing, and those leave the same clauses due.
+- Nothing changes or removes a published edition, a consent, a decline or a new deadline. Publishing records no consent. Nor do declining, reminding or recording what came of a letter, and those leave the same clauses due.
 
 Deadlines:
 - From the second edition on, an edition's deadline is its notice period after it's published. Publishing records a notice for each customer whom the edition asks, and for nobody else.
